@@ -1,0 +1,55 @@
+// The stored data, and the rules that every change to it follows.
+import server/private_rows { Private }
+import server/saved_state { Tx }
+import server/store
+import ./chamber { Chamber }
+
+// Each row is owned by its chamber's id, and takes a Reader to look inside.
+pub type State {
+  pub chambers: store.Table<Text, Private<Chamber>, store.InMemory, ChamberIndexes> = store.Table(),
+}
+
+pub State is store.Tables
+
+pub data ChamberIndexes { speaker: store.Index<Text> }
+
+pub ChamberIndexes is store.Indexes<Text, Private<Chamber>> {
+  fn add_keys(edit self, _id: Text, stored: Private<Chamber>) {
+    @speaker.add(stored.read_for_index(@speaker).speaker)
+  }
+}
+
+pub const database = saved_state.Database<State>.new()
+
+// Deletes a chamber, with all that happened in it.
+pub fn State.remove_chamber(edit self, id: Str) {
+  State { chambers: _ } = self  // A new table won't compile until it's listed here.
+  @chambers.remove(id)
+}
+
+// The library calls this as the person whose account was deleted.
+pub fn State.remove_account(edit self, edit tx: Tx, _account: Str) {
+  for id in @chambers.all_with_key(it => it.speaker, tx.user_id).keys() { @remove_chamber(id) }
+}
+
+pub State is saved_state.Stored {
+  keeps_members = true
+
+  fn rules(before: State, after: State, edit tx: Tx) {
+    State { chambers } = after  // A new table won't compile until it's listed here.
+
+    within_quota = chambers.count_by(it => it.speaker, tx.user_id) <= 20
+    tx.guard_rule(
+      "a teacher has at most 20 chambers",
+      within_quota,
+      message: "You have 20 chambers. Delete one first.",
+    )
+
+    is_filed_right = chambers.all_changes(before.chambers, (id, _, row) => is_owned_by(row, id))
+    tx.guard_rule("a row belongs to the chamber that it's filed under", is_filed_right)
+  }
+}
+
+fn is_owned_by<T>(row: Private<T>?, id: Str) -> Bool {
+  if row is some(stored) { stored.owner == id } else { true }
+}

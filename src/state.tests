@@ -1,0 +1,34 @@
+// These tests break each rule in `State.rules` on purpose, which the routes never do.
+
+// Returns whether the rules let `user` make this edit, starting from a State in which Tess is the
+// speaker of chamber "c".
+fn is_allowed(user: Str, make_edit: fn(edit State)) -> Bool {
+  var before = State {}
+  add_chamber(edit before, "c", "tess")
+  var after = copy before, tx = saved_state.fake_tx(user, Moment.epoch())
+  make_edit(edit after)
+  saved_state.run_rules(before, after, edit tx)
+  tx.broken_rule is none
+}
+
+fn add_chamber(edit state: State, id: Str, speaker: Str) {
+  state.chambers.put(id, Private(id, Chamber { name: "9B", speaker }))
+}
+
+test "a teacher has at most 20 chambers" {
+  expect is_allowed("tess", state => for i in 1..20 { add_chamber(edit state, "{i}", "tess") })
+  expect not is_allowed("tess", state => for i in 1..21 { add_chamber(edit state, "{i}", "tess") })
+}
+
+test "a row belongs to the chamber that it's filed under" {
+  misfiled = Private("c", Chamber { name: "9C", speaker: "tess" })
+  expect not is_allowed("tess", state => state.chambers.put("d", misfiled))
+}
+
+test "a teacher's chambers go with their account, and nobody else's do" {
+  var state = State {}, tx = saved_state.fake_tx("tess", Moment.epoch())
+  add_chamber(edit state, "c", "tess")
+  add_chamber(edit state, "d", "theo")
+  state.remove_account(edit tx, "tess")
+  expect state.chambers.all().keys() == ["d"]
+}
