@@ -1,0 +1,131 @@
+// The order paper: the bills and amendments that tonight's sitting will decide.
+import error
+import json { Json }
+import ./chamber { Name }
+import ./house { Day, PartyId }
+import ./policy { Clause, Topic }
+
+const amendments_per_day = 3
+
+// Each bill, amendment and vote of confidence is a question. A chamber never uses a number twice,
+// so a request that arrives a day late can't land on some other question.
+pub type Number = Int
+
+pub type Draft = List<Clause>
+  where 1 <= it.size <= 4 and policy.has_distinct_topics(it),
+    "must be 1 to 4 clauses, on different topics"
+
+pub type Change = add(Clause) | strike(Clause) | replace(Clause, Clause)
+pub Change is Json
+
+// The clause of the bill that this changes.
+pub table Change.removes(self) -> Clause? {
+  :add(_)                                => none
+  :strike(clause) or :replace(clause, _) => clause
+}
+
+pub table Change.inserts(self) -> Clause? {
+  :add(clause) or :replace(_, clause) => clause
+  :strike(_)                          => none
+}
+
+pub table Change.topic(self) -> Topic {
+  :add(clause) or :strike(clause) or :replace(clause, _) => clause.topic
+}
+
+pub fn Change.applied_to(self, clauses: [Clause]) -> List<Clause> {
+  claim every clause in result { clauses.has(clause) or @inserts() == clause }
+
+  var amended = clauses.filter(clause => @removes() != clause)
+  if @inserts() is some(clause) { amended.push(clause) }
+  amended
+}
+
+// Amendments are written against the bill as it was tabled, and never against each other.
+fn Change.check_against(self, draft: [Clause]) {
+  if @removes() is some(clause) and not draft.has(clause) {
+    fail error.conflict("The bill doesn't have that clause.", code: "no_such_clause")
+  }
+
+  if self is :add(added) and draft.any(clause => clause.topic == added.topic) {
+    fail error.conflict("The bill already has a clause on that topic.", code: "topic_covered")
+  }
+
+  if self is :replace(from, to) and (from == to or from.topic != to.topic) {
+    fail error.bad_request("Replace a clause with another on the same topic.", code: "off_topic")
+  }
+}
+
+pub data Amendment { number: Number, mover: PartyId, change: Change }
+
+pub data Bill {
+  number: Number,
+  mover: PartyId,
+  title: Name,
+  clauses: Draft,
+  amendments: List<Amendment> = [],
+}
+
+pub data Paper {
+  day: Day,
+  confidence: Number,  // the vote that ends the night
+  last_number: Number,
+  bills: List<Bill> = [],
+}
+
+pub fn Paper.first() -> Paper { Paper { day: :monday, confidence: 1, last_number: 1 } }
+
+// Returns none after Friday.
+pub fn Paper.next(self) -> Paper? {
+  Paper { day: try @day.next(), confidence: @last_number + 1, last_number: @last_number + 1 }
+}
+
+pub fn Paper.table_bill(edit self, mover: PartyId, title: Name, clauses: Draft) -> Number {
+  if @bills.any(bill => bill.mover == mover) {
+    fail error.conflict("A party may table one bill a day.", code: "too_many_bills")
+  }
+
+  @last_number += 1
+  @bills.push(Bill { number: @last_number, mover, title, clauses })
+  @last_number
+}
+
+pub fn Paper.table_amendment(edit self, mover: PartyId, bill: Number, change: Change) -> Number {
+  at = error.found(@bills.find_where(tabled => tabled.number == bill))
+  change.check_against(@bills[at].clauses)
+  if @bills[at].amendments.any(amendment => amendment.change == change) {
+    fail error.conflict("That amendment has already been tabled.", code: "already_tabled")
+  }
+
+  tabled_today =
+    @bills.sum(tabled => tabled.amendments.count(amendment => amendment.mover == mover))
+  if tabled_today >= amendments_per_day {
+    fail error.conflict(
+      "A party may table {amendments_per_day} amendments a day.",
+      code: "too_many_amendments",
+    )
+  }
+
+  @last_number += 1
+  @bills[at].amendments.push(Amendment { number: @last_number, mover, change })
+  @last_number
+}
+
+pub fn Paper.has(self, question: Number) -> Bool {
+  question == @confidence or @bills.any(bill => {
+    bill.number == question or bill.amendments.any(amendment => amendment.number == question)
+  })
+}
+
+// Takes a question off the paper. A bill's amendments go with it.
+pub fn Paper.rule_out(edit self, question: Number) {
+  if not @has(question) { fail error.not_found() }
+  if question == @confidence {
+    fail error.conflict("The vote of confidence is always held.", code: "always_held")
+  }
+
+  @bills.retain(bill => bill.number != question)
+  for edit bill in @bills {
+    bill.amendments.retain(amendment => amendment.number != question)
+  }
+}
