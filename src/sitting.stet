@@ -1,0 +1,184 @@
+// One night's sitting: each bill's amendments in order, then that bill, and lastly confidence.
+import ./division { Division }
+import ./house { Day, House, PartyId, Stakes }
+import ./orders { Orders }
+import ./paper { Amendment, Bill, Number, Paper }
+import ./policy { Clause }
+
+pub type Outcome =
+  | voted(Division)
+  | fell(after: Number)  // That earlier amendment removed this one's clause, or added its topic.
+  | emptied              // Amendments struck every clause of this bill.
+
+pub fn Outcome.is_carried(self) -> Bool { self is :voted(count) and count.ayes > count.noes }
+
+pub data TakenAmendment { amendment: Amendment, outcome: Outcome }
+
+pub data TakenBill {
+  bill: Bill,
+  amendments: List<TakenAmendment>,
+  as_amended: List<Clause>,
+  outcome: Outcome,
+}
+
+// The published record of a night. `successor` took office, if the government fell.
+pub data Sitting {
+  day: Day,
+  bills: List<TakenBill>,
+  confidence_number: Number,
+  confidence: Division,
+  government: PartyId,
+  successor: PartyId?,
+  laws: List<Clause>,
+}
+
+spec fn counts_everyone(outcome: Outcome, house: House) -> Bool {
+  if outcome is :voted(count) { count.ballots.size == house.members.size } else { true }
+}
+
+spec fn all_count_everyone(taken: TakenBill, house: House) -> Bool {
+  counts_everyone(taken.outcome, house)
+    and every each_taken in taken.amendments { counts_everyone(each_taken.outcome, house) }
+}
+
+// No amendment was voted on after an earlier one removed the clause that it changes.
+spec fn falls_once_removed(taken: [TakenAmendment]) -> Bool {
+  every later in 0..taken.size {
+    every earlier in 0..later {
+      if taken[earlier].outcome.is_carried()
+          and taken[earlier].amendment.change is :strike(removed) | :replace(removed, _)
+          and taken[later].amendment.change is :strike(changed) | :replace(changed, _)
+          and removed == changed {
+        taken[later].outcome is :fell(_)
+      }
+    }
+  }
+}
+
+pub fn hold(edit house: House, paper: Paper, orders: Orders) -> Sitting {
+  claim result.confidence.ballots.size == (old house).members.size
+  claim every taken in result.bills { all_count_everyone(taken, old house) }
+  claim every taken in result.bills { falls_once_removed(taken.amendments) }
+
+  // Nothing becomes law, and no government falls, without a majority.
+  claim every law in house.laws {
+    (old house).laws.has(law)
+      or any taken in result.bills { taken.outcome.is_carried() and taken.as_amended.has(law) }
+  }
+
+  claim (result.successor is none) == (result.confidence.ayes >= result.confidence.noes)
+  claim house.government == (result.successor else (old house).government)
+  claim result.laws == house.laws
+
+  var bills = List<TakenBill>()
+  for bill in paper.bills { bills.push(take_bill(edit house, bill, orders)) }
+
+  government = house.government
+  confidence = put_question(house, orders, paper.confidence, government, :confidence(house.laws))
+  successor: PartyId? = if confidence.noes > confidence.ayes { house.next_in_line() } else { none }
+  if successor is some(party) {
+    house.government = party
+  } else {
+    house.parties[government].nights_in_office.push(paper.day)
+  }
+
+  Sitting {
+    day: paper.day,
+    bills,
+    confidence_number: paper.confidence,
+    confidence,
+    government,
+    successor,
+    laws: house.laws,
+  }
+}
+
+fn take_bill(edit house: House, bill: Bill, orders: Orders) -> TakenBill {
+  claim house.members == (old house).members and house.government == (old house).government
+  claim all_count_everyone(result, house) and falls_once_removed(result.amendments)
+  claim house.laws
+    == if result.outcome.is_carried() {
+      policy.enact((old house).laws, result.as_amended)
+    } else {
+      (old house).laws
+    }
+
+  (amendments, as_amended) = take_amendments(house, bill, orders)
+  outcome: Outcome = if as_amended.is_empty() {
+    :emptied
+  } else {
+    :voted(put_question(house, orders, bill.number, bill.mover, bill_stakes(house, as_amended)))
+  }
+
+  if outcome.is_carried() { house.laws = policy.enact(house.laws, as_amended) }
+  TakenBill { bill, amendments, as_amended, outcome }
+}
+
+// Returns what became of each amendment, and the clauses that the bill is left with.
+fn take_amendments(
+  house: House,
+  bill: Bill,
+  orders: Orders,
+) -> (List<TakenAmendment>, List<Clause>) {
+  claim result.0.map(taken => taken.amendment) == bill.amendments
+  claim every taken in result.0 { counts_everyone(taken.outcome, house) }
+  claim falls_once_removed(result.0)
+
+  // An amendment is only denied its vote if an earlier one on the same topic was carried.
+  claim every later, taken in result.0 {
+    taken.outcome is :voted(_)
+      or any earlier in 0..later { settles(result.0[earlier], taken.amendment) }
+  }
+
+  // No clause gets into a bill unless its mover wrote it, or a majority put it there.
+  claim every clause in result.1 {
+    bill.clauses.has(clause) or any taken in result.0 {
+      taken.outcome.is_carried() and taken.amendment.change.inserts() == clause
+    }
+  }
+
+  var done = List<TakenAmendment>(), clauses: List<Clause> = copy bill.clauses
+  for amendment in bill.amendments {
+    outcome: Outcome = if done.first_where(earlier => settles(earlier, amendment))
+        is some(earlier) {
+      :fell(earlier.amendment.number)
+    } else {
+      stakes = amendment_stakes(house, clauses, amendment)
+      :voted(put_question(house, orders, amendment.number, amendment.mover, stakes))
+    }
+
+    if outcome.is_carried() { clauses = amendment.change.applied_to(clauses) }
+    done.push(TakenAmendment { amendment, outcome })
+  }
+
+  (done, clauses)
+}
+
+// A bill has one clause on a topic, so once an amendment has removed or added that, a later one on
+// the topic no longer fits the bill.
+fn settles(earlier: TakenAmendment, later: Amendment) -> Bool {
+  earlier.outcome.is_carried() and earlier.amendment.change.topic() == later.change.topic()
+}
+
+fn bill_stakes(house: House, clauses: [Clause]) -> Stakes {
+  :change(house.laws, policy.enact(house.laws, clauses))
+}
+
+// Districts judge an amendment as if the bill were sure to pass.
+fn amendment_stakes(house: House, clauses: [Clause], amendment: Amendment) -> Stakes {
+  amended = amendment.change.applied_to(clauses)
+  :change(policy.enact(house.laws, clauses), policy.enact(house.laws, amended))
+}
+
+fn put_question(
+  house: House,
+  orders: Orders,
+  question: Number,
+  mover: PartyId,
+  stakes: Stakes,
+) -> Division {
+  claim result.ballots.size == house.members.size
+
+  whips = List.filled_by(house.parties.size, party => orders.whip(party, question, mover))
+  division.divide(house.influences(stakes, whips))
+}
