@@ -1,5 +1,7 @@
 // A chamber is one class's game, with a teacher as its speaker.
+import error
 import unicode
+import ./house { PartyId }
 
 // The name of a chamber or a party, or the title of a bill.
 pub type Name = Text
@@ -11,8 +13,62 @@ fn is_name(text: Str) -> Bool {
     and not text.char_list().any(char => char.is_unsafe_to_print())
 }
 
-// `speaker` is the id of the teacher's account.
-pub data Chamber { name: Name, speaker: Text }
+// `account` is none once the leader has deleted theirs. Their party then carries on without orders.
+pub data Leader { party: Name, account: Text? }
+
+// `speaker` is the id of the teacher's account, and a leader's position is their party's id.
+pub data Chamber { name: Name, speaker: Text, code: Text, leaders: List<Leader> = [] }
+
+pub type Role = speaker | leader(PartyId)
+
+pub fn Chamber.role_of(self, account: Str) -> Role? {
+  claim if result is some(:speaker) { @speaker == account }
+  claim if result is some(:leader(party)) { @leaders[party].account is some(id) and id == account }
+
+  if @speaker == account { return :speaker }
+  :leader(try @leaders.find_where(leader => leader.account is some(id) and id == account))
+}
+
+pub fn Chamber.party_named(self, name: Str) -> PartyId? {
+  key = unicode.name_key(name)
+  try @leaders.find_where(leader => unicode.name_key(leader.party) == key)
+}
+
+pub fn Chamber.party_name(self, party: PartyId) -> Text { @leaders[party].party }
+
+pub fn Chamber.add_party(edit self, account: Str, name: Name) {
+  if @role_of(account) is not none {
+    fail error.conflict("You already have a place in this chamber.", code: "already_in")
+  }
+
+  if @party_named(name) is not none {
+    fail error.conflict("Another party has that name.", code: "name_taken")
+  }
+
+  if @leaders.size >= house.max_parties {
+    fail error.conflict("A chamber holds {house.max_parties} parties.", code: "chamber_full")
+  }
+
+  @leaders.push(Leader { party: name, account })
+}
+
+// The code that lets a visitor in. It's copied from a whiteboard, so it has no I, L, O, 0 or 1.
+pub fn new_code() -> Text {
+  alphabet = "ABCDEFGHJKMNPQRSTUVWXYZ23456789"
+  var code = ""
+  for _ in 0..10 { code.push(alphabet[Random.below(alphabet.size)]) }
+  code
+}
 
 expect is_name("Class 9B") and is_name("é".repeat(80))
 expect not is_name(each("", " ", "Greens ", "two\nlines", "a".repeat(81)))
+
+test "a chamber seats each person and each name once, up to 40 parties" {
+  var chamber = Chamber { name: "9B", speaker: "tess", code: "" }
+  chamber.add_party("ann", "Greens")
+  expect chamber.add_party(each("ann", "tess"), "Reds") fails error.Error { status: 409, .. }
+  expect chamber.add_party("bo", "GREENS") fails error.Error { status: 409, .. }
+  for i in 1..40 { chamber.add_party("pupil {i}", "Party {i}") }
+  expect chamber.add_party("bo", "Reds") fails error.Error { status: 409, .. }
+  expect chamber.role_of("pupil 39") == :leader(39) and chamber.role_of("bo") is none
+}

@@ -1,20 +1,100 @@
-// Setting up a chamber.
+// Setting up a chamber, and gathering its parties.
+import error
 import json { Json }
 import server/http { Created, Reply, Request, Response, SignedIn }
-import server/private_rows { Private }
 import server/verbs { Verbs }
+import ./access { Viewer }
 import ./chamber { Chamber, Name }
 import ./state { database }
 
-pub fn add_routes(edit router: http.Router<Text>) { router.write("POST /chambers", create) }
+pub fn add_routes(edit router: http.Router<Text>) {
+  router.write("POST /chambers", create)
+  router.read("GET /chambers", list)
+  router.read("GET /chambers/:id", show)
+  router.write("DELETE /chambers/:id", delete)
+  router.write("POST /parties", found_party)
+  router.write("DELETE /chambers/:id/parties/:party*", remove_party)
+}
+
+data ChamberView is Json {
+  id: Text,
+  name: Text,
+  parties: List<Text>,
+  code: Text?,        // for the speaker
+  your_party: Text?,  // for a leader
+}
+
+fn view(viewer: Viewer) -> ChamberView {
+  shown = viewer.chamber
+  ChamberView {
+    id: viewer.chamber_id(),
+    name: shown.name,
+    parties: shown.leaders.map(leader => leader.party),
+    code: if viewer.own_party() is none { shown.code } else { none },
+    your_party: viewer.own_party().map(party => shown.party_name(party)),
+  }
+}
 
 data NewChamber is Json { name: Name }
-data ChamberView is Json { id: Text, name: Text }
 
 fn create(caller: SignedIn<Text>, request: Request, new: NewChamber) -> Response {
   database.write(request, caller, (state, tx) => {
     id = tx.new_id()
-    state.chambers.insert(id, Private(id, Chamber { name: new.name, speaker: tx.user_id }))
-    Created(ChamberView { id, name: new.name }).respond()
+    state.save_chamber(id, Chamber {
+      name: new.name,
+      speaker: tx.user_id,
+      code: chamber.new_code(),
+    })
+
+    Created(view(access.writer_for(state, tx, id))).respond()
+  })
+}
+
+fn list(caller: SignedIn<Text>, request: Request) -> List<ChamberView> {
+  database.read(request, state => {
+    ids = state.chambers.all_with_key(it => it.speaker, caller.id).keys()
+      + state.chambers.all_with_key(it => it.leader, caller.id).keys()
+    ids.map(id => view(access.viewer_for(state, caller, id)))
+  })
+}
+
+fn show(caller: SignedIn<Text>, request: Request, id: Str) -> ChamberView {
+  database.read(request, state => view(access.viewer_for(state, caller, id)))
+}
+
+fn delete(caller: SignedIn<Text>, request: Request, id: Str) -> Response {
+  database.write(request, caller, (state, tx) => {
+    access.writer_for(state, tx, id).require_speaker()
+    state.remove_chamber(id)
+    http.empty(204)
+  })
+}
+
+data NewParty is Json { code: Text, name: Name }
+
+fn found_party(caller: SignedIn<Text>, request: Request, new: NewParty) -> Response {
+  database.write(request, caller, (state, tx) => {
+    (id, found) = access.invited_to(state, new.code)
+    var joined = found
+    joined.add_party(tx.user_id, new.name)
+    state.save_chamber(id, joined)
+    Created(view(access.writer_for(state, tx, id))).respond()
+  })
+}
+
+// This changes the code too, or whoever was removed could just join again.
+fn remove_party(
+  caller: SignedIn<Text>,
+  request: Request,
+  id: Str,
+  party: http.WithSlashes,
+) -> Response {
+  database.write(request, caller, (state, tx) => {
+    viewer = access.writer_for(state, tx, id)
+    viewer.require_speaker()
+    var changed = Chamber { ..viewer.chamber, code: chamber.new_code() }
+    _ = changed.leaders.remove(error.found(changed.party_named(party.text)))
+    state.save_chamber(id, changed)
+    http.json_of(200, view(access.writer_for(state, tx, id)))
   })
 }

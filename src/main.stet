@@ -7,10 +7,19 @@ import server/auth
 import server/config
 import server/http
 import server/members
+import server/private_rows
 import server/saved_state
+import ./access
 import ./accounts
 import ./chamber_routes
 import ./state { database }
+
+// A chamber's rows can only be read for its own people, or for someone who has its code.
+claim never uses private_rows.read_as except [
+  access.viewer_for,
+  access.writer_for,
+  access.invited_to,
+]
 
 fn add_routes(edit router: http.Router<Text>) {
   accounts.add_routes(edit router)

@@ -1,4 +1,5 @@
 // These tests run the real server on a simulated network, disk and clock.
+import json
 import tasks
 import server/access_test { Customer }
 import server/request_search
@@ -35,14 +36,96 @@ test "an old session needs the password to delete the account" with scenarios {
   })
 }
 
+// Tess is the speaker, and the others lead parties.
+data Class {
+  path: Text,
+  code: Text,
+  tess: TestClient,
+  ann: TestClient,
+  bo: TestClient,
+  cy: TestClient,
+}
+
+fn found_party(visitor: TestClient, code: Str, name: Str) -> Reply {
+  visitor.post("/parties", json.object().put("code", code).put("name", name).finish())
+}
+
+// `prefix` begins every name, so that two classes can share a server.
+fn gather(prefix: Str = "") -> Class {
+  (tess, ann) = (sign_up("{prefix}tess"), sign_up("{prefix}ann"))
+  (bo, cy) = (sign_up("{prefix}bo"), sign_up("{prefix}cy"))
+  created = tess.post("/chambers", json.object().put("name", "{prefix}9B").finish())
+  code = created.text_at("code")
+  for (visitor, party) in [(ann, "Amber"), (bo, "Blue"), (cy, "Coral")] {
+    expect found_party(visitor, code, "{prefix}{party}").status() == 201
+  }
+
+  Class { path: "/chambers/{created.text_at("id")}", code, tess, ann, bo, cy }
+}
+
+test "visitors join with the code, which only the speaker is shown" with scenarios {
+  with_server(() => {
+    Class { path, code, tess, ann, .. } = gather()
+    dee = sign_up("dee")
+    expect dee.get(path).status() == 404 and dee.get("/chambers").int_at("size") == 0
+    expect found_party(dee, "AAAAAAAAAA", "Dusk").status() == 404
+    expect found_party(dee, code, "amber").text_at("error") == "name_taken"
+    expect found_party(dee, code.lower_ascii(), "Dusk").text_at("your_party") == "Dusk"
+    expect tess.get(path).json_at("parties") == `["Amber","Blue","Coral","Dusk"]`
+    expect tess.get("/chambers").text_at("0.code") == code
+    expect ann.get("/chambers").text_at("0.your_party") == "Amber"
+    expect not ann.get(path).contains(code)
+  })
+}
+
+test "of two visitors who ask for one name at once, only one gets it" with scenarios {
+  with_server(() => {
+    code = gather().code
+    visitors = [sign_up("dee"), sign_up("eve")]
+    statuses = simulate(
+      only: [],
+      () => tasks.map_index(2, i => found_party(visitors[i], code, "Dusk").status()),
+    )
+    expect statuses.sorted() == [201, 409]
+  })
+}
+
+test "only the speaker removes a party, and its leader can't come back with the old code"
+    with scenarios {
+  with_server(() => {
+    Class { path, code, tess, ann, bo, .. } = gather()
+    expect bo.delete("{path}/parties/Amber").status() == 403 and bo.delete(path).status() == 403
+    expect tess.delete("{path}/parties/Amber").json_at("parties") == `["Blue","Coral"]`
+    expect ann.get(path).status() == 404 and found_party(ann, code, "Amber").status() == 404
+    expect bo.get(path).text_at("your_party") == "Blue"
+    expect tess.delete(path).status() == 204 and bo.get(path).status() == 404
+  })
+}
+
+test "a party outlasts its leader's account, and a chamber goes with its speaker's" with scenarios {
+  with_server(() => {
+    Class { path, tess, ann, bo, .. } = gather()
+    other = gather("other")
+    expect ann.delete("/me").status() == 204
+    wait(1m)
+    expect bo.get(path).int_at("parties.size") == 3
+    expect tess.delete("/me").status() == 204
+    wait(1m)
+    expect bo.get(path).status() == 404 and other.bo.get(other.path).status() == 200
+  })
+}
+
 fn set_up_class(name: Str) -> Customer {
-  (teacher, spare) = (sign_up(name), log_in(name))
-  Customer { people: [teacher], leavers: [(spare, spare.new_request("POST", "/logout", ""))] }
+  Class { path, code, tess, ann, bo, .. } = gather(name)
+  expect found_party(sign_up("{name}dee"), code, "{name}Dusk").status() == 201
+  expect tess.delete("{path}/parties/{name}Dusk").status() == 200
+  spare = log_in("{name}tess")
+  Customer { people: [tess, ann, bo], leavers: [(spare, spare.new_request("POST", "/logout", ""))] }
 }
 
 test "each route keeps classes apart" with scenarios {
   set_time_limit(5m)
-  access_test.run(with_server, set_up_class)
+  access_test.run(with_server, set_up_class, [:shared_input("POST /parties", "code")])
 }
 
 test "no sequence of requests breaks a rule" (seed: request_search.Seed) with scenarios {

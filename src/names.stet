@@ -7,8 +7,13 @@ const first_names = "Ada Bashir Cleo Dmitri Edith Farah Gus Hana Ivo Juno Kofi L
 const last_names = "Abara Bellweather Crake Dunmore Eze Fairlie Gault Hoshino Iqbal Jellicoe Kowal Lindqvist Marchetti Nandy Okoro Pym Quill Rahman Sandoval Thackeray Voss"
 
 // Each of these has 462 different names, in a random order.
-pub fn districts(edit rng: Rng) -> List<Text> { shuffled_pairs(edit rng, place_starts, "", place_ends) }
-pub fn people(edit rng: Rng) -> List<Text> { shuffled_pairs(edit rng, first_names, " ", last_names) }
+pub fn districts(edit rng: Rng) -> List<Text> {
+  shuffled_pairs(edit rng, place_starts, "", place_ends)
+}
+
+pub fn people(edit rng: Rng) -> List<Text> {
+  shuffled_pairs(edit rng, first_names, " ", last_names)
+}
 
 fn shuffled_pairs(edit rng: Rng, starts: Str, between: Str, ends: Str) -> List<Text> {
   var pairs = List<Text>()

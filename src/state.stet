@@ -4,32 +4,39 @@ import server/saved_state { Tx }
 import server/store
 import ./chamber { Chamber }
 
-// Each row is owned by its chamber's id, and takes a Reader to look inside.
+// Each row is owned by its chamber's id, and only access.stet can look inside one.
 pub type State {
   pub chambers: store.Table<Text, Private<Chamber>, store.InMemory, ChamberIndexes> = store.Table(),
 }
 
 pub State is store.Tables
 
-pub data ChamberIndexes { speaker: store.Index<Text> }
+pub data ChamberIndexes {
+  speaker: store.Index<Text>,
+  leader: store.Index<Text>,
+  code: store.Index<Text>,
+}
 
 pub ChamberIndexes is store.Indexes<Text, Private<Chamber>> {
   fn add_keys(edit self, _id: Text, stored: Private<Chamber>) {
     @speaker.add(stored.read_for_index(@speaker).speaker)
+    @code.add_unique(stored.read_for_index(@code).code)
+    for leader in stored.read_for_index(@leader).leaders {
+      if leader.account is some(account) { @leader.add(account) }
+    }
   }
 }
 
 pub const database = saved_state.Database<State>.new()
 
+pub fn State.save_chamber(edit self, id: Str, take row: Chamber) {
+  @chambers.put(id, Private(id, row))
+}
+
 // Deletes a chamber, with all that happened in it.
 pub fn State.remove_chamber(edit self, id: Str) {
   State { chambers: _ } = self  // A new table won't compile until it's listed here.
   @chambers.remove(id)
-}
-
-// The library calls this as the person whose account was deleted.
-pub fn State.remove_account(edit self, edit tx: Tx, _account: Str) {
-  for id in @chambers.all_with_key(it => it.speaker, tx.user_id).keys() { @remove_chamber(id) }
 }
 
 pub State is saved_state.Stored {

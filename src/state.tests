@@ -12,7 +12,7 @@ fn is_allowed(user: Str, make_edit: fn(edit State)) -> Bool {
 }
 
 fn add_chamber(edit state: State, id: Str, speaker: Str) {
-  state.chambers.put(id, Private(id, Chamber { name: "9B", speaker }))
+  state.save_chamber(id, Chamber { name: "9B", speaker, code: id })
 }
 
 test "a teacher has at most 20 chambers" {
@@ -21,14 +21,6 @@ test "a teacher has at most 20 chambers" {
 }
 
 test "a row belongs to the chamber that it's filed under" {
-  misfiled = Private("c", Chamber { name: "9C", speaker: "tess" })
+  misfiled = Private("c", Chamber { name: "9C", speaker: "tess", code: "d" })
   expect not is_allowed("tess", state => state.chambers.put("d", misfiled))
-}
-
-test "a teacher's chambers go with their account, and nobody else's do" {
-  var state = State {}, tx = saved_state.fake_tx("tess", Moment.epoch())
-  add_chamber(edit state, "c", "tess")
-  add_chamber(edit state, "d", "theo")
-  state.remove_account(edit tx, "tess")
-  expect state.chambers.all().keys() == ["d"]
 }

@@ -1,0 +1,56 @@
+// Who may do what. Handlers look inside rows only through these functions.
+import error
+import server/http { SignedIn }
+import server/private_rows { Reader }
+import server/saved_state { Tx }
+import ./chamber { Chamber, Role }
+import ./house { PartyId }
+import ./state { State }
+
+// Someone who has a place in a chamber.
+pub check Viewer { reader: Reader, role: Role, pub readonly chamber: Chamber }
+
+// Someone else's chamber gets 404, as if it didn't exist.
+pub fn viewer_for(state: State, caller: SignedIn<Text>, id: Str) -> Viewer {
+  claim if succeeds { result.chamber.role_of(caller.id) == result.role }
+
+  admit(state, caller.id, id)
+}
+
+// Use this inside a change, so that it's about the same person as the rules are.
+pub fn writer_for(state: State, tx: Tx, id: Str) -> Viewer {
+  claim if succeeds { result.chamber.role_of(tx.user_id) == result.role }
+
+  admit(state, tx.user_id, id)
+}
+
+fn admit(state: State, account: Str, id: Str) -> Viewer {
+  reader = private_rows.read_as(id)
+  stored = error.found(state.chambers.get(id))
+  found: Chamber = stored.read(reader) else panic("a row belongs to its chamber")
+  Viewer { reader, role: error.found(found.role_of(account)), chamber: found }
+}
+
+// Returns the chamber that has this code, with its id.
+pub fn invited_to(state: State, code: Str) -> (Text, Chamber) {
+  (id, stored) = error.found(state.chambers.find(it => it.code, code.trim().upper_ascii()))
+  found: Chamber = stored.read(private_rows.read_as(id)) else panic("a row belongs to its chamber")
+  (id, found)
+}
+
+pub fn Viewer.chamber_id(self) -> Str { @reader.owner }
+
+pub fn Viewer.require_speaker(self) {
+  if @role is not :speaker {
+    fail error.forbidden("Only the speaker may do that.", code: "speaker_only")
+  }
+}
+
+// The party that they lead, which is none for the speaker.
+pub fn Viewer.own_party(self) -> PartyId? {
+  if @role is :leader(party) { party } else { none }
+}
+
+pub fn Viewer.party(self) -> PartyId {
+  @own_party() else fail error.forbidden("The speaker doesn't take sides.", code: "leaders_only")
+}
