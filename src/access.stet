@@ -1,10 +1,10 @@
 // Who may do what. Handlers look inside rows only through these functions.
 import error
 import server/http { SignedIn }
-import server/private_rows { Reader }
+import server/private_rows { Private, Reader }
 import server/saved_state { Tx }
 import ./chamber { Chamber, Role }
-import ./house { PartyId }
+import ./house { House, PartyId }
 import ./state { State }
 
 // Someone who has a place in a chamber.
@@ -53,4 +53,14 @@ pub fn Viewer.own_party(self) -> PartyId? {
 
 pub fn Viewer.party(self) -> PartyId {
   @own_party() else fail error.forbidden("The speaker doesn't take sides.", code: "leaders_only")
+}
+
+fn Viewer.read<T: Copy + Owned>(self, stored: Private<T>) -> T {
+  stored.read(@reader) else panic("a row belongs to its chamber")
+}
+
+pub fn Viewer.house(self, state: State) -> House {
+  stored = state.houses.get(@chamber_id())
+    else fail error.conflict("The speaker hasn't opened the chamber yet.", code: "not_open")
+  @read(stored)
 }

@@ -16,8 +16,16 @@ fn is_name(text: Str) -> Bool {
 // `account` is none once the leader has deleted theirs. Their party then carries on without orders.
 pub data Leader { party: Name, account: Text? }
 
+pub type Stage = gathering | in_session(next_sitting: Moment) | dissolved
+
 // `speaker` is the id of the teacher's account, and a leader's position is their party's id.
-pub data Chamber { name: Name, speaker: Text, code: Text, leaders: List<Leader> = [] }
+pub data Chamber {
+  name: Name,
+  speaker: Text,
+  code: Text,
+  leaders: List<Leader> = [],
+  stage: Stage = :gathering,
+}
 
 pub type Role = speaker | leader(PartyId)
 
@@ -36,7 +44,19 @@ pub fn Chamber.party_named(self, name: Str) -> PartyId? {
 
 pub fn Chamber.party_name(self, party: PartyId) -> Text { @leaders[party].party }
 
+pub fn Chamber.next_sitting(self) -> Moment? {
+  if @stage is :in_session(at) { at } else { none }
+}
+
+// Once the house is elected its rows refer to parties by position, so the list can't change.
+pub fn Chamber.require_gathering(self) {
+  if @stage is not :gathering {
+    fail error.conflict("The chamber has already opened.", code: "already_open")
+  }
+}
+
 pub fn Chamber.add_party(edit self, account: Str, name: Name) {
+  @require_gathering()
   if @role_of(account) is not none {
     fail error.conflict("You already have a place in this chamber.", code: "already_in")
   }

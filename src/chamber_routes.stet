@@ -1,11 +1,14 @@
-// Setting up a chamber, and gathering its parties.
+// Setting up a chamber, gathering its parties, and opening it.
 import error
 import json { Json }
 import server/http { Created, Reply, Request, Response, SignedIn }
+import server/private_rows { Private }
 import server/verbs { Verbs }
 import ./access { Viewer }
 import ./chamber { Chamber, Name }
+import ./house
 import ./state { database }
+import ./timetable
 
 pub fn add_routes(edit router: http.Router<Text>) {
   router.write("POST /chambers", create)
@@ -14,12 +17,15 @@ pub fn add_routes(edit router: http.Router<Text>) {
   router.write("DELETE /chambers/:id", delete)
   router.write("POST /parties", found_party)
   router.write("DELETE /chambers/:id/parties/:party*", remove_party)
+  router.write("POST /chambers/:id/opening", open)
 }
 
 data ChamberView is Json {
   id: Text,
   name: Text,
   parties: List<Text>,
+  stage: Literal,
+  next_sitting: Moment?,
   code: Text?,        // for the speaker
   your_party: Text?,  // for a leader
 }
@@ -30,6 +36,12 @@ fn view(viewer: Viewer) -> ChamberView {
     id: viewer.chamber_id(),
     name: shown.name,
     parties: shown.leaders.map(leader => leader.party),
+    stage: match shown.stage {
+      :gathering => "gathering"
+      :in_session(_) => "in_session"
+      :dissolved => "dissolved"
+    },
+    next_sitting: shown.next_sitting(),
     code: if viewer.own_party() is none { shown.code } else { none },
     your_party: viewer.own_party().map(party => shown.party_name(party)),
   }
@@ -92,9 +104,38 @@ fn remove_party(
   database.write(request, caller, (state, tx) => {
     viewer = access.writer_for(state, tx, id)
     viewer.require_speaker()
+    viewer.chamber.require_gathering()
     var changed = Chamber { ..viewer.chamber, code: chamber.new_code() }
     _ = changed.leaders.remove(error.found(changed.party_named(party.text)))
     state.save_chamber(id, changed)
     http.json_of(200, view(access.writer_for(state, tx, id)))
   })
+}
+
+// Two classes with the same seed, and as many parties, get the same country.
+data Opening is Json { first_sitting: Moment?, seed: Int? }
+
+fn open(caller: SignedIn<Text>, request: Request, id: Str, opening: Opening) -> Response {
+  database.write(request, caller, (state, tx) => {
+    viewer = access.writer_for(state, tx, id)
+    viewer.require_speaker()
+    viewer.chamber.require_gathering()
+    party_count = viewer.chamber.leaders.size
+    if party_count < house.min_parties {
+      fail error.conflict("It takes {house.min_parties} parties to open.", code: "too_few_parties")
+    }
+
+    first_sitting = opening.first_sitting else timetable.next_midnight(tx.now)
+    require_future(first_sitting, tx.now)
+    seed = opening.seed else Random.below(Int.max_value())
+    state.houses.insert(id, Private(id, house.elect(seed, party_count)))
+    state.save_chamber(id, Chamber { ..viewer.chamber, stage: :in_session(first_sitting) })
+    http.json_of(200, view(access.writer_for(state, tx, id)))
+  })
+}
+
+fn require_future(sitting: Moment, now: Moment) {
+  if sitting <= now {
+    fail error.bad_request("That time has passed.", code: "in_the_past")
+  }
 }

@@ -12,6 +12,7 @@ import server/saved_state
 import ./access
 import ./accounts
 import ./chamber_routes
+import ./house_routes
 import ./state { database }
 
 // A chamber's rows can only be read for its own people, or for someone who has its code.
@@ -24,6 +25,7 @@ claim never uses private_rows.read_as except [
 fn add_routes(edit router: http.Router<Text>) {
   accounts.add_routes(edit router)
   chamber_routes.add_routes(edit router)
+  house_routes.add_routes(edit router)
   router.health("/healthz", () => true)
 }
 

@@ -115,10 +115,47 @@ test "a party outlasts its leader's account, and a chamber goes with its speaker
   })
 }
 
+// Scenes begin at 09:00 on this day.
+const opening = `{"seed":1,"first_sitting":"2027-03-01T21:00:00Z"}`
+
+fn open_class(prefix: Str = "") -> Class {
+  class = gather(prefix)
+  expect class.tess.post("{class.path}/opening", opening).status() == 200
+  class
+}
+
+test "opening a chamber elects its members, and closes its doors" with scenarios {
+  with_server(() => {
+    Class { path, code, tess, ann, .. } = gather()
+    expect ann.get("{path}/members").text_at("error") == "not_open"
+    expect ann.post("{path}/opening", `{}`).status() == 403
+    expect tess.post("{path}/opening", `{"first_sitting":"2027-03-01T08:00:00Z"}`).status() == 400
+    expect tess.post("{path}/opening", `{}`).text_at("next_sitting") == "2027-03-02T00:00:00.000Z"
+
+    members = ann.get("{path}/members")
+    expect 21 <= members.int_at("size") <= 33 and members.text_at("0.party") == "Amber"
+    expect members.text_at("0.petitions.1.answer") == "ignored" and members.int_at("0.mood") < 0
+    expect anonymous().get("/clauses").contains(members.text_at("0.petitions.1.clause"))
+
+    expect tess.post("{path}/opening", `{}`).text_at("error") == "already_open"
+    expect tess.delete("{path}/parties/Amber").text_at("error") == "already_open"
+    expect found_party(sign_up("dee"), code, "Dusk").text_at("error") == "already_open"
+  })
+}
+
+test "a chamber needs two parties to open" with scenarios {
+  with_server(() => {
+    Class { path, tess, .. } = gather()
+    for party in ["Amber", "Blue"] { expect tess.delete("{path}/parties/{party}").status() == 200 }
+    expect tess.post("{path}/opening", `{}`).text_at("error") == "too_few_parties"
+  })
+}
+
 fn set_up_class(name: Str) -> Customer {
   Class { path, code, tess, ann, bo, .. } = gather(name)
   expect found_party(sign_up("{name}dee"), code, "{name}Dusk").status() == 201
   expect tess.delete("{path}/parties/{name}Dusk").status() == 200
+  expect tess.post("{path}/opening", `{}`).status() == 200
   spare = log_in("{name}tess")
   Customer { people: [tess, ann, bo], leavers: [(spare, spare.new_request("POST", "/logout", ""))] }
 }

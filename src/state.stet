@@ -3,10 +3,12 @@ import server/private_rows { Private }
 import server/saved_state { Tx }
 import server/store
 import ./chamber { Chamber }
+import ./house { House }
 
 // Each row is owned by its chamber's id, and only access.stet can look inside one.
 pub type State {
   pub chambers: store.Table<Text, Private<Chamber>, store.InMemory, ChamberIndexes> = store.Table(),
+  pub houses: store.Table<Text, Private<House>> = store.Table(),
 }
 
 pub State is store.Tables
@@ -35,15 +37,16 @@ pub fn State.save_chamber(edit self, id: Str, take row: Chamber) {
 
 // Deletes a chamber, with all that happened in it.
 pub fn State.remove_chamber(edit self, id: Str) {
-  State { chambers: _ } = self  // A new table won't compile until it's listed here.
+  State { chambers: _, houses: _ } = self  // A new table won't compile until it's listed here.
   @chambers.remove(id)
+  @houses.remove(id)
 }
 
 pub State is saved_state.Stored {
   keeps_members = true
 
   fn rules(before: State, after: State, edit tx: Tx) {
-    State { chambers } = after  // A new table won't compile until it's listed here.
+    State { chambers, houses } = after  // A new table won't compile until it's listed here.
 
     within_quota = chambers.count_by(it => it.speaker, tx.user_id) <= 20
     tx.guard_rule(
@@ -53,6 +56,7 @@ pub State is saved_state.Stored {
     )
 
     is_filed_right = chambers.all_changes(before.chambers, (id, _, row) => is_owned_by(row, id))
+      and houses.all_changes(before.houses, (id, _, row) => is_owned_by(row, id))
     tx.guard_rule("a row belongs to the chamber that it's filed under", is_filed_right)
   }
 }
