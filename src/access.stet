@@ -5,6 +5,7 @@ import server/private_rows { Private, Reader }
 import server/saved_state { Tx }
 import ./chamber { Chamber, Role }
 import ./house { House, PartyId }
+import ./paper { Paper }
 import ./state { State }
 
 // Someone who has a place in a chamber.
@@ -62,5 +63,11 @@ fn Viewer.read<T: Copy + Owned>(self, stored: Private<T>) -> T {
 pub fn Viewer.house(self, state: State) -> House {
   stored = state.houses.get(@chamber_id())
     else fail error.conflict("The speaker hasn't opened the chamber yet.", code: "not_open")
+  @read(stored)
+}
+
+pub fn Viewer.paper(self, state: State) -> Paper {
+  stored = state.papers.get(@chamber_id())
+    else fail error.conflict("The chamber isn't in session.", code: "not_in_session")
   @read(stored)
 }

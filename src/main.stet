@@ -13,6 +13,7 @@ import ./access
 import ./accounts
 import ./chamber_routes
 import ./house_routes
+import ./paper_routes
 import ./state { database }
 
 // A chamber's rows can only be read for its own people, or for someone who has its code.
@@ -26,6 +27,7 @@ fn add_routes(edit router: http.Router<Text>) {
   accounts.add_routes(edit router)
   chamber_routes.add_routes(edit router)
   house_routes.add_routes(edit router)
+  paper_routes.add_routes(edit router)
   router.health("/healthz", () => true)
 }
 

@@ -151,11 +151,66 @@ test "a chamber needs two parties to open" with scenarios {
   })
 }
 
+const fresh_air = `{"title":"Fresh Air","clauses":["free_buses","wind_farms"]}`
+const strike_buses = `{"bill":2,"change":{"strike":"free_buses"}}`
+const swap_buses = `{"bill":2,"change":{"replace":["free_buses","park_and_ride"]}}`
+
+// Question 1 is confidence, 2 is Ann's bill, 3 is Bo's amendment and 4 is Cy's.
+fn busy_class(prefix: Str = "") -> Class {
+  class = open_class(prefix)
+  expect class.ann.post("{class.path}/bills", fresh_air).int_at("number") == 2
+  expect class.bo.post("{class.path}/amendments", strike_buses).int_at("number") == 3
+  expect class.cy.post("{class.path}/amendments", swap_buses).int_at("number") == 4
+  class
+}
+
+test "leaders table business, and the speaker may rule it out" with scenarios {
+  with_server(() => {
+    Class { path, tess, ann, bo, .. } = busy_class()
+    expect tess.get("{path}/paper").json_at("bills.0.amendments.0")
+      == `{"number":3,"mover":"Blue","change":{"strike":"free_buses"}}`
+    expect tess.post("{path}/bills", fresh_air).text_at("error") == "leaders_only"
+    expect ann.delete("{path}/questions/3").text_at("error") == "speaker_only"
+    expect tess.delete("{path}/questions/3").status() == 204
+    expect bo.get("{path}/paper").int_at("bills.0.amendments.0.number") == 4
+  })
+}
+
+test "a bill has one to four known clauses, on different topics" with scenarios {
+  with_server(() => {
+    Class { path, ann, .. } = open_class()
+    for clauses in [
+      `[]`,
+      `["free_cake"]`,
+      `["free_buses","new_motorway"]`,
+      `["free_buses","wind_farms","green_belt","no_homework","mansion_tax"]`,
+    ] {
+      expect ann.post("{path}/bills", `{"title":"A","clauses":` + clauses + "}").status() == 400
+    }
+  })
+}
+
+test "bills that are tabled at once are all kept, but only one from each party" with scenarios {
+  with_server(() => {
+    Class { path, ann, bo, cy, .. } = open_class()
+    leaders = [ann, ann, bo, cy]
+    replies =
+      simulate(only: [], () => tasks.map_index(4, i => leaders[i].post("{path}/bills", fresh_air)))
+    tabled = replies.filter(reply => reply.status() == 201)
+    expect tabled.map(reply => reply.int_at("number")).sorted() == [2, 3, 4]
+    expect ann.get("{path}/paper").int_at("bills.size") == 3
+  })
+}
+
 fn set_up_class(name: Str) -> Customer {
   Class { path, code, tess, ann, bo, .. } = gather(name)
   expect found_party(sign_up("{name}dee"), code, "{name}Dusk").status() == 201
   expect tess.delete("{path}/parties/{name}Dusk").status() == 200
   expect tess.post("{path}/opening", `{}`).status() == 200
+  expect ann.post("{path}/bills", fresh_air).status() == 201
+  expect bo.post("{path}/amendments", strike_buses).status() == 201
+  expect bo.post("{path}/amendments", swap_buses).status() == 201
+  expect tess.delete("{path}/questions/4").status() == 204
   spare = log_in("{name}tess")
   Customer { people: [tess, ann, bo], leavers: [(spare, spare.new_request("POST", "/logout", ""))] }
 }

@@ -4,11 +4,13 @@ import server/saved_state { Tx }
 import server/store
 import ./chamber { Chamber }
 import ./house { House }
+import ./paper { Paper }
 
 // Each row is owned by its chamber's id, and only access.stet can look inside one.
 pub type State {
   pub chambers: store.Table<Text, Private<Chamber>, store.InMemory, ChamberIndexes> = store.Table(),
   pub houses: store.Table<Text, Private<House>> = store.Table(),
+  pub papers: store.Table<Text, Private<Paper>> = store.Table(),  // while it's in session
 }
 
 pub State is store.Tables
@@ -35,18 +37,22 @@ pub fn State.save_chamber(edit self, id: Str, take row: Chamber) {
   @chambers.put(id, Private(id, row))
 }
 
+pub fn State.save_paper(edit self, id: Str, take row: Paper) { @papers.put(id, Private(id, row)) }
+
 // Deletes a chamber, with all that happened in it.
 pub fn State.remove_chamber(edit self, id: Str) {
-  State { chambers: _, houses: _ } = self  // A new table won't compile until it's listed here.
+  // A new table won't compile until it's listed here.
+  State { chambers: _, houses: _, papers: _ } = self
   @chambers.remove(id)
   @houses.remove(id)
+  @papers.remove(id)
 }
 
 pub State is saved_state.Stored {
   keeps_members = true
 
   fn rules(before: State, after: State, edit tx: Tx) {
-    State { chambers, houses } = after  // A new table won't compile until it's listed here.
+    State { chambers, houses, papers } = after  // A new table won't compile until it's listed here.
 
     within_quota = chambers.count_by(it => it.speaker, tx.user_id) <= 20
     tx.guard_rule(
@@ -57,6 +63,7 @@ pub State is saved_state.Stored {
 
     is_filed_right = chambers.all_changes(before.chambers, (id, _, row) => is_owned_by(row, id))
       and houses.all_changes(before.houses, (id, _, row) => is_owned_by(row, id))
+      and papers.all_changes(before.papers, (id, _, row) => is_owned_by(row, id))
     tx.guard_rule("a row belongs to the chamber that it's filed under", is_filed_right)
   }
 }

@@ -1,0 +1,96 @@
+// The day's business: tabling bills and amendments, and the speaker's rulings on them.
+import format
+import json { Json }
+import server/http { Created, Reply, Request, Response, SignedIn }
+import server/verbs { Verbs }
+import ./access
+import ./chamber { Name }
+import ./house { Day, PartyId }
+import ./paper { Change, Draft, Number }
+import ./policy { Clause }
+import ./state { database }
+
+pub fn add_routes(edit router: http.Router<Text>) {
+  router.read("GET /chambers/:id/paper", show)
+  router.write("POST /chambers/:id/bills", table_bill)
+  router.write("POST /chambers/:id/amendments", table_amendment)
+  router.write("DELETE /chambers/:id/questions/:number", rule_out)
+}
+
+data QuestionView is Json { number: Number, mover: Text }
+data AmendmentView is Json { question: format.Flat<QuestionView>, change: Change }
+
+data BillView is Json {
+  question: format.Flat<QuestionView>,
+  title: Text,
+  clauses: List<Clause>,
+  amendments: List<AmendmentView>,
+}
+
+data PaperView is Json { day: Day, bills: List<BillView>, confidence: QuestionView }
+
+fn question_view(viewer: access.Viewer, number: Number, mover: PartyId) -> QuestionView {
+  QuestionView { number, mover: viewer.chamber.party_name(mover) }
+}
+
+fn show(caller: SignedIn<Text>, request: Request, id: Str) -> PaperView {
+  database.read(request, state => {
+    viewer = access.viewer_for(state, caller, id)
+    tonight = viewer.paper(state)
+    bills = tonight.bills.map(bill => BillView {
+      question: format.Flat(question_view(viewer, bill.number, bill.mover)),
+      title: bill.title,
+      clauses: bill.clauses,
+      amendments: bill.amendments.map(amendment => AmendmentView {
+        question: format.Flat(question_view(viewer, amendment.number, amendment.mover)),
+        change: amendment.change,
+      }),
+    })
+
+    confidence = question_view(viewer, tonight.confidence, viewer.house(state).government)
+    PaperView { day: tonight.day, bills, confidence }
+  })
+}
+
+data NewBill is Json { title: Name, clauses: Draft }
+data Tabled is Json { number: Number }
+
+fn table_bill(caller: SignedIn<Text>, request: Request, id: Str, new: NewBill) -> Response {
+  database.write(request, caller, (state, tx) => {
+    viewer = access.writer_for(state, tx, id)
+    mover = viewer.party()
+    var tonight = viewer.paper(state)
+    number = tonight.table_bill(mover, new.title, new.clauses)
+    state.save_paper(id, tonight)
+    Created(Tabled { number }).respond()
+  })
+}
+
+data NewAmendment is Json { bill: Number, change: Change }
+
+fn table_amendment(
+  caller: SignedIn<Text>,
+  request: Request,
+  id: Str,
+  new: NewAmendment,
+) -> Response {
+  database.write(request, caller, (state, tx) => {
+    viewer = access.writer_for(state, tx, id)
+    mover = viewer.party()
+    var tonight = viewer.paper(state)
+    number = tonight.table_amendment(mover, new.bill, new.change)
+    state.save_paper(id, tonight)
+    Created(Tabled { number }).respond()
+  })
+}
+
+fn rule_out(caller: SignedIn<Text>, request: Request, id: Str, number: Number) -> Response {
+  database.write(request, caller, (state, tx) => {
+    viewer = access.writer_for(state, tx, id)
+    viewer.require_speaker()
+    var tonight = viewer.paper(state)
+    tonight.rule_out(number)
+    state.save_paper(id, tonight)
+    http.empty(204)
+  })
+}
