@@ -5,6 +5,7 @@ import server/private_rows { Private, Reader }
 import server/saved_state { Tx }
 import ./chamber { Chamber, Role }
 import ./house { House, PartyId }
+import ./orders { Orders }
 import ./paper { Paper }
 import ./state { State }
 
@@ -70,4 +71,15 @@ pub fn Viewer.paper(self, state: State) -> Paper {
   stored = state.papers.get(@chamber_id())
     else fail error.conflict("The chamber isn't in session.", code: "not_in_session")
   @read(stored)
+}
+
+// A leader sees no other party's orders, and the speaker sees none.
+pub fn Viewer.own_orders(self, state: State) -> Orders {
+  var own = Orders {}
+  party = @own_party() else return own
+  for row in state.whips.all().under((@chamber_id(), party)) {
+    own.whips[(party, row.key().2)] = @read(row.value())
+  }
+
+  own
 }

@@ -15,12 +15,14 @@ import ./chamber_routes
 import ./house_routes
 import ./paper_routes
 import ./state { database }
+import ./whip_routes
 
 // A chamber's rows can only be read for its own people, or for someone who has its code.
 claim never uses private_rows.read_as except [
   access.viewer_for,
   access.writer_for,
   access.invited_to,
+  state.State.rules,
 ]
 
 fn add_routes(edit router: http.Router<Text>) {
@@ -28,6 +30,7 @@ fn add_routes(edit router: http.Router<Text>) {
   chamber_routes.add_routes(edit router)
   house_routes.add_routes(edit router)
   paper_routes.add_routes(edit router)
+  whip_routes.add_routes(edit router)
   router.health("/healthz", () => true)
 }
 

@@ -4,6 +4,7 @@ import tasks
 import server/access_test { Customer }
 import server/request_search
 import server/scenarios { Reply, TestClient, anonymous, as_user, day, kill, start, wait }
+import server/two_worlds
 
 fn with_server(scenario: fn()) { scenarios.run(main, scenario) }
 
@@ -202,6 +203,42 @@ test "bills that are tabled at once are all kept, but only one from each party" 
   })
 }
 
+fn whip(leader: TestClient, path: Str, question: Int, told: Str) -> Reply {
+  leader.put("{path}/questions/{question}/whip", json.object().put("whip", told).finish())
+}
+
+test "a leader sets a whip, and is told how their own members would take it" with scenarios {
+  with_server(() => {
+    Class { path, tess, ann, bo, .. } = busy_class()
+    expect ann.get("{path}/paper").text_at("bills.0.your_whip") == "aye"
+    expect bo.get("{path}/paper").text_at("bills.0.your_whip") == "free"
+
+    forecast = whip(bo, path, 2, "no")
+    expect forecast.text_at("ballots.0.whip") == "no" and forecast.contains("Blue")
+    expect not forecast.contains("Amber") and not forecast.contains("Coral")
+    expect bo.get("{path}/questions/2/forecast").body == forecast.body
+    expect bo.get("{path}/paper").text_at("bills.0.your_whip") == "no"
+
+    expect whip(bo, path, 5, "no").status() == 404 and whip(tess, path, 2, "no").status() == 403
+    expect tess.delete("{path}/questions/2").status() == 204
+    expect whip(bo, path, 3, "no").status() == 404
+  })
+}
+
+test "nobody else can tell what a party's whip is" with scenarios {
+  set_time_limit(10m)
+  two_worlds.run(with_server, worlds => {
+    Class { path, tess, ann, bo, .. } = busy_class()
+    _ = worlds.secretly(
+      owner: bo,
+      outsiders: [ann, tess, anonymous()],
+      () => whip(bo, path, 2, "no"),
+    )
+    for outsider in [ann, tess, anonymous()] { _ = outsider.delete("{path}/parties/Blue") }
+    worlds.also_get(["{path}/questions/2/forecast"])
+  })
+}
+
 fn set_up_class(name: Str) -> Customer {
   Class { path, code, tess, ann, bo, .. } = gather(name)
   expect found_party(sign_up("{name}dee"), code, "{name}Dusk").status() == 201
@@ -211,6 +248,7 @@ fn set_up_class(name: Str) -> Customer {
   expect bo.post("{path}/amendments", strike_buses).status() == 201
   expect bo.post("{path}/amendments", swap_buses).status() == 201
   expect tess.delete("{path}/questions/4").status() == 204
+  expect whip(bo, path, 2, "no").status() == 200
   spare = log_in("{name}tess")
   Customer { people: [tess, ann, bo], leavers: [(spare, spare.new_request("POST", "/logout", ""))] }
 }

@@ -3,9 +3,11 @@ import format
 import json { Json }
 import server/http { Created, Reply, Request, Response, SignedIn }
 import server/verbs { Verbs }
-import ./access
+import ./access { Viewer }
 import ./chamber { Name }
+import ./division { Whip }
 import ./house { Day, PartyId }
+import ./orders { Orders }
 import ./paper { Change, Draft, Number }
 import ./policy { Clause }
 import ./state { database }
@@ -17,7 +19,7 @@ pub fn add_routes(edit router: http.Router<Text>) {
   router.write("DELETE /chambers/:id/questions/:number", rule_out)
 }
 
-data QuestionView is Json { number: Number, mover: Text }
+data QuestionView is Json { number: Number, mover: Text, your_whip: Whip? }
 data AmendmentView is Json { question: format.Flat<QuestionView>, change: Change }
 
 data BillView is Json {
@@ -29,25 +31,26 @@ data BillView is Json {
 
 data PaperView is Json { day: Day, bills: List<BillView>, confidence: QuestionView }
 
-fn question_view(viewer: access.Viewer, number: Number, mover: PartyId) -> QuestionView {
-  QuestionView { number, mover: viewer.chamber.party_name(mover) }
+fn question_view(viewer: Viewer, own: Orders, number: Number, mover: PartyId) -> QuestionView {
+  your_whip = viewer.own_party().map(party => own.whip(party, number, mover))
+  QuestionView { number, mover: viewer.chamber.party_name(mover), your_whip }
 }
 
 fn show(caller: SignedIn<Text>, request: Request, id: Str) -> PaperView {
   database.read(request, state => {
     viewer = access.viewer_for(state, caller, id)
-    tonight = viewer.paper(state)
+    (tonight, own) = (viewer.paper(state), viewer.own_orders(state))
     bills = tonight.bills.map(bill => BillView {
-      question: format.Flat(question_view(viewer, bill.number, bill.mover)),
+      question: format.Flat(question_view(viewer, own, bill.number, bill.mover)),
       title: bill.title,
       clauses: bill.clauses,
       amendments: bill.amendments.map(amendment => AmendmentView {
-        question: format.Flat(question_view(viewer, amendment.number, amendment.mover)),
+        question: format.Flat(question_view(viewer, own, amendment.number, amendment.mover)),
         change: amendment.change,
       }),
     })
 
-    confidence = question_view(viewer, tonight.confidence, viewer.house(state).government)
+    confidence = question_view(viewer, own, tonight.confidence, viewer.house(state).government)
     PaperView { day: tonight.day, bills, confidence }
   })
 }
@@ -90,6 +93,10 @@ fn rule_out(caller: SignedIn<Text>, request: Request, id: Str, number: Number) -
     viewer.require_speaker()
     var tonight = viewer.paper(state)
     tonight.rule_out(number)
+    for key in state.whips.all().under(id).keys() {
+      if not tonight.has(key.2) { state.whips.remove(key) }
+    }
+
     state.save_paper(id, tonight)
     http.empty(204)
   })

@@ -160,6 +160,27 @@ fn settles(earlier: TakenAmendment, later: Amendment) -> Bool {
   earlier.outcome.is_carried() and earlier.amendment.change.topic() == later.change.topic()
 }
 
+// How a question would go if it were put first, with no bill amended or passed. Returns none if it
+// isn't on the paper.
+pub fn rehearse(house: House, paper: Paper, orders: Orders, question: Number) -> Division? {
+  if question == paper.confidence {
+    return put_question(house, orders, question, house.government, :confidence(house.laws))
+  }
+
+  for bill in paper.bills {
+    if bill.number == question {
+      return put_question(house, orders, question, bill.mover, bill_stakes(house, bill.clauses))
+    }
+
+    if bill.amendments.first_where(amendment => amendment.number == question) is some(amendment) {
+      stakes = amendment_stakes(house, bill.clauses, amendment)
+      return put_question(house, orders, question, amendment.mover, stakes)
+    }
+  }
+
+  none
+}
+
 fn bill_stakes(house: House, clauses: [Clause]) -> Stakes {
   :change(house.laws, policy.enact(house.laws, clauses))
 }

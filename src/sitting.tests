@@ -112,3 +112,24 @@ test "confidence is judged on the laws that were passed tonight" {
   expect hold(edit idle, Paper.first(), Orders {}).successor == 1
   expect hold(edit busy, paper_with([]), Orders {}).confidence.ayes == 9
 }
+
+test "a rehearsal foretells the night's first vote" (seed: Int, whip: Whip) {
+  var elected = house.elect(seed, 3)
+  question = each(1, 2, 3)
+  tonight = match question {
+    1 => Paper.first()
+    2 => paper_with([])
+    else => paper_with([:strike(:free_buses)])
+  }
+
+  given = whipping([(2, question, whip)])
+  foretold = rehearse(elected, tonight, given, question) else panic("it's on the paper")
+  expect rehearse(elected, tonight, given, 4) is none
+
+  night = hold(edit elected, tonight, given)
+  expect Outcome.voted(foretold) == match question {
+    1 => Outcome.voted(night.confidence)
+    2 => night.bills[0].outcome
+    else => night.bills[0].amendments[0].outcome
+  }
+}

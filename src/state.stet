@@ -3,14 +3,18 @@ import server/private_rows { Private }
 import server/saved_state { Tx }
 import server/store
 import ./chamber { Chamber }
+import ./division { Whip }
 import ./house { House }
-import ./paper { Paper }
+import ./paper { Number, Paper }
 
-// Each row is owned by its chamber's id, and only access.stet can look inside one.
+// Each row is owned by its chamber's id, and only access.stet and the rules can look inside one.
 pub type State {
   pub chambers: store.Table<Text, Private<Chamber>, store.InMemory, ChamberIndexes> = store.Table(),
   pub houses: store.Table<Text, Private<House>> = store.Table(),
   pub papers: store.Table<Text, Private<Paper>> = store.Table(),  // while it's in session
+
+  // Today's whips, by chamber, party and question.
+  pub whips: store.Table<(Text, Int, Number), Private<Whip>> = store.Table(),
 }
 
 pub State is store.Tables
@@ -42,17 +46,19 @@ pub fn State.save_paper(edit self, id: Str, take row: Paper) { @papers.put(id, P
 // Deletes a chamber, with all that happened in it.
 pub fn State.remove_chamber(edit self, id: Str) {
   // A new table won't compile until it's listed here.
-  State { chambers: _, houses: _, papers: _ } = self
+  State { chambers: _, houses: _, papers: _, whips: _ } = self
   @chambers.remove(id)
   @houses.remove(id)
   @papers.remove(id)
+  _ = @whips.remove_range(:under(id))
 }
 
 pub State is saved_state.Stored {
   keeps_members = true
 
   fn rules(before: State, after: State, edit tx: Tx) {
-    State { chambers, houses, papers } = after  // A new table won't compile until it's listed here.
+    // A new table won't compile until it's listed here.
+    State { chambers, houses, papers, whips } = after
 
     within_quota = chambers.count_by(it => it.speaker, tx.user_id) <= 20
     tx.guard_rule(
@@ -64,8 +70,24 @@ pub State is saved_state.Stored {
     is_filed_right = chambers.all_changes(before.chambers, (id, _, row) => is_owned_by(row, id))
       and houses.all_changes(before.houses, (id, _, row) => is_owned_by(row, id))
       and papers.all_changes(before.papers, (id, _, row) => is_owned_by(row, id))
+      and whips.all_changes(before.whips, ((id, _, _), _, row) => is_owned_by(row, id))
     tx.guard_rule("a row belongs to the chamber that it's filed under", is_filed_right)
+
+    // A sitting or a ruling may remove one.
+    own_whips = whips.all_changes(before.whips, ((id, party, _), _, row) => {
+      row is none or before.is_led_by(id, party, tx.user_id)
+    })
+
+    tx.guard_rule("only a party's leader gives it a whip", own_whips)
   }
+}
+
+fn State.is_led_by(self, id: Str, party: Int, account: Str) -> Bool {
+  stored = @chambers.get(id) else return false
+  stored.read(private_rows.read_as(id)) is some(found)
+    and found.leaders.get(party) is some(leader)
+    and leader.account is some(leader_account)
+    and leader_account == account
 }
 
 fn is_owned_by<T>(row: Private<T>?, id: Str) -> Bool {

@@ -1,7 +1,7 @@
 // These tests break each rule in `State.rules` on purpose, which the routes never do.
 
 // Returns whether the rules let `user` make this edit, starting from a State in which Tess is the
-// speaker of chamber "c".
+// speaker of chamber "c", where Ann leads party 0 and Bo party 1.
 fn is_allowed(user: Str, make_edit: fn(edit State)) -> Bool {
   var before = State {}
   add_chamber(edit before, "c", "tess")
@@ -12,7 +12,10 @@ fn is_allowed(user: Str, make_edit: fn(edit State)) -> Bool {
 }
 
 fn add_chamber(edit state: State, id: Str, speaker: Str) {
-  state.save_chamber(id, Chamber { name: "9B", speaker, code: id })
+  var added = Chamber { name: "9B", speaker, code: id }
+  added.add_party("ann", "Amber")
+  added.add_party("bo", "Blue")
+  state.save_chamber(id, added)
 }
 
 test "a teacher has at most 20 chambers" {
@@ -23,4 +26,10 @@ test "a teacher has at most 20 chambers" {
 test "a row belongs to the chamber that it's filed under" {
   misfiled = Private("c", Chamber { name: "9C", speaker: "tess", code: "d" })
   expect not is_allowed("tess", state => state.chambers.put("d", misfiled))
+}
+
+test "only a party's leader gives it a whip" {
+  user = each("ann", "bo", "tess", "")
+  expect is_allowed(user, state => state.whips.put(("c", 0, 1), Private("c", Whip.no)))
+    == (user == "ann")
 }

@@ -1,0 +1,46 @@
+// How a vote is shown, whether it was held or is only forecast.
+import json { Json }
+import ./chamber { Chamber }
+import ./division { Division, Vote, Whip }
+import ./house { Member }
+
+pub data Tally is Json { ayes: Int, noes: Int, abstentions: Int, rebels: Int }
+
+pub data BallotView is Json {
+  member: Text,
+  district: Text,
+  party: Text,
+  whip: Whip,
+  pressure: Int,
+  loyalty: Int,
+  vote: Vote,
+  rebelled: Bool,
+}
+
+pub data DivisionView is Json { tally: Tally, ballots: List<BallotView> }
+
+pub fn tally(count: Division) -> Tally {
+  rebels = count.ballots.count(ballot => ballot.is_rebellion())
+  Tally { ayes: count.ayes, noes: count.noes, abstentions: count.abstentions, rebels }
+}
+
+// `members` are those who were counted, in the order of their seats.
+pub fn in_full(count: Division, members: [Member], chamber: Chamber) -> DivisionView {
+  require members.size == count.ballots.size
+
+  ballots = List.filled_by(members.size, seat => {
+    (member, ballot) = (members[seat], count.ballots[seat])
+    BallotView {
+      member: member.name,
+      district: member.district,
+      party: chamber.party_name(member.party),
+      whip: ballot.influences.whip,
+      pressure: ballot.influences.pressure,
+      loyalty: ballot.influences.loyalty,
+      vote: ballot.vote,
+      rebelled: ballot.is_rebellion(),
+    }
+  })
+
+  DivisionView { tally: tally(count), ballots }
+}
