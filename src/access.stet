@@ -4,9 +4,11 @@ import server/http { SignedIn }
 import server/private_rows { Private, Reader }
 import server/saved_state { Tx }
 import ./chamber { Chamber, Role }
-import ./house { House, PartyId }
+import ./division { Division }
+import ./house { Day, House, PartyId }
 import ./orders { Orders }
-import ./paper { Paper }
+import ./paper { Number, Paper }
+import ./sitting { Sitting }
 import ./state { State }
 
 // Someone who has a place in a chamber.
@@ -28,16 +30,18 @@ pub fn writer_for(state: State, tx: Tx, id: Str) -> Viewer {
 
 fn admit(state: State, account: Str, id: Str) -> Viewer {
   reader = private_rows.read_as(id)
-  stored = error.found(state.chambers.get(id))
-  found: Chamber = stored.read(reader) else panic("a row belongs to its chamber")
+  found = read_row(reader, error.found(state.chambers.get(id)))
   Viewer { reader, role: error.found(found.role_of(account)), chamber: found }
+}
+
+fn read_row<T: Copy + Owned>(reader: Reader, stored: Private<T>) -> T {
+  stored.read(reader) else panic("a row belongs to its chamber")
 }
 
 // Returns the chamber that has this code, with its id.
 pub fn invited_to(state: State, code: Str) -> (Text, Chamber) {
   (id, stored) = error.found(state.chambers.find(it => it.code, code.trim().upper_ascii()))
-  found: Chamber = stored.read(private_rows.read_as(id)) else panic("a row belongs to its chamber")
-  (id, found)
+  (id, read_row(private_rows.read_as(id), stored))
 }
 
 pub fn Viewer.chamber_id(self) -> Str { @reader.owner }
@@ -57,29 +61,55 @@ pub fn Viewer.party(self) -> PartyId {
   @own_party() else fail error.forbidden("The speaker doesn't take sides.", code: "leaders_only")
 }
 
-fn Viewer.read<T: Copy + Owned>(self, stored: Private<T>) -> T {
-  stored.read(@reader) else panic("a row belongs to its chamber")
-}
-
 pub fn Viewer.house(self, state: State) -> House {
   stored = state.houses.get(@chamber_id())
     else fail error.conflict("The speaker hasn't opened the chamber yet.", code: "not_open")
-  @read(stored)
+  read_row(@reader, stored)
 }
 
 pub fn Viewer.paper(self, state: State) -> Paper {
   stored = state.papers.get(@chamber_id())
     else fail error.conflict("The chamber isn't in session.", code: "not_in_session")
-  @read(stored)
+  read_row(@reader, stored)
+}
+
+pub fn Viewer.sitting(self, state: State, day: Day) -> Sitting {
+  read_row(@reader, error.found(state.sittings.get((@chamber_id(), Int(day)))))
+}
+
+pub fn Viewer.division(self, state: State, question: Number) -> Division {
+  for row in state.sittings.all().under(@chamber_id()) {
+    if read_row(@reader, row.value()).division_on(question) is some(count) { return count }
+  }
+
+  fail error.not_found()
 }
 
 // A leader sees no other party's orders, and the speaker sees none.
 pub fn Viewer.own_orders(self, state: State) -> Orders {
-  var own = Orders {}
-  party = @own_party() else return own
-  for row in state.whips.all().under((@chamber_id(), party)) {
-    own.whips[(party, row.key().2)] = @read(row.value())
+  @orders_where(state, party => @own_party() == party)
+}
+
+fn Viewer.orders_where(self, state: State, is_shown: fn(PartyId) -> Bool) -> Orders {
+  var shown = Orders {}
+  for row in state.whips.all().under(@chamber_id()) {
+    (_, party, question) = row.key()
+    if is_shown(party) {
+      shown.whips[(party, question)] = read_row(@reader, row.value())
+    }
   }
 
-  own
+  shown
 }
+
+// The service itself, as it holds a sitting. It sees what the speaker does, and every party's
+// orders.
+pub check Clerk { pub readonly viewer: Viewer }
+
+pub fn clerk_for(state: State, id: Str) -> Clerk {
+  reader = private_rows.read_as(id)
+  found = read_row(reader, error.found(state.chambers.get(id)))
+  Clerk { viewer: Viewer { reader, role: :speaker, chamber: found } }
+}
+
+pub fn Clerk.all_orders(self, state: State) -> Orders { @viewer.orders_where(state, _ => true) }

@@ -13,15 +13,19 @@ import ./access
 import ./accounts
 import ./chamber_routes
 import ./house_routes
+import ./nights
 import ./paper_routes
+import ./record_routes
 import ./state { database }
 import ./whip_routes
 
-// A chamber's rows can only be read for its own people, or for someone who has its code.
+// A chamber's rows can only be read for its own people, for someone who has its code, or to hold
+// its sitting.
 claim never uses private_rows.read_as except [
   access.viewer_for,
   access.writer_for,
   access.invited_to,
+  access.clerk_for,
   state.State.rules,
 ]
 
@@ -31,6 +35,8 @@ fn add_routes(edit router: http.Router<Text>) {
   house_routes.add_routes(edit router)
   paper_routes.add_routes(edit router)
   whip_routes.add_routes(edit router)
+  record_routes.add_routes(edit router)
+  nights.add_routes(edit router)
   router.health("/healthz", () => true)
 }
 

@@ -239,6 +239,85 @@ test "nobody else can tell what a party's whip is" with scenarios {
   })
 }
 
+test "at night the service holds the votes, and publishes them" with scenarios {
+  with_server(() => {
+    Class { path, tess, ann, bo, cy, .. } = busy_class()
+    for leader in [ann, bo, cy] {
+      for question in [2, 3] { expect whip(leader, path, question, "aye").status() == 200 }
+      expect whip(leader, path, 1, "no").status() == 200
+    }
+
+    seats = ann.get("{path}/members").int_at("size")
+    wait(11h)
+    expect ann.get("{path}/sittings/monday").status() == 404
+    wait(2h)
+
+    monday = cy.get("{path}/sittings/monday")
+    expect monday.text_at("bills.0.amendments.0.result") == "carried"
+    expect monday.text_at("bills.0.amendments.1.result") == "fell"
+    expect monday.int_at("bills.0.amendments.1.fell_after") == 3
+    expect monday.text_at("bills.0.result") == "carried"
+      and monday.json_at("laws") == `["wind_farms"]`
+    expect monday.json_at("confidence.survived") == "false"
+    for question in [1, 2, 3] {
+      expect tess.get("{path}/votes/{question}").int_at("ballots.size") == seats
+    }
+
+    expect tess.get("{path}/votes/4").status() == 404
+
+    tuesday = ann.get("{path}/paper")
+    expect tuesday.text_at("day") == "tuesday" and tuesday.int_at("bills.size") == 0
+    expect tuesday.text_at("confidence.mover") == monday.text_at("confidence.successor")
+    expect whip(ann, path, 1, "aye").status() == 404
+    expect ann.get(path).text_at("next_sitting") == "2027-03-02T21:00:00.000Z"
+  })
+}
+
+test "the chamber is dissolved after Friday, and its record stays" with scenarios {
+  with_server(() => {
+    Class { path, ann, .. } = open_class()
+    wait(4 * day)
+    expect ann.get("{path}/paper").text_at("day") == "friday"
+    wait(day)
+    expect ann.get(path).text_at("stage") == "dissolved"
+    expect ann.post("{path}/bills", fresh_air).text_at("error") == "not_in_session"
+    expect ann.get("{path}/sittings/friday").int_at("confidence.number") == 5
+  })
+}
+
+test "a server that was down for days holds one sitting when it's back" with scenarios {
+  with_server(() => {
+    Class { path, ann, .. } = busy_class()
+    kill()
+    wait(3 * day)
+    start([])
+    wait(1h)
+    expect ann.get("{path}/sittings/monday").int_at("bills.size") == 1
+    expect ann.get("{path}/paper").text_at("day") == "tuesday"
+  })
+}
+
+test "whatever fails, the night is held once, with every order that was acknowledged"
+    with scenarios {
+  set_time_limit(5m)
+  with_server(() => {
+    Class { path, ann, bo, .. } = busy_class()
+    wait(12h - 1m)
+    told = simulate(() => {
+      reply = whip(bo, path, 1, "abstain")
+      wait(2m)
+      reply
+    })
+
+    wait(10m)
+    expect ann.get("{path}/paper").text_at("day") == "tuesday"
+    expect ann.get("{path}/sittings/monday").int_at("bills.0.amendments.size") == 2
+    if told.end is :status(200) {
+      expect ann.get("{path}/votes/1").contains(`"whip":"abstain"`)
+    }
+  })
+}
+
 fn set_up_class(name: Str) -> Customer {
   Class { path, code, tess, ann, bo, .. } = gather(name)
   expect found_party(sign_up("{name}dee"), code, "{name}Dusk").status() == 201
@@ -259,5 +338,6 @@ test "each route keeps classes apart" with scenarios {
 }
 
 test "no sequence of requests breaks a rule" (seed: request_search.Seed) with scenarios {
+  set_time_limit(5m)
   request_search.run(with_server, seed, set_up_class)
 }

@@ -32,6 +32,19 @@ pub data Sitting {
   laws: List<Clause>,
 }
 
+// Returns none if that question wasn't put to a vote.
+pub fn Sitting.division_on(self, question: Number) -> Division? {
+  if question == @confidence_number { return @confidence }
+  for taken in @bills {
+    if taken.bill.number == question and taken.outcome is :voted(count) { return count }
+    for earlier in taken.amendments {
+      if earlier.amendment.number == question and earlier.outcome is :voted(count) { return count }
+    }
+  }
+
+  none
+}
+
 spec fn counts_everyone(outcome: Outcome, house: House) -> Bool {
   if outcome is :voted(count) { count.ballots.size == house.members.size } else { true }
 }

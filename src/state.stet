@@ -6,6 +6,7 @@ import ./chamber { Chamber }
 import ./division { Whip }
 import ./house { House }
 import ./paper { Number, Paper }
+import ./sitting { Sitting }
 
 // Each row is owned by its chamber's id, and only access.stet and the rules can look inside one.
 pub type State {
@@ -15,6 +16,9 @@ pub type State {
 
   // Today's whips, by chamber, party and question.
   pub whips: store.Table<(Text, Int, Number), Private<Whip>> = store.Table(),
+
+  // What was published, by chamber and day of the week, from 0.
+  pub sittings: store.Table<(Text, Int), Private<Sitting>> = store.Table(),
 }
 
 pub State is store.Tables
@@ -23,12 +27,14 @@ pub data ChamberIndexes {
   speaker: store.Index<Text>,
   leader: store.Index<Text>,
   code: store.Index<Text>,
+  sits: store.Due,
 }
 
 pub ChamberIndexes is store.Indexes<Text, Private<Chamber>> {
   fn add_keys(edit self, _id: Text, stored: Private<Chamber>) {
     @speaker.add(stored.read_for_index(@speaker).speaker)
     @code.add_unique(stored.read_for_index(@code).code)
+    @sits.add(stored.read_for_index(@sits).next_sitting())
     for leader in stored.read_for_index(@leader).leaders {
       if leader.account is some(account) { @leader.add(account) }
     }
@@ -43,14 +49,20 @@ pub fn State.save_chamber(edit self, id: Str, take row: Chamber) {
 
 pub fn State.save_paper(edit self, id: Str, take row: Paper) { @papers.put(id, Private(id, row)) }
 
+// Removes what only matters until the sitting.
+pub fn State.clear_day(edit self, id: Str) {
+  @papers.remove(id)
+  _ = @whips.remove_range(:under(id))
+}
+
 // Deletes a chamber, with all that happened in it.
 pub fn State.remove_chamber(edit self, id: Str) {
   // A new table won't compile until it's listed here.
-  State { chambers: _, houses: _, papers: _, whips: _ } = self
+  State { chambers: _, houses: _, papers: _, whips: _, sittings: _ } = self
   @chambers.remove(id)
   @houses.remove(id)
-  @papers.remove(id)
-  _ = @whips.remove_range(:under(id))
+  _ = @sittings.remove_range(:under(id))
+  @clear_day(id)
 }
 
 pub State is saved_state.Stored {
@@ -58,7 +70,7 @@ pub State is saved_state.Stored {
 
   fn rules(before: State, after: State, edit tx: Tx) {
     // A new table won't compile until it's listed here.
-    State { chambers, houses, papers, whips } = after
+    State { chambers, houses, papers, whips, sittings } = after
 
     within_quota = chambers.count_by(it => it.speaker, tx.user_id) <= 20
     tx.guard_rule(
@@ -71,6 +83,7 @@ pub State is saved_state.Stored {
       and houses.all_changes(before.houses, (id, _, row) => is_owned_by(row, id))
       and papers.all_changes(before.papers, (id, _, row) => is_owned_by(row, id))
       and whips.all_changes(before.whips, ((id, _, _), _, row) => is_owned_by(row, id))
+      and sittings.all_changes(before.sittings, ((id, _), _, row) => is_owned_by(row, id))
     tx.guard_rule("a row belongs to the chamber that it's filed under", is_filed_right)
 
     // A sitting or a ruling may remove one.
@@ -79,6 +92,18 @@ pub State is saved_state.Stored {
     })
 
     tx.guard_rule("only a party's leader gives it a whip", own_whips)
+
+    record_stands = sittings.all_changes(before.sittings, ((id, _), published, _) => {
+      published is none or not chambers.has(id)
+    })
+
+    tx.guard_rule("a published sitting stands until its chamber is deleted", record_stands)
+
+    in_the_open = houses.all_changes(before.houses, (id, was, now) => {
+      was is none or now is none or sittings.count_under(id) == before.sittings.count_under(id) + 1
+    })
+
+    tx.guard_rule("laws and governments change only with a published sitting", in_the_open)
   }
 }
 

@@ -1,10 +1,14 @@
 // These tests break each rule in `State.rules` on purpose, which the routes never do.
 
+import ./orders { Orders }
+
 // Returns whether the rules let `user` make this edit, starting from a State in which Tess is the
-// speaker of chamber "c", where Ann leads party 0 and Bo party 1.
+// speaker of chamber "c", where Ann leads party 0 and Bo party 1. Monday is published.
 fn is_allowed(user: Str, make_edit: fn(edit State)) -> Bool {
   var before = State {}
   add_chamber(edit before, "c", "tess")
+  before.houses.put("c", Private("c", house.elect(1, 2)))
+  publish(edit before, 0, seed: 1)
   var after = copy before, tx = saved_state.fake_tx(user, Moment.epoch())
   make_edit(edit after)
   saved_state.run_rules(before, after, edit tx)
@@ -16,6 +20,11 @@ fn add_chamber(edit state: State, id: Str, speaker: Str) {
   added.add_party("ann", "Amber")
   added.add_party("bo", "Blue")
   state.save_chamber(id, added)
+}
+
+fn publish(edit state: State, day: Int, seed: Int) {
+  var elected = house.elect(seed, 2)
+  state.sittings.put(("c", day), Private("c", sitting.hold(edit elected, Paper.first(), Orders {})))
 }
 
 test "a teacher has at most 20 chambers" {
@@ -32,4 +41,20 @@ test "only a party's leader gives it a whip" {
   user = each("ann", "bo", "tess", "")
   expect is_allowed(user, state => state.whips.put(("c", 0, 1), Private("c", Whip.no)))
     == (user == "ann")
+}
+
+test "a published sitting stands until its chamber is deleted" {
+  expect is_allowed("", state => publish(edit state, 1, seed: 2))
+  expect not is_allowed("tess", state => publish(edit state, 0, seed: 2))
+  expect not is_allowed("tess", state => state.sittings.remove(("c", 0)))
+  expect is_allowed("tess", state => state.remove_chamber("c"))
+}
+
+test "laws and governments change only with a published sitting" {
+  by_decree = Private("c", House { ..house.elect(1, 2), laws: [:night_curfew] })
+  is_published = each(true, false)
+  expect is_published == is_allowed("tess", state => {
+    state.houses.put("c", by_decree)
+    if is_published { publish(edit state, 1, seed: 1) }
+  })
 }

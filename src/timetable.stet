@@ -9,7 +9,20 @@ fn same_time_after(usual: Moment, after: Moment) -> Moment {
 
 pub fn next_midnight(now: Moment) -> Moment { same_time_after(Moment.epoch(), now) }
 
+// The sitting after one that was held at `now`. It keeps to the scheduled time of day, and leaves
+// the leaders half a day, so a server that was down doesn't rush through the nights that it missed.
+pub fn following(scheduled: Moment, now: Moment) -> Moment { same_time_after(scheduled, now + 12h) }
+
 test "the first sitting is at midnight, unless the speaker chooses" {
   midnight = Moment.epoch() + 240h
   expect next_midnight(midnight - each(1ms, 9h, 24h)) == midnight
+}
+
+test "sittings are a day apart, unless one is very early or late" {
+  scheduled = Moment.epoch() + 21h
+  expect following(scheduled, scheduled + each(0s, 1s, 11h)) == scheduled + 24h
+  expect following(scheduled, scheduled - 11h) == scheduled + 24h
+  expect following(scheduled, scheduled - 13h) == scheduled
+  expect following(scheduled, scheduled + 73h) == scheduled + 96h
+  expect following(scheduled + 24_000h, scheduled) == scheduled + 24h
 }

@@ -1,0 +1,118 @@
+// What each sitting published: its votes, the resulting laws and the government's fate.
+import json { Json }
+import server/http { Request, SignedIn }
+import server/verbs { Verbs }
+import ./access
+import ./chamber { Chamber }
+import ./division_view { DivisionView, Tally }
+import ./house { Day }
+import ./paper { Change, Number }
+import ./policy { Clause }
+import ./sitting { Outcome, Sitting, TakenAmendment, TakenBill }
+import ./state { database }
+
+pub fn add_routes(edit router: http.Router<Text>) {
+  router.read("GET /chambers/:id/sittings/:day", show_sitting)
+  router.read("GET /chambers/:id/votes/:number", show_vote)
+}
+
+type Result = carried | defeated | fell | emptied
+
+data AmendmentView is Json {
+  number: Number,
+  mover: Text,
+  change: Change,
+  result: Result,
+  tally: Tally?,
+  fell_after: Number?,
+}
+
+data BillView is Json {
+  number: Number,
+  mover: Text,
+  title: Text,
+  as_tabled: List<Clause>,
+  amendments: List<AmendmentView>,
+  as_amended: List<Clause>,
+  result: Result,
+  tally: Tally?,
+}
+
+data ConfidenceView is Json {
+  number: Number,
+  government: Text,
+  tally: Tally,
+  survived: Bool,
+  successor: Text?,
+}
+
+data SittingView is Json {
+  day: Day,
+  bills: List<BillView>,
+  confidence: ConfidenceView,
+  laws: List<Clause>,
+}
+
+table result_of(outcome: Outcome) -> Result {
+  :voted(_) => if outcome.is_carried() { :carried } else { :defeated }
+  :fell(_)  => :fell
+  :emptied  => :emptied
+}
+
+fn tally_of(outcome: Outcome) -> Tally? {
+  if outcome is :voted(count) { division_view.tally(count) } else { none }
+}
+
+fn amendment_view(taken: TakenAmendment, chamber: Chamber) -> AmendmentView {
+  AmendmentView {
+    number: taken.amendment.number,
+    mover: chamber.party_name(taken.amendment.mover),
+    change: taken.amendment.change,
+    result: result_of(taken.outcome),
+    tally: tally_of(taken.outcome),
+    fell_after: if taken.outcome is :fell(earlier) { earlier } else { none },
+  }
+}
+
+fn bill_view(taken: TakenBill, chamber: Chamber) -> BillView {
+  BillView {
+    number: taken.bill.number,
+    mover: chamber.party_name(taken.bill.mover),
+    title: taken.bill.title,
+    as_tabled: taken.bill.clauses,
+    amendments: taken.amendments.map(amendment => amendment_view(amendment, chamber)),
+    as_amended: taken.as_amended,
+    result: result_of(taken.outcome),
+    tally: tally_of(taken.outcome),
+  }
+}
+
+fn sitting_view(record: Sitting, chamber: Chamber) -> SittingView {
+  SittingView {
+    day: record.day,
+    bills: record.bills.map(taken => bill_view(taken, chamber)),
+    confidence: ConfidenceView {
+      number: record.confidence_number,
+      government: chamber.party_name(record.government),
+      tally: division_view.tally(record.confidence),
+      survived: record.successor is none,
+      successor: record.successor.map(party => chamber.party_name(party)),
+    },
+    laws: record.laws,
+  }
+}
+
+fn show_sitting(caller: SignedIn<Text>, request: Request, id: Str, day: Day) -> SittingView {
+  database.read(request, state => {
+    viewer = access.viewer_for(state, caller, id)
+    sitting_view(viewer.sitting(state, day), viewer.chamber)
+  })
+}
+
+fn show_vote(caller: SignedIn<Text>, request: Request, id: Str, number: Number) -> DivisionView {
+  database.read(request, state => {
+    viewer = access.viewer_for(state, caller, id)
+    count = viewer.division(state, number)
+    division_view.in_full(count, viewer.house(state).members, viewer.chamber)
+  })
+}
