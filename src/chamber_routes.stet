@@ -127,17 +127,11 @@ fn open(caller: SignedIn<Text>, request: Request, id: Str, opening: Opening) -> 
     }
 
     first_sitting = opening.first_sitting else timetable.next_midnight(tx.now)
-    require_future(first_sitting, tx.now)
+    timetable.require_in_reach(first_sitting, tx.now)
     seed = opening.seed else Random.below(Int.max_value())
     state.houses.insert(id, Private(id, house.elect(seed, party_count)))
     state.save_paper(id, Paper.first())
     state.save_chamber(id, Chamber { ..viewer.chamber, stage: :in_session(first_sitting) })
     http.json_of(200, view(access.writer_for(state, tx, id)))
   })
-}
-
-fn require_future(sitting: Moment, now: Moment) {
-  if sitting <= now {
-    fail error.bad_request("That time has passed.", code: "in_the_past")
-  }
 }

@@ -225,9 +225,12 @@ test "a leader sets a whip, and is told how their own members would take it" wit
   })
 }
 
+// A sitting is meant to reveal the day's secrets.
+const publishing: [Str] = ["POST /chambers/:id/sittings"]
+
 test "nobody else can tell what a party's whip is" with scenarios {
   set_time_limit(10m)
-  two_worlds.run(with_server, worlds => {
+  two_worlds.run(with_server, except: publishing, worlds => {
     Class { path, tess, ann, bo, .. } = busy_class()
     _ = worlds.secretly(
       owner: bo,
@@ -318,16 +321,65 @@ test "whatever fails, the night is held once, with every order that was acknowle
   })
 }
 
+fn call_sitting(speaker: TestClient, path: Str, today: Str) -> Reply {
+  speaker.post("{path}/sittings", json.object().put("day", today).finish())
+}
+
+test "the speaker can hold a sitting early, and two clicks hold just one" with scenarios {
+  with_server(() => {
+    Class { path, tess, ann, .. } = busy_class()
+    expect call_sitting(ann, path, "monday").text_at("error") == "speaker_only"
+    expect call_sitting(tess, path, "tuesday").text_at("error") == "wrong_day"
+    statuses =
+      simulate(only: [], () => tasks.map_index(2, _ => call_sitting(tess, path, "monday").status()))
+    expect statuses.sorted() == [201, 409]
+    wait(13h)  // The time that was set for Monday passes.
+    expect ann.get("{path}/paper").text_at("day") == "tuesday"
+  })
+}
+
+test "the speaker can put a sitting off" with scenarios {
+  with_server(() => {
+    Class { path, tess, ann, .. } = open_class()
+    wednesday = `{"at":"2027-03-03T19:00:00+01:00"}`
+    expect ann.put("{path}/next-sitting", wednesday).status() == 403
+    expect tess.put("{path}/next-sitting", `{"at":"2027-03-01T08:59:00Z"}`).status() == 400
+    expect tess.put("{path}/next-sitting", wednesday).status() == 204
+    wait(2 * day)
+    expect ann.get("{path}/paper").text_at("day") == "monday"
+    wait(10h)
+    expect ann.get(path).text_at("next_sitting") == "2027-03-04T18:00:00.000Z"
+  })
+}
+
+test "a sitting can be up to a year away, and held early all the same" with scenarios {
+  with_server(() => {
+    Class { path, tess, .. } = open_class()
+    expect tess.put("{path}/next-sitting", `{"at":"9999-12-31T23:59:59-23:00"}`).status() == 400
+    expect tess.put("{path}/next-sitting", `{"at":"2028-03-01T23:00:00Z"}`).status() == 400
+    expect tess.put("{path}/next-sitting", `{"at":"2028-02-29T23:00:00Z"}`).status() == 204
+    expect call_sitting(tess, path, "monday").status() == 201
+    expect tess.get(path).text_at("next_sitting") == "2027-03-01T23:00:00.000Z"
+  })
+}
+
 fn set_up_class(name: Str) -> Customer {
   Class { path, code, tess, ann, bo, .. } = gather(name)
   expect found_party(sign_up("{name}dee"), code, "{name}Dusk").status() == 201
   expect tess.delete("{path}/parties/{name}Dusk").status() == 200
   expect tess.post("{path}/opening", `{}`).status() == 200
-  expect ann.post("{path}/bills", fresh_air).status() == 201
-  expect bo.post("{path}/amendments", strike_buses).status() == 201
-  expect bo.post("{path}/amendments", swap_buses).status() == 201
-  expect tess.delete("{path}/questions/4").status() == 204
-  expect whip(bo, path, 2, "no").status() == 200
+  expect tess.put("{path}/next-sitting", `{"at":"2028-01-01T21:00:00Z"}`).status() == 204
+  expect call_sitting(tess, path, "monday").status() == 201
+  expect tess.get("{path}/votes/1").status() == 200
+
+  // On Tuesday, question 2 is confidence.
+  expect ann.post("{path}/bills", fresh_air).int_at("number") == 3
+  for change in [strike_buses, swap_buses] {
+    expect bo.post("{path}/amendments", change.replace(":2", ":3")).status() == 201
+  }
+
+  expect tess.delete("{path}/questions/5").status() == 204
+  expect whip(bo, path, 3, "no").status() == 200
   spare = log_in("{name}tess")
   Customer { people: [tess, ann, bo], leavers: [(spare, spare.new_request("POST", "/logout", ""))] }
 }

@@ -46,7 +46,7 @@ data ConfidenceView is Json {
   successor: Text?,
 }
 
-data SittingView is Json {
+pub data SittingView is Json {
   day: Day,
   bills: List<BillView>,
   confidence: ConfidenceView,
@@ -87,7 +87,7 @@ fn bill_view(taken: TakenBill, chamber: Chamber) -> BillView {
   }
 }
 
-fn sitting_view(record: Sitting, chamber: Chamber) -> SittingView {
+pub fn sitting_view(record: Sitting, chamber: Chamber) -> SittingView {
   SittingView {
     day: record.day,
     bills: record.bills.map(taken => bill_view(taken, chamber)),

@@ -1,4 +1,5 @@
 // When a chamber sits.
+import error
 
 const day_ms = 86_400_000
 
@@ -12,6 +13,16 @@ pub fn next_midnight(now: Moment) -> Moment { same_time_after(Moment.epoch(), no
 // The sitting after one that was held at `now`. It keeps to the scheduled time of day, and leaves
 // the leaders half a day, so a server that was down doesn't rush through the nights that it missed.
 pub fn following(scheduled: Moment, now: Moment) -> Moment { same_time_after(scheduled, now + 12h) }
+
+pub fn require_in_reach(sitting: Moment, now: Moment) {
+  if sitting <= now {
+    fail error.bad_request("That time has passed.", code: "in_the_past")
+  }
+
+  if sitting > now + 24h * 366 {
+    fail error.bad_request("That's over a year away.", code: "too_far_off")
+  }
+}
 
 test "the first sitting is at midnight, unless the speaker chooses" {
   midnight = Moment.epoch() + 240h
