@@ -1,15 +1,19 @@
-// What each leader has told their members to do tonight.
+// What each leader has told their members to do tonight, and promised other leaders.
+import ./deals { Promise }
 import ./division { Whip }
 import ./house { PartyId }
 import ./paper { Number }
 
-pub data Orders { whips: Map<(PartyId, Number), Whip> = Map() }
+pub data Orders { whips: Map<(PartyId, Number), Whip> = Map(), promises: List<Promise> = [] }
 
-// A leader who has said nothing is for their own motion, and otherwise allows a free vote. The
-// government is the mover of the vote of confidence.
+// A leader who has given no whip keeps their first promise on the question. With no promise either,
+// they're for their own motion, and otherwise allow a free vote. The government is the mover of the
+// vote of confidence.
 pub fn Orders.whip(self, party: PartyId, question: Number, mover: PartyId) -> Whip {
   claim if @whips.get((party, question)) is some(told) { result == told }
 
   if @whips.get((party, question)) is some(told) { return told }
+  promised = @promises.first_where(promise => promise.by == party and promise.question == question)
+  if promised is some(promise) { return promise.vote.as_whip() }
   if party == mover { :aye } else { :free }
 }

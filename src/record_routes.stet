@@ -4,6 +4,8 @@ import server/http { Request, SignedIn }
 import server/verbs { Verbs }
 import ./access
 import ./chamber { Chamber }
+import ./deals { Verdict }
+import ./division { Vote }
 import ./division_view { DivisionView, Tally }
 import ./house { Day }
 import ./paper { Change, Number }
@@ -46,11 +48,14 @@ data ConfidenceView is Json {
   successor: Text?,
 }
 
+data PromiseView is Json { by: Text, to: Text, question: Number, vote: Vote, verdict: Verdict }
+
 pub data SittingView is Json {
   day: Day,
   bills: List<BillView>,
   confidence: ConfidenceView,
   laws: List<Clause>,
+  promises: List<PromiseView>,
 }
 
 table result_of(outcome: Outcome) -> Result {
@@ -99,6 +104,13 @@ pub fn sitting_view(record: Sitting, chamber: Chamber) -> SittingView {
       successor: record.successor.map(party => chamber.party_name(party)),
     },
     laws: record.laws,
+    promises: record.promises.map(judged => PromiseView {
+      by: chamber.party_name(judged.promise.by),
+      to: chamber.party_name(judged.promise.to),
+      question: judged.promise.question,
+      vote: judged.promise.vote,
+      verdict: judged.verdict,
+    }),
   }
 }
 

@@ -1,4 +1,5 @@
 // One night's sitting: each bill's amendments in order, then that bill, and lastly confidence.
+import ./deals { JudgedPromise, Promise, Verdict }
 import ./division { Division }
 import ./house { Day, House, PartyId, Stakes }
 import ./orders { Orders }
@@ -30,10 +31,11 @@ pub data Sitting {
   government: PartyId,
   successor: PartyId?,
   laws: List<Clause>,
+  promises: List<JudgedPromise> = [],
 }
 
 // Returns none if that question wasn't put to a vote.
-pub fn Sitting.division_on(self, question: Number) -> Division? {
+pub fn Sitting.division_on(self, question: Number) -> read Division? {
   if question == @confidence_number { return @confidence }
   for taken in @bills {
     if taken.bill.number == question and taken.outcome is :voted(count) { return count }
@@ -95,7 +97,7 @@ pub fn hold(edit house: House, paper: Paper, orders: Orders) -> Sitting {
     house.parties[government].nights_in_office.push(paper.day)
   }
 
-  Sitting {
+  var record = Sitting {
     day: paper.day,
     bills,
     confidence_number: paper.confidence,
@@ -104,6 +106,25 @@ pub fn hold(edit house: House, paper: Paper, orders: Orders) -> Sitting {
     successor,
     laws: house.laws,
   }
+
+  // Members hear of these once the votes are published, so they count from the next sitting.
+  record.promises = orders.promises.map(promise => {
+    JudgedPromise { promise, verdict: judge(promise, record, house) }
+  })
+
+  for judged in record.promises {
+    if judged.verdict is :broken { house.parties[judged.promise.by].broken_promises += 1 }
+  }
+
+  record
+}
+
+// It goes by the whip that was published for the party's members.
+fn judge(promise: Promise, record: Sitting, house: House) -> Verdict {
+  count = record.division_on(promise.question) else return :lapsed
+  seat = house.members.find_where(member => member.party == promise.by)
+    else panic("every party has members")
+  if promise.is_kept_by(count.ballots[seat].influences.whip) { :kept } else { :broken }
 }
 
 fn take_bill(edit house: House, bill: Bill, orders: Orders) -> TakenBill {
@@ -152,8 +173,8 @@ fn take_amendments(
 
   var done = List<TakenAmendment>(), clauses: List<Clause> = copy bill.clauses
   for amendment in bill.amendments {
-    outcome: Outcome = if done.first_where(earlier => settles(earlier, amendment))
-        is some(earlier) {
+    settled_by = done.first_where(earlier => settles(earlier, amendment))
+    outcome: Outcome = if settled_by is some(earlier) {
       :fell(earlier.amendment.number)
     } else {
       stakes = amendment_stakes(house, clauses, amendment)

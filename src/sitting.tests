@@ -133,3 +133,55 @@ test "a rehearsal foretells the night's first vote" (seed: Int, whip: Whip) {
     else => night.bills[0].amendments[0].outcome
   }
 }
+
+fn verdicts(night: Sitting) -> List<Verdict> { night.promises.map(judged => judged.verdict) }
+
+test "a promise is the whip, unless the leader gives another" {
+  var quiet = quiet_house()
+  promises: List<Promise> = [
+    Promise { by: 1, to: 0, question: 2, vote: :no },
+    Promise { by: 0, to: 1, question: 2, vote: :abstain },
+    Promise { by: 2, to: 0, question: 1, vote: :aye },
+  ]
+
+  night = hold(edit quiet, paper_with([]), Orders { ..whipping([(2, 1, :free)]), promises })
+  expect verdicts(night) == [:kept, :kept, :broken]
+  expect night.bills[0].outcome is :voted(count) and (count.ayes, count.noes) == (0, 3)
+  expect quiet.parties.map(party => party.broken_promises) == [0, 0, 1]
+}
+
+test "of two promises that conflict, the second is broken" {
+  var quiet = quiet_house()
+  promises: List<Promise> = [
+    Promise { by: 2, to: 0, question: 1, vote: :aye },
+    Promise { by: 2, to: 1, question: 1, vote: :no },
+  ]
+
+  expect verdicts(hold(edit quiet, Paper.first(), Orders { promises })) == [:kept, :broken]
+}
+
+test "nobody is blamed for an amendment that fell, or for their rebels" {
+  var split = quiet_house()
+  split.members[7].petitions = [Petition { clause: :reopen_mines, strength: 5 }]
+  promises: List<Promise> = [
+    Promise { by: 2, to: 1, question: 4, vote: :aye },
+    Promise { by: 2, to: 0, question: 2, vote: :aye },
+  ]
+
+  tonight = paper_with([:strike(:free_buses), :replace(:free_buses, :park_and_ride)])
+  night = hold(edit split, tonight, Orders { ..whipping([(2, 4, :no)]), promises })
+  expect night.bills[0].outcome is :voted(count) and count.ballots[7].is_rebellion()
+  expect verdicts(night) == [:lapsed, :kept] and split.parties[2].broken_promises == 0
+}
+
+test "a member who obeyed on Monday rebels once their leader has broken a promise" {
+  var uneasy = quiet_house()
+  uneasy.members[0].petitions = [Petition { clause: :free_buses, strength: 4 }]
+  promises: List<Promise> = [Promise { by: 0, to: 1, question: 1, vote: :abstain }]
+  monday = hold(edit uneasy, Paper.first(), Orders { ..whipping([(0, 1, :aye)]), promises })
+  expect monday.confidence.ballots[0].vote == :aye
+
+  tuesday = hold(edit uneasy, Paper.first().next() else panic("it's Monday"), Orders {})
+  expect tuesday.confidence.ballots[0].vote == :no
+  expect tuesday.confidence.ballots[0].influences.loyalty == 2
+}

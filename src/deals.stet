@@ -1,0 +1,16 @@
+// Bargains between leaders: "we'll vote this way on yours, if you vote that way on ours".
+import json { Json }
+import ./division { Vote, Whip }
+import ./house { PartyId }
+import ./paper { Number }
+
+// A promise is about the whip. A leader who gives it has kept their word, even if members rebel.
+pub data Promise { by: PartyId, to: PartyId, question: Number, vote: Vote }
+
+pub fn Promise.is_kept_by(self, whip: Whip) -> Bool { whip == @vote.as_whip() }
+
+// A promise lapses if its question is never put to a vote.
+pub type Verdict = kept | broken | lapsed
+pub Verdict is Json
+
+pub data JudgedPromise { promise: Promise, verdict: Verdict }
