@@ -4,6 +4,7 @@ import server/http { SignedIn }
 import server/private_rows { Private, Reader }
 import server/saved_state { Tx }
 import ./chamber { Chamber, Role }
+import ./deal { Deal }
 import ./division { Division }
 import ./house { Day, House, PartyId }
 import ./orders { Orders }
@@ -99,7 +100,53 @@ fn Viewer.orders_where(self, state: State, is_shown: fn(PartyId) -> Bool) -> Ord
     }
   }
 
+  for (_, struck) in @deals_where(state, found => found.is_accepted) {
+    for promise in [struck.offered, struck.asked] {
+      if is_shown(promise.by) { shown.promises.push(promise) }
+    }
+  }
+
   shown
+}
+
+// Only its two parties see a deal. Each comes with its id.
+pub fn Viewer.own_deals(self, state: State) -> List<(Text, Deal)> {
+  party = @party()
+  @deals_where(state, found => found.involves(party))
+}
+
+pub fn Viewer.deal(self, state: State, id: Str) -> Deal {
+  party = @party()
+  found = read_row(@reader, error.found(state.deals.get((@chamber_id(), id))))
+  if not found.involves(party) { fail error.not_found() }
+  found
+}
+
+pub fn Viewer.deal_to_accept(self, state: State, id: Str) -> Deal {
+  found = @deal(state, id)
+  if found.asked.by != @party() {
+    fail error.forbidden("That's your own offer.", code: "own_offer")
+  }
+
+  found
+}
+
+// The ids of the deals that are about a question which isn't on `paper`, for the speaker to remove.
+pub fn Viewer.void_deals(self, state: State, paper: Paper) -> List<Text> {
+  @require_speaker()
+  void =
+    @deals_where(state, found => not paper.has_all([found.offered.question, found.asked.question]))
+  void.map(((id, _)) => id)
+}
+
+fn Viewer.deals_where(self, state: State, is_wanted: fn(Deal) -> Bool) -> List<(Text, Deal)> {
+  var wanted = List<(Text, Deal)>()
+  for row in state.deals.all().under(@chamber_id()) {
+    found = read_row(@reader, row.value())
+    if is_wanted(found) { wanted.push((row.key().1, found)) }
+  }
+
+  wanted
 }
 
 // The service itself, as it holds a sitting. It sees what the speaker does, and every party's

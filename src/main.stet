@@ -12,6 +12,7 @@ import server/saved_state
 import ./access
 import ./accounts
 import ./chamber_routes
+import ./deal_routes
 import ./house_routes
 import ./nights
 import ./paper_routes
@@ -35,6 +36,7 @@ fn add_routes(edit router: http.Router<Text>) {
   house_routes.add_routes(edit router)
   paper_routes.add_routes(edit router)
   whip_routes.add_routes(edit router)
+  deal_routes.add_routes(edit router)
   record_routes.add_routes(edit router)
   nights.add_routes(edit router)
   router.health("/healthz", () => true)

@@ -228,15 +228,15 @@ test "a leader sets a whip, and is told how their own members would take it" wit
 // A sitting is meant to reveal the day's secrets.
 const publishing: [Str] = ["POST /chambers/:id/sittings"]
 
-test "nobody else can tell what a party's whip is" with scenarios {
+test "nobody else can tell what a party's whip is, or that it has made a deal" with scenarios {
   set_time_limit(10m)
   two_worlds.run(with_server, except: publishing, worlds => {
-    Class { path, tess, ann, bo, .. } = busy_class()
-    _ = worlds.secretly(
-      owner: bo,
-      outsiders: [ann, tess, anonymous()],
-      () => whip(bo, path, 2, "no"),
-    )
+    Class { path, tess, ann, bo, cy, .. } = busy_class()
+    _ = worlds.secretly(owner: bo, outsiders: [ann, tess, anonymous()], () => {
+      _ = accept(cy, path, offer(bo, path, "Coral", 3, 4))
+      whip(bo, path, 2, "no")
+    })
+
     for outsider in [ann, tess, anonymous()] { _ = outsider.delete("{path}/parties/Blue") }
     worlds.also_get(["{path}/questions/2/forecast"])
   })
@@ -363,6 +363,87 @@ test "a sitting can be up to a year away, and held early all the same" with scen
   })
 }
 
+// Offers an aye on one question for an aye on another.
+fn offer(leader: TestClient, path: Str, party: Str, ours: Int, theirs: Int) -> Reply {
+  body = json.object()
+    .put("party", party)
+    .object("we", json.object().put("question", ours).put("vote", "aye"))
+    .object("they", json.object().put("question", theirs).put("vote", "aye"))
+  leader.post("{path}/deals", body.finish())
+}
+
+fn accept(leader: TestClient, path: Str, offered: Reply) -> Reply {
+  leader.post("{path}/deals/{offered.text_at("id")}/acceptance", "")
+}
+
+test "a deal that's struck by day is judged at night" with scenarios {
+  with_server(() => {
+    Class { path, tess, ann, bo, cy, .. } = busy_class()
+    offered = offer(ann, path, "Blue", 3, 2)
+    _ = offer(ann, path, "Coral", 4, 2)  // This is never accepted, so it promises nothing.
+    expect bo.get("{path}/deals").text_at("0.status") == "offered_to_us"
+    expect bo.get("{path}/paper").text_at("bills.0.your_whip") == "free"
+    expect accept(ann, path, offered).status() == 403 and accept(cy, path, offered).status() == 404
+    expect accept(bo, path, offered).json_at("we") == `{"question":2,"vote":"aye"}`
+    expect bo.get("{path}/paper").text_at("bills.0.your_whip") == "aye"
+    expect bo.get("{path}/paper").json_at("bills.0.breaks_promise") == "false"
+
+    expect whip(bo, path, 2, "no").status() == 200
+    expect bo.get("{path}/paper").json_at("bills.0.breaks_promise") == "true"
+    expect call_sitting(tess, path, "monday").json_at("promises")
+      == `[{"by":"Amber","to":"Blue","question":3,"vote":"aye","verdict":"kept"},`
+        + `{"by":"Blue","to":"Amber","question":2,"vote":"aye","verdict":"broken"}]`
+    expect ann.get("{path}/deals").int_at("size") == 0
+  })
+}
+
+test "an offer needs another party and today's questions, and a party has ten" with scenarios {
+  with_server(() => {
+    Class { path, ann, bo, .. } = busy_class()
+    for party in ["Amber", "Dusk"] {
+      expect offer(ann, path, party, 1, 2).text_at("error") == "no_such_party"
+    }
+
+    expect offer(ann, path, "Blue", 1, 5).status() == 409
+      and offer(ann, path, "Blue", 5, 1).status() == 409
+    for _ in 0..10 { expect offer(ann, path, "Blue", 1, 2).status() == 201 }
+    expect offer(ann, path, "Coral", 1, 2).text_at("error") == "too_many_offers"
+    expect offer(bo, path, "Amber", 1, 2).status() == 201
+  })
+}
+
+test "a ruling ends the deals about that question" with scenarios {
+  with_server(() => {
+    Class { path, tess, ann, bo, .. } = busy_class()
+    for question in [3, 4] {
+      expect accept(bo, path, offer(ann, path, "Blue", question, 2)).status() == 200
+    }
+
+    expect tess.delete("{path}/questions/3").status() == 204
+    left = ann.get("{path}/deals")
+    expect left.int_at("size") == 1 and left.int_at("0.we.question") == 4
+  })
+}
+
+test "an offer that's withdrawn as it's accepted is one or the other" with scenarios {
+  with_server(() => {
+    Class { path, ann, bo, .. } = busy_class()
+    offered = offer(ann, path, "Blue", 3, 2)
+    statuses = simulate(only: [], () => tasks.map_index(2, i => {
+      reply = if i == 0 {
+        accept(bo, path, offered)
+      } else {
+        ann.delete("{path}/deals/{offered.text_at("id")}")
+      }
+
+      reply.status()
+    }))
+
+    left = ann.get("{path}/deals").int_at("size")
+    expect (statuses == [200, 409] and left == 1) or (statuses == [404, 204] and left == 0)
+  })
+}
+
 fn set_up_class(name: Str) -> Customer {
   Class { path, code, tess, ann, bo, .. } = gather(name)
   expect found_party(sign_up("{name}dee"), code, "{name}Dusk").status() == 201
@@ -380,6 +461,8 @@ fn set_up_class(name: Str) -> Customer {
 
   expect tess.delete("{path}/questions/5").status() == 204
   expect whip(bo, path, 3, "no").status() == 200
+  expect accept(bo, path, offer(ann, path, "{name}Blue", 4, 3)).status() == 200
+  expect offer(bo, path, "{name}Amber", 2, 4).status() == 201
   spare = log_in("{name}tess")
   Customer { people: [tess, ann, bo], leavers: [(spare, spare.new_request("POST", "/logout", ""))] }
 }

@@ -1,5 +1,5 @@
 // What each leader has told their members to do tonight, and promised other leaders.
-import ./deals { Promise }
+import ./deal { Promise }
 import ./division { Whip }
 import ./house { PartyId }
 import ./paper { Number }
@@ -16,4 +16,13 @@ pub fn Orders.whip(self, party: PartyId, question: Number, mover: PartyId) -> Wh
   promised = @promises.first_where(promise => promise.by == party and promise.question == question)
   if promised is some(promise) { return promise.vote.as_whip() }
   if party == mover { :aye } else { :free }
+}
+
+pub fn Orders.breaks_promise(self, party: PartyId, question: Number, mover: PartyId) -> Bool {
+  given = @whip(party, question, mover)
+  @promises.any(
+    promise => promise.by == party
+      and promise.question == question
+      and not promise.is_kept_by(given)
+  )
 }

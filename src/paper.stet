@@ -117,6 +117,10 @@ pub fn Paper.has(self, question: Number) -> Bool {
   })
 }
 
+pub fn Paper.has_all(self, questions: [Number]) -> Bool {
+  questions.all(question => @has(question))
+}
+
 // Takes a question off the paper. A bill's amendments go with it.
 pub fn Paper.rule_out(edit self, question: Number) {
   if not @has(question) { fail error.not_found() }

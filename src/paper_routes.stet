@@ -19,7 +19,7 @@ pub fn add_routes(edit router: http.Router<Text>) {
   router.write("DELETE /chambers/:id/questions/:number", rule_out)
 }
 
-data QuestionView is Json { number: Number, mover: Text, your_whip: Whip? }
+data QuestionView is Json { number: Number, mover: Text, your_whip: Whip?, breaks_promise: Bool? }
 data AmendmentView is Json { question: format.Flat<QuestionView>, change: Change }
 
 data BillView is Json {
@@ -33,7 +33,8 @@ data PaperView is Json { day: Day, bills: List<BillView>, confidence: QuestionVi
 
 fn question_view(viewer: Viewer, own: Orders, number: Number, mover: PartyId) -> QuestionView {
   your_whip = viewer.own_party().map(party => own.whip(party, number, mover))
-  QuestionView { number, mover: viewer.chamber.party_name(mover), your_whip }
+  breaks_promise = viewer.own_party().map(party => own.breaks_promise(party, number, mover))
+  QuestionView { number, mover: viewer.chamber.party_name(mover), your_whip, breaks_promise }
 }
 
 fn show(caller: SignedIn<Text>, request: Request, id: Str) -> PaperView {
@@ -97,6 +98,7 @@ fn rule_out(caller: SignedIn<Text>, request: Request, id: Str, number: Number) -
       if not tonight.has(key.2) { state.whips.remove(key) }
     }
 
+    for deal in viewer.void_deals(state, tonight) { state.deals.remove((id, deal)) }
     state.save_paper(id, tonight)
     http.empty(204)
   })

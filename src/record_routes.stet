@@ -4,7 +4,7 @@ import server/http { Request, SignedIn }
 import server/verbs { Verbs }
 import ./access
 import ./chamber { Chamber }
-import ./deals { Verdict }
+import ./deal { Verdict }
 import ./division { Vote }
 import ./division_view { DivisionView, Tally }
 import ./house { Day }

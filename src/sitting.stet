@@ -1,5 +1,5 @@
 // One night's sitting: each bill's amendments in order, then that bill, and lastly confidence.
-import ./deals { JudgedPromise, Promise, Verdict }
+import ./deal { JudgedPromise, Promise, Verdict }
 import ./division { Division }
 import ./house { Day, House, PartyId, Stakes }
 import ./orders { Orders }
@@ -173,7 +173,7 @@ fn take_amendments(
 
   var done = List<TakenAmendment>(), clauses: List<Clause> = copy bill.clauses
   for amendment in bill.amendments {
-    settled_by = done.first_where(earlier => settles(earlier, amendment))
+    settled_by: read TakenAmendment? = done.first_where(earlier => settles(earlier, amendment))
     outcome: Outcome = if settled_by is some(earlier) {
       :fell(earlier.amendment.number)
     } else {

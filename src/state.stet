@@ -3,6 +3,7 @@ import server/private_rows { Private }
 import server/saved_state { Tx }
 import server/store
 import ./chamber { Chamber }
+import ./deal { Deal }
 import ./division { Whip }
 import ./house { House }
 import ./paper { Number, Paper }
@@ -16,6 +17,9 @@ pub type State {
 
   // Today's whips, by chamber, party and question.
   pub whips: store.Table<(Text, Int, Number), Private<Whip>> = store.Table(),
+
+  // Today's deals, by chamber and then in the order that they were offered.
+  pub deals: store.Table<(Text, Text), Private<Deal>> = store.Table(),
 
   // What was published, by chamber and day of the week, from 0.
   pub sittings: store.Table<(Text, Int), Private<Sitting>> = store.Table(),
@@ -53,12 +57,13 @@ pub fn State.save_paper(edit self, id: Str, take row: Paper) { @papers.put(id, P
 pub fn State.clear_day(edit self, id: Str) {
   @papers.remove(id)
   _ = @whips.remove_range(:under(id))
+  _ = @deals.remove_range(:under(id))
 }
 
 // Deletes a chamber, with all that happened in it.
 pub fn State.remove_chamber(edit self, id: Str) {
   // A new table won't compile until it's listed here.
-  State { chambers: _, houses: _, papers: _, whips: _, sittings: _ } = self
+  State { chambers: _, houses: _, papers: _, whips: _, deals: _, sittings: _ } = self
   @chambers.remove(id)
   @houses.remove(id)
   _ = @sittings.remove_range(:under(id))
@@ -70,7 +75,7 @@ pub State is saved_state.Stored {
 
   fn rules(before: State, after: State, edit tx: Tx) {
     // A new table won't compile until it's listed here.
-    State { chambers, houses, papers, whips, sittings } = after
+    State { chambers, houses, papers, whips, deals, sittings } = after
 
     within_quota = chambers.count_by(it => it.speaker, tx.user_id) <= 20
     tx.guard_rule(
@@ -83,6 +88,7 @@ pub State is saved_state.Stored {
       and houses.all_changes(before.houses, (id, _, row) => is_owned_by(row, id))
       and papers.all_changes(before.papers, (id, _, row) => is_owned_by(row, id))
       and whips.all_changes(before.whips, ((id, _, _), _, row) => is_owned_by(row, id))
+      and deals.all_changes(before.deals, ((id, _), _, row) => is_owned_by(row, id))
       and sittings.all_changes(before.sittings, ((id, _), _, row) => is_owned_by(row, id))
     tx.guard_rule("a row belongs to the chamber that it's filed under", is_filed_right)
 
@@ -92,6 +98,12 @@ pub State is saved_state.Stored {
     })
 
     tx.guard_rule("only a party's leader gives it a whip", own_whips)
+
+    own_word = deals.all_changes(before.deals, ((id, _), was, now) => {
+      before.may_change_deal(id, tx.user_id, opened(was), opened(now))
+    })
+
+    tx.guard_rule("only a leader gives their word, and they can't take it back", own_word)
 
     record_stands = sittings.all_changes(before.sittings, ((id, _), published, _) => {
       published is none or not chambers.has(id)
@@ -107,12 +119,32 @@ pub State is saved_state.Stored {
   }
 }
 
+fn State.may_change_deal(self, id: Str, account: Str, was: Deal?, now: Deal?) -> Bool {
+  match (was, now) {
+    (none, some(offer)) => not offer.is_accepted and @is_led_by(id, offer.offered.by, account)
+    (some(offer), some(struck)) => {
+      struck == Deal { ..offer, is_accepted: true } and @is_led_by(id, offer.asked.by, account)
+    }
+    (some(ended), none) => {
+      is_party =
+        @is_led_by(id, ended.offered.by, account) or @is_led_by(id, ended.asked.by, account)
+      not (ended.is_accepted and is_party)
+    }
+    (none, none) => true
+  }
+}
+
 fn State.is_led_by(self, id: Str, party: Int, account: Str) -> Bool {
-  stored = @chambers.get(id) else return false
-  stored.read(private_rows.read_as(id)) is some(found)
+  opened(@chambers.get(id)) is some(found)
     and found.leaders.get(party) is some(leader)
     and leader.account is some(leader_account)
     and leader_account == account
+}
+
+// For the rules alone, which look inside every chamber's rows.
+fn opened<T: Copy + Owned>(row: Private<T>?) -> T? {
+  stored = try row
+  stored.read(private_rows.read_as(stored.owner))
 }
 
 fn is_owned_by<T>(row: Private<T>?, id: Str) -> Bool {

@@ -9,6 +9,12 @@ pub data Promise { by: PartyId, to: PartyId, question: Number, vote: Vote }
 
 pub fn Promise.is_kept_by(self, whip: Whip) -> Bool { whip == @vote.as_whip() }
 
+// It binds neither side until it's accepted.
+pub data Deal { offered: Promise, asked: Promise, is_accepted: Bool = false }
+  where offered.by == asked.to and offered.to == asked.by and offered.by != offered.to
+
+pub fn Deal.involves(self, party: PartyId) -> Bool { party == @offered.by or party == @asked.by }
+
 // A promise lapses if its question is never put to a vote.
 pub type Verdict = kept | broken | lapsed
 pub Verdict is Json

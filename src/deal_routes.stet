@@ -1,0 +1,106 @@
+// Offering, accepting and turning down deals.
+import error
+import json { Json }
+import server/http { Created, Reply, Request, Response, SignedIn }
+import server/private_rows { Private }
+import server/verbs { Verbs }
+import ./access { Viewer }
+import ./deal { Deal, Promise }
+import ./division { Vote }
+import ./paper { Number }
+import ./state { database }
+
+const offers_per_day = 10
+
+pub fn add_routes(edit router: http.Router<Text>) {
+  router.read("GET /chambers/:id/deals", list)
+  router.write("POST /chambers/:id/deals", offer)
+  router.write("POST /chambers/:id/deals/:deal/acceptance", accept)
+  router.write("DELETE /chambers/:id/deals/:deal", call_off)
+}
+
+data Term is Json { question: Number, vote: Vote }
+
+// `we` is always the party of whoever is asking.
+data DealView is Json { id: Text, party: Text, we: Term, they: Term, status: Status }
+type Status = offered_by_us | offered_to_us | accepted
+
+fn view(viewer: Viewer, id: Str, deal: Deal) -> DealView {
+  is_ours = viewer.own_party() == deal.offered.by
+  (ours, theirs) = if is_ours { (deal.offered, deal.asked) } else { (deal.asked, deal.offered) }
+  DealView {
+    id,
+    party: viewer.chamber.party_name(theirs.by),
+    we: Term { question: ours.question, vote: ours.vote },
+    they: Term { question: theirs.question, vote: theirs.vote },
+    status: if deal.is_accepted {
+      :accepted
+    } else if is_ours {
+      :offered_by_us
+    } else {
+      :offered_to_us
+    },
+  }
+}
+
+fn list(caller: SignedIn<Text>, request: Request, id: Str) -> List<DealView> {
+  database.read(request, state => {
+    viewer = access.viewer_for(state, caller, id)
+    viewer.own_deals(state).map(((deal_id, deal)) => view(viewer, deal_id, deal))
+  })
+}
+
+data Offer is Json { party: Text, we: Term, they: Term }
+
+fn offer(caller: SignedIn<Text>, request: Request, id: Str, new: Offer) -> Response {
+  database.write(request, caller, (state, tx) => {
+    viewer = access.writer_for(state, tx, id)
+    us = viewer.party()
+    if not viewer.paper(state).has_all([new.we.question, new.they.question]) {
+      fail error.conflict("That question isn't on today's paper.", code: "no_such_question")
+    }
+
+    them = viewer.chamber.party_named(new.party) else fail no_such_party()
+    if them == us { fail no_such_party() }
+    if viewer.own_deals(state).count(((_, deal)) => deal.offered.by == us) >= offers_per_day {
+      fail error.conflict(
+        "A party may have {offers_per_day} offers a day.",
+        code: "too_many_offers",
+      )
+    }
+
+    deal = Deal {
+      offered: Promise { by: us, to: them, question: new.we.question, vote: new.we.vote },
+      asked: Promise { by: them, to: us, question: new.they.question, vote: new.they.vote },
+    }
+
+    deal_id = tx.new_id()
+    state.deals.insert((id, deal_id), Private(id, deal))
+    Created(view(viewer, deal_id, deal)).respond()
+  })
+}
+
+fn no_such_party() -> error.Error {
+  error.bad_request("No other party has that name.", code: "no_such_party")
+}
+
+fn accept(caller: SignedIn<Text>, request: Request, id: Str, deal: Str) -> Response {
+  database.write(request, caller, (state, tx) => {
+    viewer = access.writer_for(state, tx, id)
+    struck = Deal { ..viewer.deal_to_accept(state, deal), is_accepted: true }
+    state.deals.put((id, deal), Private(id, struck))
+    http.json_of(200, view(viewer, deal, struck))
+  })
+}
+
+// Either side may do this, to withdraw an offer or to turn it down.
+fn call_off(caller: SignedIn<Text>, request: Request, id: Str, deal: Str) -> Response {
+  database.write(request, caller, (state, tx) => {
+    if access.writer_for(state, tx, id).deal(state, deal).is_accepted {
+      fail error.conflict("An accepted deal can only be kept or broken.", code: "already_accepted")
+    }
+
+    state.deals.remove((id, deal))
+    http.empty(204)
+  })
+}
