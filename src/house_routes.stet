@@ -1,14 +1,16 @@
-// What there is to know about the country: the clauses, the members and their petitions.
+// What there is to know about the country: its clauses, members, petitions, laws and parties.
 import json { Json }
 import server/http { Anyone, Request, SignedIn }
 import server/verbs { Verbs }
 import ./access
 import ./policy { Answer, Clause, Topic }
+import ./score { Score }
 import ./state { database }
 
 pub fn add_routes(edit router: http.Router<Text>) {
   router.read("GET /clauses", (_: Anyone) => Clause.all.map(clause => clause_view(clause)))
   router.read("GET /chambers/:id/members", list_members)
+  router.read("GET /chambers/:id/standings", show_standings)
 }
 
 data ClauseView is Json { clause: Clause, topic: Topic, is_compromise: Bool, text: Text }
@@ -49,5 +51,36 @@ fn list_members(caller: SignedIn<Text>, request: Request, id: Str) -> List<Membe
         answer: petition.answer(elected.laws),
       }),
     })
+  })
+}
+
+data PartyView is Json { place: Int, party: Text, seats: Int, platform: List<Clause>, score: Score }
+
+data StandingsView is Json {
+  government: Text,
+  next_in_line: Text,
+  laws: List<ClauseView>,
+  parties: List<PartyView>,
+}
+
+fn show_standings(caller: SignedIn<Text>, request: Request, id: Str) -> StandingsView {
+  database.read(request, state => {
+    viewer = access.viewer_for(state, caller, id)
+    elected = viewer.house(state)
+    scores = List.filled_by(elected.parties.size, party => score.of(elected, party))
+    parties = List.filled_by(elected.parties.size, party => PartyView {
+      place: score.place(scores[party], scores),
+      party: viewer.chamber.party_name(party),
+      seats: elected.seats(party),
+      platform: elected.parties[party].platform,
+      score: scores[party],
+    })
+
+    StandingsView {
+      government: viewer.chamber.party_name(elected.government),
+      next_in_line: viewer.chamber.party_name(elected.next_in_line()),
+      laws: elected.laws.map(law => clause_view(law)),
+      parties: parties.sorted_by(party => party.place),
+    }
   })
 }

@@ -444,6 +444,27 @@ test "an offer that's withdrawn as it's accepted is one or the other" with scena
   })
 }
 
+test "the standings follow the night's results" with scenarios {
+  with_server(() => {
+    Class { path, tess, ann, bo, cy, .. } = busy_class()
+    for leader in [ann, bo, cy] {
+      for question in [2, 3] { expect whip(leader, path, question, "aye").status() == 200 }
+      expect whip(leader, path, 1, "no").status() == 200
+    }
+
+    morning = cy.get("{path}/standings")
+    expect morning.int_at("laws.size") == 0
+    expect call_sitting(tess, path, "monday").text_at("confidence.government")
+      == morning.text_at("government")
+
+    night = cy.get("{path}/standings")
+    expect night.text_at("government") == morning.text_at("next_in_line")
+    expect night.text_at("laws.0.text") == "Wind farms shall be built along the coast."
+    expect night.int_at("parties.0.place") == 1
+    expect night.int_at("parties.0.score.total") >= night.int_at("parties.2.score.total")
+  })
+}
+
 fn set_up_class(name: Str) -> Customer {
   Class { path, code, tess, ann, bo, .. } = gather(name)
   expect found_party(sign_up("{name}dee"), code, "{name}Dusk").status() == 201
