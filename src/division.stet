@@ -29,6 +29,10 @@ pub type Ballot { pub readonly influences: Influences, pub readonly vote: Vote }
 pub Ballot is store.Row
 
 pub fn Ballot.is_rebellion(self) -> Bool {
+  claim if result {
+    @influences.pressure > @influences.loyalty or @influences.pressure < -@influences.loyalty
+  }
+
   @influences.whip is not :free and @vote.as_whip() != @influences.whip
 }
 
@@ -68,6 +72,7 @@ pub type Division {
 }
   claim @ayes == @ballots.count(ballot => ballot.vote is :aye)
   claim @noes == @ballots.count(ballot => ballot.vote is :no)
+  claim @abstentions == @ballots.count(ballot => ballot.vote is :abstain)
   claim @ayes + @noes + @abstentions == @ballots.size
 
 pub Division is store.Row

@@ -138,7 +138,7 @@ pub type Stakes =
 pub fn Member.pressure(self, stakes: Stakes) -> Int {
   match stakes {
     :change(from, to) => policy.mood(@petitions, to) - policy.mood(@petitions, from)
-    :confidence(laws) => policy.mood(@petitions, laws)
+    :confidence(laws) => policy.mood(@petitions, laws) - policy.expected_mood(@petitions)
   }
 }
 

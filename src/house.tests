@@ -37,14 +37,15 @@ test "broken promises wear down the loyalty of that party alone" {
   }
 }
 
-test "pressure is what a district would gain, or on confidence how it feels now" {
+test "pressure is what a district would gain, or on confidence how far it's from what it expects" {
   petitions: List<Petition> = [Petition { clause: :free_buses, strength: 2 }]
   member = Member { name: "Ada", district: "Ashley", party: 0, starting_loyalty: 7, petitions }
   expect member.pressure(:change([], [:free_buses])) == 8
   expect member.pressure(:change([:free_buses], [:new_motorway])) == -12
   expect member.pressure(:change([], [:wind_farms])) == 0
-  expect member.pressure(:confidence([])) == -2
-  expect member.pressure(:confidence([:free_buses])) == 6
+  expect member.pressure(:confidence([])) == -4
+  expect member.pressure(:confidence([:park_and_ride])) == 0
+  expect member.pressure(:confidence([:free_buses])) == 4
 }
 
 expect Day.monday.next() == :tuesday and Day.friday.next() is none

@@ -465,6 +465,34 @@ test "the standings follow the night's results" with scenarios {
   })
 }
 
+test "a published vote names each member once, and shows why each rebel rebelled" with scenarios {
+  with_server(() => {
+    Class { path, tess, ann, bo, cy, .. } = open_class()
+    for leader in [ann, bo, cy] { expect whip(leader, path, 1, "aye").status() == 200 }
+    members = tess.get("{path}/members")
+    tally = call_sitting(tess, path, "monday").json_at("confidence.tally")
+    vote = cy.get("{path}/votes/1")
+    seats = members.int_at("size")
+    var rebels = 0
+    for seat in 0..seats {
+      ballot = "ballots.{seat}"
+      (pressure, loyalty) = (vote.int_at("{ballot}.pressure"), vote.int_at("{ballot}.loyalty"))
+      expect vote.text_at("{ballot}.member") == members.text_at("{seat}.name")
+      expect loyalty == members.int_at("{seat}.loyalty")
+      expect pressure == 2 * members.int_at("{seat}.mood")  // Every petition has been ignored.
+
+      is_outweighed = -pressure > loyalty
+      expect vote.text_at("{ballot}.vote") == if is_outweighed { "no" } else { "aye" }
+      expect vote.json_at("{ballot}.rebelled") == "{is_outweighed}"
+      rebels += Int(is_outweighed)
+    }
+
+    expect 0 < rebels < seats and vote.int_at("ballots.size") == seats
+    expected = json.object().put("ayes", seats - rebels).put("noes", rebels).put("abstentions", 0)
+    expect tally == expected.put("rebels", rebels).finish() and vote.json_at("tally") == tally
+  })
+}
+
 fn set_up_class(name: Str) -> Customer {
   Class { path, code, tess, ann, bo, .. } = gather(name)
   expect found_party(sign_up("{name}dee"), code, "{name}Dusk").status() == 201

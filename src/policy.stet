@@ -74,3 +74,8 @@ pub fn Petition.answer(self, laws: [Clause]) -> Answer {
 pub fn mood(petitions: [Petition], laws: [Clause]) -> Int {
   petitions.sum(petition => petition.strength * petition.answer(laws).worth)
 }
+
+// A district expects its government to manage a compromise on each petition, at least.
+pub fn expected_mood(petitions: [Petition]) -> Int {
+  petitions.sum(petition => petition.strength * Answer.compromised.worth)
+}

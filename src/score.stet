@@ -7,8 +7,8 @@ const points_per_mood = 10
 const cost_of_broken_promise = 30
 
 table points_for_surviving(night: Day) -> Int {
-  :friday => 100
-  else    => 30
+  :friday => 60
+  else    => 15
 }
 
 pub data Score is Json { districts: Int, office: Int, promises: Int, total: Int }

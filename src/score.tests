@@ -22,7 +22,7 @@ test "a score is the districts' average mood, plus office, less broken promises"
     laws: [:free_buses],
   }
 
-  expect of(country, 0) == Score { districts: 55, office: 130, promises: -60, total: 125 }
+  expect of(country, 0) == Score { districts: 55, office: 75, promises: -60, total: 70 }
   expect of(country, 1) == Score { districts: -60, office: 0, promises: 0, total: -60 }
 }
 

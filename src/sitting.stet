@@ -1,6 +1,6 @@
 // One night's sitting: each bill's amendments in order, then that bill, and lastly confidence.
 import ./deal { JudgedPromise, Promise, Verdict }
-import ./division { Division }
+import ./division { Division, Vote }
 import ./house { Day, House, PartyId, Stakes }
 import ./orders { Orders }
 import ./paper { Amendment, Bill, Number, Paper }
@@ -11,7 +11,15 @@ pub type Outcome =
   | fell(after: Number)  // That earlier amendment removed this one's clause, or added its topic.
   | emptied              // Amendments struck every clause of this bill.
 
-pub fn Outcome.is_carried(self) -> Bool { self is :voted(count) and count.ayes > count.noes }
+pub fn Outcome.is_carried(self) -> Bool {
+  claim result == (self is :voted(count) and votes_for(count, :aye) > votes_for(count, :no))
+
+  self is :voted(count) and count.ayes > count.noes
+}
+
+spec fn votes_for(count: Division, vote: Vote) -> Int {
+  count.ballots.count(ballot => ballot.vote == vote)
+}
 
 pub data TakenAmendment { amendment: Amendment, outcome: Outcome }
 
@@ -71,6 +79,12 @@ spec fn falls_once_removed(taken: [TakenAmendment]) -> Bool {
 }
 
 pub fn hold(edit house: House, paper: Paper, orders: Orders) -> Sitting {
+  // All of the paper is taken, in the order that it was tabled.
+  claim result.bills.map(taken => taken.bill) == paper.bills
+  claim every taken in result.bills {
+    taken.amendments.map(done => done.amendment) == taken.bill.amendments
+  }
+
   claim result.confidence.ballots.size == (old house).members.size
   claim every taken in result.bills { all_count_everyone(taken, old house) }
   claim every taken in result.bills { falls_once_removed(taken.amendments) }
@@ -128,6 +142,7 @@ fn judge(promise: Promise, record: Sitting, house: House) -> Verdict {
 }
 
 fn take_bill(edit house: House, bill: Bill, orders: Orders) -> TakenBill {
+  claim result.bill == bill and result.amendments.map(done => done.amendment) == bill.amendments
   claim house.members == (old house).members and house.government == (old house).government
   claim all_count_everyone(result, house) and falls_once_removed(result.amendments)
   claim house.laws

@@ -176,7 +176,7 @@ test "nobody is blamed for an amendment that fell, or for their rebels" {
 
 test "a member who obeyed on Monday rebels once their leader has broken a promise" {
   var uneasy = quiet_house()
-  uneasy.members[0].petitions = [Petition { clause: :free_buses, strength: 4 }]
+  uneasy.members[0].petitions = [Petition { clause: :free_buses, strength: 2 }]
   promises: List<Promise> = [Promise { by: 0, to: 1, question: 1, vote: :abstain }]
   monday = hold(edit uneasy, Paper.first(), Orders { ..whipping([(0, 1, :aye)]), promises })
   expect monday.confidence.ballots[0].vote == :aye

@@ -90,14 +90,17 @@ pub State is saved_state.Stored {
       and whips.all_changes(before.whips, ((id, _, _), _, row) => is_owned_by(row, id))
       and deals.all_changes(before.deals, ((id, _), _, row) => is_owned_by(row, id))
       and sittings.all_changes(before.sittings, ((id, _), _, row) => is_owned_by(row, id))
-    tx.guard_rule("a row belongs to the chamber that it's filed under", is_filed_right)
+    kept_is_filed_right =
+      tx.keeps_rule("a row belongs to the chamber that it's filed under", is_filed_right)
+    proved require kept_is_filed_right
 
     // A sitting or a ruling may remove one.
     own_whips = whips.all_changes(before.whips, ((id, party, _), _, row) => {
       row is none or before.is_led_by(id, party, tx.user_id)
     })
 
-    tx.guard_rule("only a party's leader gives it a whip", own_whips)
+    kept_own_whips = tx.keeps_rule("only a party's leader gives it a whip", own_whips)
+    proved require kept_own_whips
 
     own_word = deals.all_changes(before.deals, ((id, _), was, now) => {
       before.may_change_deal(id, tx.user_id, opened(was), opened(now))
@@ -109,7 +112,9 @@ pub State is saved_state.Stored {
       published is none or not chambers.has(id)
     })
 
-    tx.guard_rule("a published sitting stands until its chamber is deleted", record_stands)
+    kept_record_stands =
+      tx.keeps_rule("a published sitting stands until its chamber is deleted", record_stands)
+    proved require kept_record_stands
 
     in_the_open = houses.all_changes(before.houses, (id, was, now) => {
       was is none or now is none or sittings.count_under(id) == before.sittings.count_under(id) + 1

@@ -171,8 +171,12 @@ test "a week goes as the rules say" (seed: Int, parties: FewParties) {
     laws = model.laws
     expect Set.of(record.laws) == Set.of(laws.values()) and record.laws.size == laws.size
 
-    margin =
-      model.check(record.confidence, tonight.confidence, government, member => mood(member, laws))
+    margin = model.check(
+      record.confidence,
+      tonight.confidence,
+      government,
+      member => mood(member, laws) - member.petitions.sum(petition => petition.strength),
+    )
     expect (country.government == government) == (margin >= 0)
 
     for promise in given.promises {
