@@ -17,7 +17,7 @@ pub fn add_routes(edit router: http.Router<Text>) {
   router.read("GET /chambers/:id", show)
   router.write("DELETE /chambers/:id", delete)
   router.write("POST /parties", found_party)
-  router.write("DELETE /chambers/:id/parties/:party*", remove_party)
+  router.write("POST /chambers/:id/removals", remove_party)
   router.write("POST /chambers/:id/opening", open)
 }
 
@@ -95,19 +95,17 @@ fn found_party(caller: SignedIn<Text>, request: Request, new: NewParty) -> Respo
   })
 }
 
+// The name isn't in the path, which couldn't hold one such as "..".
+data Removal is Json { party: Text }
+
 // This changes the code too, or whoever was removed could just join again.
-fn remove_party(
-  caller: SignedIn<Text>,
-  request: Request,
-  id: Str,
-  party: http.WithSlashes,
-) -> Response {
+fn remove_party(caller: SignedIn<Text>, request: Request, id: Str, removal: Removal) -> Response {
   database.write(request, caller, (state, tx) => {
     viewer = access.writer_for(state, tx, id)
     viewer.require_speaker()
     viewer.chamber.require_gathering()
     var changed = Chamber { ..viewer.chamber, code: chamber.new_code() }
-    _ = changed.leaders.remove(error.found(changed.party_named(party.text)))
+    _ = changed.leaders.remove(error.found(changed.party_named(removal.party)))
     state.save_chamber(id, changed)
     http.json_of(200, view(access.writer_for(state, tx, id)))
   })

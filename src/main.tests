@@ -51,6 +51,10 @@ fn found_party(visitor: TestClient, code: Str, name: Str) -> Reply {
   visitor.post("/parties", json.object().put("code", code).put("name", name).finish())
 }
 
+fn remove_party(speaker: TestClient, path: Str, name: Str) -> Reply {
+  speaker.post("{path}/removals", json.object().put("party", name).finish())
+}
+
 // `prefix` begins every name, so that two classes can share a server.
 fn gather(prefix: Str = "") -> Class {
   (tess, ann) = (sign_up("{prefix}tess"), sign_up("{prefix}ann"))
@@ -95,11 +99,20 @@ test "only the speaker removes a party, and its leader can't come back with the 
     with scenarios {
   with_server(() => {
     Class { path, code, tess, ann, bo, .. } = gather()
-    expect bo.delete("{path}/parties/Amber").status() == 403 and bo.delete(path).status() == 403
-    expect tess.delete("{path}/parties/Amber").json_at("parties") == `["Blue","Coral"]`
+    expect remove_party(bo, path, "Amber").status() == 403 and bo.delete(path).status() == 403
+    expect remove_party(tess, path, "Amber").json_at("parties") == `["Blue","Coral"]`
     expect ann.get(path).status() == 404 and found_party(ann, code, "Amber").status() == 404
     expect bo.get(path).text_at("your_party") == "Blue"
     expect tess.delete(path).status() == 204 and bo.get(path).status() == 404
+  })
+}
+
+test "no name puts a party out of the speaker's reach" with scenarios {
+  with_server(() => {
+    Class { path, code, tess, .. } = gather()
+    name = each("..", "../a/%? é")
+    expect found_party(sign_up("dee"), code, name).status() == 201
+    expect remove_party(tess, path, name).int_at("parties.size") == 3
   })
 }
 
@@ -139,7 +152,7 @@ test "opening a chamber elects its members, and closes its doors" with scenarios
     expect anonymous().get("/clauses").contains(members.text_at("0.petitions.1.clause"))
 
     expect tess.post("{path}/opening", `{}`).text_at("error") == "already_open"
-    expect tess.delete("{path}/parties/Amber").text_at("error") == "already_open"
+    expect remove_party(tess, path, "Amber").text_at("error") == "already_open"
     expect found_party(sign_up("dee"), code, "Dusk").text_at("error") == "already_open"
   })
 }
@@ -147,7 +160,7 @@ test "opening a chamber elects its members, and closes its doors" with scenarios
 test "a chamber needs two parties to open" with scenarios {
   with_server(() => {
     Class { path, tess, .. } = gather()
-    for party in ["Amber", "Blue"] { expect tess.delete("{path}/parties/{party}").status() == 200 }
+    for party in ["Amber", "Blue"] { expect remove_party(tess, path, party).status() == 200 }
     expect tess.post("{path}/opening", `{}`).text_at("error") == "too_few_parties"
   })
 }
@@ -237,7 +250,7 @@ test "nobody else can tell what a party's whip is, or that it has made a deal" w
       whip(bo, path, 2, "no")
     })
 
-    for outsider in [ann, tess, anonymous()] { _ = outsider.delete("{path}/parties/Blue") }
+    for outsider in [ann, tess, anonymous()] { _ = remove_party(outsider, path, "Blue") }
     worlds.also_get(["{path}/questions/2/forecast"])
   })
 }
@@ -496,7 +509,7 @@ test "a published vote names each member once, and shows why each rebel rebelled
 fn set_up_class(name: Str) -> Customer {
   Class { path, code, tess, ann, bo, .. } = gather(name)
   expect found_party(sign_up("{name}dee"), code, "{name}Dusk").status() == 201
-  expect tess.delete("{path}/parties/{name}Dusk").status() == 200
+  expect remove_party(tess, path, "{name}Dusk").status() == 200
   expect tess.post("{path}/opening", `{}`).status() == 200
   expect tess.put("{path}/next-sitting", `{"at":"2028-01-01T21:00:00Z"}`).status() == 204
   expect call_sitting(tess, path, "monday").status() == 201
