@@ -25,6 +25,9 @@ pub type Ballot { pub readonly influences: Influences, pub readonly vote: Vote }
     (@vote is :aye and @influences.pressure > @influences.loyalty)
       or (@vote is :no and @influences.pressure < -@influences.loyalty)
   }
+  // Pressure that outweighs loyalty always wins.
+  claim if @influences.pressure > @influences.loyalty { @vote is :aye }
+  claim if @influences.pressure < -@influences.loyalty { @vote is :no }
 
 pub Ballot is store.Row
 
@@ -38,10 +41,6 @@ pub fn Ballot.is_rebellion(self) -> Bool {
 
 pub fn cast(influences: Influences) -> Ballot {
   claim result.influences == influences
-
-  // Pressure that outweighs loyalty always wins.
-  claim if influences.pressure > influences.loyalty { result.vote is :aye }
-  claim if influences.pressure < -influences.loyalty { result.vote is :no }
 
   // A member whose district doesn't care never defies their leader.
   claim if influences.pressure == 0 { not result.is_rebellion() }

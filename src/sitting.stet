@@ -78,6 +78,22 @@ spec fn falls_once_removed(taken: [TakenAmendment]) -> Bool {
   }
 }
 
+// An amendment is only denied its vote if an earlier one on the same topic was carried.
+spec fn only_falls_for_cause(taken: [TakenAmendment]) -> Bool {
+  every later in 0..taken.size {
+    taken[later].outcome is :voted(_) or any earlier in 0..later {
+      taken[earlier].outcome.is_carried()
+        and subject(taken[earlier]).topic == subject(taken[later]).topic
+    }
+  }
+}
+
+spec fn subject(taken: TakenAmendment) -> Clause {
+  match taken.amendment.change {
+    :add(clause) | :strike(clause) | :replace(clause, _) => clause
+  }
+}
+
 pub fn hold(edit house: House, paper: Paper, orders: Orders) -> Sitting {
   // All of the paper is taken, in the order that it was tabled.
   claim result.bills.map(taken => taken.bill) == paper.bills
@@ -88,6 +104,7 @@ pub fn hold(edit house: House, paper: Paper, orders: Orders) -> Sitting {
   claim result.confidence.ballots.size == (old house).members.size
   claim every taken in result.bills { all_count_everyone(taken, old house) }
   claim every taken in result.bills { falls_once_removed(taken.amendments) }
+  claim every taken in result.bills { only_falls_for_cause(taken.amendments) }
 
   // Nothing becomes law, and no government falls, without a majority.
   claim every law in house.laws {
@@ -144,7 +161,8 @@ fn judge(promise: Promise, record: Sitting, house: House) -> Verdict {
 fn take_bill(edit house: House, bill: Bill, orders: Orders) -> TakenBill {
   claim result.bill == bill and result.amendments.map(done => done.amendment) == bill.amendments
   claim house.members == (old house).members and house.government == (old house).government
-  claim all_count_everyone(result, house) and falls_once_removed(result.amendments)
+  claim all_count_everyone(result, house)
+  claim falls_once_removed(result.amendments) and only_falls_for_cause(result.amendments)
   claim house.laws
     == if result.outcome.is_carried() {
       policy.enact((old house).laws, result.as_amended)
@@ -171,13 +189,7 @@ fn take_amendments(
 ) -> (List<TakenAmendment>, List<Clause>) {
   claim result.0.map(taken => taken.amendment) == bill.amendments
   claim every taken in result.0 { counts_everyone(taken.outcome, house) }
-  claim falls_once_removed(result.0)
-
-  // An amendment is only denied its vote if an earlier one on the same topic was carried.
-  claim every later, taken in result.0 {
-    taken.outcome is :voted(_)
-      or any earlier in 0..later { settles(result.0[earlier], taken.amendment) }
-  }
+  claim falls_once_removed(result.0) and only_falls_for_cause(result.0)
 
   // No clause gets into a bill unless its mover wrote it, or a majority put it there.
   claim every clause in result.1 {
