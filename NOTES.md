@@ -17,3 +17,28 @@
 6. Nobody else can tell my members how to vote, or make a promise in my name.
 7. My rivals can't see my whips or my deals before the sitting, and outsiders see nothing of my
    chamber.
+
+## Other rules
+- "Monday" is a chamber's first sitting, whatever the real day. Sittings go on through a weekend
+  unless the speaker moves one, by up to a year. They keep their time of day in UTC.
+- After a sitting, the next is at the usual time of day, but over 12 hours away. So a server that was
+  down holds one sitting when it's back, and not all that it missed.
+- Business, whips and deals are accepted until the sitting is held. None carries over to the next day.
+- Amendments are written against the bill as tabled. A replacement stays on its clause's topic, and
+  the same amendment can't be tabled twice. Districts judge one as if its bill were sure to pass.
+- A bill whose clauses have all been struck gets no vote.
+- A mover can't withdraw a bill or an amendment. The speaker can rule it out, which frees its place
+  in the day's allowance, and ends a bill's amendments and every deal about any of them.
+- A promise is judged by the whip, and not by the rebels. One about a bill holds however the bill is
+  amended. It lapses if its question gets no vote, and the other half of the deal still stands.
+- A leader may make promises that conflict. With no whip, the one from the earliest offer is kept.
+- An offer that's never accepted is never published. One that's withdrawn or turned down doesn't
+  count toward the day's ten.
+- The speaker can't lead a party in their own chamber, and sees no whips or deals before the sitting.
+- Of two parties of one size, the one that joined first counts as larger. After the smallest party,
+  office returns to the largest. Parties with the same score share a place.
+- Loyalty stops at 0. The districts' part of a score is rounded down.
+- Names and titles have 1 to 80 characters. Parties' names differ by more than case.
+- Removing a party changes the chamber's code.
+- A speaker has at most 20 chambers, which are deleted with their account. A party outlasts its
+  leader's account, and nobody takes it over.

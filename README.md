@@ -1,3 +1,119 @@
 # A Majority by Friday
 
-A parliamentary game for a class, as an HTTP service. SPEC.md describes it.
+A parliamentary game for a class, as a JSON service over HTTP. A teacher is the speaker of an
+invented chamber, and each visitor leads a party. By day the leaders table bills and amendments,
+strike deals and whip their members. Each night the service holds the votes and publishes them. The
+party with the highest score after Friday's sitting wins.
+
+## Running it
+
+    stet build
+    tmp/main
+
+It listens on 127.0.0.1:8080 and keeps its data in data/. Set `HOST`, `PORT` and `DATA` to change
+those, and `HOSTS` to the names that it's called by. This plays a first day, from another shell:
+
+```sh
+field() { python3 -c "import json, sys; print(json.load(sys.stdin)['$1'])"; }
+join() { curl -s 127.0.0.1:8080/join --json "{\"name\":\"$1\",\"password\":\"a long password\"}" | field token; }
+as() { curl -s -w '\n' -H "Authorization: Bearer $1" -X "$2" "127.0.0.1:8080$3" ${4:+--json "$4"}; }
+
+tess=$(join tess) ann=$(join ann) bo=$(join bo)
+made=$(as $tess POST /chambers '{"name":"Class 9B"}')
+c=/chambers/$(echo "$made" | field id) code=$(echo "$made" | field code)
+as $ann POST /parties "{\"code\":\"$code\",\"name\":\"Amber\"}"
+as $bo POST /parties "{\"code\":\"$code\",\"name\":\"Blue\"}"
+as $tess POST $c/opening '{"seed":1}'
+
+# Question 1 is tonight's vote of confidence, so the bill is 2 and the amendment is 3.
+as $ann POST $c/bills '{"title":"Fresh Air","clauses":["free_buses","wind_farms"]}'
+as $bo POST $c/amendments '{"bill":2,"change":{"replace":["free_buses","park_and_ride"]}}'
+deal=$(as $bo POST $c/deals '{"party":"Amber","we":{"question":2,"vote":"aye"},"they":{"question":3,"vote":"aye"}}' | field id)
+as $ann POST $c/deals/$deal/acceptance
+as $bo PUT $c/questions/2/whip '{"whip":"no"}'  # Bo goes back on his word.
+
+as $tess POST $c/sittings '{"day":"monday"}'  # Or wait for the night.
+as $ann GET $c/standings
+```
+
+## The rules
+
+- **The house.** A chamber has 2 to 40 parties, each with 7 to 11 members. Each member has a
+  district, and a loyalty of 3 to 15. The largest party is the first government.
+- **Petitions.** There are eight topics, each with two opposed clauses and a compromise. Every
+  district sends two petitions on Monday, and about half send another on each later day. A petition
+  asks for a clause, with a strength of 1 to 5. Each point of strength adds 3 to the district's
+  *mood* if that clause is law, 1 for the compromise, −1 for no law and −3 for the opposite.
+- **Business.** Each day a party may table one bill, of up to four clauses on different topics, and
+  three amendments, which add, strike or replace a clause. A new law repeals the old one on its topic.
+- **The sitting.** Bills are taken in the order that they were tabled: first a bill's amendments, in
+  order, and then the bill as amended. An amendment falls without a vote if an earlier one removed
+  its clause, or added one on its topic. A motion needs more ayes than noes.
+- **Confidence.** Each night ends with a vote on the government. If there are more noes than ayes,
+  it falls, and the next largest party takes office.
+- **Pressure.** On a bill or an amendment, the pressure from home is how much it would change the
+  district's mood. On confidence, it's the mood less what a compromise on every petition would give.
+  Above 0 it's for the motion, and below 0 against.
+- **Whips.** A leader tells their members `aye`, `no`, `abstain` or `free`. A member obeys unless
+  the pressure the other way is greater than their loyalty. On a free vote they follow the pressure.
+  A leader who gives no whip keeps their promise, or else is for their own motion, or else allows a
+  free vote.
+- **Deals.** A deal swaps two promises about today's whips. A party may have ten offers a day. Whips
+  and deals are secret until the sitting. Each promise that a leader breaks costs each of their
+  members 3 loyalty, from the next day on.
+- **Score.** A party gets ten times its districts' average mood, 15 for each night that it survives
+  as the government (60 on Friday), and −30 for each broken promise.
+
+## Routes
+
+`POST /join` and `POST /login` take `{name, password}`, and return a `token` to send as a bearer
+token. `POST /logout` ends it, and `DELETE /me` deletes the account. Errors are `{error, message}`.
+Below, `…` is `/chambers/:id`, and "all" is that chamber's speaker and leaders.
+
+| Route | Who | What |
+|-|-|-|
+| `GET /clauses` | anyone | The clauses that bills are drafted from |
+| `POST /chambers` | signed in | `{name}`. Sets up a chamber, with you as speaker, and gives its `code` |
+| `POST /parties` | signed in | `{code, name}`. Founds a party, before the chamber opens |
+| `GET /chambers`, `GET …` | all | Your chambers, with their parties and next sitting |
+| `GET …/members` | all | Members, with their loyalty and their districts' petitions |
+| `GET …/paper` | all | Tonight's questions. A leader also sees their own whips |
+| `GET …/sittings/:day` | all | A night's results, laws, promises and vote of confidence |
+| `GET …/votes/:number` | all | Each member's vote, whip, pressure and loyalty |
+| `GET …/standings` | all | The government, the laws and the scores |
+| `POST …/bills` | leader | `{title, clauses}` |
+| `POST …/amendments` | leader | `{bill, change}`, with `{add: c}`, `{strike: c}` or `{replace: [old, new]}` |
+| `PUT …/questions/:number/whip` | leader | `{whip}`. Returns the forecast |
+| `GET …/questions/:number/forecast` | leader | How your own members would vote, if it were put first |
+| `GET …/deals`, `POST …/deals` | leader | `{party, we: {question, vote}, they: {question, vote}}` |
+| `POST …/deals/:deal/acceptance` | leader | Accepts an offer |
+| `DELETE …/deals/:deal` | leader | Withdraws an offer, or turns one down |
+| `POST …/removals` | speaker | `{party}`. Removes a party, before the chamber opens |
+| `POST …/opening` | speaker | `{first_sitting?, seed?}`. Elects the house. It sits daily at that time, or at midnight UTC |
+| `DELETE …/questions/:number` | speaker | Rules a bill or an amendment out of order |
+| `POST …/sittings` | speaker | `{day}`. Holds today's sitting now, so a week can fit in a lesson |
+| `PUT …/next-sitting` | speaker | `{at}`. Moves the next sitting, as for a weekend |
+| `DELETE …` | speaker | Deletes the chamber |
+
+## What's proved, and what isn't
+
+**Proved,** of the record that a sitting makes:
+- Every vote has as many ballots as there are members, and each ballot is in exactly one of its
+  three totals.
+- Every bill and amendment on the paper is taken, in order. An amendment falls if an earlier one to
+  its bill removed its clause, and only falls if one on its topic was carried.
+- A member rebels only if the pressure on their ballot outweighs the loyalty on it, and always
+  follows such pressure.
+- A clause becomes law only in a bill that had more ayes than noes. A government falls exactly when
+  it has more noes than ayes.
+
+It's also proved that no route changes a published sitting, short of deleting its chamber, and that
+only a party's leader gives it a whip.
+
+**Checked at every save:** only a leader makes their party's promises, and can't withdraw an accepted
+deal. Laws and governments change only along with a published sitting.
+
+**Only tested:** working out pressure, loyalty, promises' verdicts and scores, and turning a record
+into JSON, with the right name on each ballot. Generated weeks are compared with a plain model of the
+voting rules. Other tests cover keeping classes apart, the secrecy of whips and deals, leaders who
+act at once, a sitting that meets crashes and a bad disk, and a full week with 40 parties.
