@@ -3,6 +3,7 @@ import ./deal { Promise }
 import ./division { Whip }
 import ./house { PartyId }
 import ./paper { Number }
+import ./procedure
 
 pub data Orders { whips: Map<(PartyId, Number), Whip> = Map(), promises: List<Promise> = [] }
 
@@ -11,6 +12,7 @@ pub data Orders { whips: Map<(PartyId, Number), Whip> = Map(), promises: List<Pr
 // vote of confidence.
 pub fn Orders.whip(self, party: PartyId, question: Number, mover: PartyId) -> Whip {
   claim if @whips.get((party, question)) is some(told) { result == told }
+  claim result == procedure.whip_for(self, party, question, mover)
 
   if @whips.get((party, question)) is some(told) { return told }
   promised = @promises.first_where(promise => promise.by == party and promise.question == question)

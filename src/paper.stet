@@ -4,6 +4,7 @@ import json { Json }
 import ./chamber { Name }
 import ./house { Day, PartyId }
 import ./policy { Clause, Topic }
+import ./procedure
 
 const amendments_per_day = 3
 
@@ -34,6 +35,7 @@ pub table Change.topic(self) -> Topic {
 }
 
 pub fn Change.applied_to(self, clauses: [Clause]) -> List<Clause> {
+  claim result == procedure.amended(clauses, self)
   claim every clause in result { clauses.has(clause) or @inserts() == clause }
 
   var amended = clauses.filter(clause => @removes() != clause)

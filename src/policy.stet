@@ -1,5 +1,6 @@
 // The clauses that bills are drafted from, and what the laws mean to a petition.
 import json { Json }
+import ./procedure
 
 pub type Topic = transport | schools | energy | housing | health | farming | policing | taxes
 pub Topic is Json
@@ -44,6 +45,7 @@ pub fn has_distinct_topics(clauses: [Clause]) -> Bool {
 
 // Returns the laws once `bill` has passed. Each clause repeals the old law on its topic.
 pub fn enact(laws: [Clause], bill: [Clause]) -> List<Clause> {
+  claim result == procedure.enacted(laws, bill)
   claim every clause in bill { result.has(clause) }
   claim every law in result { laws.has(law) or bill.has(law) }
 
@@ -66,12 +68,16 @@ pub table Answer | worth: Int {
 pub Answer is Json
 
 pub fn Petition.answer(self, laws: [Clause]) -> Answer {
+  claim result.worth == procedure.worth(self, laws)
+
   law = laws.first_where(law => law.topic == @clause.topic) else return :ignored
   if law == @clause { :granted } else if law.side is :compromise { :compromised } else { :defied }
 }
 
 // How pleased a district that sent these petitions is with these laws. Below 0, it's unhappy.
 pub fn mood(petitions: [Petition], laws: [Clause]) -> Int {
+  claim result == procedure.mood(petitions, laws)
+
   petitions.sum(petition => petition.strength * petition.answer(laws).worth)
 }
 

@@ -5,6 +5,7 @@ import ./house { Day, House, PartyId, Stakes }
 import ./orders { Orders }
 import ./paper { Amendment, Bill, Number, Paper }
 import ./policy { Clause }
+import ./procedure { benches, laws_after, text_after }
 
 pub type Outcome =
   | voted(Division)
@@ -101,8 +102,11 @@ pub fn hold(edit house: House, paper: Paper, orders: Orders) -> Sitting {
     taken.amendments.map(done => done.amendment) == taken.bill.amendments
   }
 
+  // Each member is counted once in every vote, by their own whip, loyalty and district.
+  claim procedure.is_night_counted(result, old house, orders)
   claim result.confidence.ballots.size == (old house).members.size
   claim every taken in result.bills { all_count_everyone(taken, old house) }
+
   claim every taken in result.bills { falls_once_removed(taken.amendments) }
   claim every taken in result.bills { only_falls_for_cause(taken.amendments) }
 
@@ -117,7 +121,13 @@ pub fn hold(edit house: House, paper: Paper, orders: Orders) -> Sitting {
   claim result.laws == house.laws
 
   var bills = List<TakenBill>()
-  for bill in paper.bills { bills.push(take_bill(edit house, bill, orders)) }
+  for bill in paper.bills {
+    invariant house.members == (old house).members and house.parties == (old house).parties
+    invariant house.laws == laws_after((old house).laws, bills)
+    invariant procedure.are_bills_counted(bills, benches(old house, orders), (old house).laws)
+
+    bills.push(take_bill(edit house, bill, orders))
+  }
 
   government = house.government
   confidence = put_question(house, orders, paper.confidence, government, :confidence(house.laws))
@@ -162,6 +172,8 @@ fn take_bill(edit house: House, bill: Bill, orders: Orders) -> TakenBill {
   claim result.bill == bill and result.amendments.map(done => done.amendment) == bill.amendments
   claim house.members == (old house).members and house.government == (old house).government
   claim all_count_everyone(result, house)
+  claim house.parties == (old house).parties
+  claim procedure.is_bill_counted(result, benches(old house, orders), (old house).laws)
   claim falls_once_removed(result.amendments) and only_falls_for_cause(result.amendments)
   claim house.laws
     == if result.outcome.is_carried() {
@@ -189,6 +201,7 @@ fn take_amendments(
 ) -> (List<TakenAmendment>, List<Clause>) {
   claim result.0.map(taken => taken.amendment) == bill.amendments
   claim every taken in result.0 { counts_everyone(taken.outcome, house) }
+  claim procedure.are_amendments_counted(result.0, benches(house, orders), house.laws, bill.clauses)
   claim falls_once_removed(result.0) and only_falls_for_cause(result.0)
 
   // No clause gets into a bill unless its mover wrote it, or a majority put it there.
@@ -200,6 +213,14 @@ fn take_amendments(
 
   var done = List<TakenAmendment>(), clauses: List<Clause> = copy bill.clauses
   for amendment in bill.amendments {
+    invariant clauses == text_after(bill.clauses, done)
+    invariant procedure.are_amendments_counted(
+      done,
+      benches(house, orders),
+      house.laws,
+      bill.clauses,
+    )
+
     settled_by: read TakenAmendment? = done.first_where(earlier => settles(earlier, amendment))
     outcome: Outcome = if settled_by is some(earlier) {
       :fell(earlier.amendment.number)
@@ -260,6 +281,10 @@ fn put_question(
   stakes: Stakes,
 ) -> Division {
   claim result.ballots.size == house.members.size
+  claim procedure.is_roll_call(result, benches(house, orders), question, mover, match stakes {
+    :change(from, to) => procedure.gains(house.members, from, to)
+    :confidence(laws) => procedure.contentment(house.members, laws)
+  })
 
   whips = List.filled_by(house.parties.size, party => orders.whip(party, question, mover))
   division.divide(house.influences(stakes, whips))

@@ -1,0 +1,152 @@
+// What README.md's rules ask of a sitting's record, in the terms that `sitting.hold` claims. The
+// numbers and the definitions are repeated here on purpose, so that one slip can't change both.
+import ./division { Division, Whip }
+import ./house { House, Member, Party, PartyId }
+import ./orders { Orders }
+import ./paper { Change, Number }
+import ./policy { Clause, Petition }
+import ./sitting { Sitting, TakenAmendment, TakenBill }
+
+pub spec fn worth(petition: Petition, laws: [Clause]) -> Int {
+  at = laws.find_where(law => law.topic == petition.clause.topic) else return -1
+  if laws[at] == petition.clause { 3 } else if laws[at].side is :compromise { 1 } else { -3 }
+}
+
+pub spec fn mood(petitions: [Petition], laws: [Clause]) -> Int {
+  opaque
+  petitions.sum(petition => petition.strength * worth(petition, laws))
+}
+
+pub spec fn enacted(laws: [Clause], bill: [Clause]) -> [Clause] {
+  opaque
+  laws.filter(law => not bill.any(clause => clause.topic == law.topic)) + bill
+}
+
+pub spec fn amended(clauses: [Clause], change: Change) -> [Clause] {
+  opaque
+  match change {
+    :add(added) => clauses + [added]
+    :strike(struck) => clauses.filter(clause => clause != struck)
+    :replace(struck, added) => clauses.filter(clause => clause != struck) + [added]
+  }
+}
+
+// A bill's clauses, once these amendments have been taken.
+pub spec fn text_after(tabled: [Clause], taken: [TakenAmendment]) -> [Clause] {
+  last = taken.last() else return tabled
+  text = text_after(tabled, taken[..taken.size - 1])
+  if last.outcome.is_carried() { amended(text, last.amendment.change) } else { text }
+}
+
+// The laws, once these bills have been taken.
+pub spec fn laws_after(morning: [Clause], taken: [TakenBill]) -> [Clause] {
+  last = taken.last() else return morning
+  laws = laws_after(morning, taken[..taken.size - 1])
+  if last.outcome.is_carried() { enacted(laws, last.as_amended) } else { laws }
+}
+
+pub spec fn whip_for(orders: Orders, party: PartyId, question: Number, mover: PartyId) -> Whip {
+  opaque
+  if orders.whips.get((party, question)) is some(told) { return told }
+  first = orders.promises.find_where(
+    promise => promise.by == party and promise.question == question
+  ) else return if party == mover { :aye } else { :free }
+  match orders.promises[first].vote {
+    :aye => :aye
+    :no => :no
+    :abstain => :abstain
+  }
+}
+
+// Who votes tonight, and what they've been told. None of it changes between the votes.
+pub spec data Benches { members: List<Member>, parties: List<Party>, orders: Orders }
+
+pub spec fn benches(house: House, orders: Orders) -> Benches {
+  Benches { members: house.members, parties: house.parties, orders }
+}
+
+// Each seat has one ballot, with its own member's whip, loyalty and pressure from home.
+pub spec fn is_roll_call(
+  count: Division,
+  benches: Benches,
+  question: Number,
+  mover: PartyId,
+  pressures: [Int],
+) -> Bool {
+  opaque
+  count.ballots.size == benches.members.size
+    and pressures.size == benches.members.size
+    and every seat, member in benches.members {
+      weighed = count.ballots[seat].influences
+      benches.parties.get(member.party) is some(party)
+        and weighed.loyalty == max(member.starting_loyalty - 3 * party.broken_promises, 0)
+        and weighed.whip == whip_for(benches.orders, member.party, question, mover)
+        and weighed.pressure == pressures[seat]
+    }
+}
+
+// What each district would gain if the laws changed.
+pub spec fn gains(members: [Member], from: [Clause], to: [Clause]) -> [Int] {
+  members.map(member => mood(member.petitions, to) - mood(member.petitions, from))
+}
+
+// How much better each district finds the laws than a compromise on its every petition.
+pub spec fn contentment(members: [Member], laws: [Clause]) -> [Int] {
+  members.map(
+    member => mood(member.petitions, laws) - member.petitions.sum(petition => petition.strength)
+  )
+}
+
+// `text` is the bill as it stood when this amendment was taken.
+pub spec fn is_amendment_counted(
+  taken: TakenAmendment,
+  benches: Benches,
+  laws: [Clause],
+  text: [Clause],
+) -> Bool {
+  opaque
+  :voted(count) = taken.outcome else return true
+  pressures = gains(
+    benches.members,
+    enacted(laws, text),
+    enacted(laws, amended(text, taken.amendment.change)),
+  )
+  is_roll_call(count, benches, taken.amendment.number, taken.amendment.mover, pressures)
+}
+
+pub spec fn are_amendments_counted(
+  taken: [TakenAmendment],
+  benches: Benches,
+  laws: [Clause],
+  tabled: [Clause],
+) -> Bool {
+  every at in 0..taken.size {
+    is_amendment_counted(taken[at], benches, laws, text_after(tabled, taken[..at]))
+  }
+}
+
+// `laws` are those that stood when this bill was taken.
+pub spec fn is_bill_counted(taken: TakenBill, benches: Benches, laws: [Clause]) -> Bool {
+  opaque
+  are_amendments_counted(taken.amendments, benches, laws, taken.bill.clauses)
+    and if taken.outcome is :voted(count) {
+      pressures = gains(benches.members, laws, enacted(laws, taken.as_amended))
+      is_roll_call(count, benches, taken.bill.number, taken.bill.mover, pressures)
+    }
+}
+
+pub spec fn are_bills_counted(taken: [TakenBill], benches: Benches, morning: [Clause]) -> Bool {
+  every at in 0..taken.size {
+    is_bill_counted(taken[at], benches, laws_after(morning, taken[..at]))
+  }
+}
+
+// Every vote of the night is a roll call of the house as it was that morning.
+pub spec fn is_night_counted(record: Sitting, morning: House, orders: Orders) -> Bool {
+  voters = benches(morning, orders)
+  pressures = contentment(morning.members, record.laws)
+  are_bills_counted(record.bills, voters, morning.laws)
+    and is_roll_call(
+      record.confidence, voters, record.confidence_number, morning.government, pressures,
+    )
+}
