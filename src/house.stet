@@ -117,6 +117,10 @@ fn House.by_size(self) -> List<PartyId> {
 
 // Who takes office if the government falls: the next largest party, or after the last the largest.
 pub fn House.next_in_line(self) -> PartyId {
+  require @parties.size >= min_parties
+
+  claim result != @government and result < @parties.size
+
   line = @by_size()
   place = line.find(@government) else panic("the government is one of the parties")
   line[(place + 1) % line.size]

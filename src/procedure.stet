@@ -38,6 +38,16 @@ pub spec fn text_after(tabled: [Clause], taken: [TakenAmendment]) -> [Clause] {
   if last.outcome.is_carried() { amended(text, last.amendment.change) } else { text }
 }
 
+// The bill was put to the vote as its amendments left it, unless they left nothing.
+pub spec fn is_amended_as_voted(taken: TakenBill) -> Bool {
+  taken.as_amended == text_after(taken.bill.clauses, taken.amendments)
+    and if taken.as_amended.is_empty() {
+      taken.outcome is :emptied
+    } else {
+      taken.outcome is :voted(_)
+    }
+}
+
 // The laws, once these bills have been taken.
 pub spec fn laws_after(morning: [Clause], taken: [TakenBill]) -> [Clause] {
   last = taken.last() else return morning

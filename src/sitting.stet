@@ -1,7 +1,7 @@
 // One night's sitting: each bill's amendments in order, then that bill, and lastly confidence.
 import ./deal { JudgedPromise, Promise, Verdict }
 import ./division { Division, Vote }
-import ./house { Day, House, PartyId, Stakes }
+import ./house { Day, House, PartyId, Stakes, min_parties }
 import ./orders { Orders }
 import ./paper { Amendment, Bill, Number, Paper }
 import ./policy { Clause }
@@ -79,12 +79,14 @@ spec fn falls_once_removed(taken: [TakenAmendment]) -> Bool {
   }
 }
 
-// An amendment is only denied its vote if an earlier one on the same topic was carried.
+// An amendment is only denied its vote if an earlier one on the same topic was carried, and the
+// record names that one.
 spec fn only_falls_for_cause(taken: [TakenAmendment]) -> Bool {
   every later in 0..taken.size {
     taken[later].outcome is :voted(_) or any earlier in 0..later {
       taken[earlier].outcome.is_carried()
         and subject(taken[earlier]).topic == subject(taken[later]).topic
+        and taken[later].outcome == :fell(taken[earlier].amendment.number)
     }
   }
 }
@@ -95,7 +97,26 @@ spec fn subject(taken: TakenAmendment) -> Clause {
   }
 }
 
+// Each clause is there because the bill's mover wrote it, or a majority put it there.
+spec fn has_nothing_slipped_in(bill: Bill, amendments: [TakenAmendment], text: [Clause]) -> Bool {
+  every clause in text {
+    bill.clauses.has(clause) or any taken in amendments {
+      taken.outcome.is_carried()
+        and taken.amendment.change is :add(added) | :replace(_, added)
+        and added == clause
+    }
+  }
+}
+
+spec fn is_overridden(law: Clause, later: [TakenBill]) -> Bool {
+  any taken in later {
+    taken.outcome.is_carried() and any clause in taken.as_amended { clause.topic == law.topic }
+  }
+}
+
 pub fn hold(edit house: House, paper: Paper, orders: Orders) -> Sitting {
+  require house.parties.size >= min_parties
+
   // All of the paper is taken, in the order that it was tabled.
   claim result.bills.map(taken => taken.bill) == paper.bills
   claim every taken in result.bills {
@@ -110,15 +131,36 @@ pub fn hold(edit house: House, paper: Paper, orders: Orders) -> Sitting {
   claim every taken in result.bills { falls_once_removed(taken.amendments) }
   claim every taken in result.bills { only_falls_for_cause(taken.amendments) }
 
-  // Nothing becomes law, and no government falls, without a majority.
+  // Each majority has its effect, and nothing else does.
+  claim every taken in result.bills { procedure.is_amended_as_voted(taken) }
+  claim house.laws == laws_after((old house).laws, result.bills)
+  claim result.laws == house.laws
+
+  // No clause gets into a bill, or into law, without a majority.
+  claim every taken in result.bills {
+    has_nothing_slipped_in(taken.bill, taken.amendments, taken.as_amended)
+  }
+
   claim every law in house.laws {
     (old house).laws.has(law)
       or any taken in result.bills { taken.outcome.is_carried() and taken.as_amended.has(law) }
   }
 
+  // No law is lost, old or new, unless a later majority legislates on its topic.
+  claim every law in (old house).laws { house.laws.has(law) or is_overridden(law, result.bills) }
+  claim every at, taken in result.bills {
+    if taken.outcome.is_carried() {
+      every clause in taken.as_amended {
+        house.laws.has(clause) or is_overridden(clause, result.bills[at + 1..])
+      }
+    }
+  }
+
+  // A government falls just when a majority is against it, and then another party takes office.
+  claim result.government == (old house).government
   claim (result.successor is none) == (result.confidence.ayes >= result.confidence.noes)
   claim house.government == (result.successor else (old house).government)
-  claim result.laws == house.laws
+  claim result.successor != some(result.government) and house.government < house.parties.size
 
   var bills = List<TakenBill>()
   for bill in paper.bills {
@@ -175,6 +217,8 @@ fn take_bill(edit house: House, bill: Bill, orders: Orders) -> TakenBill {
   claim house.parties == (old house).parties
   claim procedure.is_bill_counted(result, benches(old house, orders), (old house).laws)
   claim falls_once_removed(result.amendments) and only_falls_for_cause(result.amendments)
+  claim procedure.is_amended_as_voted(result)
+  claim has_nothing_slipped_in(bill, result.amendments, result.as_amended)
   claim house.laws
     == if result.outcome.is_carried() {
       policy.enact((old house).laws, result.as_amended)
@@ -203,13 +247,8 @@ fn take_amendments(
   claim every taken in result.0 { counts_everyone(taken.outcome, house) }
   claim procedure.are_amendments_counted(result.0, benches(house, orders), house.laws, bill.clauses)
   claim falls_once_removed(result.0) and only_falls_for_cause(result.0)
-
-  // No clause gets into a bill unless its mover wrote it, or a majority put it there.
-  claim every clause in result.1 {
-    bill.clauses.has(clause) or any taken in result.0 {
-      taken.outcome.is_carried() and taken.amendment.change.inserts() == clause
-    }
-  }
+  claim result.1 == text_after(bill.clauses, result.0)
+  claim has_nothing_slipped_in(bill, result.0, result.1)
 
   var done = List<TakenAmendment>(), clauses: List<Clause> = copy bill.clauses
   for amendment in bill.amendments {
