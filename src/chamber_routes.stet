@@ -53,12 +53,8 @@ data NewChamber is Json { name: Name }
 fn create(caller: SignedIn<Text>, request: Request, new: NewChamber) -> Response {
   database.write(request, caller, (state, tx) => {
     id = tx.new_id()
-    state.save_chamber(id, Chamber {
-      name: new.name,
-      speaker: tx.user_id,
-      code: chamber.new_code(),
-    })
-
+    made = Chamber { name: new.name, speaker: tx.user_id, code: chamber.new_code() }
+    state.chambers.insert(id, Private(id, made))
     Created(view(access.writer_for(state, tx, id))).respond()
   })
 }

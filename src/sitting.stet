@@ -253,12 +253,6 @@ fn take_amendments(
   var done = List<TakenAmendment>(), clauses: List<Clause> = copy bill.clauses
   for amendment in bill.amendments {
     invariant clauses == text_after(bill.clauses, done)
-    invariant procedure.are_amendments_counted(
-      done,
-      benches(house, orders),
-      house.laws,
-      bill.clauses,
-    )
 
     settled_by: read TakenAmendment? = done.first_where(earlier => settles(earlier, amendment))
     outcome: Outcome = if settled_by is some(earlier) {

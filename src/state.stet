@@ -7,6 +7,7 @@ import ./deal { Deal }
 import ./division { Whip }
 import ./house { House }
 import ./paper { Number, Paper }
+import ./rights
 import ./sitting { Sitting }
 
 // Each row is owned by its chamber's id, and only access.stet and the rules can look inside one.
@@ -94,6 +95,13 @@ pub State is saved_state.Stored {
       tx.keeps_rule("a row belongs to the chamber that it's filed under", is_filed_right)
     proved require kept_is_filed_right
 
+    places_stand = chambers.all_changes(before.chambers, (_, was, now) => {
+      rights.may_change_chamber(tx.user_id, opened(was), opened(now))
+    })
+
+    kept_places_stand = tx.keeps_rule("nobody takes another's place in a chamber", places_stand)
+    proved require kept_places_stand
+
     // A sitting or a ruling may remove one.
     own_whips = whips.all_changes(before.whips, ((id, party, _), _, row) => {
       row is none or before.is_led_by(id, party, tx.user_id)
@@ -148,6 +156,12 @@ fn State.is_led_by(self, id: Str, party: Int, account: Str) -> Bool {
 
 // For the rules alone, which look inside every chamber's rows.
 fn opened<T: Copy + Owned>(row: Private<T>?) -> T? {
+  stored = try row
+  stored.read(private_rows.read_as(stored.owner))
+}
+
+// The same, for claims.
+pub spec fn contents<T: Copy + Owned>(row: Private<T>?) -> T? {
   stored = try row
   stored.read(private_rows.read_as(stored.owner))
 }

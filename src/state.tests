@@ -1,29 +1,61 @@
 // These tests break each rule in `State.rules` on purpose, which the routes never do.
 
 import ./deal { Promise }
+import ./chamber { Leader }
 import ./orders { Orders }
 
-// Returns whether the rules let `user` make this edit, starting from a State in which Tess is the
-// speaker of chamber "c", where Ann leads party 0 and Bo party 1. Monday is published.
-// Ann has made Bo the offer "open", and he has accepted her offer "struck".
-fn is_allowed(user: Str, make_edit: fn(edit State)) -> Bool {
-  var before = State {}
-  add_chamber(edit before, "c", "tess")
-  before.houses.put("c", Private("c", house.elect(1, 2)))
-  publish(edit before, 0, seed: 1)
-  put_deal(edit before, "open", offer)
-  put_deal(edit before, "struck", Deal { ..offer, is_accepted: true })
-  var after = copy before, tx = saved_state.fake_tx(user, Moment.epoch())
+// Returns the rule that refuses `user` this edit, or none if they may make it.
+fn refusal(
+  before: State,
+  user: Str,
+  make_edit: fn(edit State),
+  now: Moment = Moment.epoch(),
+) -> Text? {
+  var after = copy before, tx = saved_state.fake_tx(user, now)
   make_edit(edit after)
   saved_state.run_rules(before, after, edit tx)
-  tx.broken_rule is none
+  tx.broken_rule.map(broken => "{broken.text()}")
 }
 
+fn is_allowed(user: Str, make_edit: fn(edit State)) -> Bool {
+  refusal(in_session(), user, make_edit) is none
+}
+
+// Tess is the speaker of chamber "c", where Ann, Bo and Cy lead parties 0, 1 and 2.
+fn gathering() -> State {
+  var state = State {}, class = Chamber { name: "9B", speaker: "tess", code: "c" }
+  for (account, party) in [("ann", "Amber"), ("bo", "Blue"), ("cy", "Coral")] {
+    class.add_party(account, party)
+  }
+
+  state.save_chamber("c", class)
+  state
+}
+
+const tonight = Moment.epoch() + 21h
+
+// Ann has made Bo the offer "open", and he has accepted her offer "struck". Monday is published.
+fn in_session() -> State {
+  var state = gathering()
+  change_chamber(edit state, class => class.stage = :in_session(tonight))
+  state.houses.put("c", Private("c", house.elect(1, 3)))
+  publish(edit state, 0, seed: 1)
+  put_deal(edit state, "open", offer)
+  put_deal(edit state, "struck", Deal { ..offer, is_accepted: true })
+  state
+}
+
+// Dee has no place in the chamber, and "" is a job or a public route.
+const everyone: List<Text> = ["ann", "bo", "cy", "tess", "dee", ""]
+
 fn add_chamber(edit state: State, id: Str, speaker: Str) {
-  var added = Chamber { name: "9B", speaker, code: id }
-  added.add_party("ann", "Amber")
-  added.add_party("bo", "Blue")
-  state.save_chamber(id, added)
+  state.save_chamber(id, Chamber { name: "9B", speaker, code: id })
+}
+
+fn change_chamber(edit state: State, change: fn(edit Chamber)) {
+  var class = opened(state.chambers.get("c")) else panic("there's a chamber")
+  change(edit class)
+  state.save_chamber("c", class)
 }
 
 const offer = Deal {
@@ -81,4 +113,60 @@ test "only a leader gives their word, and they can't take it back" {
   altered = Deal { ..accepted, offered: Promise { ..offer.offered, vote: :no } }
   expect not is_allowed(user, state => put_deal(edit state, "open", altered))
   expect is_allowed(user, state => state.deals.remove(("c", "struck"))) == (user is "tess" | "")
+}
+
+const takes_a_place = "nobody takes another's place in a chamber"
+
+test "nobody hands a party or the chair to someone else" {
+  (user, before) = (each(everyone), each(gathering(), in_session()))
+  expect refusal(before, user, state => change_chamber(edit state, class => class.speaker = "dee"))
+    == takes_a_place
+  expect refusal(
+    before,
+    user,
+    state => change_chamber(edit state, class => class.leaders[0].account = "dee"),
+  ) == takes_a_place
+
+  steps_down = refusal(
+    before,
+    user,
+    state => change_chamber(edit state, class => class.leaders[0].account = none),
+  )
+  expect (steps_down is none) == (user == "ann")
+  expect (refusal(before, user, state => state.remove_chamber("c")) is none) == (user == "tess")
+  expect (refusal(before, user, state => add_chamber(edit state, "d", "dee")) is none)
+    == (user == "dee")
+}
+
+test "a visitor founds their own party, and only the speaker removes one" {
+  user = each(everyone)
+  founded = refusal(
+    gathering(),
+    user,
+    state => change_chamber(edit state, class => class.add_party("dee", "Dusk")),
+  )
+  removed = refusal(
+    gathering(),
+    user,
+    state => change_chamber(edit state, class => class.leaders.truncate(2)),
+  )
+  expect (founded is none) == (user == "dee") and (removed is none) == (user == "tess")
+}
+
+type Reshuffle = swap | add | remove | rename | reopen
+
+test "an open chamber's parties stay as they are" {
+  reshuffle = each(Reshuffle.all)
+  expect takes_a_place
+    == refusal(
+      in_session(),
+      each(everyone),
+      state => change_chamber(edit state, class => match reshuffle {
+        :swap => class.leaders.swap(0, 1)
+        :add => class.leaders.push(Leader { party: "Dusk", account: "dee" })
+        :remove => class.leaders.truncate(2)
+        :rename => class.leaders[0].party = "Dusk"
+        :reopen => class.stage = :gathering
+      }),
+    )
 }
