@@ -10,7 +10,7 @@ import ./house { Day, House, PartyId }
 import ./orders { Orders }
 import ./paper { Number, Paper }
 import ./sitting { Sitting }
-import ./state { State }
+import ./state { State, contents }
 
 // Someone who has a place in a chamber.
 pub check Viewer { reader: Reader, role: Role, pub readonly chamber: Chamber }
@@ -100,7 +100,7 @@ fn Viewer.orders_where(self, state: State, is_shown: fn(PartyId) -> Bool) -> Ord
     }
   }
 
-  for (_, struck) in @deals_where(state, found => found.is_accepted) {
+  for (_, struck) in @all_deals(state).filter(((_, found)) => found.is_accepted) {
     for promise in [struck.offered, struck.asked] {
       if is_shown(promise.by) { shown.promises.push(promise) }
     }
@@ -112,7 +112,7 @@ fn Viewer.orders_where(self, state: State, is_shown: fn(PartyId) -> Bool) -> Ord
 // Only its two parties see a deal. Each comes with its id.
 pub fn Viewer.own_deals(self, state: State) -> List<(Text, Deal)> {
   party = @party()
-  @deals_where(state, found => found.involves(party))
+  @all_deals(state).filter(((_, found)) => found.involves(party))
 }
 
 pub fn Viewer.deal(self, state: State, id: Str) -> Deal {
@@ -131,22 +131,29 @@ pub fn Viewer.deal_to_accept(self, state: State, id: Str) -> Deal {
   found
 }
 
-// The ids of the deals that are about a question which isn't on `paper`, for the speaker to remove.
-pub fn Viewer.void_deals(self, state: State, paper: Paper) -> List<Text> {
-  @require_speaker()
-  void =
-    @deals_where(state, found => not paper.has_all([found.offered.question, found.asked.question]))
-  void.map(((id, _)) => id)
-}
-
-fn Viewer.deals_where(self, state: State, is_wanted: fn(Deal) -> Bool) -> List<(Text, Deal)> {
-  var wanted = List<(Text, Deal)>()
-  for row in state.deals.all().under(@chamber_id()) {
-    found = read_row(@reader, row.value())
-    if is_wanted(found) { wanted.push((row.key().1, found)) }
+// Removes the deals that are about a question which isn't on `paper`, without showing them.
+pub fn Viewer.end_void_deals(self, edit state: State, paper: Paper) {
+  claim every key: (Text, Text) {
+    identical(state.deals.row(key), (old state).deals.row(key))
+      or (state.deals.row(key) is none
+        and key.0 == @chamber_id()
+        and contents((old state).deals.row(key)) is some(ended)
+        and not ended.is_on(paper))
   }
 
-  wanted
+  @require_speaker()
+  for (id, found) in @all_deals(state) {
+    if not found.is_on(paper) { state.deals.remove((@chamber_id(), id)) }
+  }
+}
+
+// Each comes with its id, in the order that they were offered.
+fn Viewer.all_deals(self, state: State) -> List<(Text, Deal)> {
+  claim every (id, found) in result { contents(state.deals.row((@chamber_id(), id))) == found }
+
+  state.deals.keys_in(:under(@chamber_id())).map(key => {
+    (key.1, read_row(@reader, state.deals.get(key) else panic("a listed key has a row")))
+  })
 }
 
 // The service itself, as it holds a sitting. It sees what the speaker does, and every party's

@@ -124,7 +124,7 @@ fn open(caller: SignedIn<Text>, request: Request, id: Str, opening: Opening) -> 
     timetable.require_in_reach(first_sitting, tx.now)
     seed = opening.seed else Random.below(Int.max_value())
     state.houses.insert(id, Private(id, house.elect(seed, party_count)))
-    state.save_paper(id, Paper.first())
+    state.papers.insert(id, Private(id, Paper.first()))
     state.save_chamber(id, Chamber { ..viewer.chamber, stage: :in_session(first_sitting) })
     http.json_of(200, view(access.writer_for(state, tx, id)))
   })

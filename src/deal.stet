@@ -2,7 +2,7 @@
 import json { Json }
 import ./division { Vote, Whip }
 import ./house { PartyId }
-import ./paper { Number }
+import ./paper { Number, Paper }
 
 // A promise is about the whip. A leader who gives it has kept their word, even if members rebel.
 pub data Promise { by: PartyId, to: PartyId, question: Number, vote: Vote }
@@ -14,6 +14,10 @@ pub data Deal { offered: Promise, asked: Promise, is_accepted: Bool = false }
   where offered.by == asked.to and offered.to == asked.by and offered.by != offered.to
 
 pub fn Deal.involves(self, party: PartyId) -> Bool { party == @offered.by or party == @asked.by }
+
+pub fn Deal.is_on(self, paper: Paper) -> Bool {
+  paper.has(@offered.question) and paper.has(@asked.question)
+}
 
 // A promise lapses if its question is never put to a vote.
 pub type Verdict = kept | broken | lapsed

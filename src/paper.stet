@@ -5,6 +5,7 @@ import ./chamber { Name }
 import ./house { Day, PartyId }
 import ./policy { Clause, Topic }
 import ./procedure
+import ./rights
 
 const amendments_per_day = 3
 
@@ -83,6 +84,8 @@ pub fn Paper.next(self) -> Paper? {
 }
 
 pub fn Paper.table_bill(edit self, mover: PartyId, title: Name, clauses: Draft) -> Number {
+  claim rights.only_tables(mover, old self, self) and @last_number >= old @last_number
+
   if @bills.any(bill => bill.mover == mover) {
     fail error.conflict("A party may table one bill a day.", code: "too_many_bills")
   }
@@ -93,6 +96,8 @@ pub fn Paper.table_bill(edit self, mover: PartyId, title: Name, clauses: Draft) 
 }
 
 pub fn Paper.table_amendment(edit self, mover: PartyId, bill: Number, change: Change) -> Number {
+  claim rights.only_tables(mover, old self, self) and @last_number >= old @last_number
+
   at = error.found(@bills.find_where(tabled => tabled.number == bill))
   change.check_against(@bills[at].clauses)
   if @bills[at].amendments.any(amendment => amendment.change == change) {
@@ -125,6 +130,8 @@ pub fn Paper.has_all(self, questions: [Number]) -> Bool {
 
 // Takes a question off the paper. A bill's amendments go with it.
 pub fn Paper.rule_out(edit self, question: Number) {
+  claim rights.only_removes(old self, self)
+
   if not @has(question) { fail error.not_found() }
   if question == @confidence {
     fail error.conflict("The vote of confidence is always held.", code: "always_held")

@@ -94,11 +94,8 @@ fn rule_out(caller: SignedIn<Text>, request: Request, id: Str, number: Number) -
     viewer.require_speaker()
     var tonight = viewer.paper(state)
     tonight.rule_out(number)
-    for key in state.whips.all().under(id).keys() {
-      if not tonight.has(key.2) { state.whips.remove(key) }
-    }
-
-    for deal in viewer.void_deals(state, tonight) { state.deals.remove((id, deal)) }
+    state.lift_void_whips(id, tonight)
+    viewer.end_void_deals(edit state, tonight)
     state.save_paper(id, tonight)
     http.empty(204)
   })

@@ -1,6 +1,7 @@
 // Who may make which change to a stored row, for `State.rules`. It calls none of the routes' own
 // checks, so that a slip in one of those is caught here.
 import ./chamber { Chamber, Leader }
+import ./paper { Bill, Number, Paper }
 
 pub fn may_change_chamber(account: Str, was: Chamber?, now: Chamber?) -> Bool {
   match (was, now) {
@@ -42,4 +43,57 @@ pub fn keeps_leaders(account: Str, was: [Leader], now: [Leader]) -> Bool {
 
 fn is_account_of(leader: Leader, account: Str) -> Bool {
   leader.account is some(id) and id == account
+}
+
+pub fn is_leader(chamber: Chamber, party: Int, account: Str) -> Bool {
+  chamber.leaders.get(party) is some(leader) and is_account_of(leader, account)
+}
+
+// This is for a change within one day.
+pub fn may_change_paper(chamber: Chamber, account: Str, was: Paper, now: Paper) -> Bool {
+  now.day == was.day
+    and now.confidence == was.confidence
+    and now.last_number >= was.last_number
+    and if chamber.speaker == account {
+      only_removes(was, now)
+    } else {
+      any party in 0..chamber.leaders.size {
+        is_leader(chamber, party, account) and only_tables(party, was, now)
+      }
+    }
+}
+
+pub fn only_removes(was: Paper, now: Paper) -> Bool {
+  now.bills.all(left => {
+    was.bills.any(bill => {
+      is_same_bill(bill, left) and left.amendments.all(amendment => bill.amendments.has(amendment))
+    })
+  })
+}
+
+// New business goes last, in its own mover's name, and under a number that hasn't been used.
+pub fn only_tables(party: Int, was: Paper, now: Paper) -> Bool {
+  now.bills.size >= was.bills.size and every at, bill in now.bills {
+    if was.bills.get(at) is some(earlier) {
+      is_same_bill(earlier, bill)
+        and bill.amendments.size >= earlier.amendments.size
+        and every place, amendment in bill.amendments {
+          if earlier.amendments.get(place) is some(tabled) {
+            amendment == tabled
+          } else {
+            amendment.mover == party and is_new(amendment.number, was, now)
+          }
+        }
+    } else {
+      bill.mover == party and is_new(bill.number, was, now) and bill.amendments.is_empty()
+    }
+  }
+}
+
+fn is_same_bill(a: Bill, b: Bill) -> Bool {
+  a.number == b.number and a.mover == b.mover and a.title == b.title and a.clauses == b.clauses
+}
+
+fn is_new(number: Number, was: Paper, now: Paper) -> Bool {
+  was.last_number < number <= now.last_number
 }

@@ -54,6 +54,18 @@ pub fn State.save_chamber(edit self, id: Str, take row: Chamber) {
 
 pub fn State.save_paper(edit self, id: Str, take row: Paper) { @papers.put(id, Private(id, row)) }
 
+// Removes the whips on questions that aren't on `paper`.
+pub fn State.lift_void_whips(edit self, id: Str, paper: Paper) {
+  claim every key: (Text, Int, Number) {
+    identical(@whips.row(key), (old @whips).row(key))
+      or (@whips.row(key) is none and key.0 == id and not paper.has(key.2))
+  }
+
+  for key in @whips.keys_in(:under(id)) {
+    if not paper.has(key.2) { @whips.remove(key) }
+  }
+}
+
 // Removes what only matters until the sitting.
 pub fn State.clear_day(edit self, id: Str) {
   @papers.remove(id)
@@ -102,19 +114,40 @@ pub State is saved_state.Stored {
     kept_places_stand = tx.keeps_rule("nobody takes another's place in a chamber", places_stand)
     proved require kept_places_stand
 
-    // A sitting or a ruling may remove one.
-    own_whips = whips.all_changes(before.whips, ((id, party, _), _, row) => {
-      row is none or before.is_led_by(id, party, tx.user_id)
+    own_whips = whips.all_changes(before.whips, ((id, party, question), _, row) => {
+      (row is none and after.has_closed(before, id, question, tx.user_id))
+        or before.is_led_by(id, party, tx.user_id)
     })
 
-    kept_own_whips = tx.keeps_rule("only a party's leader gives it a whip", own_whips)
+    kept_own_whips = tx.keeps_rule("only a party's leader gives or lifts its whip", own_whips)
     proved require kept_own_whips
 
     own_word = deals.all_changes(before.deals, ((id, _), was, now) => {
-      before.may_change_deal(id, tx.user_id, opened(was), opened(now))
+      (now is none
+          and opened(was) is some(ended)
+          and after.has_ended(before, id, ended, tx.user_id))
+        or before.may_change_deal(id, tx.user_id, opened(was), opened(now))
     })
 
-    tx.guard_rule("only a leader gives their word, and they can't take it back", own_word)
+    kept_own_word =
+      tx.keeps_rule("only a leader gives their word, and nobody takes it back", own_word)
+    proved require kept_own_word
+
+    // A party is whipped for its own motions, and a whip or a promise names a question by number.
+    // So to forge or reword one would be to tell that party's members how to vote.
+    own_business = papers.all_changes(before.papers, (id, was, now) => {
+      if was is none or after.has_sat(before, id) or not chambers.has(id) { return true }
+      opened(before.chambers.get(id)) is some(class)
+        and opened(was) is some(earlier)
+        and opened(now) is some(later)
+        and rights.may_change_paper(class, tx.user_id, earlier, later)
+    })
+
+    kept_own_business = tx.keeps_rule(
+      "leaders table their own business, and only the speaker removes it",
+      own_business,
+    )
+    proved require kept_own_business
 
     record_stands = sittings.all_changes(before.sittings, ((id, _), published, _) => {
       published is none or not chambers.has(id)
@@ -132,6 +165,27 @@ pub State is saved_state.Stored {
   }
 }
 
+// Whether the change from `before` published a sitting of this chamber.
+fn State.has_sat(self, before: State, id: Str) -> Bool {
+  @sittings.count_under(id) > before.sittings.count_under(id)
+}
+
+// Whether the change from `before` left nothing to decide on this question: the sitting was held,
+// the chamber was deleted, or the speaker ruled it out. A sitting asks this for thousands of whips,
+// so the tests that copy a row come last.
+fn State.has_closed(self, before: State, id: Str, question: Number, account: Str) -> Bool {
+  @has_sat(before, id)
+    or not @chambers.has(id)
+    or (before.is_chaired_by(id, account)
+      and opened(@papers.get(id)) is some(left)
+      and not left.has(question))
+}
+
+fn State.has_ended(self, before: State, id: Str, deal: Deal, account: Str) -> Bool {
+  @has_closed(before, id, deal.offered.question, account)
+    or @has_closed(before, id, deal.asked.question, account)
+}
+
 fn State.may_change_deal(self, id: Str, account: Str, was: Deal?, now: Deal?) -> Bool {
   match (was, now) {
     (none, some(offer)) => not offer.is_accepted and @is_led_by(id, offer.offered.by, account)
@@ -141,17 +195,18 @@ fn State.may_change_deal(self, id: Str, account: Str, was: Deal?, now: Deal?) ->
     (some(ended), none) => {
       is_party =
         @is_led_by(id, ended.offered.by, account) or @is_led_by(id, ended.asked.by, account)
-      not (ended.is_accepted and is_party)
+      is_party and not ended.is_accepted
     }
     (none, none) => true
   }
 }
 
 fn State.is_led_by(self, id: Str, party: Int, account: Str) -> Bool {
-  opened(@chambers.get(id)) is some(found)
-    and found.leaders.get(party) is some(leader)
-    and leader.account is some(leader_account)
-    and leader_account == account
+  opened(@chambers.get(id)) is some(found) and rights.is_leader(found, party, account)
+}
+
+fn State.is_chaired_by(self, id: Str, account: Str) -> Bool {
+  opened(@chambers.get(id)) is some(found) and found.speaker == account
 }
 
 // For the rules alone, which look inside every chamber's rows.

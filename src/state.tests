@@ -34,12 +34,18 @@ fn gathering() -> State {
 
 const tonight = Moment.epoch() + 21h
 
-// Ann has made Bo the offer "open", and he has accepted her offer "struck". Monday is published.
+// Question 2 is Ann's bill, on which she has given a whip, and 3 is Bo's amendment. She has made
+// him the offer "open", and he has accepted her offer "struck". Monday is published.
 fn in_session() -> State {
   var state = gathering()
   change_chamber(edit state, class => class.stage = :in_session(tonight))
   state.houses.put("c", Private("c", house.elect(1, 3)))
   publish(edit state, 0, seed: 1)
+  var business = Paper.first()
+  _ = business.table_bill(0, "Fresh Air", [:free_buses, :wind_farms])
+  _ = business.table_amendment(1, 2, :strike(:free_buses))
+  state.save_paper("c", business)
+  state.whips.put(("c", 0, 2), Private("c", Whip.aye))
   put_deal(edit state, "open", offer)
   put_deal(edit state, "struck", Deal { ..offer, is_accepted: true })
   state
@@ -58,9 +64,15 @@ fn change_chamber(edit state: State, change: fn(edit Chamber)) {
   state.save_chamber("c", class)
 }
 
+fn change_paper<E>(edit state: State, change: fn(edit Paper) fails E) {
+  var business = opened(state.papers.get("c")) else panic("it's in session")
+  change(edit business)
+  state.save_paper("c", business)
+}
+
 const offer = Deal {
-  offered: Promise { by: 0, to: 1, question: 1, vote: :aye },
-  asked: Promise { by: 1, to: 0, question: 1, vote: :aye },
+  offered: Promise { by: 0, to: 1, question: 3, vote: :aye },
+  asked: Promise { by: 1, to: 0, question: 2, vote: :aye },
 }
 
 fn put_deal(edit state: State, id: Str, row: Deal) { state.deals.put(("c", id), Private("c", row)) }
@@ -80,10 +92,11 @@ test "a row belongs to the chamber that it's filed under" {
   expect not is_allowed("tess", state => state.chambers.put("d", misfiled))
 }
 
-test "only a party's leader gives it a whip" {
-  user = each("ann", "bo", "tess", "")
+test "only a party's leader gives or lifts its whip" {
+  user = each(everyone)
   expect is_allowed(user, state => state.whips.put(("c", 0, 1), Private("c", Whip.no)))
     == (user == "ann")
+  expect is_allowed(user, state => state.whips.remove(("c", 0, 2))) == (user == "ann")
 }
 
 test "a published sitting stands until its chamber is deleted" {
@@ -102,8 +115,8 @@ test "laws and governments change only with a published sitting" {
   })
 }
 
-test "only a leader gives their word, and they can't take it back" {
-  user = each("ann", "bo", "tess", "")
+test "only a leader gives their word, and nobody takes it back" {
+  user = each(everyone)
   accepted = Deal { ..offer, is_accepted: true }
   expect is_allowed(user, state => put_deal(edit state, "new", offer)) == (user == "ann")
   expect is_allowed(user, state => put_deal(edit state, "open", accepted)) == (user == "bo")
@@ -112,7 +125,24 @@ test "only a leader gives their word, and they can't take it back" {
 
   altered = Deal { ..accepted, offered: Promise { ..offer.offered, vote: :no } }
   expect not is_allowed(user, state => put_deal(edit state, "open", altered))
-  expect is_allowed(user, state => state.deals.remove(("c", "struck"))) == (user is "tess" | "")
+  expect not is_allowed(user, state => state.deals.remove(("c", "struck")))
+  expect is_allowed(user, state => state.deals.remove(("c", "open")))
+    == (user == "ann" or user == "bo")
+}
+
+test "the speaker's ruling ends the whips and deals on that question, and no others" {
+  (user, question) = (each(everyone), each(2, 3))
+  ends_deal = is_allowed(user, state => {
+    change_paper(edit state, business => business.rule_out(question))
+    state.deals.remove(("c", "struck"))
+  })
+
+  lifts_whip = is_allowed(user, state => {
+    change_paper(edit state, business => business.rule_out(question))
+    state.whips.remove(("c", 0, 2))
+  })
+
+  expect ends_deal == (user == "tess") and lifts_whip == (user == "tess" and question == 2)
 }
 
 const takes_a_place = "nobody takes another's place in a chamber"
@@ -169,4 +199,42 @@ test "an open chamber's parties stay as they are" {
         :reopen => class.stage = :gathering
       }),
     )
+}
+
+test "leaders table their own business, and only the speaker removes it" {
+  user = each(everyone)
+  tables_bill = is_allowed(user, state => change_paper(edit state, business => {
+    _ = business.table_bill(2, "Ours", [:green_belt])
+  }))
+
+  tables_amendment = is_allowed(user, state => change_paper(edit state, business => {
+    _ = business.table_amendment(2, 2, :add(:green_belt))
+  }))
+
+  rules_out =
+    is_allowed(user, state => change_paper(edit state, business => business.rule_out(each(2, 3))))
+  expect tables_bill == (user == "cy") and tables_amendment == (user == "cy")
+  expect rules_out == (user == "tess")
+  expect not is_allowed(user, state => state.papers.remove("c"))
+}
+
+type Tampering = bill_text | amendment_text | mover | queue | old_number | day | confidence
+
+test "what's been tabled keeps its words, its mover, its number and its turn" {
+  tampering = each(Tampering.all)
+  expect not is_allowed(
+    each(everyone),
+    state => change_paper(edit state, business => match tampering {
+      :bill_text => business.bills[0].clauses = [:night_curfew]
+      :amendment_text => business.bills[0].amendments[0].change = :strike(:wind_farms)
+      :mover => business.bills[0].mover = 2
+      :queue => {
+        _ = business.table_amendment(2, 2, :add(:green_belt))
+        business.bills[0].amendments.reverse()
+      }
+      :old_number => business.last_number -= 1
+      :day => business.day = :friday
+      :confidence => business.confidence = 2
+    }),
+  )
 }
