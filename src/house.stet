@@ -1,6 +1,7 @@
 // The invented country: its members, their districts' petitions, its laws and its government.
 import json { Json }
 import random { Rng }
+import ./audit
 import ./division { Influences, Whip }
 import ./names
 import ./policy { Clause, Petition, Topic }
@@ -46,6 +47,8 @@ pub data House {
 pub fn elect(seed: Int, party_count: Int) -> House {
   require min_parties <= party_count <= max_parties
 
+  claim result.parties.size == party_count and result.laws.is_empty()
+
   var rng = random.new(seed)
   (districts, people) = (names.districts(edit rng), names.people(edit rng))
   var house = House { seed, parties: [], members: [], government: 0 }
@@ -83,6 +86,8 @@ fn draw(edit rng: Rng, clauses: [Clause]) -> Clause {
 
 // Every district sends two petitions on Monday, and about half send one more on each later day.
 pub fn House.receive_petitions(edit self, day: Day) {
+  claim audit.keeps_seats(old @members, @members)
+
   var rng = random.stream(@seed, 1 + Int(day))
   for edit member in @members {
     count = if day is :monday { 2 } else { rng.below(2) }

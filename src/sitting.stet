@@ -1,7 +1,8 @@
 // One night's sitting: each bill's amendments in order, then that bill, and lastly confidence.
+import ./audit
 import ./deal { JudgedPromise, Promise, Verdict }
 import ./division { Division, Vote }
-import ./house { Day, House, PartyId, Stakes, min_parties }
+import ./house { Day, House, Party, PartyId, Stakes, min_parties }
 import ./orders { Orders }
 import ./paper { Amendment, Bill, Number, Paper }
 import ./policy { Clause }
@@ -162,6 +163,10 @@ pub fn hold(edit house: House, paper: Paper, orders: Orders) -> Sitting {
   claim house.government == (result.successor else (old house).government)
   claim result.successor != some(result.government) and house.government < house.parties.size
 
+  claim result.day == paper.day and result.confidence_number == paper.confidence
+  claim result.promises.map(judged => judged.promise) == orders.promises
+  claim audit.agrees_with_house(result, old house, house)
+
   var bills = List<TakenBill>()
   for bill in paper.bills {
     invariant house.members == (old house).members and house.parties == (old house).parties
@@ -195,11 +200,27 @@ pub fn hold(edit house: House, paper: Paper, orders: Orders) -> Sitting {
     JudgedPromise { promise, verdict: judge(promise, record, house) }
   })
 
-  for judged in record.promises {
-    if judged.verdict is :broken { house.parties[judged.promise.by].broken_promises += 1 }
-  }
-
+  count_broken_promises(edit house.parties, record.promises)
   record
+}
+
+fn count_broken_promises(edit parties: List<Party>, promises: [JudgedPromise]) {
+  claim are_blamed(old parties, parties, promises)
+
+  for at, judged in promises {
+    invariant are_blamed(old parties, parties, promises[..at])
+
+    if judged.verdict is :broken { parties[judged.promise.by].broken_promises += 1 }
+  }
+}
+
+spec fn are_blamed(was: [Party], now: [Party], promises: [JudgedPromise]) -> Bool {
+  now.size == was.size and every party in 0..was.size {
+    broken = promises.count(judged => judged.verdict is :broken and judged.promise.by == party)
+    now[party].broken_promises == was[party].broken_promises + broken
+      and now[party].platform == was[party].platform
+      and now[party].nights_in_office == was[party].nights_in_office
+  }
 }
 
 // It goes by the whip that was published for the party's members.

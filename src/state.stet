@@ -2,6 +2,7 @@
 import server/private_rows { Private }
 import server/saved_state { Tx }
 import server/store
+import ./audit
 import ./chamber { Chamber }
 import ./deal { Deal }
 import ./division { Whip }
@@ -158,11 +159,55 @@ pub State is saved_state.Stored {
     proved require kept_record_stands
 
     in_the_open = houses.all_changes(before.houses, (id, was, now) => {
-      was is none or now is none or sittings.count_under(id) == before.sittings.count_under(id) + 1
+      if now is none { return not chambers.has(id) }
+      if was is none { after.has_opened(before, id) } else { after.has_sat(before, id) }
     })
 
-    tx.guard_rule("laws and governments change only with a published sitting", in_the_open)
+    kept_in_the_open =
+      tx.keeps_rule("a house is elected once, and changes only with a sitting", in_the_open)
+    proved require kept_in_the_open
+
+    record_agrees = sittings.all_changes(before.sittings, ((id, day), _, now) => {
+      if opened(now) is some(record) {
+        day == Int(record.day) and after.agrees_with(record, before, id)
+      } else {
+        true
+      }
+    })
+
+    kept_record_agrees =
+      tx.keeps_rule("a sitting's record agrees with the paper and the house", record_agrees)
+    proved require kept_record_agrees
+
+    on_time = sittings.all_changes(before.sittings, ((id, _), _, now) => {
+      now is none or before.is_chaired_by(id, tx.user_id) or before.is_due(id, tx.now)
+    })
+
+    // A proof doesn't know that the library waits for a job's time.
+    tx.guard_rule("only the speaker holds a sitting early", on_time)
   }
+}
+
+// Whether the change from `before` opened this chamber, with a party for each leader and no laws.
+fn State.has_opened(self, before: State, id: Str) -> Bool {
+  opened(before.chambers.get(id))?.stage is some(:gathering)
+    and opened(@chambers.get(id)) is some(class)
+    and class.stage is :in_session(_)
+    and opened(@houses.get(id)) is some(elected)
+    and elected.parties.size == class.leaders.size
+    and elected.laws.is_empty()
+}
+
+fn State.agrees_with(self, record: Sitting, before: State, id: Str) -> Bool {
+  opened(before.papers.get(id)) is some(today)
+    and audit.agrees_with_paper(record, today, opened(@papers.get(id)))
+    and opened(before.houses.get(id)) is some(was)
+    and opened(@houses.get(id)) is some(now)
+    and audit.agrees_with_house(record, was, now)
+}
+
+fn State.is_due(self, id: Str, now: Moment) -> Bool {
+  opened(@chambers.get(id))?.stage is some(:in_session(next_sitting)) and next_sitting <= now
 }
 
 // Whether the change from `before` published a sitting of this chamber.

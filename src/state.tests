@@ -2,6 +2,7 @@
 
 import ./deal { Promise }
 import ./chamber { Leader }
+import ./house { Day }
 import ./orders { Orders }
 
 // Returns the rule that refuses `user` this edit, or none if they may make it.
@@ -41,7 +42,7 @@ fn in_session() -> State {
   change_chamber(edit state, class => class.stage = :in_session(tonight))
   state.houses.put("c", Private("c", house.elect(1, 3)))
   publish(edit state, 0, seed: 1)
-  var business = Paper.first()
+  var business = Paper { ..Paper.first(), day: :tuesday }
   _ = business.table_bill(0, "Fresh Air", [:free_buses, :wind_farms])
   _ = business.table_amendment(1, 2, :strike(:free_buses))
   state.save_paper("c", business)
@@ -82,6 +83,22 @@ fn publish(edit state: State, day: Int, seed: Int) {
   state.sittings.put(("c", day), Private("c", sitting.hold(edit elected, Paper.first(), Orders {})))
 }
 
+// Holds tonight's sitting, and lets `tamper` change its record and the house before they're saved.
+fn sit_and(edit state: State, tamper: fn(edit Sitting, edit House)) {
+  today = opened(state.papers.get("c")) else panic("it's in session")
+  var elected = opened(state.houses.get("c")) else panic("it's in session")
+  var record = sitting.hold(edit elected, today, Orders {})
+  tamper(edit record, edit elected)
+  state.sittings.put(("c", Int(today.day)), Private("c", record))
+  state.houses.put("c", Private("c", elected))
+  state.clear_day("c")
+  if today.next() is some(tomorrow) { state.save_paper("c", tomorrow) }
+}
+
+fn sit(edit state: State) {
+  sit_and(edit state, (_, _) => {})
+}
+
 test "a teacher has at most 20 chambers" {
   expect is_allowed("tess", state => for i in 1..20 { add_chamber(edit state, "{i}", "tess") })
   expect not is_allowed("tess", state => for i in 1..21 { add_chamber(edit state, "{i}", "tess") })
@@ -100,19 +117,80 @@ test "only a party's leader gives or lifts its whip" {
 }
 
 test "a published sitting stands until its chamber is deleted" {
-  expect is_allowed("", state => publish(edit state, 1, seed: 2))
+  expect is_allowed("tess", state => sit(edit state))
   expect not is_allowed("tess", state => publish(edit state, 0, seed: 2))
   expect not is_allowed("tess", state => state.sittings.remove(("c", 0)))
   expect is_allowed("tess", state => state.remove_chamber("c"))
 }
 
-test "laws and governments change only with a published sitting" {
-  by_decree = Private("c", House { ..house.elect(1, 2), laws: [:night_curfew] })
-  is_published = each(true, false)
-  expect is_published == is_allowed("tess", state => {
-    state.houses.put("c", by_decree)
-    if is_published { publish(edit state, 1, seed: 1) }
+test "a house is elected once, and changes only with a sitting" {
+  rule = "a house is elected once, and changes only with a sitting"
+  by_decree = Private("c", House { ..house.elect(1, 3), laws: [:night_curfew] })
+  expect refusal(in_session(), "tess", state => state.houses.put("c", by_decree)) == rule
+  expect refusal(in_session(), "tess", state => state.houses.remove("c")) == rule
+
+  (parties, has_law, opens) = (each(2, 3), each(false, true), each(false, true))
+  election = refusal(gathering(), "tess", state => {
+    var elected = house.elect(1, parties)
+    if has_law { elected.laws.push(:night_curfew) }
+    state.houses.put("c", Private("c", elected))
+    if opens {
+      change_chamber(edit state, class => class.stage = :in_session(tonight))
+    }
   })
+
+  expect (election is none) == (parties == 3 and opens and not has_law)
+}
+
+const disagrees = "a sitting's record agrees with the paper and the house"
+
+type Fraud =
+  | law
+  | coup
+  | false_successor
+  | seats
+  | defector
+  | lost_member
+  | loyalty
+  | blame
+  | office
+  | lost_bill
+  | wrong_day
+
+test "a sitting's record agrees with the paper and the house" {
+  fraud = each(Fraud.all)
+  expect disagrees
+    == refusal(in_session(), "tess", state => sit_and(edit state, (record, elected) => match fraud {
+      :law => elected.laws.push(:night_curfew)
+      :coup => elected.government = (elected.government + 1) % 3
+      :false_successor => record.successor = (elected.government + 1) % 3
+      :seats => elected.members.swap(0, 1)
+      :defector => elected.members[0].party = 1
+      :lost_member => elected.members.truncate(20)
+      :loyalty => elected.members[0].starting_loyalty = 0
+      :blame => elected.parties[0].broken_promises += 1
+      :office => elected.parties[0].nights_in_office.push(:friday)
+      :lost_bill => record.bills.clear()
+      :wrong_day => record.day = :friday
+    }))
+}
+
+test "a sitting ends its day, and the next one follows" {
+  expect refusal(in_session(), "tess", state => publish(edit state, 1, seed: 1)) == disagrees
+  next_day = each(Day.all)
+  refused = refusal(in_session(), "tess", state => {
+    sit(edit state)
+    change_paper(edit state, business => business.day = next_day)
+  })
+
+  expect (refused is none) == (next_day is :wednesday)
+}
+
+test "only the speaker holds a sitting early" {
+  user = each(everyone)
+  early = refusal(in_session(), user, state => sit(edit state), now: tonight - 1ms)
+  expect (early is none) == (user == "tess")
+  expect refusal(in_session(), "", state => sit(edit state), now: tonight) is none
 }
 
 test "only a leader gives their word, and nobody takes it back" {
