@@ -8,3 +8,5 @@ limits src/main.stet
   may edit ($DATA or data) including $MORE_DATA
   // The clerk sees every party's orders.
   only src/nights may use src/access.clerk_for
+  // No route is let off the proofs in State.rules.
+  nobody may use saved_state.Tx.skip_proof

@@ -4,13 +4,13 @@ import server/http { SignedIn }
 import server/private_rows { Private, Reader }
 import server/saved_state { Tx }
 import ./chamber { Chamber, Role }
-import ./deal { Deal }
-import ./division { Division }
+import ./deal { Deal, Promise }
+import ./division { Division, Whip }
 import ./house { Day, House, PartyId }
 import ./orders { Orders }
 import ./paper { Number, Paper }
 import ./sitting { Sitting }
-import ./state { State, contents }
+import ./state { State, WhipKey, contents }
 
 // Someone who has a place in a chamber.
 pub check Viewer { reader: Reader, role: Role, pub readonly chamber: Chamber }
@@ -88,30 +88,59 @@ pub fn Viewer.division(self, state: State, question: Number) -> Division {
 
 // A leader sees no other party's orders, and the speaker sees none.
 pub fn Viewer.own_orders(self, state: State) -> Orders {
-  @orders_where(state, party => @own_party() == party)
+  party = @own_party() else return Orders {}
+  Orders {
+    whips: whips_by_question(@whips_at(state, state.whips.keys_in(:under((@chamber_id(), party))))),
+    promises: promises_in(@deals_of(state, party)).filter(promise => promise.by == party),
+  }
 }
 
-fn Viewer.orders_where(self, state: State, is_shown: fn(PartyId) -> Bool) -> Orders {
-  var shown = Orders {}
-  for row in state.whips.all().under(@chamber_id()) {
-    (_, party, question) = row.key()
-    if is_shown(party) {
-      shown.whips[(party, question)] = read_row(@reader, row.value())
-    }
+fn Viewer.whips_at(self, state: State, keys: [WhipKey]) -> List<(WhipKey, Whip)> {
+  claim result.size == keys.size
+  claim every at, key in keys {
+    result[at].0 == key and contents(state.whips.row(key)) == result[at].1
   }
 
-  for (_, struck) in @all_deals(state).filter(((_, found)) => found.is_accepted) {
-    for promise in [struck.offered, struck.asked] {
-      if is_shown(promise.by) { shown.promises.push(promise) }
-    }
+  keys.map(
+    key => (key, read_row(@reader, state.whips.get(key) else panic("a listed key has a row")))
+  )
+}
+
+fn whips_by_question(given: [(WhipKey, Whip)]) -> Map<(PartyId, Number), Whip> {
+  claim every (key, _) in given {
+    PartyId.of(key.1) is some(party) and result.has((party, key.2))
   }
 
-  shown
+  claim every (party, question), whip in result {
+    any (key, told) in given { key.1 == party and key.2 == question and told == whip }
+  }
+
+  var whips = Map<(PartyId, Number), Whip>()
+  for (key, whip) in given { whips[(key.1, key.2)] = whip }
+  whips
+}
+
+fn promises_in(deals: [(Text, Deal)]) -> List<Promise> {
+  claim every promise in result {
+    any (_, found) in deals { found.binds_to(promise) }
+  }
+
+  claim every (_, found) in deals {
+    if found.is_accepted { result.has(found.offered) and result.has(found.asked) }
+  }
+
+  var promises = List<Promise>()
+  for (_, found) in deals {
+    if found.is_accepted { promises.extend([found.offered, found.asked]) }
+  }
+
+  promises
 }
 
 // Only its two parties see a deal. Each comes with its id.
-pub fn Viewer.own_deals(self, state: State) -> List<(Text, Deal)> {
-  party = @party()
+pub fn Viewer.own_deals(self, state: State) -> List<(Text, Deal)> { @deals_of(state, @party()) }
+
+fn Viewer.deals_of(self, state: State, party: PartyId) -> List<(Text, Deal)> {
   @all_deals(state).filter(((_, found)) => found.involves(party))
 }
 
@@ -150,6 +179,9 @@ pub fn Viewer.end_void_deals(self, edit state: State, paper: Paper) {
 // Each comes with its id, in the order that they were offered.
 fn Viewer.all_deals(self, state: State) -> List<(Text, Deal)> {
   claim every (id, found) in result { contents(state.deals.row((@chamber_id(), id))) == found }
+  claim every id: Text {
+    if contents(state.deals.row((@chamber_id(), id))) is some(found) { result.has((id, found)) }
+  }
 
   state.deals.keys_in(:under(@chamber_id())).map(key => {
     (key.1, read_row(@reader, state.deals.get(key) else panic("a listed key has a row")))
@@ -166,4 +198,12 @@ pub fn clerk_for(state: State, id: Str) -> Clerk {
   Clerk { viewer: Viewer { reader, role: :speaker, chamber: found } }
 }
 
-pub fn Clerk.all_orders(self, state: State) -> Orders { @viewer.orders_where(state, _ => true) }
+pub fn Clerk.all_orders(self, state: State) -> Orders {
+  claim state.has_orders(@viewer.chamber_id(), result)
+
+  keys = state.whips.keys_in(:under(@viewer.chamber_id()))
+  Orders {
+    whips: whips_by_question(@viewer.whips_at(state, keys)),
+    promises: promises_in(@viewer.all_deals(state)),
+  }
+}

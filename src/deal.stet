@@ -19,6 +19,10 @@ pub fn Deal.is_on(self, paper: Paper) -> Bool {
   paper.has(@offered.question) and paper.has(@asked.question)
 }
 
+pub spec fn Deal.binds_to(self, promise: Promise) -> Bool {
+  @is_accepted and (promise == @offered or promise == @asked)
+}
+
 // A promise lapses if its question is never put to a vote.
 pub type Verdict = kept | broken | lapsed
 pub Verdict is Json

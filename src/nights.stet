@@ -14,7 +14,7 @@ import ./orders { Orders }
 import ./paper { Paper }
 import ./record_routes
 import ./sitting { Sitting }
-import ./state { State, contents, database }
+import ./state { State, WhipKey, contents, database }
 import ./timetable
 
 pub fn add_routes(edit router: http.Router<Text>) {
@@ -56,7 +56,7 @@ spec fn touches_only(before: State, after: State, id: Text) -> Bool {
     and after.chambers.row(id)?.owner == id
     and after.houses.row(id)?.owner == id
     and (after.papers.row(id) is none or after.papers.row(id)?.owner == id)
-    and (every key: (Text, Int, Int) {
+    and (every key: WhipKey {
       identical(after.whips.row(key), before.whips.row(key))
         or (key.0 == id and after.whips.row(key) is none)
     })
@@ -86,6 +86,7 @@ spec fn publishes_today(before: State, after: State, id: Text) -> Bool {
     and after.sittings.row(key)?.owner == id
     and audit.agrees_with_paper(record, today, contents(after.papers.row(id)))
     and audit.agrees_with_house(record, was, now)
+    and before.would_decide(id, record)
 }
 
 // Holds the sitting, and brings in the next day's petitions. Returns the record and that day's
@@ -93,6 +94,7 @@ spec fn publishes_today(before: State, after: State, id: Text) -> Bool {
 fn pass_night(edit elected: House, tonight: Paper, orders: Orders) -> (Sitting, Paper?) {
   claim audit.agrees_with_paper(result.0, tonight, result.1)
   claim audit.agrees_with_house(result.0, old elected, elected)
+  claim sitting.is_faithful(result.0, old elected, orders)
 
   record = sitting.hold(edit elected, tonight, orders)
   tomorrow = tonight.next()

@@ -115,6 +115,22 @@ spec fn is_overridden(law: Clause, later: [TakenBill]) -> Bool {
   }
 }
 
+// The claims of `hold` that `State.rules` asks of every record that's saved.
+pub spec fn is_faithful(record: Sitting, morning: House, orders: Orders) -> Bool {
+  opaque
+  procedure.is_night_counted(record, morning, orders)
+    and record.laws == laws_after(morning.laws, record.bills)
+    and (record.successor is none) == (record.confidence.ayes >= record.confidence.noes)
+    and record.successor != some(record.government)
+    and record.promises.map(judged => judged.promise) == orders.promises
+    and every taken in record.bills {
+      taken.amendments.map(done => done.amendment) == taken.bill.amendments
+        and falls_once_removed(taken.amendments)
+        and only_falls_for_cause(taken.amendments)
+        and procedure.is_amended_as_voted(taken)
+    }
+}
+
 pub fn hold(edit house: House, paper: Paper, orders: Orders) -> Sitting {
   require house.parties.size >= min_parties
 

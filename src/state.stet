@@ -6,10 +6,13 @@ import ./audit
 import ./chamber { Chamber }
 import ./deal { Deal }
 import ./division { Whip }
-import ./house { House }
+import ./house { House, PartyId }
+import ./orders { Orders }
 import ./paper { Number, Paper }
 import ./rights
 import ./sitting { Sitting }
+
+pub type WhipKey = (Text, Int, Number)
 
 // Each row is owned by its chamber's id, and only access.stet and the rules can look inside one.
 pub type State {
@@ -57,7 +60,7 @@ pub fn State.save_paper(edit self, id: Str, take row: Paper) { @papers.put(id, P
 
 // Removes the whips on questions that aren't on `paper`.
 pub fn State.lift_void_whips(edit self, id: Str, paper: Paper) {
-  claim every key: (Text, Int, Number) {
+  claim every key: WhipKey {
     identical(@whips.row(key), (old @whips).row(key))
       or (@whips.row(key) is none and key.0 == id and not paper.has(key.2))
   }
@@ -185,7 +188,42 @@ pub State is saved_state.Stored {
 
     // A proof doesn't know that the library waits for a job's time.
     tx.guard_rule("only the speaker holds a sitting early", on_time)
+
+    // This would repeat the whole count, so it's proved and never run.
+    if not tx.skips_proof {
+      proved require every key: (Text, Int) {
+        if before.sittings.row(key) is none and contents(sittings.row(key)) is some(record) {
+          before.would_decide(key.0, record)
+        }
+      }
+    }
   }
+}
+
+// The record is what this chamber's members decide, given its leaders' whips and deals.
+pub spec fn State.would_decide(self, id: Text, record: Sitting) -> Bool {
+  opaque
+  contents(@houses.row(id)) is some(morning) and any given: Orders {
+    @has_orders(id, given) and sitting.is_faithful(record, morning, given)
+  }
+}
+
+// `given` has just this chamber's whips, and the promises in its accepted deals.
+pub spec fn State.has_orders(self, id: Text, given: Orders) -> Bool {
+  opaque
+  (every party: PartyId, question: Number {
+    given.whips.get((party, question)) == contents(@whips.row((id, party, question)))
+  })
+    and (every promise in given.promises {
+      any deal: Text {
+        contents(@deals.row((id, deal))) is some(found) and found.binds_to(promise)
+      }
+    })
+    and every deal: Text {
+      if contents(@deals.row((id, deal))) is some(found) and found.is_accepted {
+        given.promises.has(found.offered) and given.promises.has(found.asked)
+      }
+    }
 }
 
 // Whether the change from `before` opened this chamber, with a party for each leader and no laws.
