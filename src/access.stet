@@ -39,6 +39,10 @@ fn read_row<T: Copy + Owned>(reader: Reader, stored: Private<T>) -> T {
   stored.read(reader) else panic("a row belongs to its chamber")
 }
 
+fn read_listed<T: Copy + Owned>(reader: Reader, stored: Private<T>?) -> T {
+  read_row(reader, stored else panic("a listed key has a row"))
+}
+
 // Returns the chamber that has this code, with its id.
 pub fn invited_to(state: State, code: Str) -> (Text, Chamber) {
   (id, stored) = error.found(state.chambers.find(it => it.code, code.trim().upper_ascii()))
@@ -79,8 +83,12 @@ pub fn Viewer.sitting(self, state: State, day: Day) -> Sitting {
 }
 
 pub fn Viewer.division(self, state: State, question: Number) -> Division {
-  for row in state.sittings.all().under(@chamber_id()) {
-    if read_row(@reader, row.value()).division_on(question) is some(count) { return count }
+  claim if succeeds { state.has_published(@chamber_id(), question, result) }
+
+  for key in state.sittings.keys_in(:under(@chamber_id())) {
+    record = read_listed(@reader, state.sittings.get(key))
+    prove contents(state.sittings.row((@chamber_id(), key.1))) == record
+    if record.division_on(question) is some(count) { return count }
   }
 
   fail error.not_found()
@@ -101,9 +109,7 @@ fn Viewer.whips_at(self, state: State, keys: [WhipKey]) -> List<(WhipKey, Whip)>
     result[at].0 == key and contents(state.whips.row(key)) == result[at].1
   }
 
-  keys.map(
-    key => (key, read_row(@reader, state.whips.get(key) else panic("a listed key has a row")))
-  )
+  keys.map(key => (key, read_listed(@reader, state.whips.get(key))))
 }
 
 fn whips_by_question(given: [(WhipKey, Whip)]) -> Map<(PartyId, Number), Whip> {
@@ -183,9 +189,8 @@ fn Viewer.all_deals(self, state: State) -> List<(Text, Deal)> {
     if contents(state.deals.row((@chamber_id(), id))) is some(found) { result.has((id, found)) }
   }
 
-  state.deals.keys_in(:under(@chamber_id())).map(key => {
-    (key.1, read_row(@reader, state.deals.get(key) else panic("a listed key has a row")))
-  })
+  state.deals.keys_in(:under(@chamber_id()))
+    .map(key => { (key.1, read_listed(@reader, state.deals.get(key))) })
 }
 
 // The service itself, as it holds a sitting. It sees what the speaker does, and every party's

@@ -36,6 +36,8 @@ pub fn Ballot.is_rebellion(self) -> Bool {
     @influences.pressure > @influences.loyalty or @influences.pressure < -@influences.loyalty
   }
 
+  claim result == (@influences.whip is not :free and @vote.name != @influences.whip.name)
+
   @influences.whip is not :free and @vote.as_whip() != @influences.whip
 }
 

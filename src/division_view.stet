@@ -20,6 +20,9 @@ pub data BallotView is Json {
 pub data DivisionView is Json { tally: Tally, ballots: List<BallotView> }
 
 pub fn tally(count: Division) -> Tally {
+  claim result.ayes == count.ayes and result.noes == count.noes
+  claim result.abstentions == count.abstentions
+
   rebels = count.ballots.count(ballot => ballot.is_rebellion())
   Tally { ayes: count.ayes, noes: count.noes, abstentions: count.abstentions, rebels }
 }
@@ -27,6 +30,8 @@ pub fn tally(count: Division) -> Tally {
 // `members` are those who were counted, in the order of their seats.
 pub fn in_full(count: Division, members: [Member], chamber: Chamber) -> DivisionView {
   require members.size == count.ballots.size
+
+  claim shows(result, count, members, chamber)
 
   ballots = List.filled_by(members.size, seat => {
     (member, ballot) = (members[seat], count.ballots[seat])
@@ -43,4 +48,29 @@ pub fn in_full(count: Division, members: [Member], chamber: Chamber) -> Division
   })
 
   DivisionView { tally: tally(count), ballots }
+}
+
+// Each member is shown once, beside the ballot of their own seat.
+pub spec fn shows(
+  view: DivisionView,
+  count: Division,
+  members: [Member],
+  chamber: Chamber,
+) -> Bool {
+  (view.tally.ayes, view.tally.noes, view.tally.abstentions)
+      == (count.ayes, count.noes, count.abstentions)
+    and view.ballots.size == members.size
+    and count.ballots.size == members.size
+    and every seat, member in members {
+      (shown, ballot) = (view.ballots[seat], count.ballots[seat])
+      shown.member == member.name
+        and shown.district == member.district
+        and chamber.leaders.get(member.party) is some(leader)
+        and shown.party == leader.party
+        and shown.whip == ballot.influences.whip
+        and shown.pressure == ballot.influences.pressure
+        and shown.loyalty == ballot.influences.loyalty
+        and shown.vote == ballot.vote
+        and shown.rebelled == ballot.is_rebellion()
+    }
 }

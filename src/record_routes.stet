@@ -2,16 +2,16 @@
 import json { Json }
 import server/http { Request, SignedIn }
 import server/verbs { Verbs }
-import ./access
+import ./access { Viewer }
 import ./chamber { Chamber }
 import ./deal { Verdict }
-import ./division { Vote }
+import ./division { Division, Vote }
 import ./division_view { DivisionView, Tally }
 import ./house { Day }
 import ./paper { Change, Number }
 import ./policy { Clause }
 import ./sitting { Outcome, Sitting, TakenAmendment, TakenBill }
-import ./state { database }
+import ./state { State, contents, database }
 
 pub fn add_routes(edit router: http.Router<Text>) {
   router.read("GET /chambers/:id/sittings/:day", show_sitting)
@@ -122,9 +122,19 @@ fn show_sitting(caller: SignedIn<Text>, request: Request, id: Str, day: Day) -> 
 }
 
 fn show_vote(caller: SignedIn<Text>, request: Request, id: Str, number: Number) -> DivisionView {
-  database.read(request, state => {
-    viewer = access.viewer_for(state, caller, id)
-    count = viewer.division(state, number)
-    division_view.in_full(count, viewer.house(state).members, viewer.chamber)
-  })
+  database.read(request, state => vote_view(state, access.viewer_for(state, caller, id), number))
+}
+
+// The names come from today's house, which is safe because `State.rules` keeps members in their
+// seats.
+pub fn vote_view(state: State, viewer: Viewer, number: Number) -> DivisionView {
+  claim if succeeds {
+    contents(state.houses.row(viewer.chamber_id())) is some(elected) and any count: Division {
+      state.has_published(viewer.chamber_id(), number, count)
+        and division_view.shows(result, count, elected.members, viewer.chamber)
+    }
+  }
+
+  count = viewer.division(state, number)
+  division_view.in_full(count, viewer.house(state).members, viewer.chamber)
 }

@@ -46,6 +46,12 @@ pub data Sitting {
 
 // Returns none if that question wasn't put to a vote.
 pub fn Sitting.division_on(self, question: Number) -> read Division? {
+  claim if result is some(count) {
+    @has_vote(question, count)
+  } else {
+    every count: Division { not @has_vote(question, count) }
+  }
+
   if question == @confidence_number { return @confidence }
   for taken in @bills {
     if taken.bill.number == question and taken.outcome is :voted(count) { return count }
@@ -55,6 +61,15 @@ pub fn Sitting.division_on(self, question: Number) -> read Division? {
   }
 
   none
+}
+
+pub spec fn Sitting.has_vote(self, question: Number, count: Division) -> Bool {
+  (question == @confidence_number and count == @confidence) or any taken in @bills {
+    (taken.bill.number == question and taken.outcome == :voted(count))
+      or any done in taken.amendments {
+        done.amendment.number == question and done.outcome == :voted(count)
+      }
+  }
 }
 
 spec fn counts_everyone(outcome: Outcome, house: House) -> Bool {

@@ -5,7 +5,7 @@ import server/store
 import ./audit
 import ./chamber { Chamber }
 import ./deal { Deal }
-import ./division { Whip }
+import ./division { Division, Whip }
 import ./house { House, PartyId }
 import ./orders { Orders }
 import ./paper { Number, Paper }
@@ -197,6 +197,12 @@ pub State is saved_state.Stored {
         }
       }
     }
+  }
+}
+
+pub spec fn State.has_published(self, id: Text, question: Number, count: Division) -> Bool {
+  any day: Int {
+    contents(@sittings.row((id, day))) is some(record) and record.has_vote(question, count)
   }
 }
 
