@@ -255,6 +255,43 @@ test "nobody else can tell what a party's whip is, or that it has made a deal" w
   })
 }
 
+test "a deal's partner can't tell whether the whip will keep it" with scenarios {
+  set_time_limit(10m)
+  two_worlds.run(with_server, worlds => {
+    Class { path, bo, cy, .. } = busy_class()
+    struck = offer(bo, path, "Coral", 2, 3)
+    expect accept(cy, path, struck).status() == 200
+    _ = worlds.secretly(owner: bo, outsiders: [cy], () => whip(bo, path, 2, "no"))
+
+    // The test couldn't make these up, since their inputs have to agree.
+    expect accept(cy, path, struck).status() == 200
+    expect accept(bo, path, offer(cy, path, "Blue", 4, 2)).status() == 200
+    expect whip(cy, path, 2, "aye").status() == 200
+    expect remove_party(cy, path, "Blue").status() == 403
+    worlds.also_get(["{path}/questions/2/forecast"])
+  })
+}
+
+test "offers that are never accepted stay secret, even after the sitting" with scenarios {
+  set_time_limit(10m)
+  two_worlds.run(with_server, worlds => {
+    Class { path, tess, ann, bo, cy, .. } = busy_class()
+    hidden = worlds.secretly(owner: bo, outsiders: [ann, tess], () => {
+      for _ in 0..9 { _ = offer(bo, path, "Coral", 2, 3) }  // With the last, that's his limit.
+      offer(bo, path, "Coral", 2, 4)
+    })
+
+    _ = bo.get("{path}/deals")
+    expect accept(ann, path, hidden).status() == 404
+    expect ann.delete("{path}/deals/{hidden.text_at("id")}").status() == 404
+    expect accept(cy, path, offer(ann, path, "Coral", 1, 2)).status() == 200
+    expect tess.delete("{path}/questions/4").status() == 204
+    expect call_sitting(tess, path, "monday").int_at("promises.size") == 2
+    for outsider in [ann, tess] { _ = remove_party(outsider, path, "Blue") }
+    worlds.also_get(["{path}/sittings/monday", "{path}/votes/2", "{path}/votes/3"])
+  })
+}
+
 test "at night the service holds the votes, and publishes them" with scenarios {
   with_server(() => {
     Class { path, tess, ann, bo, cy, .. } = busy_class()
