@@ -1,4 +1,6 @@
 // Who may do what. Handlers look inside rows only through these functions.
+part proofs/access
+
 import error
 import server/http { SignedIn }
 import server/private_rows { Private, Reader }
@@ -98,9 +100,24 @@ pub fn Viewer.division(self, state: State, question: Number) -> Division {
 pub fn Viewer.own_orders(self, state: State) -> Orders {
   party = @own_party() else return Orders {}
   Orders {
-    whips: whips_by_question(@whips_at(state, state.whips.keys_in(:under((@chamber_id(), party))))),
+    whips: whips_by_question(@whips_of(state, party)),
     promises: promises_in(@deals_of(state, party)).filter(promise => promise.by == party),
   }
+}
+
+fn Viewer.whips_of(self, state: State, party: PartyId) -> List<(WhipKey, Whip)> {
+  claim result.strictly_sorted((first, second) => first.0 < second.0)
+  claim every (key, whip) in result {
+    key.0 == @chamber_id() and key.1 == party and contents(state.whips.row(key)) == whip
+  }
+
+  claim every key: WhipKey {
+    if key.0 == @chamber_id() and key.1 == party and contents(state.whips.row(key)) is some(whip) {
+      result.has((key, whip))
+    }
+  }
+
+  @whips_at(state, state.whips.keys_in(:under((@chamber_id(), party))))
 }
 
 fn Viewer.whips_at(self, state: State, keys: [WhipKey]) -> List<(WhipKey, Whip)> {
@@ -147,6 +164,12 @@ fn promises_in(deals: [(Text, Deal)]) -> List<Promise> {
 pub fn Viewer.own_deals(self, state: State) -> List<(Text, Deal)> { @deals_of(state, @party()) }
 
 fn Viewer.deals_of(self, state: State, party: PartyId) -> List<(Text, Deal)> {
+  claim result.strictly_sorted((first, second) => first.0 < second.0)
+  claim every (id, found) in result { deal_seen_by(state, (@chamber_id(), id), party) == found }
+  claim every id: Text {
+    if deal_seen_by(state, (@chamber_id(), id), party) is some(found) { result.has((id, found)) }
+  }
+
   @all_deals(state).filter(((_, found)) => found.involves(party))
 }
 
@@ -184,6 +207,7 @@ pub fn Viewer.end_void_deals(self, edit state: State, paper: Paper) {
 
 // Each comes with its id, in the order that they were offered.
 fn Viewer.all_deals(self, state: State) -> List<(Text, Deal)> {
+  claim result.strictly_sorted((first, second) => first.0 < second.0)
   claim every (id, found) in result { contents(state.deals.row((@chamber_id(), id))) == found }
   claim every id: Text {
     if contents(state.deals.row((@chamber_id(), id))) is some(found) { result.has((id, found)) }
@@ -191,6 +215,23 @@ fn Viewer.all_deals(self, state: State) -> List<(Text, Deal)> {
 
   state.deals.keys_in(:under(@chamber_id()))
     .map(key => { (key.1, read_listed(@reader, state.deals.get(key))) })
+}
+
+// Their own whips and deals are the same in both states.
+pub spec fn Viewer.has_same_secrets(self, a: State, b: State) -> Bool {
+  party = @own_party() else return true
+  id = @chamber_id()
+  (every question: Number {
+    identical(a.whips.row((id, party, question)), b.whips.row((id, party, question)))
+  })
+    and every deal: Text {
+      deal_seen_by(a, (id, deal), party) == deal_seen_by(b, (id, deal), party)
+    }
+}
+
+spec fn deal_seen_by(state: State, key: (Text, Text), party: PartyId) -> Deal? {
+  found = try contents(state.deals.row(key))
+  if found.offered.by == party or found.asked.by == party { found } else { none }
 }
 
 // The service itself, as it holds a sitting. It sees what the speaker does, and every party's

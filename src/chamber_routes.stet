@@ -21,7 +21,7 @@ pub fn add_routes(edit router: http.Router<Text>) {
   router.write("POST /chambers/:id/opening", open)
 }
 
-data ChamberView is Json {
+pub data ChamberView is Json {
   id: Text,
   name: Text,
   parties: List<Text>,
@@ -31,7 +31,7 @@ data ChamberView is Json {
   your_party: Text?,  // for a leader
 }
 
-fn view(viewer: Viewer) -> ChamberView {
+pub fn view(viewer: Viewer) -> ChamberView {
   shown = viewer.chamber
   ChamberView {
     id: viewer.chamber_id(),

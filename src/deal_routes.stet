@@ -8,7 +8,7 @@ import ./access { Viewer }
 import ./deal { Deal, Promise }
 import ./division { Vote }
 import ./paper { Number }
-import ./state { database }
+import ./state { State, database }
 
 const offers_per_day = 10
 
@@ -22,7 +22,7 @@ pub fn add_routes(edit router: http.Router<Text>) {
 data Term is Json { question: Number, vote: Vote }
 
 // `we` is always the party of whoever is asking.
-data DealView is Json { id: Text, party: Text, we: Term, they: Term, status: Status }
+pub data DealView is Json { id: Text, party: Text, we: Term, they: Term, status: Status }
 type Status = offered_by_us | offered_to_us | accepted
 
 fn view(viewer: Viewer, id: Str, deal: Deal) -> DealView {
@@ -44,10 +44,11 @@ fn view(viewer: Viewer, id: Str, deal: Deal) -> DealView {
 }
 
 fn list(caller: SignedIn<Text>, request: Request, id: Str) -> List<DealView> {
-  database.read(request, state => {
-    viewer = access.viewer_for(state, caller, id)
-    viewer.own_deals(state).map(((deal_id, deal)) => view(viewer, deal_id, deal))
-  })
+  database.read(request, state => deals_view(state, access.viewer_for(state, caller, id)))
+}
+
+pub fn deals_view(state: State, viewer: Viewer) -> List<DealView> {
+  viewer.own_deals(state).map(((deal_id, deal)) => view(viewer, deal_id, deal))
 }
 
 data Offer is Json { party: Text, we: Term, they: Term }

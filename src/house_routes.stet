@@ -2,10 +2,10 @@
 import json { Json }
 import server/http { Anyone, Request, SignedIn }
 import server/verbs { Verbs }
-import ./access
+import ./access { Viewer }
 import ./policy { Answer, Clause, Topic }
 import ./score { Score }
-import ./state { database }
+import ./state { State, database }
 
 pub fn add_routes(edit router: http.Router<Text>) {
   router.read("GET /clauses", (_: Anyone) => Clause.all.map(clause => clause_view(clause)))
@@ -26,7 +26,7 @@ fn clause_view(clause: Clause) -> ClauseView {
 
 data PetitionView is Json { clause: Clause, strength: Int, answer: Answer }
 
-data MemberView is Json {
+pub data MemberView is Json {
   name: Text,
   district: Text,
   party: Text,
@@ -36,27 +36,28 @@ data MemberView is Json {
 }
 
 fn list_members(caller: SignedIn<Text>, request: Request, id: Str) -> List<MemberView> {
-  database.read(request, state => {
-    viewer = access.viewer_for(state, caller, id)
-    elected = viewer.house(state)
-    elected.members.map(member => MemberView {
-      name: member.name,
-      district: member.district,
-      party: viewer.chamber.party_name(member.party),
-      loyalty: elected.loyalty(member),
-      mood: policy.mood(member.petitions, elected.laws),
-      petitions: member.petitions.map(petition => PetitionView {
-        clause: petition.clause,
-        strength: petition.strength,
-        answer: petition.answer(elected.laws),
-      }),
-    })
+  database.read(request, state => members_view(state, access.viewer_for(state, caller, id)))
+}
+
+pub fn members_view(state: State, viewer: Viewer) -> List<MemberView> {
+  elected = viewer.house(state)
+  elected.members.map(member => MemberView {
+    name: member.name,
+    district: member.district,
+    party: viewer.chamber.party_name(member.party),
+    loyalty: elected.loyalty(member),
+    mood: policy.mood(member.petitions, elected.laws),
+    petitions: member.petitions.map(petition => PetitionView {
+      clause: petition.clause,
+      strength: petition.strength,
+      answer: petition.answer(elected.laws),
+    }),
   })
 }
 
 data PartyView is Json { place: Int, party: Text, seats: Int, platform: List<Clause>, score: Score }
 
-data StandingsView is Json {
+pub data StandingsView is Json {
   government: Text,
   next_in_line: Text,
   laws: List<ClauseView>,
@@ -64,23 +65,24 @@ data StandingsView is Json {
 }
 
 fn show_standings(caller: SignedIn<Text>, request: Request, id: Str) -> StandingsView {
-  database.read(request, state => {
-    viewer = access.viewer_for(state, caller, id)
-    elected = viewer.house(state)
-    scores = List.filled_by(elected.parties.size, party => score.of(elected, party))
-    parties = List.filled_by(elected.parties.size, party => PartyView {
-      place: score.place(scores[party], scores),
-      party: viewer.chamber.party_name(party),
-      seats: elected.seats(party),
-      platform: elected.parties[party].platform,
-      score: scores[party],
-    })
+  database.read(request, state => standings_view(state, access.viewer_for(state, caller, id)))
+}
 
-    StandingsView {
-      government: viewer.chamber.party_name(elected.government),
-      next_in_line: viewer.chamber.party_name(elected.next_in_line()),
-      laws: elected.laws.map(law => clause_view(law)),
-      parties: parties.sorted_by(party => party.place),
-    }
+pub fn standings_view(state: State, viewer: Viewer) -> StandingsView {
+  elected = viewer.house(state)
+  scores = List.filled_by(elected.parties.size, party => score.of(elected, party))
+  parties = List.filled_by(elected.parties.size, party => PartyView {
+    place: score.place(scores[party], scores),
+    party: viewer.chamber.party_name(party),
+    seats: elected.seats(party),
+    platform: elected.parties[party].platform,
+    score: scores[party],
   })
+
+  StandingsView {
+    government: viewer.chamber.party_name(elected.government),
+    next_in_line: viewer.chamber.party_name(elected.next_in_line()),
+    laws: elected.laws.map(law => clause_view(law)),
+    parties: parties.sorted_by(party => party.place),
+  }
 }

@@ -17,6 +17,7 @@ import ./house_routes
 import ./nights
 import ./paper_routes
 import ./record_routes
+import ./secrecy
 import ./state { database }
 import ./whip_routes
 

@@ -115,7 +115,7 @@ fn sit_now(caller: SignedIn<Text>, request: Request, id: Str, summons: Summons) 
     }
 
     sit(edit state, edit tx, id)
-    Created(record_routes.sitting_view(viewer.sitting(state, today), viewer.chamber)).respond()
+    Created(record_routes.day_view(state, viewer, today)).respond()
   })
 }
 

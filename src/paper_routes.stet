@@ -10,7 +10,7 @@ import ./house { Day, PartyId }
 import ./orders { Orders }
 import ./paper { Change, Draft, Number }
 import ./policy { Clause }
-import ./state { database }
+import ./state { State, database }
 
 pub fn add_routes(edit router: http.Router<Text>) {
   router.read("GET /chambers/:id/paper", show)
@@ -29,7 +29,7 @@ data BillView is Json {
   amendments: List<AmendmentView>,
 }
 
-data PaperView is Json { day: Day, bills: List<BillView>, confidence: QuestionView }
+pub data PaperView is Json { day: Day, bills: List<BillView>, confidence: QuestionView }
 
 fn question_view(viewer: Viewer, own: Orders, number: Number, mover: PartyId) -> QuestionView {
   your_whip = viewer.own_party().map(party => own.whip(party, number, mover))
@@ -38,22 +38,23 @@ fn question_view(viewer: Viewer, own: Orders, number: Number, mover: PartyId) ->
 }
 
 fn show(caller: SignedIn<Text>, request: Request, id: Str) -> PaperView {
-  database.read(request, state => {
-    viewer = access.viewer_for(state, caller, id)
-    (tonight, own) = (viewer.paper(state), viewer.own_orders(state))
-    bills = tonight.bills.map(bill => BillView {
-      question: format.Flat(question_view(viewer, own, bill.number, bill.mover)),
-      title: bill.title,
-      clauses: bill.clauses,
-      amendments: bill.amendments.map(amendment => AmendmentView {
-        question: format.Flat(question_view(viewer, own, amendment.number, amendment.mover)),
-        change: amendment.change,
-      }),
-    })
+  database.read(request, state => paper_view(state, access.viewer_for(state, caller, id)))
+}
 
-    confidence = question_view(viewer, own, tonight.confidence, viewer.house(state).government)
-    PaperView { day: tonight.day, bills, confidence }
+pub fn paper_view(state: State, viewer: Viewer) -> PaperView {
+  (tonight, own) = (viewer.paper(state), viewer.own_orders(state))
+  bills = tonight.bills.map(bill => BillView {
+    question: format.Flat(question_view(viewer, own, bill.number, bill.mover)),
+    title: bill.title,
+    clauses: bill.clauses,
+    amendments: bill.amendments.map(amendment => AmendmentView {
+      question: format.Flat(question_view(viewer, own, amendment.number, amendment.mover)),
+      change: amendment.change,
+    }),
   })
+
+  confidence = question_view(viewer, own, tonight.confidence, viewer.house(state).government)
+  PaperView { day: tonight.day, bills, confidence }
 }
 
 data NewBill is Json { title: Name, clauses: Draft }

@@ -92,7 +92,7 @@ fn bill_view(taken: TakenBill, chamber: Chamber) -> BillView {
   }
 }
 
-pub fn sitting_view(record: Sitting, chamber: Chamber) -> SittingView {
+fn sitting_view(record: Sitting, chamber: Chamber) -> SittingView {
   SittingView {
     day: record.day,
     bills: record.bills.map(taken => bill_view(taken, chamber)),
@@ -115,10 +115,11 @@ pub fn sitting_view(record: Sitting, chamber: Chamber) -> SittingView {
 }
 
 fn show_sitting(caller: SignedIn<Text>, request: Request, id: Str, day: Day) -> SittingView {
-  database.read(request, state => {
-    viewer = access.viewer_for(state, caller, id)
-    sitting_view(viewer.sitting(state, day), viewer.chamber)
-  })
+  database.read(request, state => day_view(state, access.viewer_for(state, caller, id), day))
+}
+
+pub fn day_view(state: State, viewer: Viewer, day: Day) -> SittingView {
+  sitting_view(viewer.sitting(state, day), viewer.chamber)
 }
 
 fn show_vote(caller: SignedIn<Text>, request: Request, id: Str, number: Number) -> DivisionView {

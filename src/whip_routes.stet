@@ -18,7 +18,7 @@ pub fn add_routes(edit router: http.Router<Text>) {
 }
 
 // It counts the leader's own members alone, since the other parties' whips are secret.
-fn forecast(state: State, viewer: Viewer, number: Number) -> DivisionView {
+pub fn forecast(state: State, viewer: Viewer, number: Number) -> DivisionView {
   party = viewer.party()
   tonight = viewer.paper(state)
   var bench: House = viewer.house(state)

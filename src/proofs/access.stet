@@ -1,0 +1,48 @@
+// Lemmas for secrecy.stet. Two lists in key order are the same if they have the same rows.
+part of access
+
+pub proof fn same_secrets(viewer: Viewer, a: State, b: State) {
+  require viewer.has_same_secrets(a, b)
+
+  claim if viewer.own_orders(a) returns x and viewer.own_orders(b) returns y { identical(x, y) }
+  claim if viewer.own_deals(a) returns x and viewer.own_deals(b) returns y { identical(x, y) }
+
+  if viewer.own_party() is some(party) {
+    same_deals(viewer, a, b, party)
+    same_whips(viewer, a, b, party)
+  }
+}
+
+proof fn same_deals(viewer: Viewer, a: State, b: State, party: PartyId) {
+  require viewer.has_same_secrets(a, b) and viewer.own_party() == party
+
+  claim if viewer.deals_of(a, party) returns x and viewer.deals_of(b, party) returns y {
+    identical(x, y)
+  }
+
+  if viewer.deals_of(a, party) returns x and viewer.deals_of(b, party) returns y {
+    prove every row in x {
+      deal_seen_by(a, (viewer.chamber_id(), row.0), party) == row.1 and y.has(row)
+    }
+
+    prove every row in y {
+      deal_seen_by(b, (viewer.chamber_id(), row.0), party) == row.1 and x.has(row)
+    }
+
+    same_members_sorted(x, y, (p, q) => p.0 < q.0)
+  }
+}
+
+proof fn same_whips(viewer: Viewer, a: State, b: State, party: PartyId) {
+  require viewer.has_same_secrets(a, b) and viewer.own_party() == party
+
+  claim if viewer.whips_of(a, party) returns x and viewer.whips_of(b, party) returns y {
+    identical(x, y)
+  }
+
+  if viewer.whips_of(a, party) returns x and viewer.whips_of(b, party) returns y {
+    prove every row in x { y.has(row) }
+    prove every row in y { x.has(row) }
+    same_members_sorted(x, y, (p, q) => p.0 < q.0)
+  }
+}
