@@ -191,12 +191,16 @@ pub fn Viewer.deal_to_accept(self, state: State, id: Str) -> Deal {
 
 // Removes the deals that are about a question which isn't on `paper`, without showing them.
 pub fn Viewer.end_void_deals(self, edit state: State, paper: Paper) {
+  claim fails == (@role is not :speaker)
   claim every key: (Text, Text) {
-    identical(state.deals.row(key), (old state).deals.row(key))
-      or (state.deals.row(key) is none
+    if succeeds
         and key.0 == @chamber_id()
-        and contents((old state).deals.row(key)) is some(ended)
-        and not ended.is_on(paper))
+        and contents((old state).deals.row(key)) is some(found)
+        and not found.is_on(paper) {
+      state.deals.row(key) is none
+    } else {
+      identical(state.deals.row(key), (old state).deals.row(key))
+    }
   }
 
   @require_speaker()

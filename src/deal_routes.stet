@@ -19,7 +19,7 @@ pub fn add_routes(edit router: http.Router<Text>) {
   router.write("DELETE /chambers/:id/deals/:deal", call_off)
 }
 
-data Term is Json { question: Number, vote: Vote }
+pub data Term is Json { question: Number, vote: Vote }
 
 // `we` is always the party of whoever is asking.
 pub data DealView is Json { id: Text, party: Text, we: Term, they: Term, status: Status }
@@ -51,34 +51,34 @@ pub fn deals_view(state: State, viewer: Viewer) -> List<DealView> {
   viewer.own_deals(state).map(((deal_id, deal)) => view(viewer, deal_id, deal))
 }
 
-data Offer is Json { party: Text, we: Term, they: Term }
+pub data Offer is Json { party: Text, we: Term, they: Term }
 
 fn offer(caller: SignedIn<Text>, request: Request, id: Str, new: Offer) -> Response {
   database.write(request, caller, (state, tx) => {
-    viewer = access.writer_for(state, tx, id)
-    us = viewer.party()
-    if not viewer.paper(state).has_all([new.we.question, new.they.question]) {
-      fail error.conflict("That question isn't on today's paper.", code: "no_such_question")
-    }
-
-    them = viewer.chamber.party_named(new.party) else fail no_such_party()
-    if them == us { fail no_such_party() }
-    if viewer.own_deals(state).count(((_, deal)) => deal.offered.by == us) >= offers_per_day {
-      fail error.conflict(
-        "A party may have {offers_per_day} offers a day.",
-        code: "too_many_offers",
-      )
-    }
-
-    deal = Deal {
-      offered: Promise { by: us, to: them, question: new.we.question, vote: new.we.vote },
-      asked: Promise { by: them, to: us, question: new.they.question, vote: new.they.vote },
-    }
-
-    deal_id = tx.new_id()
-    state.deals.insert((id, deal_id), Private(id, deal))
-    Created(view(viewer, deal_id, deal)).respond()
+    make_offer(edit state, access.writer_for(state, tx, id), tx.new_id(), new)
   })
+}
+
+pub fn make_offer(edit state: State, viewer: Viewer, deal_id: Str, new: Offer) -> Response {
+  id = viewer.chamber_id()
+  us = viewer.party()
+  if not viewer.paper(state).has_all([new.we.question, new.they.question]) {
+    fail error.conflict("That question isn't on today's paper.", code: "no_such_question")
+  }
+
+  them = viewer.chamber.party_named(new.party) else fail no_such_party()
+  if them == us { fail no_such_party() }
+  if viewer.own_deals(state).count(((_, deal)) => deal.offered.by == us) >= offers_per_day {
+    fail error.conflict("A party may have {offers_per_day} offers a day.", code: "too_many_offers")
+  }
+
+  deal = Deal {
+    offered: Promise { by: us, to: them, question: new.we.question, vote: new.we.vote },
+    asked: Promise { by: them, to: us, question: new.they.question, vote: new.they.vote },
+  }
+
+  state.deals.insert((id, deal_id), Private(id, deal))
+  Created(view(viewer, deal_id, deal)).respond()
 }
 
 fn no_such_party() -> error.Error {
@@ -87,21 +87,29 @@ fn no_such_party() -> error.Error {
 
 fn accept(caller: SignedIn<Text>, request: Request, id: Str, deal: Str) -> Response {
   database.write(request, caller, (state, tx) => {
-    viewer = access.writer_for(state, tx, id)
-    struck = Deal { ..viewer.deal_to_accept(state, deal), is_accepted: true }
-    state.deals.put((id, deal), Private(id, struck))
-    http.json_of(200, view(viewer, deal, struck))
+    accept_offer(edit state, access.writer_for(state, tx, id), deal)
   })
+}
+
+pub fn accept_offer(edit state: State, viewer: Viewer, deal: Str) -> Response {
+  id = viewer.chamber_id()
+  struck = Deal { ..viewer.deal_to_accept(state, deal), is_accepted: true }
+  state.deals.put((id, deal), Private(id, struck))
+  http.json_of(200, view(viewer, deal, struck))
 }
 
 // Either side may do this, to withdraw an offer or to turn it down.
 fn call_off(caller: SignedIn<Text>, request: Request, id: Str, deal: Str) -> Response {
   database.write(request, caller, (state, tx) => {
-    if access.writer_for(state, tx, id).deal(state, deal).is_accepted {
-      fail error.conflict("An accepted deal can only be kept or broken.", code: "already_accepted")
-    }
-
-    state.deals.remove((id, deal))
-    http.empty(204)
+    end_offer(edit state, access.writer_for(state, tx, id), deal)
   })
+}
+
+pub fn end_offer(edit state: State, viewer: Viewer, deal: Str) -> Response {
+  if viewer.deal(state, deal).is_accepted {
+    fail error.conflict("An accepted deal can only be kept or broken.", code: "already_accepted")
+  }
+
+  state.deals.remove((viewer.chamber_id(), deal))
+  http.empty(204)
 }

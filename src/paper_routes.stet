@@ -57,21 +57,24 @@ pub fn paper_view(state: State, viewer: Viewer) -> PaperView {
   PaperView { day: tonight.day, bills, confidence }
 }
 
-data NewBill is Json { title: Name, clauses: Draft }
+pub data NewBill is Json { title: Name, clauses: Draft }
 data Tabled is Json { number: Number }
 
 fn table_bill(caller: SignedIn<Text>, request: Request, id: Str, new: NewBill) -> Response {
   database.write(request, caller, (state, tx) => {
-    viewer = access.writer_for(state, tx, id)
-    mover = viewer.party()
-    var tonight = viewer.paper(state)
-    number = tonight.table_bill(mover, new.title, new.clauses)
-    state.save_paper(id, tonight)
-    Created(Tabled { number }).respond()
+    add_bill(edit state, access.writer_for(state, tx, id), new)
   })
 }
 
-data NewAmendment is Json { bill: Number, change: Change }
+pub fn add_bill(edit state: State, viewer: Viewer, new: NewBill) -> Response {
+  mover = viewer.party()
+  var tonight = viewer.paper(state)
+  number = tonight.table_bill(mover, new.title, new.clauses)
+  state.save_paper(viewer.chamber_id(), tonight)
+  Created(Tabled { number }).respond()
+}
+
+pub data NewAmendment is Json { bill: Number, change: Change }
 
 fn table_amendment(
   caller: SignedIn<Text>,
@@ -80,24 +83,30 @@ fn table_amendment(
   new: NewAmendment,
 ) -> Response {
   database.write(request, caller, (state, tx) => {
-    viewer = access.writer_for(state, tx, id)
-    mover = viewer.party()
-    var tonight = viewer.paper(state)
-    number = tonight.table_amendment(mover, new.bill, new.change)
-    state.save_paper(id, tonight)
-    Created(Tabled { number }).respond()
+    add_amendment(edit state, access.writer_for(state, tx, id), new)
   })
+}
+
+pub fn add_amendment(edit state: State, viewer: Viewer, new: NewAmendment) -> Response {
+  mover = viewer.party()
+  var tonight = viewer.paper(state)
+  number = tonight.table_amendment(mover, new.bill, new.change)
+  state.save_paper(viewer.chamber_id(), tonight)
+  Created(Tabled { number }).respond()
 }
 
 fn rule_out(caller: SignedIn<Text>, request: Request, id: Str, number: Number) -> Response {
   database.write(request, caller, (state, tx) => {
-    viewer = access.writer_for(state, tx, id)
-    viewer.require_speaker()
-    var tonight = viewer.paper(state)
-    tonight.rule_out(number)
-    state.lift_void_whips(id, tonight)
-    viewer.end_void_deals(edit state, tonight)
-    state.save_paper(id, tonight)
-    http.empty(204)
+    make_ruling(edit state, access.writer_for(state, tx, id), number)
   })
+}
+
+pub fn make_ruling(edit state: State, viewer: Viewer, number: Number) -> Response {
+  viewer.require_speaker()
+  var tonight = viewer.paper(state)
+  tonight.rule_out(number)
+  state.lift_void_whips(viewer.chamber_id(), tonight)
+  viewer.end_void_deals(edit state, tonight)
+  state.save_paper(viewer.chamber_id(), tonight)
+  http.empty(204)
 }

@@ -1,13 +1,15 @@
 // Proves that a chamber's replies give away no secrets. Nothing calls this code.
 import error
 import server/http { Response, SignedIn }
+import server/saved_state { Tx }
 import ./access { Viewer }
 import ./chamber_routes
-import ./deal_routes
+import ./deal_routes { Offer }
+import ./division { Whip }
 import ./house { Day }
 import ./house_routes
 import ./paper { Number }
-import ./paper_routes
+import ./paper_routes { NewAmendment, NewBill }
 import ./record_routes
 import ./state { State, WhipKey, contents }
 import ./whip_routes
@@ -33,6 +35,28 @@ fn read_reply(state: State, viewer: Viewer, asked: Read) -> Response {
     :forecast(number) => http.json_of(200, whip_routes.forecast(state, viewer, number))
     :sitting(day) => http.json_of(200, record_routes.day_view(state, viewer, day))
     :vote(number) => http.json_of(200, record_routes.vote_view(state, viewer, number))
+  }
+}
+
+// Every write by a leader in session, and the speaker's rulings. An offer's id is the new deal's.
+pub type Write =
+  | whip(Number, Whip)
+  | offer(id: Text, Offer)
+  | acceptance(id: Text)
+  | withdrawal(id: Text)
+  | bill(NewBill)
+  | amendment(NewAmendment)
+  | ruling(Number)
+
+fn write_reply(edit state: State, viewer: Viewer, sent: Write) -> Response {
+  match sent {
+    :whip(number, whip) => whip_routes.give_whip(edit state, viewer, number, whip)
+    :offer(id, new) => deal_routes.make_offer(edit state, viewer, id, new)
+    :acceptance(id) => deal_routes.accept_offer(edit state, viewer, id)
+    :withdrawal(id) => deal_routes.end_offer(edit state, viewer, id)
+    :bill(new) => paper_routes.add_bill(edit state, viewer, new)
+    :amendment(new) => paper_routes.add_amendment(edit state, viewer, new)
+    :ruling(number) => paper_routes.make_ruling(edit state, viewer, number)
   }
 }
 
@@ -94,15 +118,98 @@ pub fn secrets_change_no_read(
   proof_only(identical(found_a, found_b) and identical(first, second))
 }
 
-// Someone with no place in a chamber is told just what they would be if it didn't exist.
-pub fn outsiders_are_not_admitted(state: State, caller: SignedIn<Text>, id: Str) -> ProofOnly<Bool>
-    fails nothing {
-  proved require is_outsider(state, id, caller.id)
+// The two states also still look alike afterward, so a later read can't tell them apart either.
+pub fn secrets_change_no_write(
+  edit a: State,
+  edit b: State,
+  tx: Tx,
+  id: Str,
+  sent: Write,
+) -> ProofOnly<Bool> fails nothing {
+  proved require look_alike(a, b, tx.user_id)
 
   claim result
 
-  (told, not_found) = (outcome(() => access.viewer_for(state, caller, id)), error.not_found())
-  proof_only(told is :refused(refusal) and identical(refusal, not_found))
+  found_a = outcome(() => access.writer_for(a, tx, id))
+  found_b = outcome(() => access.writer_for(b, tx, id))
+  :replied(viewer) = found_a else return proof_only(identical(found_a, found_b))
+  proof access.same_secrets(viewer, a, b)
+  first = outcome(() => write_reply(edit a, viewer, sent))
+  second = outcome(() => write_reply(edit b, viewer, sent))
+  prove look_alike(a, b, tx.user_id) by { cases sent }
+  proof access.same_secrets(viewer, a, b)
+  prove identical(first, second) by { cases sent }
+  proof_only(
+    identical(found_a, found_b) and identical(first, second) and look_alike(a, b, tx.user_id)
+  )
+}
+
+// A whip or a deal changes nothing that a bystander can see, so no secret is copied to a public
+// row.
+pub fn secret_write_leaves_no_trace(
+  edit state: State,
+  tx: Tx,
+  id: Str,
+  sent: Write,
+  other: Text,
+) -> ProofOnly<Bool> fails nothing {
+  proved require other != tx.user_id and is_hidden_from(state, id, sent, other)
+
+  claim result
+
+  viewer = access.writer_for(state, tx, id) catch _ { return proof_only(true) }
+  _ = write_reply(edit state, viewer, sent) catch _ {}
+  prove viewer.chamber_id() == id and identical(state.chambers, (old state).chambers)
+  prove if sent is :acceptance(deal) and contents(state.deals.row((id, deal))) is some(now) {
+    contents((old state).deals.row((id, deal))) is some(was)
+      and was.offered == now.offered
+      and was.asked == now.asked
+  }
+
+  prove if sent is :acceptance(deal) { not is_party_to(state, (id, deal), other) }
+  prove if sent is :offer(deal, _) {
+    identical(state.deals, (old state).deals) or not is_party_to(state, (id, deal), other)
+  }
+
+  prove if sent is :offer(deal, _) {
+    identical(state.deals, (old state).deals) or (old state).deals.row((id, deal)) is none
+  }
+
+  prove if sent is :offer(deal, _) | :acceptance(deal) {
+    state.deals.differs_only_at((old state).deals, (id, deal))
+  }
+
+  prove look_alike(old state, state, other) by { cases sent }
+  proof_only(look_alike(old state, state, other))
+}
+
+spec fn is_hidden_from(state: State, id: Text, sent: Write, other: Text) -> Bool {
+  match sent {
+    :whip(_, _) => true
+    :offer(_, new) => contents(state.chambers.row(id)) is some(class)
+      and class.party_named(new.party) is some(partner)
+      and not leads(state, id, partner, other)
+    :acceptance(deal) | :withdrawal(deal) => not is_party_to(state, (id, deal), other)
+    :bill(_) | :amendment(_) | :ruling(_) => false
+  }
+}
+
+// Someone with no place in a chamber is told just what they would be if it didn't exist.
+pub fn outsiders_are_not_admitted(
+  state: State,
+  caller: SignedIn<Text>,
+  tx: Tx,
+  id: Str,
+) -> ProofOnly<Bool> fails nothing {
+  proved require is_outsider(state, id, caller.id) and is_outsider(state, id, tx.user_id)
+
+  claim result
+
+  not_found = error.not_found()
+  :refused(to_read) =
+    outcome(() => access.viewer_for(state, caller, id)) else return proof_only(false)
+  :refused(to_write) = outcome(() => access.writer_for(state, tx, id)) else return proof_only(false)
+  proof_only(identical(to_read, not_found) and identical(to_write, not_found))
 }
 
 pub spec fn is_outsider(state: State, id: Text, account: Text) -> Bool {

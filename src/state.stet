@@ -61,11 +61,22 @@ pub fn State.save_paper(edit self, id: Str, take row: Paper) { @papers.put(id, P
 // Removes the whips on questions that aren't on `paper`.
 pub fn State.lift_void_whips(edit self, id: Str, paper: Paper) {
   claim every key: WhipKey {
-    identical(@whips.row(key), (old @whips).row(key))
-      or (@whips.row(key) is none and key.0 == id and not paper.has(key.2))
+    if key.0 == id and not paper.has(key.2) {
+      @whips.row(key) is none
+    } else {
+      identical(@whips.row(key), (old @whips).row(key))
+    }
   }
 
-  for key in @whips.keys_in(:under(id)) {
+  keys = @whips.keys_in(:under(id))
+  for done, key in keys {
+    invariant every other: WhipKey {
+      identical(@whips.row(other), (old @whips).row(other))
+        or (@whips.row(other) is none and other.0 == id and not paper.has(other.2))
+    }
+
+    invariant every at in 0..done { paper.has(keys[at].2) or @whips.row(keys[at]) is none }
+
     if not paper.has(key.2) { @whips.remove(key) }
   }
 }

@@ -46,10 +46,14 @@ fn set_whip(
   new: NewWhip,
 ) -> Response {
   database.write(request, caller, (state, tx) => {
-    viewer = access.writer_for(state, tx, id)
-    party = viewer.party()
-    if not viewer.paper(state).has(number) { fail error.not_found() }
-    state.whips.put((id, party, number), Private(id, new.whip))
-    http.json_of(200, forecast(state, viewer, number))
+    give_whip(edit state, access.writer_for(state, tx, id), number, new.whip)
   })
+}
+
+pub fn give_whip(edit state: State, viewer: Viewer, number: Number, whip: Whip) -> Response {
+  id = viewer.chamber_id()
+  party = viewer.party()
+  if not viewer.paper(state).has(number) { fail error.not_found() }
+  state.whips.put((id, party, number), Private(id, whip))
+  http.json_of(200, forecast(state, viewer, number))
 }
