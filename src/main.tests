@@ -494,6 +494,61 @@ test "an offer that's withdrawn as it's accepted is one or the other" with scena
   })
 }
 
+test "a leader's whips and promises outlast their account" with scenarios {
+  with_server(() => {
+    Class { path, tess, ann, bo, .. } = busy_class()
+    expect accept(bo, path, offer(ann, path, "Blue", 3, 2)).status() == 200
+    expect whip(ann, path, 1, "abstain").status() == 200
+    expect ann.delete("/me").status() == 204
+    wait(13h)
+    expect bo.get("{path}/votes/1").text_at("ballots.0.whip") == "abstain"
+    expect bo.get("{path}/sittings/monday").text_at("promises.0.verdict") == "kept"
+    expect sign_up("ann").get(path).status() == 404
+
+    expect whip(bo, path, 5, "no").status() == 200
+    expect tess.call("DELETE", "/me", `{"password":"tess password"}`).status() == 204
+    wait(1m)
+    expect bo.get(path).status() == 404
+  })
+}
+
+test "an order that races the sitting either counts or is refused" with scenarios {
+  with_server(() => {
+    Class { path, tess, ann, bo, .. } = busy_class()
+    offered = offer(ann, path, "Blue", 3, 2)
+    statuses = simulate(only: [], () => tasks.map_index(3, i => {
+      reply = match i {
+        0 => whip(ann, path, 1, "abstain")
+        1 => accept(bo, path, offered)
+        else => call_sitting(tess, path, "monday")
+      }
+
+      reply.status()
+    }))
+
+    is_whipped = ann.get("{path}/votes/1").text_at("ballots.0.whip") == "abstain"
+    is_struck = ann.get("{path}/sittings/monday").int_at("promises.size") == 2
+    expect statuses == [if is_whipped { 200 } else { 404 }, if is_struck { 200 } else { 404 }, 201]
+    expect ann.get("{path}/deals").int_at("size") == 0
+  })
+}
+
+test "Monday's record reads the same after Friday" with scenarios {
+  with_server(() => {
+    Class { path, tess, ann, bo, .. } = busy_class()
+    expect accept(bo, path, offer(ann, path, "Blue", 3, 2)).status() == 200
+    expect whip(bo, path, 2, "no").status() == 200
+    expect call_sitting(tess, path, "monday").text_at("promises.1.verdict") == "broken"
+
+    pages = ["sittings/monday", "votes/1", "votes/2", "votes/3"]
+    published = pages.map(page => ann.get("{path}/{page}"))
+    expect published.all(reply => reply.status() == 200)
+    wait(5 * day)
+    expect ann.get(path).text_at("stage") == "dissolved"
+    expect pages.map(page => ann.get("{path}/{page}").body) == published.map(reply => reply.body)
+  })
+}
+
 test "the standings follow the night's results" with scenarios {
   with_server(() => {
     Class { path, tess, ann, bo, cy, .. } = busy_class()

@@ -138,7 +138,15 @@ pub fn Paper.rule_out(edit self, question: Number) {
   }
 
   @bills.retain(bill => bill.number != question)
-  for edit bill in @bills {
-    bill.amendments.retain(amendment => amendment.number != question)
-  }
+  spec kept = @bills
+  prove if rights.are_bills_in_order(old @bills) { rights.are_bills_in_order(kept) }
+  for edit bill in @bills { bill.rule_out_amendment(question) }
+  prove @bills.size == kept.size
+    and every at, bill in kept { rights.is_remainder_of(bill, @bills[at]) }
+}
+
+fn Bill.rule_out_amendment(edit self, question: Number) {
+  claim rights.is_remainder_of(old self, self)
+
+  @amendments.retain(amendment => amendment.number != question)
 }

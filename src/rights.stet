@@ -1,7 +1,7 @@
 // Who may make which change to a stored row, for `State.rules`. It calls none of the routes' own
 // checks, so that a slip in one of those is caught here.
 import ./chamber { Chamber, Leader }
-import ./paper { Bill, Number, Paper }
+import ./paper { Amendment, Bill, Number, Paper }
 
 pub fn may_change_chamber(account: Str, was: Chamber?, now: Chamber?) -> Bool {
   match (was, now) {
@@ -63,12 +63,28 @@ pub fn may_change_paper(chamber: Chamber, account: Str, was: Paper, now: Paper) 
     }
 }
 
+// What's left keeps its turn. Questions are numbered as they're tabled, so that gives their order.
 pub fn only_removes(was: Paper, now: Paper) -> Bool {
-  now.bills.all(left => {
-    was.bills.any(bill => {
-      is_same_bill(bill, left) and left.amendments.all(amendment => bill.amendments.has(amendment))
-    })
-  })
+  (are_bills_in_order(now.bills) or not are_bills_in_order(was.bills))
+    and now.bills.all(left => was.bills.any(bill => is_remainder_of(bill, left)))
+}
+
+pub fn is_remainder_of(bill: Bill, left: Bill) -> Bool {
+  is_same_bill(bill, left)
+    and left.amendments.all(amendment => bill.amendments.has(amendment))
+    and (are_amendments_in_order(left.amendments) or not are_amendments_in_order(bill.amendments))
+}
+
+pub fn are_bills_in_order(bills: [Bill]) -> Bool {
+  every later in 0..bills.size {
+    every earlier in 0..later { bills[earlier].number < bills[later].number }
+  }
+}
+
+fn are_amendments_in_order(amendments: [Amendment]) -> Bool {
+  every later in 0..amendments.size {
+    every earlier in 0..later { amendments[earlier].number < amendments[later].number }
+  }
 }
 
 // New business goes last, in its own mover's name, and under a number that hasn't been used.

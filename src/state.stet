@@ -151,7 +151,8 @@ pub State is saved_state.Stored {
     // A party is whipped for its own motions, and a whip or a promise names a question by number.
     // So to forge or reword one would be to tell that party's members how to vote.
     own_business = papers.all_changes(before.papers, (id, was, now) => {
-      if was is none or after.has_sat(before, id) or not chambers.has(id) { return true }
+      if was is none { return opened(now)?.bills.is_empty() else true }
+      if after.has_sat(before, id) or not chambers.has(id) { return true }
       opened(before.chambers.get(id)) is some(class)
         and opened(was) is some(earlier)
         and opened(now) is some(later)
@@ -197,8 +198,15 @@ pub State is saved_state.Stored {
       now is none or before.is_chaired_by(id, tx.user_id) or before.is_due(id, tx.now)
     })
 
+    time_stands = chambers.all_changes(before.chambers, (id, was, now) => {
+      was is none
+        or opened(now)?.stage == opened(was)?.stage
+        or before.is_chaired_by(id, tx.user_id)
+        or after.has_sat(before, id)
+    })
+
     // A proof doesn't know that the library waits for a job's time.
-    tx.guard_rule("only the speaker holds a sitting early", on_time)
+    tx.guard_rule("only the speaker moves a sitting, or holds it early", on_time and time_stands)
 
     // This would repeat the whole count, so it's proved and never run.
     if not tx.skips_proof {

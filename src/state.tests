@@ -186,8 +186,14 @@ test "a sitting ends its day, and the next one follows" {
   expect (refused is none) == (next_day is :wednesday)
 }
 
-test "only the speaker holds a sitting early" {
+test "only the speaker moves a sitting, or holds it early" {
   user = each(everyone)
+  moves_it = is_allowed(
+    user,
+    state => change_chamber(edit state, class => class.stage = :in_session(tonight - 1h)),
+  )
+  expect moves_it == (user == "tess")
+
   early = refusal(in_session(), user, state => sit(edit state), now: tonight - 1ms)
   expect (early is none) == (user == "tess")
   expect refusal(in_session(), "", state => sit(edit state), now: tonight) is none
@@ -294,6 +300,28 @@ test "leaders table their own business, and only the speaker removes it" {
   expect tables_bill == (user == "cy") and tables_amendment == (user == "cy")
   expect rules_out == (user == "tess")
   expect not is_allowed(user, state => state.papers.remove("c"))
+}
+
+test "a ruling doesn't change the order of what's left" {
+  var before = in_session()
+  change_paper(edit before, business => {
+    _ = business.table_bill(2, "Ours", [:green_belt])
+    _ = business.table_amendment(2, 2, :add(:green_belt))
+  })
+
+  moves_bills = each(true, false)
+  refused = refusal(before, "tess", state => change_paper(edit state, business => {
+    if moves_bills { business.bills.reverse() } else { business.bills[0].amendments.reverse() }
+  }))
+
+  expect refused == "leaders table their own business, and only the speaker removes it"
+}
+
+test "a chamber's first paper is empty" {
+  var forged = Paper.first()
+  _ = forged.table_bill(0, "Not Ann's", [:night_curfew])
+  expect refusal(gathering(), "tess", state => state.save_paper("c", Paper.first())) is none
+  expect refusal(gathering(), "tess", state => state.save_paper("c", forged)) is not none
 }
 
 type Tampering = bill_text | amendment_text | mover | queue | old_number | day | confidence
