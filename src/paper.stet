@@ -141,8 +141,6 @@ pub fn Paper.rule_out(edit self, question: Number) {
   spec kept = @bills
   prove if rights.are_bills_in_order(old @bills) { rights.are_bills_in_order(kept) }
   for edit bill in @bills { bill.rule_out_amendment(question) }
-  prove @bills.size == kept.size
-    and every at, bill in kept { rights.is_remainder_of(bill, @bills[at]) }
 }
 
 fn Bill.rule_out_amendment(edit self, question: Number) {

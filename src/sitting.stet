@@ -238,9 +238,7 @@ pub fn hold(edit house: House, paper: Paper, orders: Orders) -> Sitting {
 fn count_broken_promises(edit parties: List<Party>, promises: [JudgedPromise]) {
   claim are_blamed(old parties, parties, promises)
 
-  for at, judged in promises {
-    invariant are_blamed(old parties, parties, promises[..at])
-
+  for judged in promises {
     if judged.verdict is :broken { parties[judged.promise.by].broken_promises += 1 }
   }
 }

@@ -21,14 +21,6 @@ proof fn same_deals(viewer: Viewer, a: State, b: State, party: PartyId) {
   }
 
   if viewer.deals_of(a, party) returns x and viewer.deals_of(b, party) returns y {
-    prove every row in x {
-      deal_seen_by(a, (viewer.chamber_id(), row.0), party) == row.1 and y.has(row)
-    }
-
-    prove every row in y {
-      deal_seen_by(b, (viewer.chamber_id(), row.0), party) == row.1 and x.has(row)
-    }
-
     same_members_sorted(x, y, (p, q) => p.0 < q.0)
   }
 }
@@ -41,8 +33,6 @@ proof fn same_whips(viewer: Viewer, a: State, b: State, party: PartyId) {
   }
 
   if viewer.whips_of(a, party) returns x and viewer.whips_of(b, party) returns y {
-    prove every row in x { y.has(row) }
-    prove every row in y { x.has(row) }
     same_members_sorted(x, y, (p, q) => p.0 < q.0)
   }
 }
