@@ -218,7 +218,7 @@ fn Viewer.all_deals(self, state: State) -> List<(Text, Deal)> {
   }
 
   state.deals.keys_in(:under(@chamber_id()))
-    .map(key => { (key.1, read_listed(@reader, state.deals.get(key))) })
+    .map(key => (key.1, read_listed(@reader, state.deals.get(key))))
 }
 
 // Their own whips and deals are the same in both states.

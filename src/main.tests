@@ -402,6 +402,15 @@ test "the speaker can put a sitting off" with scenarios {
   })
 }
 
+test "a sitting that's due between two milliseconds isn't refused as early" with scenarios {
+  with_server(() => {
+    Class { path, tess, .. } = open_class()
+    expect tess.put("{path}/next-sitting", `{"at":"2027-03-01T10:00:00.000999Z"}`).status() == 204
+    wait(1h)
+    expect tess.get("{path}/sittings/monday").status() == 200
+  })
+}
+
 test "a sitting can be up to a year away, and held early all the same" with scenarios {
   with_server(() => {
     Class { path, tess, .. } = open_class()
@@ -444,6 +453,25 @@ test "a deal that's struck by day is judged at night" with scenarios {
       == `[{"by":"Amber","to":"Blue","question":3,"vote":"aye","verdict":"kept"},`
         + `{"by":"Blue","to":"Amber","question":2,"vote":"aye","verdict":"broken"}]`
     expect ann.get("{path}/deals").int_at("size") == 0
+  })
+}
+
+test "of two promises that conflict, the earlier offer's is kept, whichever was accepted first"
+    with scenarios {
+  with_server(() => {
+    Class { path, tess, ann, bo, cy, .. } = busy_class()
+    earlier = offer(bo, path, "Amber", 2, 3)
+    later = bo.post(
+      "{path}/deals",
+      `{"party":"Coral","we":{"question":2,"vote":"no"},"they":{"question":3,"vote":"aye"}}`,
+    )
+    expect accept(cy, path, later).status() == 200 and accept(ann, path, earlier).status() == 200
+    expect bo.get("{path}/paper").text_at("bills.0.your_whip") == "aye"
+
+    monday = call_sitting(tess, path, "monday")
+    verdicts =
+      List.filled_by(monday.int_at("promises.size"), at => monday.text_at("promises.{at}.verdict"))
+    expect verdicts == ["kept", "kept", "broken", "kept"]
   })
 }
 

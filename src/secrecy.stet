@@ -95,7 +95,8 @@ pub spec fn look_alike(a: State, b: State, account: Text) -> Bool {
     }
 }
 
-// `fails nothing` makes sure that refusals are caught and compared too.
+// Whatever the rivals' whips and deals are, a read gets the same reply. `fails nothing` makes sure
+// that refusals are caught and compared too.
 pub fn secrets_change_no_read(
   a: State,
   b: State,
@@ -118,7 +119,7 @@ pub fn secrets_change_no_read(
   proof_only(identical(found_a, found_b) and identical(first, second))
 }
 
-// The two states also still look alike afterward, so a later read can't tell them apart either.
+// So does a write. The two states still look alike afterward, so no later read tells them apart.
 pub fn secrets_change_no_write(
   edit a: State,
   edit b: State,

@@ -219,6 +219,7 @@ pub State is saved_state.Stored {
   }
 }
 
+// One of this chamber's sittings recorded this vote on that question.
 pub spec fn State.has_published(self, id: Text, question: Number, count: Division) -> Bool {
   any day: Int {
     contents(@sittings.row((id, day))) is some(record) and record.has_vote(question, count)
