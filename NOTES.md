@@ -12,11 +12,14 @@
 1. Each member is counted exactly once in every vote.
 2. An amendment falls without a vote if an earlier one removed the clause it changes.
 3. A member rebels only when the recorded pressure from home outweighs their loyalty.
-4. Nothing becomes law, and no government falls, without a majority.
-5. Each night's sitting happens once, and what it published is never changed.
-6. Nobody else can tell my members how to vote, or make a promise in my name.
+4. Nothing enters a bill, becomes law or is repealed, and no government falls, without a majority.
+   What a majority carries takes effect, and a government that falls leaves office.
+5. Each night's sitting happens once, and what it published is never changed. The house changes as
+   the record says, and members keep their seats.
+6. Nobody else can tell my members how to vote, make a promise or table business in my name, or take
+   over my party. No rival can lift my whip or end my accepted deal.
 7. My rivals can't see my whips or my deals before the sitting, and outsiders see nothing of my
-   chamber.
+   chamber. A deal's partner sees that deal, but not my whip.
 
 ## Other rules
 - "Monday" is a chamber's first sitting, whatever the real day. Sittings go on through a weekend

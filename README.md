@@ -97,23 +97,54 @@ Below, `…` is `/chambers/:id`, and "all" is that chamber's speaker and leaders
 
 ## What's proved, and what isn't
 
-**Proved,** of the record that a sitting makes:
-- Every vote has as many ballots as there are members, and each ballot is in exactly one of its
-  three totals.
+**Proved of every sitting that's saved,** whichever route or job saves it:
+- Every vote has one ballot for each seat, and each ballot is in exactly one of the three totals.
+- A ballot has its own member's loyalty and pressure, worked out as above from the laws and the bill
+  as they then stood. Its whip is the one that their leader gave, or else the default above.
+- A member rebels only if that pressure outweighs that loyalty, and always follows such pressure.
 - Every bill and amendment on the paper is taken, in order. An amendment falls if an earlier one to
   its bill removed its clause, and only falls if one on its topic was carried.
-- A member rebels only if the pressure on their ballot outweighs the loyalty on it, and always
-  follows such pressure.
-- A clause becomes law only in a bill that had more ayes than noes. A government falls exactly when
-  it has more noes than ayes.
+- Bills and laws change by just the motions that had more ayes than noes. So a carried bill is
+  enacted, and a law is lost only to a later carried bill on its topic.
+- A government falls exactly when it has more noes than ayes, and a different party takes office.
+- The promises that it publishes are those of the accepted deals, and no others.
+- The laws, the government, the broken promises and the nights in office change as its record says,
+  and the chamber moves on to the next day, or ends after Friday.
 
-It's also proved that no route changes a published sitting, short of deleting its chamber, and that
-only a party's leader gives it a whip.
+**Proved of every route and job,** and also checked at every save:
+- A published sitting never changes, short of its chamber's being deleted, so no day sits twice.
+- Once elected, a house changes only with a sitting, and its members keep their seats and parties.
+- Only a party's leader gives or lifts its whips, makes its promises or tables business in its name.
+  Nobody can reword or reorder what's been tabled, and only the speaker can rule it out.
+- An offer can be removed by either of its parties. Otherwise a deal or another leader's whip goes
+  only with the sitting, the speaker's ruling on its question, or the chamber.
+- A chamber keeps its speaker, who alone deletes it, or removes a party before it opens. Nobody
+  takes over a party, and only its leader can step down.
 
-**Checked at every save:** only a leader makes their party's promises, and can't withdraw an accepted
-deal. Laws and governments change only along with a published sitting.
+**Proved of replies:**
+- A published vote shows each member beside their own seat's ballot, with the recorded totals.
+- No `GET` of a chamber or its pages depends on another party's whips, or on deals that the caller
+  isn't in. Nor does the reply to a whip, an offer, an acceptance, a withdrawal, a bill, an amendment
+  or a ruling. That includes refusals, and holds for the speaker and for a deal's partner.
+- Giving a whip or making a deal changes nothing that those outside it can read.
+- The check that admits people to a chamber gives an outsider the 404 that a missing chamber gets.
 
-**Only tested:** working out pressure, loyalty, promises' verdicts and scores, and turning a record
-into JSON, with the right name on each ballot. Generated weeks are compared with a plain model of the
-voting rules. Other tests cover keeping classes apart, the secrecy of whips and deals, leaders who
-act at once, a sitting that meets crashes and a bad disk, and a full week with 40 parties.
+**Where the proofs stop.** They trust Stet's store and sign-in, and say nothing of a call that
+panics, or of rows that were saved before a rule was written. Those about replies are of the
+functions that the handlers call, and trust each handler to admit its real caller and send what the
+function returns. The secrecy proofs cover just the requests that src/secrecy.stet lists, and not
+how long a reply takes, or the time that's in a new deal's id.
+
+**Only checked at every save:** only the speaker moves a sitting or holds it early, and a speaker has
+at most 20 chambers.
+
+**Only tested:**
+- That valid requests are accepted, and that a sitting is held when it's due, even with crashes and
+  a bad disk.
+- Elections, petitions, free votes, forecasts, scores, which party is next in line, each promise's
+  verdict, and which of two conflicting promises is kept. Generated weeks are compared with a plain
+  model of the voting rules.
+- The JSON of a night's summary, and of the other pages.
+- Secrecy on the other routes, and after a sitting. Whole servers with and without a secret are
+  compared, and each route is called from another class.
+- Leaders who act at once or race a sitting, and a full week with 40 parties.
