@@ -116,6 +116,18 @@ test "no name puts a party out of the speaker's reach" with scenarios {
   })
 }
 
+test "a party can't pose as another, or hide from the speaker, by what can't be seen"
+    with scenarios {
+  with_server(() => {
+    Class { path, code, tess, .. } = gather()
+    dee = sign_up("dee")
+    expect found_party(dee, code, "Amber\u{200B}").status() == 409
+    expect found_party(dee, code, "\u{200B}").status() == 400
+    expect found_party(dee, code, "Red\u{A0}Dusk\u{200B}").status() == 201
+    expect remove_party(tess, path, "Red Dusk").int_at("parties.size") == 3
+  })
+}
+
 test "a party outlasts its leader's account, and a chamber goes with its speaker's" with scenarios {
   with_server(() => {
     Class { path, tess, ann, bo, .. } = gather()
