@@ -92,3 +92,23 @@ test "a chamber seats each person and each name once, up to 40 parties" {
   expect chamber.add_party("bo", "Reds") fails error.Error { status: 409, .. }
   expect chamber.role_of("pupil 39") == :leader(39) and chamber.role_of("bo") is none
 }
+
+test "no space or invisible character makes a new name, or hides a party" {
+  unseen = List
+    .filled_by(0x11_0000, code => code)
+    .filter_map(code => Char.of(u32(code)))
+    .filter(char => char.is_space() or unicode.is_default_ignorable(char) or char == '\u{2800}')
+  for char in unseen {
+    for spelling in ["{char}Red Dusk", "Red {char}Dusk", "Red {char} Dusk", "Red Dusk {char}"] {
+      disguised = Name.of(spelling) else continue
+      var chamber = Chamber { name: "9B", speaker: "tess", code: "" }
+      chamber.add_party("ann", disguised)
+      expect chamber.party_named("Red Dusk") == 0
+      expect chamber.add_party("bo", "Red Dusk") fails error.Error { status: 409, .. }
+
+      chamber.leaders[0].party = "Red Dusk"
+      expect chamber.add_party("bo", disguised) fails error.Error { status: 409, .. }
+      chamber.add_party("bo", "RedDusk")
+    }
+  }
+}
