@@ -41,7 +41,8 @@
 - Of two parties of one size, the one that joined first counts as larger. After the smallest party,
   office returns to the largest. Parties with the same score share a place.
 - Loyalty stops at 0. The districts' part of a score is rounded down.
-- Names and titles have 1 to 80 characters. Parties' names differ by more than case.
+- Names and titles have 1 to 80 characters, of which at least one is visible. Parties' names differ
+  by more than case, spacing or invisible characters, and a party can be named without those.
 - Removing a party changes the chamber's code.
 - A speaker has at most 20 chambers, which are deleted with their account. A party outlasts its
   leader's account, and nobody takes it over.

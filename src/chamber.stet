@@ -13,6 +13,22 @@ fn is_name(text: Str) -> Bool {
     and not text.char_list().any(char => char.is_unsafe_to_print())
 }
 
+// Requests use this. Name itself can't be narrowed, since saved rows are tested as they're read.
+pub type NewName = Name where not appearance(it).is_empty(), "must have a visible character"
+
+// What a reader sees of a name, whatever its case, its spacing and its invisible characters.
+fn appearance(name: Str) -> Text {
+  var visible = ""
+  for char in name.chars {
+    if unicode.is_default_ignorable(char) { continue }
+    visible.push_char(if char == blank_braille { ' ' } else { char })
+  }
+
+  unicode.name_key(unicode.words(visible).join(" "))
+}
+
+const blank_braille = '\u{2800}'  // It looks like a space, but Unicode calls it a symbol.
+
 // `account` is none once the leader has deleted theirs. Their party then carries on without orders.
 pub data Leader { party: Name, account: Text? }
 
@@ -37,9 +53,11 @@ pub fn Chamber.role_of(self, account: Str) -> Role? {
   :leader(try @leaders.find_where(leader => leader.account is some(id) and id == account))
 }
 
+// The spelling is tried first, since a saved chamber may have two parties that look the same.
 pub fn Chamber.party_named(self, name: Str) -> PartyId? {
-  key = unicode.name_key(name)
-  try @leaders.find_where(leader => unicode.name_key(leader.party) == key)
+  (spelled, seen) = (unicode.name_key(name), appearance(name))
+  by_spelling = @leaders.find_where(leader => unicode.name_key(leader.party) == spelled)
+  by_spelling else try @leaders.find_where(leader => appearance(leader.party) == seen)
 }
 
 pub fn Chamber.party_name(self, party: PartyId) -> Text { @leaders[party].party }
@@ -82,6 +100,8 @@ pub fn new_code() -> Text {
 
 expect is_name("Class 9B") and is_name("é".repeat(80))
 expect not is_name(each("", " ", "Greens ", "two\nlines", "a".repeat(81)))
+expect NewName.of(each("\u{200B}", "\u{3164}", "\u{2800} \u{2800}")) is none
+expect NewName.of(each("\u{2764}\u{FE0F}", "می\u{200C}رویم")) is not none
 
 test "a chamber seats each person and each name once, up to 40 parties" {
   var chamber = Chamber { name: "9B", speaker: "tess", code: "" }
@@ -111,4 +131,13 @@ test "no space or invisible character makes a new name, or hides a party" {
       chamber.add_party("bo", "RedDusk")
     }
   }
+}
+
+test "saved parties that look the same can each still be named" {
+  leaders: List<Leader> = [
+    Leader { party: "Amber\u{200B}", account: "ann" },
+    Leader { party: "Amber", account: "bo" },
+  ]
+  chamber = Chamber { name: "9B", speaker: "tess", code: "", leaders }
+  expect chamber.party_named("amber\u{200B}") == 0 and chamber.party_named("amber") == 1
 }

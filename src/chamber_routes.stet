@@ -5,7 +5,7 @@ import server/http { Created, Reply, Request, Response, SignedIn }
 import server/private_rows { Private }
 import server/verbs { Verbs }
 import ./access { Viewer }
-import ./chamber { Chamber, Name }
+import ./chamber { Chamber, NewName }
 import ./house
 import ./paper { Paper }
 import ./state { database }
@@ -48,7 +48,7 @@ pub fn view(viewer: Viewer) -> ChamberView {
   }
 }
 
-data NewChamber is Json { name: Name }
+data NewChamber is Json { name: NewName }
 
 fn create(caller: SignedIn<Text>, request: Request, new: NewChamber) -> Response {
   database.write(request, caller, (state, tx) => {
@@ -79,7 +79,7 @@ fn delete(caller: SignedIn<Text>, request: Request, id: Str) -> Response {
   })
 }
 
-data NewParty is Json { code: Text, name: Name }
+data NewParty is Json { code: Text, name: NewName }
 
 fn found_party(caller: SignedIn<Text>, request: Request, new: NewParty) -> Response {
   database.write(request, caller, (state, tx) => {

@@ -4,7 +4,7 @@ import json { Json }
 import server/http { Created, Reply, Request, Response, SignedIn }
 import server/verbs { Verbs }
 import ./access { Viewer }
-import ./chamber { Name }
+import ./chamber { NewName }
 import ./division { Whip }
 import ./house { Day, PartyId }
 import ./orders { Orders }
@@ -57,7 +57,7 @@ pub fn paper_view(state: State, viewer: Viewer) -> PaperView {
   PaperView { day: tonight.day, bills, confidence }
 }
 
-pub data NewBill is Json { title: Name, clauses: Draft }
+pub data NewBill is Json { title: NewName, clauses: Draft }
 data Tabled is Json { number: Number }
 
 fn table_bill(caller: SignedIn<Text>, request: Request, id: Str, new: NewBill) -> Response {
