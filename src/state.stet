@@ -208,8 +208,15 @@ pub State is saved_state.Stored {
     // A proof doesn't know that the library waits for a job's time.
     tx.guard_rule("only the speaker moves a sitting, or holds it early", on_time and time_stands)
 
-    // This would repeat the whole count, so it's proved and never run.
     if not tx.skips_proof {
+      // Every class waits for a change, so none may save or delete several chambers.
+      proved require every first: Text, second: Text {
+        first == second
+          or identical(chambers.row(first), before.chambers.row(first))
+          or identical(chambers.row(second), before.chambers.row(second))
+      }
+
+      // This would repeat the whole count, so it's proved and never run.
       proved require every key: (Text, Int) {
         if before.sittings.row(key) is none and contents(sittings.row(key)) is some(record) {
           before.would_decide(key.0, record)
