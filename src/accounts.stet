@@ -2,13 +2,10 @@
 import server/account
 import server/http { Anyone, NoLimit, Request, Response, SignedIn }
 import server/members
-import server/private_rows { Private }
 import server/saved_state { Tx }
 import server/verbs { Verbs }
 import ./access
-import ./chamber { Chamber }
-import ./rights
-import ./state { contents, database, State }
+import ./state { State, database }
 
 pub fn add_routes(edit router: http.Router<Text>) {
   router.write("POST /logout", log_out)
@@ -20,7 +17,10 @@ pub fn add_routes(edit router: http.Router<Text>) {
     group.write("DELETE /me", leave)
   })
 
-  members.on_removed(edit router, database, remove_rows)
+  database.background(
+    edit router,
+    operator => members.clean_up_removed(operator, database, remove_rows),
+  )
 }
 
 // server/members limits these two itself. Give any other route that lets anyone write a rate limit
@@ -43,114 +43,22 @@ fn leave(caller: SignedIn<Text>, request: Request) -> Response {
   members.delete_account(request, caller, password, database, password_grace: 600s)
 }
 
-// The library calls this as the person whose account was deleted. A teacher's chambers go with
-// them, but a leader's party stays, so that the others can finish their game.
-fn remove_rows(edit state: State, edit tx: Tx, _account: Str) {
-  delete_own_chambers(edit state, tx)
-  step_down_everywhere(edit state, tx)
-}
-
-fn delete_own_chambers(edit state: State, tx: Tx) {
-  claim has_only_deleted(old state, state, tx.user_id)
-
-  for id in state.chambers.all_with_key(it => it.speaker, tx.user_id).keys() {
-    invariant has_only_deleted(old state, state, tx.user_id)
-
-    access.writer_for(state, tx, id).require_speaker()
-    state.remove_chamber(id)
-  }
-}
-
-// Each row is as it was, or has gone along with one of this speaker's chambers.
-spec fn has_only_deleted(before: State, after: State, speaker: Text) -> Bool {
-  every id: Text {
-    is_deleted =
-      after.chambers.row(id) is none and contents(before.chambers.row(id))?.speaker == speaker
-    is_kept_unless(is_deleted, before.chambers.row(id), after.chambers.row(id))
-      and is_kept_unless(is_deleted, before.houses.row(id), after.houses.row(id))
-      and is_kept_unless(is_deleted, before.papers.row(id), after.papers.row(id))
-      and (every party: Int, question: Int {
-        is_kept_unless(
-          is_deleted,
-          before.whips.row((id, party, question)),
-          after.whips.row((id, party, question)),
-        )
-      })
-      and (every deal: Text {
-        is_kept_unless(is_deleted, before.deals.row((id, deal)), after.deals.row((id, deal)))
-      })
-      and (every day: Int {
-        is_kept_unless(is_deleted, before.sittings.row((id, day)), after.sittings.row((id, day)))
-      })
-  }
-}
-
-spec fn is_kept_unless<T: Exact>(is_deleted: Bool, was: T?, now: T?) -> Bool {
-  identical(now, was) or (is_deleted and now is none)
-}
-
-fn step_down_everywhere(edit state: State, tx: Tx) {
-  claim every id: Text {
-    has_only_stepped_down((old state).chambers.row(id), state.chambers.row(id), id, tx.user_id)
-  }
-
-  for id in state.chambers.all_with_key(it => it.leader, tx.user_id).keys() {
-    invariant every other: Text {
-      has_only_stepped_down(
-        (old state).chambers.row(other),
-        state.chambers.row(other),
-        other,
-        tx.user_id,
-      )
-    }
-
-    spec midway = state.chambers.row(id)
-    step_down(edit state, tx, id)
-    proof stepping_down_twice(
-      (old state).chambers.row(id),
-      midway,
-      state.chambers.row(id),
-      id,
-      tx.user_id,
-    )
-  }
-}
-
-fn step_down(edit state: State, tx: Tx, id: Text) {
-  claim if fails { identical(state.chambers, (old state).chambers) }
-  claim state.chambers.differs_only_at((old state).chambers, id)
-  claim has_only_stepped_down((old state).chambers.row(id), state.chambers.row(id), id, tx.user_id)
+// The library calls this as the person whose account was deleted, until it returns false. Each call
+// is one change, for one chamber. A teacher's chambers go with them, but a leader's party stays, so
+// that the others can finish their game.
+fn remove_rows(edit state: State, edit tx: Tx, _account: Str) -> Bool {
+  chaired = state.chambers.all_with_key(it => it.speaker, tx.user_id).limit(1).keys()
+  led = state.chambers.all_with_key(it => it.leader, tx.user_id).limit(1).keys()
+  id = chaired.first() else led.first() else return false
 
   viewer = access.writer_for(state, tx, id)
-  var left = copy viewer.chamber
-  left.leaders[viewer.party()].account = none
-  state.save_chamber(id, left)
-}
+  if viewer.own_party() is some(party) {
+    var left = copy viewer.chamber
+    left.leaders[party].account = none
+    state.save_chamber(id, left)
+  } else {
+    state.remove_chamber(id)
+  }
 
-spec fn has_only_stepped_down(
-  before: Private<Chamber>?,
-  after: Private<Chamber>?,
-  id: Text,
-  leader: Text,
-) -> Bool {
-  if identical(before, after) { return true }
-  was = contents(before) else return false
-  now = contents(after) else return false
-  after?.owner == id
-    and now.speaker == was.speaker
-    and now.stage == was.stage
-    and rights.keeps_leaders(leader, was.leaders, now.leaders)
-}
-
-proof fn stepping_down_twice(
-  first: Private<Chamber>?,
-  second: Private<Chamber>?,
-  third: Private<Chamber>?,
-  id: Text,
-  leader: Text,
-) {
-  require has_only_stepped_down(first, second, id, leader)
-  require has_only_stepped_down(second, third, id, leader)
-
-  claim has_only_stepped_down(first, third, id, leader)
+  true
 }

@@ -141,6 +141,22 @@ test "a party outlasts its leader's account, and a chamber goes with its speaker
   })
 }
 
+test "a deleted account leaves every chamber, even across a crash" with scenarios {
+  with_server(() => {
+    Class { path, tess, ann, bo, .. } = gather()
+    for _ in 0..3 {
+      code = ann.post("/chambers", `{"name":"Club"}`).text_at("code")
+      expect found_party(bo, code, "Blue").status() == 201
+    }
+
+    expect ann.delete("/me").status() == 204
+    kill()
+    start([])
+    wait(1m)
+    expect bo.get("/chambers").int_at("size") == 1 and tess.get(path).int_at("parties.size") == 3
+  })
+}
+
 // Scenes begin at 09:00 on this day.
 const opening = `{"seed":1,"first_sitting":"2027-03-01T21:00:00Z"}`
 
