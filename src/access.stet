@@ -75,8 +75,7 @@ pub fn Viewer.house(self, state: State) -> House {
 }
 
 pub fn Viewer.paper(self, state: State) -> Paper {
-  stored = state.papers.get(@chamber_id())
-    else fail error.conflict("The chamber isn't in session.", code: "not_in_session")
+  stored = state.papers.get(@chamber_id()) else fail chamber.not_in_session()
   read_row(@reader, stored)
 }
 

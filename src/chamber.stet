@@ -73,6 +73,10 @@ pub fn Chamber.require_gathering(self) {
   }
 }
 
+pub fn not_in_session() -> error.Error {
+  error.conflict("The chamber isn't in session.", code: "not_in_session")
+}
+
 pub fn Chamber.add_party(edit self, account: Str, name: Name) {
   @require_gathering()
   if @role_of(account) is not none {

@@ -71,6 +71,7 @@ spec fn keeps_places(before: State, after: State, id: Text) -> Bool {
   now = contents(after.chambers.row(id)) else return false
   was.stage is :in_session(_)
     and now.stage is not :gathering
+    and (now.stage is :dissolved) == (after.papers.row(id) is none)
     and now.speaker == was.speaker
     and now.leaders == was.leaders
 }
@@ -125,7 +126,7 @@ fn reschedule(caller: SignedIn<Text>, request: Request, id: Str, next: NextSitti
   database.write(request, caller, (state, tx) => {
     viewer = access.writer_for(state, tx, id)
     viewer.require_speaker()
-    _ = viewer.paper(state)  // This fails unless the chamber is in session.
+    if viewer.chamber.stage is not :in_session(_) { fail chamber.not_in_session() }
     timetable.require_in_reach(next.at, tx.now)
     state.save_chamber(id, Chamber { ..viewer.chamber, stage: :in_session(next.at) })
     http.empty(204)

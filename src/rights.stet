@@ -11,7 +11,9 @@ pub fn may_change_chamber(account: Str, was: Chamber?, now: Chamber?) -> Bool {
       and if earlier.stage is :gathering {
         may_gather(account, earlier, later)
       } else {
-        later.stage is not :gathering and keeps_leaders(account, earlier.leaders, later.leaders)
+        later.stage is not :gathering
+          and (earlier.stage is :in_session(_) or later.stage is :dissolved)
+          and keeps_leaders(account, earlier.leaders, later.leaders)
       }
     (some(deleted), none) => deleted.speaker == account
     (none, none) => true

@@ -194,9 +194,11 @@ pub State is saved_state.Stored {
       tx.keeps_rule("a sitting's record agrees with the paper and the house", record_agrees)
     proved require kept_record_agrees
 
-    on_time = sittings.all_changes(before.sittings, ((id, _), _, now) => {
-      now is none or before.is_chaired_by(id, tx.user_id) or before.is_due(id, tx.now)
-    })
+    // The paper goes only with Friday's sitting, so the game can't end sooner, or run on.
+    in_step = chambers.all_changes(before.chambers, (id, _, _) => after.stays_in_step(before, id))
+      and papers.all_changes(before.papers, (id, _, _) => after.stays_in_step(before, id))
+    kept_in_step = tx.keeps_rule("a chamber is in session just while it has a paper", in_step)
+    proved require kept_in_step
 
     time_stands = chambers.all_changes(before.chambers, (id, was, now) => {
       was is none
@@ -205,8 +207,15 @@ pub State is saved_state.Stored {
         or after.has_sat(before, id)
     })
 
+    kept_time_stands = tx.keeps_rule("only the speaker moves a sitting", time_stands)
+    proved require kept_time_stands
+
+    on_time = sittings.all_changes(before.sittings, ((id, _), _, now) => {
+      now is none or before.is_chaired_by(id, tx.user_id) or before.is_due(id, tx.now)
+    })
+
     // A proof doesn't know that the library waits for a job's time.
-    tx.guard_rule("only the speaker moves a sitting, or holds it early", on_time and time_stands)
+    tx.guard_rule("only the speaker holds a sitting early", on_time)
 
     if not tx.skips_proof {
       // Every class waits for a change, so none may save or delete several chambers.
@@ -275,6 +284,14 @@ fn State.agrees_with(self, record: Sitting, before: State, id: Str) -> Bool {
     and opened(before.houses.get(id)) is some(was)
     and opened(@houses.get(id)) is some(now)
     and audit.agrees_with_house(record, was, now)
+}
+
+fn State.stays_in_step(self, before: State, id: Str) -> Bool {
+  @is_in_step(id) or not before.is_in_step(id)
+}
+
+fn State.is_in_step(self, id: Str) -> Bool {
+  @papers.has(id) == (opened(@chambers.get(id))?.stage is some(:in_session(_)))
 }
 
 fn State.is_due(self, id: Str, now: Moment) -> Bool {

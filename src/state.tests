@@ -65,6 +65,11 @@ fn change_chamber(edit state: State, change: fn(edit Chamber)) {
   state.save_chamber("c", class)
 }
 
+fn begin_session(edit state: State, first: Paper) {
+  change_chamber(edit state, class => class.stage = :in_session(tonight))
+  state.save_paper("c", first)
+}
+
 fn change_paper<E>(edit state: State, change: fn(edit Paper) fails E) {
   var business = opened(state.papers.get("c")) else panic("it's in session")
   change(edit business)
@@ -134,9 +139,7 @@ test "a house is elected once, and changes only with a sitting" {
     var elected = house.elect(1, parties)
     if has_law { elected.laws.push(:night_curfew) }
     state.houses.put("c", Private("c", elected))
-    if opens {
-      change_chamber(edit state, class => class.stage = :in_session(tonight))
-    }
+    if opens { begin_session(edit state, Paper.first()) }
   })
 
   expect (election is none) == (parties == 3 and opens and not has_law)
@@ -184,6 +187,40 @@ test "a sitting ends its day, and the next one follows" {
   })
 
   expect (refused is none) == (next_day is :wednesday)
+}
+
+test "a chamber ends with Friday's sitting, and with no other" {
+  (today, ends) = (each(Day.all[1..]), each(false, true))
+  var before = in_session()
+  change_paper(edit before, business => business.day = today)
+  refused = refusal(before, "tess", state => {
+    sit(edit state)
+    if ends {
+      change_chamber(edit state, class => class.stage = :dissolved)
+    }
+  })
+
+  expect (refused is none) == (ends == (today is :friday))
+}
+
+test "not even the speaker ends a chamber midweek, or revives one" {
+  expect not is_allowed(
+    "tess",
+    state => change_chamber(edit state, class => class.stage = :dissolved),
+  )
+
+  var ended = in_session()
+  ended.clear_day("c")
+  change_chamber(edit ended, class => class.stage = :dissolved)
+  sets_time = each(false, true)
+  refused = refusal(ended, "tess", state => {
+    state.save_paper("c", Paper.first())
+    if sets_time {
+      change_chamber(edit state, class => class.stage = :in_session(tonight))
+    }
+  })
+
+  expect refused is not none
 }
 
 test "only the speaker moves a sitting, or holds it early" {
@@ -320,8 +357,8 @@ test "a ruling doesn't change the order of what's left" {
 test "a chamber's first paper is empty" {
   var forged = Paper.first()
   _ = forged.table_bill(0, "Not Ann's", [:night_curfew])
-  expect refusal(gathering(), "tess", state => state.save_paper("c", Paper.first())) is none
-  expect refusal(gathering(), "tess", state => state.save_paper("c", forged)) is not none
+  expect refusal(gathering(), "tess", state => begin_session(edit state, Paper.first())) is none
+  expect refusal(gathering(), "tess", state => begin_session(edit state, forged)) is not none
 }
 
 type Tampering = bill_text | amendment_text | mover | queue | old_number | day | confidence
