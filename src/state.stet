@@ -200,6 +200,15 @@ pub State is saved_state.Stored {
     kept_in_step = tx.keeps_rule("a chamber is in session just while it has a paper", in_step)
     proved require kept_in_step
 
+    is_cleared = sittings.all_changes(before.sittings, ((id, _), _, _) => after.has_no_orders(id))
+      and chambers.all_changes(before.chambers, (id, _, now) => {
+        now is not none or after.has_no_trace(id)
+      })
+
+    kept_is_cleared =
+      tx.keeps_rule("no order outlasts its day, and no row outlasts its chamber", is_cleared)
+    proved require kept_is_cleared
+
     time_stands = chambers.all_changes(before.chambers, (id, was, now) => {
       was is none
         or opened(now)?.stage == opened(was)?.stage
@@ -292,6 +301,17 @@ fn State.stays_in_step(self, before: State, id: Str) -> Bool {
 
 fn State.is_in_step(self, id: Str) -> Bool {
   @papers.has(id) == (opened(@chambers.get(id))?.stage is some(:in_session(_)))
+}
+
+fn State.has_no_orders(self, id: Str) -> Bool {
+  @whips.count_under(id) == 0 and @deals.count_under(id) == 0
+}
+
+fn State.has_no_trace(self, id: Str) -> Bool {
+  not @houses.has(id)
+    and not @papers.has(id)
+    and @sittings.count_under(id) == 0
+    and @has_no_orders(id)
 }
 
 fn State.is_due(self, id: Str, now: Moment) -> Bool {

@@ -223,6 +223,32 @@ test "not even the speaker ends a chamber midweek, or revives one" {
   expect refused is not none
 }
 
+const outlasts = "no order outlasts its day, and no row outlasts its chamber"
+
+test "no whip or deal outlasts the sitting" {
+  (before, keeps_whips) = (in_session(), each(false, true))
+  expect outlasts == refusal(before, "tess", state => {
+    sit(edit state)
+    if keeps_whips { state.whips = copy before.whips } else { state.deals = copy before.deals }
+  })
+}
+
+type Leftover = house | paper | whips | deals | sittings
+
+test "a deleted chamber leaves nothing behind" {
+  (before, leftover) = (in_session(), each(Leftover.all))
+  expect not is_allowed("tess", state => {
+    state.remove_chamber("c")
+    match leftover {
+      :house => state.houses = copy before.houses
+      :paper => state.papers = copy before.papers
+      :whips => state.whips = copy before.whips
+      :deals => state.deals = copy before.deals
+      :sittings => state.sittings = copy before.sittings
+    }
+  })
+}
+
 test "only the speaker moves a sitting, or holds it early" {
   user = each(everyone)
   moves_it = is_allowed(
