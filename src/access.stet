@@ -11,6 +11,7 @@ import ./division { Division, Whip }
 import ./house { Day, House, PartyId }
 import ./orders { Orders }
 import ./paper { Number, Paper }
+import ./procedure
 import ./sitting { Sitting }
 import ./state { State, WhipKey, contents }
 
@@ -143,13 +144,7 @@ fn whips_by_question(given: [(WhipKey, Whip)]) -> Map<(PartyId, Number), Whip> {
 }
 
 fn promises_in(deals: [(Text, Deal)]) -> List<Promise> {
-  claim every promise in result {
-    any (_, found) in deals { found.binds_to(promise) }
-  }
-
-  claim every (_, found) in deals {
-    if found.is_accepted { result.has(found.offered) and result.has(found.asked) }
-  }
+  claim result == procedure.promised(deals)
 
   var promises = List<Promise>()
   for (_, found) in deals {
@@ -210,11 +205,7 @@ pub fn Viewer.end_void_deals(self, edit state: State, paper: Paper) {
 
 // Each comes with its id, in the order that they were offered.
 fn Viewer.all_deals(self, state: State) -> List<(Text, Deal)> {
-  claim result.strictly_sorted((first, second) => first.0 < second.0)
-  claim every (id, found) in result { contents(state.deals.row((@chamber_id(), id))) == found }
-  claim every id: Text {
-    if contents(state.deals.row((@chamber_id(), id))) is some(found) { result.has((id, found)) }
-  }
+  claim state.has_deals(@chamber_id(), result)
 
   state.deals.keys_in(:under(@chamber_id()))
     .map(key => (key.1, read_listed(@reader, state.deals.get(key))))

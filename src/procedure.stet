@@ -1,5 +1,6 @@
 // What README.md's rules ask of a sitting's record, in the terms that `sitting.hold` claims. The
 // numbers and the definitions are repeated here on purpose, so that one slip can't change both.
+import ./deal { Deal, JudgedPromise, Promise }
 import ./division { Division, Whip }
 import ./house { House, Member, Party, PartyId }
 import ./orders { Orders }
@@ -159,4 +160,36 @@ pub spec fn is_night_counted(record: Sitting, morning: House, orders: Orders) ->
     and is_roll_call(
       record.confidence, voters, record.confidence_number, morning.government, pressures,
     )
+}
+
+// Each accepted deal's two promises, once each and in the deals' order.
+pub spec fn promised(deals: [(Text, Deal)]) -> [Promise] {
+  claim every promise in result {
+    any (_, found) in deals { found.binds_to(promise) }
+  }
+
+  claim every (_, found) in deals {
+    if found.is_accepted { result.has(found.offered) and result.has(found.asked) }
+  }
+
+  (_, last) = deals.last() else return []
+  earlier = promised(deals[..deals.size - 1])
+  if last.is_accepted { earlier + [last.offered, last.asked] } else { earlier }
+}
+
+// A promise lapses just if its question got no vote. Otherwise it's kept just if that's how the
+// party was whipped.
+pub spec fn is_judged_fairly(judged: JudgedPromise, record: Sitting, members: [Member]) -> Bool {
+  promise = judged.promise
+  if judged.verdict is :lapsed {
+    return every count: Division { not record.has_vote(promise.question, count) }
+  }
+
+  any count: Division {
+    record.has_vote(promise.question, count) and any seat, member in members {
+      member.party == promise.by
+        and count.ballots.get(seat) is some(ballot)
+        and (judged.verdict is :kept) == (ballot.influences.whip.name == promise.vote.name)
+    }
+  }
 }

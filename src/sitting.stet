@@ -138,6 +138,9 @@ pub spec fn is_faithful(record: Sitting, morning: House, orders: Orders) -> Bool
     and (record.successor is none) == (record.confidence.ayes >= record.confidence.noes)
     and record.successor != some(record.government)
     and record.promises.map(judged => judged.promise) == orders.promises
+    and (every judged in record.promises {
+      procedure.is_judged_fairly(judged, record, morning.members)
+    })
     and every taken in record.bills {
       taken.amendments.map(done => done.amendment) == taken.bill.amendments
         and falls_once_removed(taken.amendments)
@@ -196,6 +199,10 @@ pub fn hold(edit house: House, paper: Paper, orders: Orders) -> Sitting {
 
   claim result.day == paper.day and result.confidence_number == paper.confidence
   claim result.promises.map(judged => judged.promise) == orders.promises
+  claim every judged in result.promises {
+    procedure.is_judged_fairly(judged, result, (old house).members)
+  }
+
   claim audit.agrees_with_house(result, old house, house)
 
   var bills = List<TakenBill>()
@@ -254,6 +261,12 @@ spec fn are_blamed(was: [Party], now: [Party], promises: [JudgedPromise]) -> Boo
 
 // It goes by the whip that was published for the party's members.
 fn judge(promise: Promise, record: Sitting, house: House) -> Verdict {
+  claim procedure.is_judged_fairly(
+    JudgedPromise { promise, verdict: result },
+    record,
+    house.members,
+  )
+
   count = record.division_on(promise.question) else return :lapsed
   seat = house.members.find_where(member => member.party == promise.by)
     else panic("every party has members")

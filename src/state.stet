@@ -9,6 +9,7 @@ import ./division { Division, Whip }
 import ./house { House, PartyId }
 import ./orders { Orders }
 import ./paper { Number, Paper }
+import ./procedure
 import ./rights
 import ./sitting { Sitting }
 
@@ -265,15 +266,17 @@ pub spec fn State.has_orders(self, id: Text, given: Orders) -> Bool {
   (every party: PartyId, question: Number {
     given.whips.get((party, question)) == contents(@whips.row((id, party, question)))
   })
-    and (every promise in given.promises {
-      any deal: Text {
-        contents(@deals.row((id, deal))) is some(found) and found.binds_to(promise)
-      }
-    })
+    and any listed: List<(Text, Deal)> {
+      @has_deals(id, listed) and given.promises == procedure.promised(listed)
+    }
+}
+
+// `listed` is all of this chamber's deals, once each and in the order of their ids.
+pub spec fn State.has_deals(self, id: Text, listed: [(Text, Deal)]) -> Bool {
+  listed.strictly_sorted((first, second) => first.0 < second.0)
+    and (every (deal, found) in listed { contents(@deals.row((id, deal))) == found })
     and every deal: Text {
-      if contents(@deals.row((id, deal))) is some(found) and found.is_accepted {
-        given.promises.has(found.offered) and given.promises.has(found.asked)
-      }
+      if contents(@deals.row((id, deal))) is some(found) { listed.has((deal, found)) }
     }
 }
 
