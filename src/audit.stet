@@ -44,6 +44,7 @@ fn agrees_with_party(record: Sitting, party: Int, was: Party, now: Party) -> Boo
 }
 
 // A published ballot is known only by its seat, so a member who moved would take another's votes.
+// A district may add to its petitions, but none is lost or changed.
 pub fn keeps_seats(was: [Member], now: [Member]) -> Bool {
   now.size == was.size and every seat, member in was { is_same_member(member, now[seat]) }
 }
@@ -53,4 +54,5 @@ fn is_same_member(was: Member, now: Member) -> Bool {
     and now.district == was.district
     and now.party == was.party
     and now.starting_loyalty == was.starting_loyalty
+    and now.petitions.first_items(was.petitions.size) == was.petitions
 }

@@ -41,8 +41,15 @@ pub fn Ballot.is_rebellion(self) -> Bool {
   @influences.whip is not :free and @vote.as_whip() != @influences.whip
 }
 
+// On a free vote any pressure is enough, and with none a member abstains.
+pub spec fn Ballot.follows_home_if_free(self) -> Bool {
+  if @influences.whip is :free {
+    (@vote is :aye) == (@influences.pressure > 0) and (@vote is :no) == (@influences.pressure < 0)
+  }
+}
+
 pub fn cast(influences: Influences) -> Ballot {
-  claim result.influences == influences
+  claim result.influences == influences and result.follows_home_if_free()
 
   // A member whose district doesn't care never defies their leader.
   claim if influences.pressure == 0 { not result.is_rebellion() }
@@ -82,6 +89,7 @@ pub Division is store.Row
 pub fn divide(seats: [Influences]) -> Division {
   claim result.ballots.size == seats.size
   claim every seat in 0..seats.size { result.ballots[seat].influences == seats[seat] }
+  claim every ballot in result.ballots { ballot.follows_home_if_free() }
 
   ballots = seats.map(influences => cast(influences))
   ayes = ballots.count(ballot => ballot.vote is :aye)

@@ -93,6 +93,7 @@ pub spec fn is_roll_call(
         and weighed.loyalty == max(member.starting_loyalty - 3 * party.broken_promises, 0)
         and weighed.whip == whip_for(benches.orders, member.party, question, mover)
         and weighed.pressure == pressures[seat]
+        and count.ballots[seat].follows_home_if_free()
     }
 }
 

@@ -155,6 +155,7 @@ type Fraud =
   | defector
   | lost_member
   | loyalty
+  | lost_petition
   | blame
   | office
   | lost_bill
@@ -171,6 +172,7 @@ test "a sitting's record agrees with the paper and the house" {
       :defector => elected.members[0].party = 1
       :lost_member => elected.members.truncate(20)
       :loyalty => elected.members[0].starting_loyalty = 0
+      :lost_petition => elected.members[0].petitions.truncate(1)
       :blame => elected.parties[0].broken_promises += 1
       :office => elected.parties[0].nights_in_office.push(:friday)
       :lost_bill => record.bills.clear()
