@@ -19,9 +19,13 @@ pub data BallotView is Json {
 
 pub data DivisionView is Json { tally: Tally, ballots: List<BallotView> }
 
+pub spec fn Tally.totals(self, count: Division) -> Bool {
+  (@ayes, @noes, @abstentions) == (count.ayes, count.noes, count.abstentions)
+    and @rebels == count.ballots.count(ballot => ballot.is_rebellion())
+}
+
 pub fn tally(count: Division) -> Tally {
-  claim result.ayes == count.ayes and result.noes == count.noes
-  claim result.abstentions == count.abstentions
+  claim result.totals(count)
 
   rebels = count.ballots.count(ballot => ballot.is_rebellion())
   Tally { ayes: count.ayes, noes: count.noes, abstentions: count.abstentions, rebels }
@@ -57,8 +61,7 @@ pub spec fn shows(
   members: [Member],
   chamber: Chamber,
 ) -> Bool {
-  (view.tally.ayes, view.tally.noes, view.tally.abstentions)
-      == (count.ayes, count.noes, count.abstentions)
+  view.tally.totals(count)
     and view.ballots.size == members.size
     and count.ballots.size == members.size
     and every seat, member in members {

@@ -119,7 +119,44 @@ fn show_sitting(caller: SignedIn<Text>, request: Request, id: Str, day: Day) -> 
 }
 
 pub fn day_view(state: State, viewer: Viewer, day: Day) -> SittingView {
+  claim if succeeds {
+    contents(state.sittings.row((viewer.chamber_id(), Int(day)))) is some(record)
+      and reports_night(result, record)
+  }
+
   sitting_view(viewer.sitting(state, day), viewer.chamber)
+}
+
+// A reader is told what the sitting decided, with nothing left out.
+spec fn reports_night(view: SittingView, record: Sitting) -> Bool {
+  view.laws == record.laws
+    and view.confidence.tally.totals(record.confidence)
+    and view.confidence.survived == (record.successor is none)
+    and view.bills.size == record.bills.size
+    and (every at, taken in record.bills { reports_bill(view.bills[at], taken) })
+    and view.promises.size == record.promises.size
+    and every at, judged in record.promises { view.promises[at].verdict == judged.verdict }
+}
+
+spec fn reports_bill(view: BillView, taken: TakenBill) -> Bool {
+  view.number == taken.bill.number
+    and reports_outcome(view.result, view.tally, taken.outcome)
+    and view.amendments.size == taken.amendments.size
+    and every at, done in taken.amendments {
+      shown = view.amendments[at]
+      shown.number == done.amendment.number
+        and reports_outcome(shown.result, shown.tally, done.outcome)
+    }
+}
+
+spec fn reports_outcome(said: Result, tally: Tally?, outcome: Outcome) -> Bool {
+  match outcome {
+    :voted(count) => tally is some(shown)
+      and shown.totals(count)
+      and if shown.ayes > shown.noes { said is :carried } else { said is :defeated }
+    :fell(_) => said is :fell and tally is none
+    :emptied => said is :emptied and tally is none
+  }
 }
 
 fn show_vote(caller: SignedIn<Text>, request: Request, id: Str, number: Number) -> DivisionView {
