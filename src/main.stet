@@ -32,6 +32,8 @@ claim never uses private_rows.read_as except [
 ]
 
 fn add_routes(edit router: http.Router<Text>) {
+  claim before http.Router.adds(_, route, _) { secrecy.coverage(route.text) is not :forgotten }
+
   accounts.add_routes(edit router)
   chamber_routes.add_routes(edit router)
   house_routes.add_routes(edit router)

@@ -14,7 +14,44 @@ import ./record_routes
 import ./state { State, WhipKey, contents }
 import ./whip_routes
 
-// Every GET under /chambers/:id. Add a case for each new one, and keep its handler to one call.
+// `stet prove` refuses a route that isn't in this table. If it reads a whip or a deal, give it a
+// case of Read or Write, and keep its handler to one call.
+pub table coverage(route: Str) -> Coverage {
+  "GET /chambers/:id"                         => :by_read
+  "GET /chambers/:id/members"                 => :by_read
+  "GET /chambers/:id/standings"               => :by_read
+  "GET /chambers/:id/paper"                   => :by_read
+  "GET /chambers/:id/deals"                   => :by_read
+  "GET /chambers/:id/questions/:number/forecast" => :by_read
+  "GET /chambers/:id/sittings/:day"           => :by_read
+  "GET /chambers/:id/votes/:number"           => :by_read
+  "PUT /chambers/:id/questions/:number/whip"  => :by_write
+  "POST /chambers/:id/deals"                  => :by_write
+  "POST /chambers/:id/deals/:deal/acceptance" => :by_write
+  "DELETE /chambers/:id/deals/:deal"          => :by_write
+  "POST /chambers/:id/bills"                  => :by_write
+  "POST /chambers/:id/amendments"             => :by_write
+  "DELETE /chambers/:id/questions/:number"    => :by_write
+  "POST /join"                                => :only_tested
+  "POST /login"                               => :only_tested
+  "POST /logout"                              => :only_tested
+  "DELETE /me"                                => :only_tested
+  "GET /healthz"                              => :only_tested
+  "GET /clauses"                              => :only_tested
+  "GET /chambers"                             => :only_tested
+  "POST /chambers"                            => :only_tested
+  "DELETE /chambers/:id"                      => :only_tested
+  "POST /parties"                             => :only_tested
+  "POST /chambers/:id/removals"               => :only_tested
+  "POST /chambers/:id/opening"                => :only_tested
+  "POST /chambers/:id/sittings"               => :only_tested
+  "PUT /chambers/:id/next-sitting"            => :only_tested
+  else                                        => :forgotten
+}
+
+pub type Coverage = by_read | by_write | only_tested | forgotten
+
+// Every GET under /chambers/:id.
 pub type Read =
   | chamber
   | members
