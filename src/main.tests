@@ -568,6 +568,18 @@ test "a leader's whips and promises outlast their account" with scenarios {
   })
 }
 
+test "an offer outlasts its leader's account, and each deal's promise is judged by itself"
+    with scenarios {
+  with_server(() => {
+    Class { path, tess, ann, bo, .. } = busy_class()
+    offers = [offer(ann, path, "Blue", 3, 2), offer(ann, path, "Blue", 3, 2)]
+    expect whip(ann, path, 3, "no").status() == 200 and ann.delete("/me").status() == 204
+    wait(1m)
+    for offered in offers { expect accept(bo, path, offered).status() == 200 }
+    expect call_sitting(tess, path, "monday").json_at("promises").count("broken") == 2
+  })
+}
+
 test "an order that races the sitting either counts or is refused" with scenarios {
   with_server(() => {
     Class { path, tess, ann, bo, .. } = busy_class()
@@ -651,6 +663,38 @@ test "a published vote names each member once, and shows why each rebel rebelled
     expect 0 < rebels < seats and vote.int_at("ballots.size") == seats
     expected = json.object().put("ayes", seats - rebels).put("noes", rebels).put("abstentions", 0)
     expect tally == expected.put("rebels", rebels).finish() and vote.json_at("tally") == tally
+  })
+}
+
+// The access test below can't reach every day, or every kind of amendment.
+test "all week, outsiders are refused the very requests that work for the class" with scenarios {
+  with_server(() => {
+    Class { path, code, tess, ann, bo, .. } = gather()
+    (removed, other) = (sign_up("dee"), open_class("other"))
+    expect found_party(removed, code, "Dusk").status() == 201
+    expect remove_party(tess, path, "Dusk").status() == 200
+    expect tess.post("{path}/opening", opening).status() == 200
+
+    outsiders = [removed, other.tess, other.ann]
+    for today in ["monday", "tuesday", "wednesday", "thursday", "friday"] {
+      bill = ann.post("{path}/bills", fresh_air).int_at("number")
+      for change in [strike_buses, swap_buses, `{"bill":2,"change":{"add":"green_belt"}}`] {
+        body = change.replace(":2", ":{bill}")
+        for outsider in outsiders {
+          expect outsider.post("{path}/amendments", body).status() == 404
+        }
+
+        expect bo.post("{path}/amendments", body).status() == 201
+      }
+
+      for outsider in outsiders { expect call_sitting(outsider, path, today).status() == 404 }
+      expect call_sitting(tess, path, today).status() == 201
+      for outsider in outsiders {
+        expect outsider.get("{path}/sittings/{today}").status() == 404
+      }
+
+      expect ann.get("{path}/sittings/{today}").int_at("bills.0.amendments.size") == 3
+    }
   })
 }
 

@@ -7,6 +7,7 @@ import ./house { House, Member }
 import ./orders { Orders }
 import ./paper { Bill, Change, Paper }
 import ./policy { Clause, Topic }
+import ./score
 import ./sitting { Outcome, TakenBill }
 
 type Statutes = Map<Topic, Clause>
@@ -155,11 +156,37 @@ fn give_orders(edit rng: Rng, tonight: Paper, parties: Int) -> Orders {
   given
 }
 
+// Largest first, and then in the order that they joined.
+fn line_of_succession(country: House) -> List<Int> {
+  var line = List<Int>()
+  for seats in reverse 7..=11 {
+    for party in 0..country.parties.size {
+      if country.members.count(member => member.party == party) == seats { line.push(party) }
+    }
+  }
+
+  line
+}
+
+// What's left of each score, without office and promises, is ten times the average mood, rounded
+// down.
+fn check_scores(country: House, laws: Statutes, office: [Int], broken: [Int]) {
+  for party in 0..country.parties.size {
+    bench = country.members.filter(member => member.party == party)
+    left = score.of(country, party).total - office[party] + 30 * broken[party]
+    expect left * bench.size
+      <= 10 * bench.sum(member => mood(member, laws))
+      < (left + 1) * bench.size
+  }
+}
+
 type FewParties = Int where 2 <= it <= 5
 
 test "a week goes as the rules say" (seed: Int, parties: FewParties) {
   var rng = random.stream(seed, 99), country = house.elect(seed, parties), tonight = Paper.first()
   var laws = Statutes(), broken = List.filled(parties, 0)
+  var office = List.filled(parties, 0), falls = 0
+  line = line_of_succession(country)
   loop {
     table_business(edit rng, edit tonight, parties)
     given = give_orders(edit rng, tonight, parties)
@@ -178,6 +205,13 @@ test "a week goes as the rules say" (seed: Int, parties: FewParties) {
       member => mood(member, laws) - member.petitions.sum(petition => petition.strength),
     )
     expect (country.government == government) == (margin >= 0)
+    if margin < 0 {
+      falls += 1
+    } else {
+      office[government] += if tonight.day is :friday { 60 } else { 15 }
+    }
+
+    expect country.government == line[falls % parties]
 
     for promise in given.promises {
       mover = model.voted.get(promise.question) else continue
@@ -187,6 +221,7 @@ test "a week goes as the rules say" (seed: Int, parties: FewParties) {
     }
 
     expect country.parties.map(party => Int(party.broken_promises)) == broken
+    check_scores(country, laws, office, broken)
     tonight = tonight.next() else break
     country.receive_petitions(tonight.day)
   }
