@@ -2,7 +2,17 @@
 
 ## Open questions
 - **Who counts as a teacher?** The spec doesn't say. Anyone with an account may set up a chamber,
-  and is its speaker. They have no power in any other chamber.
+  and is its speaker. They have no power in any other chamber. **Decide this before the server is
+  public:** anyone may have an account too, and a full chamber's week keeps about 5 MB in memory
+  until it's deleted. So a stranger with 41 accounts can fill a 256 MB server in about 20 seconds,
+  and every class's whips and sittings then get 507. The alternative is for the operator to approve
+  teachers, and perhaps for finished chambers to expire.
+- **Is one promise in two deals broken twice?** Yes, each deal is judged by itself, even if the two
+  are the same. The alternative is to count it once.
+- **Can an offer be accepted once its leader has deleted their account?** Yes, it stands until the
+  sitting, as their whips do. The alternative is to withdraw it.
+- **May names differ just by letters that look alike,** such as a Latin and a Cyrillic A? Yes. The
+  speaker can remove such a party, but only before opening. The alternative is to allow one alphabet.
 - **What does a tie do?** It leaves things as they are: an amendment or a bill is defeated, and the
   government survives.
 - **Whose broken promises do members weigh?** Their own leader's, made to other leaders. These lower
@@ -23,7 +33,8 @@
 
 ## Other rules
 - "Monday" is a chamber's first sitting, whatever the real day. Sittings go on through a weekend
-  unless the speaker moves one, by up to a year. They keep their time of day in UTC.
+  unless the speaker moves one, by up to a year. They keep their time of day in UTC, which a move
+  changes for the rest of the week. By default the first is at the next midnight, however near.
 - After a sitting, the next is at the usual time of day, but over 12 hours away. So a server that was
   down holds one sitting when it's back, and not all that it missed.
 - Business, whips and deals are accepted until the sitting is held. None carries over to the next day.
@@ -45,4 +56,4 @@
   by more than case, spacing or invisible characters, and a party can be named without those.
 - Removing a party changes the chamber's code.
 - A speaker has at most 20 chambers, which are deleted with their account. A party outlasts its
-  leader's account, and nobody takes it over.
+  leader's account, and nobody takes it over. A forgotten password can't be reset.

@@ -102,27 +102,34 @@ Below, `…` is `/chambers/:id`, and "all" is that chamber's speaker and leaders
 - A ballot has its own member's loyalty and pressure, worked out as above from the laws and the bill
   as they then stood. Its whip is the one that their leader gave, or else the default above.
 - A member rebels only if that pressure outweighs that loyalty, and always follows such pressure.
+  On a free vote they follow any pressure, and abstain if there's none.
 - Every bill and amendment on the paper is taken, in order. An amendment falls if an earlier one to
   its bill removed its clause, and only falls if one on its topic was carried.
 - Bills and laws change by just the motions that had more ayes than noes. So a carried bill is
   enacted, and a law is lost only to a later carried bill on its topic.
 - A government falls exactly when it has more noes than ayes, and a different party takes office.
-- The promises that it publishes are those of the accepted deals, and no others.
+- The promises that it publishes are those of the accepted deals, once each. One lapses just if its
+  question got no vote, and is otherwise kept just if that's how the party was whipped.
 - The laws, the government, the broken promises and the nights in office change as its record says,
   and the chamber moves on to the next day, or ends after Friday.
 
 **Proved of every route and job,** and also checked at every save:
 - A published sitting never changes, short of its chamber's being deleted, so no day sits twice.
 - Once elected, a house changes only with a sitting, and its members keep their seats and parties.
+  No petition is lost or changed.
 - Only a party's leader gives or lifts its whips, makes its promises or tables business in its name.
   Nobody can reword or reorder what's been tabled, and only the speaker can rule it out.
 - An offer can be removed by either of its parties. Otherwise a deal or another leader's whip goes
   only with the sitting, the speaker's ruling on its question, or the chamber.
 - A chamber keeps its speaker, who alone deletes it, or removes a party before it opens. Nobody
   takes over a party, and only its leader can step down.
+- Only the speaker moves a sitting. A game doesn't end midweek, or start again, short of deletion.
+- No whip or deal outlasts its day's sitting, and a deleted chamber leaves no row in the game's tables.
 
 **Proved of replies:**
 - A published vote shows each member beside their own seat's ballot, with the recorded totals.
+- A night's summary has the recorded laws and verdicts, every question's result and totals, and
+  whether the government survived.
 - No `GET` of a chamber or its pages depends on another party's whips, or on deals that the caller
   isn't in. Nor does the reply to a whip, an offer, an acceptance, a withdrawal, a bill, an amendment
   or a ruling. That includes refusals, and holds for the speaker and for a deal's partner.
@@ -132,19 +139,21 @@ Below, `…` is `/chambers/:id`, and "all" is that chamber's speaker and leaders
 **Where the proofs stop.** They trust Stet's store and sign-in, and say nothing of a call that
 panics, or of rows that were saved before a rule was written. Those about replies are of the
 functions that the handlers call, and trust each handler to admit its real caller and send what the
-function returns. The secrecy proofs cover just the requests that src/secrecy.stet lists, and not
-how long a reply takes, or the time that's in a new deal's id.
+function returns. src/secrecy.stet says which routes the secrecy proofs cover, and is proved to list
+every route. They don't cover the time that's in a new deal's id, or how long a reply takes, which
+grows with the number of deals in the chamber.
 
-**Only checked at every save:** only the speaker moves a sitting or holds it early, and a speaker has
-at most 20 chambers.
+**Only checked at every save:** only the speaker holds a sitting early, and a speaker has at most 20
+chambers.
 
 **Only tested:**
 - That valid requests are accepted, and that a sitting is held when it's due, even with crashes and
   a bad disk.
-- Elections, petitions, free votes, forecasts, scores, which party is next in line, each promise's
-  verdict, and which of two conflicting promises is kept. Generated weeks are compared with a plain
-  model of the voting rules.
-- The JSON of a night's summary, and of the other pages.
+- Elections, new petitions, forecasts, scores, which party is next in line, and that deals' ids are
+  in the order of their offers. Generated weeks are compared with a plain model of the votes, the
+  succession and the scores.
+- The rest of a night's summary, such as its names and clauses, the other pages, and all JSON.
+- That parties' names differ visibly, and that a deleted account leaves all of its chambers.
 - Secrecy on the other routes, and after a sitting. Whole servers with and without a secret are
   compared, and each route is called from another class.
 - Leaders who act at once or race a sitting, and a full week with 40 parties.

@@ -1,4 +1,4 @@
-// Proves that a chamber's replies give away no secrets. Nothing calls this code.
+// Proves that a chamber's replies give away no secrets. None of this code runs.
 import error
 import server/http { Response, SignedIn }
 import server/saved_state { Tx }
