@@ -7,16 +7,6 @@
   until it's deleted. So a stranger with 41 accounts can fill a 256 MB server in about 20 seconds,
   and every class's whips and sittings then get 507. The alternative is for the operator to approve
   teachers, and perhaps for finished chambers to expire.
-- **Is one promise in two deals broken twice?** Yes, each deal is judged by itself, even if the two
-  are the same. The alternative is to count it once.
-- **Can an offer be accepted once its leader has deleted their account?** Yes, it stands until the
-  sitting, as their whips do. The alternative is to withdraw it.
-- **May names differ just by letters that look alike,** such as a Latin and a Cyrillic A? Yes. The
-  speaker can remove such a party, but only before opening. The alternative is to allow one alphabet.
-- **What does a tie do?** It leaves things as they are: an amendment or a bill is defeated, and the
-  government survives.
-- **Whose broken promises do members weigh?** Their own leader's, made to other leaders. These lower
-  loyalty. They aren't pressure from home, so they never cause a rebellion by themselves.
 
 ## Rules that must always hold
 1. Each member is counted exactly once in every vote.
@@ -40,11 +30,16 @@
 - Business, whips and deals are accepted until the sitting is held. None carries over to the next day.
 - Amendments are written against the bill as tabled. A replacement stays on its clause's topic, and
   the same amendment can't be tabled twice. Districts judge one as if its bill were sure to pass.
-- A bill whose clauses have all been struck gets no vote.
+- A bill whose clauses have all been struck gets no vote. Amendments may take a bill past four clauses.
+- A tie leaves things as they are: an amendment or a bill is defeated, and the government survives.
 - A mover can't withdraw a bill or an amendment. The speaker can rule it out, which frees its place
   in the day's allowance, and ends a bill's amendments and every deal about any of them.
 - A promise is judged by the whip, and not by the rebels. One about a bill holds however the bill is
   amended. It lapses if its question gets no vote, and the other half of the deal still stands.
+- The broken promises that members weigh are their own leader's, made to other leaders. These lower
+  loyalty. They aren't pressure from home, so they never cause a rebellion by themselves.
+- Different deals are judged separately, even where they share a promise.
+- An offer stands after its leader deletes their account, and can be accepted until the sitting.
 - A leader may make promises that conflict. With no whip, the one from the earliest offer is kept.
 - An offer that's never accepted is never published. One that's withdrawn or turned down doesn't
   count toward the day's ten.
@@ -53,7 +48,8 @@
   office returns to the largest. Parties with the same score share a place.
 - Loyalty stops at 0. The districts' part of a score is rounded down.
 - Names and titles have 1 to 80 characters, of which at least one is visible. Parties' names differ
-  by more than case, spacing or invisible characters, and a party can be named without those.
+  by more than case, the spacing between words or invisible characters, and a party can be named
+  without those. They may differ just by letters that look alike, or by a space within a word.
 - Removing a party changes the chamber's code.
 - A speaker has at most 20 chambers, which are deleted with their account. A party outlasts its
   leader's account, and nobody takes it over. A forgotten password can't be reset.

@@ -40,6 +40,9 @@ as $ann GET $c/standings
 
 - **The house.** A chamber has 2 to 40 parties, each with 7 to 11 members. Each member has a
   district, and a loyalty of 3 to 15. The largest party is the first government.
+- **Names.** Two parties' names can't differ just by case, by invisible characters or by the spacing
+  between words. They can differ by letters that look alike, such as a Latin and a Cyrillic A, or by
+  a space within a word, as in "Am ber". The speaker can remove such a party, but only before opening.
 - **Petitions.** There are eight topics, each with two opposed clauses and a compromise. Every
   district sends two petitions on Monday, and about half send another on each later day. A petition
   asks for a clause, with a strength of 1 to 5. Each point of strength adds 3 to the district's
