@@ -1,11 +1,12 @@
 import server/private_rows { Private }
 import ./chamber { Chamber }
 import ./division { Whip }
+import ./state { with_chambers }
 
 test "a teacher who leaves doesn't hold up other classes with one huge change" {
-  var state = State {}, tx = saved_state.fake_tx("tess", Moment.epoch())
+  classes = ["a", "b"].map(code => Chamber { name: "9B", speaker: "tess", code })
+  var state = with_chambers(classes), tx = saved_state.fake_tx("tess", Moment.epoch())
   for id in ["a", "b"] {
-    state.save_chamber(id, Chamber { name: "9B", speaker: "tess", code: id })
     for party in 0..40 {
       for question in 1..=161 { state.whips.put((id, party, question), Private(id, Whip.no)) }
     }
@@ -17,14 +18,14 @@ test "a teacher who leaves doesn't hold up other classes with one huge change" {
 }
 
 test "a leader who leaves steps down in each chamber, and nobody else does" {
-  var state = State {}, tx = saved_state.fake_tx("bo", Moment.epoch())
-  for id in ["a", "b"] {
-    var class = Chamber { name: "9B", speaker: "tess", code: id }
+  classes = ["a", "b"].map(code => {
+    var class = Chamber { name: "9B", speaker: "tess", code }
     class.add_party("ann", "Amber")
     class.add_party("bo", "Blue")
-    state.save_chamber(id, class)
-  }
+    class
+  })
 
+  var state = with_chambers(classes), tx = saved_state.fake_tx("bo", Moment.epoch())
   for has_work in [true, true, false] { expect remove_rows(edit state, edit tx, "bo") == has_work }
   expect state.chambers.count_by(it => it.leader, "bo") == 0
   expect state.chambers.count_by(it => it.leader, "ann") == 2

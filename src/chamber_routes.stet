@@ -54,7 +54,7 @@ fn create(caller: SignedIn<Text>, request: Request, new: NewChamber) -> Response
   database.write(request, caller, (state, tx) => {
     id = tx.new_id()
     made = Chamber { name: new.name, speaker: tx.user_id, code: chamber.new_code() }
-    state.chambers.insert(id, Private(id, made))
+    state.save_chamber(id, made)
     Created(view(access.writer_for(state, tx, id))).respond()
   })
 }

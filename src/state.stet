@@ -12,12 +12,15 @@ import ./paper { Number, Paper }
 import ./procedure
 import ./rights
 import ./sitting { Sitting }
+import ./teachers { Teacher }
 
 pub type WhipKey = (Text, Int, Number)
 
 // Each row is owned by its chamber's id, and only access.stet and the rules can look inside one.
 pub type State {
-  pub chambers: store.Table<Text, Private<Chamber>, store.InMemory, ChamberIndexes> = store.Table(),
+  // Other modules can only add to this by `add_chamber`, which takes a Teacher.
+  pub readonly chambers: store.Table<Text, Private<Chamber>, store.InMemory, ChamberIndexes> =
+    store.Table(),
   pub houses: store.Table<Text, Private<House>> = store.Table(),
   pub papers: store.Table<Text, Private<Paper>> = store.Table(),  // while it's in session
 
@@ -53,7 +56,13 @@ pub ChamberIndexes is store.Indexes<Text, Private<Chamber>> {
 
 pub const database = saved_state.Database<State>.new()
 
+pub fn State.add_chamber(edit self, _: Teacher, id: Str, take row: Chamber) {
+  @chambers.insert(id, Private(id, row))
+}
+
 pub fn State.save_chamber(edit self, id: Str, take row: Chamber) {
+  proved require @chambers.has(id)
+
   @chambers.put(id, Private(id, row))
 }
 

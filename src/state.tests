@@ -22,15 +22,24 @@ fn is_allowed(user: Str, make_edit: fn(edit State)) -> Bool {
   refusal(in_session(), user, make_edit) is none
 }
 
+// Each chamber's id is its code.
+pub fn with_chambers(classes: [Chamber]) -> State {
+  var state = State {}
+  for class in classes {
+    state.chambers.insert(class.code, Private(class.code, class))
+  }
+
+  state
+}
+
 // Tess is the speaker of chamber "c", where Ann, Bo and Cy lead parties 0, 1 and 2.
 fn gathering() -> State {
-  var state = State {}, class = Chamber { name: "9B", speaker: "tess", code: "c" }
+  var class = Chamber { name: "9B", speaker: "tess", code: "c" }
   for (account, party) in [("ann", "Amber"), ("bo", "Blue"), ("cy", "Coral")] {
     class.add_party(account, party)
   }
 
-  state.save_chamber("c", class)
-  state
+  with_chambers([class])
 }
 
 const tonight = Moment.epoch() + 21h
@@ -56,7 +65,7 @@ fn in_session() -> State {
 const everyone: List<Text> = ["ann", "bo", "cy", "tess", "dee", ""]
 
 fn add_chamber(edit state: State, id: Str, speaker: Str) {
-  state.save_chamber(id, Chamber { name: "9B", speaker, code: id })
+  state.chambers.insert(id, Private(id, Chamber { name: "9B", speaker, code: id }))
 }
 
 fn change_chamber(edit state: State, change: fn(edit Chamber)) {
