@@ -1,12 +1,10 @@
 # Notes
 
 ## Open questions
-- **Who counts as a teacher?** The spec doesn't say. Anyone with an account may set up a chamber,
-  and is its speaker. They have no power in any other chamber. **Decide this before the server is
-  public:** anyone may have an account too, and a full chamber's week keeps about 5 MB in memory
-  until it's deleted. So a stranger with 41 accounts can fill a 256 MB server in about 20 seconds,
-  and every class's whips and sittings then get 507. The alternative is for the operator to approve
-  teachers, and perhaps for finished chambers to expire.
+- **May the saved data hold a hash of a request that had the key?** It does for a day, if a teacher
+  sends an `Idempotency-Key` header, so that their retry still gets the first reply. Someone who
+  stole the data could test guesses at the key against it. The alternative is to mark the route
+  `sensitive`, and a retry then gets 409 `already_done`.
 
 ## Rules that must always hold
 1. Each member is counted exactly once in every vote.
@@ -20,8 +18,12 @@
    over my party. No rival can lift my whip or end my accepted deal.
 7. My rivals can't see my whips or my deals before the sitting, and outsiders see nothing of my
    chamber. A deal's partner sees that deal, but not my whip.
+8. Where a key is set, nobody sets up a chamber without it, and the service never gives it away.
 
 ## Other rules
+- The key is checked before the rest of a request, once its body is known to be JSON, and on a
+  repeated request too. A `key` that isn't a string is a wrong key.
+- Names and titles aren't searched for the key, so a teacher who types it as one has published it.
 - "Monday" is a chamber's first sitting, whatever the real day. Sittings go on through a weekend
   unless the speaker moves one, by up to a year. They keep their time of day in UTC, which a move
   changes for the rest of the week. By default the first is at the next midnight, however near.

@@ -8,5 +8,7 @@ limits src/main.stet
   may edit ($DATA or data) including $MORE_DATA
   // The clerk sees every party's orders.
   only src/nights may use src/access.clerk_for
+  // The teachers' key can't be shown or saved without this.
+  only src/teachers may use settings.Secret.expose
   // No route is let off the proofs in State.rules.
   nobody may use saved_state.Tx.skip_proof

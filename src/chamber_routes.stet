@@ -1,6 +1,7 @@
 // Setting up a chamber, gathering its parties, and opening it.
 import error
 import json { Json }
+import settings
 import server/http { Created, Reply, Request, Response, SignedIn }
 import server/private_rows { Private }
 import server/verbs { Verbs }
@@ -9,6 +10,7 @@ import ./chamber { Chamber, NewName }
 import ./house
 import ./paper { Paper }
 import ./state { database }
+import ./teachers { Gate }
 import ./timetable
 
 pub fn add_routes(edit router: http.Router<Text>) {
@@ -48,13 +50,22 @@ pub fn view(viewer: Viewer) -> ChamberView {
   }
 }
 
-data NewChamber is Json { name: NewName }
+// `key` may be any JSON, since a server that has no key ignores it.
+data NewChamber is Json { name: NewName, key: json.RawJson? }
 
-fn create(caller: SignedIn<Text>, request: Request, new: NewChamber) -> Response {
+fn create(
+  caller: SignedIn<Text>,
+  request: Request,
+  sent: http.Later<json.Doc>,
+  body: http.Later<NewChamber>,
+) -> Response {
+  // This is outside the write, which a repeated request skips.
+  teacher = settings.Given<Gate>.get().admit(sent.read().at("key").as_text())
+  new = body.read()
   database.write(request, caller, (state, tx) => {
     id = tx.new_id()
     made = Chamber { name: new.name, speaker: tx.user_id, code: chamber.new_code() }
-    state.save_chamber(id, made)
+    state.add_chamber(teacher, id, made)
     Created(view(access.writer_for(state, tx, id))).respond()
   })
 }

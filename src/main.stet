@@ -19,6 +19,7 @@ import ./paper_routes
 import ./record_routes
 import ./secrecy
 import ./state { database }
+import ./teachers { Gate }
 import ./whip_routes
 
 // A chamber's rows can only be read for its own people, for someone who has its code, or to hold
@@ -58,8 +59,9 @@ fn main() {
   http_config = http.Config { max_body: 65_536, logged_params: ["id"] }
 
   // Check the settings first, since opening the data may upgrade it, and that can't be undone.
+  gate = Gate.from_settings()
   http_config.validate(host)
-  with saved_state.Store = database.open() {
+  with settings.Given = settings.give(gate), saved_state.Store = database.open() {
     cores.each(config.core_count(port), _ => {
       http.serve(
         host,

@@ -47,7 +47,7 @@ data Class {
   cy: TestClient,
 }
 
-fn found_party(visitor: TestClient, code: Str, name: Str) -> Reply {
+pub fn found_party(visitor: TestClient, code: Str, name: Str) -> Reply {
   visitor.post("/parties", json.object().put("code", code).put("name", name).finish())
 }
 
@@ -399,7 +399,7 @@ test "whatever fails, the night is held once, with every order that was acknowle
   })
 }
 
-fn call_sitting(speaker: TestClient, path: Str, today: Str) -> Reply {
+pub fn call_sitting(speaker: TestClient, path: Str, today: Str) -> Reply {
   speaker.post("{path}/sittings", json.object().put("day", today).finish())
 }
 

@@ -6,6 +6,8 @@ import sha256
 // `key` is none on a server that's only for its own machine, where anyone may teach.
 pub type Gate { key: Secret? }
 
+pub fn Gate.from_settings() -> Gate { Gate { key: settings.secret("TEACHER_KEY") } }
+
 // Permission to set up a chamber.
 pub check Teacher {}
 

@@ -1,7 +1,10 @@
 // Who may set up a chamber. These tests run the real server, with and without a key.
 import json
-import server/scenarios { Reply, TestClient, anonymous }
-import ./main { sign_up }
+import server/scenarios {
+  Reply, TestClient, anonymous, checkpoint, count_writes_containing, send_sigterm, set_disk_fault,
+  start, stored_rows,
+}
+import ./main { call_sitting, found_party, sign_up }
 
 const key = "chalk-and-slate-2027"
 
@@ -37,5 +40,99 @@ test "a teacher signs in, and sends the exact key each time" with scenarios {
 
     expect tess.get("/chambers").int_at("size") == 1
     expect set_up(anonymous(), key).status() == 401
+  })
+}
+
+const odd_keys: List<Text> = [`"anything"`, `""`, "null", "7", "true", `["a"]`, `{"a":1}`]
+
+test "a caller without the key is turned away, whatever else they send" with scenarios {
+  with_key(() => {
+    stranger = sign_up("sam")
+    for odd in odd_keys {
+      expect is_turned_away(stranger.post("/chambers", `{"name":"9B","key":` + odd + "}"))
+    }
+
+    for body in [`{}`, `[]`, `{"name":""}`, `{"name":"9B","is_teacher":true}`] {
+      expect is_turned_away(stranger.post("/chambers", body))
+    }
+
+    expect stored_rows("chambers").is_empty()
+  })
+}
+
+test "a server without a key ignores one" with scenarios {
+  scenarios.run(main.main, () => {
+    tess = sign_up("tess")
+    for odd in odd_keys {
+      expect tess.post("/chambers", `{"name":"9C","key":` + odd + "}").status() == 201
+    }
+
+    expect stored_rows("chambers").size == odd_keys.size
+  })
+}
+
+test "a chamber carries on when the key is first set, or changed" with scenarios {
+  first: List<Text> = if each(true, false) { ["TEACHER_KEY={key}"] } else { [] }
+  scenarios.run(main.main, autostart: false, () => {
+    start(first)
+    tess = sign_up("tess")
+    made = set_up(tess, key)
+    start(["TEACHER_KEY=ink-and-blotter-2028"])
+
+    for (pupil, party) in [("ann", "Amber"), ("bo", "Blue")] {
+      expect found_party(sign_up(pupil), made.text_at("code"), party).status() == 201
+    }
+
+    path = "/chambers/{made.text_at("id")}"
+    expect tess.post("{path}/opening", `{}`).status() == 200
+    expect call_sitting(tess, path, "monday").status() == 201
+    expect is_turned_away(set_up(tess, key))
+    expect set_up(tess, "ink-and-blotter-2028").status() == 201
+  })
+}
+
+test "a teacher's repeated request gets its first reply, while the key is right" with scenarios {
+  with_key(() => {
+    tess = sign_up("tess").with_header("idempotency-key", "k")
+    first = set_up(tess, key)
+    expect first.status() == 201 and set_up(tess, key).body == first.body
+    start(["TEACHER_KEY=ink-and-blotter-2028"])
+    expect is_turned_away(set_up(tess, key))
+  })
+}
+
+test "the key is in no reply, log line or saved data, even when a request fails" with scenarios {
+  scenarios.run(main.main, autostart: false, () => {
+    since = checkpoint()
+    start(["TEACHER_KEY={key}"])
+    tess = sign_up("tess")
+    for at, (status, template) in [
+      (201, `{"name":"Class 9B","key":"KEY"}`),
+      (400, `{"name":"","key":"KEY"}`),
+      (400, `{"name":"9B","key":"KEY","other":"KEY"}`),
+      (400, `{"name":"9B","key":"KEY","key":"KEY"}`),
+      (400, `{"name":"9B","key":"KEY"`),
+      (400, `{"name":"9B","key":KEY}`),
+      (403, `{"name":"9B","key":"KEY!"}`),
+      (403, `{"name":"9B","key":["KEY"]}`),
+      (403, `{"name":"9B","KEY":"key"}`),
+      (403, `{"name":"9B"}`),
+    ] {
+      body = template.replace("KEY", key)
+      reply = tess.with_header("idempotency-key", "{at}").post("/chambers", body)
+      expect reply.status() == status and not reply.contains(key)
+      expect not anonymous().post("/chambers", body).contains(key)
+    }
+
+    expect is_turned_away(tess.post("/chambers?key={key}", `{"name":"9B"}`))
+    expect not tess.get("/chambers").contains(key)
+    set_disk_fault(:full)
+    unsaved = set_up(tess, key)
+    expect unsaved.status() == 507 and not unsaved.contains(key)
+    set_disk_fault(:ok)
+    send_sigterm()
+
+    expect since.was_logged("POST /chambers") and since.places_reached(key).is_empty()
+    expect count_writes_containing("Class 9B") > 0 and count_writes_containing(key) == 0
   })
 }
