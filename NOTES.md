@@ -21,6 +21,7 @@
 8. Where a key is set, nobody sets up a chamber without it, and the service never gives it away.
 
 ## Other rules
+- An empty `HOSTS` lists no names, so it counts as none. `localhost` is a loopback address.
 - The key is checked before the rest of a request, once its body is known to be JSON, and on a
   repeated request too. A `key` that isn't a string is a wrong key.
 - Names and titles aren't searched for the key, so a teacher who types it as one has published it.

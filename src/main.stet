@@ -50,7 +50,8 @@ fn sign_in(request: http.SignInRequest) -> auth.SignIn<Text> {
   members.identify_caller(request, database.members())
 }
 
-// HOSTS lists the names that the server answers to, and DATA is the folder for its data.
+// HOSTS lists the names that the server answers to, DATA is the folder for its data, and
+// TEACHER_KEY is what it takes to set up a chamber.
 fn main() {
   system.private_file_modes()  // so that this machine's other users can't read what it saves
   host = settings.host("HOST") else "127.0.0.1"
@@ -59,7 +60,7 @@ fn main() {
   http_config = http.Config { max_body: 65_536, logged_params: ["id"] }
 
   // Check the settings first, since opening the data may upgrade it, and that can't be undone.
-  gate = Gate.from_settings()
+  gate = Gate.from_settings(host)
   http_config.validate(host)
   with settings.Given = settings.give(gate), saved_state.Store = database.open() {
     cores.each(config.core_count(port), _ => {

@@ -1,8 +1,8 @@
 // Who may set up a chamber. These tests run the real server, with and without a key.
 import json
 import server/scenarios {
-  Reply, TestClient, anonymous, checkpoint, count_writes_containing, send_sigterm, set_disk_fault,
-  start, stored_rows,
+  Reply, TestClient, anonymous, checkpoint, count_files_containing, count_writes_containing,
+  run_command, send_sigterm, set_disk_fault, start, stored_rows,
 }
 import ./main { call_sitting, found_party, sign_up }
 
@@ -136,3 +136,43 @@ test "the key is in no reply, log line or saved data, even when a request fails"
     expect count_writes_containing("Class 9B") > 0 and count_writes_containing(key) == 0
   })
 }
+
+const short_key = "chalk-and-slate"
+
+test "a public server needs a key, and no server takes a short one" with scenarios {
+  variables: Text = each(
+    "HOSTS=school.example",
+    "HOST=0.0.0.0",
+    "HOST=::",
+    "HOST=192.168.1.5",
+    "HOST=::ffff:192.168.1.5",
+    "HOST=0.0.0.0 HOSTS=school.example",
+    "TEACHER_KEY=",
+    "TEACHER_KEY={short_key}",
+    "TEACHER_KEY={short_key} HOSTS=school.example",
+    "TEACHER_KEY={"é".repeat(15)}",
+  )
+  scenarios.run(main.main, autostart: false, () => {
+    refused = run_command(variables)
+    expect refused.exit_code == 2 and refused.stderr.contains("TEACHER_KEY")
+    expect not refused.stderr.contains(short_key) and refused.stdout == ""
+    expect count_files_containing("") == 0
+  })
+}
+
+test "a server starts with a key of 16 characters, or with none on loopback" with scenarios {
+  shortest = "é".repeat(16)
+  variables: List<Text> = each(
+    ["TEACHER_KEY={shortest}"],
+    ["TEACHER_KEY={shortest}", "HOST=0.0.0.0", "HOSTS=school.example"],
+    ["HOST=localhost"],
+    ["HOSTS="],
+  )
+  scenarios.run(main.main, autostart: false, () => {
+    start(variables)
+    expect set_up(sign_up("tess"), shortest).status() == 201 and count_files_containing("") > 0
+  })
+}
+
+expect is_loopback(each("127.0.0.1", "127.9.9.9", "::1", "0:0:0:0:0:0:0:1", "::ffff:127.0.0.1"))
+expect not is_loopback(each("", "128.0.0.1", "127.0.0.1.example", "64:ff9b::127.0.0.1"))
