@@ -518,6 +518,55 @@ test "an offer needs another party and today's questions, and a party has ten" w
   })
 }
 
+// Like `busy_class`, but without Coral or its amendment.
+fn two_party_class() -> Class {
+  class = gather()
+  expect remove_party(class.tess, class.path, "Coral").status() == 200
+  expect class.tess.post("{class.path}/opening", opening).status() == 200
+  expect class.ann.post("{class.path}/bills", fresh_air).int_at("number") == 2
+  expect class.bo.post("{class.path}/amendments", strike_buses).int_at("number") == 3
+  class
+}
+
+fn is_already_offered(reply: Reply) -> Bool {
+  reply.status() == 409 and reply.text_at("error") == "already_offered"
+}
+
+test "an offer can't be repeated by either party, until it's turned down" with scenarios {
+  with_server(() => {
+    Class { path, ann, bo, .. } = two_party_class()
+    first = offer(bo, path, "Amber", 2, 3)
+    expect first.status() == 201
+    expect is_already_offered(offer(bo, path, "Amber", 2, 3))
+    expect is_already_offered(offer(ann, path, "Blue", 3, 2))
+    expect offer(ann, path, "Blue", 2, 3).status() == 201
+
+    expect ann.delete("{path}/deals/{first.text_at("id")}").status() == 204
+    again = offer(bo, path, "Amber", 2, 3)
+    expect again.status() == 201 and accept(ann, path, again).status() == 200
+    expect is_already_offered(offer(bo, path, "Amber", 2, 3))
+  })
+}
+
+test "different deals are judged separately, even where they share a promise" with scenarios {
+  with_server(() => {
+    Class { path, tess, ann, bo, .. } = two_party_class()
+    for theirs in [3, 1] {
+      expect accept(ann, path, offer(bo, path, "Amber", 2, theirs)).status() == 200
+    }
+
+    expect whip(bo, path, 2, "no").status() == 200
+    expect call_sitting(tess, path, "monday").json_at("promises")
+      == `[{"by":"Blue","to":"Amber","question":2,"vote":"aye","verdict":"broken"},`
+        + `{"by":"Amber","to":"Blue","question":3,"vote":"aye","verdict":"kept"},`
+        + `{"by":"Blue","to":"Amber","question":2,"vote":"aye","verdict":"broken"},`
+        + `{"by":"Amber","to":"Blue","question":1,"vote":"aye","verdict":"kept"}]`
+    standings = bo.get("{path}/standings")
+    expect standings.text_at("parties.1.party") == "Blue"
+    expect standings.int_at("parties.1.score.promises") == -60
+  })
+}
+
 test "a ruling ends the deals about that question" with scenarios {
   with_server(() => {
     Class { path, tess, ann, bo, .. } = busy_class()
