@@ -158,6 +158,14 @@ pub State is saved_state.Stored {
       tx.keeps_rule("only a leader gives their word, and nobody takes it back", own_word)
     proved require kept_own_word
 
+    // A saved deal's promises never change, so only a new one can be a copy.
+    made_once = deals.all_changes(before.deals, (key, was, _) => {
+      was is not none or not after.has_copy_of_deal(key)
+    })
+
+    kept_made_once = tx.keeps_rule("two parties can't make the same deal twice", made_once)
+    proved require kept_made_once
+
     // A party is whipped for its own motions, and a whip or a promise names a question by number.
     // So to forge or reword one would be to tell that party's members how to vote.
     own_business = papers.all_changes(before.papers, (id, was, now) => {
@@ -364,6 +372,17 @@ fn State.may_change_deal(self, id: Str, account: Str, was: Deal?, now: Deal?) ->
     }
     (none, none) => true
   }
+}
+
+// Whether another of the chamber's deals has both of this one's promises.
+fn State.has_copy_of_deal(self, key: (Text, Text)) -> Bool {
+  made = opened(@deals.get(key)) else return false
+  @deals.keys_in(:under(key.0)).any(other => {
+    other != key
+      and opened(@deals.get(other)) is some(found)
+      and (made.offered == found.offered or made.offered == found.asked)
+      and (made.asked == found.offered or made.asked == found.asked)
+  })
 }
 
 fn State.is_led_by(self, id: Str, party: Int, account: Str) -> Bool {

@@ -276,9 +276,14 @@ test "only the speaker moves a sitting, or holds it early" {
 test "only a leader gives their word, and nobody takes it back" {
   user = each(everyone)
   accepted = Deal { ..offer, is_accepted: true }
-  expect is_allowed(user, state => put_deal(edit state, "new", offer)) == (user == "ann")
+  another = Deal { ..offer, asked: Promise { ..offer.asked, question: 1 } }
+  expect is_allowed(user, state => put_deal(edit state, "new", another)) == (user == "ann")
   expect is_allowed(user, state => put_deal(edit state, "open", accepted)) == (user == "bo")
-  expect not is_allowed(user, state => put_deal(edit state, "new", accepted))
+  expect not is_allowed(user, state => put_deal(edit state, "new", Deal {
+    ..another,
+    is_accepted: true,
+  }))
+
   expect not is_allowed(user, state => put_deal(edit state, "struck", offer))
 
   altered = Deal { ..accepted, offered: Promise { ..offer.offered, vote: :no } }
@@ -286,6 +291,14 @@ test "only a leader gives their word, and nobody takes it back" {
   expect not is_allowed(user, state => state.deals.remove(("c", "struck")))
   expect is_allowed(user, state => state.deals.remove(("c", "open")))
     == (user == "ann" or user == "bo")
+}
+
+test "two parties can't make the same deal twice" {
+  var before = in_session()
+  before.deals.remove(("c", each("open", "struck")))
+  (user, again) = each(("ann", offer), ("bo", Deal { offered: offer.asked, asked: offer.offered }))
+  expect refusal(before, user, state => put_deal(edit state, "new", again))
+    == "two parties can't make the same deal twice"
 }
 
 test "the speaker's ruling ends the whips and deals on that question, and no others" {
