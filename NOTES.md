@@ -19,6 +19,7 @@
 7. My rivals can't see my whips or my deals before the sitting, and outsiders see nothing of my
    chamber. A deal's partner sees that deal, but not my whip.
 8. Where a key is set, nobody sets up a chamber without it, and the service never gives it away.
+9. Two parties can't make the same deal twice.
 
 ## Other rules
 - An empty `HOSTS` lists no names, so it counts as none. `localhost` is a loopback address.
@@ -42,6 +43,8 @@
 - The broken promises that members weigh are their own leader's, made to other leaders. These lower
   loyalty. They aren't pressure from home, so they never cause a rebellion by themselves.
 - Different deals are judged separately, even where they share a promise.
+- Copies of a deal that are already saved can still be accepted, and each is judged.
+- A repeated offer gets `already_offered` even from a party that has had its ten.
 - An offer stands after its leader deletes their account, and can be accepted until the sitting.
 - A leader may make promises that conflict. With no whip, the one from the earliest offer is kept.
 - An offer that's never accepted is never published. One that's withdrawn or turned down doesn't

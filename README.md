@@ -63,7 +63,9 @@ as $ann GET $c/standings
   free vote.
 - **Deals.** A deal swaps two promises about today's whips. A party may have ten offers a day. Whips
   and deals are secret until the sitting. Each promise that a leader breaks costs each of their
-  members 3 loyalty, from the next day on.
+  members 3 loyalty, from the next day on. An offer gets 409 `already_offered` if the two parties
+  have an open offer or a deal with the same two promises, whichever of them proposed it. One that
+  was withdrawn or turned down may be made again.
 - **Score.** A party gets ten times its districts' average mood, 15 for each night that it survives
   as the government (60 on Friday), and −30 for each broken promise.
 

@@ -15,6 +15,12 @@ pub data Deal { offered: Promise, asked: Promise, is_accepted: Bool = false }
 
 pub fn Deal.involves(self, party: PartyId) -> Bool { party == @offered.by or party == @asked.by }
 
+// Whether it has the same two promises, whichever party proposed it.
+pub fn Deal.repeats(self, other: Deal) -> Bool {
+  promises = (@offered, @asked)
+  promises == (other.offered, other.asked) or promises == (other.asked, other.offered)
+}
+
 pub fn Deal.is_on(self, paper: Paper) -> Bool {
   paper.has(@offered.question) and paper.has(@asked.question)
 }

@@ -60,6 +60,8 @@ fn offer(caller: SignedIn<Text>, request: Request, id: Str, new: Offer) -> Respo
 }
 
 pub fn make_offer(edit state: State, viewer: Viewer, deal_id: Str, new: Offer) -> Response {
+  claim if succeeds { state.is_only_copy((viewer.chamber_id(), deal_id)) }
+
   id = viewer.chamber_id()
   us = viewer.party()
   if not viewer.paper(state).has_all([new.we.question, new.they.question]) {
@@ -68,13 +70,19 @@ pub fn make_offer(edit state: State, viewer: Viewer, deal_id: Str, new: Offer) -
 
   them = viewer.chamber.party_named(new.party) else fail no_such_party()
   if them == us { fail no_such_party() }
-  if viewer.own_deals(state).count(((_, deal)) => deal.offered.by == us) >= offers_per_day {
-    fail error.conflict("A party may have {offers_per_day} offers a day.", code: "too_many_offers")
-  }
 
   deal = Deal {
     offered: Promise { by: us, to: them, question: new.we.question, vote: new.we.vote },
     asked: Promise { by: them, to: us, question: new.they.question, vote: new.they.vote },
+  }
+
+  standing = viewer.own_deals(state)
+  if standing.any(((_, other)) => deal.repeats(other)) {
+    fail error.conflict("That deal has already been offered.", code: "already_offered")
+  }
+
+  if standing.count(((_, other)) => other.offered.by == us) >= offers_per_day {
+    fail error.conflict("A party may have {offers_per_day} offers a day.", code: "too_many_offers")
   }
 
   state.deals.insert((id, deal_id), Private(id, deal))

@@ -5,6 +5,8 @@ import server/access_test { Customer }
 import server/request_search
 import server/scenarios { Reply, TestClient, anonymous, as_user, day, kill, start, wait }
 import server/two_worlds
+import ./deal_routes { Offer, Term }
+import ./division { Vote }
 
 fn with_server(scenario: fn()) { scenarios.run(main, scenario) }
 
@@ -305,7 +307,8 @@ test "offers that are never accepted stay secret, even after the sitting" with s
   two_worlds.run(with_server, worlds => {
     Class { path, tess, ann, bo, cy, .. } = busy_class()
     hidden = worlds.secretly(owner: bo, outsiders: [ann, tess], () => {
-      for _ in 0..9 { _ = offer(bo, path, "Coral", 2, 3) }  // With the last, that's his limit.
+      // With the last, that's his limit.
+      for i in 0..9 { _ = offer(bo, path, "Coral", 1 + i / 3, 1 + i % 3) }
       offer(bo, path, "Coral", 2, 4)
     })
 
@@ -512,9 +515,13 @@ test "an offer needs another party and today's questions, and a party has ten" w
 
     expect offer(ann, path, "Blue", 1, 5).status() == 409
       and offer(ann, path, "Blue", 5, 1).status() == 409
-    for _ in 0..10 { expect offer(ann, path, "Blue", 1, 2).status() == 201 }
+    for i in 0..10 {
+      expect offer(ann, path, "Blue", 1 + i / 4, 1 + i % 4).status() == 201
+    }
+
+    expect is_already_offered(offer(ann, path, "Blue", 3, 2))
     expect offer(ann, path, "Coral", 1, 2).text_at("error") == "too_many_offers"
-    expect offer(bo, path, "Amber", 1, 2).status() == 201
+    expect offer(bo, path, "Amber", 1, 4).status() == 201
   })
 }
 
@@ -532,7 +539,7 @@ fn is_already_offered(reply: Reply) -> Bool {
   reply.status() == 409 and reply.text_at("error") == "already_offered"
 }
 
-test "an offer can't be repeated by either party, until it's turned down" with scenarios {
+test "an offer can't be repeated by either party, until it's called off" with scenarios {
   with_server(() => {
     Class { path, ann, bo, .. } = two_party_class()
     first = offer(bo, path, "Amber", 2, 3)
@@ -542,9 +549,46 @@ test "an offer can't be repeated by either party, until it's turned down" with s
     expect offer(ann, path, "Blue", 2, 3).status() == 201
 
     expect ann.delete("{path}/deals/{first.text_at("id")}").status() == 204
+    withdrawn = offer(bo, path, "Amber", 2, 3)
+    expect bo.delete("{path}/deals/{withdrawn.text_at("id")}").status() == 204
     again = offer(bo, path, "Amber", 2, 3)
     expect again.status() == 201 and accept(ann, path, again).status() == 200
     expect is_already_offered(offer(bo, path, "Amber", 2, 3))
+  })
+}
+
+test "an offer that differs in any party, question or vote is another deal" with scenarios {
+  with_server(() => {
+    Class { path, ann, bo, cy, .. } = busy_class()
+    expect offer(bo, path, "Amber", 2, 3).status() == 201
+    terms = [2, 3].flat_map(question => Vote.all.map(vote => Term { question, vote }))
+    var refused = List<Text>()
+    for (leader, party) in [(bo, "Amber"), (ann, "Blue"), (bo, "Coral"), (cy, "Amber")] {
+      for we in terms {
+        for they in terms {
+          reply = leader.post("{path}/deals", json.encode(Offer { party, we, they }))
+          if is_already_offered(reply) {
+            refused.push("{leader.name}: {we.vote} {we.question}, {they.vote} {they.question}")
+          } else {
+            expect leader.delete("{path}/deals/{reply.text_at("id")}").status() == 204
+          }
+        }
+      }
+    }
+
+    expect refused == ["bo: aye 2, aye 3", "ann: aye 3, aye 2"]
+  })
+}
+
+test "a deal that's offered several times at once is saved once" with scenarios {
+  with_server(() => {
+    Class { path, ann, bo, .. } = two_party_class()
+    replies = simulate(only: [], () => tasks.map_index(3, i => {
+      if i == 0 { offer(ann, path, "Blue", 3, 2) } else { offer(bo, path, "Amber", 2, 3) }
+    }))
+
+    expect replies.map(reply => reply.status()).sorted() == [201, 409, 409]
+    expect ann.get("{path}/deals").int_at("size") == 1
   })
 }
 
@@ -621,7 +665,7 @@ test "an offer outlasts its leader's account, and each deal's promise is judged 
     with scenarios {
   with_server(() => {
     Class { path, tess, ann, bo, .. } = busy_class()
-    offers = [offer(ann, path, "Blue", 3, 2), offer(ann, path, "Blue", 3, 2)]
+    offers = [offer(ann, path, "Blue", 3, 2), offer(ann, path, "Blue", 3, 1)]
     expect whip(ann, path, 3, "no").status() == 200 and ann.delete("/me").status() == 204
     wait(1m)
     for offered in offers { expect accept(bo, path, offered).status() == 200 }

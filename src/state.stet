@@ -374,15 +374,28 @@ fn State.may_change_deal(self, id: Str, account: Str, was: Deal?, now: Deal?) ->
   }
 }
 
-// Whether another of the chamber's deals has both of this one's promises.
 fn State.has_copy_of_deal(self, key: (Text, Text)) -> Bool {
+  claim result == not @is_only_copy(key)
+
   made = opened(@deals.get(key)) else return false
   @deals.keys_in(:under(key.0)).any(other => {
-    other != key
-      and opened(@deals.get(other)) is some(found)
-      and (made.offered == found.offered or made.offered == found.asked)
-      and (made.asked == found.offered or made.asked == found.asked)
+    other != key and opened(@deals.get(other)) is some(found) and has_both_promises(found, made)
   })
+}
+
+// No other deal in its chamber has both of this one's promises.
+pub spec fn State.is_only_copy(self, key: (Text, Text)) -> Bool {
+  made = contents(@deals.row(key)) else return true
+  every other: Text {
+    if other != key.1 and contents(@deals.row((key.0, other))) is some(found) {
+      not has_both_promises(found, made)
+    }
+  }
+}
+
+fn has_both_promises(found: Deal, made: Deal) -> Bool {
+  (made.offered == found.offered or made.offered == found.asked)
+    and (made.asked == found.offered or made.asked == found.asked)
 }
 
 fn State.is_led_by(self, id: Str, party: Int, account: Str) -> Bool {

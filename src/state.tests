@@ -46,7 +46,7 @@ const tonight = Moment.epoch() + 21h
 
 // Question 2 is Ann's bill, on which she has given a whip, and 3 is Bo's amendment. She has made
 // him the offer "open", and he has accepted her offer "struck". Monday is published.
-fn in_session() -> State {
+pub fn in_session() -> State {
   var state = gathering()
   change_chamber(edit state, class => class.stage = :in_session(tonight))
   state.houses.put("c", Private("c", house.elect(1, 3)))

@@ -1,0 +1,17 @@
+import ./deal_routes
+import ./division { Whip }
+import ./state { in_session }
+
+test "copies of a deal that are already saved can be accepted, and each is judged" {
+  before = in_session()  // Its two deals are the same.
+  var saved = copy before, tx = saved_state.fake_tx("bo", Moment.epoch())
+  bo = access.writer_for(before, tx, "c")
+  _ = deal_routes.accept_offer(edit saved, bo, "open")
+  saved.whips.put(("c", 1, 2), Private("c", Whip.no))
+  saved_state.run_rules(before, saved, edit tx)
+  expect tx.broken_rule is none
+
+  sit(edit saved, edit tx, "c")
+  expect bo.sitting(saved, :tuesday).promises.map(judged => judged.verdict)
+    == [:kept, :broken, :kept, :broken]
+}
