@@ -21,6 +21,7 @@ pub check Viewer { reader: Reader, role: Role, pub readonly chamber: Chamber }
 // Someone else's chamber gets 404, as if it didn't exist.
 pub fn viewer_for(state: State, caller: SignedIn<Text>, id: Str) -> Viewer {
   claim if succeeds { result.chamber.role_of(caller.id) == result.role }
+  claim if succeeds { result.is_in(state, id) }
 
   admit(state, caller.id, id)
 }
@@ -28,6 +29,7 @@ pub fn viewer_for(state: State, caller: SignedIn<Text>, id: Str) -> Viewer {
 // Use this inside a change, so that it's about the same person as the rules are.
 pub fn writer_for(state: State, tx: Tx, id: Str) -> Viewer {
   claim if succeeds { result.chamber.role_of(tx.user_id) == result.role }
+  claim if succeeds { result.is_in(state, id) }
 
   admit(state, tx.user_id, id)
 }
@@ -53,6 +55,11 @@ pub fn invited_to(state: State, code: Str) -> (Text, Chamber) {
 }
 
 pub fn Viewer.chamber_id(self) -> Str { @reader.owner }
+
+// Their `chamber` is the one that's saved under this id.
+pub spec fn Viewer.is_in(self, state: State, id: Text) -> Bool {
+  @chamber_id() == id and contents(state.chambers.row(id)) == @chamber
+}
 
 pub fn Viewer.require_speaker(self) {
   if @role is not :speaker {

@@ -62,6 +62,10 @@ pub fn Chamber.party_named(self, name: Str) -> PartyId? {
 
 pub fn Chamber.party_name(self, party: PartyId) -> Text { @leaders[party].party }
 
+pub spec fn Chamber.names(self, party: PartyId, name: Text) -> Bool {
+  @leaders.get(party) is some(leader) and leader.party == name
+}
+
 pub fn Chamber.next_sitting(self) -> Moment? {
   if @stage is :in_session(at) { at } else { none }
 }

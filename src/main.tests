@@ -694,6 +694,22 @@ test "an order that races the sitting either counts or is refused" with scenario
   })
 }
 
+test "a night's summary says who moved what" with scenarios {
+  with_server(() => {
+    Class { path, tess, bo, .. } = two_party_class()
+    monday = call_sitting(tess, path, "monday")
+    expect monday.int_at("bills.size") == 1 and monday.int_at("bills.0.number") == 2
+    expect monday.text_at("bills.0.title") == "Fresh Air"
+    expect monday.text_at("bills.0.mover") == "Amber"
+    expect monday.json_at("bills.0.as_tabled") == `["free_buses","wind_farms"]`
+    expect monday.json_at("bills.0.as_amended") == `["wind_farms"]`
+    expect monday.json_at("bills.0.amendments")
+      == `[{"number":3,"mover":"Blue","change":{"strike":"free_buses"},"result":"carried",`
+        + `"tally":{"ayes":10,"noes":3,"abstentions":7,"rebels":1}}]`
+    expect bo.get("{path}/sittings/monday").body == monday.body
+  })
+}
+
 test "Monday's record reads the same after Friday" with scenarios {
   with_server(() => {
     Class { path, tess, ann, bo, .. } = busy_class()

@@ -4,7 +4,7 @@ import server/http { Request, SignedIn }
 import server/verbs { Verbs }
 import ./access { Viewer }
 import ./chamber { Chamber }
-import ./deal { Verdict }
+import ./deal { JudgedPromise, Verdict }
 import ./division { Division, Vote }
 import ./division_view { DivisionView, Tally }
 import ./house { Day }
@@ -121,32 +121,64 @@ fn show_sitting(caller: SignedIn<Text>, request: Request, id: Str, day: Day) -> 
 pub fn day_view(state: State, viewer: Viewer, day: Day) -> SittingView {
   claim if succeeds {
     contents(state.sittings.row((viewer.chamber_id(), Int(day)))) is some(record)
-      and reports_night(result, record)
+      and reports_night(result, record, viewer.chamber)
   }
 
   sitting_view(viewer.sitting(state, day), viewer.chamber)
 }
 
-// A reader is told what the sitting decided, with nothing left out.
-spec fn reports_night(view: SittingView, record: Sitting) -> Bool {
-  view.laws == record.laws
-    and view.confidence.tally.totals(record.confidence)
-    and view.confidence.survived == (record.successor is none)
-    and view.bills.size == record.bills.size
-    and (every at, taken in record.bills { reports_bill(view.bills[at], taken) })
-    and view.promises.size == record.promises.size
-    and every at, judged in record.promises { view.promises[at].verdict == judged.verdict }
+// A reader is told who moved what, and what the sitting decided, with nothing left out. These take
+// each view apart, so that a new field won't compile until it's listed.
+spec fn reports_night(view: SittingView, record: Sitting, chamber: Chamber) -> Bool {
+  SittingView { day, bills, confidence, laws, promises } = view
+  day == record.day
+    and laws == record.laws
+    and reports_confidence(confidence, record, chamber)
+    and bills.size == record.bills.size
+    and (every at, taken in record.bills { reports_bill(bills[at], taken, chamber) })
+    and promises.size == record.promises.size
+    and every at, judged in record.promises { reports_promise(promises[at], judged, chamber) }
 }
 
-spec fn reports_bill(view: BillView, taken: TakenBill) -> Bool {
-  view.number == taken.bill.number
-    and reports_outcome(view.result, view.tally, taken.outcome)
-    and view.amendments.size == taken.amendments.size
-    and every at, done in taken.amendments {
-      shown = view.amendments[at]
-      shown.number == done.amendment.number
-        and reports_outcome(shown.result, shown.tally, done.outcome)
+spec fn reports_confidence(view: ConfidenceView, record: Sitting, chamber: Chamber) -> Bool {
+  ConfidenceView { number, government, tally, survived, successor } = view
+  number == record.confidence_number
+    and chamber.names(record.government, government)
+    and tally.totals(record.confidence)
+    and match record.successor {
+      none => survived and successor is none
+      some(party) => not survived and successor is some(name) and chamber.names(party, name)
     }
+}
+
+spec fn reports_bill(view: BillView, taken: TakenBill, chamber: Chamber) -> Bool {
+  BillView { number, mover, title, as_tabled, amendments, as_amended, result: said, tally } = view
+  number == taken.bill.number
+    and chamber.names(taken.bill.mover, mover)
+    and title == taken.bill.title
+    and as_tabled == taken.bill.clauses
+    and as_amended == taken.as_amended
+    and reports_outcome(said, tally, taken.outcome)
+    and amendments.size == taken.amendments.size
+    and every at, done in taken.amendments { reports_amendment(amendments[at], done, chamber) }
+}
+
+spec fn reports_amendment(view: AmendmentView, taken: TakenAmendment, chamber: Chamber) -> Bool {
+  AmendmentView { number, mover, change, result: said, tally, fell_after } = view
+  number == taken.amendment.number
+    and chamber.names(taken.amendment.mover, mover)
+    and change == taken.amendment.change
+    and reports_outcome(said, tally, taken.outcome)
+    and if taken.outcome is :fell(earlier) { fell_after == earlier } else { fell_after is none }
+}
+
+spec fn reports_promise(view: PromiseView, judged: JudgedPromise, chamber: Chamber) -> Bool {
+  PromiseView { by, to, question, vote, verdict } = view
+  chamber.names(judged.promise.by, by)
+    and chamber.names(judged.promise.to, to)
+    and question == judged.promise.question
+    and vote == judged.promise.vote
+    and verdict == judged.verdict
 }
 
 spec fn reports_outcome(said: Result, tally: Tally?, outcome: Outcome) -> Bool {
