@@ -26,6 +26,9 @@ pub data DealView is Json { id: Text, party: Text, we: Term, they: Term, status:
 type Status = offered_by_us | offered_to_us | accepted
 
 fn view(viewer: Viewer, id: Str, deal: Deal) -> DealView {
+  claim if viewer.own_party() == deal.offered.by { shows(result, deal.offered, deal.asked, viewer) }
+  claim if viewer.own_party() == deal.asked.by { shows(result, deal.asked, deal.offered, viewer) }
+
   is_ours = viewer.own_party() == deal.offered.by
   (ours, theirs) = if is_ours { (deal.offered, deal.asked) } else { (deal.asked, deal.offered) }
   DealView {
@@ -41,6 +44,12 @@ fn view(viewer: Viewer, id: Str, deal: Deal) -> DealView {
       :offered_to_us
     },
   }
+}
+
+spec fn shows(shown: DealView, ours: Promise, theirs: Promise, viewer: Viewer) -> Bool {
+  viewer.chamber.names(ours.to, shown.party)
+    and (shown.we.question, shown.we.vote) == (ours.question, ours.vote)
+    and (shown.they.question, shown.they.vote) == (theirs.question, theirs.vote)
 }
 
 fn list(caller: SignedIn<Text>, request: Request, id: Str) -> List<DealView> {

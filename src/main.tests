@@ -7,6 +7,7 @@ import server/scenarios { Reply, TestClient, anonymous, as_user, day, kill, star
 import server/two_worlds
 import ./deal_routes { Offer, Term }
 import ./division { Vote }
+import ./house
 
 fn with_server(scenario: fn()) { scenarios.run(main, scenario) }
 
@@ -184,6 +185,33 @@ test "opening a chamber elects its members, and closes its doors" with scenarios
     expect tess.post("{path}/opening", `{}`).text_at("error") == "already_open"
     expect remove_party(tess, path, "Amber").text_at("error") == "already_open"
     expect found_party(sign_up("dee"), code, "Dusk").text_at("error") == "already_open"
+  })
+}
+
+test "the members and the standings name the right parties and clauses" with scenarios {
+  with_server(() => {
+    Class { path, tess, .. } = gather()
+    (seed, parties) = (each(1..=3), ["Amber", "Blue", "Coral"])
+    expect tess.post("{path}/opening", json.object().put("seed", seed).finish()).status() == 200
+    (elected, members) = (house.elect(seed, 3), tess.get("{path}/members"))
+    for seat, member in elected.members {
+      expect members.text_at("{seat}.name") == member.name
+      expect members.text_at("{seat}.district") == member.district
+      expect members.text_at("{seat}.party") == parties[member.party]
+      for at, petition in member.petitions {
+        expect members.text_at("{seat}.petitions.{at}.clause") == petition.clause.name
+      }
+    }
+
+    standings = tess.get("{path}/standings")
+    expect standings.text_at("government") == parties[elected.government]
+    expect standings.text_at("next_in_line") == parties[elected.next_in_line()]
+    ranked = List.filled_by(3, at => standings.text_at("parties.{at}.party"))
+    for party, name in parties {
+      row = "parties.{ranked.find(name) else panic("every party is listed")}"
+      expect standings.int_at("{row}.seats") == elected.seats(party)
+      expect standings.json_at("{row}.platform") == json.encode(elected.parties[party].platform)
+    }
   })
 }
 

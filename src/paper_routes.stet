@@ -4,13 +4,13 @@ import json { Json }
 import server/http { Created, Reply, Request, Response, SignedIn }
 import server/verbs { Verbs }
 import ./access { Viewer }
-import ./chamber { NewName }
+import ./chamber { Chamber, NewName }
 import ./division { Whip }
 import ./house { Day, PartyId }
 import ./orders { Orders }
-import ./paper { Change, Draft, Number }
+import ./paper { Bill, Change, Draft, Number }
 import ./policy { Clause }
-import ./state { State, database }
+import ./state { State, contents, database }
 
 pub fn add_routes(edit router: http.Router<Text>) {
   router.read("GET /chambers/:id/paper", show)
@@ -42,6 +42,8 @@ fn show(caller: SignedIn<Text>, request: Request, id: Str) -> PaperView {
 }
 
 pub fn paper_view(state: State, viewer: Viewer) -> PaperView {
+  claim if succeeds { lists_business(result, state, viewer) }
+
   (tonight, own) = (viewer.paper(state), viewer.own_orders(state))
   bills = tonight.bills.map(bill => BillView {
     question: format.Flat(question_view(viewer, own, bill.number, bill.mover)),
@@ -57,6 +59,31 @@ pub fn paper_view(state: State, viewer: Viewer) -> PaperView {
   PaperView { day: tonight.day, bills, confidence }
 }
 
+// Each of tonight's questions is shown with its own mover and words.
+spec fn lists_business(view: PaperView, state: State, viewer: Viewer) -> Bool {
+  tonight = contents(state.papers.row(viewer.chamber_id())) else return false
+  elected = contents(state.houses.row(viewer.chamber_id())) else return false
+  view.day == tonight.day
+    and view.confidence.number == tonight.confidence
+    and viewer.chamber.names(elected.government, view.confidence.mover)
+    and view.bills.size == tonight.bills.size
+    and every at, bill in tonight.bills { lists_bill(view.bills[at], bill, viewer.chamber) }
+}
+
+spec fn lists_bill(view: BillView, bill: Bill, chamber: Chamber) -> Bool {
+  view.question.value.number == bill.number
+    and chamber.names(bill.mover, view.question.value.mover)
+    and view.title == bill.title
+    and view.clauses == bill.clauses
+    and view.amendments.size == bill.amendments.size
+    and every at, amendment in bill.amendments {
+      shown = view.amendments[at]
+      shown.question.value.number == amendment.number
+        and chamber.names(amendment.mover, shown.question.value.mover)
+        and shown.change == amendment.change
+    }
+}
+
 pub data NewBill is Json { title: NewName, clauses: Draft }
 data Tabled is Json { number: Number }
 
@@ -67,6 +94,14 @@ fn table_bill(caller: SignedIn<Text>, request: Request, id: Str, new: NewBill) -
 }
 
 pub fn add_bill(edit state: State, viewer: Viewer, new: NewBill) -> Response {
+  claim if succeeds {
+    contents(state.papers.row(viewer.chamber_id())) is some(saved)
+      and saved.bills.last() is some(bill)
+      and viewer.own_party() == bill.mover
+      and bill.title == new.title
+      and bill.clauses == new.clauses
+  }
+
   mover = viewer.party()
   var tonight = viewer.paper(state)
   number = tonight.table_bill(mover, new.title, new.clauses)
@@ -88,6 +123,15 @@ fn table_amendment(
 }
 
 pub fn add_amendment(edit state: State, viewer: Viewer, new: NewAmendment) -> Response {
+  claim if succeeds {
+    contents(state.papers.row(viewer.chamber_id())) is some(saved) and any bill in saved.bills {
+      bill.number == new.bill
+        and bill.amendments.last() is some(amendment)
+        and viewer.own_party() == amendment.mover
+        and amendment.change == new.change
+    }
+  }
+
   mover = viewer.party()
   var tonight = viewer.paper(state)
   number = tonight.table_amendment(mover, new.bill, new.change)
