@@ -20,6 +20,7 @@
    chamber. A deal's partner sees that deal, but not my whip.
 8. Where a key is set, nobody sets up a chamber without it, and the service never gives it away.
 9. Two parties can't make the same deal twice.
+10. A night's summary tells me who really moved what.
 
 ## Other rules
 - An empty `HOSTS` lists no names, so it counts as none. `localhost` is a loopback address.
@@ -56,6 +57,6 @@
 - Names and titles have 1 to 80 characters, of which at least one is visible. Parties' names differ
   by more than case, the spacing between words or invisible characters, and a party can be named
   without those. They may differ just by letters that look alike, or by a space within a word.
-- Removing a party changes the chamber's code.
+- A chamber keeps its name. Its code changes when its speaker removes a party, and only then.
 - A speaker has at most 20 chambers, which are deleted with their account. A party outlasts its
   leader's account, and nobody takes it over. A forgotten password can't be reset.

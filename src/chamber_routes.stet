@@ -50,6 +50,19 @@ pub fn view(viewer: Viewer) -> ChamberView {
   }
 }
 
+// As a claim of `view` itself, this gets in the way of proving `State.rules` for `found_party`.
+pub proof fn view_names_its_chamber(viewer: Viewer) {
+  claim if view(viewer) returns shown {
+    shown.name == viewer.chamber.name
+      and shown.parties == viewer.chamber.leaders.map(leader => leader.party)
+      and if viewer.own_party() is some(party) {
+        shown.code is none and shown.your_party is some(name) and viewer.chamber.names(party, name)
+      } else {
+        shown.code == viewer.chamber.code and shown.your_party is none
+      }
+  }
+}
+
 // `key` may be any JSON, since a server that has no key ignores it.
 data NewChamber is Json { name: NewName, key: json.RawJson? }
 

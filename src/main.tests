@@ -86,6 +86,17 @@ test "visitors join with the code, which only the speaker is shown" with scenari
   })
 }
 
+test "a chamber keeps its name and its code when a party is founded" with scenarios {
+  with_server(() => {
+    tess = sign_up("tess")
+    made = tess.post("/chambers", `{"name":"Class 9B"}`)
+    code = made.text_at("code")
+    expect found_party(sign_up("ann"), code, "Amber").text_at("name") == "Class 9B"
+    shown = tess.get("/chambers/{made.text_at("id")}")
+    expect shown.text_at("name") == "Class 9B" and shown.text_at("code") == code
+  })
+}
+
 test "of two visitors who ask for one name at once, only one gets it" with scenarios {
   with_server(() => {
     code = gather().code

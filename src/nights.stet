@@ -72,6 +72,8 @@ spec fn keeps_places(before: State, after: State, id: Text) -> Bool {
   was.stage is :in_session(_)
     and now.stage is not :gathering
     and (now.stage is :dissolved) == (after.papers.row(id) is none)
+    and now.name == was.name
+    and now.code == was.code
     and now.speaker == was.speaker
     and now.leaders == was.leaders
 }

@@ -20,6 +20,12 @@ pub fn may_change_chamber(account: Str, was: Chamber?, now: Chamber?) -> Bool {
   }
 }
 
+// Only the speaker's removal of a party changes the code.
+pub fn keeps_name_and_code(account: Str, was: Chamber, now: Chamber) -> Bool {
+  removes_party = was.speaker == account and now.leaders.size < was.leaders.size
+  now.name == was.name and (now.code == was.code or removes_party)
+}
+
 // A visitor may found a party of their own, and the speaker may remove one or open the chamber.
 fn may_gather(account: Str, was: Chamber, now: Chamber) -> Bool {
   adds_nobody =

@@ -139,6 +139,14 @@ pub State is saved_state.Stored {
     kept_places_stand = tx.keeps_rule("nobody takes another's place in a chamber", places_stand)
     proved require kept_places_stand
 
+    name_stands = chambers.all_changes(before.chambers, (_, was, now) => {
+      (some(earlier), some(later)) = (opened(was), opened(now)) else return true
+      rights.keeps_name_and_code(tx.user_id, earlier, later)
+    })
+
+    kept_name_stands = tx.keeps_rule("a chamber keeps its name and its code", name_stands)
+    proved require kept_name_stands
+
     own_whips = whips.all_changes(before.whips, ((id, party, question), _, row) => {
       (row is none and after.has_closed(before, id, question, tx.user_id))
         or before.is_led_by(id, party, tx.user_id)

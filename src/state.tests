@@ -354,6 +354,18 @@ test "a visitor founds their own party, and only the speaker removes one" {
   expect (founded is none) == (user == "dee") and (removed is none) == (user == "tess")
 }
 
+test "a chamber keeps its name, and its code unless the speaker removes a party" {
+  (user, is_open) = (each(everyone), each(false, true))
+  (renames, removes) = (each(false, true), each(false, true))
+  before = if is_open { in_session() } else { gathering() }
+  refused = refusal(before, user, state => change_chamber(edit state, class => {
+    if renames { class.name = "Amber" } else { class.code = "d" }
+    if removes { class.leaders.truncate(2) }
+  }))
+
+  expect (refused is none) == (user == "tess" and removes and not renames and not is_open)
+}
+
 type Reshuffle = swap | add | remove | rename | reopen
 
 test "an open chamber's parties stay as they are" {
