@@ -36,6 +36,29 @@ as $tess POST $c/sittings '{"day":"monday"}'  # Or wait for the night.
 as $ann GET $c/standings
 ```
 
+### Teachers
+
+A teacher is someone to whom you've given the key. Set `TEACHER_KEY` to 16 characters or more, and
+make them random, since wrong guesses aren't limited:
+
+    (umask 077; openssl rand -hex 16 > ~/teacher.key)
+    TEACHER_KEY=$(cat ~/teacher.key) HOSTS=game.example.org tmp/main
+
+`POST /chambers` then takes `{name, key}`, and gives 403 `not_a_teacher` unless the key is exactly
+right. Nothing else needs it. To change it, restart with another. Chambers that exist carry on with
+their speakers.
+
+With no key, anyone who signs up may set up chambers, so the server only starts if it listens on a
+loopback address and has no `HOSTS`. Set a key before you put a proxy in front of such a server. It
+never starts with a key that's too short, or empty.
+
+**Memory.** A full chamber, with 40 parties and a week of full papers, takes about 6 MB until its
+speaker deletes it, and a speaker may have 20. A server with 96 MB held ten, and writes then got 507.
+That stops every class, so allow twice what your chambers need. `STET_MEMORY` sets the limit.
+
+**Sign-up stays open,** so that pupils can join. Anyone who can reach the server can make accounts,
+and those take memory too.
+
 ## The rules
 
 - **The house.** A chamber has 2 to 40 parties, each with 7 to 11 members. Each member has a
@@ -78,7 +101,7 @@ Below, `…` is `/chambers/:id`, and "all" is that chamber's speaker and leaders
 | Route | Who | What |
 |-|-|-|
 | `GET /clauses` | anyone | The clauses that bills are drafted from |
-| `POST /chambers` | signed in | `{name}`. Sets up a chamber, with you as speaker, and gives its `code` |
+| `POST /chambers` | teacher | `{name, key}`. Sets up a chamber, with you as speaker, and gives its `code` |
 | `POST /parties` | signed in | `{code, name}`. Founds a party, before the chamber opens |
 | `GET /chambers`, `GET …` | all | Your chambers, with their parties and next sitting |
 | `GET …/members` | all | Members, with their loyalty and their districts' petitions |
@@ -128,13 +151,22 @@ Below, `…` is `/chambers/:id`, and "all" is that chamber's speaker and leaders
   only with the sitting, the speaker's ruling on its question, or the chamber.
 - A chamber keeps its speaker, who alone deletes it, or removes a party before it opens. Nobody
   takes over a party, and only its leader can step down.
+- A chamber keeps its name, and its code changes only when its speaker removes a party.
+- No new offer has the same two promises as an open offer or a deal.
 - Only the speaker moves a sitting. A game doesn't end midweek, or start again, short of deletion.
 - No whip or deal outlasts its day's sitting, and a deleted chamber leaves no row in the game's tables.
 
+**Proved of requests:**
+- No route or job adds a chamber without passing the check of the key. Where the server has a key,
+  that check accepts it and nothing else.
+- A bill or an amendment is saved with the words that were sent, in the name of the sender's party.
+
 **Proved of replies:**
 - A published vote shows each member beside their own seat's ballot, with the recorded totals.
-- A night's summary has the recorded laws and verdicts, every question's result and totals, and
-  whether the government survived.
+- Every field of a night's summary is as recorded: who moved what, the titles and clauses, the
+  results and totals, the laws, the promises and the government's fate.
+- A chamber's page has its own name and parties, and its code for the speaker alone. The paper has
+  each question's mover and words, and a deal has its partner and terms.
 - No `GET` of a chamber or its pages depends on another party's whips, or on deals that the caller
   isn't in. Nor does the reply to a whip, an offer, an acceptance, a withdrawal, a bill, an amendment
   or a ruling. That includes refusals, and holds for the speaker and for a deal's partner.
@@ -157,7 +189,9 @@ chambers.
 - Elections, new petitions, forecasts, scores, which party is next in line, and that deals' ids are
   in the order of their offers. Generated weeks are compared with a plain model of the votes, the
   succession and the scores.
-- The rest of a night's summary, such as its names and clauses, the other pages, and all JSON.
+- The members, the standings, the rest of the other pages, and all JSON.
+- Reading the key from the settings and from a request, and refusing to start. That the key is in no
+  reply, log or saved data, though the compiler lets only src/teachers.stet read the operator's copy.
 - That parties' names differ visibly, and that a deleted account leaves all of its chambers.
 - Secrecy on the other routes, and after a sitting. Whole servers with and without a secret are
   compared, and each route is called from another class.
