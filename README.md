@@ -157,8 +157,8 @@ Below, `…` is `/chambers/:id`, and "all" is that chamber's speaker and leaders
 - No whip or deal outlasts its day's sitting, and a deleted chamber leaves no row in the game's tables.
 
 **Proved of requests:**
-- No route or job adds a chamber without passing the check of the key. Where the server has a key,
-  that check accepts it and nothing else.
+- Where the server has a key, its check accepts that and nothing else. No code outside
+  src/state.stet can add a chamber without passing the check.
 - A bill or an amendment is saved with the words that were sent, in the name of the sender's party.
 
 **Proved of replies:**
