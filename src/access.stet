@@ -21,7 +21,6 @@ pub check Viewer { reader: Reader, role: Role, pub readonly chamber: Chamber }
 // Someone else's chamber gets 404, as if it didn't exist.
 pub fn viewer_for(state: State, caller: SignedIn<Text>, id: Str) -> Viewer {
   claim if succeeds { result.chamber.role_of(caller.id) == result.role }
-  claim if succeeds { result.is_in(state, id) }
 
   admit(state, caller.id, id)
 }
@@ -29,7 +28,6 @@ pub fn viewer_for(state: State, caller: SignedIn<Text>, id: Str) -> Viewer {
 // Use this inside a change, so that it's about the same person as the rules are.
 pub fn writer_for(state: State, tx: Tx, id: Str) -> Viewer {
   claim if succeeds { result.chamber.role_of(tx.user_id) == result.role }
-  claim if succeeds { result.is_in(state, id) }
 
   admit(state, tx.user_id, id)
 }
@@ -38,6 +36,17 @@ fn admit(state: State, account: Str, id: Str) -> Viewer {
   reader = private_rows.read_as(id)
   found = read_row(reader, error.found(state.chambers.get(id)))
   Viewer { reader, role: error.found(found.role_of(account)), chamber: found }
+}
+
+// A viewer has the chamber that's saved under the id that they asked for. As a claim of
+// `writer_for` itself, this gets in the way of proving `State.rules`.
+pub proof fn admits_to_saved_chamber(state: State, caller: SignedIn<Text>, tx: Tx, id: Str) {
+  claim if viewer_for(state, caller, id) returns viewer { viewer.is_in(state, id) }
+  claim if writer_for(state, tx, id) returns viewer { viewer.is_in(state, id) }
+}
+
+spec fn Viewer.is_in(self, state: State, id: Text) -> Bool {
+  @chamber_id() == id and contents(state.chambers.row(id)) == @chamber
 }
 
 fn read_row<T: Copy + Owned>(reader: Reader, stored: Private<T>) -> T {
@@ -55,11 +64,6 @@ pub fn invited_to(state: State, code: Str) -> (Text, Chamber) {
 }
 
 pub fn Viewer.chamber_id(self) -> Str { @reader.owner }
-
-// Their `chamber` is the one that's saved under this id.
-pub spec fn Viewer.is_in(self, state: State, id: Text) -> Bool {
-  @chamber_id() == id and contents(state.chambers.row(id)) == @chamber
-}
 
 pub fn Viewer.require_speaker(self) {
   if @role is not :speaker {
