@@ -1,10 +1,7 @@
 # Notes
 
 ## Open questions
-- **May the saved data hold a hash of a request that had the key?** It does for a day, if a teacher
-  sends an `Idempotency-Key` header, so that their retry still gets the first reply. Someone who
-  stole the data could test guesses at the key against it. The alternative is to mark the route
-  `sensitive`, and a retry then gets 409 `already_done`.
+None.
 
 ## Rules that must always hold
 1. Each member is counted exactly once in every vote.
@@ -21,18 +18,26 @@
 8. Where a key is set, nobody sets up a chamber without it, and the service never gives it away.
 9. Two parties can't make the same deal twice.
 10. A night's summary tells me who really moved what.
+11. My party is in a coalition only if both leaders agreed to it, and never in two.
+12. Office changes hands only when the government falls, and goes to the largest coalition that kept
+    its word.
+13. Nobody else can learn of my invitations before the sitting.
 
 ## Other rules
 - An empty `HOSTS` lists no names, so it counts as none. `localhost` is a loopback address.
 - The key is checked before the rest of a request, once its body is known to be JSON, and on a
   repeated request too. A `key` that isn't a string is a wrong key.
+- If a teacher sends an `Idempotency-Key` header, the saved data holds a hash of that request for a
+  day, so that a retry gets the first reply. Someone who stole the data could test guesses at the key
+  against it.
 - Names and titles aren't searched for the key, so a teacher who types it as one has published it.
 - "Monday" is a chamber's first sitting, whatever the real day. Sittings go on through a weekend
   unless the speaker moves one, by up to a year. They keep their time of day in UTC, which a move
   changes for the rest of the week. By default the first is at the next midnight, however near.
 - After a sitting, the next is at the usual time of day, but over 12 hours away. So a server that was
   down holds one sitting when it's back, and not all that it missed.
-- Business, whips and deals are accepted until the sitting is held. None carries over to the next day.
+- Business, whips, deals and invitations are accepted until the sitting is held. None carries over to
+  the next day.
 - Amendments are written against the bill as tabled. A replacement stays on its clause's topic, and
   the same amendment can't be tabled twice. Districts judge one as if its bill were sure to pass.
 - A bill whose clauses have all been struck gets no vote. Amendments may take a bill past four clauses.
@@ -43,14 +48,23 @@
   amended. It lapses if its question gets no vote, and the other half of the deal still stands.
 - The broken promises that members weigh are their own leader's, made to other leaders. These lower
   loyalty. They aren't pressure from home, so they never cause a rebellion by themselves.
-- Different deals are judged separately, even where they share a promise.
+- Different deals are judged separately, even where they share a promise. So are a deal and an
+  invitation.
 - Copies of a deal that are already saved can still be accepted, and each is judged.
 - A repeated offer gets `already_offered` even from a party that has had its ten.
-- An offer stands after its leader deletes their account, and can be accepted until the sitting.
-- A leader may make promises that conflict. With no whip, the one from the earliest offer is kept.
-- An offer that's never accepted is never published. One that's withdrawn or turned down doesn't
-  count toward the day's ten.
-- The speaker can't lead a party in their own chamber, and sees no whips or deals before the sitting.
+- An offer or an invitation stands after its leader deletes their account, and can be accepted until
+  the sitting. A partner with no leader is still whipped `aye` by default, and so stays in office.
+- A leader may make promises that conflict. With no whip, the one from the earliest offer is kept,
+  and any deal's comes before an invitation's.
+- An offer or an invitation that's never accepted is never published. An offer that's withdrawn or
+  turned down doesn't count toward the day's ten.
+- Accepting the same invitation again changes nothing, and gets 200, as for a deal.
+- A party that invites itself gets `no_such_party`, even if it governs.
+- Two parties may invite each other, but neither can accept while its own invitation is out.
+- A partner that challenges the government, but whips `aye`, stays in office if it survives.
+- The next in line goes by the governing party's size alone, and may be one of its partners.
+- The speaker can't lead a party in their own chamber, and sees no whips, deals or invitations before
+  the sitting.
 - Of two parties of one size, the one that joined first counts as larger. After the smallest party,
   office returns to the largest. Parties with the same score share a place.
 - Loyalty stops at 0. The districts' part of a score is rounded down.
