@@ -7,6 +7,7 @@ import ./chamber { Chamber }
 import ./deal { Deal }
 import ./division { Division, Whip }
 import ./house { House, PartyId }
+import ./invitation { Invitation }
 import ./orders { Orders }
 import ./paper { Number, Paper }
 import ./procedure
@@ -29,6 +30,9 @@ pub type State {
 
   // Today's deals, by chamber and then in the order that they were offered.
   pub deals: store.Table<(Text, Text), Private<Deal>> = store.Table(),
+
+  // Today's invitations, by chamber and then in the order that they were sent.
+  pub invitations: store.Table<(Text, Text), Private<Invitation>> = store.Table(),
 
   // What was published, by chamber and day of the week, from 0.
   pub sittings: store.Table<(Text, Int), Private<Sitting>> = store.Table(),
@@ -96,12 +100,14 @@ pub fn State.clear_day(edit self, id: Str) {
   @papers.remove(id)
   _ = @whips.remove_range(:under(id))
   _ = @deals.remove_range(:under(id))
+  _ = @invitations.remove_range(:under(id))
 }
 
 // Deletes a chamber, with all that happened in it.
 pub fn State.remove_chamber(edit self, id: Str) {
   // A new table won't compile until it's listed here.
-  State { chambers: _, houses: _, papers: _, whips: _, deals: _, sittings: _ } = self
+  State { chambers: _, houses: _, papers: _, whips: _, deals: _, invitations: _, sittings: _ } =
+    self
   @chambers.remove(id)
   @houses.remove(id)
   _ = @sittings.remove_range(:under(id))
@@ -113,7 +119,7 @@ pub State is saved_state.Stored {
 
   fn rules(before: State, after: State, edit tx: Tx) {
     // A new table won't compile until it's listed here.
-    State { chambers, houses, papers, whips, deals, sittings } = after
+    State { chambers, houses, papers, whips, deals, invitations, sittings } = after
 
     within_quota = chambers.count_by(it => it.speaker, tx.user_id) <= 20
     tx.guard_rule(
@@ -127,6 +133,7 @@ pub State is saved_state.Stored {
       and papers.all_changes(before.papers, (id, _, row) => is_owned_by(row, id))
       and whips.all_changes(before.whips, ((id, _, _), _, row) => is_owned_by(row, id))
       and deals.all_changes(before.deals, ((id, _), _, row) => is_owned_by(row, id))
+      and invitations.all_changes(before.invitations, ((id, _), _, row) => is_owned_by(row, id))
       and sittings.all_changes(before.sittings, ((id, _), _, row) => is_owned_by(row, id))
     kept_is_filed_right =
       tx.keeps_rule("a row belongs to the chamber that it's filed under", is_filed_right)
@@ -173,6 +180,19 @@ pub State is saved_state.Stored {
 
     kept_made_once = tx.keeps_rule("two parties can't make the same deal twice", made_once)
     proved require kept_made_once
+
+    both_agree = invitations.all_changes(before.invitations, ((id, _), was, now) => {
+      (now is none and (after.has_sat(before, id) or not chambers.has(id)))
+        or before.may_change_invitation(id, tx.user_id, opened(was), opened(now))
+    })
+
+    kept_both_agree =
+      tx.keeps_rule("a coalition takes both leaders' word, and nobody takes it back", both_agree)
+    proved require kept_both_agree
+
+    one_side = invitations.all_changes(before.invitations, (key, _, _) => not after.has_clash(key))
+    kept_one_side = tx.keeps_rule("no party is committed to two coalitions", one_side)
+    proved require kept_one_side
 
     // A party is whipped for its own motions, and a whip or a promise names a question by number.
     // So to forge or reword one would be to tell that party's members how to vote.
@@ -332,7 +352,7 @@ fn State.is_in_step(self, id: Str) -> Bool {
 }
 
 fn State.has_no_orders(self, id: Str) -> Bool {
-  @whips.count_under(id) == 0 and @deals.count_under(id) == 0
+  @whips.count_under(id) == 0 and @deals.count_under(id) == 0 and @invitations.count_under(id) == 0
 }
 
 fn State.has_no_trace(self, id: Str) -> Bool {
@@ -404,6 +424,40 @@ pub spec fn State.is_only_copy(self, key: (Text, Text)) -> Bool {
 fn has_both_promises(found: Deal, made: Deal) -> Bool {
   (made.offered == found.offered or made.offered == found.asked)
     and (made.asked == found.offered or made.asked == found.asked)
+}
+
+fn State.may_change_invitation(
+  self,
+  id: Str,
+  account: Str,
+  was: Invitation?,
+  now: Invitation?,
+) -> Bool {
+  match (was, now) {
+    (none, some(sent)) => not sent.is_accepted and @is_led_by(id, sent.from, account)
+    (some(sent), some(agreed)) => {
+      agreed == Invitation { ..sent, is_accepted: true } and @is_led_by(id, sent.to, account)
+    }
+    (some(ended), none) => {
+      is_party = @is_led_by(id, ended.from, account) or @is_led_by(id, ended.to, account)
+      is_party and not ended.is_accepted
+    }
+    (none, none) => true
+  }
+}
+
+fn State.has_clash(self, key: (Text, Text)) -> Bool {
+  changed = opened(@invitations.get(key)) else return false
+  @invitations.keys_in(:under(key.0)).any(other => {
+    other != key
+      and opened(@invitations.get(other)) is some(found)
+      and (rules_out(changed, found) or rules_out(found, changed))
+  })
+}
+
+// A party that has accepted one invitation has sent none, and has accepted no other.
+fn rules_out(first: Invitation, second: Invitation) -> Bool {
+  first.is_accepted and (second.from == first.to or (second.is_accepted and second.to == first.to))
 }
 
 fn State.is_led_by(self, id: Str, party: Int, account: Str) -> Bool {

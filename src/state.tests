@@ -45,7 +45,8 @@ fn gathering() -> State {
 const tonight = Moment.epoch() + 21h
 
 // Question 2 is Ann's bill, on which she has given a whip, and 3 is Bo's amendment. She has made
-// him the offer "open", and he has accepted her offer "struck". Monday is published.
+// him the offer "open", and he has accepted her offer "struck". She has sent Cy the invitation
+// "open". Monday is published.
 pub fn in_session() -> State {
   var state = gathering()
   change_chamber(edit state, class => class.stage = :in_session(tonight))
@@ -58,6 +59,7 @@ pub fn in_session() -> State {
   state.whips.put(("c", 0, 2), Private("c", Whip.aye))
   put_deal(edit state, "open", offer)
   put_deal(edit state, "struck", Deal { ..offer, is_accepted: true })
+  put_invitation(edit state, "open", ann_to_cy)
   state
 }
 
@@ -91,6 +93,12 @@ const offer = Deal {
 }
 
 fn put_deal(edit state: State, id: Str, row: Deal) { state.deals.put(("c", id), Private("c", row)) }
+
+const ann_to_cy = Invitation { from: 0, to: 2 }
+
+fn put_invitation(edit state: State, id: Str, row: Invitation) {
+  state.invitations.put(("c", id), Private("c", row))
+}
 
 fn publish(edit state: State, day: Int, seed: Int) {
   var elected = house.elect(seed, 2)
@@ -236,15 +244,21 @@ test "not even the speaker ends a chamber midweek, or revives one" {
 
 const outlasts = "no order outlasts its day, and no row outlasts its chamber"
 
-test "no whip or deal outlasts the sitting" {
-  (before, keeps_whips) = (in_session(), each(false, true))
+type Order = whip | deal | invitation
+
+test "no whip, deal or invitation outlasts the sitting" {
+  (before, kept) = (in_session(), each(Order.all))
   expect outlasts == refusal(before, "tess", state => {
     sit(edit state)
-    if keeps_whips { state.whips = copy before.whips } else { state.deals = copy before.deals }
+    match kept {
+      :whip => state.whips = copy before.whips
+      :deal => state.deals = copy before.deals
+      :invitation => state.invitations = copy before.invitations
+    }
   })
 }
 
-type Leftover = house | paper | whips | deals | sittings
+type Leftover = house | paper | whips | deals | invitations | sittings
 
 test "a deleted chamber leaves nothing behind" {
   (before, leftover) = (in_session(), each(Leftover.all))
@@ -255,6 +269,7 @@ test "a deleted chamber leaves nothing behind" {
       :paper => state.papers = copy before.papers
       :whips => state.whips = copy before.whips
       :deals => state.deals = copy before.deals
+      :invitations => state.invitations = copy before.invitations
       :sittings => state.sittings = copy before.sittings
     }
   })
@@ -299,6 +314,46 @@ test "two parties can't make the same deal twice" {
   (user, again) = each(("ann", offer), ("bo", Deal { offered: offer.asked, asked: offer.offered }))
   expect refusal(before, user, state => put_deal(edit state, "new", again))
     == "two parties can't make the same deal twice"
+}
+
+test "a coalition takes both leaders' word, and nobody takes it back" {
+  user = each(everyone)
+  (accepted, another) =
+    (Invitation { ..ann_to_cy, is_accepted: true }, Invitation { from: 1, to: 0 })
+  expect is_allowed(user, state => put_invitation(edit state, "new", another)) == (user == "bo")
+  expect is_allowed(user, state => put_invitation(edit state, "open", accepted)) == (user == "cy")
+  expect is_allowed(user, state => state.invitations.remove(("c", "open")))
+    == (user == "ann" or user == "cy")
+
+  forged = Invitation { from: 0, to: 1, is_accepted: true }
+  expect not is_allowed(user, state => put_invitation(edit state, each("new", "open"), forged))
+  expect not is_allowed(user, state => put_invitation(edit state, "open", Invitation {
+    ..accepted,
+    from: 1,
+  }))
+
+  var agreed = in_session()
+  put_invitation(edit agreed, "open", accepted)
+  expect refusal(agreed, user, state => put_invitation(edit state, "open", ann_to_cy)) is not none
+  expect refusal(agreed, user, state => state.invitations.remove(("c", "open"))) is not none
+}
+
+test "no party is committed to two coalitions" {
+  rule = "no party is committed to two coalitions"
+  var before = in_session()
+  put_invitation(edit before, "open", Invitation { ..ann_to_cy, is_accepted: true })
+  for (id, to) in [("to ann", 0), ("to cy", 2)] {
+    sent = Invitation { from: 1, to }
+    expect refusal(before, "bo", state => put_invitation(edit state, id, sent)) is none
+    put_invitation(edit before, id, sent)
+  }
+
+  (user, id, change) = each(
+    ("cy", "new", Invitation { from: 2, to: 0 }),
+    ("cy", "to cy", Invitation { from: 1, to: 2, is_accepted: true }),
+    ("ann", "to ann", Invitation { from: 1, to: 0, is_accepted: true }),
+  )
+  expect refusal(before, user, state => put_invitation(edit state, id, change)) == rule
 }
 
 test "the speaker's ruling ends the whips and deals on that question, and no others" {

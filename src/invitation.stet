@@ -1,0 +1,7 @@
+// One leader's request that another party govern under theirs.
+import ./house { PartyId }
+
+// It binds nobody until it's accepted.
+pub data Invitation { from: PartyId, to: PartyId, is_accepted: Bool = false } where from != to
+
+pub fn Invitation.involves(self, party: PartyId) -> Bool { party == @from or party == @to }
