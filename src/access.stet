@@ -9,6 +9,7 @@ import ./chamber { Chamber, Role }
 import ./deal { Deal, Promise }
 import ./division { Division, Whip }
 import ./house { Day, House, PartyId }
+import ./invitation { Invitation }
 import ./orders { Orders }
 import ./paper { Number, Paper }
 import ./procedure
@@ -78,6 +79,12 @@ pub fn Viewer.own_party(self) -> PartyId? {
 
 pub fn Viewer.party(self) -> PartyId {
   @own_party() else fail error.forbidden("The speaker doesn't take sides.", code: "leaders_only")
+}
+
+// The party that they name in an offer or an invitation.
+pub fn Viewer.other_party(self, name: Str) -> PartyId {
+  if @chamber.party_named(name) is some(party) and @own_party() != party { return party }
+  fail error.bad_request("No other party has that name.", code: "no_such_party")
 }
 
 pub fn Viewer.house(self, state: State) -> House {
@@ -220,6 +227,28 @@ fn Viewer.all_deals(self, state: State) -> List<(Text, Deal)> {
 
   state.deals.keys_in(:under(@chamber_id()))
     .map(key => (key.1, read_listed(@reader, state.deals.get(key))))
+}
+
+// Only its two parties see an invitation. Each comes with its id.
+pub fn Viewer.own_invitations(self, state: State) -> List<(Text, Invitation)> {
+  @invitations_of(state, @party())
+}
+
+fn Viewer.invitations_of(self, state: State, party: PartyId) -> List<(Text, Invitation)> {
+  @all_invitations(state).filter(((_, found)) => found.involves(party))
+}
+
+pub fn Viewer.invitation(self, state: State, id: Str) -> Invitation {
+  party = @party()
+  found = read_row(@reader, error.found(state.invitations.get((@chamber_id(), id))))
+  if not found.involves(party) { fail error.not_found() }
+  found
+}
+
+// Each comes with its id, in the order that they were sent.
+fn Viewer.all_invitations(self, state: State) -> List<(Text, Invitation)> {
+  state.invitations.keys_in(:under(@chamber_id()))
+    .map(key => (key.1, read_listed(@reader, state.invitations.get(key))))
 }
 
 // Their own whips and deals are the same in both states.

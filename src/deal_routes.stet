@@ -77,9 +77,7 @@ pub fn make_offer(edit state: State, viewer: Viewer, deal_id: Str, new: Offer) -
     fail error.conflict("That question isn't on today's paper.", code: "no_such_question")
   }
 
-  them = viewer.chamber.party_named(new.party) else fail no_such_party()
-  if them == us { fail no_such_party() }
-
+  them = viewer.other_party(new.party)
   deal = Deal {
     offered: Promise { by: us, to: them, question: new.we.question, vote: new.we.vote },
     asked: Promise { by: them, to: us, question: new.they.question, vote: new.they.vote },
@@ -96,10 +94,6 @@ pub fn make_offer(edit state: State, viewer: Viewer, deal_id: Str, new: Offer) -
 
   state.deals.insert((id, deal_id), Private(id, deal))
   Created(view(viewer, deal_id, deal)).respond()
-}
-
-fn no_such_party() -> error.Error {
-  error.bad_request("No other party has that name.", code: "no_such_party")
 }
 
 fn accept(caller: SignedIn<Text>, request: Request, id: Str, deal: Str) -> Response {

@@ -5,3 +5,5 @@ import ./house { PartyId }
 pub data Invitation { from: PartyId, to: PartyId, is_accepted: Bool = false } where from != to
 
 pub fn Invitation.involves(self, party: PartyId) -> Bool { party == @from or party == @to }
+
+pub fn Invitation.is_accepted_by(self, party: PartyId) -> Bool { @is_accepted and @to == party }

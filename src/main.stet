@@ -14,6 +14,7 @@ import ./accounts
 import ./chamber_routes
 import ./deal_routes
 import ./house_routes
+import ./invitation_routes
 import ./nights
 import ./paper_routes
 import ./record_routes
@@ -41,6 +42,7 @@ fn add_routes(edit router: http.Router<Text>) {
   paper_routes.add_routes(edit router)
   whip_routes.add_routes(edit router)
   deal_routes.add_routes(edit router)
+  invitation_routes.add_routes(edit router)
   record_routes.add_routes(edit router)
   nights.add_routes(edit router)
   router.health("/healthz", () => true)

@@ -8,8 +8,9 @@ import server/two_worlds
 import ./deal_routes { Offer, Term }
 import ./division { Vote }
 import ./house
+import ./invitation { invite, take_up, turn_down }
 
-fn with_server(scenario: fn()) { scenarios.run(main, scenario) }
+pub fn with_server(scenario: fn()) { scenarios.run(main, scenario) }
 
 pub fn sign_up(name: Str) -> TestClient {
   as_user(name).with_login(anonymous().post("/join", "name={name}&password={name}+password", :form))
@@ -493,7 +494,7 @@ test "a sitting can be up to a year away, and held early all the same" with scen
 }
 
 // Offers an aye on one question for an aye on another.
-fn offer(leader: TestClient, path: Str, party: Str, ours: Int, theirs: Int) -> Reply {
+pub fn offer(leader: TestClient, path: Str, party: Str, ours: Int, theirs: Int) -> Reply {
   body = json.object()
     .put("party", party)
     .object("we", json.object().put("question", ours).put("vote", "aye"))
@@ -847,7 +848,7 @@ test "all week, outsiders are refused the very requests that work for the class"
 }
 
 fn set_up_class(name: Str) -> Customer {
-  Class { path, code, tess, ann, bo, .. } = gather(name)
+  Class { path, code, tess, ann, bo, cy } = gather(name)
   expect found_party(sign_up("{name}dee"), code, "{name}Dusk").status() == 201
   expect remove_party(tess, path, "{name}Dusk").status() == 200
   expect tess.post("{path}/opening", `{}`).status() == 200
@@ -865,8 +866,18 @@ fn set_up_class(name: Str) -> Customer {
   expect whip(bo, path, 3, "no").status() == 200
   expect accept(bo, path, offer(ann, path, "{name}Blue", 4, 3)).status() == 200
   expect offer(bo, path, "{name}Amber", 2, 4).status() == 201
+
+  // Nobody may invite the governing party.
+  is_blue_in_office = tess.get("{path}/standings").text_at("government") == "{name}Blue"
+  (host, guest, party) = if is_blue_in_office { (bo, ann, "Amber") } else { (ann, bo, "Blue") }
+  expect take_up(guest, path, invite(host, path, "{name}{party}")).status() == 200
+  expect turn_down(guest, path, invite(cy, path, "{name}{party}")).status() == 204
+  expect invite(cy, path, "{name}{party}").status() == 201
   spare = log_in("{name}tess")
-  Customer { people: [tess, ann, bo], leavers: [(spare, spare.new_request("POST", "/logout", ""))] }
+  Customer {
+    people: [tess, ann, bo, cy],
+    leavers: [(spare, spare.new_request("POST", "/logout", ""))],
+  }
 }
 
 test "each route keeps classes apart" with scenarios {

@@ -1,0 +1,204 @@
+// Invitations, and the coalitions that come of them. These tests run the real server.
+import json
+import tasks
+import server/scenarios { Reply, TestClient, kill, start, stored_rows, wait }
+import ./main { call_sitting, found_party, offer, sign_up, with_server }
+
+data Class {
+  path: Text,
+  speaker: TestClient,
+  amber: TestClient,
+  blue: TestClient,
+  coral: TestClient,
+  dusk: TestClient,
+  elm: TestClient,
+}
+
+fn gather() -> Class {
+  speaker = sign_up("speaker")
+  made = speaker.post("/chambers", `{"name":"9B"}`)
+  leaders = ["Amber", "Blue", "Coral", "Dusk", "Elm"].map(party => {
+    leader = sign_up(party.lower_ascii())
+    expect found_party(leader, made.text_at("code"), party).status() == 201
+    leader
+  })
+
+  [amber, blue, coral, dusk, elm] = leaders else panic("there are five")
+  Class { path: "/chambers/{made.text_at("id")}", speaker, amber, blue, coral, dusk, elm }
+}
+
+// With seed 1 the parties have 9, 11, 10, 11 and 11 seats, Blue governs and Dusk is next in line.
+// Monday's two bills enact every compromise, so nobody feels pressure on confidence all week.
+fn calm_class(seed: Int = 1) -> Class {
+  class = gather()
+  opening = json.object().put("seed", seed).finish()
+  expect class.speaker.post("{class.path}/opening", opening).status() == 200
+  for (leader, clauses) in [
+    (class.amber, `["park_and_ride","homework_clubs","home_insulation","flats_over_shops"]`),
+    (class.blue, `["mobile_doctors","hedgerow_grants","street_lights","close_loopholes"]`),
+  ] {
+    bill = `{"title":"Middle Way","clauses":` + clauses + "}"
+    expect leader.post("{class.path}/bills", bill).status() == 201
+  }
+
+  class
+}
+
+pub fn invite(leader: TestClient, path: Str, party: Str) -> Reply {
+  leader.post("{path}/invitations", json.object().put("party", party).finish())
+}
+
+pub fn take_up(leader: TestClient, path: Str, sent: Reply) -> Reply {
+  leader.post("{path}/invitations/{sent.text_at("id")}/acceptance", "")
+}
+
+pub fn turn_down(leader: TestClient, path: Str, sent: Reply) -> Reply {
+  leader.delete("{path}/invitations/{sent.text_at("id")}")
+}
+
+fn refusal(reply: Reply) -> Text { "{reply.status()} {reply.text_at("error")}" }
+
+fn invitations_of(leader: TestClient, path: Str) -> List<Text> {
+  listed = leader.get("{path}/invitations")
+  List.filled_by(listed.int_at("size"), at => {
+    ["from", "to", "status"].map(field => listed.text_at("{at}.{field}")).join(" ")
+  })
+}
+
+test "a leader invites another party, whose leader accepts" with scenarios {
+  with_server(() => {
+    Class { path, amber, coral, .. } = calm_class()
+    sent = invite(amber, path, "coral")
+    shown = json.object().put("id", sent.text_at("id")).put("from", "Amber").put("to", "Coral")
+    expect sent.status() == 201 and sent.body == (copy shown).put("status", "open").finish()
+    expect refusal(take_up(amber, path, sent)) == "403 own_offer"
+
+    accepted = take_up(coral, path, sent)
+    expect accepted.status() == 200 and accepted.body == shown.put("status", "accepted").finish()
+    expect take_up(coral, path, sent).body == accepted.body
+    for leader in [amber, coral] {
+      expect leader.get("{path}/invitations").body == "[{accepted.body}]"
+      expect refusal(turn_down(leader, path, sent)) == "409 already_accepted"
+    }
+  })
+}
+
+test "a party that asks to lead can't follow, and one that follows can't lead" with scenarios {
+  with_server(() => {
+    Class { path, speaker, amber, dusk, .. } = calm_class()
+    expect refusal(invite(amber, path, "Blue")) == "409 in_office"
+    to_coral = invite(amber, path, "Coral")
+    expect to_coral.status() == 201
+    expect refusal(invite(amber, path, "Coral")) == "409 already_invited"
+
+    from_dusk = invite(dusk, path, "Amber")
+    expect refusal(take_up(amber, path, from_dusk)) == "409 already_committed"
+    expect turn_down(amber, path, to_coral).status() == 204
+    expect take_up(amber, path, from_dusk).status() == 200
+    expect refusal(invite(amber, path, "Coral")) == "409 already_committed"
+    expect refusal(invite(amber, path, "Blue")) == "409 in_office"
+    expect refusal(turn_down(dusk, path, from_dusk)) == "409 already_accepted"
+    expect refusal(invite(dusk, path, "Amber")) == "409 already_invited"
+
+    expect refusal(invite(amber, path, "Amber")) == "400 no_such_party"
+    expect refusal(speaker.get("{path}/invitations")) == "403 leaders_only"
+  })
+}
+
+test "a party that has accepted can still be invited, and nobody else learns why it declines"
+    with scenarios {
+  with_server(() => {
+    Class { path, amber, coral, elm, .. } = calm_class()
+    from_amber = invite(amber, path, "Coral")
+    expect take_up(coral, path, from_amber).status() == 200
+    from_elm = invite(elm, path, "Coral")
+    expect from_elm.status() == 201
+    expect refusal(take_up(coral, path, from_elm)) == "409 already_committed"
+    expect invitations_of(elm, path) == ["Elm Coral open"]
+    expect turn_down(elm, path, from_amber).status() == 404
+    expect take_up(elm, path, from_amber).status() == 404
+    expect refusal(take_up(amber, path, invite(elm, path, "Amber"))) == "409 already_committed"
+
+    kill()
+    start([])
+    expect invitations_of(coral, path) == ["Amber Coral accepted", "Elm Coral open"]
+  })
+}
+
+test "either side ends an open invitation, which may then be sent again" with scenarios {
+  with_server(() => {
+    Class { path, amber, coral, .. } = calm_class()
+    for leader in [amber, coral] {
+      sent = invite(amber, path, "Coral")
+      expect turn_down(leader, path, sent).status() == 204
+      expect take_up(coral, path, sent).status() == 404
+    }
+
+    expect invite(amber, path, "Coral").status() == 201
+    expect invite(coral, path, "Amber").status() == 201
+    expect invitations_of(amber, path) == ["Amber Coral open", "Coral Amber open"]
+  })
+}
+
+test "an invitation needs a leader, another party and a chamber in session" with scenarios {
+  with_server(() => {
+    Class { path, speaker, amber, blue, coral, .. } = gather()
+    expect refusal(invite(amber, path, "Coral")) == "409 not_in_session"
+    expect speaker.post("{path}/opening", `{"seed":1}`).status() == 200
+    expect refusal(invite(speaker, path, "Coral")) == "403 leaders_only"
+    for party in ["Blue", "Fawn"] {
+      expect refusal(invite(blue, path, party)) == "400 no_such_party"
+    }
+
+    sent = invite(amber, path, "Coral")
+    expect refusal(take_up(speaker, path, sent)) == "403 leaders_only"
+    expect refusal(turn_down(speaker, path, sent)) == "403 leaders_only"
+    expect call_sitting(speaker, path, "monday").status() == 201
+    expect take_up(coral, path, sent).status() == 404 and stored_rows("invitations").is_empty()
+
+    wait(6 * 24h)
+    expect refusal(invite(amber, path, "Coral")) == "409 not_in_session"
+    expect invitations_of(amber, path).is_empty()
+  })
+}
+
+test "invitations don't count toward the ten offers" with scenarios {
+  with_server(() => {
+    Class { path, amber, .. } = calm_class()
+    expect invite(amber, path, "Coral").status() == 201
+    for i in 0..10 {
+      party = if i < 9 { "Coral" } else { "Dusk" }
+      expect offer(amber, path, party, 1 + i % 9 / 3, 1 + i % 3).status() == 201
+    }
+
+    expect invite(amber, path, "Dusk").status() == 201
+  })
+}
+
+test "a party that's pulled three ways at once goes just one way" with scenarios {
+  with_server(() => {
+    Class { path, amber, blue, coral, .. } = calm_class()
+    sent = [invite(amber, path, "Coral"), invite(blue, path, "Coral")]
+    replies = simulate(only: [], () => tasks.map_index(3, i => {
+      if i < 2 { take_up(coral, path, sent[i]) } else { invite(coral, path, "Elm") }
+    }))
+
+    expect replies.filter(reply => reply.status() > 201).map(reply => refusal(reply))
+      == ["409 already_committed", "409 already_committed"]
+  })
+}
+
+test "an invitation that's withdrawn as it's accepted is one or the other" with scenarios {
+  with_server(() => {
+    Class { path, amber, coral, .. } = calm_class()
+    sent = invite(amber, path, "Coral")
+    statuses = simulate(only: [], () => tasks.map_index(2, i => {
+      reply = if i == 0 { take_up(coral, path, sent) } else { turn_down(amber, path, sent) }
+      reply.status()
+    }))
+
+    left = invitations_of(amber, path)
+    expect (statuses == [200, 409] and left == ["Amber Coral accepted"])
+      or (statuses == [404, 204] and left.is_empty())
+  })
+}
