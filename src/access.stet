@@ -120,6 +120,7 @@ pub fn Viewer.own_orders(self, state: State) -> Orders {
   Orders {
     whips: whips_by_question(@whips_of(state, party)),
     promises: promises_in(@deals_of(state, party)).filter(promise => promise.by == party),
+    invitations: accepted_in(@invitations_of(state, party)),
   }
 }
 
@@ -170,6 +171,10 @@ fn promises_in(deals: [(Text, Deal)]) -> List<Promise> {
   }
 
   promises
+}
+
+fn accepted_in(invitations: [(Text, Invitation)]) -> List<Invitation> {
+  invitations.map(((_, sent)) => sent).filter(sent => sent.is_accepted)
 }
 
 // Only its two parties see a deal. Each comes with its id.
@@ -285,5 +290,6 @@ pub fn Clerk.all_orders(self, state: State) -> Orders {
   Orders {
     whips: whips_by_question(@viewer.whips_at(state, keys)),
     promises: promises_in(@viewer.all_deals(state)),
+    invitations: accepted_in(@viewer.all_invitations(state)),
   }
 }

@@ -2,7 +2,7 @@
 import json
 import tasks
 import server/scenarios { Reply, TestClient, kill, start, stored_rows, wait }
-import ./main { call_sitting, found_party, offer, sign_up, with_server }
+import ./main { accept, call_sitting, found_party, offer, sign_up, whip, with_server }
 
 data Class {
   path: Text,
@@ -200,5 +200,83 @@ test "an invitation that's withdrawn as it's accepted is one or the other" with 
     left = invitations_of(amber, path)
     expect (statuses == [200, 409] and left == ["Amber Coral accepted"])
       or (statuses == [404, 204] and left.is_empty())
+  })
+}
+
+fn agree(host: TestClient, guest: TestClient, path: Str) {
+  party = guest.get(path).text_at("your_party")
+  expect take_up(guest, path, invite(host, path, party)).status() == 200
+}
+
+fn promises_in(night: Reply) -> List<Text> {
+  List.filled_by(night.int_at("promises.size"), at => {
+    fields = ["by", "to", "question", "vote", "verdict"]
+    fields.map(field => night.json_at("promises.{at}.{field}").replace(`"`, "")).join(" ")
+  })
+}
+
+// Their whip on tonight's vote of confidence, on which the paper and the forecast have to agree.
+fn confidence_whip(leader: TestClient, path: Str) -> Text {
+  paper = leader.get("{path}/paper")
+  forecast = leader.get("{path}/questions/{paper.int_at("confidence.number")}/forecast")
+  expect forecast.text_at("ballots.0.whip") == paper.text_at("confidence.your_whip")
+  paper.text_at("confidence.your_whip")
+}
+
+test "an accepted invitation sets both sides' whips on confidence, and on nothing else"
+    with scenarios {
+  with_server(() => {
+    Class { path, amber, blue, coral, dusk, elm, .. } = calm_class()
+    agree(blue, amber, path)
+    agree(dusk, coral, path)
+    expect invite(elm, path, "Coral").status() == 201
+    leaders = [amber, blue, coral, dusk, elm]
+    expect leaders.map(leader => confidence_whip(leader, path))
+      == ["aye", "aye", "no", "no", "free"]
+    expect leaders.map(leader => leader.get("{path}/paper").text_at("bills.1.your_whip"))
+      == ["free", "aye", "free", "free", "free"]
+
+    for leader in [coral, dusk] { expect whip(leader, path, 1, "abstain").status() == 200 }
+    expect leaders.map(leader => leader.get("{path}/paper").json_at("confidence.breaks_promise"))
+      == ["false", "false", "true", "false", "false"]
+    expect coral.get("{path}/paper").json_at("bills.0.breaks_promise") == "false"
+  })
+}
+
+test "invitations' promises come after those of deals, and the oldest comes first" with scenarios {
+  with_server(() => {
+    Class { path, speaker, amber, blue, coral, dusk, elm } = calm_class()
+    older = invite(amber, path, "Coral")
+    agree(blue, elm, path)
+    expect invite(dusk, path, "Coral").status() == 201
+    expect take_up(coral, path, older).status() == 200
+
+    // The challenger and its guest then each promise the other an aye.
+    expect accept(coral, path, offer(amber, path, "Coral", 1, 1)).status() == 200
+    expect confidence_whip(amber, path) == "aye" and confidence_whip(coral, path) == "aye"
+    loyalty = speaker.get("{path}/members").int_at("20.loyalty")
+    expect promises_in(call_sitting(speaker, path, "monday")) == [
+      "Amber Coral 1 aye kept",
+      "Coral Amber 1 aye kept",
+      "Coral Amber 1 no broken",
+      "Elm Blue 1 aye kept",
+    ]
+
+    members = speaker.get("{path}/members")
+    expect members.text_at("20.party") == "Coral" and members.int_at("20.loyalty") == loyalty - 3
+  })
+}
+
+test "an acceptance that races the sitting either counts or is refused" with scenarios {
+  with_server(() => {
+    Class { path, speaker, amber, coral, .. } = calm_class()
+    sent = invite(amber, path, "Coral")
+    replies = simulate(only: [], () => tasks.map_index(2, i => {
+      if i == 0 { take_up(coral, path, sent) } else { call_sitting(speaker, path, "monday") }
+    }))
+
+    counted = promises_in(replies[1]) == ["Coral Amber 1 no kept"]
+    expect replies[0].status() == if counted { 200 } else { 404 }
+    expect invitations_of(coral, path).is_empty()
   })
 }

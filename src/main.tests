@@ -286,7 +286,7 @@ test "bills that are tabled at once are all kept, but only one from each party" 
   })
 }
 
-fn whip(leader: TestClient, path: Str, question: Int, told: Str) -> Reply {
+pub fn whip(leader: TestClient, path: Str, question: Int, told: Str) -> Reply {
   leader.put("{path}/questions/{question}/whip", json.object().put("whip", told).finish())
 }
 
@@ -502,7 +502,7 @@ pub fn offer(leader: TestClient, path: Str, party: Str, ours: Int, theirs: Int) 
   leader.post("{path}/deals", body.finish())
 }
 
-fn accept(leader: TestClient, path: Str, offered: Reply) -> Reply {
+pub fn accept(leader: TestClient, path: Str, offered: Reply) -> Reply {
   leader.post("{path}/deals/{offered.text_at("id")}/acceptance", "")
 }
 

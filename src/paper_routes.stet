@@ -6,8 +6,8 @@ import server/verbs { Verbs }
 import ./access { Viewer }
 import ./chamber { Chamber, NewName }
 import ./division { Whip }
-import ./house { Day, PartyId }
-import ./orders { Orders }
+import ./house { Day }
+import ./orders { Motion, Orders }
 import ./paper { Bill, Change, Draft, Number }
 import ./policy { Clause }
 import ./state { State, contents, database }
@@ -31,10 +31,15 @@ data BillView is Json {
 
 pub data PaperView is Json { day: Day, bills: List<BillView>, confidence: QuestionView }
 
-fn question_view(viewer: Viewer, own: Orders, number: Number, mover: PartyId) -> QuestionView {
-  your_whip = viewer.own_party().map(party => own.whip(party, number, mover))
-  breaks_promise = viewer.own_party().map(party => own.breaks_promise(party, number, mover))
-  QuestionView { number, mover: viewer.chamber.party_name(mover), your_whip, breaks_promise }
+fn question_view(viewer: Viewer, own: Orders, number: Number, motion: Motion) -> QuestionView {
+  your_whip = viewer.own_party().map(party => own.whip(party, number, motion))
+  breaks_promise = viewer.own_party().map(party => own.breaks_promise(party, number, motion))
+  QuestionView {
+    number,
+    mover: viewer.chamber.party_name(motion.mover()),
+    your_whip,
+    breaks_promise,
+  }
 }
 
 fn show(caller: SignedIn<Text>, request: Request, id: Str) -> PaperView {
@@ -46,16 +51,19 @@ pub fn paper_view(state: State, viewer: Viewer) -> PaperView {
 
   (tonight, own) = (viewer.paper(state), viewer.own_orders(state))
   bills = tonight.bills.map(bill => BillView {
-    question: format.Flat(question_view(viewer, own, bill.number, bill.mover)),
+    question: format.Flat(question_view(viewer, own, bill.number, :business(bill.mover))),
     title: bill.title,
     clauses: bill.clauses,
     amendments: bill.amendments.map(amendment => AmendmentView {
-      question: format.Flat(question_view(viewer, own, amendment.number, amendment.mover)),
+      question: format.Flat(
+        question_view(viewer, own, amendment.number, :business(amendment.mover))
+      ),
       change: amendment.change,
     }),
   })
 
-  confidence = question_view(viewer, own, tonight.confidence, viewer.house(state).government)
+  confidence =
+    question_view(viewer, own, tonight.confidence, Motion.of_confidence(viewer.house(state)))
   PaperView { day: tonight.day, bills, confidence }
 }
 

@@ -3,7 +3,7 @@
 import ./deal { Deal, JudgedPromise, Promise }
 import ./division { Division, Whip }
 import ./house { House, Member, Party, PartyId }
-import ./orders { Orders }
+import ./orders { Motion, Orders }
 import ./paper { Change, Number }
 import ./policy { Clause, Petition }
 import ./sitting { Sitting, TakenAmendment, TakenBill }
@@ -56,16 +56,31 @@ pub spec fn laws_after(morning: [Clause], taken: [TakenBill]) -> [Clause] {
   if last.outcome.is_carried() { enacted(laws, last.as_amended) } else { laws }
 }
 
-pub spec fn whip_for(orders: Orders, party: PartyId, question: Number, mover: PartyId) -> Whip {
+pub spec fn whip_for(orders: Orders, party: PartyId, question: Number, motion: Motion) -> Whip {
   opaque
   if orders.whips.get((party, question)) is some(told) { return told }
   first = orders.promises.find_where(
     promise => promise.by == party and promise.question == question
-  ) else return if party == mover { :aye } else { :free }
+  ) else return usual_whip(orders, party, motion)
   match orders.promises[first].vote {
     :aye => :aye
     :no => :no
     :abstain => :abstain
+  }
+}
+
+// For a party that has given no whip, and made no deal about the question.
+pub spec fn usual_whip(orders: Orders, party: PartyId, motion: Motion) -> Whip {
+  match motion {
+    :business(mover) => if party == mover { :aye } else { :free }
+    :confidence(government) => {
+      if party == government { return :aye }
+      if orders.invitations.find_where(sent => sent.to == party) is some(first) {
+        return if orders.invitations[first].from == government { :aye } else { :no }
+      }
+
+      if any sent in orders.invitations { sent.from == party } { :no } else { :free }
+    }
   }
 }
 
@@ -81,7 +96,7 @@ pub spec fn is_roll_call(
   count: Division,
   benches: Benches,
   question: Number,
-  mover: PartyId,
+  motion: Motion,
   pressures: [Int],
 ) -> Bool {
   opaque
@@ -91,7 +106,7 @@ pub spec fn is_roll_call(
       weighed = count.ballots[seat].influences
       benches.parties.get(member.party) is some(party)
         and weighed.loyalty == max(member.starting_loyalty - 3 * party.broken_promises, 0)
-        and weighed.whip == whip_for(benches.orders, member.party, question, mover)
+        and weighed.whip == whip_for(benches.orders, member.party, question, motion)
         and weighed.pressure == pressures[seat]
         and count.ballots[seat].follows_home_if_free()
     }
@@ -123,7 +138,7 @@ pub spec fn is_amendment_counted(
     enacted(laws, text),
     enacted(laws, amended(text, taken.amendment.change)),
   )
-  is_roll_call(count, benches, taken.amendment.number, taken.amendment.mover, pressures)
+  is_roll_call(count, benches, taken.amendment.number, :business(taken.amendment.mover), pressures)
 }
 
 pub spec fn are_amendments_counted(
@@ -143,7 +158,7 @@ pub spec fn is_bill_counted(taken: TakenBill, benches: Benches, laws: [Clause]) 
   are_amendments_counted(taken.amendments, benches, laws, taken.bill.clauses)
     and if taken.outcome is :voted(count) {
       pressures = gains(benches.members, laws, enacted(laws, taken.as_amended))
-      is_roll_call(count, benches, taken.bill.number, taken.bill.mover, pressures)
+      is_roll_call(count, benches, taken.bill.number, :business(taken.bill.mover), pressures)
     }
 }
 
@@ -156,11 +171,10 @@ pub spec fn are_bills_counted(taken: [TakenBill], benches: Benches, morning: [Cl
 // Every vote of the night is a roll call of the house as it was that morning.
 pub spec fn is_night_counted(record: Sitting, morning: House, orders: Orders) -> Bool {
   voters = benches(morning, orders)
+  motion = Motion.confidence(morning.government)
   pressures = contentment(morning.members, record.laws)
   are_bills_counted(record.bills, voters, morning.laws)
-    and is_roll_call(
-      record.confidence, voters, record.confidence_number, morning.government, pressures,
-    )
+    and is_roll_call(record.confidence, voters, record.confidence_number, motion, pressures)
 }
 
 // Each accepted deal's two promises, once each and in the deals' order.
@@ -176,6 +190,16 @@ pub spec fn promised(deals: [(Text, Deal)]) -> [Promise] {
   (_, last) = deals.last() else return []
   earlier = promised(deals[..deals.size - 1])
   if last.is_accepted { earlier + [last.offered, last.asked] } else { earlier }
+}
+
+// The deals' promises, and then one for each accepted invitation.
+pub spec fn all_promised(orders: Orders, government: PartyId, confidence: Number) -> [Promise] {
+  orders.promises + orders.invitations.map(sent => Promise {
+    by: sent.to,
+    to: sent.from,
+    question: confidence,
+    vote: if sent.from == government { :aye } else { :no },
+  })
 }
 
 // A promise lapses just if its question got no vote. Otherwise it's kept just if that's how the

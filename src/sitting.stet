@@ -3,7 +3,7 @@ import ./audit
 import ./deal { JudgedPromise, Promise, Verdict }
 import ./division { Division, Vote }
 import ./house { Day, House, Party, PartyId, Stakes, min_parties }
-import ./orders { Orders }
+import ./orders { Motion, Orders }
 import ./paper { Amendment, Bill, Number, Paper }
 import ./policy { Clause }
 import ./procedure { benches, laws_after, text_after }
@@ -137,7 +137,8 @@ pub spec fn is_faithful(record: Sitting, morning: House, orders: Orders) -> Bool
     and record.laws == laws_after(morning.laws, record.bills)
     and (record.successor is none) == (record.confidence.ayes >= record.confidence.noes)
     and record.successor != some(record.government)
-    and record.promises.map(judged => judged.promise) == orders.promises
+    and record.promises.map(judged => judged.promise)
+      == procedure.all_promised(orders, morning.government, record.confidence_number)
     and (every judged in record.promises {
       procedure.is_judged_fairly(judged, record, morning.members)
     })
@@ -198,7 +199,8 @@ pub fn hold(edit house: House, paper: Paper, orders: Orders) -> Sitting {
   claim result.successor != some(result.government) and house.government < house.parties.size
 
   claim result.day == paper.day and result.confidence_number == paper.confidence
-  claim result.promises.map(judged => judged.promise) == orders.promises
+  claim result.promises.map(judged => judged.promise)
+    == procedure.all_promised(orders, (old house).government, paper.confidence)
   claim every judged in result.promises {
     procedure.is_judged_fairly(judged, result, (old house).members)
   }
@@ -215,7 +217,7 @@ pub fn hold(edit house: House, paper: Paper, orders: Orders) -> Sitting {
   }
 
   government = house.government
-  confidence = put_question(house, orders, paper.confidence, government, :confidence(house.laws))
+  confidence = put_confidence(house, orders, paper.confidence)
   successor: PartyId? = if confidence.noes > confidence.ayes { house.next_in_line() } else { none }
   if successor is some(party) {
     house.government = party
@@ -234,7 +236,7 @@ pub fn hold(edit house: House, paper: Paper, orders: Orders) -> Sitting {
   }
 
   // Members hear of these once the votes are published, so they count from the next sitting.
-  record.promises = orders.promises.map(promise => {
+  record.promises = orders.all_promises(government, paper.confidence).map(promise => {
     JudgedPromise { promise, verdict: judge(promise, record, house) }
   })
 
@@ -293,7 +295,8 @@ fn take_bill(edit house: House, bill: Bill, orders: Orders) -> TakenBill {
   outcome: Outcome = if as_amended.is_empty() {
     :emptied
   } else {
-    :voted(put_question(house, orders, bill.number, bill.mover, bill_stakes(house, as_amended)))
+    stakes = bill_stakes(house, as_amended)
+    :voted(put_question(house, orders, bill.number, :business(bill.mover), stakes))
   }
 
   if outcome.is_carried() { house.laws = policy.enact(house.laws, as_amended) }
@@ -322,7 +325,7 @@ fn take_amendments(
       :fell(earlier.amendment.number)
     } else {
       stakes = amendment_stakes(house, clauses, amendment)
-      :voted(put_question(house, orders, amendment.number, amendment.mover, stakes))
+      :voted(put_question(house, orders, amendment.number, :business(amendment.mover), stakes))
     }
 
     if outcome.is_carried() { clauses = amendment.change.applied_to(clauses) }
@@ -341,18 +344,17 @@ fn settles(earlier: TakenAmendment, later: Amendment) -> Bool {
 // How a question would go if it were put first, with no bill amended or passed. Returns none if it
 // isn't on the paper.
 pub fn rehearse(house: House, paper: Paper, orders: Orders, question: Number) -> Division? {
-  if question == paper.confidence {
-    return put_question(house, orders, question, house.government, :confidence(house.laws))
-  }
+  if question == paper.confidence { return put_confidence(house, orders, question) }
 
   for bill in paper.bills {
     if bill.number == question {
-      return put_question(house, orders, question, bill.mover, bill_stakes(house, bill.clauses))
+      stakes = bill_stakes(house, bill.clauses)
+      return put_question(house, orders, question, :business(bill.mover), stakes)
     }
 
     if bill.amendments.first_where(amendment => amendment.number == question) is some(amendment) {
       stakes = amendment_stakes(house, bill.clauses, amendment)
-      return put_question(house, orders, question, amendment.mover, stakes)
+      return put_question(house, orders, question, :business(amendment.mover), stakes)
     }
   }
 
@@ -369,19 +371,23 @@ fn amendment_stakes(house: House, clauses: [Clause], amendment: Amendment) -> St
   :change(policy.enact(house.laws, clauses), policy.enact(house.laws, amended))
 }
 
+fn put_confidence(house: House, orders: Orders, question: Number) -> Division {
+  put_question(house, orders, question, Motion.of_confidence(house), :confidence(house.laws))
+}
+
 fn put_question(
   house: House,
   orders: Orders,
   question: Number,
-  mover: PartyId,
+  motion: Motion,
   stakes: Stakes,
 ) -> Division {
   claim result.ballots.size == house.members.size
-  claim procedure.is_roll_call(result, benches(house, orders), question, mover, match stakes {
+  claim procedure.is_roll_call(result, benches(house, orders), question, motion, match stakes {
     :change(from, to) => procedure.gains(house.members, from, to)
     :confidence(laws) => procedure.contentment(house.members, laws)
   })
 
-  whips = List.filled_by(house.parties.size, party => orders.whip(party, question, mover))
+  whips = List.filled_by(house.parties.size, party => orders.whip(party, question, motion))
   division.divide(house.influences(stakes, whips))
 }
