@@ -1,5 +1,5 @@
 // Whether a sitting's record agrees with the rows that are saved beside it, for `State.rules`.
-import ./house { House, Member, Party }
+import ./house { Day, House, Member, Party }
 import ./paper { Paper }
 import ./sitting { Sitting }
 
@@ -23,6 +23,7 @@ pub fn agrees_with_house(record: Sitting, was: House, now: House) -> Bool {
   now.laws == record.laws
     and record.government == was.government
     and now.government == (record.successor else was.government)
+    and now.partners == record.partners
     and keeps_seats(was.members, now.members)
     and now.parties.size == was.parties.size
     and every party in 0..was.parties.size {
@@ -32,15 +33,17 @@ pub fn agrees_with_house(record: Sitting, was: House, now: House) -> Bool {
 
 fn agrees_with_party(record: Sitting, party: Int, was: Party, now: Party) -> Bool {
   broken = record.promises.count(judged => judged.verdict is :broken and judged.promise.by == party)
-  has_survived = party == record.government and record.successor is none
+  has_survived = record.successor is none
+  has_led = has_survived and party == record.government
+  has_backed = has_survived and record.partners.any(partner => partner == party)
   now.platform == was.platform
     and now.broken_promises == was.broken_promises + broken
-    and if has_survived {
-      now.nights_in_office.last() == record.day
-        and now.nights_in_office[..now.nights_in_office.size - 1] == was.nights_in_office
-    } else {
-      now.nights_in_office == was.nights_in_office
-    }
+    and gains_night(was.nights_in_office, now.nights_in_office, record.day, has_led)
+    and gains_night(was.nights_as_partner, now.nights_as_partner, record.day, has_backed)
+}
+
+fn gains_night(was: [Day], now: [Day], night: Day, is_earned: Bool) -> Bool {
+  if is_earned { now.last() == night and now[..now.size - 1] == was } else { now == was }
 }
 
 // A published ballot is known only by its seat, so a member who moved would take another's votes.

@@ -31,7 +31,8 @@ pub data Member {
 pub data Party {
   platform: List<Clause>,  // what most of its districts want, with a clause for each topic
   broken_promises: Size = 0,
-  nights_in_office: List<Day> = [],  // when it was the government, and survived
+  nights_in_office: List<Day> = [],   // when it was the government, and survived
+  nights_as_partner: List<Day> = [],  // when it was a partner in one that survived
 }
 
 pub data House {
@@ -40,6 +41,7 @@ pub data House {
   members: List<Member>,
   government: PartyId,
   laws: List<Clause> = [],
+  partners: List<PartyId> = [],  // in office with the governing party, in the order of joining
 }
 
 // Elects a house, which is the same for the same arguments. With three parties or more, none has a

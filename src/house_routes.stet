@@ -59,6 +59,7 @@ data PartyView is Json { place: Int, party: Text, seats: Int, platform: List<Cla
 
 pub data StandingsView is Json {
   government: Text,
+  partners: List<Text>,
   next_in_line: Text,
   laws: List<ClauseView>,
   parties: List<PartyView>,
@@ -81,6 +82,7 @@ pub fn standings_view(state: State, viewer: Viewer) -> StandingsView {
 
   StandingsView {
     government: viewer.chamber.party_name(elected.government),
+    partners: elected.partners.map(party => viewer.chamber.party_name(party)),
     next_in_line: viewer.chamber.party_name(elected.next_in_line()),
     laws: elected.laws.map(law => clause_view(law)),
     parties: parties.sorted_by(party => party.place),

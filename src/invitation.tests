@@ -208,10 +208,10 @@ fn agree(host: TestClient, guest: TestClient, path: Str) {
   expect take_up(guest, path, invite(host, path, party)).status() == 200
 }
 
-fn promises_in(night: Reply) -> List<Text> {
-  List.filled_by(night.int_at("promises.size"), at => {
+fn promises_in(summary: Reply) -> List<Text> {
+  List.filled_by(summary.int_at("promises.size"), at => {
     fields = ["by", "to", "question", "vote", "verdict"]
-    fields.map(field => night.json_at("promises.{at}.{field}").replace(`"`, "")).join(" ")
+    fields.map(field => summary.json_at("promises.{at}.{field}").replace(`"`, "")).join(" ")
   })
 }
 
@@ -278,5 +278,110 @@ test "an acceptance that races the sitting either counts or is refused" with sce
     counted = promises_in(replies[1]) == ["Coral Amber 1 no kept"]
     expect replies[0].status() == if counted { 200 } else { 404 }
     expect invitations_of(coral, path).is_empty()
+  })
+}
+
+fn whip_on_confidence(leader: TestClient, path: Str, told: Str) {
+  question = leader.get("{path}/paper").int_at("confidence.number")
+  expect whip(leader, path, question, told).status() == 200
+}
+
+// Holds today's sitting, and says how the vote of confidence went and who is then in office, on
+// which the summary and the standings have to agree.
+fn night(speaker: TestClient, path: Str) -> Text {
+  summary = call_sitting(speaker, path, speaker.get("{path}/paper").text_at("day"))
+  survived = summary.json_at("confidence.survived") == "true"
+  leader = summary.text_at(if survived { "confidence.government" } else { "confidence.successor" })
+  partners = summary.json_at("confidence.partners")
+  standings = speaker.get("{path}/standings")
+  expect standings.text_at("government") == leader and standings.json_at("partners") == partners
+
+  (ayes, noes) = (summary.int_at("confidence.tally.ayes"), summary.int_at("confidence.tally.noes"))
+  "{if survived { "survives" } else { "falls" }} {ayes}-{noes}: {leader} {partners.replace(`"`, "")}"
+}
+
+// One part of each party's score, in the order of joining.
+fn points(viewer: TestClient, path: Str, part: Str) -> List<Int> {
+  standings = viewer.get("{path}/standings")
+  List
+    .filled_by(5, at => at)
+    .sorted_by(at => standings.text_at("parties.{at}.party"))
+    .map(at => standings.int_at("parties.{at}.score.{part}"))
+}
+
+// Blue has invited Amber and Coral, and only Amber has accepted. Dusk is against them.
+fn courted_class() -> Class {
+  class = calm_class()
+  agree(class.blue, class.amber, class.path)
+  expect invite(class.blue, class.path, "Coral").status() == 201
+  whip_on_confidence(class.dusk, class.path, "no")
+  class
+}
+
+test "a partner stays all week without another invitation, and scores each night" with scenarios {
+  with_server(() => {
+    Class { path, speaker, amber, blue, coral, dusk, elm } = courted_class()
+    expect speaker.get("{path}/standings").json_at("partners") == "[]"
+    expect night(speaker, path) == "survives 20-11: Blue [Amber]"
+    expect promises_in(elm.get("{path}/sittings/monday")) == ["Amber Blue 1 aye kept"]
+    expect points(speaker, path, "office") == [10, 15, 0, 0, 0]
+
+    expect [amber, blue, coral, dusk, elm].all(leader => invitations_of(leader, path).is_empty())
+    expect confidence_whip(amber, path) == "aye" and confidence_whip(coral, path) == "free"
+    for _ in 0..4 { expect night(speaker, path) == "survives 20-0: Blue [Amber]" }
+    expect points(speaker, path, "office") == [80, 120, 0, 0, 0]
+  })
+}
+
+test "a party that breaks its promise to the government doesn't join it" with scenarios {
+  with_server(() => {
+    Class { path, speaker, amber, .. } = courted_class()
+    whip_on_confidence(amber, path, "abstain")
+    expect night(speaker, path) == "survives 11-11: Blue []"
+    expect points(speaker, path, "office") == [0, 15, 0, 0, 0]
+    expect points(speaker, path, "promises") == [-30, 0, 0, 0, 0]
+  })
+}
+
+test "a partner leaves by any other whip, and keeps its points and its good name" with scenarios {
+  with_server(() => {
+    Class { path, speaker, amber, .. } = courted_class()
+    expect night(speaker, path) == "survives 20-11: Blue [Amber]"
+    whip_on_confidence(amber, path, "free")
+    expect night(speaker, path) == "survives 11-0: Blue []"
+    expect points(speaker, path, "office") == [10, 30, 0, 0, 0]
+    expect points(speaker, path, "promises") == [0, 0, 0, 0, 0]
+
+    // An aye doesn't bring it back, and Monday's summary is as it was.
+    whip_on_confidence(amber, path, "aye")
+    expect night(speaker, path) == "survives 20-0: Blue []"
+    expect amber.get("{path}/sittings/monday").json_at("confidence.partners") == `["Amber"]`
+  })
+}
+
+test "the government can't invite its partner, and lists new ones in the order of joining"
+    with scenarios {
+  with_server(() => {
+    Class { path, speaker, amber, blue, coral, dusk, elm } = calm_class()
+    agree(blue, coral, path)
+    expect night(speaker, path) == "survives 21-0: Blue [Coral]"
+    expect refusal(invite(blue, path, "Coral")) == "409 in_office"
+    expect refusal(invite(coral, path, "Blue")) == "409 in_office"
+    expect invite(dusk, path, "Coral").status() == 201
+
+    for guest in [elm, amber] { agree(blue, guest, path) }
+    expect night(speaker, path) == "survives 41-0: Blue [Amber,Coral,Elm]"
+  })
+}
+
+test "invitations and partnerships outlast their leaders' accounts" with scenarios {
+  with_server(() => {
+    Class { path, speaker, amber, blue, .. } = calm_class()
+    sent = invite(blue, path, "Amber")
+    expect blue.delete("/me").status() == 204
+    wait(1m)
+    expect take_up(amber, path, sent).status() == 200 and amber.delete("/me").status() == 204
+    wait(1m)
+    for _ in 0..2 { expect night(speaker, path) == "survives 20-0: Blue [Amber]" }
   })
 }

@@ -55,7 +55,8 @@ pub fn send_invitation(
   us = viewer.party()
   if viewer.chamber.stage is not :in_session(_) { fail chamber.not_in_session() }
   them = viewer.other_party(new.party)
-  if them == viewer.house(state).government {
+  elected = viewer.house(state)
+  if them == elected.government or (us == elected.government and elected.partners.has(them)) {
     fail error.conflict("That party is already in office.", code: "in_office")
   }
 

@@ -13,11 +13,15 @@ pub data Orders {
 }
 
 // Who puts a question to the house. Business is a bill or an amendment.
-pub type Motion = business(mover: PartyId) | confidence(government: PartyId)
+pub type Motion =
+  | business(mover: PartyId)
+  | confidence(government: PartyId, partners: List<PartyId>)
 
-pub fn Motion.of_confidence(house: House) -> Motion { :confidence(house.government) }
+pub fn Motion.of_confidence(house: House) -> Motion {
+  :confidence(house.government, house.partners)
+}
 
-pub table Motion.mover(self) -> PartyId { :business(party) or :confidence(party) => party }
+pub table Motion.mover(self) -> PartyId { :business(party) or :confidence(party, _) => party }
 
 // A leader who has given no whip keeps their first promise on the question. With no promise either,
 // they're for their own motion, and otherwise allow a free vote, unless they've taken a side on
@@ -31,13 +35,13 @@ pub fn Orders.whip(self, party: PartyId, question: Number, motion: Motion) -> Wh
   if promised is some(promise) { return promise.vote.as_whip() }
   if party == motion.mover() { return :aye }
 
-  :confidence(government) = motion else return :free
+  :confidence(government, partners) = motion else return :free
   if @invitations.first_where(sent => sent.to == party) is some(accepted) {
     return accepted.promise(government, question).vote.as_whip()
   }
 
   is_challenger = @invitations.any(sent => sent.from == party)
-  if is_challenger { :no } else { :free }
+  if is_challenger { :no } else if partners.has(party) { :aye } else { :free }
 }
 
 // Every promise about tonight, in the order that they're published.
@@ -47,7 +51,7 @@ pub fn Orders.all_promises(self, government: PartyId, confidence: Number) -> Lis
 
 pub fn Orders.breaks_promise(self, party: PartyId, question: Number, motion: Motion) -> Bool {
   given = @whip(party, question, motion)
-  made = if motion is :confidence(government) {
+  made = if motion is :confidence(government, _) {
     @all_promises(government, question)
   } else {
     @promises

@@ -73,13 +73,14 @@ pub spec fn whip_for(orders: Orders, party: PartyId, question: Number, motion: M
 pub spec fn usual_whip(orders: Orders, party: PartyId, motion: Motion) -> Whip {
   match motion {
     :business(mover) => if party == mover { :aye } else { :free }
-    :confidence(government) => {
+    :confidence(government, partners) => {
       if party == government { return :aye }
       if orders.invitations.find_where(sent => sent.to == party) is some(first) {
         return if orders.invitations[first].from == government { :aye } else { :no }
       }
 
-      if any sent in orders.invitations { sent.from == party } { :no } else { :free }
+      if any sent in orders.invitations { sent.from == party } { return :no }
+      if partners.has(party) { :aye } else { :free }
     }
   }
 }
@@ -171,7 +172,7 @@ pub spec fn are_bills_counted(taken: [TakenBill], benches: Benches, morning: [Cl
 // Every vote of the night is a roll call of the house as it was that morning.
 pub spec fn is_night_counted(record: Sitting, morning: House, orders: Orders) -> Bool {
   voters = benches(morning, orders)
-  motion = Motion.confidence(morning.government)
+  motion = Motion.confidence(morning.government, morning.partners)
   pressures = contentment(morning.members, record.laws)
   are_bills_counted(record.bills, voters, morning.laws)
     and is_roll_call(record.confidence, voters, record.confidence_number, motion, pressures)

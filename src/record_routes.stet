@@ -46,6 +46,7 @@ data ConfidenceView is Json {
   tally: Tally,
   survived: Bool,
   successor: Text?,
+  partners: List<Text>,
 }
 
 data PromiseView is Json { by: Text, to: Text, question: Number, vote: Vote, verdict: Verdict }
@@ -102,6 +103,7 @@ fn sitting_view(record: Sitting, chamber: Chamber) -> SittingView {
       tally: division_view.tally(record.confidence),
       survived: record.successor is none,
       successor: record.successor.map(party => chamber.party_name(party)),
+      partners: record.partners.map(party => chamber.party_name(party)),
     },
     laws: record.laws,
     promises: record.promises.map(judged => PromiseView {
@@ -141,10 +143,12 @@ spec fn reports_night(view: SittingView, record: Sitting, chamber: Chamber) -> B
 }
 
 spec fn reports_confidence(view: ConfidenceView, record: Sitting, chamber: Chamber) -> Bool {
-  ConfidenceView { number, government, tally, survived, successor } = view
+  ConfidenceView { number, government, tally, survived, successor, partners } = view
   number == record.confidence_number
     and chamber.names(record.government, government)
     and tally.totals(record.confidence)
+    and partners.size == record.partners.size
+    and (every at, party in record.partners { chamber.names(party, partners[at]) })
     and match record.successor {
       none => survived and successor is none
       some(party) => not survived and successor is some(name) and chamber.names(party, name)

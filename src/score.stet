@@ -11,6 +11,11 @@ table points_for_surviving(night: Day) -> Int {
   else    => 15
 }
 
+table points_for_partner(night: Day) -> Int {
+  :friday => 40
+  else    => 10
+}
+
 pub data Score is Json { districts: Int, office: Int, promises: Int, total: Int }
 
 // It takes the average mood of a party's districts, so a small party can do as well as a large one.
@@ -19,6 +24,7 @@ pub fn of(house: House, party: PartyId) -> Score {
   moods = bench.sum(member => policy.mood(member.petitions, house.laws))
   districts = (points_per_mood * moods).floor_div(bench.size)
   office = house.parties[party].nights_in_office.sum(night => points_for_surviving(night))
+    + house.parties[party].nights_as_partner.sum(night => points_for_partner(night))
   promises = -cost_of_broken_promise * house.parties[party].broken_promises
   Score { districts, office, promises, total: districts + office + promises }
 }

@@ -1,7 +1,8 @@
 // One night's sitting: each bill's amendments in order, then that bill, and lastly confidence.
 import ./audit
+import ./coalition
 import ./deal { JudgedPromise, Promise, Verdict }
-import ./division { Division, Vote }
+import ./division { Division, Vote, Whip }
 import ./house { Day, House, Party, PartyId, Stakes, min_parties }
 import ./orders { Motion, Orders }
 import ./paper { Amendment, Bill, Number, Paper }
@@ -32,7 +33,8 @@ pub data TakenBill {
   outcome: Outcome,
 }
 
-// The published record of a night. `successor` took office, if the government fell.
+// The published record of a night. `successor` took office, if the government fell, and `partners`
+// were in office with the governing party afterward.
 pub data Sitting {
   day: Day,
   bills: List<TakenBill>,
@@ -42,6 +44,7 @@ pub data Sitting {
   successor: PartyId?,
   laws: List<Clause>,
   promises: List<JudgedPromise> = [],
+  partners: List<PartyId> = [],
 }
 
 // Returns none if that question wasn't put to a vote.
@@ -218,11 +221,16 @@ pub fn hold(edit house: House, paper: Paper, orders: Orders) -> Sitting {
 
   government = house.government
   confidence = put_confidence(house, orders, paper.confidence)
-  successor: PartyId? = if confidence.noes > confidence.ayes { house.next_in_line() } else { none }
-  if successor is some(party) {
-    house.government = party
+  whips = party_whips(house, orders, paper.confidence, Motion.of_confidence(house))
+  var successor: PartyId? = none
+  if confidence.noes > confidence.ayes {
+    house.government = house.next_in_line()
+    house.partners = []
+    successor = house.government
   } else {
+    house.partners = coalition.loyal_partners(house, orders.invitations, whips)
     house.parties[government].nights_in_office.push(paper.day)
+    for party in house.partners { house.parties[party].nights_as_partner.push(paper.day) }
   }
 
   var record = Sitting {
@@ -233,6 +241,7 @@ pub fn hold(edit house: House, paper: Paper, orders: Orders) -> Sitting {
     government,
     successor,
     laws: house.laws,
+    partners: house.partners,
   }
 
   // Members hear of these once the votes are published, so they count from the next sitting.
@@ -258,6 +267,7 @@ spec fn are_blamed(was: [Party], now: [Party], promises: [JudgedPromise]) -> Boo
     now[party].broken_promises == was[party].broken_promises + broken
       and now[party].platform == was[party].platform
       and now[party].nights_in_office == was[party].nights_in_office
+      and now[party].nights_as_partner == was[party].nights_as_partner
   }
 }
 
@@ -388,6 +398,9 @@ fn put_question(
     :confidence(laws) => procedure.contentment(house.members, laws)
   })
 
-  whips = List.filled_by(house.parties.size, party => orders.whip(party, question, motion))
-  division.divide(house.influences(stakes, whips))
+  division.divide(house.influences(stakes, party_whips(house, orders, question, motion)))
+}
+
+fn party_whips(house: House, orders: Orders, question: Number, motion: Motion) -> List<Whip> {
+  List.filled_by(house.parties.size, party => orders.whip(party, question, motion))
 }

@@ -175,6 +175,8 @@ type Fraud =
   | lost_petition
   | blame
   | office
+  | false_partner
+  | partner_night
   | lost_bill
   | wrong_day
 
@@ -192,6 +194,8 @@ test "a sitting's record agrees with the paper and the house" {
       :lost_petition => elected.members[0].petitions.truncate(1)
       :blame => elected.parties[0].broken_promises += 1
       :office => elected.parties[0].nights_in_office.push(:friday)
+      :false_partner => elected.partners.push((elected.government + 1) % 3)
+      :partner_night => elected.parties[0].nights_as_partner.push(:friday)
       :lost_bill => record.bills.clear()
       :wrong_day => record.day = :friday
     }))
