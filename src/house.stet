@@ -122,7 +122,8 @@ fn House.by_size(self) -> List<PartyId> {
   List<PartyId>.filled_by(@parties.size, party => party).sorted_by(party => -@seats(party))
 }
 
-// Who takes office if the government falls: the next largest party, or after the last the largest.
+// Who takes office if the government falls and no coalition is formed: the next largest party, or
+// after the last the largest.
 pub fn House.next_in_line(self) -> PartyId {
   require @parties.size >= min_parties
 

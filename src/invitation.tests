@@ -108,7 +108,7 @@ test "a party that asks to lead can't follow, and one that follows can't lead" w
 test "a party that has accepted can still be invited, and nobody else learns why it declines"
     with scenarios {
   with_server(() => {
-    Class { path, amber, coral, elm, .. } = calm_class()
+    Class { path, speaker, amber, coral, elm, .. } = calm_class()
     from_amber = invite(amber, path, "Coral")
     expect take_up(coral, path, from_amber).status() == 200
     from_elm = invite(elm, path, "Coral")
@@ -122,6 +122,9 @@ test "a party that has accepted can still be invited, and nobody else learns why
     kill()
     start([])
     expect invitations_of(coral, path) == ["Amber Coral accepted", "Elm Coral open"]
+    expect night(speaker, path) == "falls 11-19: Amber [Coral]"
+    monday = elm.get("{path}/sittings/monday")
+    expect promises_in(monday) == ["Coral Amber 1 no kept"] and not monday.contains("Elm")
   })
 }
 
@@ -383,5 +386,86 @@ test "invitations and partnerships outlast their leaders' accounts" with scenari
     expect take_up(amber, path, sent).status() == 200 and amber.delete("/me").status() == 204
     wait(1m)
     for _ in 0..2 { expect night(speaker, path) == "survives 20-0: Blue [Amber]" }
+  })
+}
+
+test "a challenger takes office with its partner, and they score from the next night"
+    with scenarios {
+  with_server(() => {
+    Class { path, speaker, amber, coral, .. } = calm_class()
+    agree(amber, coral, path)
+    expect night(speaker, path) == "falls 11-19: Amber [Coral]"
+    expect points(speaker, path, "office") == [0, 0, 0, 0, 0]
+    expect night(speaker, path) == "survives 19-0: Amber [Coral]"
+    expect points(speaker, path, "office") == [15, 0, 10, 0, 0]
+  })
+}
+
+test "a challenger that doesn't whip no forms no coalition, and breaks no promise" with scenarios {
+  with_server(() => {
+    Class { path, speaker, amber, coral, elm, .. } = calm_class()
+    agree(amber, coral, path)
+    whip_on_confidence(amber, path, "abstain")
+    whip_on_confidence(elm, path, "no")
+    expect night(speaker, path) == "falls 11-21: Dusk []"
+    expect promises_in(elm.get("{path}/sittings/monday")) == ["Coral Amber 1 no kept"]
+    expect points(speaker, path, "promises") == [0, 0, 0, 0, 0]
+  })
+}
+
+test "office goes to the coalition with the most seats, of those that kept their word"
+    with scenarios {
+  with_server(() => {
+    Class { path, speaker, amber, coral, dusk, elm, .. } = calm_class()
+    agree(amber, dusk, path)
+    agree(coral, elm, path)
+    if each(true, false) {
+      expect night(speaker, path) == "falls 11-41: Coral [Elm]"
+    } else {
+      whip_on_confidence(elm, path, "abstain")
+      expect night(speaker, path) == "falls 11-30: Amber [Dusk]"
+      expect points(speaker, path, "promises") == [0, 0, 0, 0, -30]
+    }
+  })
+}
+
+test "of two coalitions with as many seats, the larger challenger's wins" with scenarios {
+  with_server(() => {
+    // The parties have 7, 9, 8, 10 and 8 seats, and Dusk governs.
+    Class { path, speaker, amber, blue, coral, elm, .. } = calm_class(seed: 10)
+    agree(amber, blue, path)
+    agree(coral, elm, path)
+    expect night(speaker, path) == "falls 10-32: Coral [Elm]"
+  })
+}
+
+test "a partner may join a challenger, or break that promise and stay" with scenarios {
+  with_server(() => {
+    Class { path, speaker, amber, coral, .. } = courted_class()
+    expect night(speaker, path) == "survives 20-11: Blue [Amber]"
+    agree(coral, amber, path)
+    if each(true, false) {
+      expect night(speaker, path) == "falls 11-19: Coral [Amber]"
+      expect points(speaker, path, "office") == [10, 15, 0, 0, 0]
+      expect points(speaker, path, "promises") == [0, 0, 0, 0, 0]
+    } else {
+      whip_on_confidence(amber, path, "aye")
+      expect night(speaker, path) == "survives 20-10: Blue [Amber]"
+      expect points(speaker, path, "office") == [20, 30, 0, 0, 0]
+      expect points(speaker, path, "promises") == [-30, 0, 0, 0, 0]
+    }
+  })
+}
+
+test "a partner may lead the challenge, and the other partners go out with the government"
+    with scenarios {
+  with_server(() => {
+    Class { path, speaker, amber, blue, coral, dusk, elm } = calm_class()
+    for guest in [amber, coral] { agree(blue, guest, path) }
+    expect night(speaker, path) == "survives 30-0: Blue [Amber,Coral]"
+    for guest in [elm, dusk] { agree(amber, guest, path) }
+    expect confidence_whip(amber, path) == "no" and confidence_whip(coral, path) == "aye"
+    expect night(speaker, path) == "falls 21-31: Amber [Dusk,Elm]"
+    expect points(speaker, path, "office") == [10, 15, 10, 0, 0]
   })
 }

@@ -224,9 +224,10 @@ pub fn hold(edit house: House, paper: Paper, orders: Orders) -> Sitting {
   whips = party_whips(house, orders, paper.confidence, Motion.of_confidence(house))
   var successor: PartyId? = none
   if confidence.noes > confidence.ayes {
-    house.government = house.next_in_line()
-    house.partners = []
-    successor = house.government
+    incoming = coalition.successor(house, orders.invitations, whips)
+    house.government = incoming.leader
+    house.partners = incoming.partners
+    successor = incoming.leader
   } else {
     house.partners = coalition.loyal_partners(house, orders.invitations, whips)
     house.parties[government].nights_in_office.push(paper.day)

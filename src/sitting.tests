@@ -1,5 +1,6 @@
 import ./division { Whip }
 import ./house { Member, Party }
+import ./invitation { Invitation }
 import ./paper { Change }
 import ./policy { Petition }
 
@@ -81,6 +82,25 @@ test "a government that loses confidence gives way to the next largest party" {
   night = hold(edit quiet, Paper.first(), whipping([(1, 1, :no), (2, 1, :no)]))
   expect night.government == 0 and night.successor == 1 and quiet.government == 1
   expect quiet.parties.all(party => party.nights_in_office.is_empty())
+}
+
+test "of two coalitions that are alike, the earlier challenger's wins, even if its members rebel" {
+  seats: List<PartyId> = [0, 1, 1, 2, 2, 3, 3, 4, 4]
+  var level = House {
+    ..quiet_house(),
+    parties: List.filled(5, Party { platform: [] }),
+    members: seats.map(party => Member { name: "", district: "", party, starting_loyalty: 5 }),
+    laws: [:free_buses],
+  }
+
+  level.members[each(3, 7)].petitions = [Petition { clause: :free_buses, strength: 5 }]
+  invitations: List<Invitation> = [
+    Invitation { from: 3, to: 1, is_accepted: true },
+    Invitation { from: 2, to: 4, is_accepted: true },
+  ]
+  night = hold(edit level, Paper.first(), Orders { invitations })
+  expect (night.confidence.ayes, night.confidence.noes) == (2, 7)
+  expect night.successor == 2 and night.partners == [4]
 }
 
 test "a rebel can bring down a bill, and an amendment can win them back" {
