@@ -4,6 +4,7 @@ import random { Rng }
 import ./deal { Promise }
 import ./division { Division, Vote, Whip }
 import ./house { House, Member }
+import ./invitation { Invitation }
 import ./orders { Orders }
 import ./paper { Bill, Change, Paper }
 import ./policy { Clause, Topic }
@@ -29,22 +30,74 @@ fn mood(member: Member, laws: Statutes) -> Int {
   )
 }
 
-// `morning` is the house before the sitting. The rest is what the model has worked out.
+data Office { leader: Int, partners: Set<Int> }
+
+// `morning` is the house before the sitting, and `confidence` is that question's number. The rest
+// is what the model has worked out.
 data Model {
   morning: House,
+  confidence: Int,
   given: Orders,
+  office: Office,
   laws: Statutes,
   broken: List<Int>,
   voted: Map<Int, Int>,
 }
 
+fn Model.promises(self) -> List<Promise> {
+  var made = copy @given.promises
+  for sent in @given.invitations {
+    vote: Vote = if sent.from == @office.leader { :aye } else { :no }
+    made.push(Promise { by: sent.to, to: sent.from, question: @confidence, vote })
+  }
+
+  made
+}
+
+fn Model.guests(self, host: Int) -> List<Int> {
+  @given.invitations.filter(sent => sent.from == host).map(sent => Int(sent.to))
+}
+
 fn Model.whip(self, party: Int, question: Int, mover: Int) -> Text {
   if @given.whips.get((party, question)) is some(told) { return told.name }
-  for promise in @given.promises {
+  for promise in @promises() {
     if promise.by == party and promise.question == question { return promise.vote.name }
   }
 
+  if question == @confidence and party != @office.leader {
+    if not @guests(party).is_empty() { return "no" }
+    if @office.partners.has(party) { return "aye" }
+  }
+
   if party == mover { "aye" } else { "free" }
+}
+
+fn Model.whipped(self, parties: [Int], told: Str) -> Set<Int> {
+  Set.of(parties.filter(party => @whip(party, @confidence, @office.leader) == told))
+}
+
+fn Model.office_after_surviving(self) -> Office {
+  Office { ..@office, partners: @whipped(@office.partners.keys() + @guests(@office.leader), "aye") }
+}
+
+// The challengers are tried in the order of `line`, so the larger keeps a tie.
+fn Model.office_after_falling(self, line: [Int]) -> Office {
+  place = line.find(@office.leader) else panic("every party is in line")
+  var best = Office { leader: line[(place + 1) % line.size], partners: Set() }, most = 0
+  for leader in line {
+    partners = @whipped(@guests(leader), "no")
+    if leader == @office.leader or @whipped([leader], "no").is_empty() or partners.is_empty() {
+      continue
+    }
+
+    seats = @morning.members.count(member => member.party == leader or partners.has(member.party))
+    if seats > most {
+      best = Office { leader, partners }
+      most = seats
+    }
+  }
+
+  best
 }
 
 // Checks each ballot, and returns the ayes less the noes.
@@ -156,6 +209,21 @@ fn give_orders(edit rng: Rng, tonight: Paper, parties: Int) -> Orders {
   given
 }
 
+// About a third of the parties send invitations, and most of the others accept one.
+fn agree_invitations(edit rng: Rng, office: Office, parties: Int) -> List<Invitation> {
+  hosts = List.filled_by(parties, party => party).filter(_ => rng.below(3) == 0)
+  var agreed = List<Invitation>()
+  for to in 0..parties {
+    if to == office.leader or hosts.has(to) or rng.below(5) == 0 { continue }
+    from = rng.choice(hosts) else break
+    if from == office.leader and office.partners.has(to) { continue }
+    agreed.push(Invitation { from, to, is_accepted: true })
+  }
+
+  rng.shuffle(edit agreed)
+  agreed
+}
+
 // Largest first, and then in the order that they joined.
 fn line_of_succession(country: House) -> List<Int> {
   var line = List<Int>()
@@ -170,27 +238,39 @@ fn line_of_succession(country: House) -> List<Int> {
 
 // What's left of each score, without office and promises, is ten times the average mood, rounded
 // down.
-fn check_scores(country: House, laws: Statutes, office: [Int], broken: [Int]) {
+fn check_scores(country: House, laws: Statutes, for_office: [Int], broken: [Int]) {
   for party in 0..country.parties.size {
     bench = country.members.filter(member => member.party == party)
-    left = score.of(country, party).total - office[party] + 30 * broken[party]
+    left = score.of(country, party).total - for_office[party] + 30 * broken[party]
     expect left * bench.size
       <= 10 * bench.sum(member => mood(member, laws))
       < (left + 1) * bench.size
   }
 }
 
-type FewParties = Int where 2 <= it <= 5
+type FewParties = Int where 2 <= it <= 9
 
-test "a week goes as the rules say" (seed: Int, parties: FewParties) {
+// Few governments survive their districts' petitions, so a calm week has none.
+test "a week goes as the rules say" (seed: Int, parties: FewParties, is_calm: Bool) {
+  has_invitations = each(false, true)
   var rng = random.stream(seed, 99), country = house.elect(seed, parties), tonight = Paper.first()
   var laws = Statutes(), broken = List.filled(parties, 0)
-  var office = List.filled(parties, 0), falls = 0
   line = line_of_succession(country)
+  var office = Office { leader: line[0], partners: Set() }
+  var for_office = List.filled(parties, 0), falls = 0
   loop {
+    if is_calm {
+      for edit member in country.members { member.petitions.clear() }
+    }
+
     table_business(edit rng, edit tonight, parties)
-    given = give_orders(edit rng, tonight, parties)
-    var model = Model { morning: country, given, laws, broken, voted: Map() }
+    var given = give_orders(edit rng, tonight, parties)
+    if has_invitations {
+      given.invitations = agree_invitations(edit rng, office, parties)
+    }
+
+    confidence = tonight.confidence
+    var model = Model { morning: country, confidence, given, office, laws, broken, voted: Map() }
     government = country.government
     record = sitting.hold(edit country, tonight, given)
 
@@ -207,13 +287,21 @@ test "a week goes as the rules say" (seed: Int, parties: FewParties) {
     expect (country.government == government) == (margin >= 0)
     if margin < 0 {
       falls += 1
+      office = model.office_after_falling(line)
     } else {
-      office[government] += if tonight.day is :friday { 60 } else { 15 }
+      office = model.office_after_surviving()
+      for_office[government] += if tonight.day is :friday { 60 } else { 15 }
+      for party in office.partners {
+        for_office[party] += if tonight.day is :friday { 40 } else { 10 }
+      }
     }
 
-    expect country.government == line[falls % parties]
+    if not has_invitations { expect country.government == line[falls % parties] }
+    expect country.government == office.leader and record.partners == country.partners
+    expect country.partners.map(party => Int(party)) == office.partners.keys().sorted()
 
-    for promise in given.promises {
+    expect record.promises.map(judged => judged.promise) == model.promises()
+    for promise in model.promises() {
       mover = model.voted.get(promise.question) else continue
       if model.whip(promise.by, promise.question, mover) != promise.vote.name {
         broken[promise.by] += 1
@@ -221,7 +309,7 @@ test "a week goes as the rules say" (seed: Int, parties: FewParties) {
     }
 
     expect country.parties.map(party => Int(party.broken_promises)) == broken
-    check_scores(country, laws, office, broken)
+    check_scores(country, laws, for_office, broken)
     tonight = tonight.next() else break
     country.receive_petitions(tonight.day)
   }
