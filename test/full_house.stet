@@ -72,6 +72,41 @@ fn give_every_order(leaders: [web.Client], id: Str, questions: [Int]) {
   })
 }
 
+fn invite(leader: web.Client, id: Str, party: Int) -> Text {
+  invitation = json.object().put("party", party_name(party))
+  send(leader, "POST", "/chambers/{id}/invitations", invitation).at("id").text()
+}
+
+// The governing party comes first.
+fn in_office(viewer: web.Client, id: Str) -> List<Int> {
+  standings = fetch(viewer, "/chambers/{id}/standings")
+  var names: List<Text> = [standings.at("government").text()]
+  for partner in standings.at("partners").items() { names.push(partner.text()) }
+  names.map(name => name.trim_chars("P").to_int() else panic("a party is named by its number"))
+}
+
+// One challenger wins over every party but the governing one.
+fn unite_opposition(leaders: [web.Client], id: Str) {
+  government = in_office(leaders[0], id)[0]
+  challenger = (government + 1) % parties
+  _ = tasks.map_index(parties, party => {
+    if party == government or party == challenger { return }
+    sent = invite(leaders[challenger], id, party)
+    _ = send(leaders[party], "POST", "/chambers/{id}/invitations/{sent}/acceptance", json.object())
+  })
+}
+
+// Every leader acts at once, and invites every party that they may.
+fn send_every_invitation(leaders: [web.Client], id: Str) {
+  office = in_office(leaders[0], id)
+  _ = tasks.map_index(parties, party => {
+    for other in 0..parties {
+      is_in_office = other == office[0] or (party == office[0] and office.has(other))
+      if other != party and not is_in_office { _ = invite(leaders[party], id, other) }
+    }
+  })
+}
+
 fn main() {
   var server = start()
   speaker = sign_up("speaker")
@@ -93,7 +128,12 @@ fn main() {
   seats = fetch(speaker, "/chambers/{id}/members").root().items().count()
   for day in days {
     questions = fill_paper(leaders, id)
-    if day == "friday" { give_every_order(leaders, id, questions) }
+    if day == "wednesday" { unite_opposition(leaders, id) }
+    if day == "friday" {
+      send_every_invitation(leaders, id)
+      give_every_order(leaders, id, questions)
+    }
+
     if day == "wednesday" {
       _ = exec.stop(server, :kill, 0s)
       server = start()
@@ -104,6 +144,10 @@ fn main() {
     Console.print("{day}: {questions.size} votes of {seats} members in {Clock.monotonic() - began}")
     if day == "friday" and record.at("promises").items().count() != 20 * parties {
       panic("a promise is lost")
+    }
+
+    if day == "wednesday" and in_office(speaker, id).size != parties - 1 {
+      panic("a partner is lost")
     }
 
     for question in questions {
