@@ -174,6 +174,8 @@ fn promises_in(deals: [(Text, Deal)]) -> List<Promise> {
 }
 
 fn accepted_in(invitations: [(Text, Invitation)]) -> List<Invitation> {
+  claim result == procedure.agreed(invitations)
+
   invitations.map(((_, sent)) => sent).filter(sent => sent.is_accepted)
 }
 
@@ -240,6 +242,17 @@ pub fn Viewer.own_invitations(self, state: State) -> List<(Text, Invitation)> {
 }
 
 fn Viewer.invitations_of(self, state: State, party: PartyId) -> List<(Text, Invitation)> {
+  claim result.strictly_sorted((first, second) => first.0 < second.0)
+  claim every (id, found) in result {
+    invitation_seen_by(state, (@chamber_id(), id), party) == found
+  }
+
+  claim every id: Text {
+    if invitation_seen_by(state, (@chamber_id(), id), party) is some(found) {
+      result.has((id, found))
+    }
+  }
+
   @all_invitations(state).filter(((_, found)) => found.involves(party))
 }
 
@@ -252,25 +265,35 @@ pub fn Viewer.invitation(self, state: State, id: Str) -> Invitation {
 
 // Each comes with its id, in the order that they were sent.
 fn Viewer.all_invitations(self, state: State) -> List<(Text, Invitation)> {
+  claim state.has_invitations(@chamber_id(), result)
+
   state.invitations.keys_in(:under(@chamber_id()))
     .map(key => (key.1, read_listed(@reader, state.invitations.get(key))))
 }
 
-// Their own whips and deals are the same in both states.
+// Their own whips, deals and invitations are the same in both states.
 pub spec fn Viewer.has_same_secrets(self, a: State, b: State) -> Bool {
   party = @own_party() else return true
   id = @chamber_id()
   (every question: Number {
     identical(a.whips.row((id, party, question)), b.whips.row((id, party, question)))
   })
-    and every deal: Text {
+    and (every deal: Text {
       deal_seen_by(a, (id, deal), party) == deal_seen_by(b, (id, deal), party)
+    })
+    and every sent: Text {
+      invitation_seen_by(a, (id, sent), party) == invitation_seen_by(b, (id, sent), party)
     }
 }
 
 spec fn deal_seen_by(state: State, key: (Text, Text), party: PartyId) -> Deal? {
   found = try contents(state.deals.row(key))
   if found.offered.by == party or found.asked.by == party { found } else { none }
+}
+
+spec fn invitation_seen_by(state: State, key: (Text, Text), party: PartyId) -> Invitation? {
+  found = try contents(state.invitations.row(key))
+  if found.from == party or found.to == party { found } else { none }
 }
 
 // The service itself, as it holds a sitting. It sees what the speaker does, and every party's

@@ -20,6 +20,9 @@ pub data InvitationView is Json { id: Text, from: Text, to: Text, status: Status
 type Status = open | accepted
 
 fn view(viewer: Viewer, id: Str, sent: Invitation) -> InvitationView {
+  claim viewer.chamber.names(sent.from, result.from) and viewer.chamber.names(sent.to, result.to)
+  claim result.id == id and (result.status is :accepted) == sent.is_accepted
+
   InvitationView {
     id,
     from: viewer.chamber.party_name(sent.from),
@@ -51,6 +54,10 @@ pub fn send_invitation(
   invitation: Str,
   new: NewInvitation,
 ) -> Response {
+  claim if succeeds {
+    state.fits_with_others((viewer.chamber_id(), invitation), is_new: true)
+  }
+
   id = viewer.chamber_id()
   us = viewer.party()
   if viewer.chamber.stage is not :in_session(_) { fail chamber.not_in_session() }
@@ -82,6 +89,10 @@ fn accept(caller: SignedIn<Text>, request: Request, id: Str, invitation: Str) ->
 }
 
 pub fn accept_invitation(edit state: State, viewer: Viewer, invitation: Str) -> Response {
+  claim if succeeds {
+    state.fits_with_others((viewer.chamber_id(), invitation), is_new: false)
+  }
+
   id = viewer.chamber_id()
   us = viewer.party()
   sent = viewer.invitation(state, invitation)

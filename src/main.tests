@@ -311,15 +311,18 @@ test "a leader sets a whip, and is told how their own members would take it" wit
 // A sitting is meant to reveal the day's secrets.
 const publishing: [Str] = ["POST /chambers/:id/sittings"]
 
-test "nobody else can tell what a party's whip is, or that it has made a deal" with scenarios {
+test "nobody else can tell what a party's whip is, or that it has a deal or an invitation"
+    with scenarios {
   set_time_limit(10m)
   two_worlds.run(with_server, except: publishing, worlds => {
     Class { path, tess, ann, bo, cy, .. } = busy_class()
     _ = worlds.secretly(owner: bo, outsiders: [ann, tess, anonymous()], () => {
       _ = accept(cy, path, offer(bo, path, "Coral", 3, 4))
+      _ = take_up(cy, path, invite(bo, path, "Coral"))
       whip(bo, path, 2, "no")
     })
 
+    expect invite(ann, path, "Coral").status() == 201
     for outsider in [ann, tess, anonymous()] { _ = remove_party(outsider, path, "Blue") }
     worlds.also_get(["{path}/questions/2/forecast"])
   })
@@ -342,11 +345,14 @@ test "a deal's partner can't tell whether the whip will keep it" with scenarios 
   })
 }
 
-test "offers that are never accepted stay secret, even after the sitting" with scenarios {
+test "offers and invitations that are never accepted stay secret, even after the sitting"
+    with scenarios {
   set_time_limit(10m)
   two_worlds.run(with_server, worlds => {
     Class { path, tess, ann, bo, cy, .. } = busy_class()
     hidden = worlds.secretly(owner: bo, outsiders: [ann, tess], () => {
+      expect invite(bo, path, "Coral").status() == 201
+
       // With the last, that's his limit.
       for i in 0..9 { _ = offer(bo, path, "Coral", 1 + i / 3, 1 + i % 3) }
       offer(bo, path, "Coral", 2, 4)

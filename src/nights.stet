@@ -48,7 +48,7 @@ fn sit(edit state: State, edit tx: Tx, id: Str) {
   state.save_chamber(id, Chamber { ..clerk.viewer.chamber, stage })
 }
 
-// Other chambers are left alone, and this one's whips and deals can only have been removed.
+// Other chambers are left alone, and this one's orders can only have been removed.
 spec fn touches_only(before: State, after: State, id: Text) -> Bool {
   after.chambers.differs_only_at(before.chambers, id)
     and after.houses.differs_only_at(before.houses, id)
@@ -60,9 +60,13 @@ spec fn touches_only(before: State, after: State, id: Text) -> Bool {
       identical(after.whips.row(key), before.whips.row(key))
         or (key.0 == id and after.whips.row(key) is none)
     })
-    and every key: (Text, Text) {
+    and (every key: (Text, Text) {
       identical(after.deals.row(key), before.deals.row(key))
         or (key.0 == id and after.deals.row(key) is none)
+    })
+    and every key: (Text, Text) {
+      identical(after.invitations.row(key), before.invitations.row(key))
+        or (key.0 == id and after.invitations.row(key) is none)
     }
 }
 

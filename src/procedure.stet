@@ -3,6 +3,7 @@
 import ./deal { Deal, JudgedPromise, Promise }
 import ./division { Division, Whip }
 import ./house { House, Member, Party, PartyId }
+import ./invitation { Invitation }
 import ./orders { Motion, Orders }
 import ./paper { Change, Number }
 import ./policy { Clause, Petition }
@@ -191,6 +192,11 @@ pub spec fn promised(deals: [(Text, Deal)]) -> [Promise] {
   (_, last) = deals.last() else return []
   earlier = promised(deals[..deals.size - 1])
   if last.is_accepted { earlier + [last.offered, last.asked] } else { earlier }
+}
+
+// The accepted invitations, once each and in their order.
+pub spec fn agreed(invitations: [(Text, Invitation)]) -> [Invitation] {
+  invitations.map(((_, sent)) => sent).filter(sent => sent.is_accepted)
 }
 
 // The deals' promises, and then one for each accepted invitation.

@@ -8,20 +8,22 @@ import ./deal_routes { Offer }
 import ./division { Whip }
 import ./house { Day }
 import ./house_routes
+import ./invitation_routes { NewInvitation }
 import ./paper { Number }
 import ./paper_routes { NewAmendment, NewBill }
 import ./record_routes
 import ./state { State, WhipKey, contents }
 import ./whip_routes
 
-// `stet prove` refuses a route that isn't in this table. If it reads a whip or a deal, give it a
-// case of Read or Write, and keep its handler to one call.
+// `stet prove` refuses a route that isn't in this table. If it reads a whip, a deal or an
+// invitation, give it a case of Read or Write, and keep its handler to one call.
 pub table coverage(route: Str) -> Coverage {
   "GET /chambers/:id"                         => :by_read
   "GET /chambers/:id/members"                 => :by_read
   "GET /chambers/:id/standings"               => :by_read
   "GET /chambers/:id/paper"                   => :by_read
   "GET /chambers/:id/deals"                   => :by_read
+  "GET /chambers/:id/invitations"             => :by_read
   "GET /chambers/:id/questions/:number/forecast" => :by_read
   "GET /chambers/:id/sittings/:day"           => :by_read
   "GET /chambers/:id/votes/:number"           => :by_read
@@ -29,6 +31,9 @@ pub table coverage(route: Str) -> Coverage {
   "POST /chambers/:id/deals"                  => :by_write
   "POST /chambers/:id/deals/:deal/acceptance" => :by_write
   "DELETE /chambers/:id/deals/:deal"          => :by_write
+  "POST /chambers/:id/invitations"            => :by_write
+  "POST /chambers/:id/invitations/:invitation/acceptance" => :by_write
+  "DELETE /chambers/:id/invitations/:invitation" => :by_write
   "POST /chambers/:id/bills"                  => :by_write
   "POST /chambers/:id/amendments"             => :by_write
   "DELETE /chambers/:id/questions/:number"    => :by_write
@@ -58,6 +63,7 @@ pub type Read =
   | standings
   | paper
   | deals
+  | invitations
   | forecast(Number)
   | sitting(Day)
   | vote(Number)
@@ -69,18 +75,23 @@ fn read_reply(state: State, viewer: Viewer, asked: Read) -> Response {
     :standings => http.json_of(200, house_routes.standings_view(state, viewer))
     :paper => http.json_of(200, paper_routes.paper_view(state, viewer))
     :deals => http.json_of(200, deal_routes.deals_view(state, viewer))
+    :invitations => http.json_of(200, invitation_routes.invitations_view(state, viewer))
     :forecast(number) => http.json_of(200, whip_routes.forecast(state, viewer, number))
     :sitting(day) => http.json_of(200, record_routes.day_view(state, viewer, day))
     :vote(number) => http.json_of(200, record_routes.vote_view(state, viewer, number))
   }
 }
 
-// Every write by a leader in session, and the speaker's rulings. An offer's id is the new deal's.
+// Every write by a leader in session, and the speaker's rulings. The id with an offer or an
+// invitation is the new row's.
 pub type Write =
   | whip(Number, Whip)
   | offer(id: Text, Offer)
   | acceptance(id: Text)
   | withdrawal(id: Text)
+  | invitation(id: Text, NewInvitation)
+  | invitation_acceptance(id: Text)
+  | invitation_withdrawal(id: Text)
   | bill(NewBill)
   | amendment(NewAmendment)
   | ruling(Number)
@@ -91,6 +102,9 @@ fn write_reply(edit state: State, viewer: Viewer, sent: Write) -> Response {
     :offer(id, new) => deal_routes.make_offer(edit state, viewer, id, new)
     :acceptance(id) => deal_routes.accept_offer(edit state, viewer, id)
     :withdrawal(id) => deal_routes.end_offer(edit state, viewer, id)
+    :invitation(id, new) => invitation_routes.send_invitation(edit state, viewer, id, new)
+    :invitation_acceptance(id) => invitation_routes.accept_invitation(edit state, viewer, id)
+    :invitation_withdrawal(id) => invitation_routes.end_invitation(edit state, viewer, id)
     :bill(new) => paper_routes.add_bill(edit state, viewer, new)
     :amendment(new) => paper_routes.add_amendment(edit state, viewer, new)
     :ruling(number) => paper_routes.make_ruling(edit state, viewer, number)
@@ -116,7 +130,12 @@ spec fn is_party_to(state: State, key: (Text, Text), account: Text) -> Bool {
       or leads(state, key.0, found.asked.by, account))
 }
 
-// The two states differ only in whips and deals that aren't this person's.
+spec fn is_host_or_guest(state: State, key: (Text, Text), account: Text) -> Bool {
+  contents(state.invitations.row(key)) is some(found)
+    and (leads(state, key.0, found.from, account) or leads(state, key.0, found.to, account))
+}
+
+// The two states differ only in whips, deals and invitations that aren't this person's.
 pub spec fn look_alike(a: State, b: State, account: Text) -> Bool {
   identical(a.chambers, b.chambers)
     and identical(a.houses, b.houses)
@@ -125,14 +144,19 @@ pub spec fn look_alike(a: State, b: State, account: Text) -> Bool {
     and (every key: WhipKey {
       if leads(a, key.0, key.1, account) { identical(a.whips.row(key), b.whips.row(key)) }
     })
-    and every key: (Text, Text) {
+    and (every key: (Text, Text) {
       if is_party_to(a, key, account) or is_party_to(b, key, account) {
         identical(a.deals.row(key), b.deals.row(key))
+      }
+    })
+    and every key: (Text, Text) {
+      if is_host_or_guest(a, key, account) or is_host_or_guest(b, key, account) {
+        identical(a.invitations.row(key), b.invitations.row(key))
       }
     }
 }
 
-// Whatever the rivals' whips and deals are, a read gets the same reply. `fails nothing` makes sure
+// Whatever the rivals' secrets are, a read gets the same reply. `fails nothing` makes sure
 // that refusals are caught and compared too.
 pub fn secrets_change_no_read(
   a: State,
@@ -182,8 +206,8 @@ pub fn secrets_change_no_write(
   )
 }
 
-// A whip or a deal changes nothing that a bystander can see, so no secret is copied to a public
-// row.
+// A whip, a deal or an invitation changes nothing that a bystander can see, so no secret is copied
+// to a public row.
 pub fn secret_write_leaves_no_trace(
   edit state: State,
   tx: Tx,
@@ -217,6 +241,28 @@ pub fn secret_write_leaves_no_trace(
     state.deals.differs_only_at((old state).deals, (id, deal))
   }
 
+  prove if sent is :invitation_acceptance(asked)
+      and contents(state.invitations.row((id, asked))) is some(now) {
+    contents((old state).invitations.row((id, asked))) is some(was)
+      and was.from == now.from
+      and was.to == now.to
+  }
+
+  prove if sent is :invitation_acceptance(asked) { not is_host_or_guest(state, (id, asked), other) }
+  prove if sent is :invitation(asked, _) {
+    identical(state.invitations, (old state).invitations)
+      or not is_host_or_guest(state, (id, asked), other)
+  }
+
+  prove if sent is :invitation(asked, _) {
+    identical(state.invitations, (old state).invitations)
+      or (old state).invitations.row((id, asked)) is none
+  }
+
+  prove if sent is :invitation(asked, _) | :invitation_acceptance(asked) {
+    state.invitations.differs_only_at((old state).invitations, (id, asked))
+  }
+
   prove look_alike(old state, state, other) by { cases sent }
   proof_only(look_alike(old state, state, other))
 }
@@ -224,12 +270,19 @@ pub fn secret_write_leaves_no_trace(
 spec fn is_hidden_from(state: State, id: Text, sent: Write, other: Text) -> Bool {
   match sent {
     :whip(_, _) => true
-    :offer(_, new) => contents(state.chambers.row(id)) is some(class)
-      and class.party_named(new.party) is some(partner)
-      and not leads(state, id, partner, other)
+    :offer(_, new) => names_someone_else(state, id, new.party, other)
     :acceptance(deal) | :withdrawal(deal) => not is_party_to(state, (id, deal), other)
+    :invitation(_, new) => names_someone_else(state, id, new.party, other)
+    :invitation_acceptance(asked) | :invitation_withdrawal(asked) =>
+      not is_host_or_guest(state, (id, asked), other)
     :bill(_) | :amendment(_) | :ruling(_) => false
   }
+}
+
+spec fn names_someone_else(state: State, id: Text, name: Text, other: Text) -> Bool {
+  contents(state.chambers.row(id)) is some(class)
+    and class.party_named(name) is some(partner)
+    and not leads(state, id, partner, other)
 }
 
 // Someone with no place in a chamber is told just what they would be if it didn't exist.

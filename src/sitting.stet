@@ -231,7 +231,7 @@ pub fn hold(edit house: House, paper: Paper, orders: Orders) -> Sitting {
   } else {
     house.partners = coalition.loyal_partners(house, orders.invitations, whips)
     house.parties[government].nights_in_office.push(paper.day)
-    for party in house.partners { house.parties[party].nights_as_partner.push(paper.day) }
+    count_night_as_partner(edit house.parties, house.partners, paper.day)
   }
 
   var record = Sitting {
@@ -252,6 +252,24 @@ pub fn hold(edit house: House, paper: Paper, orders: Orders) -> Sitting {
 
   count_broken_promises(edit house.parties, record.promises)
   record
+}
+
+fn count_night_as_partner(edit parties: List<Party>, partners: [PartyId], night: Day) {
+  claim parties.size == (old parties).size and every party, was in old parties {
+    parties[party].platform == was.platform
+      and parties[party].broken_promises == was.broken_promises
+      and parties[party].nights_in_office == was.nights_in_office
+      and parties[party].nights_as_partner
+        == if partners.any(partner => partner == party) {
+          was.nights_as_partner + [night]
+        } else {
+          was.nights_as_partner
+        }
+  }
+
+  for party in 0..parties.size {
+    if partners.has(PartyId(party)) { parties[party].nights_as_partner.push(night) }
+  }
 }
 
 fn count_broken_promises(edit parties: List<Party>, promises: [JudgedPromise]) {

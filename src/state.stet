@@ -190,7 +190,10 @@ pub State is saved_state.Stored {
       tx.keeps_rule("a coalition takes both leaders' word, and nobody takes it back", both_agree)
     proved require kept_both_agree
 
-    one_side = invitations.all_changes(before.invitations, (key, _, _) => not after.has_clash(key))
+    one_side = invitations.all_changes(before.invitations, (key, was, _) => {
+      not after.has_clash(key, is_new: was is none)
+    })
+
     kept_one_side = tx.keeps_rule("no party is committed to two coalitions", one_side)
     proved require kept_one_side
 
@@ -297,7 +300,8 @@ pub spec fn State.has_published(self, id: Text, question: Number, count: Divisio
   }
 }
 
-// The record is what this chamber's members decide, given its leaders' whips and deals.
+// The record is what this chamber's members decide, given its leaders' whips, deals and
+// invitations.
 pub spec fn State.would_decide(self, id: Text, record: Sitting) -> Bool {
   opaque
   contents(@houses.row(id)) is some(morning) and any given: Orders {
@@ -305,14 +309,18 @@ pub spec fn State.would_decide(self, id: Text, record: Sitting) -> Bool {
   }
 }
 
-// `given` has just this chamber's whips, and the promises in its accepted deals.
+// `given` has just this chamber's whips, the promises in its accepted deals, and its accepted
+// invitations.
 pub spec fn State.has_orders(self, id: Text, given: Orders) -> Bool {
   opaque
   (every party: PartyId, question: Number {
     given.whips.get((party, question)) == contents(@whips.row((id, party, question)))
   })
-    and any listed: List<(Text, Deal)> {
+    and (any listed: List<(Text, Deal)> {
       @has_deals(id, listed) and given.promises == procedure.promised(listed)
+    })
+    and any listed: List<(Text, Invitation)> {
+      @has_invitations(id, listed) and given.invitations == procedure.agreed(listed)
     }
 }
 
@@ -322,6 +330,15 @@ pub spec fn State.has_deals(self, id: Text, listed: [(Text, Deal)]) -> Bool {
     and (every (deal, found) in listed { contents(@deals.row((id, deal))) == found })
     and every deal: Text {
       if contents(@deals.row((id, deal))) is some(found) { listed.has((deal, found)) }
+    }
+}
+
+// The same, for its invitations.
+pub spec fn State.has_invitations(self, id: Text, listed: [(Text, Invitation)]) -> Bool {
+  listed.strictly_sorted((first, second) => first.0 < second.0)
+    and (every (sent, found) in listed { contents(@invitations.row((id, sent))) == found })
+    and every sent: Text {
+      if contents(@invitations.row((id, sent))) is some(found) { listed.has((sent, found)) }
     }
 }
 
@@ -446,13 +463,26 @@ fn State.may_change_invitation(
   }
 }
 
-fn State.has_clash(self, key: (Text, Text)) -> Bool {
+// A saved invitation's parties never change, so only a new one can be from a committed party.
+fn State.has_clash(self, key: (Text, Text), is_new: Bool) -> Bool {
+  claim result == not @fits_with_others(key, is_new)
+
   changed = opened(@invitations.get(key)) else return false
   @invitations.keys_in(:under(key.0)).any(other => {
     other != key
       and opened(@invitations.get(other)) is some(found)
-      and (rules_out(changed, found) or rules_out(found, changed))
+      and (rules_out(changed, found) or (is_new and rules_out(found, changed)))
   })
+}
+
+// This invitation and the others in its chamber can all stand.
+pub spec fn State.fits_with_others(self, key: (Text, Text), is_new: Bool) -> Bool {
+  changed = contents(@invitations.row(key)) else return true
+  every other: Text {
+    if other != key.1 and contents(@invitations.row((key.0, other))) is some(found) {
+      not rules_out(changed, found) and not (is_new and rules_out(found, changed))
+    }
+  }
 }
 
 // A party that has accepted one invitation has sent none, and has accepted no other.
