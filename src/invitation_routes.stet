@@ -6,7 +6,7 @@ import server/private_rows { Private }
 import server/verbs { Verbs }
 import ./access { Viewer }
 import ./invitation { Invitation }
-import ./state { State, database }
+import ./state { State, contents, database }
 import ./chamber
 
 pub fn add_routes(edit router: http.Router<Text>) {
@@ -56,6 +56,11 @@ pub fn send_invitation(
 ) -> Response {
   claim if succeeds {
     state.fits_with_others((viewer.chamber_id(), invitation), is_new: true)
+  }
+
+  claim if succeeds {
+    contents(state.invitations.row((viewer.chamber_id(), invitation))) is some(saved)
+      and viewer.chamber.party_named(new.party) == saved.to
   }
 
   id = viewer.chamber_id()

@@ -225,3 +225,98 @@ pub spec fn is_judged_fairly(judged: JudgedPromise, record: Sitting, members: [M
     }
   }
 }
+
+// What decides who is in office after the vote of confidence. `whips` has each party's on that
+// vote.
+pub spec data Contest {
+  members: List<Member>,
+  government: PartyId,
+  partners: List<PartyId>,
+  accepted: List<Invitation>,
+  whips: List<Whip>,
+}
+
+pub spec fn contest(morning: House, accepted: [Invitation], whips: [Whip]) -> Contest {
+  Contest {
+    members: morning.members,
+    government: morning.government,
+    partners: morning.partners,
+    accepted,
+    whips,
+  }
+}
+
+spec fn Contest.have_agreed(self, leader: PartyId, party: PartyId) -> Bool {
+  any sent in @accepted { sent.from == leader and sent.to == party }
+}
+
+spec fn Contest.has_whipped(self, party: PartyId, told: Whip) -> Bool {
+  party != @government and @whips.get(party) == told
+}
+
+// A government that survives has just the old and new partners who were whipped for it.
+pub spec fn Contest.leaves_in_office(self, partners: [PartyId]) -> Bool {
+  partners.strictly_sorted((first, second) => first < second) and every party: PartyId {
+    is_allied = @partners.has(party) or @have_agreed(@government, party)
+    partners.has(party) == (is_allied and @has_whipped(party, :aye))
+  }
+}
+
+// Both leaders agreed to this, and both whipped against the government.
+pub spec fn Contest.follows(self, leader: PartyId, party: PartyId) -> Bool {
+  @have_agreed(leader, party) and @has_whipped(leader, :no) and @has_whipped(party, :no)
+}
+
+pub spec fn Contest.seats_behind(self, leader: PartyId) -> Int {
+  @members.count(member => member.party == leader or @follows(leader, member.party))
+}
+
+pub spec fn Contest.own_seats(self, party: PartyId) -> Int {
+  @members.count(member => member.party == party)
+}
+
+pub spec fn Contest.prevails(self, leader: PartyId, rival: PartyId) -> Bool {
+  if @seats_behind(leader) != @seats_behind(rival) {
+    @seats_behind(leader) > @seats_behind(rival)
+  } else if @own_seats(leader) != @own_seats(rival) {
+    @own_seats(leader) > @own_seats(rival)
+  } else {
+    leader <= rival
+  }
+}
+
+// The partners are just the leader's followers. If any challenger has a follower, this is the
+// largest such coalition.
+pub spec fn Contest.is_won_by(self, leader: PartyId, partners: [PartyId]) -> Bool {
+  partners.strictly_sorted((first, second) => first < second)
+    and (every party: PartyId { partners.has(party) == @follows(leader, party) })
+    and every rival: PartyId, party: PartyId {
+      if @follows(rival, party) { not partners.is_empty() and @prevails(leader, rival) }
+    }
+}
+
+// `whips` has one for each party, as in the roll call on confidence.
+pub spec fn are_confidence_whips(
+  whips: [Whip],
+  morning: House,
+  orders: Orders,
+  question: Number,
+) -> Bool {
+  motion = Motion.confidence(morning.government, morning.partners)
+  whips.size == morning.parties.size and every party: PartyId {
+    if party < whips.size { whips[party] == whip_for(orders, party, question, motion) }
+  }
+}
+
+pub spec fn Contest.ends_with(self, successor: PartyId?, partners: [PartyId]) -> Bool {
+  opaque
+  if successor is some(leader) { @is_won_by(leader, partners) } else { @leaves_in_office(partners) }
+}
+
+// The record puts in office those whom the day's invitations and whips entitle to it.
+pub spec fn is_office_settled(record: Sitting, morning: House, orders: Orders) -> Bool {
+  any whips: List<Whip> {
+    are_confidence_whips(whips, morning, orders, record.confidence_number)
+      and contest(morning, orders.invitations, whips).ends_with(record.successor, record.partners)
+  }
+}

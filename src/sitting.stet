@@ -140,6 +140,7 @@ pub spec fn is_faithful(record: Sitting, morning: House, orders: Orders) -> Bool
     and record.laws == laws_after(morning.laws, record.bills)
     and (record.successor is none) == (record.confidence.ayes >= record.confidence.noes)
     and record.successor != some(record.government)
+    and procedure.is_office_settled(record, morning, orders)
     and record.promises.map(judged => judged.promise)
       == procedure.all_promised(orders, morning.government, record.confidence_number)
     and (every judged in record.promises {
@@ -201,6 +202,16 @@ pub fn hold(edit house: House, paper: Paper, orders: Orders) -> Sitting {
   claim house.government == (result.successor else (old house).government)
   claim result.successor != some(result.government) and house.government < house.parties.size
 
+  // Office goes to the largest coalition that kept its word.
+  claim procedure.is_office_settled(result, old house, orders)
+
+  // No party is made a partner unless both leaders agreed to it, and a fallen one doesn't stay on.
+  claim not house.partners.has(house.government) and not house.partners.has(result.government)
+  claim every partner in house.partners {
+    (result.successor is none and (old house).partners.has(partner))
+      or any sent in orders.invitations { sent.from == house.government and sent.to == partner }
+  }
+
   claim result.day == paper.day and result.confidence_number == paper.confidence
   claim result.promises.map(judged => judged.promise)
     == procedure.all_promised(orders, (old house).government, paper.confidence)
@@ -213,6 +224,7 @@ pub fn hold(edit house: House, paper: Paper, orders: Orders) -> Sitting {
   var bills = List<TakenBill>()
   for bill in paper.bills {
     invariant house.members == (old house).members and house.parties == (old house).parties
+    invariant house.partners == (old house).partners
     invariant house.laws == laws_after((old house).laws, bills)
     invariant procedure.are_bills_counted(bills, benches(old house, orders), (old house).laws)
 
@@ -308,7 +320,7 @@ fn take_bill(edit house: House, bill: Bill, orders: Orders) -> TakenBill {
   claim result.bill == bill and result.amendments.map(done => done.amendment) == bill.amendments
   claim house.members == (old house).members and house.government == (old house).government
   claim all_count_everyone(result, house)
-  claim house.parties == (old house).parties
+  claim house.parties == (old house).parties and house.partners == (old house).partners
   claim procedure.is_bill_counted(result, benches(old house, orders), (old house).laws)
   claim falls_once_removed(result.amendments) and only_falls_for_cause(result.amendments)
   claim procedure.is_amended_as_voted(result)
