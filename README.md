@@ -2,8 +2,8 @@
 
 A parliamentary game for a class, as a JSON service over HTTP. A teacher is the speaker of an
 invented chamber, and each visitor leads a party. By day the leaders table bills and amendments,
-strike deals and whip their members. Each night the service holds the votes and publishes them. The
-party with the highest score after Friday's sitting wins.
+strike deals, form coalitions and whip their members. Each night the service holds the votes and
+publishes them. The party with the highest score after Friday's sitting wins.
 
 ## Running it
 
@@ -76,21 +76,65 @@ and those take memory too.
   order, and then the bill as amended. An amendment falls without a vote if an earlier one removed
   its clause, or added one on its topic. A motion needs more ayes than noes.
 - **Confidence.** Each night ends with a vote on the government. If there are more noes than ayes,
-  it falls, and the next largest party takes office.
+  it falls. A coalition then takes office (below), or else the next largest party does, alone.
 - **Pressure.** On a bill or an amendment, the pressure from home is how much it would change the
   district's mood. On confidence, it's the mood less what a compromise on every petition would give.
   Above 0 it's for the motion, and below 0 against.
 - **Whips.** A leader tells their members `aye`, `no`, `abstain` or `free`. A member obeys unless
   the pressure the other way is greater than their loyalty. On a free vote they follow the pressure.
   A leader who gives no whip keeps their promise, or else is for their own motion, or else allows a
-  free vote.
+  free vote. Challengers and partners have their own defaults on confidence (below).
 - **Deals.** A deal swaps two promises about today's whips. A party may have ten offers a day. Whips
   and deals are secret until the sitting. Each promise that a leader breaks costs each of their
   members 3 loyalty, from the next day on. An offer gets 409 `already_offered` if the two parties
   have an open offer or a deal with the same two promises, whichever of them proposed it. One that
   was withdrawn or turned down may be made again.
 - **Score.** A party gets ten times its districts' average mood, 15 for each night that it survives
-  as the government (60 on Friday), and −30 for each broken promise.
+  as the governing party (60 on Friday), 10 for each as a partner (40 on Friday), and −30 for each
+  broken promise.
+
+### Coalitions
+
+- **Invitations.** A leader may invite other parties to govern under theirs. Either side can end an
+  open invitation, which may then be sent again, but nobody can end an accepted one. Only its two
+  parties know of it before the sitting, and none outlasts that. They don't count as offers.
+- **The promise.** To accept is to promise the inviter tonight's whip on confidence: `aye` if the
+  inviter governs, and otherwise `no`. It's published after the deals' promises, and judged and
+  punished as they are. The inviter promises nothing.
+- **Whips.** A *challenger* is a party, other than the governing one, whose invitation was accepted
+  today. With no whip and no promise on confidence, a challenger is whipped `no`, and any other
+  partner in government `aye`.
+- **If the government survives,** its partners are the old ones and those who accepted its
+  invitation, so long as their whip was `aye`. They score for that night, and need no new invitation.
+  A partner with any other whip leaves, which breaks no promise in itself.
+- **If it falls,** its partners go out with it. Each challenger whose whip was `no` forms a coalition
+  with those who accepted its invitation and kept that promise, if any did. The coalition with the
+  most seats takes office, even without a majority, and its challenger governs. Rebels' seats count.
+  A tie goes to the larger challenger, and then to the one that joined first. Old partners may be in
+  it, or lead it. Taking office scores nothing that night.
+
+The standings and a night's `confidence` list the `partners` in office after the sitting. A request
+gets 409 with the first of these that applies:
+
+| Error | When |
+|-|-|
+| `in_office` | Anyone invites the governing party, or it invites one of its partners |
+| `already_committed` | A party that has accepted today sends an invitation or accepts another, or a party accepts while it has one out |
+| `already_invited` | The caller already has one out to that party |
+
+**An example.** Blue governs with 11 seats. Amber has 9, Coral 10, and Dusk and Elm 11 each. The laws
+leave no member under pressure, and nobody gives a whip.
+
+1. Amber sends `POST …/invitations` with `{"party":"Dusk"}`, and gets
+   `{"id":…,"from":"Amber","to":"Dusk","status":"open"}`. Dusk finds it in `GET …/invitations`, and
+   sends `POST …/invitations/:invitation/acceptance`. Coral and Elm agree in the same way, unknown to
+   the others.
+2. That night all four are whipped `no`, and Blue falls by 11 to 41. Coral and Elm have 21 seats to
+   Amber and Dusk's 20, so the `successor` is Coral, with `partners` `["Elm"]`.
+3. The next night Coral survives by 21 to 0. It scores 15, and Elm 10.
+
+Had Elm whipped `abstain` on the first night, it would have lost 30 points for its broken promise,
+and Amber would have taken office with Dusk.
 
 ## Routes
 
@@ -108,7 +152,7 @@ Below, `…` is `/chambers/:id`, and "all" is that chamber's speaker and leaders
 | `GET …/paper` | all | Tonight's questions. A leader also sees their own whips |
 | `GET …/sittings/:day` | all | A night's results, laws, promises and vote of confidence |
 | `GET …/votes/:number` | all | Each member's vote, whip, pressure and loyalty |
-| `GET …/standings` | all | The government, the laws and the scores |
+| `GET …/standings` | all | The government and its partners, the laws and the scores |
 | `POST …/bills` | leader | `{title, clauses}` |
 | `POST …/amendments` | leader | `{bill, change}`, with `{add: c}`, `{strike: c}` or `{replace: [old, new]}` |
 | `PUT …/questions/:number/whip` | leader | `{whip}`. Returns the forecast |
@@ -116,6 +160,9 @@ Below, `…` is `/chambers/:id`, and "all" is that chamber's speaker and leaders
 | `GET …/deals`, `POST …/deals` | leader | `{party, we: {question, vote}, they: {question, vote}}` |
 | `POST …/deals/:deal/acceptance` | leader | Accepts an offer |
 | `DELETE …/deals/:deal` | leader | Withdraws an offer, or turns one down |
+| `GET …/invitations`, `POST …/invitations` | leader | `{party}`. Lists yours, oldest first, or asks that party to govern under yours |
+| `POST …/invitations/:invitation/acceptance` | leader | Accepts an invitation |
+| `DELETE …/invitations/:invitation` | leader | Withdraws an open invitation, or turns one down |
 | `POST …/removals` | speaker | `{party}`. Removes a party, before the chamber opens |
 | `POST …/opening` | speaker | `{first_sitting?, seed?}`. Elects the house. It sits daily at that time, or at midnight UTC |
 | `DELETE …/questions/:number` | speaker | Rules a bill or an amendment out of order |
@@ -136,10 +183,14 @@ Below, `…` is `/chambers/:id`, and "all" is that chamber's speaker and leaders
 - Bills and laws change by just the motions that had more ayes than noes. So a carried bill is
   enacted, and a law is lost only to a later carried bill on its topic.
 - A government falls exactly when it has more noes than ayes, and a different party takes office.
-- The promises that it publishes are those of the accepted deals, once each. One lapses just if its
-  question got no vote, and is otherwise kept just if that's how the party was whipped.
-- The laws, the government, the broken promises and the nights in office change as its record says,
-  and the chamber moves on to the next day, or ends after Friday.
+- If it survives, its partners are just the old ones and those who accepted its invitation, of those
+  whose whip was `aye`. If it falls, office goes to the largest coalition that kept its word, with
+  ties as above, or if there's none to a party with no partners.
+- The promises that it publishes are those of the accepted deals and then of the accepted
+  invitations, once each. One lapses just if its question got no vote, and is otherwise kept just if
+  that's how the party was whipped.
+- The laws, the government, its partners, the broken promises and the nights in office change as its
+  record says, and the chamber moves on to the next day, or ends after Friday.
 
 **Proved of every route and job,** and also checked at every save:
 - A published sitting never changes, short of its chamber's being deleted, so no day sits twice.
@@ -149,12 +200,17 @@ Below, `…` is `/chambers/:id`, and "all" is that chamber's speaker and leaders
   Nobody can reword or reorder what's been tabled, and only the speaker can rule it out.
 - An offer can be removed by either of its parties. Otherwise a deal or another leader's whip goes
   only with the sitting, the speaker's ruling on its question, or the chamber.
+- Only a party's leader sends an invitation in its name, and only the invited leader accepts it.
+  Either can end an open one. Otherwise it goes only with the sitting or the chamber.
+- A party that has accepted an invitation can't send one or accept another, and a party with one out
+  can't accept.
 - A chamber keeps its speaker, who alone deletes it, or removes a party before it opens. Nobody
   takes over a party, and only its leader can step down.
 - A chamber keeps its name, and its code changes only when its speaker removes a party.
 - No new offer has the same two promises as an open offer or a deal.
 - Only the speaker moves a sitting. A game doesn't end midweek, or start again, short of deletion.
-- No whip or deal outlasts its day's sitting, and a deleted chamber leaves no row in the game's tables.
+- No whip, deal or invitation outlasts its day's sitting, and a deleted chamber leaves no row in the
+  game's tables.
 
 **Proved of requests:**
 - Where the server has a key, its check accepts that and nothing else. No code outside
@@ -164,21 +220,23 @@ Below, `…` is `/chambers/:id`, and "all" is that chamber's speaker and leaders
 **Proved of replies:**
 - A published vote shows each member beside their own seat's ballot, with the recorded totals.
 - Every field of a night's summary is as recorded: who moved what, the titles and clauses, the
-  results and totals, the laws, the promises and the government's fate.
+  results and totals, the laws, the promises, the government's fate and the partners.
 - A chamber's page has its own name and parties, and its code for the speaker alone. The paper has
-  each question's mover and words, and a deal has its partner and terms.
-- No `GET` of a chamber or its pages depends on another party's whips, or on deals that the caller
-  isn't in. Nor does the reply to a whip, an offer, an acceptance, a withdrawal, a bill, an amendment
-  or a ruling. That includes refusals, and holds for the speaker and for a deal's partner.
-- Giving a whip or making a deal changes nothing that those outside it can read.
+  each question's mover and words, a deal has its partner and terms, and an invitation has its
+  parties and status.
+- No `GET` of a chamber or its pages depends on another party's whips, or on deals or invitations
+  that the caller isn't in. Nor does the reply to a whip, an offer, an invitation, an acceptance, a
+  withdrawal, a bill, an amendment or a ruling. That includes refusals, and holds for the speaker and
+  for the other party to a deal or an invitation.
+- A whip, a deal or an invitation changes nothing that those outside it can read before the sitting.
 - The check that admits people to a chamber gives an outsider the 404 that a missing chamber gets.
 
 **Where the proofs stop.** They trust Stet's store and sign-in, and say nothing of a call that
 panics, or of rows that were saved before a rule was written. Those about replies are of the
 functions that the handlers call, and trust each handler to admit its real caller and send what the
 function returns. src/secrecy.stet says which routes the secrecy proofs cover, and is proved to list
-every route. They don't cover the time that's in a new deal's id, or how long a reply takes, which
-grows with the number of deals in the chamber.
+every route. They don't cover the time that's in a new deal's or invitation's id, or how long a reply
+takes, which grows with the number of those in the chamber.
 
 **Only checked at every save:** only the speaker holds a sitting early, and a speaker has at most 20
 chambers.
@@ -186,9 +244,11 @@ chambers.
 **Only tested:**
 - That valid requests are accepted, and that a sitting is held when it's due, even with crashes and
   a bad disk.
-- Elections, new petitions, forecasts, scores, which party is next in line, and that deals' ids are
-  in the order of their offers. Generated weeks are compared with a plain model of the votes, the
-  succession and the scores.
+- Elections, new petitions, forecasts, scores, which party is next in line, and that the ids of
+  deals and invitations are in the order that they were sent. Generated weeks are compared with a
+  plain model of the votes, the coalitions, the succession and the scores.
+- Finding a party by its name, which refusal an invitation gets, and that `in_office` and
+  `already_invited` are given at all.
 - The members, the standings, the rest of the other pages, and all JSON.
 - Reading the key from the settings and from a request, and refusing to start. That the key is in no
   reply, log or saved data, though the compiler lets only src/teachers.stet read the operator's copy.
