@@ -201,7 +201,7 @@ Below, `…` is `/chambers/:id`, and "all" is that chamber's speaker and leaders
 - An offer can be removed by either of its parties. Otherwise a deal or another leader's whip goes
   only with the sitting, the speaker's ruling on its question, or the chamber.
 - Only a party's leader sends an invitation in its name, and only the invited leader accepts it.
-  Either can end an open one. Otherwise it goes only with the sitting or the chamber.
+  Only those two can end it, while it's open. Otherwise it goes only with the sitting or the chamber.
 - A party that has accepted an invitation can't send one or accept another, and a party with one out
   can't accept.
 - A chamber keeps its speaker, who alone deletes it, or removes a party before it opens. Nobody
