@@ -1,7 +1,12 @@
 # Notes
 
 ## Open questions
-None.
+- **Should withdrawing a question end the accepted deals about it?** The ticket gives a withdrawal
+  "the same effect as the speaker's ruling", which ends them. But rule 6 says that no rival can end
+  my accepted deal, and a mover could then escape their own promise, or cancel a deal between two
+  other parties. Refusing the withdrawal would give away a secret deal, against rule 7. So for now
+  the question goes and the deal stands: the promise about that question lapses, and the other is
+  judged. The cost is that a party can stay bound after what it bargained for has been withdrawn.
 
 ## Rules that must always hold
 1. Each member is counted exactly once in every vote.
@@ -22,6 +27,9 @@ None.
 12. Office changes hands only when the government falls, and goes to the largest coalition that kept
     its word.
 13. Nobody else can learn of my invitations before the sitting.
+14. Before the sitting, only I or the speaker can take my bill or amendment off the paper.
+15. What I've withdrawn is never put to a vote, and the rest of the paper keeps its words and its
+    order.
 
 ## Other rules
 - An empty `HOSTS` lists no names, so it counts as none. `localhost` is a loopback address.
@@ -42,8 +50,11 @@ None.
   the same amendment can't be tabled twice. Districts judge one as if its bill were sure to pass.
 - A bill whose clauses have all been struck gets no vote. Amendments may take a bill past four clauses.
 - A tie leaves things as they are: an amendment or a bill is defeated, and the government survives.
-- A mover can't withdraw a bill or an amendment. The speaker can rule it out, which frees its place
-  in the day's allowance, and ends a bill's amendments and every deal about any of them.
+- A ruling or a withdrawal frees the question's place in the day's allowance, and takes a bill's
+  amendments with it. Every party's whips and open offers on those questions go too, since there's
+  no vote left for them to affect.
+- A ruling also ends the accepted deals about the questions that it removes, and no others. A deal
+  that outlasts a withdrawal still counts toward the day's ten.
 - A promise is judged by the whip, and not by the rebels. One about a bill holds however the bill is
   amended. It lapses if its question gets no vote, and the other half of the deal still stands.
 - The broken promises that members weigh are their own leader's, made to other leaders. These lower
