@@ -208,14 +208,14 @@ pub fn Viewer.deal_to_accept(self, state: State, id: Str) -> Deal {
   found
 }
 
-// Removes the deals that are about a question which isn't on `paper`, without showing them.
-pub fn Viewer.end_void_deals(self, edit state: State, paper: Paper) {
+// Removes the deals about the questions that they took off the paper, without showing them.
+pub fn Viewer.end_void_deals(self, edit state: State, was: Paper, now: Paper) {
   claim fails == (@role is not :speaker)
   claim every key: (Text, Text) {
     if succeeds
         and key.0 == @chamber_id()
         and contents((old state).deals.row(key)) is some(found)
-        and not found.is_on(paper) {
+        and found.loses_question(was, now) {
       state.deals.row(key) is none
     } else {
       identical(state.deals.row(key), (old state).deals.row(key))
@@ -224,7 +224,7 @@ pub fn Viewer.end_void_deals(self, edit state: State, paper: Paper) {
 
   @require_speaker()
   for (id, found) in @all_deals(state) {
-    if not found.is_on(paper) { state.deals.remove((@chamber_id(), id)) }
+    if found.loses_question(was, now) { state.deals.remove((@chamber_id(), id)) }
   }
 }
 

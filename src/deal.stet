@@ -21,8 +21,10 @@ pub fn Deal.repeats(self, other: Deal) -> Bool {
   promises == (other.offered, other.asked) or promises == (other.asked, other.offered)
 }
 
-pub fn Deal.is_on(self, paper: Paper) -> Bool {
-  paper.has(@offered.question) and paper.has(@asked.question)
+// Whether either of its questions left the paper between `was` and `now`.
+pub fn Deal.loses_question(self, was: Paper, now: Paper) -> Bool {
+  (was.has(@offered.question) and not now.has(@offered.question))
+    or (was.has(@asked.question) and not now.has(@asked.question))
 }
 
 pub spec fn Deal.binds_to(self, promise: Promise) -> Bool {

@@ -155,10 +155,11 @@ fn rule_out(caller: SignedIn<Text>, request: Request, id: Str, number: Number) -
 
 pub fn make_ruling(edit state: State, viewer: Viewer, number: Number) -> Response {
   viewer.require_speaker()
-  var tonight = viewer.paper(state)
+  was = viewer.paper(state)
+  var tonight = copy was
   tonight.rule_out(number)
   state.lift_void_whips(viewer.chamber_id(), tonight)
-  viewer.end_void_deals(edit state, tonight)
+  viewer.end_void_deals(edit state, was, tonight)
   state.save_paper(viewer.chamber_id(), tonight)
   http.empty(204)
 }

@@ -399,9 +399,20 @@ fn State.has_closed(self, before: State, id: Str, question: Number, account: Str
       and not left.has(question))
 }
 
+// Whether the change from `before` ended this deal: the sitting was held, the chamber was deleted,
+// or the speaker ruled out one of its questions.
 fn State.has_ended(self, before: State, id: Str, deal: Deal, account: Str) -> Bool {
-  @has_closed(before, id, deal.offered.question, account)
-    or @has_closed(before, id, deal.asked.question, account)
+  if @has_sat(before, id) or not @chambers.has(id) { return true }
+  before.is_chaired_by(id, account)
+    and (@has_dropped(before, id, deal.offered.question)
+      or @has_dropped(before, id, deal.asked.question))
+}
+
+fn State.has_dropped(self, before: State, id: Str, question: Number) -> Bool {
+  opened(@papers.get(id)) is some(left)
+    and not left.has(question)
+    and opened(before.papers.get(id)) is some(was)
+    and was.has(question)
 }
 
 fn State.may_change_deal(self, id: Str, account: Str, was: Deal?, now: Deal?) -> Bool {

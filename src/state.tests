@@ -375,6 +375,22 @@ test "the speaker's ruling ends the whips and deals on that question, and no oth
   expect ends_deal == (user == "tess") and lifts_whip == (user == "tess" and question == 2)
 }
 
+test "a ruling doesn't end a deal whose question had already left the paper" {
+  var before = in_session()
+  change_paper(edit before, business => {
+    business.rule_out(3)
+    expect business.table_bill(2, "Ours", [:green_belt]) == 4
+  })
+
+  question = each(2, 4)
+  refused = refusal(before, "tess", state => {
+    change_paper(edit state, business => business.rule_out(question))
+    state.deals.remove(("c", "struck"))
+  })
+
+  expect (refused is none) == (question == 2)
+}
+
 const takes_a_place = "nobody takes another's place in a chamber"
 
 test "nobody hands a party or the chair to someone else" {
