@@ -143,6 +143,29 @@ pub fn Paper.rule_out(edit self, question: Number) {
   for edit bill in @bills { bill.rule_out_amendment(question) }
 }
 
+// A mover may take their own question back, unless a rival's amendment would go with it.
+pub fn Paper.withdraw(edit self, party: PartyId, question: Number) {
+  if @bills.any(bill => bill.has_rival_question(party, question)) {
+    fail error.forbidden("Only the speaker or the mover may do that.", code: "speaker_only")
+  }
+
+  if @bills.any(bill => bill.number == question and bill.has_rival_amendment(party)) {
+    fail error.conflict("Another party has an amendment to that bill.", code: "amendment_pending")
+  }
+
+  @rule_out(question)
+}
+
+// Whether that question is this bill or one of its amendments, and another party moved it.
+fn Bill.has_rival_question(self, party: PartyId, question: Number) -> Bool {
+  (@number == question and @mover != party)
+    or @amendments.any(amendment => amendment.number == question and amendment.mover != party)
+}
+
+fn Bill.has_rival_amendment(self, party: PartyId) -> Bool {
+  @amendments.any(amendment => amendment.mover != party)
+}
+
 fn Bill.rule_out_amendment(edit self, question: Number) {
   claim rights.is_remainder_of(old self, self)
 

@@ -50,6 +50,23 @@ test "a bill that's ruled out takes its amendments, and no number is used again"
   expect paper.next() == Paper { day: :tuesday, confidence: 6, last_number: 6 }
 }
 
+test "a mover withdraws their own business, but not from under a rival's amendment" {
+  var paper = with_bill()
+  expect paper.table_amendment(0, 2, :strike(:free_buses)) == 3
+  expect paper.table_amendment(1, 2, :strike(:wind_farms)) == 4
+  tabled = copy paper
+  expect paper.withdraw(0, 5) fails error.Error { status: 404, .. }
+  expect paper.withdraw(0, each(1, 2)) fails error.Error { status: 409, .. }
+  expect paper.withdraw(0, 4) fails error.Error { status: 403, .. }
+  expect paper.withdraw(1, each(2, 3)) fails error.Error { status: 403, .. }
+  expect paper == tabled
+
+  paper.withdraw(1, 4)
+  expect paper.has_all([2, 3]) and not paper.has(4)
+  paper.withdraw(0, 2)
+  expect paper == Paper { ..Paper.first(), last_number: 4 }
+}
+
 test "a change leaves the bill's other clauses alone" {
   bill: List<Clause> = [:free_buses, :wind_farms]
   expect Change.add(:green_belt).applied_to(bill) == [:free_buses, :wind_farms, :green_belt]

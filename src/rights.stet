@@ -66,9 +66,21 @@ pub fn may_change_paper(chamber: Chamber, account: Str, was: Paper, now: Paper) 
       only_removes(was, now)
     } else {
       any party in 0..chamber.leaders.size {
-        is_leader(chamber, party, account) and only_tables(party, was, now)
+        is_leader(chamber, party, account)
+          and (only_tables(party, was, now) or only_withdraws(party, was, now))
       }
     }
+}
+
+// Every other party's bills and amendments stay, even an amendment to this party's own bill.
+pub fn only_withdraws(party: Int, was: Paper, now: Paper) -> Bool {
+  only_removes(was, now) and was.bills.all(bill => {
+    (bill.mover == party or now.bills.any(left => is_same_bill(bill, left)))
+      and bill.amendments.all(amendment => {
+        amendment.mover == party
+          or now.bills.any(left => left.number == bill.number and left.amendments.has(amendment))
+      })
+  })
 }
 
 // What's left keeps its turn. Questions are numbered as they're tabled, so that gives their order.

@@ -155,7 +155,7 @@ pub State is saved_state.Stored {
     proved require kept_name_stands
 
     own_whips = whips.all_changes(before.whips, ((id, party, question), _, row) => {
-      (row is none and after.has_closed(before, id, question, tx.user_id))
+      (row is none and after.has_closed(before, id, question))
         or before.is_led_by(id, party, tx.user_id)
     })
 
@@ -209,7 +209,7 @@ pub State is saved_state.Stored {
     })
 
     kept_own_business = tx.keeps_rule(
-      "leaders table their own business, and only the speaker removes it",
+      "leaders table their own business, and only they or the speaker remove it",
       own_business,
     )
     proved require kept_own_business
@@ -389,21 +389,19 @@ fn State.has_sat(self, before: State, id: Str) -> Bool {
 }
 
 // Whether the change from `before` left nothing to decide on this question: the sitting was held,
-// the chamber was deleted, or the speaker ruled it out. A sitting asks this for thousands of whips,
-// so the tests that copy a row come last.
-fn State.has_closed(self, before: State, id: Str, question: Number, account: Str) -> Bool {
+// the chamber was deleted, or it's off the paper. A sitting asks this for thousands of whips, so
+// the test that copies a row comes last.
+fn State.has_closed(self, before: State, id: Str, question: Number) -> Bool {
   @has_sat(before, id)
     or not @chambers.has(id)
-    or (before.is_chaired_by(id, account)
-      and opened(@papers.get(id)) is some(left)
-      and not left.has(question))
+    or (opened(@papers.get(id)) is some(left) and not left.has(question))
 }
 
 // Whether the change from `before` ended this deal: the sitting was held, the chamber was deleted,
-// or the speaker ruled out one of its questions.
+// or one of its questions left the paper. A mover's withdrawal can't end one that was accepted.
 fn State.has_ended(self, before: State, id: Str, deal: Deal, account: Str) -> Bool {
   if @has_sat(before, id) or not @chambers.has(id) { return true }
-  before.is_chaired_by(id, account)
+  (not deal.is_accepted or before.is_chaired_by(id, account))
     and (@has_dropped(before, id, deal.offered.question)
       or @has_dropped(before, id, deal.asked.question))
 }

@@ -375,6 +375,26 @@ test "the speaker's ruling ends the whips and deals on that question, and no oth
   expect ends_deal == (user == "tess") and lifts_whip == (user == "tess" and question == 2)
 }
 
+test "a withdrawal ends the whips and open offers on that question, but no accepted deal" {
+  var before = in_session()
+  before.whips.put(("c", 0, 3), Private("c", Whip.no))
+  for question in [2, 3] {
+    put_deal(edit before, "about {question}", Deal {
+      offered: Promise { by: 0, to: 2, question, vote: :no },
+      asked: Promise { by: 2, to: 0, question: 1, vote: :no },
+    })
+  }
+
+  (question, ended) = (each(2, 3), each("about 2", "about 3", "struck"))
+  refused = refusal(before, "bo", state => {
+    change_paper(edit state, business => business.withdraw(1, 3))
+    state.whips.remove(("c", 0, question))
+    state.deals.remove(("c", ended))
+  })
+
+  expect (refused is none) == (question == 3 and ended == "about 3")
+}
+
 test "a ruling doesn't end a deal whose question had already left the paper" {
   var before = in_session()
   change_paper(edit before, business => {
@@ -459,7 +479,7 @@ test "an open chamber's parties stay as they are" {
     )
 }
 
-test "leaders table their own business, and only the speaker removes it" {
+test "leaders table their own business, and only they or the speaker remove it" {
   user = each(everyone)
   tables_bill = is_allowed(user, state => change_paper(edit state, business => {
     _ = business.table_bill(2, "Ours", [:green_belt])
@@ -469,14 +489,29 @@ test "leaders table their own business, and only the speaker removes it" {
     _ = business.table_amendment(2, 2, :add(:green_belt))
   }))
 
+  // Ann's bill would take Bo's amendment with it.
+  question = each(2, 3)
   rules_out =
-    is_allowed(user, state => change_paper(edit state, business => business.rule_out(each(2, 3))))
+    is_allowed(user, state => change_paper(edit state, business => business.rule_out(question)))
   expect tables_bill == (user == "cy") and tables_amendment == (user == "cy")
-  expect rules_out == (user == "tess")
+  expect rules_out == (user == "tess" or (user == "bo" and question == 3))
   expect not is_allowed(user, state => state.papers.remove("c"))
 }
 
-test "a ruling doesn't change the order of what's left" {
+test "a bill with no rival's amendment can be removed by its mover, and by no other leader" {
+  var before = in_session()
+  change_paper(edit before, business => {
+    business.rule_out(3)
+    if each(false, true) { _ = business.table_amendment(0, 2, :add(:green_belt)) }
+  })
+
+  user = each(everyone)
+  refused =
+    refusal(before, user, state => change_paper(edit state, business => business.rule_out(2)))
+  expect (refused is none) == (user == "ann" or user == "tess")
+}
+
+test "a ruling or a withdrawal doesn't change the order of what's left" {
   var before = in_session()
   change_paper(edit before, business => {
     _ = business.table_bill(2, "Ours", [:green_belt])
@@ -484,11 +519,11 @@ test "a ruling doesn't change the order of what's left" {
   })
 
   moves_bills = each(true, false)
-  refused = refusal(before, "tess", state => change_paper(edit state, business => {
+  refused = refusal(before, each(everyone), state => change_paper(edit state, business => {
     if moves_bills { business.bills.reverse() } else { business.bills[0].amendments.reverse() }
   }))
 
-  expect refused == "leaders table their own business, and only the speaker removes it"
+  expect refused == "leaders table their own business, and only they or the speaker remove it"
 }
 
 test "a chamber's first paper is empty" {
