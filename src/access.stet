@@ -208,22 +208,22 @@ pub fn Viewer.deal_to_accept(self, state: State, id: Str) -> Deal {
   found
 }
 
-// Removes the deals about the questions that they took off the paper, without showing them.
+// Removes the deals about the questions that they took off the paper, without showing them. Only
+// the speaker ends one that was accepted, or a mover could undo a rival's deal by withdrawing.
 pub fn Viewer.end_void_deals(self, edit state: State, was: Paper, now: Paper) {
-  claim fails == (@role is not :speaker)
   claim every key: (Text, Text) {
-    if succeeds
-        and key.0 == @chamber_id()
+    if key.0 == @chamber_id()
         and contents((old state).deals.row(key)) is some(found)
-        and found.loses_question(was, now) {
+        and found.loses_question(was, now)
+        and (@role is :speaker or not found.is_accepted) {
       state.deals.row(key) is none
     } else {
       identical(state.deals.row(key), (old state).deals.row(key))
     }
   }
 
-  @require_speaker()
   for (id, found) in @all_deals(state) {
+    if found.is_accepted and @role is not :speaker { continue }
     if found.loses_question(was, now) { state.deals.remove((@chamber_id(), id)) }
   }
 }

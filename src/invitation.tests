@@ -56,7 +56,7 @@ pub fn turn_down(leader: TestClient, path: Str, sent: Reply) -> Reply {
   leader.delete("{path}/invitations/{sent.text_at("id")}")
 }
 
-fn refusal(reply: Reply) -> Text { "{reply.status()} {reply.text_at("error")}" }
+pub fn refusal(reply: Reply) -> Text { "{reply.status()} {reply.text_at("error")}" }
 
 fn invitations_of(leader: TestClient, path: Str) -> List<Text> {
   listed = leader.get("{path}/invitations")

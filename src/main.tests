@@ -42,7 +42,7 @@ test "an old session needs the password to delete the account" with scenarios {
 }
 
 // Tess is the speaker, and the others lead parties.
-data Class {
+pub data Class {
   path: Text,
   code: Text,
   tess: TestClient,
@@ -60,7 +60,7 @@ fn remove_party(speaker: TestClient, path: Str, name: Str) -> Reply {
 }
 
 // `prefix` begins every name, so that two classes can share a server.
-fn gather(prefix: Str = "") -> Class {
+pub fn gather(prefix: Str = "") -> Class {
   (tess, ann) = (sign_up("{prefix}tess"), sign_up("{prefix}ann"))
   (bo, cy) = (sign_up("{prefix}bo"), sign_up("{prefix}cy"))
   created = tess.post("/chambers", json.object().put("name", "{prefix}9B").finish())
@@ -175,7 +175,7 @@ test "a deleted account leaves every chamber, even across a crash" with scenario
 // Scenes begin at 09:00 on this day.
 const opening = `{"seed":1,"first_sitting":"2027-03-01T21:00:00Z"}`
 
-fn open_class(prefix: Str = "") -> Class {
+pub fn open_class(prefix: Str = "") -> Class {
   class = gather(prefix)
   expect class.tess.post("{class.path}/opening", opening).status() == 200
   class
@@ -235,7 +235,7 @@ test "a chamber needs two parties to open" with scenarios {
   })
 }
 
-const fresh_air = `{"title":"Fresh Air","clauses":["free_buses","wind_farms"]}`
+pub const fresh_air = `{"title":"Fresh Air","clauses":["free_buses","wind_farms"]}`
 const strike_buses = `{"bill":2,"change":{"strike":"free_buses"}}`
 const swap_buses = `{"bill":2,"change":{"replace":["free_buses","park_and_ride"]}}`
 

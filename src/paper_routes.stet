@@ -1,4 +1,4 @@
-// The day's business: tabling bills and amendments, and the speaker's rulings on them.
+// The day's business: tabling bills and amendments, withdrawing them, and the speaker's rulings.
 import format
 import json { Json }
 import server/http { Created, Reply, Request, Response, SignedIn }
@@ -16,7 +16,7 @@ pub fn add_routes(edit router: http.Router<Text>) {
   router.read("GET /chambers/:id/paper", show)
   router.write("POST /chambers/:id/bills", table_bill)
   router.write("POST /chambers/:id/amendments", table_amendment)
-  router.write("DELETE /chambers/:id/questions/:number", rule_out)
+  router.write("DELETE /chambers/:id/questions/:number", delete_question)
 }
 
 data QuestionView is Json { number: Number, mover: Text, your_whip: Whip?, breaks_promise: Bool? }
@@ -147,17 +147,20 @@ pub fn add_amendment(edit state: State, viewer: Viewer, new: NewAmendment) -> Re
   Created(Tabled { number }).respond()
 }
 
-fn rule_out(caller: SignedIn<Text>, request: Request, id: Str, number: Number) -> Response {
+fn delete_question(caller: SignedIn<Text>, request: Request, id: Str, number: Number) -> Response {
   database.write(request, caller, (state, tx) => {
-    make_ruling(edit state, access.writer_for(state, tx, id), number)
+    remove_question(edit state, access.writer_for(state, tx, id), number)
   })
 }
 
-pub fn make_ruling(edit state: State, viewer: Viewer, number: Number) -> Response {
-  viewer.require_speaker()
+pub fn remove_question(edit state: State, viewer: Viewer, number: Number) -> Response {
   was = viewer.paper(state)
   var tonight = copy was
-  tonight.rule_out(number)
+  match viewer.own_party() {
+    some(party) => tonight.withdraw(party, number)
+    none => tonight.rule_out(number)
+  }
+
   state.lift_void_whips(viewer.chamber_id(), tonight)
   viewer.end_void_deals(edit state, was, tonight)
   state.save_paper(viewer.chamber_id(), tonight)

@@ -94,7 +94,7 @@ pub type Write =
   | invitation_withdrawal(id: Text)
   | bill(NewBill)
   | amendment(NewAmendment)
-  | ruling(Number)
+  | question_removal(Number)
 
 fn write_reply(edit state: State, viewer: Viewer, sent: Write) -> Response {
   match sent {
@@ -107,7 +107,7 @@ fn write_reply(edit state: State, viewer: Viewer, sent: Write) -> Response {
     :invitation_withdrawal(id) => invitation_routes.end_invitation(edit state, viewer, id)
     :bill(new) => paper_routes.add_bill(edit state, viewer, new)
     :amendment(new) => paper_routes.add_amendment(edit state, viewer, new)
-    :ruling(number) => paper_routes.make_ruling(edit state, viewer, number)
+    :question_removal(number) => paper_routes.remove_question(edit state, viewer, number)
   }
 }
 
@@ -275,7 +275,7 @@ spec fn is_hidden_from(state: State, id: Text, sent: Write, other: Text) -> Bool
     :invitation(_, new) => names_someone_else(state, id, new.party, other)
     :invitation_acceptance(asked) | :invitation_withdrawal(asked) =>
       not is_host_or_guest(state, (id, asked), other)
-    :bill(_) | :amendment(_) | :ruling(_) => false
+    :bill(_) | :amendment(_) | :question_removal(_) => false
   }
 }
 
