@@ -1,5 +1,6 @@
 // Withdrawing bills and amendments. These tests run the real server.
-import server/scenarios { TestClient, kill, start }
+import tasks
+import server/scenarios { TestClient, kill, start, stored_rows }
 import ./invitation { refusal }
 import ./main {
   Class, accept, call_sitting, fresh_air, gather, offer, open_class, sign_up, whip, with_server,
@@ -145,5 +146,79 @@ test "an accepted deal outlasts a withdrawal, and its other promise is still jud
     monday = call_sitting(tess, path, "monday")
     expect monday.int_at("promises.size") == 2 and monday.text_at("promises.0.verdict") == verdict
     expect monday.text_at("promises.1.verdict") == "lapsed"
+  })
+}
+
+test "a deal that outlasts a withdrawal ends with a ruling on its other question, and no other"
+    with scenarios {
+  with_server(() => {
+    Class { path, tess, ann, bo, cy, .. } = class_with_bill()
+    expect amend(ann, path, :add(:no_homework)).int_at("number") == 3
+    expect bo.post("{path}/bills", fresh_air).int_at("number") == 4
+    expect cy.post("{path}/bills", fresh_air).int_at("number") == 5
+    struck = accept(cy, path, offer(bo, path, "Coral", 3, 4))
+    expect ann.delete("{path}/questions/{each(2, 3)}").status() == 204
+    expect tess.delete("{path}/questions/5").status() == 204
+    expect cy.get("{path}/deals").body == "[{struck.body}]"
+    expect tess.delete("{path}/questions/4").status() == 204
+    expect cy.get("{path}/deals").body == "[]"
+  })
+}
+
+test "a withdrawal leaves just the whips and offers that are about other questions" with scenarios {
+  with_server(() => {
+    Class { path, ann, bo, cy, .. } = class_with_bill()
+    expect amend(ann, path, :add(:no_homework)).int_at("number") == 3
+    expect cy.post("{path}/bills", fresh_air).int_at("number") == 4
+    for question in 2..=4 {
+      expect whip(bo, path, question, "no").status() == 200
+      expect offer(bo, path, "Coral", question, 1).status() == 201
+    }
+
+    expect ann.delete("{path}/questions/2").status() == 204
+    expect stored_rows("whips").size == 1
+    expect bo.get("{path}/paper").text_at("bills.0.your_whip") == "no"
+    left = bo.get("{path}/deals")
+    expect left.int_at("size") == 1 and left.int_at("0.we.question") == 4
+  })
+}
+
+test "a bill that's withdrawn as a rival amends it is one or the other" with scenarios {
+  with_server(() => {
+    Class { path, ann, bo, .. } = class_with_bill()
+    statuses = simulate(only: [], () => tasks.map_index(2, i => match i {
+      0 => ann.delete("{path}/questions/2").status()
+      else => amend(bo, path, :strike(:wind_farms)).status()
+    }))
+
+    is_amended = ann.get("{path}/paper").contains("strike")
+    expect statuses == if is_amended { [409, 201] } else { [204, 404] }
+  })
+}
+
+test "an acceptance that races a withdrawal either stands or is refused" with scenarios {
+  with_server(() => {
+    Class { path, ann, bo, .. } = class_with_bill()
+    offered = offer(ann, path, "Blue", 1, 2)
+    statuses = simulate(only: [], () => tasks.map_index(2, i => match i {
+      0 => ann.delete("{path}/questions/2").status()
+      else => accept(bo, path, offered).status()
+    }))
+
+    is_struck = bo.get("{path}/deals").int_at("size") == 1
+    expect statuses == [204, if is_struck { 200 } else { 404 }]
+  })
+}
+
+test "a withdrawal that races the sitting either stops the vote or is refused" with scenarios {
+  with_server(() => {
+    Class { path, tess, ann, .. } = class_with_bill()
+    statuses = simulate(only: [], () => tasks.map_index(2, i => match i {
+      0 => ann.delete("{path}/questions/2").status()
+      else => call_sitting(tess, path, "monday").status()
+    }))
+
+    was_put = ann.get("{path}/votes/2").status() == 200
+    expect statuses == [if was_put { 404 } else { 204 }, 201]
   })
 }

@@ -190,6 +190,47 @@ fn table_business(edit rng: Rng, edit tonight: Paper, parties: Int) {
   }
 }
 
+// A line of the paper. A bill's own line has its number as `bill`.
+data Line { number: Int, bill: Int, mover: Int, words: Text }
+
+fn lines_of(tonight: Paper) -> List<Line> {
+  tonight.bills.flat_map(bill => {
+    words = "{bill.title} {bill.clauses}"
+    [Line { number: bill.number, bill: bill.number, mover: bill.mover, words }]
+      + bill.amendments.map(moved => {
+        Line {
+          number: moved.number,
+          bill: bill.number,
+          mover: moved.mover,
+          words: "{moved.change}",
+        }
+      })
+  })
+}
+
+fn withdrawal_status(lines: [Line], confidence: Int, party: Int, question: Int) -> Int {
+  if question == confidence { return 409 }
+  asked = lines.first_where(line => line.number == question) else return 404
+  if asked.mover != party { return 403 }
+  if lines.any(line => line.bill == question and line.mover != party) { 409 } else { 204 }
+}
+
+fn withdraw_business(edit rng: Rng, edit tonight: Paper, parties: Int) {
+  var lines = lines_of(tonight)
+  for _ in 0..20 {
+    party = rng.below(parties)
+    question = rng.between(tonight.confidence - 1, tonight.last_number + 1)
+    expected = withdrawal_status(lines, tonight.confidence, party, question)
+    var status = 204
+    tonight.withdraw(party, question) catch refusal { status = refusal.status }
+    if expected == 204 {
+      lines.retain(line => line.number != question and line.bill != question)
+    }
+
+    expect status == expected and lines_of(tonight) == lines
+  }
+}
+
 fn give_orders(edit rng: Rng, tonight: Paper, parties: Int) -> Orders {
   var given = Orders {}
   for question in tonight.confidence..=tonight.last_number {
@@ -252,7 +293,7 @@ type FewParties = Int where 2 <= it <= 9
 
 // Few governments survive their districts' petitions, so a calm week has none.
 test "a week goes as the rules say" (seed: Int, parties: FewParties, is_calm: Bool) {
-  has_invitations = each(false, true)
+  (has_invitations, has_withdrawals) = (each(false, true), each(false, true))
   var rng = random.stream(seed, 99), country = house.elect(seed, parties), tonight = Paper.first()
   var laws = Statutes(), broken = List.filled(parties, 0)
   line = line_of_succession(country)
@@ -264,6 +305,7 @@ test "a week goes as the rules say" (seed: Int, parties: FewParties, is_calm: Bo
     }
 
     table_business(edit rng, edit tonight, parties)
+    if has_withdrawals { withdraw_business(edit rng, edit tonight, parties) }
     var given = give_orders(edit rng, tonight, parties)
     if has_invitations {
       given.invitations = agree_invitations(edit rng, office, parties)
