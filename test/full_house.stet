@@ -72,6 +72,20 @@ fn give_every_order(leaders: [web.Client], id: Str, questions: [Int]) {
   })
 }
 
+// Every leader acts at once, and withdraws an amendment and then their bill, with the other two.
+fn withdraw_everything(leaders: [web.Client], id: Str, questions: [Int]) {
+  began = Clock.monotonic()
+  _ = tasks.map_index(parties, party => {
+    bill = questions[1 + 4 * party]
+    for question in [bill + 1, bill] {
+      withdrawal = web.Request { method: "DELETE" }
+      _ = leaders[party].request("/chambers/{id}/questions/{question}", withdrawal)
+    }
+  })
+
+  Console.print("{2 * parties} withdrawals in {Clock.monotonic() - began}")
+}
+
 fn invite(leader: web.Client, id: Str, party: Int) -> Text {
   invitation = json.object().put("party", party_name(party))
   send(leader, "POST", "/chambers/{id}/invitations", invitation).at("id").text()
@@ -127,6 +141,12 @@ fn main() {
   _ = send(speaker, "POST", "/chambers/{id}/opening", json.object().put("seed", 1))
   seats = fetch(speaker, "/chambers/{id}/members").root().items().count()
   for day in days {
+    if day == "thursday" {
+      withdrawn = fill_paper(leaders, id)
+      give_every_order(leaders, id, withdrawn)
+      withdraw_everything(leaders, id, withdrawn)
+    }
+
     questions = fill_paper(leaders, id)
     if day == "wednesday" { unite_opposition(leaders, id) }
     if day == "friday" {
@@ -142,7 +162,7 @@ fn main() {
     began = Clock.monotonic()
     record = send(speaker, "POST", "/chambers/{id}/sittings", json.object().put("day", day))
     Console.print("{day}: {questions.size} votes of {seats} members in {Clock.monotonic() - began}")
-    if day == "friday" and record.at("promises").items().count() != 20 * parties {
+    if day is "thursday" | "friday" and record.at("promises").items().count() != 20 * parties {
       panic("a promise is lost")
     }
 
