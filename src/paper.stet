@@ -131,6 +131,9 @@ pub fn Paper.has_all(self, questions: [Number]) -> Bool {
 // Takes a question off the paper. A bill's amendments go with it.
 pub fn Paper.rule_out(edit self, question: Number) {
   claim rights.only_removes(old self, self)
+  claim succeeds == ((old self).has(question) and question != @confidence)
+  claim if succeeds { is_without(old self, self, question) } else { self == old self }
+  claim if succeeds { not @has(question) }
 
   if not @has(question) { fail error.not_found() }
   if question == @confidence {
@@ -145,6 +148,10 @@ pub fn Paper.rule_out(edit self, question: Number) {
 
 // A mover may take their own question back, unless a rival's amendment would go with it.
 pub fn Paper.withdraw(edit self, party: PartyId, question: Number) {
+  claim succeeds == may_withdraw(old self, party, question)
+  claim if succeeds { is_without(old self, self, question) } else { self == old self }
+  claim rights.only_withdraws(party, old self, self)
+
   if @bills.any(bill => bill.has_rival_question(party, question)) {
     fail error.forbidden("Only the speaker or the mover may do that.", code: "speaker_only")
   }
@@ -168,6 +175,29 @@ fn Bill.has_rival_amendment(self, party: PartyId) -> Bool {
 
 fn Bill.rule_out_amendment(edit self, question: Number) {
   claim rights.is_remainder_of(old self, self)
+  claim is_bill_without(old self, self, question)
 
   @amendments.retain(amendment => amendment.number != question)
+}
+
+// It's this party's own bill or amendment, and no rival has an amendment to it.
+pub spec fn may_withdraw(paper: Paper, party: PartyId, question: Number) -> Bool {
+  paper.has(question) and question != paper.confidence and every bill in paper.bills {
+    (if bill.number == question { bill.mover == party }) and every amendment in bill.amendments {
+      if bill.number == question or amendment.number == question { amendment.mover == party }
+    }
+  }
+}
+
+// Just that question has gone, with any amendments to it. The rest keeps its words and its order.
+pub spec fn is_without(was: Paper, now: Paper, question: Number) -> Bool {
+  kept = was.bills.filter(bill => bill.number != question)
+  (now.day, now.confidence, now.last_number) == (was.day, was.confidence, was.last_number)
+    and now.bills.size == kept.size
+    and every at, bill in kept { is_bill_without(bill, now.bills[at], question) }
+}
+
+spec fn is_bill_without(was: Bill, now: Bill, question: Number) -> Bool {
+  now == Bill { ..was, amendments: now.amendments }
+    and now.amendments == was.amendments.filter(amendment => amendment.number != question)
 }

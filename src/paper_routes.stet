@@ -154,6 +154,16 @@ fn delete_question(caller: SignedIn<Text>, request: Request, id: Str, number: Nu
 }
 
 pub fn remove_question(edit state: State, viewer: Viewer, number: Number) -> Response {
+  claim if fails { identical(state, old state) }
+  claim if contents((old state).papers.row(viewer.chamber_id())) is some(tabled) {
+    (if viewer.own_party() is some(party) { succeeds == paper.may_withdraw(tabled, party, number) })
+      and if succeeds {
+        contents(state.papers.row(viewer.chamber_id())) is some(saved)
+          and paper.is_without(tabled, saved, number)
+          and not saved.has(number)
+      }
+  }
+
   was = viewer.paper(state)
   var tonight = copy was
   match viewer.own_party() {

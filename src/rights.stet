@@ -1,7 +1,9 @@
 // Who may make which change to a stored row, for `State.rules`. It calls none of the routes' own
 // checks, so that a slip in one of those is caught here.
+import ./audit
 import ./chamber { Chamber, Leader }
 import ./paper { Amendment, Bill, Number, Paper }
+import ./sitting { Sitting }
 
 pub fn may_change_chamber(account: Str, was: Chamber?, now: Chamber?) -> Bool {
   match (was, now) {
@@ -70,6 +72,23 @@ pub fn may_change_paper(chamber: Chamber, account: Str, was: Paper, now: Paper) 
           and (only_tables(party, was, now) or only_withdraws(party, was, now))
       }
     }
+}
+
+// No change that the rules allow, by day or overnight, brings back a question that has gone.
+pub proof fn gone_for_good(
+  chamber: Chamber,
+  account: Str,
+  was: Paper,
+  now: Paper,
+  record: Sitting,
+) {
+  require may_change_paper(chamber, account, was, now) or audit.agrees_with_paper(record, was, now)
+
+  claim every question: Number {
+    if question <= was.last_number and not was.has(question) {
+      question <= now.last_number and not now.has(question)
+    }
+  }
 }
 
 // Every other party's bills and amendments stay, even an amendment to this party's own bill.

@@ -163,6 +163,11 @@ pub fn hold(edit house: House, paper: Paper, orders: Orders) -> Sitting {
     taken.amendments.map(done => done.amendment) == taken.bill.amendments
   }
 
+  // Nothing else is put to a vote, such as a question that was withdrawn.
+  claim every question: Number, count: Division {
+    if result.has_vote(question, count) { paper.has(question) }
+  }
+
   // Each member is counted once in every vote, by their own whip, loyalty and district.
   claim procedure.is_night_counted(result, old house, orders)
   claim result.confidence.ballots.size == (old house).members.size
