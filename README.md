@@ -93,6 +93,27 @@ and those take memory too.
   as the governing party (60 on Friday), 10 for each as a partner (40 on Friday), and −30 for each
   broken promise.
 
+### Withdrawing
+
+Until the sitting, a leader can take back their own bill or amendment with
+`DELETE …/questions/:number`, which gives 204 and has no penalty of its own. As with the speaker's
+ruling, the question leaves the paper, a bill takes its amendments with it, and their places in the
+day's allowance are free again. Whips and open offers on them go too. Whatever is tabled next gets a
+new number, and goes last.
+
+**An accepted deal stands,** though a ruling would end it. Its promise about the withdrawn question
+lapses, even if the same words are tabled again, and its other promise is judged as usual.
+
+A leader is refused by the first of these that applies, and then nothing changes:
+
+| Error | When |
+|-|-|
+| 409 `not_in_session` | It's before the opening, or after Friday |
+| 404 | The question isn't on tonight's paper |
+| 409 `always_held` | It's the vote of confidence |
+| 403 `speaker_only` | Another party moved it, even as an amendment to the caller's bill |
+| 409 `amendment_pending` | It's a bill, and another party's amendment to it is on the paper |
+
 ### Coalitions
 
 - **Invitations.** A leader may invite other parties to govern under theirs. Either side can end an
@@ -155,6 +176,7 @@ Below, `…` is `/chambers/:id`, and "all" is that chamber's speaker and leaders
 | `GET …/standings` | all | The government and its partners, the laws and the scores |
 | `POST …/bills` | leader | `{title, clauses}` |
 | `POST …/amendments` | leader | `{bill, change}`, with `{add: c}`, `{strike: c}` or `{replace: [old, new]}` |
+| `DELETE …/questions/:number` | leader | Withdraws your own bill or amendment |
 | `PUT …/questions/:number/whip` | leader | `{whip}`. Returns the forecast |
 | `GET …/questions/:number/forecast` | leader | How your own members would vote, if it were put first |
 | `GET …/deals`, `POST …/deals` | leader | `{party, we: {question, vote}, they: {question, vote}}` |
@@ -197,9 +219,13 @@ Below, `…` is `/chambers/:id`, and "all" is that chamber's speaker and leaders
 - Once elected, a house changes only with a sitting, and its members keep their seats and parties.
   No petition is lost or changed.
 - Only a party's leader gives or lifts its whips, makes its promises or tables business in its name.
-  Nobody can reword or reorder what's been tabled, and only the speaker can rule it out.
-- An offer can be removed by either of its parties. Otherwise a deal or another leader's whip goes
-  only with the sitting, the speaker's ruling on its question, or the chamber.
+  Nobody can reword or reorder what's been tabled.
+- Before the sitting, only its mover or the speaker can take a bill or an amendment off the paper.
+  Its number never comes back, and a sitting votes only on what's on the paper.
+- An accepted deal goes only with the sitting, the speaker's ruling on one of its questions, or the
+  chamber. So a withdrawal never ends one.
+- An open offer can be removed by either of its parties. Otherwise an offer or another leader's whip
+  goes only with the sitting or the chamber, or once its question is off the paper.
 - Only a party's leader sends an invitation in its name, and only the invited leader accepts it.
   Only those two can end it, while it's open. Otherwise it goes only with the sitting or the chamber.
 - A party that has accepted an invitation can't send one or accept another, and a party with one out
@@ -216,6 +242,10 @@ Below, `…` is `/chambers/:id`, and "all" is that chamber's speaker and leaders
 - Where the server has a key, its check accepts that and nothing else. No code outside
   src/state.stet can add a chamber without passing the check.
 - A bill or an amendment is saved with the words that were sent, in the name of the sender's party.
+- A leader's withdrawal is accepted just if it's of their own bill or amendment on tonight's paper,
+  with no rival's amendment to it. One that's refused changes nothing.
+- A withdrawal or a ruling takes just that question off the paper, with any amendments to it. The
+  rest keeps its words and its order.
 
 **Proved of replies:**
 - A published vote shows each member beside their own seat's ballot, with the recorded totals.
@@ -246,9 +276,11 @@ chambers.
   a bad disk.
 - Elections, new petitions, forecasts, scores, which party is next in line, and that the ids of
   deals and invitations are in the order that they were sent. Generated weeks are compared with a
-  plain model of the votes, the coalitions, the succession and the scores.
+  plain model of the withdrawals, the votes, the coalitions, the succession and the scores.
 - Finding a party by its name, which refusal an invitation gets, and that `in_office` and
   `already_invited` are given at all.
+- Which refusal a withdrawal gets, and that it frees the day's allowance and clears the question's
+  whips and open offers.
 - The members, the standings, the rest of the other pages, and all JSON.
 - Reading the key from the settings and from a request, and refusing to start. That the key is in no
   reply, log or saved data, though the compiler lets only src/teachers.stet read the operator's copy.
