@@ -197,20 +197,22 @@ Below, `…` is `/chambers/:id`, and "all" is that chamber's speaker and leaders
 **Proved of every sitting that's saved,** whichever route or job saves it:
 - Every vote has one ballot for each seat, and each ballot is in exactly one of the three totals.
 - A ballot has its own member's loyalty and pressure, worked out as above from the laws and the bill
-  as they then stood. Its whip is the one that their leader gave, or else the default above.
+  as they then stood. Its whip is the one saved for their party, or else the default above.
 - A member rebels only if that pressure outweighs that loyalty, and always follows such pressure.
   On a free vote they follow any pressure, and abstain if there's none.
 - Every bill and amendment on the paper is taken, in order. An amendment falls if an earlier one to
-  its bill removed its clause, and only falls if one on its topic was carried.
+  its bill removed its clause, and never falls unless an earlier one on its topic was carried. That
+  it falls once an earlier one has added a clause on its topic is only tested.
 - Bills and laws change by just the motions that had more ayes than noes. So a carried bill is
   enacted, and a law is lost only to a later carried bill on its topic.
 - A government falls exactly when it has more noes than ayes, and a different party takes office.
-- If it survives, its partners are just the old ones and those who accepted its invitation, of those
-  whose whip was `aye`. If it falls, office goes to the largest coalition that kept its word, with
-  ties as above, or if there's none to a party with no partners.
+- If it survives, its partners are the parties that were whipped `aye` and either were partners
+  already or accepted its invitation.
+- If it falls, office goes to the largest coalition that kept its word, with ties settled as above.
+  If there's no such coalition, one party takes office alone.
 - The promises that it publishes are those of the accepted deals and then of the accepted
-  invitations, once each. One lapses just if its question got no vote, and is otherwise kept just if
-  that's how the party was whipped.
+  invitations, once each. A promise lapses if its question got no vote. Otherwise it's kept if the
+  party was whipped as promised, and broken if not.
 - The laws, the government, its partners, the broken promises and the nights in office change as its
   record says, and the chamber moves on to the next day, or ends after Friday.
 
@@ -218,16 +220,18 @@ Below, `…` is `/chambers/:id`, and "all" is that chamber's speaker and leaders
 - A published sitting never changes, short of its chamber's being deleted, so no day sits twice.
 - Once elected, a house changes only with a sitting, and its members keep their seats and parties.
   No petition is lost or changed.
-- Only a party's leader gives or lifts its whips, makes its promises or tables business in its name.
+- Only a party's leader sets its whips, makes its promises or tables business in its name.
   Nobody can reword or reorder what's been tabled.
 - Before the sitting, only its mover or the speaker can take a bill or an amendment off the paper.
   Its number never comes back, and a sitting votes only on what's on the paper.
-- An accepted deal goes only with the sitting, the speaker's ruling on one of its questions, or the
-  chamber. So a withdrawal never ends one.
-- An open offer can be removed by either of its parties. Otherwise an offer or another leader's whip
-  goes only with the sitting or the chamber, or once its question is off the paper.
+- Nobody else can remove your whip, and no third party can remove an open offer, while the questions
+  concerned are on the paper. A mover can still clear both by withdrawing their question, and then
+  table the same words again.
+- An accepted deal ends only with the sitting, the speaker's ruling on one of its questions, or the
+  chamber's deletion. A withdrawal never ends one, but its promise about that question lapses.
 - Only a party's leader sends an invitation in its name, and only the invited leader accepts it.
-  Only those two can end it, while it's open. Otherwise it goes only with the sitting or the chamber.
+  Only those two can end it, and only while it's open. Otherwise it lasts until the sitting, or until
+  the chamber is deleted.
 - A party that has accepted an invitation can't send one or accept another, and a party with one out
   can't accept.
 - A chamber keeps its speaker, who alone deletes it, or removes a party before it opens. Nobody
@@ -242,8 +246,8 @@ Below, `…` is `/chambers/:id`, and "all" is that chamber's speaker and leaders
 - Where the server has a key, its check accepts that and nothing else. No code outside
   src/state.stet can add a chamber without passing the check.
 - A bill or an amendment is saved with the words that were sent, in the name of the sender's party.
-- A leader's withdrawal is accepted just if it's of their own bill or amendment on tonight's paper,
-  with no rival's amendment to it. One that's refused changes nothing.
+- While the chamber is in session, a leader can withdraw their own amendment, or their own bill if no
+  rival has an amendment to it, and nothing else. A refused withdrawal changes nothing.
 - A withdrawal or a ruling takes just that question off the paper, with any amendments to it. The
   rest keeps its words and its order.
 
@@ -256,24 +260,28 @@ Below, `…` is `/chambers/:id`, and "all" is that chamber's speaker and leaders
   parties and status.
 - No `GET` of a chamber or its pages depends on another party's whips, or on deals or invitations
   that the caller isn't in. Nor does the reply to a whip, an offer, an invitation, an acceptance, a
-  withdrawal, a bill, an amendment or a ruling. That includes refusals, and holds for the speaker and
-  for the other party to a deal or an invitation.
+  withdrawal, a bill, an amendment or a ruling, even if it's a refusal. This holds for every caller,
+  including the speaker and the other party to a deal or an invitation.
 - A whip, a deal or an invitation changes nothing that those outside it can read before the sitting.
 - The check that admits people to a chamber gives an outsider the 404 that a missing chamber gets.
 
 **Where the proofs stop.** They trust Stet's store and sign-in, and say nothing of a call that
-panics, or of rows that were saved before a rule was written. Those about replies are of the
-functions that the handlers call, and trust each handler to admit its real caller and send what the
-function returns. src/secrecy.stet says which routes the secrecy proofs cover, and is proved to list
-every route. They don't cover the time that's in a new deal's or invitation's id, or how long a reply
-takes, which grows with the number of those in the chamber.
+panics, or of rows that were saved before a rule was written. The proofs of requests and replies
+cover the functions that the routes call. They trust each route to pass on its real caller and what
+was sent, and to send back the function's answer.
+
+src/secrecy.stet says which routes the secrecy proofs cover, and is proved to list every route. Those
+proofs leave out the time that's in a new deal's or invitation's id. They also leave out how long a
+reply takes, which grows with the number of deals and invitations in the chamber.
 
 **Only checked at every save:** only the speaker holds a sitting early, and a speaker has at most 20
 chambers.
 
 **Only tested:**
+- That a whip or an offer is saved as it was sent. The proofs of a sitting start from what's saved.
 - That valid requests are accepted, and that a sitting is held when it's due, even with crashes and
   a bad disk.
+- The daily limits on bills, amendments and offers, and that an amendment has to fit its bill.
 - Elections, new petitions, forecasts, scores, which party is next in line, and that the ids of
   deals and invitations are in the order that they were sent. Generated weeks are compared with a
   plain model of the withdrawals, the votes, the coalitions, the succession and the scores.
@@ -281,10 +289,12 @@ chambers.
   `already_invited` are given at all.
 - Which refusal a withdrawal gets, and that it frees the day's allowance and clears the question's
   whips and open offers.
-- The members, the standings, the rest of the other pages, and all JSON.
+- The members, the standings, and any part of a reply that isn't named above, such as the whips on
+  your paper, a deal's status or a new bill's number. Reading and writing JSON.
 - Reading the key from the settings and from a request, and refusing to start. That the key is in no
   reply, log or saved data, though the compiler lets only src/teachers.stet read the operator's copy.
-- That parties' names differ visibly, and that a deleted account leaves all of its chambers.
+- That parties' names differ visibly (REVIEWS.md has an exception), and that a deleted account leaves
+  all of its chambers.
 - Secrecy on the other routes, and after a sitting. Whole servers with and without a secret are
   compared, and each route is called from another class.
 - Leaders who act at once or race a sitting, and a full week with 40 parties.
