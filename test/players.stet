@@ -8,10 +8,13 @@ import web
 pub const parties = 40
 pub const days: List<Text> = ["monday", "tuesday", "wednesday", "thursday", "friday"]
 const clauses: List<Text> = ["free_buses", "wind_farms", "green_belt", "no_homework"]
+const teacher_key = "chalk-and-slate-2027"
 
-pub fn start() -> exec.Child {
+pub fn start(megabytes: Int? = none) -> exec.Child {
   program = settings.program("PROGRAM") else panic("PROGRAM isn't set")
-  options = exec.Start { output: :pipe, error: :discard, overrides: exec.any_environment() }
+  var options = exec.Start { output: :pipe, error: :discard, overrides: exec.any_environment() }
+  options.settings.push(exec.any_env("TEACHER_KEY", teacher_key))
+  if megabytes is some(limit) { options.settings.push(exec.any_env("STET_MEMORY", "{limit}M")) }
   :started(server) = exec.start(program, options) else panic("the server didn't start")
   if Exec.stream(server, :output)?.next() is none { panic("the server didn't start") }
   server
@@ -23,11 +26,15 @@ pub fn send(client: web.Client, method: Literal, path: Url, take body: json.Writ
 
 pub fn fetch(client: web.Client, path: Url) -> json.Doc { json.parse(client.get(path).body) }
 
-pub fn sign_up(name: Str) -> web.Client {
+pub fn sign_up(name: Str) -> web.Client { sign_in("/join", name) }
+
+pub fn log_in(name: Str) -> web.Client { sign_in("/login", name) }
+
+fn sign_in(path: Url, name: Str) -> web.Client {
   url = settings.url("URL") else panic("URL isn't set")
   var client = web.Client { site: web.site(url) }
   login = json.object().put("name", name).put("password", "a long password")
-  token = send(client, "POST", "/join", login).at("token").text()
+  token = send(client, "POST", path, login).at("token").text()
   client.auth = web.bearer_from_secret(token, url)
   client
 }
@@ -39,7 +46,7 @@ pub data Class { id: Text, speaker: web.Client, leaders: List<web.Client> }
 // `name` begins the name of each of its accounts too.
 pub fn open_class(name: Str, size: Int = parties) -> Class {
   speaker = sign_up("{name}speaker")
-  chamber = send(speaker, "POST", "/chambers", json.object().put("name", name))
+  chamber = send(speaker, "POST", "/chambers", json.object().put("name", name).put("key", teacher_key))
   (id, code) = (chamber.at("id").text(), chamber.at("code").text())
   var leaders = List<web.Client>()
   for party in 0..size {
