@@ -30,6 +30,7 @@
 14. Before the sitting, only I or the speaker can take my bill or amendment off the paper.
 15. What I've withdrawn is never put to a vote, and the rest of the paper keeps its words and its
     order.
+16. However often leaders repeat their moves, other classes can still sign in and play.
 
 ## Other rules
 - An empty `HOSTS` lists no names, so it counts as none. `localhost` is a loopback address.

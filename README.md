@@ -192,6 +192,17 @@ Below, `…` is `/chambers/:id`, and "all" is that chamber's speaker and leaders
 | `PUT …/next-sitting` | speaker | `{at}`. Moves the next sitting, as for a weekend |
 | `DELETE …` | speaker | Deletes the chamber |
 
+### Retries
+
+Send a request with an `Idempotency-Key` header, and for a day a repeat of it gets the first reply
+and does nothing. So a retry never sets up, tables, offers or holds anything twice.
+
+- **An account may use 300 keys in 24 hours,** which covers a whole week's allowance of bills,
+  amendments, offers and invitations. After that, a request with a new key gets 429 `too_many` and
+  does nothing. Repeats still get their replies, and requests without the header still work.
+- **Whips and acceptances ignore the header,** as do signing up, logging in and logging out. They use
+  up no key, and run each time. So a late retry of a whip replaces a newer whip on that question.
+
 ## What's proved, and what isn't
 
 **Proved of every sitting that's saved,** whichever route or job saves it:

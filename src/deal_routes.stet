@@ -8,6 +8,7 @@ import ./access { Viewer }
 import ./deal { Deal, Promise }
 import ./division { Vote }
 import ./paper { Number }
+import ./retries
 import ./state { State, database }
 
 const offers_per_day = 10
@@ -97,7 +98,7 @@ pub fn make_offer(edit state: State, viewer: Viewer, deal_id: Str, new: Offer) -
 }
 
 fn accept(caller: SignedIn<Text>, request: Request, id: Str, deal: Str) -> Response {
-  database.write(request, caller, (state, tx) => {
+  database.write(request, retries.without_key(caller), (state, tx) => {
     accept_offer(edit state, access.writer_for(state, tx, id), deal)
   })
 }

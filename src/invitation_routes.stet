@@ -6,6 +6,7 @@ import server/private_rows { Private }
 import server/verbs { Verbs }
 import ./access { Viewer }
 import ./invitation { Invitation }
+import ./retries
 import ./state { State, contents, database }
 import ./chamber
 
@@ -88,7 +89,7 @@ fn already_accepted_one() -> error.Error {
 }
 
 fn accept(caller: SignedIn<Text>, request: Request, id: Str, invitation: Str) -> Response {
-  database.write(request, caller, (state, tx) => {
+  database.write(request, retries.without_key(caller), (state, tx) => {
     accept_invitation(edit state, access.writer_for(state, tx, id), invitation)
   })
 }

@@ -18,6 +18,7 @@ import ./invitation_routes
 import ./nights
 import ./paper_routes
 import ./record_routes
+import ./retries
 import ./secrecy
 import ./state { database }
 import ./teachers { Gate }
@@ -60,11 +61,12 @@ fn main() {
   port = settings.port("PORT") else 8080
 
   http_config = http.Config { max_body: 65_536, logged_params: ["id"] }
+  store_options = saved_state.Options { max_idempotency_keys_per_caller: retries.keys_per_account }
 
   // Check the settings first, since opening the data may upgrade it, and that can't be undone.
   gate = Gate.from_settings(host)
   http_config.validate(host)
-  with settings.Given = settings.give(gate), saved_state.Store = database.open() {
+  with settings.Given = settings.give(gate), saved_state.Store = database.open(store_options) {
     cores.each(config.core_count(port), _ => {
       http.serve(
         host,

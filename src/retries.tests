@@ -1,7 +1,9 @@
 // Requests that have an Idempotency-Key. These tests run the real server.
-import server/scenarios { Reply, TestClient, stored_rows }
-import ./invitation { invite, take_up, turn_down }
-import ./main { Class, accept, fresh_air, offer, open_class, whip, with_server }
+import server/scenarios { Reply, TestClient, kill, start, stored_rows, wait }
+import ./invitation { invite, refusal, take_up, turn_down }
+import ./main {
+  Class, accept, call_sitting, fresh_air, offer, open_class, sign_up, whip, with_server,
+}
 
 const add_clause = `{"bill":2,"change":{"add":"no_homework"}}`
 
@@ -38,7 +40,6 @@ fn make_move(class: Class, move: Move, key: Str, offered: Reply, invited: Reply)
 }
 
 test "whichever move a leader repeats, what's stored stops growing" with scenarios {
-  set_time_limit(5m)
   with_server(() => {
     (class, move) = (open_class(), each(Move.all))
     expect class.bo.post("{class.path}/bills", fresh_air).int_at("number") == 2
@@ -49,5 +50,86 @@ test "whichever move a leader repeats, what's stored stops growing" with scenari
     rows = stored_rows().size
     for key in 300..320 { make_move(class, move, "{key}", offered, invited) }
     expect stored_rows().size == rows
+  })
+}
+
+// Amber tables a bill, amends bill 2, and makes Coral an offer and an invitation.
+fn add_one_of_each(class: Class) -> List<Text> {
+  Class { path, ann, .. } = class
+  replies = [
+    under_key(ann, "bill").post("{path}/bills", fresh_air),
+    under_key(ann, "amendment").post("{path}/amendments", add_clause),
+    offer(under_key(ann, "offer"), path, "Coral", 1, 1),
+    invite(under_key(ann, "invitation"), path, "Coral"),
+  ]
+  expect replies.all(reply => reply.status() == 201)
+  replies.map(reply => reply.body)
+}
+
+test "a retry sets up, tables, offers and holds nothing twice" with scenarios {
+  with_server(() => {
+    teacher = under_key(sign_up("tom"), "chamber")
+    for _ in 0..2 {
+      expect teacher.post("/chambers", `{"name":"9C"}`).status() == 201
+    }
+
+    expect teacher.get("/chambers").int_at("size") == 1
+
+    class = open_class()
+    Class { path, tess, ann, .. } = class
+    expect add_one_of_each(class) == add_one_of_each(class)
+    paper = ann.get("{path}/paper")
+    expect paper.int_at("bills.size") == 1 and paper.int_at("bills.0.amendments.size") == 1
+    for page in ["deals", "invitations"] { expect ann.get("{path}/{page}").int_at("size") == 1 }
+
+    for _ in 0..2 {
+      expect call_sitting(under_key(tess, "sit"), path, "monday").status() == 201
+    }
+
+    expect ann.get("{path}/paper").text_at("day") == "tuesday"
+  })
+}
+
+test "a late retry doesn't bring back what was ruled out, turned down or decided" with scenarios {
+  with_server(() => {
+    class = open_class()
+    Class { path, tess, ann, cy, .. } = class
+    first = add_one_of_each(class)
+    if each(true, false) {
+      expect call_sitting(tess, path, "monday").status() == 201
+    } else {
+      expect tess.delete("{path}/questions/2").status() == 204
+      for page in ["{path}/deals", "{path}/invitations"] {
+        expect cy.delete("{page}/{cy.get(page).text_at("0.id")}").status() == 204
+      }
+    }
+
+    kill()
+    start([])
+    expect add_one_of_each(class) == first
+    expect ann.get("{path}/paper").json_at("bills") == "[]"
+    for page in ["deals", "invitations"] { expect ann.get("{path}/{page}").body == "[]" }
+  })
+}
+
+test "an account has 300 keys a day, and can play on without them" with scenarios {
+  with_server(() => {
+    Class { path, ann, bo, .. } = open_class()
+    for key in 0..300 {
+      expect whip(under_key(ann, "whip-{key}"), path, 1, "aye").status() == 200
+      expect turn_down(ann, path, invite(under_key(ann, "{key}"), path, "Coral")).status() == 204
+    }
+
+    spent = under_key(ann, "one-more")
+    expect refusal(spent.post("{path}/bills", fresh_air)) == "429 too_many"
+    expect invite(under_key(ann, "0"), path, "Coral").status() == 201
+    expect ann.get("{path}/invitations").body == "[]"
+
+    expect ann.post("{path}/bills", fresh_air).int_at("number") == 2
+    expect whip(spent, path, 2, "no").status() == 200
+    expect accept(spent, path, offer(under_key(bo, "offer"), path, "Amber", 1, 2)).status() == 200
+    expect take_up(spent, path, invite(bo, path, "Amber")).status() == 200
+    wait(25h)
+    expect spent.post("{path}/bills", fresh_air).status() == 201
   })
 }

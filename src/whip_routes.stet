@@ -9,6 +9,7 @@ import ./division { Whip }
 import ./division_view { DivisionView }
 import ./house { House }
 import ./paper { Number }
+import ./retries
 import ./sitting
 import ./state { State, database }
 
@@ -45,7 +46,7 @@ fn set_whip(
   number: Number,
   new: NewWhip,
 ) -> Response {
-  database.write(request, caller, (state, tx) => {
+  database.write(request, retries.without_key(caller), (state, tx) => {
     give_whip(edit state, access.writer_for(state, tx, id), number, new.whip)
   })
 }

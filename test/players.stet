@@ -14,7 +14,10 @@ pub fn start(megabytes: Int? = none) -> exec.Child {
   program = settings.program("PROGRAM") else panic("PROGRAM isn't set")
   var options = exec.Start { output: :pipe, error: :discard, overrides: exec.any_environment() }
   options.settings.push(exec.any_env("TEACHER_KEY", teacher_key))
-  if megabytes is some(limit) { options.settings.push(exec.any_env("STET_MEMORY", "{limit}M")) }
+  if megabytes is some(limit) {
+    options.settings.push(exec.any_env("STET_MEMORY", "{limit}M"))
+  }
+
   :started(server) = exec.start(program, options) else panic("the server didn't start")
   if Exec.stream(server, :output)?.next() is none { panic("the server didn't start") }
   server
@@ -46,7 +49,8 @@ pub data Class { id: Text, speaker: web.Client, leaders: List<web.Client> }
 // `name` begins the name of each of its accounts too.
 pub fn open_class(name: Str, size: Int = parties) -> Class {
   speaker = sign_up("{name}speaker")
-  chamber = send(speaker, "POST", "/chambers", json.object().put("name", name).put("key", teacher_key))
+  chamber =
+    send(speaker, "POST", "/chambers", json.object().put("name", name).put("key", teacher_key))
   (id, code) = (chamber.at("id").text(), chamber.at("code").text())
   var leaders = List<web.Client>()
   for party in 0..size {
