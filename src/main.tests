@@ -3,7 +3,9 @@ import json
 import tasks
 import server/access_test { Customer }
 import server/request_search
-import server/scenarios { Reply, TestClient, anonymous, as_user, day, kill, start, wait }
+import server/scenarios {
+  Reply, TestClient, anonymous, as_user, day, kill, move_clock, start, wait,
+}
 import server/two_worlds
 import ./deal_routes { Offer, Term }
 import ./division { Vote }
@@ -496,6 +498,52 @@ test "a sitting can be up to a year away, and held early all the same" with scen
     expect tess.put("{path}/next-sitting", `{"at":"2028-02-29T23:00:00Z"}`).status() == 204
     expect call_sitting(tess, path, "monday").status() == 201
     expect tess.get(path).text_at("next_sitting") == "2027-03-01T23:00:00.000Z"
+  })
+}
+
+// Sets the clock to 10:00 UTC on 8 January 2027.
+fn go_to_january() { move_clock(1h - 52 * day) }
+
+test "a distant date stands when sittings are held early" with scenarios {
+  with_server(() => {
+    go_to_january()
+    Class { path, tess, .. } = gather()
+    date = "2027-02-27T09:00:00.000Z"
+    if each(true, false) {
+      distant = json.object().put("first_sitting", date).finish()
+      expect tess.post("{path}/opening", distant).status() == 200
+    } else {
+      expect tess.post("{path}/opening", `{}`).text_at("next_sitting") == "2027-01-09T00:00:00.000Z"
+      expect tess.put("{path}/next-sitting", json.object().put("at", date).finish()).status() == 204
+    }
+
+    for today in ["monday", "tuesday"] {
+      expect call_sitting(tess, path, today).status() == 201
+      expect tess.get(path).text_at("next_sitting") == date
+    }
+
+    kill()
+    start([])
+    expect tess.get(path).text_at("next_sitting") == date
+    wait(50 * day - 61m)
+    ann = log_in("ann")  // Her first session has expired.
+    for (today, tomorrow) in [("wednesday", "thursday"), ("thursday", "friday")] {
+      expect ann.get("{path}/paper").text_at("day") == today
+      wait(2m)
+      expect ann.get("{path}/paper").text_at("day") == tomorrow
+      wait(day - 2m)
+    }
+  })
+}
+
+test "a time within 12 hours gives way to the next day's, when its sitting is held early"
+    with scenarios {
+  with_server(() => {
+    go_to_january()
+    Class { path, tess, .. } = gather()
+    expect tess.post("{path}/opening", `{"first_sitting":"2027-01-08T21:00:00Z"}`).status() == 200
+    expect call_sitting(tess, path, "monday").status() == 201
+    expect tess.get(path).text_at("next_sitting") == "2027-01-09T21:00:00.000Z"
   })
 }
 
