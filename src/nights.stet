@@ -73,8 +73,9 @@ spec fn touches_only(before: State, after: State, id: Text) -> Bool {
 spec fn keeps_places(before: State, after: State, id: Text) -> Bool {
   was = contents(before.chambers.row(id)) else return false
   now = contents(after.chambers.row(id)) else return false
-  was.stage is :in_session(_)
+  was.stage is :in_session(was_set)
     and now.stage is not :gathering
+    and (if now.stage is :in_session(next) { next >= was_set })
     and (now.stage is :dissolved) == (after.papers.row(id) is none)
     and now.name == was.name
     and now.code == was.code

@@ -268,6 +268,15 @@ pub State is saved_state.Stored {
     kept_time_stands = tx.keeps_rule("only the speaker moves a sitting", time_stands)
     proved require kept_time_stands
 
+    date_stands = chambers.all_changes(before.chambers, (id, was, now) => {
+      some(:in_session(was_set)) = opened(was)?.stage else return true
+      some(:in_session(next)) = opened(now)?.stage else return true
+      next >= was_set or not after.has_sat(before, id)
+    })
+
+    kept_date_stands = tx.keeps_rule("a sitting never brings the next one forward", date_stands)
+    proved require kept_date_stands
+
     on_time = sittings.all_changes(before.sittings, ((id, _), _, now) => {
       now is none or before.is_chaired_by(id, tx.user_id) or before.is_due(id, tx.now)
     })

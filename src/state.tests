@@ -292,6 +292,16 @@ test "only the speaker moves a sitting, or holds it early" {
   expect refusal(in_session(), "", state => sit(edit state), now: tonight) is none
 }
 
+test "a sitting never brings the next one forward" {
+  next = tonight + each(-1ms, 0ms, 24h)
+  refused = refusal(in_session(), "tess", state => {
+    sit(edit state)
+    change_chamber(edit state, class => class.stage = :in_session(next))
+  })
+
+  expect (refused is none) == (next >= tonight)
+}
+
 test "only a leader gives their word, and nobody takes it back" {
   user = each(everyone)
   accepted = Deal { ..offer, is_accepted: true }

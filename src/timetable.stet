@@ -13,6 +13,8 @@ pub fn next_midnight(now: Moment) -> Moment { same_time_after(Moment.epoch(), no
 // The sitting after one that was held at `now`. It keeps to the scheduled time of day, and leaves
 // the leaders half a day, so a server that was down doesn't rush through the nights that it missed.
 pub fn following(scheduled: Moment, now: Moment) -> Moment {
+  claim result >= scheduled
+
   // The condition only leaves out the last hours that a Moment can hold, in the year 20237.
   claim if (now + 36h) - now == 36h { now + 12h < result <= now + 36h }
 
