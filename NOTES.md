@@ -31,6 +31,7 @@
 15. What I've withdrawn is never put to a vote, and the rest of the paper keeps its words and its
     order.
 16. However often leaders repeat their moves, other classes can still sign in and play.
+17. Holding a sitting early never schedules the next before the time that I'd set.
 
 ## Other rules
 - An empty `HOSTS` lists no names, so it counts as none. `localhost` is a loopback address.
@@ -43,8 +44,7 @@
 - "Monday" is a chamber's first sitting, whatever the real day. Sittings go on through a weekend
   unless the speaker moves one, by up to a year. They keep their time of day in UTC, which a move
   changes for the rest of the week. By default the first is at the next midnight, however near.
-- After a sitting, the next is at the usual time of day, but over 12 hours away. So a server that was
-  down holds one sitting when it's back, and not all that it missed.
+- A server that was down holds one sitting when it's back, and not all that it missed.
 - Business, whips, deals and invitations are accepted until the sitting is held. None carries over to
   the next day.
 - Amendments are written against the bill as tabled. A replacement stays on its clause's topic, and

@@ -75,6 +75,9 @@ and those take memory too.
 - **The sitting.** Bills are taken in the order that they were tabled: first a bill's amendments, in
   order, and then the bill as amended. An amendment falls without a vote if an earlier one removed
   its clause, or added one on its topic. A motion needs more ayes than noes.
+- **The next sitting.** If the speaker holds a sitting over 12 hours before the time that was set,
+  that time stands for the next one. So set a distant date to hold every sitting in a lesson.
+  Otherwise the next is at that time of day, on the first day that puts it over 12 hours away.
 - **Confidence.** Each night ends with a vote on the government. If there are more noes than ayes,
   it falls. A coalition then takes office (below), or else the next largest party does, alone.
 - **Pressure.** On a bill or an amendment, the pressure from home is how much it would change the
@@ -250,6 +253,7 @@ and does nothing. So a retry never sets up, tables, offers or holds anything twi
 - A chamber keeps its name, and its code changes only when its speaker removes a party.
 - No new offer has the same two promises as an open offer or a deal.
 - Only the speaker moves a sitting. A game doesn't end midweek, or start again, short of deletion.
+- Holding a sitting never sets the next for before the time that had been set.
 - No whip, deal or invitation outlasts its day's sitting, and a deleted chamber leaves no row in the
   game's tables.
 

@@ -497,7 +497,7 @@ test "a sitting can be up to a year away, and held early all the same" with scen
     expect tess.put("{path}/next-sitting", `{"at":"2028-03-01T23:00:00Z"}`).status() == 400
     expect tess.put("{path}/next-sitting", `{"at":"2028-02-29T23:00:00Z"}`).status() == 204
     expect call_sitting(tess, path, "monday").status() == 201
-    expect tess.get(path).text_at("next_sitting") == "2027-03-01T23:00:00.000Z"
+    expect tess.get(path).text_at("next_sitting") == "2028-02-29T23:00:00.000Z"
   })
 }
 
@@ -906,7 +906,7 @@ fn set_up_class(name: Str) -> Customer {
   expect found_party(sign_up("{name}dee"), code, "{name}Dusk").status() == 201
   expect remove_party(tess, path, "{name}Dusk").status() == 200
   expect tess.post("{path}/opening", `{}`).status() == 200
-  expect tess.put("{path}/next-sitting", `{"at":"2028-01-01T21:00:00Z"}`).status() == 204
+  expect tess.put("{path}/next-sitting", `{"at":"2027-03-02T21:00:00Z"}`).status() == 204
   expect call_sitting(tess, path, "monday").status() == 201
   expect tess.get("{path}/votes/1").status() == 200
 

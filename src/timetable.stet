@@ -10,15 +10,17 @@ fn same_time_after(usual: Moment, after: Moment) -> Moment {
 
 pub fn next_midnight(now: Moment) -> Moment { same_time_after(Moment.epoch(), now) }
 
-// The sitting after one that was held at `now`. It keeps to the scheduled time of day, and leaves
-// the leaders half a day, so a server that was down doesn't rush through the nights that it missed.
+// The sitting after one that was held at `now`. A time that's still over half a day away stands.
+// Otherwise it keeps to that time of day, and leaves the leaders half a day, so a server that was
+// down doesn't rush through the nights that it missed.
 pub fn following(scheduled: Moment, now: Moment) -> Moment {
   claim result >= scheduled
+  claim if scheduled - now > 12h { result == scheduled }
 
-  // The condition only leaves out the last hours that a Moment can hold, in the year 20237.
-  claim if (now + 36h) - now == 36h { now + 12h < result <= now + 36h }
+  // The second condition only leaves out the last hours that a Moment can hold, in the year 20237.
+  claim if scheduled - now <= 12h and (now + 36h) - now == 36h { now + 12h < result <= now + 36h }
 
-  same_time_after(scheduled, now + 12h)
+  if scheduled > now + 12h { scheduled } else { same_time_after(scheduled, now + 12h) }
 }
 
 pub fn require_in_reach(sitting: Moment, now: Moment) {
@@ -39,8 +41,8 @@ test "the first sitting is at midnight, unless the speaker chooses" {
 test "sittings are a day apart, unless one is very early or late" {
   scheduled = Moment.epoch() + 21h
   expect following(scheduled, scheduled + each(0s, 1s, 11h)) == scheduled + 24h
-  expect following(scheduled, scheduled - 11h) == scheduled + 24h
-  expect following(scheduled, scheduled - 13h) == scheduled
+  expect following(scheduled, scheduled - each(11h, 12h)) == scheduled + 24h
+  expect following(scheduled, scheduled - each(12h + 1ms, 13h)) == scheduled
   expect following(scheduled, scheduled + 73h) == scheduled + 96h
-  expect following(scheduled + 24_000h, scheduled) == scheduled + 24h
+  expect following(scheduled + 24_000h, scheduled) == scheduled + 24_000h
 }
