@@ -1,6 +1,8 @@
 // Withdrawing bills and amendments. These tests run the real server.
 import tasks
 import server/scenarios { TestClient, kill, start, stored_rows }
+import ./deal_routes { Offer, Term }
+import ./division { Vote }
 import ./invitation { refusal }
 import ./main {
   Class, accept, call_sitting, fresh_air, gather, offer, open_class, sign_up, whip, with_server,
@@ -162,6 +164,126 @@ test "a deal that outlasts a withdrawal ends with a ruling on its other question
     expect cy.get("{path}/deals").body == "[{struck.body}]"
     expect tess.delete("{path}/questions/4").status() == 204
     expect cy.get("{path}/deals").body == "[]"
+  })
+}
+
+fn offer_votes(
+  leader: TestClient,
+  path: Str,
+  party: Str,
+  we: (Vote, Int),
+  they: (Vote, Int),
+) -> scenarios.Reply {
+  terms = Offer {
+    party,
+    we: Term { vote: we.0, question: we.1 },
+    they: Term { vote: they.0, question: they.1 },
+  }
+
+  leader.post("{path}/deals", json.encode(terms))
+}
+
+// Each is such as "Amber 3 broken".
+fn verdicts(night: scenarios.Reply) -> List<Text> {
+  List.filled_by(night.int_at("promises.size"), at => {
+    row = "promises.{at}"
+    "{night.text_at("{row}.by")} {night.int_at("{row}.question")} {night.text_at("{row}.verdict")}"
+  })
+}
+
+// Each is such as "carried 11 to 6".
+fn results(night: scenarios.Reply) -> List<Text> {
+  List.filled_by(night.int_at("bills.size"), at => {
+    (ayes, noes) = (night.int_at("bills.{at}.tally.ayes"), night.int_at("bills.{at}.tally.noes"))
+    "{night.text_at("bills.{at}.result")} {ayes} to {noes}"
+  })
+}
+
+// Each is such as "Coral -77", for that part of the score.
+fn scores(viewer: TestClient, path: Str, part: Str) -> List<Text> {
+  standings = viewer.get("{path}/standings")
+  List.filled_by(standings.int_at("parties.size"), at => {
+    "{standings.text_at("parties.{at}.party")} {standings.int_at("parties.{at}.score.{part}")}"
+  })
+}
+
+// Amber has promised an aye on its own amendment, 3, for Blue's aye on the bill.
+fn class_with_deal() -> Class {
+  class = class_with_bill()
+  expect amend(class.ann, class.path, :add(:no_homework)).int_at("number") == 3
+  expect accept(class.bo, class.path, offer(class.ann, class.path, "Blue", 3, 2)).status() == 200
+  class
+}
+
+test "a mover who withdraws a question breaks their promise about it, and pays that night"
+    with scenarios {
+  with_server(() => {
+    Class { path, tess, ann, bo, .. } = class_with_deal()
+    pages = ["standings", "members", "deals"]
+    (morning, members) = (pages.map(page => bo.get("{path}/{page}").body), bo.get("{path}/members"))
+    expect ann.delete("{path}/questions/3").status() == 204
+    expect pages.map(page => bo.get("{path}/{page}").body) == morning
+    expect whip(bo, path, 2, "no").status() == 200
+
+    kill()
+    start([])
+    monday = call_sitting(tess, path, "monday")
+    expect results(monday) == ["defeated 12 to 13"]
+    expect verdicts(monday) == ["Amber 3 broken", "Blue 2 broken"]
+    expect scores(tess, path, "total") == ["Coral -77", "Blue -99", "Amber -102"]
+    shaken = bo.get("{path}/members")
+    for seat in 0..members.int_at("size") {
+      lost = if members.text_at("{seat}.party") == "Coral" { 0 } else { 3 }
+      expect shaken.int_at("{seat}.loyalty") == members.int_at("{seat}.loyalty") - lost
+    }
+  })
+}
+
+test "a ruling ends a deal, even one that its mover has broken" with scenarios {
+  with_server(() => {
+    Class { path, tess, ann, .. } = class_with_deal()
+    expect ann.delete("{path}/questions/3").status() == 204
+    expect tess.delete("{path}/questions/2").status() == 204
+    expect verdicts(call_sitting(tess, path, "monday")).is_empty()
+    expect scores(tess, path, "promises").sorted() == ["Amber 0", "Blue 0", "Coral 0"]
+  })
+}
+
+test "a mover breaks their promise about an amendment that goes with their bill" with scenarios {
+  with_server(() => {
+    Class { path, tess, ann, .. } = class_with_deal()
+    expect ann.delete("{path}/questions/2").status() == 204
+    expect verdicts(call_sitting(tess, path, "monday")) == ["Amber 3 broken", "Blue 2 lapsed"]
+  })
+}
+
+test "a mover can't escape a promise to oppose their bill by tabling it afresh" with scenarios {
+  with_server(() => {
+    Class { path, tess, ann, bo, .. } = class_with_bill()
+    expect bo.post("{path}/bills", `{"title":"Play","clauses":["no_homework"]}`).status() == 201
+    expect accept(bo, path, offer_votes(ann, path, "Blue", (:no, 2), (:no, 3))).status() == 200
+    expect ann.delete("{path}/questions/2").status() == 204
+    expect ann.post("{path}/bills", fresh_air).int_at("number") == 4
+    expect whip(bo, path, 3, "aye").status() == 200
+
+    monday = call_sitting(tess, path, "monday")
+    expect results(monday) == ["carried 11 to 6", "carried 12 to 7"]
+    expect verdicts(monday) == ["Amber 2 broken", "Blue 3 broken"]
+    expect scores(tess, path, "total") == ["Blue -57", "Amber -88", "Coral -91"]
+  })
+}
+
+test "a mover's withdrawal breaks no rival's promise, and no open offer" with scenarios {
+  with_server(() => {
+    Class { path, tess, ann, bo, cy, .. } = class_with_bill()
+    expect accept(bo, path, offer(ann, path, "Blue", 1, 2)).status() == 200
+    expect accept(bo, path, offer_votes(cy, path, "Blue", (:aye, 1), (:no, 2))).status() == 200
+    expect offer(ann, path, "Coral", 2, 2).status() == 201
+    expect ann.delete("{path}/questions/2").status() == 204
+
+    expect verdicts(call_sitting(tess, path, "monday"))
+      == ["Amber 1 kept", "Blue 2 lapsed", "Coral 1 kept", "Blue 2 lapsed"]
+    expect scores(tess, path, "promises").sorted() == ["Amber 0", "Blue 0", "Coral 0"]
   })
 }
 
