@@ -163,7 +163,7 @@ fn Model.follow_bill(edit self, bill: Bill, taken: TakenBill) {
   }
 }
 
-fn pick<T: Copy>(edit rng: Rng, items: [T]) -> T {
+pub fn pick<T: Copy>(edit rng: Rng, items: [T]) -> T {
   rng.choice(items) else panic("there's a choice")
 }
 
