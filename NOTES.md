@@ -1,12 +1,7 @@
 # Notes
 
 ## Open questions
-- **Should withdrawing a question end the accepted deals about it?** The ticket gives a withdrawal
-  "the same effect as the speaker's ruling", which ends them. But rule 6 says that no rival can end
-  my accepted deal, and a mover could then escape their own promise, or cancel a deal between two
-  other parties. Refusing the withdrawal would give away a secret deal, against rule 7. So for now
-  the question goes and the deal stands: the promise about that question lapses, and the other is
-  judged. The cost is that a party can stay bound after what it bargained for has been withdrawn.
+None.
 
 ## Rules that must always hold
 1. Each member is counted exactly once in every vote.
@@ -32,6 +27,7 @@
     order.
 16. However often leaders repeat their moves, other classes can still sign in and play.
 17. Holding a sitting early never schedules the next before the time that I'd set.
+18. I can't escape my promise by withdrawing its question, and nobody else's withdrawal can break it.
 
 ## Other rules
 - An empty `HOSTS` lists no names, so it counts as none. `localhost` is a loopback address.
@@ -57,7 +53,8 @@
 - A ruling also ends the accepted deals about the questions that it removes, and no others. A deal
   that outlasts a withdrawal still counts toward the day's ten.
 - A promise is judged by the whip, and not by the rebels. One about a bill holds however the bill is
-  amended. It lapses if its question gets no vote, and the other half of the deal still stands.
+  amended. It lapses if its question gets no vote, unless its maker withdrew that. Either way, the
+  other half of the deal still stands.
 - The broken promises that members weigh are their own leader's, made to other leaders. These lower
   loyalty. They aren't pressure from home, so they never cause a rebellion by themselves.
 - Different deals are judged separately, even where they share a promise. So are a deal and an

@@ -104,8 +104,11 @@ ruling, the question leaves the paper, a bill takes its amendments with it, and 
 day's allowance are free again. Whips and open offers on them go too. Whatever is tabled next gets a
 new number, and goes last.
 
-**An accepted deal stands,** though a ruling would end it. Its promise about the withdrawn question
-lapses, even if the same words are tabled again, and its other promise is judged as usual.
+**An accepted deal stands,** though a ruling would end it. Each of the mover's own promises about
+what they withdrew is `broken`, whatever vote it named, even if it's about an amendment that went
+with their bill. That's published and punished at the sitting, unless a ruling on the deal's other
+question ends the deal first. Other parties' promises about what was withdrawn lapse. Tabling the
+same words again changes neither, and a promise about any other question is judged as usual.
 
 A leader is refused by the first of these that applies, and then nothing changes:
 
@@ -225,8 +228,8 @@ and does nothing. So a retry never sets up, tables, offers or holds anything twi
 - If it falls, office goes to the largest coalition that kept its word, with ties settled as above.
   If there's no such coalition, one party takes office alone.
 - The promises that it publishes are those of the accepted deals and then of the accepted
-  invitations, once each. A promise lapses if its question got no vote. Otherwise it's kept if the
-  party was whipped as promised, and broken if not.
+  invitations, once each. A promise is broken if its maker withdrew its question. Any other lapses
+  if its question got no vote, is kept if the party was whipped as promised, and is broken if not.
 - The laws, the government, its partners, the broken promises and the nights in office change as its
   record says, and the chamber moves on to the next day, or ends after Friday.
 
@@ -242,7 +245,9 @@ and does nothing. So a retry never sets up, tables, offers or holds anything twi
   concerned are on the paper. A mover can still clear both by withdrawing their question, and then
   table the same words again.
 - An accepted deal ends only with the sitting, the speaker's ruling on one of its questions, or the
-  chamber's deletion. A withdrawal never ends one, but its promise about that question lapses.
+  chamber's deletion. A withdrawal never ends one.
+- A leader who takes a question off the paper has each of their promises about it marked to be
+  broken, which is proved but not checked again. Nothing else marks a promise, or takes a mark off.
 - Only a party's leader sends an invitation in its name, and only the invited leader accepts it.
   Only those two can end it, and only while it's open. Otherwise it lasts until the sitting, or until
   the chamber is deleted.

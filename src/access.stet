@@ -208,23 +208,34 @@ pub fn Viewer.deal_to_accept(self, state: State, id: Str) -> Deal {
   found
 }
 
-// Removes the deals about the questions that they took off the paper, without showing them. Only
+// Settles the deals about the questions that they took off the paper, without showing them. Only
 // the speaker ends one that was accepted, or a mover could undo a rival's deal by withdrawing.
-pub fn Viewer.end_void_deals(self, edit state: State, was: Paper, now: Paper) {
+pub fn Viewer.settle_deals(self, edit state: State, was: Paper, now: Paper) {
   claim every key: (Text, Text) {
     if key.0 == @chamber_id()
         and contents((old state).deals.row(key)) is some(found)
-        and found.loses_question(was, now)
-        and (@role is :speaker or not found.is_accepted) {
-      state.deals.row(key) is none
+        and found.loses_question(was, now) {
+      if found.is_accepted and @role is :leader(mover) {
+        state.deals.row(key)?.owner == key.0
+          and contents(state.deals.row(key)) == found.after_withdrawal(mover, was, now)
+      } else {
+        state.deals.row(key) is none
+      }
     } else {
       identical(state.deals.row(key), (old state).deals.row(key))
     }
   }
 
   for (id, found) in @all_deals(state) {
-    if found.is_accepted and @role is not :speaker { continue }
-    if found.loses_question(was, now) { state.deals.remove((@chamber_id(), id)) }
+    if not found.loses_question(was, now) { continue }
+    if found.is_accepted and @role is :leader(mover) {
+      state.deals.put(
+        (@chamber_id(), id),
+        Private(@chamber_id(), found.after_withdrawal(mover, was, now)),
+      )
+    } else {
+      state.deals.remove((@chamber_id(), id))
+    }
   }
 }
 

@@ -5,9 +5,27 @@ import ./house { PartyId }
 import ./paper { Number, Paper }
 
 // A promise is about the whip. A leader who gives it has kept their word, even if members rebel.
-pub data Promise { by: PartyId, to: PartyId, question: Number, vote: Vote }
+pub data Promise {
+  by: PartyId,
+  to: PartyId,
+  question: Number,
+  vote: Vote,
+  is_dodged: Bool = false,  // Its own maker has withdrawn the question, which breaks it.
+}
 
 pub fn Promise.is_kept_by(self, whip: Whip) -> Bool { whip == @vote.as_whip() }
+
+fn Promise.loses_question(self, was: Paper, now: Paper) -> Bool {
+  was.has(@question) and not now.has(@question)
+}
+
+fn Promise.after_withdrawal(self, mover: PartyId, was: Paper, now: Paper) -> Promise {
+  if @by == mover and @loses_question(was, now) {
+    Promise { ..self, is_dodged: true }
+  } else {
+    self
+  }
+}
 
 // It binds neither side until it's accepted.
 pub data Deal { offered: Promise, asked: Promise, is_accepted: Bool = false }
@@ -23,15 +41,22 @@ pub fn Deal.repeats(self, other: Deal) -> Bool {
 
 // Whether either of its questions left the paper between `was` and `now`.
 pub fn Deal.loses_question(self, was: Paper, now: Paper) -> Bool {
-  (was.has(@offered.question) and not now.has(@offered.question))
-    or (was.has(@asked.question) and not now.has(@asked.question))
+  @offered.loses_question(was, now) or @asked.loses_question(was, now)
+}
+
+pub fn Deal.after_withdrawal(self, mover: PartyId, was: Paper, now: Paper) -> Deal {
+  Deal {
+    ..self,
+    offered: @offered.after_withdrawal(mover, was, now),
+    asked: @asked.after_withdrawal(mover, was, now),
+  }
 }
 
 pub spec fn Deal.binds_to(self, promise: Promise) -> Bool {
   @is_accepted and (promise == @offered or promise == @asked)
 }
 
-// A promise lapses if its question is never put to a vote.
+// A promise lapses if its question is never put to a vote, unless it was dodged.
 pub type Verdict = kept | broken | lapsed
 pub Verdict is Json
 

@@ -172,7 +172,7 @@ pub fn remove_question(edit state: State, viewer: Viewer, number: Number) -> Res
   }
 
   state.lift_void_whips(viewer.chamber_id(), tonight)
-  viewer.end_void_deals(edit state, was, tonight)
+  viewer.settle_deals(edit state, was, tonight)
   state.save_paper(viewer.chamber_id(), tonight)
   http.empty(204)
 }

@@ -332,6 +332,28 @@ test "an acceptance that races a withdrawal either stands or is refused" with sc
   })
 }
 
+test "in a race with an acceptance and the sitting, a mover breaks just a promise that they withdrew"
+    with scenarios {
+  with_server(() => {
+    Class { path, tess, ann, bo, .. } = class_with_bill()
+    offered = offer(ann, path, "Blue", 2, 2)
+    statuses = simulate(only: [], () => tasks.map_index(3, i => match i {
+      0 => accept(bo, path, offered).status()
+      1 => ann.delete("{path}/questions/2").status()
+      else => call_sitting(tess, path, "monday").status()
+    }))
+
+    expected: List<Text> = match statuses {
+      [200, 204, 201] => ["Amber 2 broken", "Blue 2 lapsed"]
+      [200, 404, 201] => ["Amber 2 kept", "Blue 2 kept"]
+      [404, 204 | 404, 201] => []
+      else => panic("no order of the three gives {statuses}")
+    }
+
+    expect verdicts(ann.get("{path}/sittings/monday")) == expected
+  })
+}
+
 test "a withdrawal that races the sitting either stops the vote or is refused" with scenarios {
   with_server(() => {
     Class { path, tess, ann, .. } = class_with_bill()

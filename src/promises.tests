@@ -136,3 +136,15 @@ test "a withdrawal breaks all of its mover's promises about what goes, and nobod
       .map(judged => "{judged.promise.by} {judged.promise.question} {judged.verdict}")
     == pledges.map(pledge => "{pledge.by} {pledge.term.question} {verdict(pledge, pledges)}")
 }
+
+test "a withdrawal that was saved with no mark on the deal costs nothing, even after another" {
+  // Amber has promised an aye on 3, which is gone, for Blue's aye on 2.
+  var game = Game { saved: in_session(), questions: [] }
+  var business = Paper { ..Paper.first(), day: :tuesday }
+  _ = business.table_bill(0, "Buses", [:free_buses])
+  business.withdraw(0, business.table_amendment(0, 2, :add(:no_homework)))
+  game.saved.save_paper("c", business)
+
+  game.remove(0, 2)
+  expect hold_sitting(edit game.saved).promises.map(judged => judged.verdict) == [:lapsed, :lapsed]
+}

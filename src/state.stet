@@ -4,7 +4,7 @@ import server/saved_state { Tx }
 import server/store
 import ./audit
 import ./chamber { Chamber }
-import ./deal { Deal }
+import ./deal { Deal, Promise }
 import ./division { Division, Whip }
 import ./house { House, PartyId }
 import ./invitation { Invitation }
@@ -167,6 +167,7 @@ pub State is saved_state.Stored {
           and opened(was) is some(ended)
           and after.has_ended(before, id, ended, tx.user_id))
         or before.may_change_deal(id, tx.user_id, opened(was), opened(now))
+        or after.only_marks_dodges(before, id, tx.user_id, opened(was), opened(now))
     })
 
     kept_own_word =
@@ -290,6 +291,14 @@ pub State is saved_state.Stored {
         first == second
           or identical(chambers.row(first), before.chambers.row(first))
           or identical(chambers.row(second), before.chambers.row(second))
+      }
+
+      // A leader who takes a question off the paper has dodged each of their promises about it.
+      proved require every key: (Text, Text) {
+        if contents(deals.row(key)) is some(left) {
+          not after.escapes(before, key.0, tx.user_id, left.offered)
+            and not after.escapes(before, key.0, tx.user_id, left.asked)
+        }
       }
 
       // This would repeat the whole count, so it's proved and never run.
@@ -422,9 +431,44 @@ fn State.has_dropped(self, before: State, id: Str, question: Number) -> Bool {
     and was.has(question)
 }
 
+// Whether the change from `before` left this accepted deal as it was, apart from marking the
+// promises that this account has just dodged.
+fn State.only_marks_dodges(
+  self,
+  before: State,
+  id: Str,
+  account: Str,
+  was: Deal?,
+  now: Deal?,
+) -> Bool {
+  (some(earlier), some(later)) = (was, now) else return false
+  earlier.is_accepted
+    and later.is_accepted
+    and @may_mark(before, id, account, earlier.offered, later.offered)
+    and @may_mark(before, id, account, earlier.asked, later.asked)
+}
+
+fn State.may_mark(self, before: State, id: Str, account: Str, was: Promise, now: Promise) -> Bool {
+  now == was
+    or (now == Promise { ..was, is_dodged: true }
+      and before.is_led_by(id, was.by, account)
+      and @has_dropped(before, id, was.question))
+}
+
+// The change from `before` was its maker's, and took its question off the paper without marking it.
+spec fn State.escapes(self, before: State, id: Text, account: Text, promise: Promise) -> Bool {
+  contents(before.chambers.row(id)) is some(class)
+    and class.role_of(account) == :leader(promise.by)
+    and @has_dropped(before, id, promise.question)
+    and not promise.is_dodged
+}
+
 fn State.may_change_deal(self, id: Str, account: Str, was: Deal?, now: Deal?) -> Bool {
   match (was, now) {
-    (none, some(offer)) => not offer.is_accepted and @is_led_by(id, offer.offered.by, account)
+    (none, some(offer)) => {
+      is_fresh = not (offer.is_accepted or offer.offered.is_dodged or offer.asked.is_dodged)
+      is_fresh and @is_led_by(id, offer.offered.by, account)
+    }
     (some(offer), some(struck)) => {
       struck == Deal { ..offer, is_accepted: true } and @is_led_by(id, offer.asked.by, account)
     }

@@ -405,6 +405,37 @@ test "a withdrawal ends the whips and open offers on that question, but no accep
   expect (refused is none) == (question == 3 and ended == "about 3")
 }
 
+test "only its maker's withdrawal of its question marks a promise as dodged" {
+  var before = in_session()
+  (user, withdraws, maker, question) = (each(everyone), each(false, true), each(0, 1), each(2, 3))
+  var struck = Deal {
+    offered: Promise { by: 0, to: 1, question, vote: :no },
+    asked: Promise { by: 1, to: 0, question, vote: :no },
+    is_accepted: true,
+  }
+
+  put_deal(edit before, "struck", struck)
+  if maker == 0 { struck.offered.is_dodged = true } else { struck.asked.is_dodged = true }
+  refused = refusal(before, user, state => {
+    if withdraws { change_paper(edit state, business => business.rule_out(3)) }
+    put_deal(edit state, "struck", struck)
+  })
+
+  expect (refused is none) == (user == "bo" and withdraws and maker == 1 and question == 3)
+}
+
+test "no offer begins with a dodged promise, and nobody mends one" {
+  var dodged = Deal { ..offer, offered: Promise { ..offer.offered, vote: :no } }
+  mended = Deal { ..dodged, is_accepted: true }
+  if each(true, false) { dodged.offered.is_dodged = true } else { dodged.asked.is_dodged = true }
+  expect not is_allowed("ann", state => put_deal(edit state, "new", dodged))
+
+  var before = in_session()
+  put_deal(edit before, "struck", Deal { ..dodged, is_accepted: true })
+  expect refusal(before, each(everyone), state => put_deal(edit state, "struck", mended))
+    is not none
+}
+
 test "a ruling doesn't end a deal whose question had already left the paper" {
   var before = in_session()
   change_paper(edit before, business => {

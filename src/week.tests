@@ -231,7 +231,7 @@ fn withdraw_business(edit rng: Rng, edit tonight: Paper, parties: Int) {
   }
 }
 
-fn give_orders(edit rng: Rng, tonight: Paper, parties: Int) -> Orders {
+fn give_orders(edit rng: Rng, tonight: Paper, withdrawn: [Line], parties: Int) -> Orders {
   var given = Orders {}
   for question in tonight.confidence..=tonight.last_number {
     for party in 0..parties {
@@ -242,6 +242,7 @@ fn give_orders(edit rng: Rng, tonight: Paper, parties: Int) -> Orders {
           to: (party + 1) % parties,
           question,
           vote: pick(edit rng, Vote.all),
+          is_dodged: withdrawn.any(line => line.number == question and line.mover == party),
         })
       }
     }
@@ -305,8 +306,10 @@ test "a week goes as the rules say" (seed: Int, parties: FewParties, is_calm: Bo
     }
 
     table_business(edit rng, edit tonight, parties)
+    tabled = lines_of(tonight)
     if has_withdrawals { withdraw_business(edit rng, edit tonight, parties) }
-    var given = give_orders(edit rng, tonight, parties)
+    withdrawn = tabled.filter(asked => not tonight.has(asked.number))
+    var given = give_orders(edit rng, tonight, withdrawn, parties)
     if has_invitations {
       given.invitations = agree_invitations(edit rng, office, parties)
     }
@@ -344,6 +347,7 @@ test "a week goes as the rules say" (seed: Int, parties: FewParties, is_calm: Bo
 
     expect record.promises.map(judged => judged.promise) == model.promises()
     for promise in model.promises() {
+      if promise.is_dodged { broken[promise.by] += 1 }
       mover = model.voted.get(promise.question) else continue
       if model.whip(promise.by, promise.question, mover) != promise.vote.name {
         broken[promise.by] += 1
