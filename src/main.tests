@@ -10,7 +10,7 @@ import server/two_worlds
 import ./deal_routes { Offer, Term }
 import ./division { Vote }
 import ./house
-import ./invitation { invite, take_up, turn_down }
+import ./invitation { invite, refusal, take_up, turn_down }
 
 pub fn with_server(scenario: fn()) { scenarios.run(main, scenario) }
 
@@ -142,6 +142,21 @@ test "a party can't pose as another, or hide from the speaker, by what can't be 
     expect found_party(dee, code, "\u{200B}").status() == 400
     expect found_party(dee, code, "Red\u{A0}Dusk\u{200B}").status() == 201
     expect remove_party(tess, path, "Red Dusk").int_at("parties.size") == 3
+  })
+}
+
+test "an annotation mark, a hieroglyph's joiner or the Khitan filler makes no new name"
+    with scenarios {
+  with_server(() => {
+    (code, dee) = (gather().code, sign_up("dee"))
+    joiners = "\u{13430}\u{13431}\u{13432}\u{13433}\u{13434}\u{13435}\u{13436}\u{13437}\u{13438}"
+    for char in "\u{FFF9}\u{FFFA}\u{FFFB}{joiners}\u{16FE4}".chars {
+      expect refusal(found_party(dee, code, "Amber{char}")) == "409 name_taken"
+      expect found_party(dee, code, "{char}").status() == 400
+    }
+
+    expect found_party(dee, code, "Rose").status() == 201
+    expect found_party(sign_up("eve"), code, "Rosé").status() == 201
   })
 }
 
