@@ -125,7 +125,17 @@ test "no space or invisible character makes a new name, or hides a party" {
   unseen = List
     .filled_by(0x11_0000, code => code)
     .filter_map(code => Char.of(u32(code)))
-    .filter(char => char.is_space() or unicode.is_default_ignorable(char) or char == '\u{2800}')
+    .filter(char => {
+      // Accents and the parts of a Korean syllable have no width either, but they're drawn.
+      is_drawn = unicode.char_width(char) > 0
+        or unicode.category(char) is :nonspacing_mark | :spacing_mark | :enclosing_mark
+          | :other_letter
+      not is_drawn
+        or char.is_space()
+        or unicode.is_default_ignorable(char)
+        or char is '\u{2800}' | '\u{16FE4}'
+    })
+
   for char in unseen {
     for spelling in ["{char}Red Dusk", "Red {char}Dusk", "Red {char} Dusk", "Red Dusk {char}"] {
       disguised = Name.of(spelling) else continue
@@ -139,6 +149,12 @@ test "no space or invisible character makes a new name, or hides a party" {
       chamber.add_party("bo", "RedDusk")
     }
   }
+}
+
+test "an accent or a vowel sign makes a new name, though it has no width" {
+  (plain, mark) =
+    each(("Rose", '\u{301}'), ("कल", '\u{941}'), ("มา", '\u{E49}'), ("가", '\u{11AB}'))
+  expect appearance("{plain}{mark}") != appearance(plain)
 }
 
 test "saved parties that look the same can each still be named" {
