@@ -66,6 +66,9 @@ and those take memory too.
 - **Names.** Two parties' names can't differ just by case, by invisible characters or by the spacing
   between words. They can differ by letters that look alike, such as a Latin and a Cyrillic A, or by
   a space within a word, as in "Am ber". The speaker can remove such a party, but only before opening.
+  A character is *invisible* if Unicode calls it a format character (Cf) or default ignorable, or if
+  it's the Khitan filler, U+16FE4. Accents are visible, so "Rose" and "Rosé" are two names. A new name
+  or title needs a visible character, but those that are already saved play on.
 - **Petitions.** There are eight topics, each with two opposed clauses and a compromise. Every
   district sends two petitions on Monday, and about half send another on each later day. A petition
   asks for a clause, with a strength of 1 to 5. Each point of strength adds 3 to the district's
@@ -313,8 +316,7 @@ chambers.
   your paper, a deal's status or a new bill's number. Reading and writing JSON.
 - Reading the key from the settings and from a request, and refusing to start. That the key is in no
   reply, log or saved data, though the compiler lets only src/teachers.stet read the operator's copy.
-- That parties' names differ visibly (REVIEWS.md has an exception), and that a deleted account leaves
-  all of its chambers.
+- That parties' names differ visibly, and that a deleted account leaves all of its chambers.
 - Secrecy on the other routes, and after a sitting. Whole servers with and without a secret are
   compared, and each route is called from another class.
 - Leaders who act at once or race a sitting, and a full week with 40 parties.

@@ -20,14 +20,19 @@ pub type NewName = Name where not appearance(it).is_empty(), "must have a visibl
 fn appearance(name: Str) -> Text {
   var visible = ""
   for char in name.chars {
-    if unicode.is_default_ignorable(char) { continue }
+    if is_invisible(char) { continue }
     visible.push_char(if char == blank_braille { ' ' } else { char })
   }
 
   unicode.name_key(unicode.words(visible).join(" "))
 }
 
-const blank_braille = '\u{2800}'  // It looks like a space, but Unicode calls it a symbol.
+fn is_invisible(char: Char) -> Bool {
+  unicode.category(char) is :format or unicode.is_default_ignorable(char) or char == khitan_filler
+}
+
+const khitan_filler = '\u{16FE4}'  // It draws nothing, but Unicode classes it with the accents.
+const blank_braille = '\u{2800}'   // It looks like a space, but Unicode calls it a symbol.
 
 // `account` is none once the leader has deleted theirs. Their party then carries on without orders.
 pub data Leader { party: Name, account: Text? }
@@ -126,10 +131,10 @@ test "no space or invisible character makes a new name, or hides a party" {
     .filled_by(0x11_0000, code => code)
     .filter_map(code => Char.of(u32(code)))
     .filter(char => {
-      // Accents and the parts of a Korean syllable have no width either, but they're drawn.
+      // Marks and the parts of a Korean syllable have no width either, but they're drawn. So are
+      // the unassigned code points among those parts, as boxes.
       is_drawn = unicode.char_width(char) > 0
-        or unicode.category(char) is :nonspacing_mark | :spacing_mark | :enclosing_mark
-          | :other_letter
+        or unicode.category(char).label is "Mn" | "Mc" | "Me" | "Lo" | "Cn"
       not is_drawn
         or char.is_space()
         or unicode.is_default_ignorable(char)
@@ -158,10 +163,13 @@ test "an accent or a vowel sign makes a new name, though it has no width" {
 }
 
 test "saved parties that look the same can each still be named" {
+  unseen = each('\u{200B}', '\u{FFF9}', '\u{13430}', '\u{16FE4}')
   leaders: List<Leader> = [
-    Leader { party: "Amber\u{200B}", account: "ann" },
+    Leader { party: "Amber{unseen}", account: "ann" },
     Leader { party: "Amber", account: "bo" },
+    Leader { party: "{unseen}", account: "cy" },
   ]
-  chamber = Chamber { name: "9B", speaker: "tess", code: "", leaders }
-  expect chamber.party_named("amber\u{200B}") == 0 and chamber.party_named("amber") == 1
+  chamber = Chamber { name: "{unseen}", speaker: "tess", code: "", leaders }
+  expect chamber.party_named("amber{unseen}") == 0 and chamber.party_named("amber") == 1
+  expect chamber.party_named("{unseen}") == 2
 }
