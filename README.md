@@ -250,7 +250,7 @@ and does nothing. So a retry never sets up, tables, offers or holds anything twi
 - An accepted deal ends only with the sitting, the speaker's ruling on one of its questions, or the
   chamber's deletion. A withdrawal never ends one.
 - A leader who takes a question off the paper has each of their promises about it marked to be
-  broken, which is proved but not checked again. Nothing else marks a promise, or takes a mark off.
+  broken. Nothing else marks a promise, or takes a mark off.
 - Only a party's leader sends an invitation in its name, and only the invited leader accepts it.
   Only those two can end it, and only while it's open. Otherwise it lasts until the sitting, or until
   the chamber is deleted.

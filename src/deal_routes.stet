@@ -9,7 +9,7 @@ import ./deal { Deal, Promise }
 import ./division { Vote }
 import ./paper { Number }
 import ./retries
-import ./state { State, database }
+import ./state { State, contents, database }
 
 const offers_per_day = 10
 
@@ -71,6 +71,11 @@ fn offer(caller: SignedIn<Text>, request: Request, id: Str, new: Offer) -> Respo
 
 pub fn make_offer(edit state: State, viewer: Viewer, deal_id: Str, new: Offer) -> Response {
   claim if succeeds { state.is_only_copy((viewer.chamber_id(), deal_id)) }
+  claim if succeeds {
+    contents(state.deals.row((viewer.chamber_id(), deal_id))) is some(saved)
+      and viewer.own_party() == saved.offered.by
+      and not (saved.is_accepted or saved.offered.is_dodged or saved.asked.is_dodged)
+  }
 
   id = viewer.chamber_id()
   us = viewer.party()

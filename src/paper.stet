@@ -85,6 +85,9 @@ pub fn Paper.next(self) -> Paper? {
 
 pub fn Paper.table_bill(edit self, mover: PartyId, title: Name, clauses: Draft) -> Number {
   claim rights.only_tables(mover, old self, self) and @last_number >= old @last_number
+  claim every question: Number {
+    if (old self).has(question) { @has(question) }
+  }
 
   if @bills.any(bill => bill.mover == mover) {
     fail error.conflict("A party may table one bill a day.", code: "too_many_bills")
@@ -97,6 +100,9 @@ pub fn Paper.table_bill(edit self, mover: PartyId, title: Name, clauses: Draft) 
 
 pub fn Paper.table_amendment(edit self, mover: PartyId, bill: Number, change: Change) -> Number {
   claim rights.only_tables(mover, old self, self) and @last_number >= old @last_number
+  claim every question: Number {
+    if (old self).has(question) { @has(question) }
+  }
 
   at = error.found(@bills.find_where(tabled => tabled.number == bill))
   change.check_against(@bills[at].clauses)

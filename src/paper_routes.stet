@@ -164,6 +164,12 @@ pub fn remove_question(edit state: State, viewer: Viewer, number: Number) -> Res
       }
   }
 
+  claim if viewer.own_party() is some(party)
+      and contents((old state).papers.row(viewer.chamber_id())) is some(tabled)
+      and contents(state.papers.row(viewer.chamber_id())) is some(saved) {
+    state.has_marked_dodges(viewer.chamber_id(), party, tabled, saved)
+  }
+
   was = viewer.paper(state)
   var tonight = copy was
   match viewer.own_party() {

@@ -198,7 +198,38 @@ pub fn secrets_change_no_write(
   proof access.same_secrets(viewer, a, b)
   first = outcome(() => write_reply(edit a, viewer, sent))
   second = outcome(() => write_reply(edit b, viewer, sent))
-  prove look_alike(a, b, tx.user_id) by { cases sent }
+  prove look_alike(a, b, tx.user_id) by {
+    prove if sent is :question_removal(_) {
+      identical(first, second) and identical(a.papers, b.papers)
+    }
+
+    prove if sent is :question_removal(_) {
+      every key: (Text, Text) {
+        (if is_party_to(a, key, tx.user_id) { is_party_to(old a, key, tx.user_id) })
+          and if is_party_to(b, key, tx.user_id) { is_party_to(old b, key, tx.user_id) }
+      }
+    }
+
+    prove if sent is :question_removal(_) {
+      every key: (Text, Text) {
+        if identical((old a).deals.row(key), (old b).deals.row(key)) {
+          contents(a.deals.row(key)) == contents(b.deals.row(key))
+            and a.deals.row(key)?.owner == b.deals.row(key)?.owner
+        }
+      }
+    }
+
+    prove if sent is :question_removal(_) {
+      every key: (Text, Text) {
+        if identical((old a).deals.row(key), (old b).deals.row(key)) {
+          identical(a.deals.row(key), b.deals.row(key))
+        }
+      }
+    }
+
+    cases sent
+  }
+
   proof access.same_secrets(viewer, a, b)
   prove identical(first, second) by { cases sent }
   proof_only(

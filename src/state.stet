@@ -174,7 +174,14 @@ pub State is saved_state.Stored {
       tx.keeps_rule("only a leader gives their word, and nobody takes it back", own_word)
     proved require kept_own_word
 
-    // A saved deal's promises never change, so only a new one can be a copy.
+    no_escape = papers.all_changes(before.papers, (id, _, _) => {
+      after.has_sat(before, id) or not after.escapes_promise(before, id, tx.user_id)
+    })
+
+    kept_no_escape = tx.keeps_rule("nobody escapes a promise by withdrawing", no_escape)
+    proved require kept_no_escape
+
+    // A saved deal's terms never change, so only a new one can be a copy.
     made_once = deals.all_changes(before.deals, (key, was, _) => {
       was is not none or not after.has_copy_of_deal(key)
     })
@@ -291,14 +298,6 @@ pub State is saved_state.Stored {
         first == second
           or identical(chambers.row(first), before.chambers.row(first))
           or identical(chambers.row(second), before.chambers.row(second))
-      }
-
-      // A leader who takes a question off the paper has dodged each of their promises about it.
-      proved require every key: (Text, Text) {
-        if contents(deals.row(key)) is some(left) {
-          not after.escapes(before, key.0, tx.user_id, left.offered)
-            and not after.escapes(before, key.0, tx.user_id, left.asked)
-        }
       }
 
       // This would repeat the whole count, so it's proved and never run.
@@ -455,11 +454,47 @@ fn State.may_mark(self, before: State, id: Str, account: Str, was: Promise, now:
       and @has_dropped(before, id, was.question))
 }
 
-// The change from `before` was its maker's, and took its question off the paper without marking it.
-spec fn State.escapes(self, before: State, id: Text, account: Text, promise: Promise) -> Bool {
-  contents(before.chambers.row(id)) is some(class)
-    and class.role_of(account) == :leader(promise.by)
-    and @has_dropped(before, id, promise.question)
+// Whether the change from `before` took a question off the paper, and left one of this account's
+// promises about it unmarked.
+fn State.escapes_promise(self, before: State, id: Str, account: Str) -> Bool {
+  class = opened(before.chambers.get(id)) else return false
+  some(:leader(party)) = class.role_of(account) else return false
+  (some(was), some(now)) =
+    (opened(before.papers.get(id)), opened(@papers.get(id))) else return false
+  @lets_off(id, party, was, now)
+}
+
+fn State.lets_off(self, id: Str, party: PartyId, was: Paper, now: Paper) -> Bool {
+  claim result == not @has_marked_dodges(id, party, was, now)
+  claim if result {
+    any question: Number { was.has(question) and not now.has(question) }
+  }
+
+  @deals.keys_in(:under(id)).any(key => {
+    opened(@deals.get(key)) is some(left)
+      and (is_let_off(left.offered, party, was, now) or is_let_off(left.asked, party, was, now))
+  })
+}
+
+// Each of that party's promises about a question that left the paper is marked as dodged.
+pub spec fn State.has_marked_dodges(
+  self,
+  id: Text,
+  party: PartyId,
+  was: Paper,
+  now: Paper,
+) -> Bool {
+  every deal: Text {
+    if contents(@deals.row((id, deal))) is some(left) {
+      not is_let_off(left.offered, party, was, now) and not is_let_off(left.asked, party, was, now)
+    }
+  }
+}
+
+fn is_let_off(promise: Promise, party: PartyId, was: Paper, now: Paper) -> Bool {
+  promise.by == party
+    and was.has(promise.question)
+    and not now.has(promise.question)
     and not promise.is_dodged
 }
 

@@ -424,6 +424,18 @@ test "only its maker's withdrawal of its question marks a promise as dodged" {
   expect (refused is none) == (user == "bo" and withdraws and maker == 1 and question == 3)
 }
 
+test "nobody escapes a promise by withdrawing" {
+  var before = in_session()
+  (own, rival) = (Promise { ..offer.asked, question: 3 }, offer.offered)
+  (offered, asked) = each((own, rival), (rival, own))
+  put_deal(edit before, "struck", Deal { offered, asked, is_accepted: true })
+  expect refusal(
+    before,
+    "bo",
+    state => change_paper(edit state, business => business.withdraw(1, 3)),
+  ) == "nobody escapes a promise by withdrawing"
+}
+
 test "no offer begins with a dodged promise, and nobody mends one" {
   var dodged = Deal { ..offer, offered: Promise { ..offer.offered, vote: :no } }
   mended = Deal { ..dodged, is_accepted: true }
