@@ -2,26 +2,11 @@
 import exec
 import json
 import tasks
-import uuid
-import web
-import ../test/players { Class, log_in, open_class, parties, send, sign_up, start }
+import ../test/players {
+  Class, log_in, open_class, parties, send, send_under_new_key, sign_up, start,
+}
 
 const megabytes = 96
-
-// Returns none if the leader has no keys left.
-fn send_under_new_key(
-  leader: web.Client,
-  method: Literal,
-  path: Url,
-  take body: json.Writer,
-) -> web.Response? {
-  key = "{uuid.v4(Random.bytes(16))}"
-  call = web.Request { method, headers: [("idempotency-key", key)], body: :json(body.finish()) }
-  :response(reply) = leader.send(path, call) else panic("a move got no reply")
-  if reply.status == 429 { return none }
-  if reply.status >= 300 { panic("a move got {reply.status}") }
-  reply
-}
 
 fn bill() -> json.Writer {
   json.object().put("title", "Buses").put("clauses", ["free_buses"])

@@ -2,19 +2,57 @@
 import exec
 import io
 import json
-import ../test/players { Class, days, fill_paper, log_in, open_class, send, sign_up, start }
+import tasks
+import web
+import ../test/players {
+  Class, days, fill_paper, give_every_order, in_office, log_in, open_class, parties, party_name,
+  send_every_invitation, send_under_new_key, sign_up, start,
+}
 
 fn advised_megabytes(chambers: Int) -> Int { max(2 * 6 * chambers, 16) }
 
-fn play_weeks(chambers: Int) {
+// Of the moves that a leader can repeat, an invitation has the longest reply that's kept.
+fn use_every_key(class: Class) {
+  Class { id, speaker, leaders } = class
+  government = in_office(speaker, id)[0]
+  _ = tasks.map_index(parties, party => {
+    guest = (if (party + 1) % parties == government { party + 2 } else { party + 1 }) % parties
+    loop {
+      invitation = json.object().put("party", party_name(guest))
+      reply = send_under_new_key(leaders[party], "POST", "/chambers/{id}/invitations", invitation)
+        else break
+      sent = json.parse(reply.body).at("id").text()
+      _ = leaders[party].request("/chambers/{id}/invitations/{sent}", web.Request {
+        method: "DELETE",
+      })
+    }
+  })
+}
+
+// Every paper is full. In a busy week, the leaders also store all else that they can.
+fn play_weeks(chambers: Int, is_busy: Bool) {
   server = start(advised_megabytes(chambers))
   var classes = List<Class>()
-  for class in 0..chambers { classes.push(open_class("class{class}")) }
+  for number in 0..chambers {
+    class = open_class("class{number}")
+    if is_busy { use_every_key(class) }
+    classes.push(class)
+  }
 
   for day in days {
-    for Class { id, speaker, leaders } in classes {
-      _ = fill_paper(leaders, id)
-      _ = send(speaker, "POST", "/chambers/{id}/sittings", json.object().put("day", day))
+    for Class { id, leaders, .. } in classes {
+      questions = fill_paper(leaders, id)
+      if is_busy {
+        send_every_invitation(leaders, id)
+        give_every_order(leaders, id, questions)
+      }
+    }
+
+    _ = tasks.map_index(parties, party => log_in("class0leader{party}"))
+    for Class { id, speaker, .. } in classes {
+      summons = json.object().put("day", day)
+      _ = send_under_new_key(speaker, "POST", "/chambers/{id}/sittings", summons)
+        else panic("the speaker has keys")
     }
   }
 
@@ -25,5 +63,10 @@ fn play_weeks(chambers: Int) {
 }
 
 fn main() {
-  for chambers in [1, 2, 3, 10] { play_weeks(chambers) }
+  for chambers in [1, 2, 3, 10] {
+    for is_busy in [false, true] { play_weeks(chambers, is_busy) }
+    Console.print(
+      "{advised_megabytes(chambers)} MB held {chambers.with_noun("chamber", "chambers")}"
+    )
+  }
 }

@@ -3,6 +3,7 @@ import exec
 import json { Json }
 import settings
 import tasks
+import uuid
 import web
 
 pub const parties = 40
@@ -27,6 +28,21 @@ pub fn send(client: web.Client, method: Literal, path: Url, take body: json.Writ
   json.parse(client.request(path, web.Request { method, body: :json(body.finish()) }).body)
 }
 
+// Returns none if the client has no keys left.
+pub fn send_under_new_key(
+  client: web.Client,
+  method: Literal,
+  path: Url,
+  take body: json.Writer,
+) -> web.Response? {
+  key = "{uuid.v4(Random.bytes(16))}"
+  call = web.Request { method, headers: [("idempotency-key", key)], body: :json(body.finish()) }
+  :response(reply) = client.send(path, call) else panic("a request got no reply")
+  if reply.status == 429 { return none }
+  if reply.status >= 300 { panic("a request got {reply.status}") }
+  reply
+}
+
 pub fn fetch(client: web.Client, path: Url) -> json.Doc { json.parse(client.get(path).body) }
 
 pub fn sign_up(name: Str) -> web.Client { sign_in("/join", name) }
@@ -42,7 +58,8 @@ fn sign_in(path: Url, name: Str) -> web.Client {
   client
 }
 
-pub fn party_name(party: Int) -> Text { "{party}".pad_start(80, 'P') }
+// A name or a title may have 80 characters, and a rose takes four bytes.
+pub fn party_name(party: Int) -> Text { "🌹".repeat(78) + party.zero_pad(2) }
 
 pub data Class { id: Text, speaker: web.Client, leaders: List<web.Client> }
 
@@ -56,7 +73,8 @@ pub fn open_class(name: Str, size: Int = parties) -> Class {
   for party in 0..size {
     leader = sign_up("{name}leader{party}")
     founding = json.object().put("code", code).put("name", party_name(party))
-    _ = send(leader, "POST", "/parties", founding)
+    _ = send_under_new_key(leader, "POST", "/parties", founding)
+      else panic("a new account has keys")
     leaders.push(leader)
   }
 
@@ -70,7 +88,7 @@ pub fn fill_paper(leaders: [web.Client], id: Str) -> List<Int> {
     fetch(leaders[0], "/chambers/{id}/paper").at("confidence").at("number").int(),
   ]
   for leader in leaders {
-    draft = json.object().put("title", "T".repeat(80)).put("clauses", clauses)
+    draft = json.object().put("title", "🌹".repeat(80)).put("clauses", clauses)
     bill = send(leader, "POST", "/chambers/{id}/bills", draft).at("number").int()
     questions.push(bill)
     for clause in ["mansion_tax", "youth_clubs", "return_wolves"] {
@@ -112,7 +130,7 @@ pub fn in_office(viewer: web.Client, id: Str) -> List<Int> {
   standings = fetch(viewer, "/chambers/{id}/standings")
   var names: List<Text> = [standings.at("government").text()]
   for partner in standings.at("partners").items() { names.push(partner.text()) }
-  names.map(name => name.trim_chars("P").to_int() else panic("a party is named by its number"))
+  names.map(name => name.last_bytes(2).to_int() else panic("a party is named by its number"))
 }
 
 // Every leader acts at once, and invites every party that they may.
