@@ -52,9 +52,14 @@ With no key, anyone who signs up may set up chambers, so the server only starts 
 loopback address and has no `HOSTS`. Set a key before you put a proxy in front of such a server. It
 never starts with a key that's too short, or empty.
 
-**Memory.** A full chamber, with 40 parties and a week of full papers, takes about 6 MB until its
-speaker deletes it, and a speaker may have 20. A server with 96 MB held ten, and writes then got 507.
-That stops every class, so allow twice what your chambers need. `STET_MEMORY` sets the limit.
+**Memory.** Allow 64 MB, plus 40 MB for each chamber, and set `STET_MEMORY` to that. So it's `104M`
+for one chamber, `144M` for two, `184M` for three and `464M` for ten. Count a chamber until a day
+after its speaker deletes it, even if its game is over. A speaker may have 20. With too little memory,
+sittings and sign-ins get 503 or 507, for every class.
+
+The rule was measured with 1, 2, 3 and 10 chambers of 40 parties. They had the longest names, a full
+paper and every whip, deal and invitation each day, and every leader had used all of their
+idempotency keys (below). A whole class could still log in at once.
 
 **Sign-up stays open,** so that pupils can join. Anyone who can reach the server can make accounts,
 and those take memory too.

@@ -9,7 +9,15 @@ import ../test/players {
   send_every_invitation, send_under_new_key, sign_up, start,
 }
 
-fn advised_megabytes(chambers: Int) -> Int { max(2 * 6 * chambers, 16) }
+const readme: [u8] = embed "../README.md"
+
+fn advised_megabytes(chambers: Int) -> Int {
+  if not readme.contains("64 MB, plus 40 MB for each chamber") {
+    panic("README.md has another rule")
+  }
+
+  64 + 40 * chambers
+}
 
 // Of the moves that a leader can repeat, an invitation has the longest reply that's kept.
 fn use_every_key(class: Class) {
