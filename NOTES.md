@@ -52,6 +52,7 @@ None.
   no vote left for them to affect.
 - A ruling also ends the accepted deals about the questions that it removes, and no others. A deal
   that outlasts a withdrawal still counts toward the day's ten.
+- A withdrawal breaks no promise if it was saved before withdrawals could break one.
 - A promise is judged by the whip, and not by the rebels. One about a bill holds however the bill is
   amended. It lapses if its question gets no vote, unless its maker withdrew that. Either way, the
   other half of the deal still stands.

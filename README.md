@@ -171,6 +171,15 @@ leave no member under pressure, and nobody gives a whip.
 Had Elm whipped `abstain` on the first night, it would have lost 30 points for its broken promise,
 and Amber would have taken office with Dusk.
 
+### Limits
+
+- A mover may withdraw an amendment that a rival wanted, or table a bill afresh at the last moment,
+  which clears the whips on it. So leaders should reread the paper before the sitting.
+- One pupil can found parties from several accounts. The speaker should remove those before opening.
+- A move of the sitting applies to whichever is next when it arrives, even if one has just been held.
+- Names follow no Turkish rules of case, so "IŞIK" and "Işık" are two. Names that differ only by the
+  Scottish and Welsh flags count as one.
+
 ## Routes
 
 `POST /join` and `POST /login` take `{name, password}`, and return a `token` to send as a bearer
@@ -209,7 +218,8 @@ Below, `…` is `/chambers/:id`, and "all" is that chamber's speaker and leaders
 ### Retries
 
 Send a request with an `Idempotency-Key` header, and for a day a repeat of it gets the first reply
-and does nothing. So a retry never sets up, tables, offers or holds anything twice.
+and does nothing. So a retry in that time never sets up, tables, offers or holds anything twice. If
+the first reply was too large to keep, the repeat gets 409 `already_done`.
 
 - **An account may use 300 keys in 24 hours,** which covers a whole week's allowance of bills,
   amendments, offers and invitations. After that, a request with a new key gets 429 `too_many` and
@@ -309,6 +319,10 @@ chambers.
 - That a whip or an offer is saved as it was sent. The proofs of a sitting start from what's saved.
 - That valid requests are accepted, and that a sitting is held when it's due, even with crashes and
   a bad disk.
+- That repeated moves stop adding to the store, that a retry does nothing twice, and the rule for
+  memory. `slow/run slow/*.stet` tries a flood of moves and that rule on the built server, and takes
+  about 20 minutes.
+- That a distant date is saved as the very time of the next sitting, and not a later one.
 - The daily limits on bills, amendments and offers, and that an amendment has to fit its bill.
 - Elections, new petitions, forecasts, scores, which party is next in line, and that the ids of
   deals and invitations are in the order that they were sent. Generated weeks are compared with a
