@@ -2,7 +2,10 @@
 import json
 import tasks
 import server/scenarios { Reply, TestClient, kill, start, stored_rows, wait }
-import ./main { accept, call_sitting, found_party, offer, sign_up, whip, with_server }
+import ./classroom {
+  accept, call_sitting, found_party, invite, offer, refusal, sign_up, take_up, turn_down, whip,
+  with_server,
+}
 
 data Class {
   path: Text,
@@ -43,20 +46,6 @@ fn calm_class(seed: Int = 1) -> Class {
 
   class
 }
-
-pub fn invite(leader: TestClient, path: Str, party: Str) -> Reply {
-  leader.post("{path}/invitations", json.object().put("party", party).finish())
-}
-
-pub fn take_up(leader: TestClient, path: Str, sent: Reply) -> Reply {
-  leader.post("{path}/invitations/{sent.text_at("id")}/acceptance", "")
-}
-
-pub fn turn_down(leader: TestClient, path: Str, sent: Reply) -> Reply {
-  leader.delete("{path}/invitations/{sent.text_at("id")}")
-}
-
-pub fn refusal(reply: Reply) -> Text { "{reply.status()} {reply.text_at("error")}" }
 
 fn invitations_of(leader: TestClient, path: Str) -> List<Text> {
   listed = leader.get("{path}/invitations")

@@ -3,29 +3,20 @@ import json
 import tasks
 import server/access_test { Customer }
 import server/request_search
-import server/scenarios {
-  Reply, TestClient, anonymous, as_user, day, kill, move_clock, start, wait,
-}
+import server/scenarios { Reply, anonymous, day, kill, move_clock, start, wait }
 import server/two_worlds
+import ./classroom {
+  Class, accept, busy_class, call_sitting, found_party, fresh_air, gather, invite, log_in, offer,
+  open_class, opening, refusal, remove_party, sign_up, strike_buses, swap_buses, take_up, turn_down,
+  two_party_class, under_key, whip, with_server,
+}
 import ./deal_routes { Offer, Term }
 import ./division { Vote }
 import ./house
-import ./invitation { invite, refusal, take_up, turn_down }
-
-pub fn with_server(scenario: fn()) { scenarios.run(main, scenario) }
-
-pub fn sign_up(name: Str) -> TestClient {
-  as_user(name).with_login(anonymous().post("/join", "name={name}&password={name}+password", :form))
-}
-
-fn log_in(name: Str) -> TestClient {
-  as_user(name)
-    .with_login(anonymous().post("/login", "name={name}&password={name}+password", :form))
-}
 
 test "a chamber is set up once for each idempotency key, even across a crash" with scenarios {
   with_server(() => {
-    tess = sign_up("tess").with_header("idempotency-key", "k")
+    tess = under_key(sign_up("tess"), "k")
     first = tess.post("/chambers", `{"name":"9B"}`)
     expect first.status() == 201
     kill()
@@ -41,37 +32,6 @@ test "an old session needs the password to delete the account" with scenarios {
     expect ann.delete("/me").status() == 403
     expect ann.call("DELETE", "/me", `{"password":"ann password"}`).status() == 204
   })
-}
-
-// Tess is the speaker, and the others lead parties.
-pub data Class {
-  path: Text,
-  code: Text,
-  tess: TestClient,
-  ann: TestClient,
-  bo: TestClient,
-  cy: TestClient,
-}
-
-pub fn found_party(visitor: TestClient, code: Str, name: Str) -> Reply {
-  visitor.post("/parties", json.object().put("code", code).put("name", name).finish())
-}
-
-fn remove_party(speaker: TestClient, path: Str, name: Str) -> Reply {
-  speaker.post("{path}/removals", json.object().put("party", name).finish())
-}
-
-// `prefix` begins every name, so that two classes can share a server.
-pub fn gather(prefix: Str = "") -> Class {
-  (tess, ann) = (sign_up("{prefix}tess"), sign_up("{prefix}ann"))
-  (bo, cy) = (sign_up("{prefix}bo"), sign_up("{prefix}cy"))
-  created = tess.post("/chambers", json.object().put("name", "{prefix}9B").finish())
-  code = created.text_at("code")
-  for (visitor, party) in [(ann, "Amber"), (bo, "Blue"), (cy, "Coral")] {
-    expect found_party(visitor, code, "{prefix}{party}").status() == 201
-  }
-
-  Class { path: "/chambers/{created.text_at("id")}", code, tess, ann, bo, cy }
 }
 
 test "visitors join with the code, which only the speaker is shown" with scenarios {
@@ -189,15 +149,6 @@ test "a deleted account leaves every chamber, even across a crash" with scenario
   })
 }
 
-// Scenes begin at 09:00 on this day.
-const opening = `{"seed":1,"first_sitting":"2027-03-01T21:00:00Z"}`
-
-pub fn open_class(prefix: Str = "") -> Class {
-  class = gather(prefix)
-  expect class.tess.post("{class.path}/opening", opening).status() == 200
-  class
-}
-
 test "opening a chamber elects its members, and closes its doors" with scenarios {
   with_server(() => {
     Class { path, code, tess, ann, .. } = gather()
@@ -252,19 +203,6 @@ test "a chamber needs two parties to open" with scenarios {
   })
 }
 
-pub const fresh_air = `{"title":"Fresh Air","clauses":["free_buses","wind_farms"]}`
-const strike_buses = `{"bill":2,"change":{"strike":"free_buses"}}`
-const swap_buses = `{"bill":2,"change":{"replace":["free_buses","park_and_ride"]}}`
-
-// Question 1 is confidence, 2 is Ann's bill, 3 is Bo's amendment and 4 is Cy's.
-fn busy_class(prefix: Str = "") -> Class {
-  class = open_class(prefix)
-  expect class.ann.post("{class.path}/bills", fresh_air).int_at("number") == 2
-  expect class.bo.post("{class.path}/amendments", strike_buses).int_at("number") == 3
-  expect class.cy.post("{class.path}/amendments", swap_buses).int_at("number") == 4
-  class
-}
-
 test "leaders table business, and the speaker may rule it out" with scenarios {
   with_server(() => {
     Class { path, tess, ann, bo, .. } = busy_class()
@@ -301,10 +239,6 @@ test "bills that are tabled at once are all kept, but only one from each party" 
     expect tabled.map(reply => reply.int_at("number")).sorted() == [2, 3, 4]
     expect ann.get("{path}/paper").int_at("bills.size") == 3
   })
-}
-
-pub fn whip(leader: TestClient, path: Str, question: Int, told: Str) -> Reply {
-  leader.put("{path}/questions/{question}/whip", json.object().put("whip", told).finish())
 }
 
 test "a leader sets a whip, and is told how their own members would take it" with scenarios {
@@ -465,10 +399,6 @@ test "whatever fails, the night is held once, with every order that was acknowle
   })
 }
 
-pub fn call_sitting(speaker: TestClient, path: Str, today: Str) -> Reply {
-  speaker.post("{path}/sittings", json.object().put("day", today).finish())
-}
-
 test "the speaker can hold a sitting early, and two clicks hold just one" with scenarios {
   with_server(() => {
     Class { path, tess, ann, .. } = busy_class()
@@ -562,19 +492,6 @@ test "a time within 12 hours gives way to the next day's, when its sitting is he
   })
 }
 
-// Offers an aye on one question for an aye on another.
-pub fn offer(leader: TestClient, path: Str, party: Str, ours: Int, theirs: Int) -> Reply {
-  body = json.object()
-    .put("party", party)
-    .object("we", json.object().put("question", ours).put("vote", "aye"))
-    .object("they", json.object().put("question", theirs).put("vote", "aye"))
-  leader.post("{path}/deals", body.finish())
-}
-
-pub fn accept(leader: TestClient, path: Str, offered: Reply) -> Reply {
-  leader.post("{path}/deals/{offered.text_at("id")}/acceptance", "")
-}
-
 test "a deal that's struck by day is judged at night" with scenarios {
   with_server(() => {
     Class { path, tess, ann, bo, cy, .. } = busy_class()
@@ -632,16 +549,6 @@ test "an offer needs another party and today's questions, and a party has ten" w
     expect offer(ann, path, "Coral", 1, 2).text_at("error") == "too_many_offers"
     expect offer(bo, path, "Amber", 1, 4).status() == 201
   })
-}
-
-// Like `busy_class`, but without Coral or its amendment.
-fn two_party_class() -> Class {
-  class = gather()
-  expect remove_party(class.tess, class.path, "Coral").status() == 200
-  expect class.tess.post("{class.path}/opening", opening).status() == 200
-  expect class.ann.post("{class.path}/bills", fresh_air).int_at("number") == 2
-  expect class.bo.post("{class.path}/amendments", strike_buses).int_at("number") == 3
-  class
 }
 
 fn is_already_offered(reply: Reply) -> Bool {

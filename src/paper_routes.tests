@@ -1,12 +1,12 @@
 // Withdrawing bills and amendments. These tests run the real server.
 import tasks
 import server/scenarios { TestClient, kill, start, stored_rows }
+import ./classroom {
+  Class, accept, call_sitting, fresh_air, gather, offer, open_class, refusal, sign_up, whip,
+  with_server,
+}
 import ./deal_routes { Offer, Term }
 import ./division { Vote }
-import ./invitation { refusal }
-import ./main {
-  Class, accept, call_sitting, fresh_air, gather, offer, open_class, sign_up, whip, with_server,
-}
 
 // Ann, Bo and Cy lead Amber, Blue and Coral. Blue governs, and question 2 is Amber's bill.
 fn class_with_bill() -> Class {

@@ -1,15 +1,11 @@
 // Requests that have an Idempotency-Key. These tests run the real server.
-import server/scenarios { Reply, TestClient, kill, start, stored_rows, wait }
-import ./invitation { invite, refusal, take_up, turn_down }
-import ./main {
-  Class, accept, call_sitting, fresh_air, offer, open_class, sign_up, whip, with_server,
+import server/scenarios { Reply, kill, start, stored_rows, wait }
+import ./classroom {
+  Class, accept, call_sitting, fresh_air, invite, offer, open_class, refusal, sign_up, take_up,
+  turn_down, under_key, whip, with_server,
 }
 
 const add_clause = `{"bill":2,"change":{"add":"no_homework"}}`
-
-fn under_key(client: TestClient, key: Str) -> TestClient {
-  client.with_header("idempotency-key", key)
-}
 
 // Whatever a leader can do again and again. The last four are taken back each time.
 type Move = whip | acceptance | invitation_acceptance | bill | amendment | offer | invitation

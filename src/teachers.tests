@@ -4,7 +4,8 @@ import server/scenarios {
   Reply, TestClient, anonymous, checkpoint, count_files_containing, count_writes_containing,
   run_command, send_sigterm, set_disk_fault, start, stored_rows,
 }
-import ./main { call_sitting, found_party, sign_up }
+import ./classroom { call_sitting, found_party, sign_up, under_key }
+import ./main
 
 const key = "chalk-and-slate-2027"
 
@@ -93,7 +94,7 @@ test "a chamber carries on when the key is first set, or changed" with scenarios
 
 test "a teacher's repeated request gets its first reply, while the key is right" with scenarios {
   with_key(() => {
-    tess = sign_up("tess").with_header("idempotency-key", "k")
+    tess = under_key(sign_up("tess"), "k")
     first = set_up(tess, key)
     expect first.status() == 201 and set_up(tess, key).body == first.body
     start(["TEACHER_KEY=ink-and-blotter-2028"])
@@ -119,7 +120,7 @@ test "the key is in no reply, log line or saved data, even when a request fails"
       (403, `{"name":"9B"}`),
     ] {
       body = template.replace("KEY", key)
-      reply = tess.with_header("idempotency-key", "{at}").post("/chambers", body)
+      reply = under_key(tess, "{at}").post("/chambers", body)
       expect reply.status() == status and not reply.contains(key)
       expect not anonymous().post("/chambers", body).contains(key)
     }
