@@ -3,7 +3,7 @@ import json
 import tasks
 import server/access_test { Customer }
 import server/request_search
-import server/scenarios { Reply, anonymous, day, kill, move_clock, start, wait }
+import server/scenarios { anonymous, day, kill, move_clock, start, wait }
 import server/two_worlds
 import ./classroom {
   Class, accept, busy_class, call_sitting, found_party, fresh_air, gather, invite, log_in, offer,
@@ -36,8 +36,7 @@ test "an old session needs the password to delete the account" with scenarios {
 
 test "visitors join with the code, which only the speaker is shown" with scenarios {
   with_server(() => {
-    Class { path, code, tess, ann, .. } = gather()
-    dee = sign_up("dee")
+    Class { path, code, tess, ann, dee, .. } = gather()
     expect dee.get(path).status() == 404 and dee.get("/chambers").int_at("size") == 0
     expect found_party(dee, "AAAAAAAAAA", "Dusk").status() == 404
     expect found_party(dee, code, "amber").text_at("error") == "name_taken"
@@ -62,8 +61,8 @@ test "a chamber keeps its name and its code when a party is founded" with scenar
 
 test "of two visitors who ask for one name at once, only one gets it" with scenarios {
   with_server(() => {
-    code = gather().code
-    visitors = [sign_up("dee"), sign_up("eve")]
+    Class { code, dee, eve, .. } = gather()
+    visitors = [dee, eve]
     statuses = simulate(
       only: [],
       () => tasks.map_index(2, i => found_party(visitors[i], code, "Dusk").status()),
@@ -86,9 +85,9 @@ test "only the speaker removes a party, and its leader can't come back with the 
 
 test "no name puts a party out of the speaker's reach" with scenarios {
   with_server(() => {
-    Class { path, code, tess, .. } = gather()
+    Class { path, code, tess, dee, .. } = gather()
     name = each("..", "../a/%? é")
-    expect found_party(sign_up("dee"), code, name).status() == 201
+    expect found_party(dee, code, name).status() == 201
     expect remove_party(tess, path, name).int_at("parties.size") == 3
   })
 }
@@ -96,8 +95,7 @@ test "no name puts a party out of the speaker's reach" with scenarios {
 test "a party can't pose as another, or hide from the speaker, by what can't be seen"
     with scenarios {
   with_server(() => {
-    Class { path, code, tess, .. } = gather()
-    dee = sign_up("dee")
+    Class { path, code, tess, dee, .. } = gather()
     expect found_party(dee, code, "Amber\u{200B}").status() == 409
     expect found_party(dee, code, "\u{200B}").status() == 400
     expect found_party(dee, code, "Red\u{A0}Dusk\u{200B}").status() == 201
@@ -108,7 +106,7 @@ test "a party can't pose as another, or hide from the speaker, by what can't be 
 test "an annotation mark, a hieroglyph's joiner or the Khitan filler makes no new name"
     with scenarios {
   with_server(() => {
-    (code, dee) = (gather().code, sign_up("dee"))
+    Class { code, dee, eve, .. } = gather()
     joiners = "\u{13430}\u{13431}\u{13432}\u{13433}\u{13434}\u{13435}\u{13436}\u{13437}\u{13438}"
     for char in "\u{FFF9}\u{FFFA}\u{FFFB}{joiners}\u{16FE4}".chars {
       expect refusal(found_party(dee, code, "Amber{char}")) == "409 name_taken"
@@ -116,7 +114,7 @@ test "an annotation mark, a hieroglyph's joiner or the Khitan filler makes no ne
     }
 
     expect found_party(dee, code, "Rose").status() == 201
-    expect found_party(sign_up("eve"), code, "Rosé").status() == 201
+    expect found_party(eve, code, "Rosé").status() == 201
   })
 }
 
@@ -151,7 +149,7 @@ test "a deleted account leaves every chamber, even across a crash" with scenario
 
 test "opening a chamber elects its members, and closes its doors" with scenarios {
   with_server(() => {
-    Class { path, code, tess, ann, .. } = gather()
+    Class { path, code, tess, ann, dee, .. } = gather()
     expect ann.get("{path}/members").text_at("error") == "not_open"
     expect ann.post("{path}/opening", `{}`).status() == 403
     expect tess.post("{path}/opening", `{"first_sitting":"2027-03-01T08:00:00Z"}`).status() == 400
@@ -164,7 +162,7 @@ test "opening a chamber elects its members, and closes its doors" with scenarios
 
     expect tess.post("{path}/opening", `{}`).text_at("error") == "already_open"
     expect remove_party(tess, path, "Amber").text_at("error") == "already_open"
-    expect found_party(sign_up("dee"), code, "Dusk").text_at("error") == "already_open"
+    expect found_party(dee, code, "Dusk").text_at("error") == "already_open"
   })
 }
 
@@ -545,14 +543,10 @@ test "an offer needs another party and today's questions, and a party has ten" w
       expect offer(ann, path, "Blue", 1 + i / 4, 1 + i % 4).status() == 201
     }
 
-    expect is_already_offered(offer(ann, path, "Blue", 3, 2))
+    expect refusal(offer(ann, path, "Blue", 3, 2)) == "409 already_offered"
     expect offer(ann, path, "Coral", 1, 2).text_at("error") == "too_many_offers"
     expect offer(bo, path, "Amber", 1, 4).status() == 201
   })
-}
-
-fn is_already_offered(reply: Reply) -> Bool {
-  reply.status() == 409 and reply.text_at("error") == "already_offered"
 }
 
 test "an offer can't be repeated by either party, until it's called off" with scenarios {
@@ -560,8 +554,8 @@ test "an offer can't be repeated by either party, until it's called off" with sc
     Class { path, ann, bo, .. } = two_party_class()
     first = offer(bo, path, "Amber", 2, 3)
     expect first.status() == 201
-    expect is_already_offered(offer(bo, path, "Amber", 2, 3))
-    expect is_already_offered(offer(ann, path, "Blue", 3, 2))
+    expect refusal(offer(bo, path, "Amber", 2, 3)) == "409 already_offered"
+    expect refusal(offer(ann, path, "Blue", 3, 2)) == "409 already_offered"
     expect offer(ann, path, "Blue", 2, 3).status() == 201
 
     expect ann.delete("{path}/deals/{first.text_at("id")}").status() == 204
@@ -569,7 +563,7 @@ test "an offer can't be repeated by either party, until it's called off" with sc
     expect bo.delete("{path}/deals/{withdrawn.text_at("id")}").status() == 204
     again = offer(bo, path, "Amber", 2, 3)
     expect again.status() == 201 and accept(ann, path, again).status() == 200
-    expect is_already_offered(offer(bo, path, "Amber", 2, 3))
+    expect refusal(offer(bo, path, "Amber", 2, 3)) == "409 already_offered"
   })
 }
 
@@ -583,7 +577,8 @@ test "an offer that differs in any party, question or vote is another deal" with
       for we in terms {
         for they in terms {
           reply = leader.post("{path}/deals", json.encode(Offer { party, we, they }))
-          if is_already_offered(reply) {
+          if reply.status() != 201 {
+            expect refusal(reply) == "409 already_offered"
             refused.push("{leader.name}: {we.vote} {we.question}, {they.vote} {they.question}")
           } else {
             expect leader.delete("{path}/deals/{reply.text_at("id")}").status() == 204
@@ -794,13 +789,13 @@ test "a published vote names each member once, and shows why each rebel rebelled
 // The access test below can't reach every day, or every kind of amendment.
 test "all week, outsiders are refused the very requests that work for the class" with scenarios {
   with_server(() => {
-    Class { path, code, tess, ann, bo, .. } = gather()
-    (removed, other) = (sign_up("dee"), open_class("other"))
-    expect found_party(removed, code, "Dusk").status() == 201
+    Class { path, code, tess, ann, bo, dee, .. } = gather()
+    other = open_class("other")
+    expect found_party(dee, code, "Dusk").status() == 201
     expect remove_party(tess, path, "Dusk").status() == 200
     expect tess.post("{path}/opening", opening).status() == 200
 
-    outsiders = [removed, other.tess, other.ann]
+    outsiders = [dee, other.tess, other.ann]
     for today in ["monday", "tuesday", "wednesday", "thursday", "friday"] {
       bill = ann.post("{path}/bills", fresh_air).int_at("number")
       for change in [strike_buses, swap_buses, `{"bill":2,"change":{"add":"green_belt"}}`] {
@@ -824,8 +819,8 @@ test "all week, outsiders are refused the very requests that work for the class"
 }
 
 fn set_up_class(name: Str) -> Customer {
-  Class { path, code, tess, ann, bo, cy } = gather(name)
-  expect found_party(sign_up("{name}dee"), code, "{name}Dusk").status() == 201
+  Class { path, code, tess, ann, bo, cy, dee, .. } = gather(name)
+  expect found_party(dee, code, "{name}Dusk").status() == 201
   expect remove_party(tess, path, "{name}Dusk").status() == 200
   expect tess.post("{path}/opening", `{}`).status() == 200
   expect tess.put("{path}/next-sitting", `{"at":"2027-03-02T21:00:00Z"}`).status() == 204

@@ -1,23 +1,9 @@
 // Withdrawing bills and amendments. These tests run the real server.
 import tasks
-import server/scenarios { TestClient, kill, start, stored_rows }
+import server/scenarios { kill, start, stored_rows }
 import ./classroom {
-  Class, accept, call_sitting, fresh_air, gather, offer, open_class, refusal, sign_up, whip,
-  with_server,
-}
-import ./deal_routes { Offer, Term }
-import ./division { Vote }
-
-// Ann, Bo and Cy lead Amber, Blue and Coral. Blue governs, and question 2 is Amber's bill.
-fn class_with_bill() -> Class {
-  class = open_class()
-  expect class.tess.get("{class.path}/standings").text_at("government") == "Blue"
-  expect class.ann.post("{class.path}/bills", fresh_air).int_at("number") == 2
-  class
-}
-
-fn amend(leader: TestClient, path: Str, change: Change) -> scenarios.Reply {
-  leader.post("{path}/amendments", json.encode(NewAmendment { bill: 2, change }))
+  Class, accept, amend, call_sitting, class_with_bill, fresh_air, gather, offer, points,
+  promises_in, refusal, results, whip, with_server,
 }
 
 fn numbers_at(reply: scenarios.Reply, list: Str) -> List<Int> {
@@ -104,11 +90,11 @@ test "a withdrawal gets the first refusal that applies" with scenarios {
     unopened = gather("other")
     expect refusal(unopened.ann.delete("{unopened.path}/questions/1")) == "409 not_in_session"
 
-    Class { path, tess, ann, bo, .. } = class_with_bill()
+    Class { path, tess, ann, bo, dee, .. } = class_with_bill()
     by_rival = bo.delete("{path}/questions/2")
     expect refusal(by_rival) == "403 speaker_only"
     expect by_rival.text_at("message") == "Only the speaker or the mover may do that."
-    expect sign_up("dee").delete("{path}/questions/2").status() == 404
+    expect dee.delete("{path}/questions/2").status() == 404
     for leader in [ann, bo] {
       expect refusal(leader.delete("{path}/questions/1")) == "409 always_held"
     }
@@ -167,46 +153,6 @@ test "a deal that outlasts a withdrawal ends with a ruling on its other question
   })
 }
 
-fn offer_votes(
-  leader: TestClient,
-  path: Str,
-  party: Str,
-  we: (Vote, Int),
-  they: (Vote, Int),
-) -> scenarios.Reply {
-  terms = Offer {
-    party,
-    we: Term { vote: we.0, question: we.1 },
-    they: Term { vote: they.0, question: they.1 },
-  }
-
-  leader.post("{path}/deals", json.encode(terms))
-}
-
-// Each is such as "Amber 3 broken".
-fn verdicts(night: scenarios.Reply) -> List<Text> {
-  List.filled_by(night.int_at("promises.size"), at => {
-    row = "promises.{at}"
-    "{night.text_at("{row}.by")} {night.int_at("{row}.question")} {night.text_at("{row}.verdict")}"
-  })
-}
-
-// Each is such as "carried 11 to 6".
-fn results(night: scenarios.Reply) -> List<Text> {
-  List.filled_by(night.int_at("bills.size"), at => {
-    (ayes, noes) = (night.int_at("bills.{at}.tally.ayes"), night.int_at("bills.{at}.tally.noes"))
-    "{night.text_at("bills.{at}.result")} {ayes} to {noes}"
-  })
-}
-
-// Each is such as "Coral -77", for that part of the score.
-fn scores(viewer: TestClient, path: Str, part: Str) -> List<Text> {
-  standings = viewer.get("{path}/standings")
-  List.filled_by(standings.int_at("parties.size"), at => {
-    "{standings.text_at("parties.{at}.party")} {standings.int_at("parties.{at}.score.{part}")}"
-  })
-}
-
 // Amber has promised an aye on its own amendment, 3, for Blue's aye on the bill.
 fn class_with_deal() -> Class {
   class = class_with_bill()
@@ -229,8 +175,8 @@ test "a mover who withdraws a question breaks their promise about it, and pays t
     start([])
     monday = call_sitting(tess, path, "monday")
     expect results(monday) == ["defeated 12 to 13"]
-    expect verdicts(monday) == ["Amber 3 broken", "Blue 2 broken"]
-    expect scores(tess, path, "total") == ["Coral -77", "Blue -99", "Amber -102"]
+    expect promises_in(monday) == ["Amber Blue 3 aye broken", "Blue Amber 2 aye broken"]
+    expect points(tess, path, "total") == [-102, -99, -77]
     shaken = bo.get("{path}/members")
     for seat in 0..members.int_at("size") {
       lost = if members.text_at("{seat}.party") == "Coral" { 0 } else { 3 }
@@ -244,8 +190,8 @@ test "a ruling ends a deal, even one that its mover has broken" with scenarios {
     Class { path, tess, ann, .. } = class_with_deal()
     expect ann.delete("{path}/questions/3").status() == 204
     expect tess.delete("{path}/questions/2").status() == 204
-    expect verdicts(call_sitting(tess, path, "monday")).is_empty()
-    expect scores(tess, path, "promises").sorted() == ["Amber 0", "Blue 0", "Coral 0"]
+    expect promises_in(call_sitting(tess, path, "monday")).is_empty()
+    expect points(tess, path, "promises") == [0, 0, 0]
   })
 }
 
@@ -253,7 +199,8 @@ test "a mover breaks their promise about an amendment that goes with their bill"
   with_server(() => {
     Class { path, tess, ann, .. } = class_with_deal()
     expect ann.delete("{path}/questions/2").status() == 204
-    expect verdicts(call_sitting(tess, path, "monday")) == ["Amber 3 broken", "Blue 2 lapsed"]
+    expect promises_in(call_sitting(tess, path, "monday"))
+      == ["Amber Blue 3 aye broken", "Blue Amber 2 aye lapsed"]
   })
 }
 
@@ -261,15 +208,15 @@ test "a mover can't escape a promise to oppose their bill by tabling it afresh" 
   with_server(() => {
     Class { path, tess, ann, bo, .. } = class_with_bill()
     expect bo.post("{path}/bills", `{"title":"Play","clauses":["no_homework"]}`).status() == 201
-    expect accept(bo, path, offer_votes(ann, path, "Blue", (:no, 2), (:no, 3))).status() == 200
+    expect accept(bo, path, offer(ann, path, "Blue", 2, 3, we: "no", they: "no")).status() == 200
     expect ann.delete("{path}/questions/2").status() == 204
     expect ann.post("{path}/bills", fresh_air).int_at("number") == 4
     expect whip(bo, path, 3, "aye").status() == 200
 
     monday = call_sitting(tess, path, "monday")
     expect results(monday) == ["carried 11 to 6", "carried 12 to 7"]
-    expect verdicts(monday) == ["Amber 2 broken", "Blue 3 broken"]
-    expect scores(tess, path, "total") == ["Blue -57", "Amber -88", "Coral -91"]
+    expect promises_in(monday) == ["Amber Blue 2 no broken", "Blue Amber 3 no broken"]
+    expect points(tess, path, "total") == [-88, -57, -91]
   })
 }
 
@@ -277,13 +224,17 @@ test "a mover's withdrawal breaks no rival's promise, and no open offer" with sc
   with_server(() => {
     Class { path, tess, ann, bo, cy, .. } = class_with_bill()
     expect accept(bo, path, offer(ann, path, "Blue", 1, 2)).status() == 200
-    expect accept(bo, path, offer_votes(cy, path, "Blue", (:aye, 1), (:no, 2))).status() == 200
+    expect accept(bo, path, offer(cy, path, "Blue", 1, 2, they: "no")).status() == 200
     expect offer(ann, path, "Coral", 2, 2).status() == 201
     expect ann.delete("{path}/questions/2").status() == 204
 
-    expect verdicts(call_sitting(tess, path, "monday"))
-      == ["Amber 1 kept", "Blue 2 lapsed", "Coral 1 kept", "Blue 2 lapsed"]
-    expect scores(tess, path, "promises").sorted() == ["Amber 0", "Blue 0", "Coral 0"]
+    expect promises_in(call_sitting(tess, path, "monday")) == [
+      "Amber Blue 1 aye kept",
+      "Blue Amber 2 aye lapsed",
+      "Coral Blue 1 aye kept",
+      "Blue Coral 2 no lapsed",
+    ]
+    expect points(tess, path, "promises") == [0, 0, 0]
   })
 }
 
@@ -344,13 +295,13 @@ test "in a race with an acceptance and the sitting, a mover breaks just a promis
     }))
 
     expected: List<Text> = match statuses {
-      [200, 204, 201] => ["Amber 2 broken", "Blue 2 lapsed"]
-      [200, 404, 201] => ["Amber 2 kept", "Blue 2 kept"]
+      [200, 204, 201] => ["Amber Blue 2 aye broken", "Blue Amber 2 aye lapsed"]
+      [200, 404, 201] => ["Amber Blue 2 aye kept", "Blue Amber 2 aye kept"]
       [404, 204 | 404, 201] => []
       else => panic("no order of the three gives {statuses}")
     }
 
-    expect verdicts(ann.get("{path}/sittings/monday")) == expected
+    expect promises_in(ann.get("{path}/sittings/monday")) == expected
   })
 }
 

@@ -6,7 +6,7 @@ import ./house { Day }
 import ./orders { Orders }
 
 // Returns the rule that refuses `user` this edit, or none if they may make it.
-fn refusal(
+fn broken_rule(
   before: State,
   user: Str,
   make_edit: fn(edit State),
@@ -19,7 +19,7 @@ fn refusal(
 }
 
 fn is_allowed(user: Str, make_edit: fn(edit State)) -> Bool {
-  refusal(in_session(), user, make_edit) is none
+  broken_rule(in_session(), user, make_edit) is none
 }
 
 // Each chamber's id is its code.
@@ -57,8 +57,8 @@ pub fn in_session() -> State {
   _ = business.table_amendment(1, 2, :strike(:free_buses))
   state.save_paper("c", business)
   state.whips.put(("c", 0, 2), Private("c", Whip.aye))
-  put_deal(edit state, "open", offer)
-  put_deal(edit state, "struck", Deal { ..offer, is_accepted: true })
+  put_deal(edit state, "open", ann_to_bo)
+  put_deal(edit state, "struck", Deal { ..ann_to_bo, is_accepted: true })
   put_invitation(edit state, "open", ann_to_cy)
   state
 }
@@ -87,7 +87,7 @@ fn change_paper<E>(edit state: State, change: fn(edit Paper) fails E) {
   state.save_paper("c", business)
 }
 
-const offer = Deal {
+const ann_to_bo = Deal {
   offered: Promise { by: 0, to: 1, question: 3, vote: :aye },
   asked: Promise { by: 1, to: 0, question: 2, vote: :aye },
 }
@@ -148,11 +148,11 @@ test "a published sitting stands until its chamber is deleted" {
 test "a house is elected once, and changes only with a sitting" {
   rule = "a house is elected once, and changes only with a sitting"
   by_decree = Private("c", House { ..house.elect(1, 3), laws: [:night_curfew] })
-  expect refusal(in_session(), "tess", state => state.houses.put("c", by_decree)) == rule
-  expect refusal(in_session(), "tess", state => state.houses.remove("c")) == rule
+  expect broken_rule(in_session(), "tess", state => state.houses.put("c", by_decree)) == rule
+  expect broken_rule(in_session(), "tess", state => state.houses.remove("c")) == rule
 
   (parties, has_law, opens) = (each(2, 3), each(false, true), each(false, true))
-  election = refusal(gathering(), "tess", state => {
+  election = broken_rule(gathering(), "tess", state => {
     var elected = house.elect(1, parties)
     if has_law { elected.laws.push(:night_curfew) }
     state.houses.put("c", Private("c", elected))
@@ -183,28 +183,32 @@ type Fraud =
 test "a sitting's record agrees with the paper and the house" {
   fraud = each(Fraud.all)
   expect disagrees
-    == refusal(in_session(), "tess", state => sit_and(edit state, (record, elected) => match fraud {
-      :law => elected.laws.push(:night_curfew)
-      :coup => elected.government = (elected.government + 1) % 3
-      :false_successor => record.successor = (elected.government + 1) % 3
-      :seats => elected.members.swap(0, 1)
-      :defector => elected.members[0].party = 1
-      :lost_member => elected.members.truncate(20)
-      :loyalty => elected.members[0].starting_loyalty = 0
-      :lost_petition => elected.members[0].petitions.truncate(1)
-      :blame => elected.parties[0].broken_promises += 1
-      :office => elected.parties[0].nights_in_office.push(:friday)
-      :false_partner => elected.partners.push((elected.government + 1) % 3)
-      :partner_night => elected.parties[0].nights_as_partner.push(:friday)
-      :lost_bill => record.bills.clear()
-      :wrong_day => record.day = :friday
-    }))
+    == broken_rule(
+      in_session(),
+      "tess",
+      state => sit_and(edit state, (record, elected) => match fraud {
+        :law => elected.laws.push(:night_curfew)
+        :coup => elected.government = (elected.government + 1) % 3
+        :false_successor => record.successor = (elected.government + 1) % 3
+        :seats => elected.members.swap(0, 1)
+        :defector => elected.members[0].party = 1
+        :lost_member => elected.members.truncate(20)
+        :loyalty => elected.members[0].starting_loyalty = 0
+        :lost_petition => elected.members[0].petitions.truncate(1)
+        :blame => elected.parties[0].broken_promises += 1
+        :office => elected.parties[0].nights_in_office.push(:friday)
+        :false_partner => elected.partners.push((elected.government + 1) % 3)
+        :partner_night => elected.parties[0].nights_as_partner.push(:friday)
+        :lost_bill => record.bills.clear()
+        :wrong_day => record.day = :friday
+      }),
+    )
 }
 
 test "a sitting ends its day, and the next one follows" {
-  expect refusal(in_session(), "tess", state => publish(edit state, 1, seed: 1)) == disagrees
+  expect broken_rule(in_session(), "tess", state => publish(edit state, 1, seed: 1)) == disagrees
   next_day = each(Day.all)
-  refused = refusal(in_session(), "tess", state => {
+  refused = broken_rule(in_session(), "tess", state => {
     sit(edit state)
     change_paper(edit state, business => business.day = next_day)
   })
@@ -216,7 +220,7 @@ test "a chamber ends with Friday's sitting, and with no other" {
   (today, ends) = (each(Day.all[1..]), each(false, true))
   var before = in_session()
   change_paper(edit before, business => business.day = today)
-  refused = refusal(before, "tess", state => {
+  refused = broken_rule(before, "tess", state => {
     sit(edit state)
     if ends {
       change_chamber(edit state, class => class.stage = :dissolved)
@@ -236,7 +240,7 @@ test "not even the speaker ends a chamber midweek, or revives one" {
   ended.clear_day("c")
   change_chamber(edit ended, class => class.stage = :dissolved)
   sets_time = each(false, true)
-  refused = refusal(ended, "tess", state => {
+  refused = broken_rule(ended, "tess", state => {
     state.save_paper("c", Paper.first())
     if sets_time {
       change_chamber(edit state, class => class.stage = :in_session(tonight))
@@ -252,7 +256,7 @@ type Order = whip | deal | invitation
 
 test "no whip, deal or invitation outlasts the sitting" {
   (before, kept) = (in_session(), each(Order.all))
-  expect outlasts == refusal(before, "tess", state => {
+  expect outlasts == broken_rule(before, "tess", state => {
     sit(edit state)
     match kept {
       :whip => state.whips = copy before.whips
@@ -287,14 +291,14 @@ test "only the speaker moves a sitting, or holds it early" {
   )
   expect moves_it == (user == "tess")
 
-  early = refusal(in_session(), user, state => sit(edit state), now: tonight - 1ms)
+  early = broken_rule(in_session(), user, state => sit(edit state), now: tonight - 1ms)
   expect (early is none) == (user == "tess")
-  expect refusal(in_session(), "", state => sit(edit state), now: tonight) is none
+  expect broken_rule(in_session(), "", state => sit(edit state), now: tonight) is none
 }
 
 test "a sitting never brings the next one forward" {
   next = tonight + each(-1ms, 0ms, 24h)
-  refused = refusal(in_session(), "tess", state => {
+  refused = broken_rule(in_session(), "tess", state => {
     sit(edit state)
     change_chamber(edit state, class => class.stage = :in_session(next))
   })
@@ -304,8 +308,8 @@ test "a sitting never brings the next one forward" {
 
 test "only a leader gives their word, and nobody takes it back" {
   user = each(everyone)
-  accepted = Deal { ..offer, is_accepted: true }
-  another = Deal { ..offer, asked: Promise { ..offer.asked, question: 1 } }
+  accepted = Deal { ..ann_to_bo, is_accepted: true }
+  another = Deal { ..ann_to_bo, asked: Promise { ..ann_to_bo.asked, question: 1 } }
   expect is_allowed(user, state => put_deal(edit state, "new", another)) == (user == "ann")
   expect is_allowed(user, state => put_deal(edit state, "open", accepted)) == (user == "bo")
   expect not is_allowed(user, state => put_deal(edit state, "new", Deal {
@@ -313,9 +317,9 @@ test "only a leader gives their word, and nobody takes it back" {
     is_accepted: true,
   }))
 
-  expect not is_allowed(user, state => put_deal(edit state, "struck", offer))
+  expect not is_allowed(user, state => put_deal(edit state, "struck", ann_to_bo))
 
-  altered = Deal { ..accepted, offered: Promise { ..offer.offered, vote: :no } }
+  altered = Deal { ..accepted, offered: Promise { ..ann_to_bo.offered, vote: :no } }
   expect not is_allowed(user, state => put_deal(edit state, "open", altered))
   expect not is_allowed(user, state => state.deals.remove(("c", "struck")))
   expect is_allowed(user, state => state.deals.remove(("c", "open")))
@@ -325,8 +329,9 @@ test "only a leader gives their word, and nobody takes it back" {
 test "two parties can't make the same deal twice" {
   var before = in_session()
   before.deals.remove(("c", each("open", "struck")))
-  (user, again) = each(("ann", offer), ("bo", Deal { offered: offer.asked, asked: offer.offered }))
-  expect refusal(before, user, state => put_deal(edit state, "new", again))
+  (user, again) =
+    each(("ann", ann_to_bo), ("bo", Deal { offered: ann_to_bo.asked, asked: ann_to_bo.offered }))
+  expect broken_rule(before, user, state => put_deal(edit state, "new", again))
     == "two parties can't make the same deal twice"
 }
 
@@ -348,8 +353,9 @@ test "a coalition takes both leaders' word, and nobody takes it back" {
 
   var agreed = in_session()
   put_invitation(edit agreed, "open", accepted)
-  expect refusal(agreed, user, state => put_invitation(edit state, "open", ann_to_cy)) is not none
-  expect refusal(agreed, user, state => state.invitations.remove(("c", "open"))) is not none
+  expect broken_rule(agreed, user, state => put_invitation(edit state, "open", ann_to_cy))
+    is not none
+  expect broken_rule(agreed, user, state => state.invitations.remove(("c", "open"))) is not none
 }
 
 test "no party is committed to two coalitions" {
@@ -358,7 +364,7 @@ test "no party is committed to two coalitions" {
   put_invitation(edit before, "open", Invitation { ..ann_to_cy, is_accepted: true })
   for (id, to) in [("to ann", 0), ("to cy", 2)] {
     sent = Invitation { from: 1, to }
-    expect refusal(before, "bo", state => put_invitation(edit state, id, sent)) is none
+    expect broken_rule(before, "bo", state => put_invitation(edit state, id, sent)) is none
     put_invitation(edit before, id, sent)
   }
 
@@ -367,7 +373,7 @@ test "no party is committed to two coalitions" {
     ("cy", "to cy", Invitation { from: 1, to: 2, is_accepted: true }),
     ("ann", "to ann", Invitation { from: 1, to: 0, is_accepted: true }),
   )
-  expect refusal(before, user, state => put_invitation(edit state, id, change)) == rule
+  expect broken_rule(before, user, state => put_invitation(edit state, id, change)) == rule
 }
 
 test "the speaker's ruling ends the whips and deals on that question, and no others" {
@@ -396,7 +402,7 @@ test "a withdrawal ends the whips and open offers on that question, but no accep
   }
 
   (question, ended) = (each(2, 3), each("about 2", "about 3", "struck"))
-  refused = refusal(before, "bo", state => {
+  refused = broken_rule(before, "bo", state => {
     change_paper(edit state, business => business.withdraw(1, 3))
     state.whips.remove(("c", 0, question))
     state.deals.remove(("c", ended))
@@ -416,7 +422,7 @@ test "only its maker's withdrawal of its question marks a promise as dodged" {
 
   put_deal(edit before, "struck", struck)
   if maker == 0 { struck.offered.is_dodged = true } else { struck.asked.is_dodged = true }
-  refused = refusal(before, user, state => {
+  refused = broken_rule(before, user, state => {
     if withdraws { change_paper(edit state, business => business.rule_out(3)) }
     put_deal(edit state, "struck", struck)
   })
@@ -426,10 +432,10 @@ test "only its maker's withdrawal of its question marks a promise as dodged" {
 
 test "nobody escapes a promise by withdrawing" {
   var before = in_session()
-  (own, rival) = (Promise { ..offer.asked, question: 3 }, offer.offered)
+  (own, rival) = (Promise { ..ann_to_bo.asked, question: 3 }, ann_to_bo.offered)
   (offered, asked) = each((own, rival), (rival, own))
   put_deal(edit before, "struck", Deal { offered, asked, is_accepted: true })
-  expect refusal(
+  expect broken_rule(
     before,
     "bo",
     state => change_paper(edit state, business => business.withdraw(1, 3)),
@@ -437,14 +443,14 @@ test "nobody escapes a promise by withdrawing" {
 }
 
 test "no offer begins with a dodged promise, and nobody mends one" {
-  var dodged = Deal { ..offer, offered: Promise { ..offer.offered, vote: :no } }
+  var dodged = Deal { ..ann_to_bo, offered: Promise { ..ann_to_bo.offered, vote: :no } }
   mended = Deal { ..dodged, is_accepted: true }
   if each(true, false) { dodged.offered.is_dodged = true } else { dodged.asked.is_dodged = true }
   expect not is_allowed("ann", state => put_deal(edit state, "new", dodged))
 
   var before = in_session()
   put_deal(edit before, "struck", Deal { ..dodged, is_accepted: true })
-  expect refusal(before, each(everyone), state => put_deal(edit state, "struck", mended))
+  expect broken_rule(before, each(everyone), state => put_deal(edit state, "struck", mended))
     is not none
 }
 
@@ -456,7 +462,7 @@ test "a ruling doesn't end a deal whose question had already left the paper" {
   })
 
   question = each(2, 4)
-  refused = refusal(before, "tess", state => {
+  refused = broken_rule(before, "tess", state => {
     change_paper(edit state, business => business.rule_out(question))
     state.deals.remove(("c", "struck"))
   })
@@ -468,33 +474,36 @@ const takes_a_place = "nobody takes another's place in a chamber"
 
 test "nobody hands a party or the chair to someone else" {
   (user, before) = (each(everyone), each(gathering(), in_session()))
-  expect refusal(before, user, state => change_chamber(edit state, class => class.speaker = "dee"))
-    == takes_a_place
-  expect refusal(
+  expect broken_rule(
+    before,
+    user,
+    state => change_chamber(edit state, class => class.speaker = "dee"),
+  ) == takes_a_place
+  expect broken_rule(
     before,
     user,
     state => change_chamber(edit state, class => class.leaders[0].account = "dee"),
   ) == takes_a_place
 
-  steps_down = refusal(
+  steps_down = broken_rule(
     before,
     user,
     state => change_chamber(edit state, class => class.leaders[0].account = none),
   )
   expect (steps_down is none) == (user == "ann")
-  expect (refusal(before, user, state => state.remove_chamber("c")) is none) == (user == "tess")
-  expect (refusal(before, user, state => add_chamber(edit state, "d", "dee")) is none)
+  expect (broken_rule(before, user, state => state.remove_chamber("c")) is none) == (user == "tess")
+  expect (broken_rule(before, user, state => add_chamber(edit state, "d", "dee")) is none)
     == (user == "dee")
 }
 
 test "a visitor founds their own party, and only the speaker removes one" {
   user = each(everyone)
-  founded = refusal(
+  founded = broken_rule(
     gathering(),
     user,
     state => change_chamber(edit state, class => class.add_party("dee", "Dusk")),
   )
-  removed = refusal(
+  removed = broken_rule(
     gathering(),
     user,
     state => change_chamber(edit state, class => class.leaders.truncate(2)),
@@ -506,7 +515,7 @@ test "a chamber keeps its name, and its code unless the speaker removes a party"
   (user, is_open) = (each(everyone), each(false, true))
   (renames, removes) = (each(false, true), each(false, true))
   before = if is_open { in_session() } else { gathering() }
-  refused = refusal(before, user, state => change_chamber(edit state, class => {
+  refused = broken_rule(before, user, state => change_chamber(edit state, class => {
     if renames { class.name = "Amber" } else { class.code = "d" }
     if removes { class.leaders.truncate(2) }
   }))
@@ -519,7 +528,7 @@ type Reshuffle = swap | add | remove | rename | reopen
 test "an open chamber's parties stay as they are" {
   reshuffle = each(Reshuffle.all)
   expect takes_a_place
-    == refusal(
+    == broken_rule(
       in_session(),
       each(everyone),
       state => change_chamber(edit state, class => match reshuffle {
@@ -560,7 +569,7 @@ test "a bill with no rival's amendment can be removed by its mover, and by no ot
 
   user = each(everyone)
   refused =
-    refusal(before, user, state => change_paper(edit state, business => business.rule_out(2)))
+    broken_rule(before, user, state => change_paper(edit state, business => business.rule_out(2)))
   expect (refused is none) == (user == "ann" or user == "tess")
 }
 
@@ -572,7 +581,7 @@ test "a ruling or a withdrawal doesn't change the order of what's left" {
   })
 
   moves_bills = each(true, false)
-  refused = refusal(before, each(everyone), state => change_paper(edit state, business => {
+  refused = broken_rule(before, each(everyone), state => change_paper(edit state, business => {
     if moves_bills { business.bills.reverse() } else { business.bills[0].amendments.reverse() }
   }))
 
@@ -582,8 +591,8 @@ test "a ruling or a withdrawal doesn't change the order of what's left" {
 test "a chamber's first paper is empty" {
   var forged = Paper.first()
   _ = forged.table_bill(0, "Not Ann's", [:night_curfew])
-  expect refusal(gathering(), "tess", state => begin_session(edit state, Paper.first())) is none
-  expect refusal(gathering(), "tess", state => begin_session(edit state, forged)) is not none
+  expect broken_rule(gathering(), "tess", state => begin_session(edit state, Paper.first())) is none
+  expect broken_rule(gathering(), "tess", state => begin_session(edit state, forged)) is not none
 }
 
 type Tampering = bill_text | amendment_text | mover | queue | old_number | day | confidence

@@ -4,7 +4,7 @@ import server/scenarios {
   Reply, TestClient, anonymous, checkpoint, count_files_containing, count_writes_containing,
   run_command, send_sigterm, set_disk_fault, start, stored_rows,
 }
-import ./classroom { call_sitting, found_party, sign_up, under_key }
+import ./classroom { call_sitting, found_party, refusal, sign_up, under_key }
 import ./main
 
 const key = "chalk-and-slate-2027"
@@ -17,9 +17,7 @@ fn set_up(caller: TestClient, sent: Str) -> Reply {
   caller.post("/chambers", json.object().put("name", "9B").put("key", sent).finish())
 }
 
-fn is_turned_away(reply: Reply) -> Bool {
-  reply.status() == 403 and reply.text_at("error") == "not_a_teacher"
-}
+fn is_turned_away(reply: Reply) -> Bool { refusal(reply) == "403 not_a_teacher" }
 
 test "a stranger can't set up chambers on a server that has a key" with scenarios {
   with_key(() => {
