@@ -129,3 +129,14 @@ test "an account has 300 keys a day, and can play on without them" with scenario
     expect spent.post("{path}/bills", fresh_air).status() == 201
   })
 }
+
+test "a chamber is set up once for each idempotency key, even across a crash" with scenarios {
+  with_server(() => {
+    tess = under_key(sign_up("tess"), "k")
+    first = tess.post("/chambers", `{"name":"9B"}`)
+    expect first.status() == 201
+    kill()
+    start([])
+    expect tess.post("/chambers", `{"name":"9B"}`).text_at("id") == first.text_at("id")
+  })
+}

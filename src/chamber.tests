@@ -1,0 +1,115 @@
+// Setting up a chamber, joining it and opening it.
+import tasks
+import server/scenarios { anonymous }
+import ./classroom { Class, found_party, gather, refusal, remove_party, sign_up, with_server }
+
+test "visitors join with the code, which only the speaker is shown" with scenarios {
+  with_server(() => {
+    Class { path, code, tess, ann, dee, .. } = gather()
+    expect dee.get(path).status() == 404 and dee.get("/chambers").int_at("size") == 0
+    expect found_party(dee, "AAAAAAAAAA", "Dusk").status() == 404
+    expect found_party(dee, code, "amber").text_at("error") == "name_taken"
+    expect found_party(dee, code.lower_ascii(), "Dusk").text_at("your_party") == "Dusk"
+    expect tess.get(path).json_at("parties") == `["Amber","Blue","Coral","Dusk"]`
+    expect tess.get("/chambers").text_at("0.code") == code
+    expect ann.get("/chambers").text_at("0.your_party") == "Amber"
+    expect not ann.get(path).contains(code)
+  })
+}
+
+test "a chamber keeps its name and its code when a party is founded" with scenarios {
+  with_server(() => {
+    tess = sign_up("tess")
+    made = tess.post("/chambers", `{"name":"Class 9B"}`)
+    code = made.text_at("code")
+    expect found_party(sign_up("ann"), code, "Amber").text_at("name") == "Class 9B"
+    shown = tess.get("/chambers/{made.text_at("id")}")
+    expect shown.text_at("name") == "Class 9B" and shown.text_at("code") == code
+  })
+}
+
+test "of two visitors who ask for one name at once, only one gets it" with scenarios {
+  with_server(() => {
+    Class { code, dee, eve, .. } = gather()
+    visitors = [dee, eve]
+    statuses = simulate(
+      only: [],
+      () => tasks.map_index(2, i => found_party(visitors[i], code, "Dusk").status()),
+    )
+    expect statuses.sorted() == [201, 409]
+  })
+}
+
+test "only the speaker removes a party, and its leader can't come back with the old code"
+    with scenarios {
+  with_server(() => {
+    Class { path, code, tess, ann, bo, .. } = gather()
+    expect remove_party(bo, path, "Amber").status() == 403 and bo.delete(path).status() == 403
+    expect remove_party(tess, path, "Amber").json_at("parties") == `["Blue","Coral"]`
+    expect ann.get(path).status() == 404 and found_party(ann, code, "Amber").status() == 404
+    expect bo.get(path).text_at("your_party") == "Blue"
+    expect tess.delete(path).status() == 204 and bo.get(path).status() == 404
+  })
+}
+
+test "no name puts a party out of the speaker's reach" with scenarios {
+  with_server(() => {
+    Class { path, code, tess, dee, .. } = gather()
+    name = each("..", "../a/%? é")
+    expect found_party(dee, code, name).status() == 201
+    expect remove_party(tess, path, name).int_at("parties.size") == 3
+  })
+}
+
+test "a party can't pose as another, or hide from the speaker, by what can't be seen"
+    with scenarios {
+  with_server(() => {
+    Class { path, code, tess, dee, .. } = gather()
+    expect found_party(dee, code, "Amber\u{200B}").status() == 409
+    expect found_party(dee, code, "\u{200B}").status() == 400
+    expect found_party(dee, code, "Red\u{A0}Dusk\u{200B}").status() == 201
+    expect remove_party(tess, path, "Red Dusk").int_at("parties.size") == 3
+  })
+}
+
+test "an annotation mark, a hieroglyph's joiner or the Khitan filler makes no new name"
+    with scenarios {
+  with_server(() => {
+    Class { code, dee, eve, .. } = gather()
+    joiners = "\u{13430}\u{13431}\u{13432}\u{13433}\u{13434}\u{13435}\u{13436}\u{13437}\u{13438}"
+    for char in "\u{FFF9}\u{FFFA}\u{FFFB}{joiners}\u{16FE4}".chars {
+      expect refusal(found_party(dee, code, "Amber{char}")) == "409 name_taken"
+      expect found_party(dee, code, "{char}").status() == 400
+    }
+
+    expect found_party(dee, code, "Rose").status() == 201
+    expect found_party(eve, code, "Rosé").status() == 201
+  })
+}
+
+test "opening a chamber elects its members, and closes its doors" with scenarios {
+  with_server(() => {
+    Class { path, code, tess, ann, dee, .. } = gather()
+    expect ann.get("{path}/members").text_at("error") == "not_open"
+    expect ann.post("{path}/opening", `{}`).status() == 403
+    expect tess.post("{path}/opening", `{"first_sitting":"2027-03-01T08:00:00Z"}`).status() == 400
+    expect tess.post("{path}/opening", `{}`).text_at("next_sitting") == "2027-03-02T00:00:00.000Z"
+
+    members = ann.get("{path}/members")
+    expect 21 <= members.int_at("size") <= 33 and members.text_at("0.party") == "Amber"
+    expect members.text_at("0.petitions.1.answer") == "ignored" and members.int_at("0.mood") < 0
+    expect anonymous().get("/clauses").contains(members.text_at("0.petitions.1.clause"))
+
+    expect tess.post("{path}/opening", `{}`).text_at("error") == "already_open"
+    expect remove_party(tess, path, "Amber").text_at("error") == "already_open"
+    expect found_party(dee, code, "Dusk").text_at("error") == "already_open"
+  })
+}
+
+test "a chamber needs two parties to open" with scenarios {
+  with_server(() => {
+    Class { path, tess, .. } = gather()
+    for party in ["Amber", "Blue"] { expect remove_party(tess, path, party).status() == 200 }
+    expect tess.post("{path}/opening", `{}`).text_at("error") == "too_few_parties"
+  })
+}
