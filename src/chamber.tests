@@ -3,6 +3,22 @@ import tasks
 import server/scenarios { anonymous }
 import ./classroom { Class, found_party, gather, refusal, remove_party, sign_up, with_server }
 
+test "a teacher who has 20 chambers has to delete one before setting up another" with scenarios {
+  with_server(() => {
+    tess = sign_up("tess")
+    for _ in 0..20 {
+      expect tess.post("/chambers", `{"name":"9B"}`).status() == 201
+    }
+
+    refused = tess.post("/chambers", `{"name":"9B"}`)
+    expect refusal(refused) == "409 conflict"
+    expect refused.text_at("message") == "You have 20 chambers. Delete one first."
+
+    expect tess.delete("/chambers/{tess.get("/chambers").text_at("0.id")}").status() == 204
+    expect tess.post("/chambers", `{"name":"9B"}`).status() == 201
+  })
+}
+
 test "visitors join with the code, which only the speaker is shown" with scenarios {
   with_server(() => {
     Class { path, code, tess, ann, dee, .. } = gather()

@@ -90,17 +90,19 @@ pub fn two_party_class() -> Class {
   class
 }
 
-// With seed 1 the parties have 9, 11, 10, 11 and 11 seats, Blue governs and Dusk is next in line.
-// Monday's two bills enact every compromise, so nobody feels pressure on confidence all week.
-pub fn calm_class(seed: Int = 1) -> Class {
-  class = gather(parties: 5)
+pub const middle_way = `{"title":"Middle Way","clauses":`
+  + `["park_and_ride","homework_clubs","home_insulation","flats_over_shops"]}`
+
+const common_ground = `{"title":"Common Ground","clauses":`
+  + `["mobile_doctors","hedgerow_grants","street_lights","close_loopholes"]}`
+
+// Monday's two bills enact every compromise, so nobody feels pressure on confidence all week. With
+// seed 1 the five parties have 9, 11, 10, 11 and 11 seats, Blue governs and Dusk is next in line.
+pub fn calm_class(seed: Int = 1, parties: Int = 5) -> Class {
+  class = gather(parties: parties)
   body = json.object().put("seed", seed).finish()
   expect class.tess.post("{class.path}/opening", body).status() == 200
-  for (leader, clauses) in [
-    (class.ann, `["park_and_ride","homework_clubs","home_insulation","flats_over_shops"]`),
-    (class.bo, `["mobile_doctors","hedgerow_grants","street_lights","close_loopholes"]`),
-  ] {
-    bill = `{"title":"Middle Way","clauses":` + clauses + "}"
+  for (leader, bill) in [(class.ann, middle_way), (class.bo, common_ground)] {
     expect leader.post("{class.path}/bills", bill).status() == 201
   }
 
@@ -207,12 +209,12 @@ pub fn promises_in(summary: Reply) -> List<Text> {
   })
 }
 
-// What became of each bill, such as "carried 11 to 6".
-pub fn results(summary: Reply) -> List<Text> {
-  List.filled_by(summary.int_at("bills.size"), at => {
-    (ayes, noes) =
-      (summary.int_at("bills.{at}.tally.ayes"), summary.int_at("bills.{at}.tally.noes"))
-    "{summary.text_at("bills.{at}.result")} {ayes} to {noes}"
+// What became of each bill, or each question in another list, such as "carried 11 to 6".
+pub fn results(summary: Reply, list: Str = "bills") -> List<Text> {
+  List.filled_by(summary.int_at("{list}.size"), at => {
+    row = "{list}.{at}"
+    (ayes, noes) = (summary.int_at("{row}.tally.ayes"), summary.int_at("{row}.tally.noes"))
+    "{summary.text_at("{row}.result")} {ayes} to {noes}"
   })
 }
 

@@ -167,3 +167,18 @@ test "a partner may lead the challenge, and the other partners go out with the g
     expect points(tess, path, "office") == [10, 15, 10, 0, 0]
   })
 }
+
+test "a partner that challenges the government, but whips aye, stays in office" with scenarios {
+  with_server(() => {
+    Class { path, tess, ann, bo, cy, .. } = calm_class(parties: 3)
+    agree(bo, ann, path)
+    expect night(tess, path) == "survives 20-0: Blue [Amber]"
+
+    agree(ann, cy, path)
+    expect whip(ann, path, 4, "aye").status() == 200
+    expect night(tess, path) == "survives 20-10: Blue [Amber]"
+    expect promises_in(tess.get("{path}/sittings/tuesday")) == ["Coral Amber 4 no kept"]
+    expect points(tess, path, "promises") == [0, 0, 0]
+    expect points(tess, path, "office") == [20, 30, 0]
+  })
+}

@@ -2,7 +2,8 @@
 import tasks
 import server/scenarios
 import ./classroom {
-  Class, accept, busy_class, call_sitting, offer, refusal, two_party_class, whip, with_server,
+  Class, accept, amend, busy_class, call_sitting, offer, open_class, points, promises_in, refusal,
+  results, two_party_class, whip, with_server,
 }
 import ./deal_routes { Offer, Term }
 
@@ -154,5 +155,24 @@ test "an offer that's withdrawn as it's accepted is one or the other" with scena
 
     left = ann.get("{path}/deals").int_at("size")
     expect (statuses == [200, 409] and left == 1) or (statuses == [404, 204] and left == 0)
+  })
+}
+
+test "a bill that loses every clause gets no vote, and a promise about it lapses" with scenarios {
+  with_server(() => {
+    Class { path, tess, ann, bo, cy, .. } = open_class()
+    buses = `{"title":"Buses","clauses":["free_buses"]}`
+    expect ann.post("{path}/bills", buses).int_at("number") == 2
+    expect amend(bo, path, :strike(:free_buses)).int_at("number") == 3
+    expect accept(bo, path, offer(ann, path, "Blue", 3, 2)).status() == 200
+    expect whip(cy, path, 3, "aye").status() == 200 and whip(bo, path, 2, "no").status() == 200
+
+    monday = call_sitting(tess, path, "monday")
+    expect results(monday, "bills.0.amendments") == ["carried 28 to 2"]
+    expect monday.text_at("bills.0.result") == "emptied"
+    expect json.parse(monday.json_at("bills.0")).root().get("tally") is none
+    expect ann.get("{path}/votes/2").status() == 404
+    expect promises_in(monday) == ["Amber Blue 3 aye kept", "Blue Amber 2 aye lapsed"]
+    expect points(tess, path, "promises") == [0, 0, 0]
   })
 }

@@ -4,7 +4,7 @@ import tasks
 import server/scenarios { kill, start, stored_rows, wait }
 import ./classroom {
   Class, accept, agree, call_sitting, calm_class, confidence_whip, gather, invitations_of, invite,
-  night, offer, promises_in, refusal, take_up, turn_down, whip, with_server,
+  night, offer, open_class, promises_in, refusal, take_up, turn_down, whip, with_server,
 }
 
 test "a leader invites another party, whose leader accepts" with scenarios {
@@ -67,6 +67,17 @@ test "a party that has accepted can still be invited, and nobody else learns why
     expect night(tess, path) == "falls 11-19: Amber [Coral]"
     monday = eve.get("{path}/sittings/monday")
     expect promises_in(monday) == ["Coral Amber 1 no kept"] and not monday.contains("Elm")
+  })
+}
+
+test "of two parties that invite each other, neither accepts while its own is out" with scenarios {
+  with_server(() => {
+    Class { path, ann, cy, .. } = open_class()
+    (from_amber, from_coral) = (invite(ann, path, "Coral"), invite(cy, path, "Amber"))
+    expect refusal(take_up(ann, path, from_coral)) == "409 already_committed"
+    expect refusal(take_up(cy, path, from_amber)) == "409 already_committed"
+    expect turn_down(ann, path, from_coral).status() == 204
+    expect take_up(cy, path, from_amber).status() == 200
   })
 }
 

@@ -1,7 +1,10 @@
 // Tabling bills and amendments.
 import tasks
 import server/scenarios
-import ./classroom { Class, busy_class, fresh_air, open_class, with_server }
+import ./classroom {
+  Class, amend, busy_class, call_sitting, fresh_air, middle_way, open_class, results, whip,
+  with_server,
+}
 
 test "leaders table business, and the speaker may rule it out" with scenarios {
   with_server(() => {
@@ -38,5 +41,22 @@ test "bills that are tabled at once are all kept, but only one from each party" 
     tabled = replies.filter(reply => reply.status() == 201)
     expect tabled.map(reply => reply.int_at("number")).sorted() == [2, 3, 4]
     expect ann.get("{path}/paper").int_at("bills.size") == 3
+  })
+}
+
+test "an amendment can take a bill past four clauses" with scenarios {
+  with_server(() => {
+    Class { path, tess, ann, bo, cy, .. } = open_class()
+    expect ann.post("{path}/bills", middle_way).int_at("number") == 2
+    expect amend(bo, path, :add(:mobile_doctors)).int_at("number") == 3
+    for leader in [ann, bo, cy] {
+      for question in [2, 3] { expect whip(leader, path, question, "aye").status() == 200 }
+    }
+
+    monday = call_sitting(tess, path, "monday")
+    expect results(monday, "bills.0.amendments") == ["carried 30 to 0"]
+    expect results(monday) == ["carried 30 to 0"]
+    expect monday.json_at("laws")
+      == `["park_and_ride","homework_clubs","home_insulation","flats_over_shops","mobile_doctors"]`
   })
 }

@@ -1,8 +1,8 @@
 // Requests that have an Idempotency-Key. These tests run the real server.
 import server/scenarios { Reply, kill, start, stored_rows, wait }
 import ./classroom {
-  Class, accept, call_sitting, fresh_air, invite, offer, open_class, refusal, sign_up, take_up,
-  turn_down, under_key, whip, with_server,
+  Class, accept, call_sitting, class_with_bill, fresh_air, invite, offer, open_class, refusal,
+  sign_up, take_up, turn_down, under_key, whip, with_server,
 }
 
 const add_clause = `{"bill":2,"change":{"add":"no_homework"}}`
@@ -138,5 +138,21 @@ test "a chamber is set up once for each idempotency key, even across a crash" wi
     kill()
     start([])
     expect tess.post("/chambers", `{"name":"9B"}`).text_at("id") == first.text_at("id")
+  })
+}
+
+test "a repeated whip runs again, and a repeated withdrawal gets its first reply" with scenarios {
+  with_server(() => {
+    Class { path, ann, bo, .. } = class_with_bill()
+    for (key, told) in [("a", "aye"), ("b", "no"), ("a", "aye")] {
+      expect whip(under_key(bo, key), path, 2, told).status() == 200
+      expect bo.get("{path}/paper").text_at("bills.0.your_whip") == told
+    }
+
+    for _ in 0..2 {
+      expect under_key(ann, "k").delete("{path}/questions/2").status() == 204
+    }
+
+    expect ann.delete("{path}/questions/2").status() == 404
   })
 }

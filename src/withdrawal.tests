@@ -137,6 +137,25 @@ test "an accepted deal outlasts a withdrawal, and its other promise is still jud
   })
 }
 
+test "a deal that outlasts a withdrawal counts toward the day's ten, and an offer that went doesn't"
+    with scenarios {
+  with_server(() => {
+    Class { path, ann, bo, cy, .. } = class_with_bill()
+    expect accept(cy, path, offer(bo, path, "Coral", 1, 2)).status() == 200
+    expect offer(bo, path, "Coral", 1, 2, we: "no").status() == 201
+    expect ann.delete("{path}/questions/2").status() == 204
+
+    votes = ["aye", "no", "abstain"]
+    for we in votes {
+      for they in votes {
+        expect offer(bo, path, "Coral", 1, 1, we, they).status() == 201
+      }
+    }
+
+    expect refusal(offer(bo, path, "Amber", 1, 1)) == "409 too_many_offers"
+  })
+}
+
 test "a deal that outlasts a withdrawal ends with a ruling on its other question, and no other"
     with scenarios {
   with_server(() => {
