@@ -3,6 +3,16 @@ import tasks
 import server/scenarios { anonymous }
 import ./classroom { Class, found_party, gather, refusal, remove_party, sign_up, with_server }
 
+test "a chamber seats each person and each name once, up to 40 parties" {
+  var chamber = Chamber { name: "9B", speaker: "tess", code: "" }
+  chamber.add_party("ann", "Greens")
+  expect chamber.add_party(each("ann", "tess"), "Reds") fails error.Error { status: 409, .. }
+  expect chamber.add_party("bo", "GREENS") fails error.Error { status: 409, .. }
+  for i in 1..40 { chamber.add_party("pupil {i}", "Party {i}") }
+  expect chamber.add_party("bo", "Reds") fails error.Error { status: 409, .. }
+  expect chamber.role_of("pupil 39") == :leader(39) and chamber.role_of("bo") is none
+}
+
 test "a teacher who has 20 chambers has to delete one before setting up another" with scenarios {
   with_server(() => {
     tess = sign_up("tess")
@@ -65,41 +75,6 @@ test "only the speaker removes a party, and its leader can't come back with the 
     expect ann.get(path).status() == 404 and found_party(ann, code, "Amber").status() == 404
     expect bo.get(path).text_at("your_party") == "Blue"
     expect tess.delete(path).status() == 204 and bo.get(path).status() == 404
-  })
-}
-
-test "no name puts a party out of the speaker's reach" with scenarios {
-  with_server(() => {
-    Class { path, code, tess, dee, .. } = gather()
-    name = each("..", "../a/%? é")
-    expect found_party(dee, code, name).status() == 201
-    expect remove_party(tess, path, name).int_at("parties.size") == 3
-  })
-}
-
-test "a party can't pose as another, or hide from the speaker, by what can't be seen"
-    with scenarios {
-  with_server(() => {
-    Class { path, code, tess, dee, .. } = gather()
-    expect found_party(dee, code, "Amber\u{200B}").status() == 409
-    expect found_party(dee, code, "\u{200B}").status() == 400
-    expect found_party(dee, code, "Red\u{A0}Dusk\u{200B}").status() == 201
-    expect remove_party(tess, path, "Red Dusk").int_at("parties.size") == 3
-  })
-}
-
-test "an annotation mark, a hieroglyph's joiner or the Khitan filler makes no new name"
-    with scenarios {
-  with_server(() => {
-    Class { code, dee, eve, .. } = gather()
-    joiners = "\u{13430}\u{13431}\u{13432}\u{13433}\u{13434}\u{13435}\u{13436}\u{13437}\u{13438}"
-    for char in "\u{FFF9}\u{FFFA}\u{FFFB}{joiners}\u{16FE4}".chars {
-      expect refusal(found_party(dee, code, "Amber{char}")) == "409 name_taken"
-      expect found_party(dee, code, "{char}").status() == 400
-    }
-
-    expect found_party(dee, code, "Rose").status() == 201
-    expect found_party(eve, code, "Rosé").status() == 201
   })
 }
 

@@ -6,8 +6,9 @@ import server/http { Created, Reply, Request, Response, SignedIn }
 import server/private_rows { Private }
 import server/verbs { Verbs }
 import ./access { Viewer }
-import ./chamber { Chamber, NewName }
+import ./chamber { Chamber }
 import ./house
+import ./names { NewName }
 import ./paper { Paper }
 import ./state { database }
 import ./teachers { Gate }

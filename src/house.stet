@@ -3,7 +3,7 @@ import json { Json }
 import random { Rng }
 import ./audit
 import ./division { Influences, Whip }
-import ./names
+import ./invented_names
 import ./policy { Clause, Petition, Topic }
 
 // The days of the chamber's own week, each of which ends with a sitting.
@@ -52,7 +52,7 @@ pub fn elect(seed: Int, party_count: Int) -> House {
   claim result.parties.size == party_count and result.laws.is_empty()
 
   var rng = random.new(seed)
-  (districts, people) = (names.districts(edit rng), names.people(edit rng))
+  (districts, people) = (invented_names.districts(edit rng), invented_names.people(edit rng))
   var house = House { seed, parties: [], members: [], government: 0 }
   for party in 0..party_count {
     house.parties.push(Party { platform: draw_platform(edit rng) })

@@ -5,10 +5,10 @@ import server/http { Created, Reply, Request, Response, SignedIn }
 import server/private_rows { Private }
 import server/verbs { Verbs }
 import ./access { Viewer }
+import ./chamber
 import ./invitation { Invitation }
 import ./retries
 import ./state { State, contents, database }
-import ./chamber
 
 pub fn add_routes(edit router: http.Router<Text>) {
   router.read("GET /chambers/:id/invitations", list)

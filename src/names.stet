@@ -1,31 +1,36 @@
-// Invented names for districts and for their members.
-import random { Rng }
+// The names and titles that people type, and which of them count as the same.
+import unicode
 
-const place_starts = "Ash Bram Cold Dun Elder Fen Gorse Hart Ivy Kings Lark Mill Nether Oak Pen Quarry Rook Salt Thistle Upper Wether Yarrow"
-const place_ends = "bank beck bridge bury combe cross dale field ford gate haven holme hurst ley market mere moor mouth stead wick worth"
-const first_names = "Ada Bashir Cleo Dmitri Edith Farah Gus Hana Ivo Juno Kofi Leila Mungo Nia Otto Priya Quentin Rosa Sven Tomoko Ulric Vera"
-const last_names = "Abara Bellweather Crake Dunmore Eze Fairlie Gault Hoshino Iqbal Jellicoe Kowal Lindqvist Marchetti Nandy Okoro Pym Quill Rahman Sandoval Thackeray Voss"
+// The name of a chamber or a party, or the title of a bill.
+pub type Name = Text
+  where is_name(it), "must be 1 to 80 printable characters, with no space at either end"
 
-// Each of these has 462 different names, in a random order.
-pub fn districts(edit rng: Rng) -> List<Text> {
-  shuffled_pairs(edit rng, place_starts, "", place_ends)
+fn is_name(text: Str) -> Bool {
+  1 <= text.char_count() <= 80
+    and unicode.trim(text) == text
+    and not text.char_list().any(char => char.is_unsafe_to_print())
 }
 
-pub fn people(edit rng: Rng) -> List<Text> {
-  shuffled_pairs(edit rng, first_names, " ", last_names)
-}
+// Requests use this. Name itself can't be narrowed, since saved rows are tested as they're read.
+pub type NewName = Name where not appearance(it).is_empty(), "must have a visible character"
 
-fn shuffled_pairs(edit rng: Rng, starts: Str, between: Str, ends: Str) -> List<Text> {
-  var pairs = List<Text>()
-  for start in starts.words() {
-    for end in ends.words() { pairs.push("{start}{between}{end}") }
+// How a name is spelled, whatever its case.
+pub fn spelling(name: Str) -> Text { unicode.name_key(name) }
+
+// What a reader sees of a name, whatever its case, its spacing and its invisible characters.
+pub fn appearance(name: Str) -> Text {
+  var visible = ""
+  for char in name.chars {
+    if is_invisible(char) { continue }
+    visible.push_char(if char == blank_braille { ' ' } else { char })
   }
 
-  rng.shuffle(edit pairs)
-  pairs
+  unicode.name_key(unicode.words(visible).join(" "))
 }
 
-test "no two districts or members share a name" {
-  var rng = random.new(1)
-  expect Set.of(districts(edit rng)).size == 462 and Set.of(people(edit rng)).size == 462
+fn is_invisible(char: Char) -> Bool {
+  unicode.category(char) is :format or unicode.is_default_ignorable(char) or char == khitan_filler
 }
+
+const khitan_filler = '\u{16FE4}'  // It draws nothing, but Unicode classes it with the accents.
+const blank_braille = '\u{2800}'   // It looks like a space, but Unicode calls it a symbol.

@@ -1,8 +1,8 @@
 // The order paper: the bills and amendments that tonight's sitting will decide.
 import error
 import json { Json }
-import ./chamber { Name }
 import ./house { Day, PartyId }
+import ./names { Name }
 import ./policy { Clause, Topic }
 import ./procedure
 import ./rights

@@ -4,9 +4,10 @@ import json { Json }
 import server/http { Created, Reply, Request, Response, SignedIn }
 import server/verbs { Verbs }
 import ./access { Viewer }
-import ./chamber { Chamber, NewName }
+import ./chamber { Chamber }
 import ./division { Whip }
 import ./house { Day }
+import ./names { NewName }
 import ./orders { Motion, Orders }
 import ./paper { Bill, Change, Draft, Number }
 import ./policy { Clause }
