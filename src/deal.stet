@@ -1,5 +1,6 @@
 // Bargains between leaders: "we'll vote this way on yours, if you vote that way on ours".
 import json { Json }
+import server/store
 import ./division { Vote, Whip }
 import ./house { PartyId }
 import ./paper { Number, Paper }
@@ -10,8 +11,10 @@ pub data Promise {
   to: PartyId,
   question: Number,
   vote: Vote,
-  is_dodged: Bool = false,  // Its own maker has withdrawn the question, which breaks it.
+  is_broken_by_withdrawal: Bool = false,  // Its own maker has withdrawn the question.
 }
+
+pub Promise is store.Row { is_broken_by_withdrawal as "is_dodged" }  // its name in saved data
 
 pub fn Promise.is_kept_by(self, whip: Whip) -> Bool { whip == @vote.as_whip() }
 
@@ -21,7 +24,7 @@ fn Promise.loses_question(self, was: Paper, now: Paper) -> Bool {
 
 fn Promise.after_withdrawal(self, mover: PartyId, was: Paper, now: Paper) -> Promise {
   if @by == mover and @loses_question(was, now) {
-    Promise { ..self, is_dodged: true }
+    Promise { ..self, is_broken_by_withdrawal: true }
   } else {
     self
   }
@@ -56,7 +59,7 @@ pub spec fn Deal.binds_to(self, promise: Promise) -> Bool {
   @is_accepted and (promise == @offered or promise == @asked)
 }
 
-// A promise lapses if its question is never put to a vote, unless it was dodged.
+// A promise lapses if its question is never put to a vote, unless its maker withdrew that.
 pub type Verdict = kept | broken | lapsed
 pub Verdict is Json
 

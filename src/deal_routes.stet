@@ -74,7 +74,9 @@ pub fn make_offer(edit state: State, viewer: Viewer, deal_id: Str, new: Offer) -
   claim if succeeds {
     contents(state.deals.row((viewer.chamber_id(), deal_id))) is some(saved)
       and viewer.own_party() == saved.offered.by
-      and not (saved.is_accepted or saved.offered.is_dodged or saved.asked.is_dodged)
+      and not (saved.is_accepted
+        or saved.offered.is_broken_by_withdrawal
+        or saved.asked.is_broken_by_withdrawal)
   }
 
   id = viewer.chamber_id()

@@ -134,8 +134,8 @@ pub fn Paper.has_all(self, questions: [Number]) -> Bool {
   questions.all(question => @has(question))
 }
 
-// Takes a question off the paper. A bill's amendments go with it.
-pub fn Paper.rule_out(edit self, question: Number) {
+// Takes a question off the paper, for a ruling or a withdrawal. A bill's amendments go with it.
+pub fn Paper.remove(edit self, question: Number) {
   claim rights.only_removes(old self, self)
   claim succeeds == ((old self).has(question) and question != @confidence)
   claim if succeeds { is_without(old self, self, question) } else { self == old self }
@@ -149,7 +149,7 @@ pub fn Paper.rule_out(edit self, question: Number) {
   @bills.retain(bill => bill.number != question)
   spec kept = @bills
   prove if rights.are_bills_in_order(old @bills) { rights.are_bills_in_order(kept) }
-  for edit bill in @bills { bill.rule_out_amendment(question) }
+  for edit bill in @bills { bill.remove_amendment(question) }
 }
 
 // A mover may take their own question back, unless a rival's amendment would go with it.
@@ -166,7 +166,7 @@ pub fn Paper.withdraw(edit self, party: PartyId, question: Number) {
     fail error.conflict("Another party has an amendment to that bill.", code: "amendment_pending")
   }
 
-  @rule_out(question)
+  @remove(question)
 }
 
 // Whether that question is this bill or one of its amendments, and another party moved it.
@@ -179,7 +179,7 @@ fn Bill.has_rival_amendment(self, party: PartyId) -> Bool {
   @amendments.any(amendment => amendment.mover != party)
 }
 
-fn Bill.rule_out_amendment(edit self, question: Number) {
+fn Bill.remove_amendment(edit self, question: Number) {
   claim rights.is_remainder_of(old self, self)
   claim is_bill_without(old self, self, question)
 

@@ -36,16 +36,16 @@ test "each day a party has one bill and three amendments" {
   expect refusal_of(edit paper, 0, 3, :add(:free_buses)) == ""
 }
 
-test "a bill that's ruled out takes its amendments, and no number is used again" {
+test "a bill that's removed takes its amendments, and no number is used again" {
   var paper = with_bill()
   _ = paper.table_amendment(1, 2, :strike(:free_buses))
   _ = paper.table_amendment(1, 2, :strike(:wind_farms))
-  paper.rule_out(3)
+  paper.remove(3)
   expect paper.has(2) and not paper.has(3) and paper.has(4)
-  paper.rule_out(2)
+  paper.remove(2)
   expect not paper.has(2) and not paper.has(4)
-  expect paper.rule_out(2) fails error.Error { status: 404, .. }
-  expect paper.rule_out(1) fails error.Error { status: 409, .. }
+  expect paper.remove(2) fails error.Error { status: 404, .. }
+  expect paper.remove(1) fails error.Error { status: 409, .. }
   expect paper.table_bill(0, "Politer", [:free_buses]) == 5
   expect paper.next() == Paper { day: :tuesday, confidence: 6, last_number: 6 }
 }

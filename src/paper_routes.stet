@@ -168,14 +168,14 @@ pub fn remove_question(edit state: State, viewer: Viewer, number: Number) -> Res
   claim if viewer.own_party() is some(party)
       and contents((old state).papers.row(viewer.chamber_id())) is some(tabled)
       and contents(state.papers.row(viewer.chamber_id())) is some(saved) {
-    state.has_marked_dodges(viewer.chamber_id(), party, tabled, saved)
+    state.has_broken_by_withdrawal(viewer.chamber_id(), party, tabled, saved)
   }
 
   was = viewer.paper(state)
   var tonight = copy was
   match viewer.own_party() {
     some(party) => tonight.withdraw(party, number)
-    none => tonight.rule_out(number)
+    none => tonight.remove(number)
   }
 
   state.lift_void_whips(viewer.chamber_id(), tonight)

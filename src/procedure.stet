@@ -209,11 +209,11 @@ pub spec fn all_promised(orders: Orders, government: PartyId, confidence: Number
   })
 }
 
-// A dodged promise is broken. Any other lapses just if its question got no vote, and otherwise is
-// kept just if that's how the party was whipped.
+// A promise is broken if its maker withdrew its question. Any other lapses just if its question got
+// no vote, and otherwise is kept just if that's how the party was whipped.
 pub spec fn is_judged_fairly(judged: JudgedPromise, record: Sitting, members: [Member]) -> Bool {
   promise = judged.promise
-  if promise.is_dodged { return judged.verdict is :broken }
+  if promise.is_broken_by_withdrawal { return judged.verdict is :broken }
   if judged.verdict is :lapsed {
     return every count: Division { not record.has_vote(promise.question, count) }
   }

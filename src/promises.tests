@@ -137,7 +137,7 @@ test "a withdrawal breaks all of its mover's promises about what goes, and nobod
     == pledges.map(pledge => "{pledge.by} {pledge.term.question} {verdict(pledge, pledges)}")
 }
 
-test "a withdrawal that was saved with no mark on the deal costs nothing, even after another" {
+test "a withdrawal that an earlier release saved as breaking no promise costs nothing, even after another" {
   // Amber has promised an aye on 3, which is gone, for Blue's aye on 2.
   var game = Game { saved: in_session(), questions: [] }
   var business = Paper { ..Paper.first(), day: :tuesday }

@@ -87,27 +87,27 @@ fn read_reply(state: State, viewer: Viewer, asked: Read) -> Response {
 pub type Write =
   | whip(Number, Whip)
   | offer(id: Text, Offer)
-  | acceptance(id: Text)
-  | withdrawal(id: Text)
+  | offer_acceptance(id: Text)
+  | offer_called_off(id: Text)
   | invitation(id: Text, NewInvitation)
   | invitation_acceptance(id: Text)
-  | invitation_withdrawal(id: Text)
+  | invitation_called_off(id: Text)
   | bill(NewBill)
   | amendment(NewAmendment)
-  | question_removal(Number)
+  | withdrawal_or_ruling(Number)
 
 fn write_reply(edit state: State, viewer: Viewer, sent: Write) -> Response {
   match sent {
     :whip(number, whip) => whip_routes.give_whip(edit state, viewer, number, whip)
     :offer(id, new) => deal_routes.make_offer(edit state, viewer, id, new)
-    :acceptance(id) => deal_routes.accept_offer(edit state, viewer, id)
-    :withdrawal(id) => deal_routes.end_offer(edit state, viewer, id)
+    :offer_acceptance(id) => deal_routes.accept_offer(edit state, viewer, id)
+    :offer_called_off(id) => deal_routes.end_offer(edit state, viewer, id)
     :invitation(id, new) => invitation_routes.send_invitation(edit state, viewer, id, new)
     :invitation_acceptance(id) => invitation_routes.accept_invitation(edit state, viewer, id)
-    :invitation_withdrawal(id) => invitation_routes.end_invitation(edit state, viewer, id)
+    :invitation_called_off(id) => invitation_routes.end_invitation(edit state, viewer, id)
     :bill(new) => paper_routes.add_bill(edit state, viewer, new)
     :amendment(new) => paper_routes.add_amendment(edit state, viewer, new)
-    :question_removal(number) => paper_routes.remove_question(edit state, viewer, number)
+    :withdrawal_or_ruling(number) => paper_routes.remove_question(edit state, viewer, number)
   }
 }
 
@@ -199,18 +199,18 @@ pub fn secrets_change_no_write(
   first = outcome(() => write_reply(edit a, viewer, sent))
   second = outcome(() => write_reply(edit b, viewer, sent))
   prove look_alike(a, b, tx.user_id) by {
-    prove if sent is :question_removal(_) {
+    prove if sent is :withdrawal_or_ruling(_) {
       identical(first, second) and identical(a.papers, b.papers)
     }
 
-    prove if sent is :question_removal(_) {
+    prove if sent is :withdrawal_or_ruling(_) {
       every key: (Text, Text) {
         (if is_party_to(a, key, tx.user_id) { is_party_to(old a, key, tx.user_id) })
           and if is_party_to(b, key, tx.user_id) { is_party_to(old b, key, tx.user_id) }
       }
     }
 
-    prove if sent is :question_removal(_) {
+    prove if sent is :withdrawal_or_ruling(_) {
       every key: (Text, Text) {
         if identical((old a).deals.row(key), (old b).deals.row(key)) {
           contents(a.deals.row(key)) == contents(b.deals.row(key))
@@ -219,7 +219,7 @@ pub fn secrets_change_no_write(
       }
     }
 
-    prove if sent is :question_removal(_) {
+    prove if sent is :withdrawal_or_ruling(_) {
       every key: (Text, Text) {
         if identical((old a).deals.row(key), (old b).deals.row(key)) {
           identical(a.deals.row(key), b.deals.row(key))
@@ -253,13 +253,13 @@ pub fn secret_write_leaves_no_trace(
   viewer = access.writer_for(state, tx, id) catch _ { return proof_only(true) }
   _ = write_reply(edit state, viewer, sent) catch _ {}
   prove viewer.chamber_id() == id and identical(state.chambers, (old state).chambers)
-  prove if sent is :acceptance(deal) and contents(state.deals.row((id, deal))) is some(now) {
+  prove if sent is :offer_acceptance(deal) and contents(state.deals.row((id, deal))) is some(now) {
     contents((old state).deals.row((id, deal))) is some(was)
       and was.offered == now.offered
       and was.asked == now.asked
   }
 
-  prove if sent is :acceptance(deal) { not is_party_to(state, (id, deal), other) }
+  prove if sent is :offer_acceptance(deal) { not is_party_to(state, (id, deal), other) }
   prove if sent is :offer(deal, _) {
     identical(state.deals, (old state).deals) or not is_party_to(state, (id, deal), other)
   }
@@ -268,7 +268,7 @@ pub fn secret_write_leaves_no_trace(
     identical(state.deals, (old state).deals) or (old state).deals.row((id, deal)) is none
   }
 
-  prove if sent is :offer(deal, _) | :acceptance(deal) {
+  prove if sent is :offer(deal, _) | :offer_acceptance(deal) {
     state.deals.differs_only_at((old state).deals, (id, deal))
   }
 
@@ -302,11 +302,11 @@ spec fn is_hidden_from(state: State, id: Text, sent: Write, other: Text) -> Bool
   match sent {
     :whip(_, _) => true
     :offer(_, new) => names_someone_else(state, id, new.party, other)
-    :acceptance(deal) | :withdrawal(deal) => not is_party_to(state, (id, deal), other)
+    :offer_acceptance(deal) | :offer_called_off(deal) => not is_party_to(state, (id, deal), other)
     :invitation(_, new) => names_someone_else(state, id, new.party, other)
-    :invitation_acceptance(asked) | :invitation_withdrawal(asked) =>
+    :invitation_acceptance(asked) | :invitation_called_off(asked) =>
       not is_host_or_guest(state, (id, asked), other)
-    :bill(_) | :amendment(_) | :question_removal(_) => false
+    :bill(_) | :amendment(_) | :withdrawal_or_ruling(_) => false
   }
 }
 

@@ -315,7 +315,7 @@ fn judge(promise: Promise, record: Sitting, house: House) -> Verdict {
     house.members,
   )
 
-  if promise.is_dodged { return :broken }
+  if promise.is_broken_by_withdrawal { return :broken }
   count = record.division_on(promise.question) else return :lapsed
   seat = house.members.find_where(member => member.party == promise.by)
     else panic("every party has members")

@@ -167,19 +167,20 @@ pub State is saved_state.Stored {
           and opened(was) is some(ended)
           and after.has_ended(before, id, ended, tx.user_id))
         or before.may_change_deal(id, tx.user_id, opened(was), opened(now))
-        or after.only_marks_dodges(before, id, tx.user_id, opened(was), opened(now))
+        or after.only_breaks_by_withdrawal(before, id, tx.user_id, opened(was), opened(now))
     })
 
     kept_own_word =
       tx.keeps_rule("only a leader gives their word, and nobody takes it back", own_word)
     proved require kept_own_word
 
-    no_escape = papers.all_changes(before.papers, (id, _, _) => {
-      after.has_sat(before, id) or not after.escapes_promise(before, id, tx.user_id)
+    withdrawal_breaks = papers.all_changes(before.papers, (id, _, _) => {
+      after.has_sat(before, id) or not after.leaves_own_promise_unbroken(before, id, tx.user_id)
     })
 
-    kept_no_escape = tx.keeps_rule("nobody escapes a promise by withdrawing", no_escape)
-    proved require kept_no_escape
+    kept_withdrawal_breaks =
+      tx.keeps_rule("a withdrawal breaks its mover's promises about what goes", withdrawal_breaks)
+    proved require kept_withdrawal_breaks
 
     // A saved deal's terms never change, so only a new one can be a copy.
     made_once = deals.all_changes(before.deals, (key, was, _) => {
@@ -430,9 +431,9 @@ fn State.has_dropped(self, before: State, id: Str, question: Number) -> Bool {
     and was.has(question)
 }
 
-// Whether the change from `before` left this accepted deal as it was, apart from marking the
-// promises that this account has just dodged.
-fn State.only_marks_dodges(
+// Whether the change from `before` left this accepted deal as it was, apart from breaking this
+// account's promises about what it has just withdrawn.
+fn State.only_breaks_by_withdrawal(
   self,
   before: State,
   id: Str,
@@ -443,41 +444,49 @@ fn State.only_marks_dodges(
   (some(earlier), some(later)) = (was, now) else return false
   earlier.is_accepted
     and later.is_accepted
-    and @may_mark(before, id, account, earlier.offered, later.offered)
-    and @may_mark(before, id, account, earlier.asked, later.asked)
+    and @may_break_by_withdrawal(before, id, account, earlier.offered, later.offered)
+    and @may_break_by_withdrawal(before, id, account, earlier.asked, later.asked)
 }
 
-fn State.may_mark(self, before: State, id: Str, account: Str, was: Promise, now: Promise) -> Bool {
+fn State.may_break_by_withdrawal(
+  self,
+  before: State,
+  id: Str,
+  account: Str,
+  was: Promise,
+  now: Promise,
+) -> Bool {
   now == was
-    or (now == Promise { ..was, is_dodged: true }
+    or (now == Promise { ..was, is_broken_by_withdrawal: true }
       and before.is_led_by(id, was.by, account)
       and @has_dropped(before, id, was.question))
 }
 
 // Whether the change from `before` took a question off the paper, and left one of this account's
-// promises about it unmarked.
-fn State.escapes_promise(self, before: State, id: Str, account: Str) -> Bool {
+// promises about it unbroken.
+fn State.leaves_own_promise_unbroken(self, before: State, id: Str, account: Str) -> Bool {
   class = opened(before.chambers.get(id)) else return false
   some(:leader(party)) = class.role_of(account) else return false
   (some(was), some(now)) =
     (opened(before.papers.get(id)), opened(@papers.get(id))) else return false
-  @lets_off(id, party, was, now)
+  @has_unbroken_promise(id, party, was, now)
 }
 
-fn State.lets_off(self, id: Str, party: PartyId, was: Paper, now: Paper) -> Bool {
-  claim result == not @has_marked_dodges(id, party, was, now)
+fn State.has_unbroken_promise(self, id: Str, party: PartyId, was: Paper, now: Paper) -> Bool {
+  claim result == not @has_broken_by_withdrawal(id, party, was, now)
   claim if result {
     any question: Number { was.has(question) and not now.has(question) }
   }
 
   @deals.keys_in(:under(id)).any(key => {
     opened(@deals.get(key)) is some(left)
-      and (is_let_off(left.offered, party, was, now) or is_let_off(left.asked, party, was, now))
+      and (is_left_unbroken(left.offered, party, was, now)
+        or is_left_unbroken(left.asked, party, was, now))
   })
 }
 
-// Each of that party's promises about a question that left the paper is marked as dodged.
-pub spec fn State.has_marked_dodges(
+// Each of that party's promises about a question that left the paper is saved as broken.
+pub spec fn State.has_broken_by_withdrawal(
   self,
   id: Text,
   party: PartyId,
@@ -486,22 +495,25 @@ pub spec fn State.has_marked_dodges(
 ) -> Bool {
   every deal: Text {
     if contents(@deals.row((id, deal))) is some(left) {
-      not is_let_off(left.offered, party, was, now) and not is_let_off(left.asked, party, was, now)
+      not is_left_unbroken(left.offered, party, was, now)
+        and not is_left_unbroken(left.asked, party, was, now)
     }
   }
 }
 
-fn is_let_off(promise: Promise, party: PartyId, was: Paper, now: Paper) -> Bool {
+fn is_left_unbroken(promise: Promise, party: PartyId, was: Paper, now: Paper) -> Bool {
   promise.by == party
     and was.has(promise.question)
     and not now.has(promise.question)
-    and not promise.is_dodged
+    and not promise.is_broken_by_withdrawal
 }
 
 fn State.may_change_deal(self, id: Str, account: Str, was: Deal?, now: Deal?) -> Bool {
   match (was, now) {
     (none, some(offer)) => {
-      is_fresh = not (offer.is_accepted or offer.offered.is_dodged or offer.asked.is_dodged)
+      is_fresh = not (offer.is_accepted
+        or offer.offered.is_broken_by_withdrawal
+        or offer.asked.is_broken_by_withdrawal)
       is_fresh and @is_led_by(id, offer.offered.by, account)
     }
     (some(offer), some(struck)) => {
@@ -568,7 +580,7 @@ fn State.has_clash(self, key: (Text, Text), is_new: Bool) -> Bool {
   @invitations.keys_in(:under(key.0)).any(other => {
     other != key
       and opened(@invitations.get(other)) is some(found)
-      and (rules_out(changed, found) or (is_new and rules_out(found, changed)))
+      and (excludes(changed, found) or (is_new and excludes(found, changed)))
   })
 }
 
@@ -577,13 +589,13 @@ pub spec fn State.fits_with_others(self, key: (Text, Text), is_new: Bool) -> Boo
   changed = contents(@invitations.row(key)) else return true
   every other: Text {
     if other != key.1 and contents(@invitations.row((key.0, other))) is some(found) {
-      not rules_out(changed, found) and not (is_new and rules_out(found, changed))
+      not excludes(changed, found) and not (is_new and excludes(found, changed))
     }
   }
 }
 
 // A party that has accepted one invitation has sent none, and has accepted no other.
-fn rules_out(first: Invitation, second: Invitation) -> Bool {
+fn excludes(first: Invitation, second: Invitation) -> Bool {
   first.is_accepted and (second.from == first.to or (second.is_accepted and second.to == first.to))
 }
 

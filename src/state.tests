@@ -379,12 +379,12 @@ test "no party is committed to two coalitions" {
 test "the speaker's ruling ends the whips and deals on that question, and no others" {
   (user, question) = (each(everyone), each(2, 3))
   ends_deal = is_allowed(user, state => {
-    change_paper(edit state, business => business.rule_out(question))
+    change_paper(edit state, business => business.remove(question))
     state.deals.remove(("c", "struck"))
   })
 
   lifts_whip = is_allowed(user, state => {
-    change_paper(edit state, business => business.rule_out(question))
+    change_paper(edit state, business => business.remove(question))
     state.whips.remove(("c", 0, 2))
   })
 
@@ -411,7 +411,7 @@ test "a withdrawal ends the whips and open offers on that question, but no accep
   expect (refused is none) == (question == 3 and ended == "about 3")
 }
 
-test "only its maker's withdrawal of its question marks a promise as dodged" {
+test "only its maker's withdrawal of its question breaks a promise before the sitting" {
   var before = in_session()
   (user, withdraws, maker, question) = (each(everyone), each(false, true), each(0, 1), each(2, 3))
   var struck = Deal {
@@ -421,16 +421,21 @@ test "only its maker's withdrawal of its question marks a promise as dodged" {
   }
 
   put_deal(edit before, "struck", struck)
-  if maker == 0 { struck.offered.is_dodged = true } else { struck.asked.is_dodged = true }
+  if maker == 0 {
+    struck.offered.is_broken_by_withdrawal = true
+  } else {
+    struck.asked.is_broken_by_withdrawal = true
+  }
+
   refused = broken_rule(before, user, state => {
-    if withdraws { change_paper(edit state, business => business.rule_out(3)) }
+    if withdraws { change_paper(edit state, business => business.remove(3)) }
     put_deal(edit state, "struck", struck)
   })
 
   expect (refused is none) == (user == "bo" and withdraws and maker == 1 and question == 3)
 }
 
-test "nobody escapes a promise by withdrawing" {
+test "a withdrawal breaks its mover's promises about what goes" {
   var before = in_session()
   (own, rival) = (Promise { ..ann_to_bo.asked, question: 3 }, ann_to_bo.offered)
   (offered, asked) = each((own, rival), (rival, own))
@@ -439,17 +444,22 @@ test "nobody escapes a promise by withdrawing" {
     before,
     "bo",
     state => change_paper(edit state, business => business.withdraw(1, 3)),
-  ) == "nobody escapes a promise by withdrawing"
+  ) == "a withdrawal breaks its mover's promises about what goes"
 }
 
-test "no offer begins with a dodged promise, and nobody mends one" {
-  var dodged = Deal { ..ann_to_bo, offered: Promise { ..ann_to_bo.offered, vote: :no } }
-  mended = Deal { ..dodged, is_accepted: true }
-  if each(true, false) { dodged.offered.is_dodged = true } else { dodged.asked.is_dodged = true }
-  expect not is_allowed("ann", state => put_deal(edit state, "new", dodged))
+test "no offer begins with a broken promise, and nobody mends one" {
+  var broken = Deal { ..ann_to_bo, offered: Promise { ..ann_to_bo.offered, vote: :no } }
+  mended = Deal { ..broken, is_accepted: true }
+  if each(true, false) {
+    broken.offered.is_broken_by_withdrawal = true
+  } else {
+    broken.asked.is_broken_by_withdrawal = true
+  }
+
+  expect not is_allowed("ann", state => put_deal(edit state, "new", broken))
 
   var before = in_session()
-  put_deal(edit before, "struck", Deal { ..dodged, is_accepted: true })
+  put_deal(edit before, "struck", Deal { ..broken, is_accepted: true })
   expect broken_rule(before, each(everyone), state => put_deal(edit state, "struck", mended))
     is not none
 }
@@ -457,13 +467,13 @@ test "no offer begins with a dodged promise, and nobody mends one" {
 test "a ruling doesn't end a deal whose question had already left the paper" {
   var before = in_session()
   change_paper(edit before, business => {
-    business.rule_out(3)
+    business.remove(3)
     expect business.table_bill(2, "Ours", [:green_belt]) == 4
   })
 
   question = each(2, 4)
   refused = broken_rule(before, "tess", state => {
-    change_paper(edit state, business => business.rule_out(question))
+    change_paper(edit state, business => business.remove(question))
     state.deals.remove(("c", "struck"))
   })
 
@@ -553,23 +563,23 @@ test "leaders table their own business, and only they or the speaker remove it" 
 
   // Ann's bill would take Bo's amendment with it.
   question = each(2, 3)
-  rules_out =
-    is_allowed(user, state => change_paper(edit state, business => business.rule_out(question)))
+  removes =
+    is_allowed(user, state => change_paper(edit state, business => business.remove(question)))
   expect tables_bill == (user == "cy") and tables_amendment == (user == "cy")
-  expect rules_out == (user == "tess" or (user == "bo" and question == 3))
+  expect removes == (user == "tess" or (user == "bo" and question == 3))
   expect not is_allowed(user, state => state.papers.remove("c"))
 }
 
 test "a bill with no rival's amendment can be removed by its mover, and by no other leader" {
   var before = in_session()
   change_paper(edit before, business => {
-    business.rule_out(3)
+    business.remove(3)
     if each(false, true) { _ = business.table_amendment(0, 2, :add(:green_belt)) }
   })
 
   user = each(everyone)
   refused =
-    broken_rule(before, user, state => change_paper(edit state, business => business.rule_out(2)))
+    broken_rule(before, user, state => change_paper(edit state, business => business.remove(2)))
   expect (refused is none) == (user == "ann" or user == "tess")
 }
 

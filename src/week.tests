@@ -242,7 +242,9 @@ fn give_orders(edit rng: Rng, tonight: Paper, withdrawn: [Line], parties: Int) -
           to: (party + 1) % parties,
           question,
           vote: pick(edit rng, Vote.all),
-          is_dodged: withdrawn.any(line => line.number == question and line.mover == party),
+          is_broken_by_withdrawal: withdrawn.any(
+            line => line.number == question and line.mover == party
+          ),
         })
       }
     }
@@ -347,7 +349,7 @@ test "a week goes as the rules say" (seed: Int, parties: FewParties, is_calm: Bo
 
     expect record.promises.map(judged => judged.promise) == model.promises()
     for promise in model.promises() {
-      if promise.is_dodged { broken[promise.by] += 1 }
+      if promise.is_broken_by_withdrawal { broken[promise.by] += 1 }
       mover = model.voted.get(promise.question) else continue
       if model.whip(promise.by, promise.question, mover) != promise.vote.name {
         broken[promise.by] += 1

@@ -223,7 +223,8 @@ test "a mover breaks their promise about an amendment that goes with their bill"
   })
 }
 
-test "a mover can't escape a promise to oppose their bill by tabling it afresh" with scenarios {
+test "a mover who has promised to oppose their bill breaks that by tabling it afresh"
+    with scenarios {
   with_server(() => {
     Class { path, tess, ann, bo, .. } = class_with_bill()
     expect bo.post("{path}/bills", `{"title":"Play","clauses":["no_homework"]}`).status() == 201
