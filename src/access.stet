@@ -15,6 +15,7 @@ import ./paper { Number, Paper }
 import ./procedure
 import ./sitting { Sitting }
 import ./state { State, WhipKey, contents }
+import ./withdrawal
 
 // Someone who has a place in a chamber.
 pub check Viewer { reader: Reader, role: Role, pub readonly chamber: Chamber }
@@ -208,34 +209,45 @@ pub fn Viewer.deal_to_accept(self, state: State, id: Str) -> Deal {
   found
 }
 
-// Settles the deals about the questions that they took off the paper, without showing them. Only
-// the speaker ends one that was accepted, or a mover could undo a rival's deal by withdrawing.
-pub fn Viewer.settle_deals(self, edit state: State, was: Paper, now: Paper) {
-  claim every key: (Text, Text) {
-    if key.0 == @chamber_id()
-        and contents((old state).deals.row(key)) is some(found)
-        and found.loses_question(was, now) {
-      if found.is_accepted and @role is :leader(mover) {
-        state.deals.row(key)?.owner == key.0
-          and contents(state.deals.row(key)) == found.after_withdrawal(mover, was, now)
-      } else {
-        state.deals.row(key) is none
-      }
-    } else {
+// Saves what withdrawal.stet decides about each deal, once they've taken a question off the paper.
+// It's here because it goes through every party's deals, which it doesn't show them.
+pub fn Viewer.update_deals(self, edit state: State, was: Paper, now: Paper) {
+  claim every key: (Text, Text) { @has_updated_deal(old state, state, key, was, now) }
+
+  deals = @all_deals(state)
+  for done, (id, found) in deals {
+    invariant every key: (Text, Text) {
       identical(state.deals.row(key), (old state).deals.row(key))
+        or @has_updated_deal(old state, state, key, was, now)
+    }
+
+    invariant every at in 0..done {
+      @has_updated_deal(old state, state, (@chamber_id(), deals[at].0), was, now)
+    }
+
+    if not withdrawal.affects(found, was, now) { continue }
+    match withdrawal.deal_after(found, @role, was, now) {
+      some(left) => state.deals.put((@chamber_id(), id), Private(@chamber_id(), left))
+      none => state.deals.remove((@chamber_id(), id))
     }
   }
+}
 
-  for (id, found) in @all_deals(state) {
-    if not found.loses_question(was, now) { continue }
-    if found.is_accepted and @role is :leader(mover) {
-      state.deals.put(
-        (@chamber_id(), id),
-        Private(@chamber_id(), found.after_withdrawal(mover, was, now)),
-      )
-    } else {
-      state.deals.remove((@chamber_id(), id))
-    }
+spec fn Viewer.has_updated_deal(
+  self,
+  before: State,
+  after: State,
+  key: (Text, Text),
+  was: Paper,
+  now: Paper,
+) -> Bool {
+  if key.0 == @chamber_id()
+      and contents(before.deals.row(key)) is some(found)
+      and withdrawal.affects(found, was, now) {
+    left = withdrawal.deal_after(found, @role, was, now) else return after.deals.row(key) is none
+    after.deals.row(key)?.owner == key.0 and contents(after.deals.row(key)) == left
+  } else {
+    identical(after.deals.row(key), before.deals.row(key))
   }
 }
 

@@ -3,7 +3,7 @@ import json { Json }
 import server/store
 import ./division { Vote, Whip }
 import ./house { PartyId }
-import ./paper { Number, Paper }
+import ./paper { Number }
 
 // A promise is about the whip. A leader who gives it has kept their word, even if members rebel.
 pub data Promise {
@@ -18,18 +18,6 @@ pub Promise is store.Row { is_broken_by_withdrawal as "is_dodged" }  // its name
 
 pub fn Promise.is_kept_by(self, whip: Whip) -> Bool { whip == @vote.as_whip() }
 
-fn Promise.loses_question(self, was: Paper, now: Paper) -> Bool {
-  was.has(@question) and not now.has(@question)
-}
-
-fn Promise.after_withdrawal(self, mover: PartyId, was: Paper, now: Paper) -> Promise {
-  if @by == mover and @loses_question(was, now) {
-    Promise { ..self, is_broken_by_withdrawal: true }
-  } else {
-    self
-  }
-}
-
 // It binds neither side until it's accepted.
 pub data Deal { offered: Promise, asked: Promise, is_accepted: Bool = false }
   where offered.by == asked.to and offered.to == asked.by and offered.by != offered.to
@@ -40,19 +28,6 @@ pub fn Deal.involves(self, party: PartyId) -> Bool { party == @offered.by or par
 pub fn Deal.repeats(self, other: Deal) -> Bool {
   promises = (@offered, @asked)
   promises == (other.offered, other.asked) or promises == (other.asked, other.offered)
-}
-
-// Whether either of its questions left the paper between `was` and `now`.
-pub fn Deal.loses_question(self, was: Paper, now: Paper) -> Bool {
-  @offered.loses_question(was, now) or @asked.loses_question(was, now)
-}
-
-pub fn Deal.after_withdrawal(self, mover: PartyId, was: Paper, now: Paper) -> Deal {
-  Deal {
-    ..self,
-    offered: @offered.after_withdrawal(mover, was, now),
-    asked: @asked.after_withdrawal(mover, was, now),
-  }
 }
 
 pub spec fn Deal.binds_to(self, promise: Promise) -> Bool {

@@ -154,6 +154,7 @@ fn delete_question(caller: SignedIn<Text>, request: Request, id: Str, number: Nu
   })
 }
 
+// This is a withdrawal if a leader asks for it, and a ruling if the speaker does.
 pub fn remove_question(edit state: State, viewer: Viewer, number: Number) -> Response {
   claim if fails { identical(state, old state) }
   claim if contents((old state).papers.row(viewer.chamber_id())) is some(tabled) {
@@ -179,7 +180,7 @@ pub fn remove_question(edit state: State, viewer: Viewer, number: Number) -> Res
   }
 
   state.lift_void_whips(viewer.chamber_id(), tonight)
-  viewer.settle_deals(edit state, was, tonight)
+  viewer.update_deals(edit state, was, tonight)
   state.save_paper(viewer.chamber_id(), tonight)
   http.empty(204)
 }
