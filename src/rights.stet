@@ -2,6 +2,8 @@
 // checks, so that a slip in one of those is caught here.
 import ./audit
 import ./chamber { Chamber, Leader }
+import ./deal { Deal }
+import ./invitation { Invitation }
 import ./paper { Amendment, Bill, Number, Paper }
 import ./sitting { Sitting }
 
@@ -57,6 +59,47 @@ fn is_account_of(leader: Leader, account: Str) -> Bool {
 
 pub fn is_leader(chamber: Chamber, party: Int, account: Str) -> Bool {
   chamber.leaders.get(party) is some(leader) and is_account_of(leader, account)
+}
+
+// A leader offers a deal and the other accepts it. Either may end it, but only before that.
+pub fn may_change_deal(chamber: Chamber, account: Str, was: Deal?, now: Deal?) -> Bool {
+  match (was, now) {
+    (none, some(offer)) => {
+      is_fresh = not (offer.is_accepted
+        or offer.offered.is_broken_by_withdrawal
+        or offer.asked.is_broken_by_withdrawal)
+      is_fresh and is_leader(chamber, offer.offered.by, account)
+    }
+    (some(offer), some(struck)) => {
+      struck == Deal { ..offer, is_accepted: true } and is_leader(chamber, offer.asked.by, account)
+    }
+    (some(ended), none) => {
+      is_party =
+        is_leader(chamber, ended.offered.by, account) or is_leader(chamber, ended.asked.by, account)
+      is_party and not ended.is_accepted
+    }
+    (none, none) => true
+  }
+}
+
+// The same, for an invitation.
+pub fn may_change_invitation(
+  chamber: Chamber,
+  account: Str,
+  was: Invitation?,
+  now: Invitation?,
+) -> Bool {
+  match (was, now) {
+    (none, some(sent)) => not sent.is_accepted and is_leader(chamber, sent.from, account)
+    (some(sent), some(agreed)) => {
+      agreed == Invitation { ..sent, is_accepted: true } and is_leader(chamber, sent.to, account)
+    }
+    (some(ended), none) => {
+      is_party = is_leader(chamber, ended.from, account) or is_leader(chamber, ended.to, account)
+      is_party and not ended.is_accepted
+    }
+    (none, none) => true
+  }
 }
 
 // This is for a change within one day.

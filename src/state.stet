@@ -140,14 +140,14 @@ pub State is saved_state.Stored {
     proved require kept_is_filed_right
 
     places_stand = chambers.all_changes(before.chambers, (_, was, now) => {
-      rights.may_change_chamber(tx.user_id, opened(was), opened(now))
+      rights.may_change_chamber(tx.user_id, look_inside(was), look_inside(now))
     })
 
     kept_places_stand = tx.keeps_rule("nobody takes another's place in a chamber", places_stand)
     proved require kept_places_stand
 
     name_stands = chambers.all_changes(before.chambers, (_, was, now) => {
-      (some(earlier), some(later)) = (opened(was), opened(now)) else return true
+      (some(earlier), some(later)) = (look_inside(was), look_inside(now)) else return true
       rights.keeps_name_and_code(tx.user_id, earlier, later)
     })
 
@@ -164,10 +164,17 @@ pub State is saved_state.Stored {
 
     own_word = deals.all_changes(before.deals, ((id, _), was, now) => {
       (now is none
-          and opened(was) is some(ended)
+          and look_inside(was) is some(ended)
           and after.has_ended(before, id, ended, tx.user_id))
-        or before.may_change_deal(id, tx.user_id, opened(was), opened(now))
-        or after.only_breaks_by_withdrawal(before, id, tx.user_id, opened(was), opened(now))
+        or (look_inside(before.chambers.get(id)) is some(class)
+          and rights.may_change_deal(class, tx.user_id, look_inside(was), look_inside(now)))
+        or after.only_breaks_by_withdrawal(
+          before,
+          id,
+          tx.user_id,
+          look_inside(was),
+          look_inside(now),
+        )
     })
 
     kept_own_word =
@@ -192,7 +199,8 @@ pub State is saved_state.Stored {
 
     both_agree = invitations.all_changes(before.invitations, ((id, _), was, now) => {
       (now is none and (after.has_sat(before, id) or not chambers.has(id)))
-        or before.may_change_invitation(id, tx.user_id, opened(was), opened(now))
+        or (look_inside(before.chambers.get(id)) is some(class)
+          and rights.may_change_invitation(class, tx.user_id, look_inside(was), look_inside(now)))
     })
 
     kept_both_agree =
@@ -209,11 +217,11 @@ pub State is saved_state.Stored {
     // A party is whipped for its own motions, and a whip or a promise names a question by number.
     // So to forge or reword one would be to tell that party's members how to vote.
     own_business = papers.all_changes(before.papers, (id, was, now) => {
-      if was is none { return opened(now)?.bills.is_empty() else true }
+      if was is none { return look_inside(now)?.bills.is_empty() else true }
       if after.has_sat(before, id) or not chambers.has(id) { return true }
-      opened(before.chambers.get(id)) is some(class)
-        and opened(was) is some(earlier)
-        and opened(now) is some(later)
+      look_inside(before.chambers.get(id)) is some(class)
+        and look_inside(was) is some(earlier)
+        and look_inside(now) is some(later)
         and rights.may_change_paper(class, tx.user_id, earlier, later)
     })
 
@@ -241,7 +249,7 @@ pub State is saved_state.Stored {
     proved require kept_in_the_open
 
     record_agrees = sittings.all_changes(before.sittings, ((id, day), _, now) => {
-      if opened(now) is some(record) {
+      if look_inside(now) is some(record) {
         day == Int(record.day) and after.agrees_with(record, before, id)
       } else {
         true
@@ -269,7 +277,7 @@ pub State is saved_state.Stored {
 
     time_stands = chambers.all_changes(before.chambers, (id, was, now) => {
       was is none
-        or opened(now)?.stage == opened(was)?.stage
+        or look_inside(now)?.stage == look_inside(was)?.stage
         or before.is_chaired_by(id, tx.user_id)
         or after.has_sat(before, id)
     })
@@ -278,8 +286,8 @@ pub State is saved_state.Stored {
     proved require kept_time_stands
 
     date_stands = chambers.all_changes(before.chambers, (id, was, now) => {
-      some(:in_session(was_set)) = opened(was)?.stage else return true
-      some(:in_session(next)) = opened(now)?.stage else return true
+      some(:in_session(was_set)) = look_inside(was)?.stage else return true
+      some(:in_session(next)) = look_inside(now)?.stage else return true
       next >= was_set or not after.has_sat(before, id)
     })
 
@@ -362,19 +370,19 @@ pub spec fn State.has_invitations(self, id: Text, listed: [(Text, Invitation)]) 
 
 // Whether the change from `before` opened this chamber, with a party for each leader and no laws.
 fn State.has_opened(self, before: State, id: Str) -> Bool {
-  opened(before.chambers.get(id))?.stage is some(:gathering)
-    and opened(@chambers.get(id)) is some(class)
+  look_inside(before.chambers.get(id))?.stage is some(:gathering)
+    and look_inside(@chambers.get(id)) is some(class)
     and class.stage is :in_session(_)
-    and opened(@houses.get(id)) is some(elected)
+    and look_inside(@houses.get(id)) is some(elected)
     and elected.parties.size == class.leaders.size
     and elected.laws.is_empty()
 }
 
 fn State.agrees_with(self, record: Sitting, before: State, id: Str) -> Bool {
-  opened(before.papers.get(id)) is some(today)
-    and audit.agrees_with_paper(record, today, opened(@papers.get(id)))
-    and opened(before.houses.get(id)) is some(was)
-    and opened(@houses.get(id)) is some(now)
+  look_inside(before.papers.get(id)) is some(today)
+    and audit.agrees_with_paper(record, today, look_inside(@papers.get(id)))
+    and look_inside(before.houses.get(id)) is some(was)
+    and look_inside(@houses.get(id)) is some(now)
     and audit.agrees_with_house(record, was, now)
 }
 
@@ -383,7 +391,7 @@ fn State.stays_in_step(self, before: State, id: Str) -> Bool {
 }
 
 fn State.is_in_step(self, id: Str) -> Bool {
-  @papers.has(id) == (opened(@chambers.get(id))?.stage is some(:in_session(_)))
+  @papers.has(id) == (look_inside(@chambers.get(id))?.stage is some(:in_session(_)))
 }
 
 fn State.has_no_orders(self, id: Str) -> Bool {
@@ -398,7 +406,7 @@ fn State.has_no_trace(self, id: Str) -> Bool {
 }
 
 fn State.is_due(self, id: Str, now: Moment) -> Bool {
-  opened(@chambers.get(id))?.stage is some(:in_session(next_sitting)) and next_sitting <= now
+  look_inside(@chambers.get(id))?.stage is some(:in_session(next_sitting)) and next_sitting <= now
 }
 
 // Whether the change from `before` published a sitting of this chamber.
@@ -412,7 +420,7 @@ fn State.has_sat(self, before: State, id: Str) -> Bool {
 fn State.has_closed(self, before: State, id: Str, question: Number) -> Bool {
   @has_sat(before, id)
     or not @chambers.has(id)
-    or (opened(@papers.get(id)) is some(left) and not left.has(question))
+    or (look_inside(@papers.get(id)) is some(left) and not left.has(question))
 }
 
 // Whether the change from `before` ended this deal: the sitting was held, the chamber was deleted,
@@ -425,9 +433,9 @@ fn State.has_ended(self, before: State, id: Str, deal: Deal, account: Str) -> Bo
 }
 
 fn State.has_dropped(self, before: State, id: Str, question: Number) -> Bool {
-  opened(@papers.get(id)) is some(left)
+  look_inside(@papers.get(id)) is some(left)
     and not left.has(question)
-    and opened(before.papers.get(id)) is some(was)
+    and look_inside(before.papers.get(id)) is some(was)
     and was.has(question)
 }
 
@@ -465,10 +473,10 @@ fn State.may_break_by_withdrawal(
 // Whether the change from `before` took a question off the paper, and left one of this account's
 // promises about it unbroken.
 fn State.leaves_own_promise_unbroken(self, before: State, id: Str, account: Str) -> Bool {
-  class = opened(before.chambers.get(id)) else return false
+  class = look_inside(before.chambers.get(id)) else return false
   some(:leader(party)) = class.role_of(account) else return false
   (some(was), some(now)) =
-    (opened(before.papers.get(id)), opened(@papers.get(id))) else return false
+    (look_inside(before.papers.get(id)), look_inside(@papers.get(id))) else return false
   @has_unbroken_promise(id, party, was, now)
 }
 
@@ -479,7 +487,7 @@ fn State.has_unbroken_promise(self, id: Str, party: PartyId, was: Paper, now: Pa
   }
 
   @deals.keys_in(:under(id)).any(key => {
-    opened(@deals.get(key)) is some(left)
+    look_inside(@deals.get(key)) is some(left)
       and (is_left_unbroken(left.offered, party, was, now)
         or is_left_unbroken(left.asked, party, was, now))
   })
@@ -508,32 +516,14 @@ fn is_left_unbroken(promise: Promise, party: PartyId, was: Paper, now: Paper) ->
     and not promise.is_broken_by_withdrawal
 }
 
-fn State.may_change_deal(self, id: Str, account: Str, was: Deal?, now: Deal?) -> Bool {
-  match (was, now) {
-    (none, some(offer)) => {
-      is_fresh = not (offer.is_accepted
-        or offer.offered.is_broken_by_withdrawal
-        or offer.asked.is_broken_by_withdrawal)
-      is_fresh and @is_led_by(id, offer.offered.by, account)
-    }
-    (some(offer), some(struck)) => {
-      struck == Deal { ..offer, is_accepted: true } and @is_led_by(id, offer.asked.by, account)
-    }
-    (some(ended), none) => {
-      is_party =
-        @is_led_by(id, ended.offered.by, account) or @is_led_by(id, ended.asked.by, account)
-      is_party and not ended.is_accepted
-    }
-    (none, none) => true
-  }
-}
-
 fn State.has_copy_of_deal(self, key: (Text, Text)) -> Bool {
   claim result == not @is_only_copy(key)
 
-  made = opened(@deals.get(key)) else return false
+  made = look_inside(@deals.get(key)) else return false
   @deals.keys_in(:under(key.0)).any(other => {
-    other != key and opened(@deals.get(other)) is some(found) and has_both_promises(found, made)
+    other != key
+      and look_inside(@deals.get(other)) is some(found)
+      and has_both_promises(found, made)
   })
 }
 
@@ -552,34 +542,14 @@ fn has_both_promises(found: Deal, made: Deal) -> Bool {
     and (made.asked == found.offered or made.asked == found.asked)
 }
 
-fn State.may_change_invitation(
-  self,
-  id: Str,
-  account: Str,
-  was: Invitation?,
-  now: Invitation?,
-) -> Bool {
-  match (was, now) {
-    (none, some(sent)) => not sent.is_accepted and @is_led_by(id, sent.from, account)
-    (some(sent), some(agreed)) => {
-      agreed == Invitation { ..sent, is_accepted: true } and @is_led_by(id, sent.to, account)
-    }
-    (some(ended), none) => {
-      is_party = @is_led_by(id, ended.from, account) or @is_led_by(id, ended.to, account)
-      is_party and not ended.is_accepted
-    }
-    (none, none) => true
-  }
-}
-
 // A saved invitation's parties never change, so only a new one can be from a committed party.
 fn State.has_clash(self, key: (Text, Text), is_new: Bool) -> Bool {
   claim result == not @fits_with_others(key, is_new)
 
-  changed = opened(@invitations.get(key)) else return false
+  changed = look_inside(@invitations.get(key)) else return false
   @invitations.keys_in(:under(key.0)).any(other => {
     other != key
-      and opened(@invitations.get(other)) is some(found)
+      and look_inside(@invitations.get(other)) is some(found)
       and (excludes(changed, found) or (is_new and excludes(found, changed)))
   })
 }
@@ -600,15 +570,15 @@ fn excludes(first: Invitation, second: Invitation) -> Bool {
 }
 
 fn State.is_led_by(self, id: Str, party: Int, account: Str) -> Bool {
-  opened(@chambers.get(id)) is some(found) and rights.is_leader(found, party, account)
+  look_inside(@chambers.get(id)) is some(found) and rights.is_leader(found, party, account)
 }
 
 fn State.is_chaired_by(self, id: Str, account: Str) -> Bool {
-  opened(@chambers.get(id)) is some(found) and found.speaker == account
+  look_inside(@chambers.get(id)) is some(found) and found.speaker == account
 }
 
 // For the rules alone, which look inside every chamber's rows.
-fn opened<T: Copy + Owned>(row: Private<T>?) -> T? {
+fn look_inside<T: Copy + Owned>(row: Private<T>?) -> T? {
   stored = try row
   stored.read(private_rows.read_as(stored.owner))
 }

@@ -71,7 +71,7 @@ fn add_chamber(edit state: State, id: Str, speaker: Str) {
 }
 
 fn change_chamber(edit state: State, change: fn(edit Chamber)) {
-  var class = opened(state.chambers.get("c")) else panic("there's a chamber")
+  var class = look_inside(state.chambers.get("c")) else panic("there's a chamber")
   change(edit class)
   state.save_chamber("c", class)
 }
@@ -82,7 +82,7 @@ fn begin_session(edit state: State, first: Paper) {
 }
 
 fn change_paper<E>(edit state: State, change: fn(edit Paper) fails E) {
-  var business = opened(state.papers.get("c")) else panic("it's in session")
+  var business = look_inside(state.papers.get("c")) else panic("it's in session")
   change(edit business)
   state.save_paper("c", business)
 }
@@ -107,8 +107,8 @@ fn publish(edit state: State, day: Int, seed: Int) {
 
 // Holds tonight's sitting, and lets `tamper` change its record and the house before they're saved.
 fn sit_and(edit state: State, tamper: fn(edit Sitting, edit House)) {
-  today = opened(state.papers.get("c")) else panic("it's in session")
-  var elected = opened(state.houses.get("c")) else panic("it's in session")
+  today = look_inside(state.papers.get("c")) else panic("it's in session")
+  var elected = look_inside(state.houses.get("c")) else panic("it's in session")
   var record = sitting.hold(edit elected, today, Orders {})
   tamper(edit record, edit elected)
   state.sittings.put(("c", Int(today.day)), Private("c", record))
