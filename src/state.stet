@@ -1,4 +1,6 @@
 // The stored data, and the rules that every change to it follows.
+part rules/whips, rules/deals, rules/withdrawals, rules/invitations
+
 import server/private_rows { Private }
 import server/saved_state { Tx }
 import server/store
@@ -154,65 +156,12 @@ pub State is saved_state.Stored {
     kept_name_stands = tx.keeps_rule("a chamber keeps its name and its code", name_stands)
     proved require kept_name_stands
 
-    own_whips = whips.all_changes(before.whips, ((id, party, question), _, row) => {
-      (row is none and after.has_closed(before, id, question))
-        or before.is_led_by(id, party, tx.user_id)
-    })
-
-    kept_own_whips = tx.keeps_rule("only a party's leader gives or lifts its whip", own_whips)
-    proved require kept_own_whips
-
-    own_word = deals.all_changes(before.deals, ((id, _), was, now) => {
-      (now is none
-          and look_inside(was) is some(ended)
-          and after.has_ended(before, id, ended, tx.user_id))
-        or (look_inside(before.chambers.get(id)) is some(class)
-          and rights.may_change_deal(class, tx.user_id, look_inside(was), look_inside(now)))
-        or after.only_breaks_by_withdrawal(
-          before,
-          id,
-          tx.user_id,
-          look_inside(was),
-          look_inside(now),
-        )
-    })
-
-    kept_own_word =
-      tx.keeps_rule("only a leader gives their word, and nobody takes it back", own_word)
-    proved require kept_own_word
-
-    withdrawal_breaks = papers.all_changes(before.papers, (id, _, _) => {
-      after.has_sat(before, id) or not after.leaves_own_promise_unbroken(before, id, tx.user_id)
-    })
-
-    kept_withdrawal_breaks =
-      tx.keeps_rule("a withdrawal breaks its mover's promises about what goes", withdrawal_breaks)
-    proved require kept_withdrawal_breaks
-
-    // A saved deal's terms never change, so only a new one can be a copy.
-    made_once = deals.all_changes(before.deals, (key, was, _) => {
-      was is not none or not after.has_copy_of_deal(key)
-    })
-
-    kept_made_once = tx.keeps_rule("two parties can't make the same deal twice", made_once)
-    proved require kept_made_once
-
-    both_agree = invitations.all_changes(before.invitations, ((id, _), was, now) => {
-      (now is none and (after.has_sat(before, id) or not chambers.has(id)))
-        or (look_inside(before.chambers.get(id)) is some(class)
-          and rights.may_change_invitation(class, tx.user_id, look_inside(was), look_inside(now)))
-    })
-
-    kept_both_agree =
-      tx.keeps_rule("a coalition takes both leaders' word, and nobody takes it back", both_agree)
-    proved require kept_both_agree
-
-    one_side = invitations.all_changes(before.invitations, (key, was, _) => {
-      not after.has_clash(key, is_new: was is none)
-    })
-
-    kept_one_side = tx.keeps_rule("no party is committed to two coalitions", one_side)
-    proved require kept_one_side
+    check_who_whips(before, after, edit tx)
+    check_who_changes_deals(before, after, edit tx)
+    check_withdrawals_break_promises(before, after, edit tx)
+    check_deals_differ(before, after, edit tx)
+    check_who_changes_invitations(before, after, edit tx)
+    check_one_coalition_each(before, after, edit tx)
 
     // A party is whipped for its own motions, and a whip or a promise names a question by number.
     // So to forge or reword one would be to tell that party's members how to vote.
@@ -414,159 +363,11 @@ fn State.has_sat(self, before: State, id: Str) -> Bool {
   @sittings.count_under(id) > before.sittings.count_under(id)
 }
 
-// Whether the change from `before` left nothing to decide on this question: the sitting was held,
-// the chamber was deleted, or it's off the paper. A sitting asks this for thousands of whips, so
-// the test that copies a row comes last.
-fn State.has_closed(self, before: State, id: Str, question: Number) -> Bool {
-  @has_sat(before, id)
-    or not @chambers.has(id)
-    or (look_inside(@papers.get(id)) is some(left) and not left.has(question))
-}
-
-// Whether the change from `before` ended this deal: the sitting was held, the chamber was deleted,
-// or one of its questions left the paper. A mover's withdrawal can't end one that was accepted.
-fn State.has_ended(self, before: State, id: Str, deal: Deal, account: Str) -> Bool {
-  if @has_sat(before, id) or not @chambers.has(id) { return true }
-  (not deal.is_accepted or before.is_chaired_by(id, account))
-    and (@has_dropped(before, id, deal.offered.question)
-      or @has_dropped(before, id, deal.asked.question))
-}
-
 fn State.has_dropped(self, before: State, id: Str, question: Number) -> Bool {
   look_inside(@papers.get(id)) is some(left)
     and not left.has(question)
     and look_inside(before.papers.get(id)) is some(was)
     and was.has(question)
-}
-
-// Whether the change from `before` left this accepted deal as it was, apart from breaking this
-// account's promises about what it has just withdrawn.
-fn State.only_breaks_by_withdrawal(
-  self,
-  before: State,
-  id: Str,
-  account: Str,
-  was: Deal?,
-  now: Deal?,
-) -> Bool {
-  (some(earlier), some(later)) = (was, now) else return false
-  earlier.is_accepted
-    and later.is_accepted
-    and @may_break_by_withdrawal(before, id, account, earlier.offered, later.offered)
-    and @may_break_by_withdrawal(before, id, account, earlier.asked, later.asked)
-}
-
-fn State.may_break_by_withdrawal(
-  self,
-  before: State,
-  id: Str,
-  account: Str,
-  was: Promise,
-  now: Promise,
-) -> Bool {
-  now == was
-    or (now == Promise { ..was, is_broken_by_withdrawal: true }
-      and before.is_led_by(id, was.by, account)
-      and @has_dropped(before, id, was.question))
-}
-
-// Whether the change from `before` took a question off the paper, and left one of this account's
-// promises about it unbroken.
-fn State.leaves_own_promise_unbroken(self, before: State, id: Str, account: Str) -> Bool {
-  class = look_inside(before.chambers.get(id)) else return false
-  some(:leader(party)) = class.role_of(account) else return false
-  (some(was), some(now)) =
-    (look_inside(before.papers.get(id)), look_inside(@papers.get(id))) else return false
-  @has_unbroken_promise(id, party, was, now)
-}
-
-fn State.has_unbroken_promise(self, id: Str, party: PartyId, was: Paper, now: Paper) -> Bool {
-  claim result == not @has_broken_by_withdrawal(id, party, was, now)
-  claim if result {
-    any question: Number { was.has(question) and not now.has(question) }
-  }
-
-  @deals.keys_in(:under(id)).any(key => {
-    look_inside(@deals.get(key)) is some(left)
-      and (is_left_unbroken(left.offered, party, was, now)
-        or is_left_unbroken(left.asked, party, was, now))
-  })
-}
-
-// Each of that party's promises about a question that left the paper is saved as broken.
-pub spec fn State.has_broken_by_withdrawal(
-  self,
-  id: Text,
-  party: PartyId,
-  was: Paper,
-  now: Paper,
-) -> Bool {
-  every deal: Text {
-    if contents(@deals.row((id, deal))) is some(left) {
-      not is_left_unbroken(left.offered, party, was, now)
-        and not is_left_unbroken(left.asked, party, was, now)
-    }
-  }
-}
-
-fn is_left_unbroken(promise: Promise, party: PartyId, was: Paper, now: Paper) -> Bool {
-  promise.by == party
-    and was.has(promise.question)
-    and not now.has(promise.question)
-    and not promise.is_broken_by_withdrawal
-}
-
-fn State.has_copy_of_deal(self, key: (Text, Text)) -> Bool {
-  claim result == not @is_only_copy(key)
-
-  made = look_inside(@deals.get(key)) else return false
-  @deals.keys_in(:under(key.0)).any(other => {
-    other != key
-      and look_inside(@deals.get(other)) is some(found)
-      and has_both_promises(found, made)
-  })
-}
-
-// No other deal in its chamber has both of this one's promises.
-pub spec fn State.is_only_copy(self, key: (Text, Text)) -> Bool {
-  made = contents(@deals.row(key)) else return true
-  every other: Text {
-    if other != key.1 and contents(@deals.row((key.0, other))) is some(found) {
-      not has_both_promises(found, made)
-    }
-  }
-}
-
-fn has_both_promises(found: Deal, made: Deal) -> Bool {
-  (made.offered == found.offered or made.offered == found.asked)
-    and (made.asked == found.offered or made.asked == found.asked)
-}
-
-// A saved invitation's parties never change, so only a new one can be from a committed party.
-fn State.has_clash(self, key: (Text, Text), is_new: Bool) -> Bool {
-  claim result == not @fits_with_others(key, is_new)
-
-  changed = look_inside(@invitations.get(key)) else return false
-  @invitations.keys_in(:under(key.0)).any(other => {
-    other != key
-      and look_inside(@invitations.get(other)) is some(found)
-      and (excludes(changed, found) or (is_new and excludes(found, changed)))
-  })
-}
-
-// This invitation and the others in its chamber can all stand.
-pub spec fn State.fits_with_others(self, key: (Text, Text), is_new: Bool) -> Bool {
-  changed = contents(@invitations.row(key)) else return true
-  every other: Text {
-    if other != key.1 and contents(@invitations.row((key.0, other))) is some(found) {
-      not excludes(changed, found) and not (is_new and excludes(found, changed))
-    }
-  }
-}
-
-// A party that has accepted one invitation has sent none, and has accepted no other.
-fn excludes(first: Invitation, second: Invitation) -> Bool {
-  first.is_accepted and (second.from == first.to or (second.is_accepted and second.to == first.to))
 }
 
 fn State.is_led_by(self, id: Str, party: Int, account: Str) -> Bool {

@@ -131,13 +131,6 @@ test "a row belongs to the chamber that it's filed under" {
   expect not is_allowed("tess", state => state.chambers.put("d", misfiled))
 }
 
-test "only a party's leader gives or lifts its whip" {
-  user = each(everyone)
-  expect is_allowed(user, state => state.whips.put(("c", 0, 1), Private("c", Whip.no)))
-    == (user == "ann")
-  expect is_allowed(user, state => state.whips.remove(("c", 0, 2))) == (user == "ann")
-}
-
 test "a published sitting stands until its chamber is deleted" {
   expect is_allowed("tess", state => sit(edit state))
   expect not is_allowed("tess", state => publish(edit state, 0, seed: 2))
@@ -304,180 +297,6 @@ test "a sitting never brings the next one forward" {
   })
 
   expect (refused is none) == (next >= tonight)
-}
-
-test "only a leader gives their word, and nobody takes it back" {
-  user = each(everyone)
-  accepted = Deal { ..ann_to_bo, is_accepted: true }
-  another = Deal { ..ann_to_bo, asked: Promise { ..ann_to_bo.asked, question: 1 } }
-  expect is_allowed(user, state => put_deal(edit state, "new", another)) == (user == "ann")
-  expect is_allowed(user, state => put_deal(edit state, "open", accepted)) == (user == "bo")
-  expect not is_allowed(user, state => put_deal(edit state, "new", Deal {
-    ..another,
-    is_accepted: true,
-  }))
-
-  expect not is_allowed(user, state => put_deal(edit state, "struck", ann_to_bo))
-
-  altered = Deal { ..accepted, offered: Promise { ..ann_to_bo.offered, vote: :no } }
-  expect not is_allowed(user, state => put_deal(edit state, "open", altered))
-  expect not is_allowed(user, state => state.deals.remove(("c", "struck")))
-  expect is_allowed(user, state => state.deals.remove(("c", "open")))
-    == (user == "ann" or user == "bo")
-}
-
-test "two parties can't make the same deal twice" {
-  var before = in_session()
-  before.deals.remove(("c", each("open", "struck")))
-  (user, again) =
-    each(("ann", ann_to_bo), ("bo", Deal { offered: ann_to_bo.asked, asked: ann_to_bo.offered }))
-  expect broken_rule(before, user, state => put_deal(edit state, "new", again))
-    == "two parties can't make the same deal twice"
-}
-
-test "a coalition takes both leaders' word, and nobody takes it back" {
-  user = each(everyone)
-  (accepted, another) =
-    (Invitation { ..ann_to_cy, is_accepted: true }, Invitation { from: 1, to: 0 })
-  expect is_allowed(user, state => put_invitation(edit state, "new", another)) == (user == "bo")
-  expect is_allowed(user, state => put_invitation(edit state, "open", accepted)) == (user == "cy")
-  expect is_allowed(user, state => state.invitations.remove(("c", "open")))
-    == (user == "ann" or user == "cy")
-
-  forged = Invitation { from: 0, to: 1, is_accepted: true }
-  expect not is_allowed(user, state => put_invitation(edit state, each("new", "open"), forged))
-  expect not is_allowed(user, state => put_invitation(edit state, "open", Invitation {
-    ..accepted,
-    from: 1,
-  }))
-
-  var agreed = in_session()
-  put_invitation(edit agreed, "open", accepted)
-  expect broken_rule(agreed, user, state => put_invitation(edit state, "open", ann_to_cy))
-    is not none
-  expect broken_rule(agreed, user, state => state.invitations.remove(("c", "open"))) is not none
-}
-
-test "no party is committed to two coalitions" {
-  rule = "no party is committed to two coalitions"
-  var before = in_session()
-  put_invitation(edit before, "open", Invitation { ..ann_to_cy, is_accepted: true })
-  for (id, to) in [("to ann", 0), ("to cy", 2)] {
-    sent = Invitation { from: 1, to }
-    expect broken_rule(before, "bo", state => put_invitation(edit state, id, sent)) is none
-    put_invitation(edit before, id, sent)
-  }
-
-  (user, id, change) = each(
-    ("cy", "new", Invitation { from: 2, to: 0 }),
-    ("cy", "to cy", Invitation { from: 1, to: 2, is_accepted: true }),
-    ("ann", "to ann", Invitation { from: 1, to: 0, is_accepted: true }),
-  )
-  expect broken_rule(before, user, state => put_invitation(edit state, id, change)) == rule
-}
-
-test "the speaker's ruling ends the whips and deals on that question, and no others" {
-  (user, question) = (each(everyone), each(2, 3))
-  ends_deal = is_allowed(user, state => {
-    change_paper(edit state, business => business.remove(question))
-    state.deals.remove(("c", "struck"))
-  })
-
-  lifts_whip = is_allowed(user, state => {
-    change_paper(edit state, business => business.remove(question))
-    state.whips.remove(("c", 0, 2))
-  })
-
-  expect ends_deal == (user == "tess") and lifts_whip == (user == "tess" and question == 2)
-}
-
-test "a withdrawal ends the whips and open offers on that question, but no accepted deal" {
-  var before = in_session()
-  before.whips.put(("c", 0, 3), Private("c", Whip.no))
-  for question in [2, 3] {
-    put_deal(edit before, "about {question}", Deal {
-      offered: Promise { by: 0, to: 2, question, vote: :no },
-      asked: Promise { by: 2, to: 0, question: 1, vote: :no },
-    })
-  }
-
-  (question, ended) = (each(2, 3), each("about 2", "about 3", "struck"))
-  refused = broken_rule(before, "bo", state => {
-    change_paper(edit state, business => business.withdraw(1, 3))
-    state.whips.remove(("c", 0, question))
-    state.deals.remove(("c", ended))
-  })
-
-  expect (refused is none) == (question == 3 and ended == "about 3")
-}
-
-test "only its maker's withdrawal of its question breaks a promise before the sitting" {
-  var before = in_session()
-  (user, withdraws, maker, question) = (each(everyone), each(false, true), each(0, 1), each(2, 3))
-  var struck = Deal {
-    offered: Promise { by: 0, to: 1, question, vote: :no },
-    asked: Promise { by: 1, to: 0, question, vote: :no },
-    is_accepted: true,
-  }
-
-  put_deal(edit before, "struck", struck)
-  if maker == 0 {
-    struck.offered.is_broken_by_withdrawal = true
-  } else {
-    struck.asked.is_broken_by_withdrawal = true
-  }
-
-  refused = broken_rule(before, user, state => {
-    if withdraws { change_paper(edit state, business => business.remove(3)) }
-    put_deal(edit state, "struck", struck)
-  })
-
-  expect (refused is none) == (user == "bo" and withdraws and maker == 1 and question == 3)
-}
-
-test "a withdrawal breaks its mover's promises about what goes" {
-  var before = in_session()
-  (own, rival) = (Promise { ..ann_to_bo.asked, question: 3 }, ann_to_bo.offered)
-  (offered, asked) = each((own, rival), (rival, own))
-  put_deal(edit before, "struck", Deal { offered, asked, is_accepted: true })
-  expect broken_rule(
-    before,
-    "bo",
-    state => change_paper(edit state, business => business.withdraw(1, 3)),
-  ) == "a withdrawal breaks its mover's promises about what goes"
-}
-
-test "no offer begins with a broken promise, and nobody mends one" {
-  var broken = Deal { ..ann_to_bo, offered: Promise { ..ann_to_bo.offered, vote: :no } }
-  mended = Deal { ..broken, is_accepted: true }
-  if each(true, false) {
-    broken.offered.is_broken_by_withdrawal = true
-  } else {
-    broken.asked.is_broken_by_withdrawal = true
-  }
-
-  expect not is_allowed("ann", state => put_deal(edit state, "new", broken))
-
-  var before = in_session()
-  put_deal(edit before, "struck", Deal { ..broken, is_accepted: true })
-  expect broken_rule(before, each(everyone), state => put_deal(edit state, "struck", mended))
-    is not none
-}
-
-test "a ruling doesn't end a deal whose question had already left the paper" {
-  var before = in_session()
-  change_paper(edit before, business => {
-    business.remove(3)
-    expect business.table_bill(2, "Ours", [:green_belt]) == 4
-  })
-
-  question = each(2, 4)
-  refused = broken_rule(before, "tess", state => {
-    change_paper(edit state, business => business.remove(question))
-    state.deals.remove(("c", "struck"))
-  })
-
-  expect (refused is none) == (question == 2)
 }
 
 const takes_a_place = "nobody takes another's place in a chamber"
