@@ -1,8 +1,6 @@
-// These tests break each rule in `State.rules` on purpose, which the routes never do.
+// What the tests in rules/ share. They break each rule on purpose, which the routes never do.
 
 import ./deal { Promise }
-import ./chamber { Leader }
-import ./house { Day }
 import ./orders { Orders }
 
 // Returns the rule that refuses `user` this edit, or none if they may make it.
@@ -66,10 +64,6 @@ pub fn in_session() -> State {
 // Dee has no place in the chamber, and "" is a job or a public route.
 const everyone: List<Text> = ["ann", "bo", "cy", "tess", "dee", ""]
 
-fn add_chamber(edit state: State, id: Str, speaker: Str) {
-  state.chambers.insert(id, Private(id, Chamber { name: "9B", speaker, code: id }))
-}
-
 fn change_chamber(edit state: State, change: fn(edit Chamber)) {
   var class = look_inside(state.chambers.get("c")) else panic("there's a chamber")
   change(edit class)
@@ -119,328 +113,4 @@ fn sit_and(edit state: State, tamper: fn(edit Sitting, edit House)) {
 
 fn sit(edit state: State) {
   sit_and(edit state, (_, _) => {})
-}
-
-test "a teacher has at most 20 chambers" {
-  expect is_allowed("tess", state => for i in 1..20 { add_chamber(edit state, "{i}", "tess") })
-  expect not is_allowed("tess", state => for i in 1..21 { add_chamber(edit state, "{i}", "tess") })
-}
-
-test "a row belongs to the chamber that it's filed under" {
-  misfiled = Private("c", Chamber { name: "9C", speaker: "tess", code: "d" })
-  expect not is_allowed("tess", state => state.chambers.put("d", misfiled))
-}
-
-test "a published sitting stands until its chamber is deleted" {
-  expect is_allowed("tess", state => sit(edit state))
-  expect not is_allowed("tess", state => publish(edit state, 0, seed: 2))
-  expect not is_allowed("tess", state => state.sittings.remove(("c", 0)))
-  expect is_allowed("tess", state => state.remove_chamber("c"))
-}
-
-test "a house is elected once, and changes only with a sitting" {
-  rule = "a house is elected once, and changes only with a sitting"
-  by_decree = Private("c", House { ..house.elect(1, 3), laws: [:night_curfew] })
-  expect broken_rule(in_session(), "tess", state => state.houses.put("c", by_decree)) == rule
-  expect broken_rule(in_session(), "tess", state => state.houses.remove("c")) == rule
-
-  (parties, has_law, opens) = (each(2, 3), each(false, true), each(false, true))
-  election = broken_rule(gathering(), "tess", state => {
-    var elected = house.elect(1, parties)
-    if has_law { elected.laws.push(:night_curfew) }
-    state.houses.put("c", Private("c", elected))
-    if opens { begin_session(edit state, Paper.first()) }
-  })
-
-  expect (election is none) == (parties == 3 and opens and not has_law)
-}
-
-const disagrees = "a sitting's record agrees with the paper and the house"
-
-type Fraud =
-  | law
-  | coup
-  | false_successor
-  | seats
-  | defector
-  | lost_member
-  | loyalty
-  | lost_petition
-  | blame
-  | office
-  | false_partner
-  | partner_night
-  | lost_bill
-  | wrong_day
-
-test "a sitting's record agrees with the paper and the house" {
-  fraud = each(Fraud.all)
-  expect disagrees
-    == broken_rule(
-      in_session(),
-      "tess",
-      state => sit_and(edit state, (record, elected) => match fraud {
-        :law => elected.laws.push(:night_curfew)
-        :coup => elected.government = (elected.government + 1) % 3
-        :false_successor => record.successor = (elected.government + 1) % 3
-        :seats => elected.members.swap(0, 1)
-        :defector => elected.members[0].party = 1
-        :lost_member => elected.members.truncate(20)
-        :loyalty => elected.members[0].starting_loyalty = 0
-        :lost_petition => elected.members[0].petitions.truncate(1)
-        :blame => elected.parties[0].broken_promises += 1
-        :office => elected.parties[0].nights_in_office.push(:friday)
-        :false_partner => elected.partners.push((elected.government + 1) % 3)
-        :partner_night => elected.parties[0].nights_as_partner.push(:friday)
-        :lost_bill => record.bills.clear()
-        :wrong_day => record.day = :friday
-      }),
-    )
-}
-
-test "a sitting ends its day, and the next one follows" {
-  expect broken_rule(in_session(), "tess", state => publish(edit state, 1, seed: 1)) == disagrees
-  next_day = each(Day.all)
-  refused = broken_rule(in_session(), "tess", state => {
-    sit(edit state)
-    change_paper(edit state, business => business.day = next_day)
-  })
-
-  expect (refused is none) == (next_day is :wednesday)
-}
-
-test "a chamber ends with Friday's sitting, and with no other" {
-  (today, ends) = (each(Day.all[1..]), each(false, true))
-  var before = in_session()
-  change_paper(edit before, business => business.day = today)
-  refused = broken_rule(before, "tess", state => {
-    sit(edit state)
-    if ends {
-      change_chamber(edit state, class => class.stage = :dissolved)
-    }
-  })
-
-  expect (refused is none) == (ends == (today is :friday))
-}
-
-test "not even the speaker ends a chamber midweek, or revives one" {
-  expect not is_allowed(
-    "tess",
-    state => change_chamber(edit state, class => class.stage = :dissolved),
-  )
-
-  var ended = in_session()
-  ended.clear_day("c")
-  change_chamber(edit ended, class => class.stage = :dissolved)
-  sets_time = each(false, true)
-  refused = broken_rule(ended, "tess", state => {
-    state.save_paper("c", Paper.first())
-    if sets_time {
-      change_chamber(edit state, class => class.stage = :in_session(tonight))
-    }
-  })
-
-  expect refused is not none
-}
-
-const outlasts = "no order outlasts its day, and no row outlasts its chamber"
-
-type Order = whip | deal | invitation
-
-test "no whip, deal or invitation outlasts the sitting" {
-  (before, kept) = (in_session(), each(Order.all))
-  expect outlasts == broken_rule(before, "tess", state => {
-    sit(edit state)
-    match kept {
-      :whip => state.whips = copy before.whips
-      :deal => state.deals = copy before.deals
-      :invitation => state.invitations = copy before.invitations
-    }
-  })
-}
-
-type Leftover = house | paper | whips | deals | invitations | sittings
-
-test "a deleted chamber leaves nothing behind" {
-  (before, leftover) = (in_session(), each(Leftover.all))
-  expect not is_allowed("tess", state => {
-    state.remove_chamber("c")
-    match leftover {
-      :house => state.houses = copy before.houses
-      :paper => state.papers = copy before.papers
-      :whips => state.whips = copy before.whips
-      :deals => state.deals = copy before.deals
-      :invitations => state.invitations = copy before.invitations
-      :sittings => state.sittings = copy before.sittings
-    }
-  })
-}
-
-test "only the speaker moves a sitting, or holds it early" {
-  user = each(everyone)
-  moves_it = is_allowed(
-    user,
-    state => change_chamber(edit state, class => class.stage = :in_session(tonight - 1h)),
-  )
-  expect moves_it == (user == "tess")
-
-  early = broken_rule(in_session(), user, state => sit(edit state), now: tonight - 1ms)
-  expect (early is none) == (user == "tess")
-  expect broken_rule(in_session(), "", state => sit(edit state), now: tonight) is none
-}
-
-test "a sitting never brings the next one forward" {
-  next = tonight + each(-1ms, 0ms, 24h)
-  refused = broken_rule(in_session(), "tess", state => {
-    sit(edit state)
-    change_chamber(edit state, class => class.stage = :in_session(next))
-  })
-
-  expect (refused is none) == (next >= tonight)
-}
-
-const takes_a_place = "nobody takes another's place in a chamber"
-
-test "nobody hands a party or the chair to someone else" {
-  (user, before) = (each(everyone), each(gathering(), in_session()))
-  expect broken_rule(
-    before,
-    user,
-    state => change_chamber(edit state, class => class.speaker = "dee"),
-  ) == takes_a_place
-  expect broken_rule(
-    before,
-    user,
-    state => change_chamber(edit state, class => class.leaders[0].account = "dee"),
-  ) == takes_a_place
-
-  steps_down = broken_rule(
-    before,
-    user,
-    state => change_chamber(edit state, class => class.leaders[0].account = none),
-  )
-  expect (steps_down is none) == (user == "ann")
-  expect (broken_rule(before, user, state => state.remove_chamber("c")) is none) == (user == "tess")
-  expect (broken_rule(before, user, state => add_chamber(edit state, "d", "dee")) is none)
-    == (user == "dee")
-}
-
-test "a visitor founds their own party, and only the speaker removes one" {
-  user = each(everyone)
-  founded = broken_rule(
-    gathering(),
-    user,
-    state => change_chamber(edit state, class => class.add_party("dee", "Dusk")),
-  )
-  removed = broken_rule(
-    gathering(),
-    user,
-    state => change_chamber(edit state, class => class.leaders.truncate(2)),
-  )
-  expect (founded is none) == (user == "dee") and (removed is none) == (user == "tess")
-}
-
-test "a chamber keeps its name, and its code unless the speaker removes a party" {
-  (user, is_open) = (each(everyone), each(false, true))
-  (renames, removes) = (each(false, true), each(false, true))
-  before = if is_open { in_session() } else { gathering() }
-  refused = broken_rule(before, user, state => change_chamber(edit state, class => {
-    if renames { class.name = "Amber" } else { class.code = "d" }
-    if removes { class.leaders.truncate(2) }
-  }))
-
-  expect (refused is none) == (user == "tess" and removes and not renames and not is_open)
-}
-
-type Reshuffle = swap | add | remove | rename | reopen
-
-test "an open chamber's parties stay as they are" {
-  reshuffle = each(Reshuffle.all)
-  expect takes_a_place
-    == broken_rule(
-      in_session(),
-      each(everyone),
-      state => change_chamber(edit state, class => match reshuffle {
-        :swap => class.leaders.swap(0, 1)
-        :add => class.leaders.push(Leader { party: "Dusk", account: "dee" })
-        :remove => class.leaders.truncate(2)
-        :rename => class.leaders[0].party = "Dusk"
-        :reopen => class.stage = :gathering
-      }),
-    )
-}
-
-test "leaders table their own business, and only they or the speaker remove it" {
-  user = each(everyone)
-  tables_bill = is_allowed(user, state => change_paper(edit state, business => {
-    _ = business.table_bill(2, "Ours", [:green_belt])
-  }))
-
-  tables_amendment = is_allowed(user, state => change_paper(edit state, business => {
-    _ = business.table_amendment(2, 2, :add(:green_belt))
-  }))
-
-  // Ann's bill would take Bo's amendment with it.
-  question = each(2, 3)
-  removes =
-    is_allowed(user, state => change_paper(edit state, business => business.remove(question)))
-  expect tables_bill == (user == "cy") and tables_amendment == (user == "cy")
-  expect removes == (user == "tess" or (user == "bo" and question == 3))
-  expect not is_allowed(user, state => state.papers.remove("c"))
-}
-
-test "a bill with no rival's amendment can be removed by its mover, and by no other leader" {
-  var before = in_session()
-  change_paper(edit before, business => {
-    business.remove(3)
-    if each(false, true) { _ = business.table_amendment(0, 2, :add(:green_belt)) }
-  })
-
-  user = each(everyone)
-  refused =
-    broken_rule(before, user, state => change_paper(edit state, business => business.remove(2)))
-  expect (refused is none) == (user == "ann" or user == "tess")
-}
-
-test "a ruling or a withdrawal doesn't change the order of what's left" {
-  var before = in_session()
-  change_paper(edit before, business => {
-    _ = business.table_bill(2, "Ours", [:green_belt])
-    _ = business.table_amendment(2, 2, :add(:green_belt))
-  })
-
-  moves_bills = each(true, false)
-  refused = broken_rule(before, each(everyone), state => change_paper(edit state, business => {
-    if moves_bills { business.bills.reverse() } else { business.bills[0].amendments.reverse() }
-  }))
-
-  expect refused == "leaders table their own business, and only they or the speaker remove it"
-}
-
-test "a chamber's first paper is empty" {
-  var forged = Paper.first()
-  _ = forged.table_bill(0, "Not Ann's", [:night_curfew])
-  expect broken_rule(gathering(), "tess", state => begin_session(edit state, Paper.first())) is none
-  expect broken_rule(gathering(), "tess", state => begin_session(edit state, forged)) is not none
-}
-
-type Tampering = bill_text | amendment_text | mover | queue | old_number | day | confidence
-
-test "what's been tabled keeps its words, its mover, its number and its turn" {
-  tampering = each(Tampering.all)
-  expect not is_allowed(
-    each(everyone),
-    state => change_paper(edit state, business => match tampering {
-      :bill_text => business.bills[0].clauses = [:night_curfew]
-      :amendment_text => business.bills[0].amendments[0].change = :strike(:wind_farms)
-      :mover => business.bills[0].mover = 2
-      :queue => {
-        _ = business.table_amendment(2, 2, :add(:green_belt))
-        business.bills[0].amendments.reverse()
-      }
-      :old_number => business.last_number -= 1
-      :day => business.day = :friday
-      :confidence => business.confidence = 2
-    }),
-  )
 }

@@ -24,6 +24,14 @@ fn State.has_ended(self, before: State, id: Str, deal: Deal, account: Str) -> Bo
       or @has_dropped(before, id, deal.asked.question))
 }
 
+// Whether the change from `before` took this question off the paper.
+fn State.has_dropped(self, before: State, id: Str, question: Number) -> Bool {
+  look_inside(@papers.get(id)) is some(left)
+    and not left.has(question)
+    and look_inside(before.papers.get(id)) is some(was)
+    and was.has(question)
+}
+
 // A saved deal's terms never change, so only a new one can be a copy.
 fn check_deals_differ(before: State, after: State, edit tx: Tx) {
   holds = after.deals.all_changes(before.deals, (key, was, _) => {
