@@ -27,7 +27,8 @@ pub fn add_routes(edit router: http.Router<Text>) {
 fn sit(edit state: State, edit tx: Tx, id: Str) {
   claim identical(tx, old tx)
   claim if succeeds { touches_only(old state, state, id) }
-  claim if succeeds { keeps_places(old state, state, id) }
+  claim if succeeds { changes_only_stage(old state, state, id) }
+  claim if succeeds { moves_stage_on(old state, state, id) }
   claim if succeeds { publishes_today(old state, state, id) }
 
   clerk = access.clerk_for(state, id)
@@ -70,17 +71,24 @@ spec fn touches_only(before: State, after: State, id: Text) -> Bool {
     }
 }
 
-spec fn keeps_places(before: State, after: State, id: Text) -> Bool {
+spec fn changes_only_stage(before: State, after: State, id: Text) -> Bool {
+  was = contents(before.chambers.row(id)) else return false
+  now = contents(after.chambers.row(id)) else return false
+  now.name == was.name
+    and now.code == was.code
+    and now.speaker == was.speaker
+    and now.leaders == was.leaders
+}
+
+// The chamber is dissolved if it has no paper for tomorrow. Otherwise it sits again, and no sooner
+// than the time that had been set.
+spec fn moves_stage_on(before: State, after: State, id: Text) -> Bool {
   was = contents(before.chambers.row(id)) else return false
   now = contents(after.chambers.row(id)) else return false
   was.stage is :in_session(was_set)
     and now.stage is not :gathering
     and (if now.stage is :in_session(next) { next >= was_set })
     and (now.stage is :dissolved) == (after.papers.row(id) is none)
-    and now.name == was.name
-    and now.code == was.code
-    and now.speaker == was.speaker
-    and now.leaders == was.leaders
 }
 
 spec fn publishes_today(before: State, after: State, id: Text) -> Bool {

@@ -75,15 +75,6 @@ pub spec fn Sitting.has_vote(self, question: Number, count: Division) -> Bool {
   }
 }
 
-spec fn counts_everyone(outcome: Outcome, house: House) -> Bool {
-  if outcome is :voted(count) { count.ballots.size == house.members.size } else { true }
-}
-
-spec fn all_count_everyone(taken: TakenBill, house: House) -> Bool {
-  counts_everyone(taken.outcome, house)
-    and every each_taken in taken.amendments { counts_everyone(each_taken.outcome, house) }
-}
-
 // No amendment was voted on after an earlier one removed the clause that it changes.
 spec fn falls_once_removed(taken: [TakenAmendment]) -> Bool {
   every later in 0..taken.size {
@@ -154,8 +145,15 @@ pub spec fn is_faithful(record: Sitting, morning: House, orders: Orders) -> Bool
     }
 }
 
+// Its claims come in three groups: the rules, what the store needs, and the harms to rule out.
 pub fn hold(edit house: House, paper: Paper, orders: Orders) -> Sitting {
   require house.parties.size >= min_parties
+
+  // 1. The rules.
+
+  // Each member is counted once in every vote, by their own whip, loyalty and district. Ballot's
+  // claims then say when they rebel.
+  claim procedure.is_night_counted(result, old house, orders)
 
   // All of the paper is taken, in the order that it was tabled.
   claim result.bills.map(taken => taken.bill) == paper.bills
@@ -163,23 +161,39 @@ pub fn hold(edit house: House, paper: Paper, orders: Orders) -> Sitting {
     taken.amendments.map(done => done.amendment) == taken.bill.amendments
   }
 
-  // Nothing else is put to a vote, such as a question that was withdrawn.
-  claim every question: Number, count: Division {
-    if result.has_vote(question, count) { paper.has(question) }
-  }
-
-  // Each member is counted once in every vote, by their own whip, loyalty and district.
-  claim procedure.is_night_counted(result, old house, orders)
-  claim result.confidence.ballots.size == (old house).members.size
-  claim every taken in result.bills { all_count_everyone(taken, old house) }
-
+  // An amendment falls if an earlier one removed its clause, and never without a cause.
   claim every taken in result.bills { falls_once_removed(taken.amendments) }
   claim every taken in result.bills { only_falls_for_cause(taken.amendments) }
 
   // Each majority has its effect, and nothing else does.
   claim every taken in result.bills { procedure.is_amended_as_voted(taken) }
   claim house.laws == laws_after((old house).laws, result.bills)
-  claim result.laws == house.laws
+
+  // A government falls just when a majority is against it. Another party then takes office, at the
+  // head of the largest coalition that kept its word.
+  claim (result.successor is none) == (result.confidence.ayes >= result.confidence.noes)
+  claim result.successor != some(result.government) and house.government < house.parties.size
+  claim procedure.is_office_settled(result, old house, orders)
+
+  // Each promise is published once, with the right verdict.
+  claim result.promises.map(judged => judged.promise)
+    == procedure.all_promised(orders, (old house).government, paper.confidence)
+  claim every judged in result.promises {
+    procedure.is_judged_fairly(judged, result, (old house).members)
+  }
+
+  // 2. What the store needs. The record is this paper's, and the house's laws, government and
+  // tallies are as the record says.
+  claim result.day == paper.day and result.confidence_number == paper.confidence
+  claim audit.agrees_with_house(result, old house, house)
+
+  // 3. The harms. These follow from the claims above, but use nothing from procedure.stet, and so
+  // would catch a slip that it shared with the code.
+
+  // Nothing that's off the paper is put to a vote, such as a question that was withdrawn.
+  claim every question: Number, count: Division {
+    if result.has_vote(question, count) { paper.has(question) }
+  }
 
   // No clause gets into a bill, or into law, without a majority.
   claim every taken in result.bills {
@@ -201,15 +215,6 @@ pub fn hold(edit house: House, paper: Paper, orders: Orders) -> Sitting {
     }
   }
 
-  // A government falls just when a majority is against it, and then another party takes office.
-  claim result.government == (old house).government
-  claim (result.successor is none) == (result.confidence.ayes >= result.confidence.noes)
-  claim house.government == (result.successor else (old house).government)
-  claim result.successor != some(result.government) and house.government < house.parties.size
-
-  // Office goes to the largest coalition that kept its word.
-  claim procedure.is_office_settled(result, old house, orders)
-
   // No party is made a partner unless both leaders agreed to it, and a fallen one doesn't stay on.
   claim not house.partners.has(house.government) and not house.partners.has(result.government)
   claim every partner in house.partners {
@@ -217,40 +222,10 @@ pub fn hold(edit house: House, paper: Paper, orders: Orders) -> Sitting {
       or any sent in orders.invitations { sent.from == house.government and sent.to == partner }
   }
 
-  claim result.day == paper.day and result.confidence_number == paper.confidence
-  claim result.promises.map(judged => judged.promise)
-    == procedure.all_promised(orders, (old house).government, paper.confidence)
-  claim every judged in result.promises {
-    procedure.is_judged_fairly(judged, result, (old house).members)
-  }
-
-  claim audit.agrees_with_house(result, old house, house)
-
-  var bills = List<TakenBill>()
-  for bill in paper.bills {
-    invariant house.members == (old house).members and house.parties == (old house).parties
-    invariant house.partners == (old house).partners
-    invariant house.laws == laws_after((old house).laws, bills)
-    invariant procedure.are_bills_counted(bills, benches(old house, orders), (old house).laws)
-
-    bills.push(take_bill(edit house, bill, orders))
-  }
-
+  bills = take_bills(edit house, paper, orders)
   government = house.government
   confidence = put_confidence(house, orders, paper.confidence)
-  whips = party_whips(house, orders, paper.confidence, Motion.of_confidence(house))
-  var successor: PartyId? = none
-  if confidence.noes > confidence.ayes {
-    incoming = coalition.successor(house, orders.invitations, whips)
-    house.government = incoming.leader
-    house.partners = incoming.partners
-    successor = incoming.leader
-  } else {
-    house.partners = coalition.loyal_partners(house, orders.invitations, whips)
-    house.parties[government].nights_in_office.push(paper.day)
-    count_night_as_partner(edit house.parties, house.partners, paper.day)
-  }
-
+  successor = settle_office(edit house, paper, orders, confidence)
   var record = Sitting {
     day: paper.day,
     bills,
@@ -263,12 +238,31 @@ pub fn hold(edit house: House, paper: Paper, orders: Orders) -> Sitting {
   }
 
   // Members hear of these once the votes are published, so they count from the next sitting.
-  record.promises = orders.all_promises(government, paper.confidence).map(promise => {
-    JudgedPromise { promise, verdict: judge(promise, record, house) }
-  })
-
+  record.promises = judge_promises(record, house, orders)
   count_broken_promises(edit house.parties, record.promises)
   record
+}
+
+// Returns the party that takes office, if the government has fallen. Otherwise those who stay in
+// office are credited with the night.
+fn settle_office(
+  edit house: House,
+  paper: Paper,
+  orders: Orders,
+  confidence: Division,
+) -> PartyId? {
+  whips = party_whips(house, orders, paper.confidence, Motion.of_confidence(house))
+  if confidence.noes > confidence.ayes {
+    incoming = coalition.successor(house, orders.invitations, whips)
+    house.government = incoming.leader
+    house.partners = incoming.partners
+    return incoming.leader
+  }
+
+  house.partners = coalition.loyal_partners(house, orders.invitations, whips)
+  house.parties[house.government].nights_in_office.push(paper.day)
+  count_night_as_partner(edit house.parties, house.partners, paper.day)
+  none
 }
 
 fn count_night_as_partner(edit parties: List<Party>, partners: [PartyId], night: Day) {
@@ -307,6 +301,11 @@ spec fn are_blamed(was: [Party], now: [Party], promises: [JudgedPromise]) -> Boo
   }
 }
 
+fn judge_promises(record: Sitting, house: House, orders: Orders) -> List<JudgedPromise> {
+  orders.all_promises(record.government, record.confidence_number)
+    .map(promise => JudgedPromise { promise, verdict: judge(promise, record, house) })
+}
+
 // It goes by the whip that was published for the party's members.
 fn judge(promise: Promise, record: Sitting, house: House) -> Verdict {
   claim procedure.is_judged_fairly(
@@ -322,10 +321,24 @@ fn judge(promise: Promise, record: Sitting, house: House) -> Verdict {
   if promise.is_kept_by(count.ballots[seat].influences.whip) { :kept } else { :broken }
 }
 
+// Each bill that's carried is enacted before the next is taken.
+fn take_bills(edit house: House, paper: Paper, orders: Orders) -> List<TakenBill> {
+  var bills = List<TakenBill>()
+  for bill in paper.bills {
+    invariant house.members == (old house).members and house.parties == (old house).parties
+    invariant house.partners == (old house).partners
+    invariant house.laws == laws_after((old house).laws, bills)
+    invariant procedure.are_bills_counted(bills, benches(old house, orders), (old house).laws)
+
+    bills.push(take_bill(edit house, bill, orders))
+  }
+
+  bills
+}
+
 fn take_bill(edit house: House, bill: Bill, orders: Orders) -> TakenBill {
   claim result.bill == bill and result.amendments.map(done => done.amendment) == bill.amendments
   claim house.members == (old house).members and house.government == (old house).government
-  claim all_count_everyone(result, house)
   claim house.parties == (old house).parties and house.partners == (old house).partners
   claim procedure.is_bill_counted(result, benches(old house, orders), (old house).laws)
   claim falls_once_removed(result.amendments) and only_falls_for_cause(result.amendments)
@@ -357,7 +370,6 @@ fn take_amendments(
   orders: Orders,
 ) -> (List<TakenAmendment>, List<Clause>) {
   claim result.0.map(taken => taken.amendment) == bill.amendments
-  claim every taken in result.0 { counts_everyone(taken.outcome, house) }
   claim procedure.are_amendments_counted(result.0, benches(house, orders), house.laws, bill.clauses)
   claim falls_once_removed(result.0) and only_falls_for_cause(result.0)
   claim result.1 == text_after(bill.clauses, result.0)
@@ -429,7 +441,6 @@ fn put_question(
   motion: Motion,
   stakes: Stakes,
 ) -> Division {
-  claim result.ballots.size == house.members.size
   claim procedure.is_roll_call(result, benches(house, orders), question, motion, match stakes {
     :change(from, to) => procedure.gains(house.members, from, to)
     :confidence(laws) => procedure.contentment(house.members, laws)
