@@ -2,6 +2,7 @@
 import error
 import server/http { Response, SignedIn }
 import server/saved_state { Tx }
+import server/store
 import ./access { Viewer }
 import ./chamber_routes
 import ./deal_routes { Offer }
@@ -195,41 +196,46 @@ pub fn secrets_change_no_write(
   found_a = outcome(() => access.writer_for(a, tx, id))
   found_b = outcome(() => access.writer_for(b, tx, id))
   :replied(viewer) = found_a else return proof_only(identical(found_a, found_b))
+
+  // The caller's own whips, deals and invitations are the same in both states. So a move that reads
+  // no other secrets acts alike in both, and needs no step below.
   proof access.same_secrets(viewer, a, b)
   first = outcome(() => write_reply(edit a, viewer, sent))
   second = outcome(() => write_reply(edit b, viewer, sent))
-  prove look_alike(a, b, tx.user_id) by {
-    prove if sent is :withdrawal_or_ruling(_) {
-      identical(first, second) and identical(a.papers, b.papers)
+
+  // A withdrawal or a ruling also goes through other parties' deals, which differ between the
+  // states. Any new move that edits rows which its caller can't see needs steps like these.
+  prove if sent is :withdrawal_or_ruling(_) { look_alike(a, b, tx.user_id) } by {
+    // Only the paper decides whether it's refused and which questions go, and that's public.
+    prove identical(first, second) and identical(a.papers, b.papers)
+
+    // It makes the caller a party to no more deals, so only those that they were in matter.
+    prove every key: (Text, Text) {
+      (if is_party_to(a, key, tx.user_id) { is_party_to(old a, key, tx.user_id) })
+        and if is_party_to(b, key, tx.user_id) { is_party_to(old b, key, tx.user_id) }
     }
 
-    prove if sent is :withdrawal_or_ruling(_) {
-      every key: (Text, Text) {
-        (if is_party_to(a, key, tx.user_id) { is_party_to(old a, key, tx.user_id) })
-          and if is_party_to(b, key, tx.user_id) { is_party_to(old b, key, tx.user_id) }
+    // A deal's fate doesn't depend on the others, so one that both states had is left with the same
+    // contents and owner in both.
+    prove every key: (Text, Text) {
+      if identical((old a).deals.row(key), (old b).deals.row(key)) {
+        contents(a.deals.row(key)) == contents(b.deals.row(key))
+          and a.deals.row(key)?.owner == b.deals.row(key)?.owner
       }
     }
 
-    prove if sent is :withdrawal_or_ruling(_) {
-      every key: (Text, Text) {
-        if identical((old a).deals.row(key), (old b).deals.row(key)) {
-          contents(a.deals.row(key)) == contents(b.deals.row(key))
-            and a.deals.row(key)?.owner == b.deals.row(key)?.owner
-        }
+    // Those two are all that a Private row has, and `look_alike` compares whole rows.
+    prove every key: (Text, Text) {
+      if identical((old a).deals.row(key), (old b).deals.row(key)) {
+        identical(a.deals.row(key), b.deals.row(key))
       }
     }
-
-    prove if sent is :withdrawal_or_ruling(_) {
-      every key: (Text, Text) {
-        if identical((old a).deals.row(key), (old b).deals.row(key)) {
-          identical(a.deals.row(key), b.deals.row(key))
-        }
-      }
-    }
-
-    cases sent
   }
 
+  // The other moves are read from their own code.
+  prove look_alike(a, b, tx.user_id) by { cases sent }
+
+  // A reply may read the caller's secrets after the move, as a whip's forecast does.
   proof access.same_secrets(viewer, a, b)
   prove identical(first, second) by { cases sent }
   proof_only(
@@ -252,52 +258,44 @@ pub fn secret_write_leaves_no_trace(
 
   viewer = access.writer_for(state, tx, id) catch _ { return proof_only(true) }
   _ = write_reply(edit state, viewer, sent) catch _ {}
+
+  // Every move is made in the chamber that was asked for, and leaves each party with its leader.
   prove viewer.chamber_id() == id and identical(state.chambers, (old state).chambers)
-  prove if sent is :offer_acceptance(deal) and contents(state.deals.row((id, deal))) is some(now) {
-    contents((old state).deals.row((id, deal))) is some(was)
-      and was.offered == now.offered
-      and was.asked == now.asked
+
+  // Who sees a deal or an invitation depends on what's in its row, so a move that saves one needs a
+  // step. A whip needs none, since its key says whose it is, and nor does removing a row.
+  prove if sent is :offer(row, _) | :offer_acceptance(row) {
+    key = (id, row)
+    is_seen = is_party_to(old state, key, other) or is_party_to(state, key, other)
+    is_unseen_change((old state).deals, state.deals, key, is_seen)
+  } by {
+    cases sent
   }
 
-  prove if sent is :offer_acceptance(deal) { not is_party_to(state, (id, deal), other) }
-  prove if sent is :offer(deal, _) {
-    identical(state.deals, (old state).deals) or not is_party_to(state, (id, deal), other)
+  prove if sent is :invitation(row, _) | :invitation_acceptance(row) {
+    key = (id, row)
+    is_seen = is_host_or_guest(old state, key, other) or is_host_or_guest(state, key, other)
+    is_unseen_change((old state).invitations, state.invitations, key, is_seen)
+  } by {
+    cases sent
   }
 
-  prove if sent is :offer(deal, _) {
-    identical(state.deals, (old state).deals) or (old state).deals.row((id, deal)) is none
-  }
-
-  prove if sent is :offer(deal, _) | :offer_acceptance(deal) {
-    state.deals.differs_only_at((old state).deals, (id, deal))
-  }
-
-  prove if sent is :invitation_acceptance(asked)
-      and contents(state.invitations.row((id, asked))) is some(now) {
-    contents((old state).invitations.row((id, asked))) is some(was)
-      and was.from == now.from
-      and was.to == now.to
-  }
-
-  prove if sent is :invitation_acceptance(asked) { not is_host_or_guest(state, (id, asked), other) }
-  prove if sent is :invitation(asked, _) {
-    identical(state.invitations, (old state).invitations)
-      or not is_host_or_guest(state, (id, asked), other)
-  }
-
-  prove if sent is :invitation(asked, _) {
-    identical(state.invitations, (old state).invitations)
-      or (old state).invitations.row((id, asked)) is none
-  }
-
-  prove if sent is :invitation(asked, _) | :invitation_acceptance(asked) {
-    state.invitations.differs_only_at((old state).invitations, (id, asked))
-  }
-
+  // The rest is read from each move's own code.
   prove look_alike(old state, state, other) by { cases sent }
   proof_only(look_alike(old state, state, other))
 }
 
+// Either the move was refused, or it changed just one row, which the bystander never sees.
+spec fn is_unseen_change<T: store.Row + Copy + Owned>(
+  was: store.Table<(Text, Text), T>,
+  now: store.Table<(Text, Text), T>,
+  key: (Text, Text),
+  is_seen: Bool,
+) -> Bool {
+  identical(now, was) or (now.differs_only_at(was, key) and not is_seen)
+}
+
+// Whether the move has to be kept from `other`. A new secret move says here who may know of it.
 spec fn is_hidden_from(state: State, id: Text, sent: Write, other: Text) -> Bool {
   match sent {
     :whip(_, _) => true
