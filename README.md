@@ -1,40 +1,83 @@
 # A Majority by Friday
 
-A parliamentary game for a class, as a JSON service over HTTP. A teacher is the speaker of an
-invented chamber, and each visitor leads a party. By day the leaders table bills and amendments,
-strike deals, form coalitions and whip their members. Each night the service holds the votes and
-publishes them. The party with the highest score after Friday's sitting wins.
+This is a parliamentary game for a class, which runs as a JSON service over HTTP. A teacher is the
+speaker of an invented chamber, and each pupil leads a party. By day the leaders propose laws, strike
+deals and tell their members how to vote. The members are simulated, and may rebel if their districts
+want something else badly enough. Each night the service holds the votes and publishes them. The
+party with the highest score after Friday wins.
 
-## Running it
+The game borrows these words from parliament:
+
+- A **bill** is a proposed law, made of ready-written clauses. An **amendment** is a change to a bill.
+- To **table** a bill or an amendment is to put it forward for a vote. The party that does so is its
+  **mover**.
+- A **question**, or motion, is anything that's put to a vote, and each has a number. It's a bill, an
+  amendment, or the nightly **vote of confidence** on whether the government stays in office.
+- **The paper** is the list of tonight's questions.
+- A **whip** is a leader's instruction to their members on how to vote on one question. **Aye** means
+  yes, and a member who votes against the whip **rebels**.
+- A **sitting** is one night's voting.
+- A **ruling** is the speaker's decision to take a bill or an amendment off the paper.
+
+## Playing a first day
+
+Build the server, and start it:
 
     stet build
     tmp/main
 
-It listens on 127.0.0.1:8080 and keeps its data in data/. Set `HOST`, `PORT` and `DATA` to change
-those, and `HOSTS` to the names that it's called by. This plays a first day, from another shell:
+Then run this in another shell. It needs curl and Python, and a server where its three names are
+still free.
 
 ```sh
 field() { python3 -c "import json, sys; print(json.load(sys.stdin)['$1'])"; }
+rows() { python3 -c "import json, sys; [print('$2'.format(**row)) for row in json.load(sys.stdin)['$1']]"; }
 join() { curl -s 127.0.0.1:8080/join --json "{\"name\":\"$1\",\"password\":\"a long password\"}" | field token; }
-as() { curl -s -w '\n' -H "Authorization: Bearer $1" -X "$2" "127.0.0.1:8080$3" ${4:+--json "$4"}; }
+as() { curl -s -H "Authorization: Bearer $1" -X "$2" "127.0.0.1:8080$3" ${4:+--json "$4"}; }
 
+# Tess sets up a chamber. Ann and Bo use its code to found parties, and she opens it.
 tess=$(join tess) ann=$(join ann) bo=$(join bo)
 made=$(as $tess POST /chambers '{"name":"Class 9B"}')
 c=/chambers/$(echo "$made" | field id) code=$(echo "$made" | field code)
-as $ann POST /parties "{\"code\":\"$code\",\"name\":\"Amber\"}"
-as $bo POST /parties "{\"code\":\"$code\",\"name\":\"Blue\"}"
-as $tess POST $c/opening '{"seed":1}'
+as $ann POST /parties "{\"code\":\"$code\",\"name\":\"Amber\"}" > /dev/null
+as $bo POST /parties "{\"code\":\"$code\",\"name\":\"Blue\"}" > /dev/null
+as $tess POST $c/opening '{"seed":1}' > /dev/null
 
-# Question 1 is tonight's vote of confidence, so the bill is 2 and the amendment is 3.
-as $ann POST $c/bills '{"title":"Fresh Air","clauses":["free_buses","wind_farms"]}'
-as $bo POST $c/amendments '{"bill":2,"change":{"replace":["free_buses","park_and_ride"]}}'
+# Question 1 is tonight's vote of confidence, so Ann's bill is 2 and Bo's amendment is 3.
+as $ann POST $c/bills '{"title":"Fresh Air","clauses":["free_buses","wind_farms"]}' > /dev/null
+as $bo POST $c/amendments '{"bill":2,"change":{"replace":["free_buses","park_and_ride"]}}' > /dev/null
+
+# Bo offers to back the bill if Ann backs the amendment. She accepts, but he whips against it.
 deal=$(as $bo POST $c/deals '{"party":"Amber","we":{"question":2,"vote":"aye"},"they":{"question":3,"vote":"aye"}}' | field id)
-as $ann POST $c/deals/$deal/acceptance
-as $bo PUT $c/questions/2/whip '{"whip":"no"}'  # Bo goes back on his word.
+as $ann POST $c/deals/$deal/acceptance > /dev/null
+as $bo PUT $c/questions/2/whip '{"whip":"no"}' > /dev/null
 
-as $tess POST $c/sittings '{"day":"monday"}'  # Or wait for the night.
-as $ann GET $c/standings
+# Tess holds the sitting without waiting for the night, and Ann reads what happened.
+as $tess POST $c/sittings '{"day":"monday"}' > /dev/null
+as $ann GET $c/sittings/monday | rows bills '{title}: {result} by {tally[ayes]} to {tally[noes]}'
+as $ann GET $c/sittings/monday | rows promises '{by} promised {vote} on {question}: {verdict}'
+as $ann GET $c/standings | rows parties '{place}. {party}: {score[total]} points'
 ```
+
+It prints this:
+
+```text
+Fresh Air: carried by 12 to 8
+Blue promised aye on 2: broken
+Amber promised aye on 3: kept
+1. Blue: -48 points
+2. Amber: -74 points
+```
+
+Ann kept her word, and Bo's amendment was carried. Bo broke his, which cost him 30 points and didn't
+even stop the bill, since four of his members rebelled. So `wind_farms` and `park_and_ride` are now
+law. Blue also lost the vote of confidence, and Amber governs on Tuesday. Both scores are below 0
+because most of the districts' petitions are still unanswered.
+
+## Running it for a class
+
+The server listens on 127.0.0.1:8080 and keeps its data in data/. Set `HOST`, `PORT` and `DATA` to
+change those, and set `HOSTS` to the names that it's called by.
 
 ### Teachers
 
@@ -52,16 +95,18 @@ With no key, anyone who signs up may set up chambers, so the server only starts 
 loopback address and has no `HOSTS`. Set a key before you put a proxy in front of such a server. It
 never starts with a key that's too short, or empty.
 
-**Memory.** Allow 64 MB, plus 40 MB for each chamber, and set `STET_MEMORY` to that. So it's `104M`
+### Memory
+
+Allow 64 MB, plus 40 MB for each chamber, and set `STET_MEMORY` to that. So it's `104M`
 for one chamber, `144M` for two, `184M` for three and `464M` for ten. Count a chamber until a day
-after its speaker deletes it, even if its game is over. A speaker may have 20. With too little memory,
-sittings and sign-ins get 503 or 507, for every class.
+after its speaker deletes it, even if its game is over. A speaker may have 20 chambers. With too
+little memory, sittings and sign-ins get 503 or 507, for every class.
 
 The rule was measured with 1, 2, 3 and 10 chambers of 40 parties. They had the longest names, a full
 paper and every whip, deal and invitation each day, and every leader had used all of their
 idempotency keys (below). A whole class could still log in at once.
 
-**Sign-up stays open,** so that pupils can join. Anyone who can reach the server can make accounts,
+Sign-up stays open, so that pupils can join. Anyone who can reach the server can make accounts,
 and those take memory too.
 
 ## The rules
@@ -72,8 +117,9 @@ and those take memory too.
   between words. They can differ by letters that look alike, such as a Latin and a Cyrillic A, or by
   a space within a word, as in "Am ber". The speaker can remove such a party, but only before opening.
   A character is *invisible* if Unicode calls it a format character (Cf) or default ignorable, or if
-  it's the Khitan filler, U+16FE4. Accents are visible, so "Rose" and "Rosé" are two names. A new name
-  or title needs a visible character, but those that are already saved play on.
+  it's the Khitan filler, U+16FE4. Accents are visible, so "Rose" and "Rosé" are two names. A name or a
+  title has 1 to 80 characters. A new one needs a visible character, but those that are already saved
+  play on.
 - **Petitions.** There are eight topics, each with two opposed clauses and a compromise. Every
   district sends two petitions on Monday, and about half send another on each later day. A petition
   asks for a clause, with a strength of 1 to 5. Each point of strength adds 3 to the district's
@@ -82,7 +128,7 @@ and those take memory too.
   three amendments, which add, strike or replace a clause. A new law repeals the old one on its topic.
 - **The sitting.** Bills are taken in the order that they were tabled: first a bill's amendments, in
   order, and then the bill as amended. An amendment falls without a vote if an earlier one removed
-  its clause, or added one on its topic. A motion needs more ayes than noes.
+  its clause, or added one on its topic. A bill or an amendment needs more ayes than noes.
 - **The next sitting.** If the speaker holds a sitting over 12 hours before the time that was set,
   that time stands for the next one. So set a distant date to hold every sitting in a lesson.
   Otherwise the next is at that time of day, on the first day that puts it over 12 hours away.
@@ -95,11 +141,14 @@ and those take memory too.
   the pressure the other way is greater than their loyalty. On a free vote they follow the pressure.
   A leader who gives no whip keeps their promise, or else is for their own motion, or else allows a
   free vote. Challengers and partners have their own defaults on confidence (below).
-- **Deals.** A deal swaps two promises about today's whips. A party may have ten offers a day. Whips
-  and deals are secret until the sitting. Each promise that a leader breaks costs each of their
-  members 3 loyalty, from the next day on. An offer gets 409 `already_offered` if the two parties
-  have an open offer or a deal with the same two promises, whichever of them proposed it. One that
-  was withdrawn or turned down may be made again.
+- **Deals.** A deal swaps two promises about today's whips. A party may have ten offers a day. An
+  offer gets 409 `already_offered` if the two parties have an open offer or a deal with the same two
+  promises, whichever of them proposed it. One that was called off or turned down may be made again.
+- **Promises.** A promise is `kept` or `broken` by the leader's whip, whatever the rebels do, and has
+  `lapsed` if its question gets no vote (but see Withdrawing). Each promise that a leader breaks costs
+  each of their members 3 loyalty, from the next day on.
+- **Secrets.** Whips, deals and invitations are secret until the sitting, even from the speaker. An
+  offer or an invitation that's never accepted is never published.
 - **Score.** A party gets ten times its districts' average mood, 15 for each night that it survives
   as the governing party (60 on Friday), 10 for each as a partner (40 on Friday), and −30 for each
   broken promise.
@@ -204,11 +253,11 @@ Below, `…` is `/chambers/:id`, and "all" is that chamber's speaker and leaders
 | `GET …/questions/:number/forecast` | leader | How your own members would vote, if it were put first |
 | `GET …/deals`, `POST …/deals` | leader | `{party, we: {question, vote}, they: {question, vote}}` |
 | `POST …/deals/:deal/acceptance` | leader | Accepts an offer |
-| `DELETE …/deals/:deal` | leader | Withdraws an offer, or turns one down |
+| `DELETE …/deals/:deal` | leader | Calls off an offer, or turns one down |
 | `GET …/invitations`, `POST …/invitations` | leader | `{party}`. Lists yours, oldest first, or asks that party to govern under yours |
 | `POST …/invitations/:invitation/acceptance` | leader | Accepts an invitation |
-| `DELETE …/invitations/:invitation` | leader | Withdraws an open invitation, or turns one down |
-| `POST …/removals` | speaker | `{party}`. Removes a party, before the chamber opens |
+| `DELETE …/invitations/:invitation` | leader | Calls off an open invitation, or turns one down |
+| `POST …/removals` | speaker | `{party}`. Removes a party, before the chamber opens, and changes the `code` |
 | `POST …/opening` | speaker | `{first_sitting?, seed?}`. Elects the house. It sits daily at that time, or at midnight UTC |
 | `DELETE …/questions/:number` | speaker | Rules a bill or an amendment out of order |
 | `POST …/sittings` | speaker | `{day}`. Holds today's sitting now, so a week can fit in a lesson |
@@ -227,115 +276,140 @@ the first reply was too large to keep, the repeat gets 409 `already_done`.
 - **Whips and acceptances ignore the header,** as do signing up, logging in and logging out. They use
   up no key, and run each time. So a late retry of a whip replaces a newer whip on that question.
 
-## What's proved, and what isn't
+## What's proved, and what's only tested
 
-**Proved of every sitting that's saved,** whichever route or job saves it:
-- Every vote has one ballot for each seat, and each ballot is in exactly one of the three totals.
-- A ballot has its own member's loyalty and pressure, worked out as above from the laws and the bill
-  as they then stood. Its whip is the one saved for their party, or else the default above.
-- A member rebels only if that pressure outweighs that loyalty, and always follows such pressure.
-  On a free vote they follow any pressure, and abstain if there's none.
-- Every bill and amendment on the paper is taken, in order. An amendment falls if an earlier one to
-  its bill removed its clause, and never falls unless an earlier one on its topic was carried. That
-  it falls once an earlier one has added a clause on its topic is only tested.
-- Bills and laws change by just the motions that had more ayes than noes. So a carried bill is
-  enacted, and a law is lost only to a later carried bill on its topic.
-- A government falls exactly when it has more noes than ayes, and a different party takes office.
-- If it survives, its partners are the parties that were whipped `aye` and either were partners
-  already or accepted its invitation.
-- If it falls, office goes to the largest coalition that kept its word, with ties settled as above.
-  If there's no such coalition, one party takes office alone.
-- The promises that it publishes are those of the accepted deals and then of the accepted
-  invitations, once each. A promise is broken if its maker withdrew its question. Any other lapses
-  if its question got no vote, is kept if the party was whipped as promised, and is broken if not.
-- The laws, the government, its partners, the broken promises and the nights in office change as its
-  record says, and the chamber moves on to the next day, or ends after Friday.
+A rule that's *proved* has been checked by the compiler for every possible input. One that's *only
+tested* has been tried on examples.
 
-**Proved of every route and job,** and also checked at every save:
-- A published sitting never changes, short of its chamber's being deleted, so no day sits twice.
-- Once elected, a house changes only with a sitting, and its members keep their seats and parties.
-  No petition is lost or changed.
-- Only a party's leader sets its whips, makes its promises or tables business in its name.
-  Nobody can reword or reorder what's been tabled.
-- Before the sitting, only its mover or the speaker can take a bill or an amendment off the paper.
-  Its number never comes back, and a sitting votes only on what's on the paper.
-- Nobody else can remove your whip, and no third party can remove an open offer, while the questions
-  concerned are on the paper. A mover can still clear both by withdrawing their question, and then
-  table the same words again.
-- An accepted deal ends only with the sitting, the speaker's ruling on one of its questions, or the
-  chamber's deletion. A withdrawal never ends one.
-- A leader who takes a question off the paper has each of their promises about it marked to be
-  broken. Nothing else marks a promise, or takes a mark off.
-- Only a party's leader sends an invitation in its name, and only the invited leader accepts it.
-  Only those two can end it, and only while it's open. Otherwise it lasts until the sitting, or until
-  the chamber is deleted.
-- A party that has accepted an invitation can't send one or accept another, and a party with one out
-  can't accept.
-- A chamber keeps its speaker, who alone deletes it, or removes a party before it opens. Nobody
-  takes over a party, and only its leader can step down.
-- A chamber keeps its name, and its code changes only when its speaker removes a party.
-- No new offer has the same two promises as an open offer or a deal.
-- Only the speaker moves a sitting. A game doesn't end midweek, or start again, short of deletion.
-- Holding a sitting never sets the next for before the time that had been set.
-- No whip, deal or invitation outlasts its day's sitting, and a deleted chamber leaves no row in the
-  game's tables.
+SPEC.md's three rules are proved of every sitting that's saved:
 
-**Proved of requests:**
-- Where the server has a key, its check accepts that and nothing else. No code outside
-  src/state.stet can add a chamber without passing the check.
-- A bill or an amendment is saved with the words that were sent, in the name of the sender's party.
+1. **Each member is counted exactly once in every vote.** A vote has one ballot for each seat, and
+   each ballot is in exactly one of the three totals.
+2. **An amendment falls without a vote if an earlier one removed the clause it changes.** It never
+   falls unless an earlier amendment to its bill, on the same topic, was carried.
+3. **A member rebels only when the recorded pressure from home outweighs their loyalty.** They always
+   follow such pressure. Both numbers are their own, and are worked out as above from the laws and the
+   bill as they then stood.
+
+### Votes and laws
+These are proved:
+- A member's whip is the one that was saved for their party, or else the default above. On a free
+  vote they follow any pressure, and abstain if there's none.
+- Only a party's leader sets its whips. Nobody else can lift one while its question is on the paper.
+- A sitting takes every bill and amendment on the paper in order, and votes on nothing that isn't there.
+- Bills and laws change by just the motions that had more ayes than noes.
+- The laws, the government, its partners, the broken promises and the nights in office change only
+  with a sitting, and as its record says. Members keep their seats, parties and petitions.
+
+Elections, new petitions, forecasts and scores are only tested, and so is saving a whip as it was sent.
+
+### Tabling and withdrawing
+These are proved:
+- Only a party's leader tables business in its name. It's saved with the words that they sent, and
+  nobody can reword or reorder it.
+- Before the sitting, only its mover or the speaker can take a question off the paper. Just that
+  question goes, with any amendments to it, and its number never comes back.
 - While the chamber is in session, a leader can withdraw their own amendment, or their own bill if no
   rival has an amendment to it, and nothing else. A refused withdrawal changes nothing.
-- A withdrawal or a ruling takes just that question off the paper, with any amendments to it. The
-  rest keeps its words and its order.
 
-**Proved of replies:**
-- A published vote shows each member beside their own seat's ballot, with the recorded totals.
-- Every field of a night's summary is as recorded: who moved what, the titles and clauses, the
-  results and totals, the laws, the promises, the government's fate and the partners.
-- A chamber's page has its own name and parties, and its code for the speaker alone. The paper has
-  each question's mover and words, a deal has its partner and terms, and an invitation has its
-  parties and status.
+The daily limits are only tested, as is the rule that an amendment has to fit its bill, or falls once
+an earlier one has added a clause on its topic. So is which refusal a withdrawal gets, and that it
+frees the day's allowance and clears the question's whips and open offers.
+
+### Deals and promises
+These are proved:
+- Only a party's leader makes its promises, and no new offer repeats an open offer or a deal.
+- No third party can end an open offer while its questions are on the paper. An accepted deal ends
+  only with the sitting, a ruling on one of its questions, or the chamber's deletion.
+- A sitting publishes the promises of the accepted deals and then of the accepted invitations, once
+  each. A promise is broken if its maker withdrew its question. Any other lapses if its question got
+  no vote, is kept if the party was whipped as promised, and is broken if not.
+
+The limit of ten offers is only tested, and so is saving an offer as it was sent.
+
+### Governments and coalitions
+These are proved:
+- Only a party's leader sends an invitation in its name, and only the invited leader accepts it. Only
+  those two can end it, and only while it's open. Otherwise it lasts until the sitting, or until the
+  chamber is deleted.
+- A party that has accepted an invitation can't send one or accept another, and a party with one out
+  can't accept.
+- A government falls exactly when it has more noes than ayes, and a different party takes office.
+  That party leads the largest coalition that kept its word, with ties settled as above, or governs
+  alone if there's no such coalition.
+- If the government survives, its partners are the parties that were whipped `aye` and either were
+  partners already or accepted its invitation.
+
+Which party is next in line is only tested. So is which refusal an invitation gets, and that
+`in_office` and `already_invited` are given at all.
+
+### The week
+These are proved:
+- Each sitting moves the chamber on to the next day, or ends the game after Friday. No whip, deal or
+  invitation outlasts it.
+- Unless its chamber is deleted, a published sitting never changes, so no day sits twice. Nor does a
+  game end midweek, or start again.
+- Only the speaker moves a sitting, and holding one never sets the next for before the time that had
+  been set.
+
+That only the speaker holds a sitting early is checked at every save, and isn't proved. It's only
+tested that a sitting is held when it's due, even with crashes and a bad disk, and that a distant
+date stays the very time of the next one.
+
+### Chambers and accounts
+These are proved:
+- Where the server has a key, its check accepts that and nothing else. No code outside src/state.stet
+  and src/rules/ can add a chamber without passing the check.
+- A chamber keeps its name and its speaker, who alone deletes it, or removes a party before it opens.
+  Its code changes only with such a removal.
+- Nobody takes over a party, and only its leader can step down.
+- A deleted chamber leaves no row in the game's tables.
+
+The limit of 20 chambers is checked at every save, and isn't proved. It's only tested that parties'
+names differ visibly, that a party is found by its name, and that a deleted account leaves all of its
+chambers. So is reading the key, refusing to start without it, and keeping it out of replies, logs
+and saved data, though the compiler lets only src/teachers.stet read the operator's copy.
+
+### Secrecy
+These are proved for every caller, including the speaker and the other party to a deal or an
+invitation:
 - No `GET` of a chamber or its pages depends on another party's whips, or on deals or invitations
   that the caller isn't in. Nor does the reply to a whip, an offer, an invitation, an acceptance, a
-  withdrawal, a bill, an amendment or a ruling, even if it's a refusal. This holds for every caller,
-  including the speaker and the other party to a deal or an invitation.
+  calling off, a bill, an amendment, a withdrawal or a ruling, even if it's a refusal.
 - A whip, a deal or an invitation changes nothing that those outside it can read before the sitting.
 - The check that admits people to a chamber gives an outsider the 404 that a missing chamber gets.
 
-**Where the proofs stop.** They trust Stet's store and sign-in, and say nothing of a call that
-panics, or of rows that were saved before a rule was written. The proofs of requests and replies
-cover the functions that the routes call. They trust each route to pass on its real caller and what
-was sent, and to send back the function's answer.
+src/secrecy.stet says which routes those proofs cover, and is proved to list every route. They leave
+out the time that's in a new deal's or invitation's id. They also leave out how long a reply takes,
+which grows with the number of deals and invitations in the chamber.
 
-src/secrecy.stet says which routes the secrecy proofs cover, and is proved to list every route. Those
-proofs leave out the time that's in a new deal's or invitation's id. They also leave out how long a
-reply takes, which grows with the number of deals and invitations in the chamber.
+Secrecy on the other routes, and after a sitting, is only tested. Whole servers with and without a
+secret are compared, and each route is called from another class.
 
-**Only checked at every save:** only the speaker holds a sitting early, and a speaker has at most 20
-chambers.
+### Replies
+These are proved:
+- A published vote shows each member beside their own seat's ballot, with the recorded totals, and
+  every field of a night's summary is as recorded.
+- A chamber's page has its own name and parties, and its code for the speaker alone. The paper has
+  each question's mover and words, a deal has its partner and terms, and an invitation has its
+  parties and status.
 
-**Only tested:**
-- That a whip or an offer is saved as it was sent. The proofs of a sitting start from what's saved.
-- That valid requests are accepted, and that a sitting is held when it's due, even with crashes and
-  a bad disk.
-- That repeated moves stop adding to the store, that a retry does nothing twice, and the rule for
-  memory. `slow/run slow/*.stet` tries a flood of moves and that rule on the built server, and takes
+The rest of a reply is only tested, such as the members, the standings, the whips on your paper, a
+deal's status and a new bill's number. So is reading and writing JSON, and that the ids of deals and
+invitations are in the order that they were sent.
+
+### Where the proofs stop
+The proofs trust Stet's store and sign-in. They say nothing of a call that panics, or of rows that
+were saved before a rule was written. The proofs about sittings and about who may change what cover
+every route and job, and src/rules/ checks the latter again at every save. The proofs about requests
+and replies cover the functions that the routes call. They trust each route to pass on its real
+caller and what was sent, and to send back the function's answer.
+
+These are only tested:
+- Valid requests are accepted, even when leaders act at once or race a sitting, and in a full week
+  with 40 parties.
+- Generated weeks agree with a plain model of the withdrawals, the votes, the coalitions, the
+  succession and the scores.
+- A retry does nothing twice, repeated moves stop adding to the store, and the advised memory is
+  enough. `slow/run slow/*.stet` tries a flood of moves and that memory on the built server, and takes
   about 20 minutes.
-- That a distant date is saved as the very time of the next sitting, and not a later one.
-- The daily limits on bills, amendments and offers, and that an amendment has to fit its bill.
-- Elections, new petitions, forecasts, scores, which party is next in line, and that the ids of
-  deals and invitations are in the order that they were sent. Generated weeks are compared with a
-  plain model of the withdrawals, the votes, the coalitions, the succession and the scores.
-- Finding a party by its name, which refusal an invitation gets, and that `in_office` and
-  `already_invited` are given at all.
-- Which refusal a withdrawal gets, and that it frees the day's allowance and clears the question's
-  whips and open offers.
-- The members, the standings, and any part of a reply that isn't named above, such as the whips on
-  your paper, a deal's status or a new bill's number. Reading and writing JSON.
-- Reading the key from the settings and from a request, and refusing to start. That the key is in no
-  reply, log or saved data, though the compiler lets only src/teachers.stet read the operator's copy.
-- That parties' names differ visibly, and that a deleted account leaves all of its chambers.
-- Secrecy on the other routes, and after a sitting. Whole servers with and without a secret are
-  compared, and each route is called from another class.
-- Leaders who act at once or race a sitting, and a full week with 40 parties.
