@@ -1,14 +1,15 @@
 // Keeping outsiders out of a chamber.
 import server/scenarios
 import ./classroom {
-  Class, call_sitting, found_party, fresh_air, gather, open_class, opening, remove_party,
+  Class, call_sitting, found_party, fresh_air, gather, open_class, opening, remove_party, sign_up,
   strike_buses, swap_buses, with_server,
 }
 
 // The access test in main.tests can't reach every day, or every kind of amendment.
 test "all week, outsiders are refused the very requests that work for the class" with scenarios {
   with_server(() => {
-    Class { path, code, tess, ann, bo, dee, .. } = gather()
+    Class { path, code, tess, ann, bo, .. } = gather()
+    dee = sign_up("dee")
     other = open_class("other")
     expect found_party(dee, code, "Dusk").status() == 201
     expect remove_party(tess, path, "Dusk").status() == 200

@@ -31,7 +31,8 @@ test "a teacher who has 20 chambers has to delete one before setting up another"
 
 test "visitors join with the code, which only the speaker is shown" with scenarios {
   with_server(() => {
-    Class { path, code, tess, ann, dee, .. } = gather()
+    Class { path, code, tess, ann, .. } = gather()
+    dee = sign_up("dee")
     expect dee.get(path).status() == 404 and dee.get("/chambers").int_at("size") == 0
     expect found_party(dee, "AAAAAAAAAA", "Dusk").status() == 404
     expect found_party(dee, code, "amber").text_at("error") == "name_taken"
@@ -56,7 +57,8 @@ test "a chamber keeps its name and its code when a party is founded" with scenar
 
 test "of two visitors who ask for one name at once, only one gets it" with scenarios {
   with_server(() => {
-    Class { code, dee, eve, .. } = gather()
+    code = gather().code
+    (dee, eve) = (sign_up("dee"), sign_up("eve"))
     visitors = [dee, eve]
     statuses = simulate(
       only: [],
@@ -80,7 +82,8 @@ test "only the speaker removes a party, and its leader can't come back with the 
 
 test "opening a chamber elects its members, and closes its doors" with scenarios {
   with_server(() => {
-    Class { path, code, tess, ann, dee, .. } = gather()
+    Class { path, code, tess, ann, .. } = gather()
+    dee = sign_up("dee")
     expect ann.get("{path}/members").text_at("error") == "not_open"
     expect ann.post("{path}/opening", `{}`).status() == 403
     expect tess.post("{path}/opening", `{"first_sitting":"2027-03-01T08:00:00Z"}`).status() == 400

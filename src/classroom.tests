@@ -22,7 +22,8 @@ pub fn under_key(client: TestClient, key: Str) -> TestClient {
 }
 
 // Tess is the speaker. Ann, Bo, Cy, Dee and Eve lead Amber, Blue, Coral, Dusk and Elm, or as many
-// of those as the chamber has. The rest have signed up, but have no place in it.
+// of those as the chamber has. The rest haven't signed up, since a longer set-up leaves a
+// simulation fewer runs.
 pub data Class {
   path: Text,
   code: Text,
@@ -39,7 +40,8 @@ const party_names: List<Text> = ["Amber", "Blue", "Coral", "Dusk", "Elm"]
 // `prefix` begins every name, so that two classes can share a server.
 pub fn gather(prefix: Str = "", parties: Int = 3) -> Class {
   tess = sign_up("{prefix}tess")
-  pupils = ["ann", "bo", "cy", "dee", "eve"].map(name => sign_up("{prefix}{name}"))
+  var pupils = ["ann", "bo", "cy", "dee", "eve"].map(name => as_user("{prefix}{name}"))
+  for party in 0..parties { pupils[party] = sign_up(pupils[party].name) }
   created = tess.post("/chambers", json.object().put("name", "{prefix}9B").finish())
   code = created.text_at("code")
   for party in 0..parties {

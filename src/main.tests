@@ -4,11 +4,12 @@ import server/request_search
 import server/scenarios
 import ./classroom {
   Class, accept, call_sitting, found_party, fresh_air, gather, invite, log_in, offer, remove_party,
-  strike_buses, swap_buses, take_up, turn_down, whip, with_server,
+  sign_up, strike_buses, swap_buses, take_up, turn_down, whip, with_server,
 }
 
 fn set_up_class(name: Str) -> Customer {
-  Class { path, code, tess, ann, bo, cy, dee, .. } = gather(name)
+  Class { path, code, tess, ann, bo, cy, .. } = gather(name)
+  dee = sign_up("{name}dee")
   expect found_party(dee, code, "{name}Dusk").status() == 201
   expect remove_party(tess, path, "{name}Dusk").status() == 200
   expect tess.post("{path}/opening", `{}`).status() == 200

@@ -2,7 +2,7 @@
 import error
 import server/scenarios
 import ./chamber { Chamber, Leader }
-import ./classroom { Class, found_party, gather, refusal, remove_party, with_server }
+import ./classroom { Class, found_party, gather, refusal, remove_party, sign_up, with_server }
 
 expect is_name("Class 9B") and is_name("é".repeat(80))
 expect not is_name(each("", " ", "Greens ", "two\nlines", "a".repeat(81)))
@@ -59,7 +59,8 @@ test "saved parties that look the same can each still be named" {
 
 test "no name puts a party out of the speaker's reach" with scenarios {
   with_server(() => {
-    Class { path, code, tess, dee, .. } = gather()
+    Class { path, code, tess, .. } = gather()
+    dee = sign_up("dee")
     name = each("..", "../a/%? é")
     expect found_party(dee, code, name).status() == 201
     expect remove_party(tess, path, name).int_at("parties.size") == 3
@@ -69,7 +70,8 @@ test "no name puts a party out of the speaker's reach" with scenarios {
 test "a party can't pose as another, or hide from the speaker, by what can't be seen"
     with scenarios {
   with_server(() => {
-    Class { path, code, tess, dee, .. } = gather()
+    Class { path, code, tess, .. } = gather()
+    dee = sign_up("dee")
     expect found_party(dee, code, "Amber\u{200B}").status() == 409
     expect found_party(dee, code, "\u{200B}").status() == 400
     expect found_party(dee, code, "Red\u{A0}Dusk\u{200B}").status() == 201
@@ -80,7 +82,8 @@ test "a party can't pose as another, or hide from the speaker, by what can't be 
 test "an annotation mark, a hieroglyph's joiner or the Khitan filler makes no new name"
     with scenarios {
   with_server(() => {
-    Class { code, dee, eve, .. } = gather()
+    code = gather().code
+    (dee, eve) = (sign_up("dee"), sign_up("eve"))
     joiners = "\u{13430}\u{13431}\u{13432}\u{13433}\u{13434}\u{13435}\u{13436}\u{13437}\u{13438}"
     for char in "\u{FFF9}\u{FFFA}\u{FFFB}{joiners}\u{16FE4}".chars {
       expect refusal(found_party(dee, code, "Amber{char}")) == "409 name_taken"

@@ -3,7 +3,7 @@ import tasks
 import server/scenarios { Reply, kill, start, stored_rows }
 import ./classroom {
   Class, accept, amend, busy_class, call_sitting, class_with_bill, fresh_air, gather, offer, points,
-  promises_in, refusal, results, whip, with_server,
+  promises_in, refusal, results, sign_up, whip, with_server,
 }
 
 fn numbers_at(reply: Reply, list: Str) -> List<Int> {
@@ -90,7 +90,8 @@ test "a withdrawal gets the first refusal that applies" with scenarios {
     unopened = gather("other")
     expect refusal(unopened.ann.delete("{unopened.path}/questions/1")) == "409 not_in_session"
 
-    Class { path, tess, ann, bo, dee, .. } = class_with_bill()
+    Class { path, tess, ann, bo, .. } = class_with_bill()
+    dee = sign_up("dee")
     by_rival = bo.delete("{path}/questions/2")
     expect refusal(by_rival) == "403 speaker_only"
     expect by_rival.text_at("message") == "Only the speaker or the mover may do that."
